@@ -1,0 +1,13 @@
+// Helpers for the tests that run the real server on a simulated network, disk and clock. Each scene
+// begins on Monday 2027-03-01, just after 06:00 in São Paulo.
+import server/scenarios { TestClient, anonymous, as_user }
+import ./main
+
+pub fn with_server(scene: fn()) {
+  scenarios.run(main.main, settings: ["ADMIN_NAME=ada", "ADMIN_PASSWORD=ada password"], scene)
+}
+
+pub fn log_in(name: Str) -> TestClient {
+  as_user(name)
+    .with_login(anonymous().post("/login", "name={name}&password={name}+password", :form))
+}

@@ -1,25 +1,25 @@
 // Who may do what. Everyone who's signed in works for the one court and may read its records. A
 // handler that changes them takes one of these callers.
 import error
-import server/http { SignedIn }
+import server/http { Staff }
 import server/verbs
 import ./roles { Role }
 
-pub check Administrator { pub caller: SignedIn<Text> }
+pub check Administrator { pub staff: Staff<Text> }
 
 pub Administrator is verbs.Caller<Text> {
   checks = ["administrator"]
 
-  fn admit(take by: SignedIn<Text>, _given: (), edit _tx: verbs.NoDatabase) -> Administrator {
+  fn admit(take by: Staff<Text>, _given: (), edit _tx: verbs.NoDatabase) -> Administrator {
     require_role(by, :administrator)
-    Administrator { caller: by }
+    Administrator { staff: by }
   }
 }
 
-fn require_role(caller: SignedIn<Text>, role: Role) {
-  claim succeeds == (caller.role == role.number)
+fn require_role(staff: Staff<Text>, role: Role) {
+  claim succeeds == (staff.role == role.number)
 
-  if caller.role != role.number {
+  if staff.role != role.number {
     fail error.forbidden("your role can't do this", code: "wrong_role")
   }
 }

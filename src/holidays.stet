@@ -28,14 +28,14 @@ fn list(_: SignedIn<Text>, request: Request) -> HolidayList {
 data NewHoliday is Json { name: Description }
 
 fn put(admin: Administrator, request: Request, date: CourtDate, new: NewHoliday) -> Response {
-  database.write(request, admin.caller, (state, _) => {
+  database.write(request, admin.staff, (state, _) => {
     state.holidays.put(date, Holiday { name: new.name })
     http.json_of(200, HolidayView { date, name: new.name })
   })
 }
 
 fn delete(admin: Administrator, request: Request, date: CourtDate) -> Response {
-  database.write(request, admin.caller, (state, _) => {
+  database.write(request, admin.staff, (state, _) => {
     if not state.holidays.has(date) { fail error.not_found() }
     state.holidays.remove(date)
     http.empty(204)

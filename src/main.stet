@@ -32,7 +32,8 @@ fn main() {
 
   http_config = http.Config {
     max_body: 65_536,
-    logged_params: ["date"],  // The log shows these parts of each write's path.
+    staff_role: Role.technician.number,
+    logged_params: ["id", "date"],  // The log shows these parts of each write's path.
   }
 
   // Check the settings first, since opening the data may upgrade it, and that can't be undone.

@@ -1,5 +1,6 @@
 // Helpers for the tests that run the real server on a simulated network, disk and clock. Each scene
 // begins on Monday 2027-03-01, just after 06:00 in São Paulo.
+import json
 import server/scenarios { TestClient, anonymous, as_user }
 import ./main
 
@@ -10,4 +11,10 @@ pub fn with_server(scene: fn()) {
 pub fn log_in(name: Str) -> TestClient {
   as_user(name)
     .with_login(anonymous().post("/login", "name={name}&password={name}+password", :form))
+}
+
+pub fn hire(admin: TestClient, name: Str, role: Str) -> TestClient {
+  body = json.object().put("name", name).put("password", "{name} password").put("role", role)
+  expect admin.post("/staff", body.finish()).status() == 201
+  log_in(name)
 }

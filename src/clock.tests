@@ -1,0 +1,29 @@
+fn date(text: Str) -> Date { Date.parse(text) else panic("that's a date") }
+
+fn shown_at(day: Str, wall: Str) -> Text {
+  clock = CourtClock("America/Sao_Paulo")
+  clock.show(clock.minute_at(date(day), WallTime.read(wall) else panic("that's a time")))
+}
+
+expect WallTime.read("06:30") == WallTime { minutes: 390 }
+expect WallTime.read(each("", "6:30", "24:01", "23:60", "06:30:15", "06:30:00", "-1:00")) is none
+
+test "a wall time reads back" (wall: WallTime) { expect WallTime.read("{wall}") == wall }
+
+expect shown_at("2027-03-01", "23:00") == "2027-03-01T23:00:00-03:00"
+expect shown_at("2027-03-01", "24:00") == "2027-03-02T00:00:00-03:00"
+
+test "the court's date isn't UTC's" {
+  late_evening = minute_of(time.parse("2027-03-02T02:59:59Z") else panic("that's a time"))
+  expect CourtClock("America/Sao_Paulo").date_of(late_evening) == date("2027-03-01")
+}
+
+// Brazil last had summer time from November 2018 to February 2019.
+test "a day may be short or long" {
+  clock = CourtClock("America/Sao_Paulo")
+  expect clock.whole_day(date("2018-11-04")).minutes() == 23 * 60
+  expect shown_at("2018-11-04", each("00:00", "00:30", "01:00")) == "2018-11-04T01:00:00-02:00"
+  expect clock.whole_day(date("2019-02-16")).minutes() == 25 * 60
+  expect shown_at("2019-02-16", "23:00") == "2019-02-16T23:00:00-02:00"
+  expect shown_at("2019-02-16", "24:00") == "2019-02-17T00:00:00-03:00"
+}

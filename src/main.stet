@@ -11,12 +11,14 @@ import server/members
 import server/saved_state
 import ./accounts
 import ./holidays
+import ./court
 import ./roles { Role }
 import ./state { database }
 
 fn add_routes(edit router: http.Router<Text>) {
   accounts.add_routes(edit router)
   holidays.add_routes(edit router)
+  court.add_routes(edit router)
   router.health("/healthz", () => true)
 }
 

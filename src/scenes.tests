@@ -18,3 +18,10 @@ pub fn hire(admin: TestClient, name: Str, role: Str) -> TestClient {
   expect admin.post("/staff", body.finish()).status() == 201
   log_in(name)
 }
+
+// More than 60 minutes from 06:00 to 23:00 disrupts a day, and so does any minute after that.
+pub const usual_court = """
+  \{"time_zone":"America/Sao_Paulo","thresholds":[
+    \{"from":"06:00","to":"23:00","tolerated_minutes":60},
+    \{"from":"23:00","to":"24:00","tolerated_minutes":0}]}
+  """

@@ -1,7 +1,11 @@
 // The stored data, and the rules that every change to it follows.
+import error
 import time { Date }
 import server/saved_state { Tx }
 import server/store
+import ./clock { CourtClock, ZoneName }
+import ./history { History }
+import ./policy { Policy }
 import ./roles { Role }
 
 pub type Description = Text
@@ -9,8 +13,21 @@ pub type Description = Text
 
 pub data Holiday { name: Description }
 
-pub type State { pub holidays: store.Table<Date, Holiday> = store.Table() }
+pub data Court { time_zone: ZoneName, policy: History<Policy> }
+
+pub fn Court.clock(self) -> CourtClock { CourtClock(@time_zone) }
+
+pub type State {
+  pub court: Court? = none,
+  pub holidays: store.Table<Date, Holiday> = store.Table(),
+}
+
 pub State is store.Tables
+
+// There are no default thresholds, since a court's own may be stricter.
+pub fn State.required_court(self) -> read Court {
+  @court else fail error.conflict("an administrator has to PUT /court first", code: "not_set_up")
+}
 
 pub const database = saved_state.Database<State>.new()
 
@@ -19,12 +36,18 @@ pub State is saved_state.Stored {
 
   fn rules(before: State, after: State, edit tx: Tx) {
     // A new table won't compile until it's listed here.
-    State { holidays } = after
+    State { court, holidays } = after
 
-    same_setup = holidays.all_changes(before.holidays, (_, _, _) => false)
+    same_setup = court == before.court and holidays.all_changes(before.holidays, (_, _, _) => false)
     tx.guard_rule(
       "only an administrator sets up the court",
       tx.role == Role.administrator.number or same_setup,
+    )
+
+    tx.guard_rule(
+      "the thresholds change at most 200 times",
+      (court?.policy.changes.size else 0) <= 200,
+      message: "The thresholds have changed too many times.",
     )
 
     tx.guard_rule(

@@ -1,0 +1,38 @@
+import server/scenarios { wait }
+import ./scenes { log_in, usual_court, with_server }
+
+test "a new policy is kept beside the one that it replaces" with scenarios {
+  with_server(() => {
+    admin = log_in("ada")
+    expect admin.get("/court").text_at("error") == "not_set_up"
+    expect admin.put("/court", usual_court).status() == 200
+    expect admin.put("/court", usual_court).int_at("policies.size") == 1
+
+    wait(5m)
+    expect admin.put("/court", usual_court.replace(":60", ":30")).status() == 200
+    court = admin.get("/court")
+    expect court.int_at("policies.0.thresholds.0.tolerated_minutes") == 60
+    expect court.json_at("policies.0.closed_weekdays") == `["saturday","sunday"]`
+    expect court.text_at("policies.1.since") == "2027-03-01T06:05:00-03:00"
+    expect court.int_at("policies.1.thresholds.0.tolerated_minutes") == 30
+  })
+}
+
+test "settings that make no sense are refused" with scenarios {
+  with_server(() => {
+    admin = log_in("ada")
+    whole_week = json.encode(Weekday.all.map(day => "{day.name}"))
+    mistakes: List<(Text, Text)> = [
+      ("Sao_Paulo", "Atlantis"),
+      ("06:00", "23:30"),
+      ("24:00", "24:30"),
+      (":60", ":-1"),
+      ("]}", "],\"closed_weekdays\":{whole_week}}"),
+      ("]}", `],"since":"2027-03-01T06:00:30-03:00"}`),
+    ]
+
+    for (right, wrong) in mistakes {
+      expect admin.put("/court", usual_court.replace(right, wrong)).status() == 400
+    }
+  })
+}

@@ -7,6 +7,8 @@ import ./spans { Minute, Span }
 // The ranges catch a mistyped year.
 pub type CourtDate = Date where 2000 <= it.year <= 2199, "must be in the years 2000 to 2199"
 
+pub const first_date: Date = Date { year: 2000, month: 1, day: 1 }
+
 pub type Timestamp = Moment
   where it.micros() % 60_000_000 == 0 and 946_684_800 <= it.seconds() < 7_258_118_400,
     "must be a whole minute in the years 2000 to 2199"

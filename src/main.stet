@@ -12,6 +12,7 @@ import server/saved_state
 import ./accounts
 import ./holidays
 import ./court
+import ./services
 import ./roles { Role }
 import ./state { database }
 
@@ -19,6 +20,7 @@ fn add_routes(edit router: http.Router<Text>) {
   accounts.add_routes(edit router)
   holidays.add_routes(edit router)
   court.add_routes(edit router)
+  services.add_routes(edit router)
   router.health("/healthz", () => true)
 }
 
@@ -35,7 +37,7 @@ fn main() {
   http_config = http.Config {
     max_body: 65_536,
     staff_role: Role.technician.number,
-    logged_params: ["id", "date"],  // The log shows these parts of each write's path.
+    logged_params: ["id", "name", "date"],  // The log shows these parts of each write's path.
   }
 
   // Check the settings first, since opening the data may upgrade it, and that can't be undone.

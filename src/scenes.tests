@@ -25,3 +25,25 @@ pub const usual_court = """
     \{"from":"06:00","to":"23:00","tolerated_minutes":60},
     \{"from":"23:00","to":"24:00","tolerated_minutes":0}]}
   """
+
+pub data Office { admin: TestClient, clerk: TestClient, technician: TestClient }
+
+// Sets up the usual court with two services. `filing` runs on web and db, and `appeals` on portal
+// and db.
+pub fn open_office() -> Office {
+  admin = log_in("ada")
+  expect admin.put("/court", usual_court).status() == 200
+  expect admin.put("/services/filing", `{"servers":["web","db"]}`).status() == 200
+  expect admin.put("/services/appeals", `{"servers":["portal","db"]}`).status() == 200
+  Office {
+    admin,
+    clerk: hire(admin, "clara", "clerk"),
+    technician: hire(admin, "tiago", "technician"),
+  }
+}
+
+// The helpers' days are in March 2027, as in "02".
+pub fn Office.set_deadlines(self, service: Str, day: Str, count: Int) {
+  body = json.object().put("count", count).finish()
+  expect @admin.put("/services/{service}/deadlines/2027-03-{day}", body).status() == 200
+}

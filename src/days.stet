@@ -1,0 +1,89 @@
+// One day of one service: whether its downtime crosses a threshold, and whether a window has a part
+// in that.
+import time { Date }
+import ./spans { covered_count, minutes_covered, Span }
+
+// A threshold, as it falls on one day.
+pub data Period { span: Span, tolerated_minutes: Size }
+
+pub data CourtDay { date: Date, span: Span, is_closed: Bool, periods: List<Period> }
+
+pub type Day {
+  pub readonly court: Frozen<CourtDay>,
+  pub readonly deadlines: Size,      // how many are due on this day, before any extension
+  pub readonly outages: List<Span>,  // unexpected downtime
+  pub readonly windows: List<Span>,  // booked downtime
+  pub readonly is_disrupted: Bool,   // worked out once, since a ranking asks for each window
+}
+  claim @is_disrupted == disrupts(@outages + @windows, @court.is_closed, @court.periods)
+
+pub spec fn exceeds(down: [Span], period: Period) -> Bool {
+  covered_count(down, period.span.start, period.span.end) > period.tolerated_minutes
+}
+
+// Downtime disrupts an open day if it exceeds what any threshold tolerates.
+pub spec fn disrupts(down: [Span], is_closed: Bool, periods: [Period]) -> Bool {
+  not is_closed and any period in periods { exceeds(down, period) }
+}
+
+// Whether a deadline could stay on this day, if the service were also down during `window`.
+pub spec fn is_workable(day: Day, window: [Span]) -> Bool {
+  not day.court.is_closed
+    and not disrupts(day.outages + day.windows + window, false, day.court.periods)
+}
+
+pub spec fn is_to_blame(day: Day, window: [Span]) -> Bool {
+  not day.court.is_closed
+    and not disrupts(day.outages, false, day.court.periods)
+    and any period in day.court.periods {
+      exceeds(day.outages + day.windows + window, period)
+        and any span in window { span.overlaps(period.span) }
+    }
+}
+
+fn Period.is_exceeded_by(self, down: [Span]) -> Bool {
+  claim result == exceeds(down, self)
+
+  minutes_covered(down, @span) > @tolerated_minutes
+}
+
+pub fn Day.new(
+  take court: Frozen<CourtDay>,
+  deadlines: Size,
+  take outages: List<Span>,
+  take windows: List<Span>,
+) -> Day {
+  down = outages + windows
+  is_disrupted = not court.is_closed and court.periods.any(period => period.is_exceeded_by(down))
+  Day { court, deadlines, outages, windows, is_disrupted }
+}
+
+pub fn Day.takes_filings(self) -> Bool {
+  claim result == is_workable(self, [])
+
+  not @court.is_closed and not @is_disrupted
+}
+
+// Whether the window has a minute in a threshold that's exceeded once all of the downtime is
+// combined. It's the same whether or not the window is booked yet.
+//
+// Other windows don't excuse it, even if they'd disrupt the day by themselves, since they may be
+// canceled. Unexpected outages that disrupt the day by themselves do.
+pub fn Day.is_disrupted_by(self, window: [Span]) -> Bool {
+  claim result == is_to_blame(self, window)
+
+  // No window costs a day without getting the blame.
+  claim is_workable(self, window) == (is_workable(self, []) and not result)
+
+  if @court.is_closed
+      or not window.any(span => @court.periods.any(period => span.overlaps(period.span))) {
+    return false
+  }
+
+  down = @outages + @windows + window
+  has_a_part = @court.periods.any(period => {
+    window.any(span => span.overlaps(period.span)) and period.is_exceeded_by(down)
+  })
+
+  has_a_part and not @court.periods.any(period => period.is_exceeded_by(@outages))
+}

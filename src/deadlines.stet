@@ -1,0 +1,58 @@
+// Where deadlines land, given a run of consecutive days. Days are named by their place in the run.
+import ./days { Day, is_to_blame, is_workable }
+import ./spans { Span }
+
+// Where the deadlines that are due on some day end up.
+pub data Landing { day: Size, is_extended_by_window: Bool }
+
+// `landed` is the first day from `due` on that's neither closed nor disrupted.
+pub spec fn lands_on(days: [Day], window: [Span], due: Int, landed: Int) -> Bool {
+  0 <= due <= landed < days.size
+    and is_workable(days[landed], window)
+    and every passed in due..landed { not is_workable(days[passed], window) }
+}
+
+// Each day's landing, if the service is also down during `window`, which may be empty.
+pub fn landings(days: [Day], window: [Span]) -> List<Landing> {
+  require days.last() is some(last) and last.takes_filings() and not last.is_disrupted_by(window)
+  claim result.size == days.size
+  claim every due, landing in result { lands_on(days, window, due, landing.day) }
+  claim every due, landing in result {
+    landing.is_extended_by_window
+      == any passed in due..landing.day { is_to_blame(days[passed], window) }
+  }
+
+  var found = List.filled(days.size, Landing { day: 0, is_extended_by_window: false })
+  var next = Landing { day: days.size - 1, is_extended_by_window: false }
+  for due, day in reverse days {
+    invariant found.size == days.size
+    invariant lands_on(days, window, min(due, days.size - 1), next.day)
+    invariant next.is_extended_by_window
+      == any passed in due..next.day { is_to_blame(days[passed], window) }
+    invariant every later in due..days.size {
+      lands_on(days, window, later, found[later].day)
+        and found[later].is_extended_by_window
+          == any passed in later..found[later].day { is_to_blame(days[passed], window) }
+    }
+
+    if day.is_disrupted_by(window) {
+      next.is_extended_by_window = true
+    } else if day.takes_filings() {
+      next = Landing { day: due, is_extended_by_window: false }
+    }
+
+    found[due] = next
+  }
+
+  found
+}
+
+// The harm that approval guards against: if a window changes where a deadline lands at all, it's
+// reported as extending that deadline. And it never brings one forward.
+pub proof fn no_deadline_moves_unnoticed(days: [Day], window: [Span], due: Int) {
+  require days.last() is some(last) and last.takes_filings() and not last.is_disrupted_by(window)
+  require 0 <= due < days.size
+  claim landings(days, window)[due].day >= landings(days, [])[due].day
+  claim landings(days, window)[due].day == landings(days, [])[due].day
+    or landings(days, window)[due].is_extended_by_window
+}

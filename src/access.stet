@@ -16,6 +16,17 @@ pub Administrator is verbs.Caller<Text> {
   }
 }
 
+pub check Technician { pub staff: Staff<Text> }
+
+pub Technician is verbs.Caller<Text> {
+  checks = ["technician"]
+
+  fn admit(take by: Staff<Text>, _given: (), edit _tx: verbs.NoDatabase) -> Technician {
+    require_role(by, :technician)
+    Technician { staff: by }
+  }
+}
+
 fn require_role(staff: Staff<Text>, role: Role) {
   claim succeeds == (staff.role == role.number)
 

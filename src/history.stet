@@ -30,3 +30,7 @@ pub fn History.versions<T: Copy>(self) -> List<(Minute?, T)> {
   for change in @changes { versions.push((change.since, change.value)) }
   versions
 }
+
+pub fn History.ever<T>(self, test: fn(T) -> Bool) -> Bool {
+  test(@first) or @changes.any(change => test(change.value))
+}

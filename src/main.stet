@@ -13,6 +13,7 @@ import ./accounts
 import ./holidays
 import ./court
 import ./services
+import ./outages
 import ./roles { Role }
 import ./state { database }
 
@@ -21,6 +22,7 @@ fn add_routes(edit router: http.Router<Text>) {
   holidays.add_routes(edit router)
   court.add_routes(edit router)
   services.add_routes(edit router)
+  outages.add_routes(edit router)
   router.health("/healthz", () => true)
 }
 

@@ -47,3 +47,20 @@ pub fn Office.set_deadlines(self, service: Str, day: Str, count: Int) {
   body = json.object().put("count", count).finish()
   expect @admin.put("/services/{service}/deadlines/2027-03-{day}", body).status() == 200
 }
+
+// A time in São Paulo, from a day and a time such as "02 14:30".
+pub fn at(when: Str) -> Text { "2027-03-{when.replace(" ", "T")}:00-03:00" }
+
+pub fn downtime_of(server: Str, start: Str, end: Str) -> Text {
+  json.object()
+    .put("servers", [server])
+    .put("start", at(start))
+    .put("end", at(end))
+    .put("reason", "a disk")
+    .finish()
+}
+
+// Returns the outage's id.
+pub fn Office.report(self, server: Str, start: Str, end: Str) -> Text {
+  @technician.post("/outages", downtime_of(server, start, end)).text_at("id")
+}

@@ -5,8 +5,9 @@ import time { Date }
 import server/http { Request, Response, SignedIn }
 import server/verbs { Verbs }
 import ./access { Administrator }
-import ./clock { CourtClock, CourtDate, first_date, minute_of, Timestamp }
+import ./clock { CourtClock, CourtDate, minute_of, Timestamp }
 import ./history { History }
+import ./listing { Wanted }
 import ./state { database, DeadlineCount, Name, Servers, Service }
 
 pub fn add_routes(edit router: http.Router<Text>) {
@@ -50,20 +51,13 @@ fn put(admin: Administrator, request: Request, name: Name, new: NewService) -> R
   })
 }
 
-type PageSize = Int where 1 <= it <= 1_000
 data CountView is Json { date: Date, count: Int }
 data CountList is Json { deadlines: List<CountView>, next: Text? }
-data WantedCounts is http.Query { from: CourtDate?, cursor: Text = "", limit: PageSize = 100 }
 
-fn list_deadlines(
-  _: SignedIn<Text>,
-  request: Request,
-  name: Name,
-  wanted: WantedCounts,
-) -> CountList {
+fn list_deadlines(_: SignedIn<Text>, request: Request, name: Name, wanted: Wanted) -> CountList {
   database.read(request, state => {
     if not state.services.has(name) { fail error.not_found() }
-    rows = state.deadlines.all().under(name).from((name, wanted.from else first_date))
+    rows = state.deadlines.all().under(name).from((name, wanted.from))
     page = rows.page(wanted.cursor, wanted.limit, ((_, date), count) => CountView { date, count })
     CountList { deadlines: page.items, next: page.next }
   })

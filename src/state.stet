@@ -3,10 +3,11 @@ import error
 import time { Date }
 import server/saved_state { Tx }
 import server/store
-import ./clock { CourtClock, ZoneName }
+import ./clock { CourtClock, minute_of, ZoneName }
 import ./history { History }
 import ./policy { Policy }
 import ./roles { Role }
+import ./spans { Span }
 
 pub type Description = Text
   where not it.is_blank() and it.char_count() <= 200, "must have 1 to 200 characters"
@@ -30,12 +31,30 @@ pub data Court { time_zone: ZoneName, policy: History<Policy> }
 
 pub fn Court.clock(self) -> CourtClock { CourtClock(@time_zone) }
 
+pub const longest_downtime = 31 * 24 * 60  // in minutes
+
+pub data Downtime { servers: Servers, span: Span, reason: Description }
+  where span.end - span.start <= longest_downtime
+
+pub fn Downtime.has_begun(self, now: Moment) -> Bool { @span.start <= minute_of(now) }
+
+// The name is kept too, since the account may be removed.
+pub data Person { id: Text, name: Text }
+
+pub data Outage { downtime: Downtime, reported_by: Person }
+pub data OutageIndexes { start: store.Index<Int> }
+
+pub OutageIndexes is store.Indexes<Text, Outage> {
+  fn add_keys(edit self, _id: Text, outage: Outage) { @start.add(outage.downtime.span.start) }
+}
+
 pub type State {
   pub court: Court? = none,
   pub holidays: store.Table<Date, Holiday> = store.Table(),
   pub services: store.Table<Text, Service> = store.Table(),
   // How many deadlines are due, by service and by their date before any extension.
   pub deadlines: store.Table<(Text, Date), DeadlineCount> = store.Table(),
+  pub outages: store.Table<Text, Outage, store.InMemory, OutageIndexes> = store.Table(),
 }
 
 pub State is store.Tables
@@ -52,7 +71,7 @@ pub State is saved_state.Stored {
 
   fn rules(before: State, after: State, edit tx: Tx) {
     // A new table won't compile until it's listed here.
-    State { court, holidays, services, deadlines } = after
+    State { court, holidays, services, deadlines, outages } = after
 
     same_setup = court == before.court
       and holidays.all_changes(before.holidays, (_, _, _) => false)
@@ -61,6 +80,25 @@ pub State is saved_state.Stored {
     tx.guard_rule(
       "only an administrator sets up the court",
       tx.role == Role.administrator.number or same_setup,
+    )
+
+    same_outages = outages.all_changes(before.outages, (_, _, _) => false)
+    tx.guard_rule(
+      "only a technician reports outages",
+      tx.role == Role.technician.number or same_outages,
+    )
+
+    // A new zone would move the downtime on record to other hours and days.
+    tx.guard_rule(
+      "the time zone is fixed once there's downtime",
+      court?.time_zone == before.court?.time_zone or outages.size() == 0,
+      message: "The time zone can't change once there's downtime on record.",
+    )
+
+    tx.guard_rule(
+      "there are at most 100,000 outages",
+      outages.size() <= 100_000,
+      message: "There are too many outages.",
     )
 
     tx.guard_rule(

@@ -1,0 +1,60 @@
+import server/scenarios { move_clock }
+import ./scenes { at, downtime_of, open_office, usual_court, with_server }
+
+test "an outage is reported, corrected and withdrawn" with scenarios {
+  with_server(() => {
+    office = open_office()
+    id = office.report("web", "01 05:50", "01 09:00")
+    expect office.technician.put("/outages/{id}", downtime_of("db", "01 05:50", "01 06:00"))
+        .status()
+      == 200
+
+    listed = office.clerk.get("/outages")
+    expect listed.int_at("outages.size") == 1 and listed.text_at("outages.0.end") == at("01 06:00")
+    expect listed.text_at("outages.0.reported_by") == "tiago"
+
+    expect office.clerk.delete("/outages/{id}").status() == 403
+    expect office.technician.delete("/outages/{id}").status() == 204
+    expect office.technician.put("/outages/{id}", downtime_of("db", "01 05:50", "01 06:00"))
+        .status()
+      == 404
+  })
+}
+
+test "a list from a date has the outages that run into it" with scenarios {
+  with_server(() => {
+    office = open_office()
+    move_clock(72h)
+    _ = office.report("web", "01 20:00", "02 00:00")
+    overnight = office.report("web", "01 22:00", "02 00:01")
+    listed = office.clerk.get("/outages?from=2027-03-02")
+    expect listed.int_at("outages.size") == 1 and listed.text_at("outages.0.id") == overnight
+  })
+}
+
+test "an outage has begun, ends after it starts, and is of a known server" with scenarios {
+  with_server(() => {
+    office = open_office()
+    mistakes: List<(Text, Text)> = [
+      ("start", downtime_of("web", "01 06:01", "01 07:00")),
+      ("end", downtime_of("web", "01 05:00", "01 05:00")),
+      ("end", downtime_of("web", "01 05:00", "01 05:01").replace("03-01T05:01", "04-01T05:01")),
+      ("start", downtime_of("web", "01 05:00", "01 07:00").replace("05:00:00", "05:00:30")),
+      ("servers", downtime_of("wbe", "01 05:00", "01 07:00")),
+    ]
+
+    for (field, body) in mistakes {
+      reply = office.technician.post("/outages", body)
+      expect reply.status() == 400 and reply.text_at("field") == field
+    }
+  })
+}
+
+test "the time zone can be corrected until there's downtime" with scenarios {
+  with_server(() => {
+    office = open_office()
+    expect office.admin.put("/court", usual_court.replace("Sao_Paulo", "Manaus")).status() == 200
+    _ = office.report("web", "01 05:00", "01 06:00")
+    expect office.admin.put("/court", usual_court).status() == 409
+  })
+}

@@ -1,4 +1,6 @@
 // Where deadlines land, given a run of consecutive days. Days are named by their place in the run.
+import json { Json }
+import time { Date }
 import ./days { Day, is_to_blame, is_workable }
 import ./spans { Span }
 
@@ -55,4 +57,11 @@ pub proof fn no_deadline_moves_unnoticed(days: [Day], window: [Span], due: Int) 
   claim landings(days, window)[due].day >= landings(days, [])[due].day
   claim landings(days, window)[due].day == landings(days, [])[due].day
     or landings(days, window)[due].is_extended_by_window
+}
+
+// The deadlines that a service has on one date, and the later date that they move to.
+pub data Extension is Json { service: Text, due: Date, count: Int, revised_due: Date }
+
+pub fn extension(service: Str, due: Day, landed: Day) -> Extension {
+  Extension { service, due: due.court.date, count: due.deadlines, revised_due: landed.court.date }
 }

@@ -1,5 +1,5 @@
 // A setting that changes over time, so that a change today doesn't rewrite what happened before.
-import ./spans { Minute }
+import ./spans { Minute, Span }
 
 pub data Change<T> { since: Minute, value: T }
 
@@ -33,4 +33,17 @@ pub fn History.versions<T: Copy>(self) -> List<(Minute?, T)> {
 
 pub fn History.ever<T>(self, test: fn(T) -> Bool) -> Bool {
   test(@first) or @changes.any(change => test(change.value))
+}
+
+// The parts of `span` during which the value passes the test.
+pub fn History.parts_where<T>(self, span: Span, test: fn(T) -> Bool) -> List<Span> {
+  var parts = List<Span>(), start = span.start
+  for change in @changes {
+    if not span.start < change.since < span.end { continue }
+    if test(@at(start)) { parts.push(Span { start, end: change.since }) }
+    start = change.since
+  }
+
+  if test(@at(start)) { parts.push(Span { start, end: span.end }) }
+  parts
 }

@@ -6,3 +6,11 @@ test "a change applies from its minute on, and replaces later ones" {
   history.set(20, 2)
   expect history.at(30) == 2 and history.changes.size == 1
 }
+
+test "the parts are the minutes whose value passes" (changes: List<(u8, Bool)>, minute: u8) {
+  var history = History { first: true }
+  for (since, value) in changes { history.set(since, value) }
+  parts = history.parts_where(Span { start: 10, end: 200 }, value => value)
+  expect parts.any(part => part.start <= minute < part.end)
+    == (10 <= minute < 200 and history.at(minute))
+}

@@ -14,6 +14,7 @@ import ./holidays
 import ./court
 import ./services
 import ./outages
+import ./statements
 import ./roles { Role }
 import ./state { database }
 
@@ -23,6 +24,7 @@ fn add_routes(edit router: http.Router<Text>) {
   court.add_routes(edit router)
   services.add_routes(edit router)
   outages.add_routes(edit router)
+  statements.add_routes(edit router)
   router.health("/healthz", () => true)
 }
 

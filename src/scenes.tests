@@ -64,3 +64,22 @@ pub fn downtime_of(server: Str, start: Str, end: Str) -> Text {
 pub fn Office.report(self, server: Str, start: Str, end: Str) -> Text {
   @technician.post("/outages", downtime_of(server, start, end)).text_at("id")
 }
+
+// The part of a day's statement that's about `filing`.
+pub fn Office.filing_on(self, day: Str, field: Str) -> Text {
+  @clerk.get("/statements/2027-03-{day}").json_at("services.1.{field}")
+}
+
+// The JSON for some deadlines of `filing`, each with its day, count and revised day.
+pub fn extended(rows: [(Str, Int, Str)]) -> Text {
+  items = rows.map(((due, count, revised)) => {
+    json.object()
+      .put("service", "filing")
+      .put("due", "2027-03-{due}")
+      .put("count", count)
+      .put("revised_due", "2027-03-{revised}")
+      .finish()
+  })
+
+  "[{items.join(",")}]"
+}

@@ -25,6 +25,11 @@ pub type DeadlineCount = Int where 0 <= it <= 1_000_000_000
 // A service is down while any of its servers is.
 pub data Service { servers: History<Servers> }
 
+// When the service is down, if those servers are off during `span`.
+pub fn Service.stopped_by(self, stopped: [Name], span: Span) -> List<Span> {
+  @servers.parts_where(span, needed => stopped.any(server => needed.has(server)))
+}
+
 pub data Holiday { name: Description }
 
 pub data Court { time_zone: ZoneName, policy: History<Policy> }
@@ -62,6 +67,17 @@ pub State is store.Tables
 // There are no default thresholds, since a court's own may be stricter.
 pub fn State.required_court(self) -> read Court {
   @court else fail error.conflict("an administrator has to PUT /court first", code: "not_set_up")
+}
+
+// The outages that overlap `span`, with their ids.
+pub fn State.outages_in(self, span: Span) -> List<(Text, Outage)> {
+  var found = List<(Text, Outage)>()
+  for row in @outages.all_by(it => it.start).after(span.start - longest_downtime).before(span.end) {
+    outage = row.value()
+    if outage.downtime.span.overlaps(span) { found.push((row.key(), outage)) }
+  }
+
+  found
 }
 
 pub const database = saved_state.Database<State>.new()

@@ -1,0 +1,79 @@
+import server/scenarios { move_clock }
+import ./scenes { at, extended, open_office, usual_court, with_server }
+
+test "overlapping outages of a service's servers count each minute once" with scenarios {
+  with_server(() => {
+    office = open_office()
+    office.set_deadlines("filing", "01", 120)
+    move_clock(12h)
+    _ = office.report("web", "01 10:00", "01 10:40")
+    _ = office.report("db", "01 10:20", "01 11:00")
+
+    day = office.clerk.get("/statements/2027-03-01")
+    expect day.json_at("is_forecast") == "true"
+    expect day.int_at("services.0.unavailable_minutes") == 40
+    expect day.int_at("services.1.unavailable_minutes") == 60
+    expect day.int_at("services.1.unavailable.size") == 1
+    expect day.text_at("services.1.unavailable.0.end") == at("01 11:00")
+    expect office.filing_on("01", "revised_deadlines") == "[]"
+
+    _ = office.report("web", "01 15:00", "01 15:01")
+    expect office.filing_on("01", "is_disrupted") == "true"
+    expect office.filing_on("01", "thresholds.0.unavailable_minutes") == "61"
+    expect office.filing_on("01", "revised_deadlines") == extended([("01", 120, "02")])
+  })
+}
+
+test "a deadline passes over a weekend, a holiday and a second disrupted day" with scenarios {
+  with_server(() => {
+    office = open_office()
+    for (day, count) in [("05", 7), ("06", 2), ("10", 9)] {
+      office.set_deadlines("filing", day, count)
+    }
+
+    expect office.admin.put("/holidays/2027-03-08", `{"name":"A holiday"}`).status() == 200
+    move_clock(24h * 10)
+    _ = office.report("web", "05 23:59", "06 02:00")
+    _ = office.report("db", "09 08:00", "09 12:00")
+
+    expect office.filing_on("05", "revised_deadlines") == extended([("05", 7, "10")])
+    expect office.filing_on("06", "unavailable_minutes") == "120"
+    expect office.filing_on(each("06", "09", "10"), "revised_deadlines")
+      == extended([("05", 7, "10"), ("06", 2, "10")])
+    expect office.filing_on("11", "revised_deadlines") == "[]"
+  })
+}
+
+test "a deadline is followed across a long recess" with scenarios {
+  with_server(() => {
+    office = open_office()
+    office.set_deadlines("filing", "01", 4)
+    for day in 2..=30 {
+      expect office.admin.put("/holidays/2027-03-{day.zero_pad(2)}", `{"name":"Recess"}`).status()
+        == 200
+    }
+
+    _ = office.report("web", "01 06:00", "01 08:00")
+    for day in ["01", "31"] {
+      expect office.filing_on(day, "revised_deadlines") == extended([("01", 4, "31")])
+    }
+  })
+}
+
+test "new thresholds and servers leave earlier days alone, unless they're backdated"
+    with scenarios {
+  with_server(() => {
+    office = open_office()
+    _ = office.report("web", "01 06:00", "01 08:00")
+    move_clock(24h)
+    before = office.clerk.get("/statements/2027-03-01")
+    expect before.json_at("is_forecast") == "false"
+    expect office.admin.put("/court", usual_court.replace(":60", ":600")).status() == 200
+    expect office.admin.put("/services/filing", `{"servers":["db"]}`).status() == 200
+    expect office.clerk.get("/statements/2027-03-01").body == before.body
+
+    backdated = `{"servers":["db"],"since":"2027-03-01T06:30:00-03:00"}`
+    expect office.admin.put("/services/filing", backdated).status() == 200
+    expect office.filing_on("01", "unavailable_minutes") == "30"
+  })
+}

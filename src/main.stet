@@ -15,6 +15,7 @@ import ./court
 import ./services
 import ./outages
 import ./statements
+import ./windows
 import ./roles { Role }
 import ./state { database }
 
@@ -25,6 +26,7 @@ fn add_routes(edit router: http.Router<Text>) {
   services.add_routes(edit router)
   outages.add_routes(edit router)
   statements.add_routes(edit router)
+  windows.add_routes(edit router)
   router.health("/healthz", () => true)
 }
 

@@ -1,7 +1,7 @@
 // Helpers for the tests that run the real server on a simulated network, disk and clock. Each scene
 // begins on Monday 2027-03-01, just after 06:00 in São Paulo.
 import json
-import server/scenarios { TestClient, anonymous, as_user }
+import server/scenarios { Reply, TestClient, anonymous, as_user }
 import ./main
 
 pub fn with_server(scene: fn()) {
@@ -82,4 +82,13 @@ pub fn extended(rows: [(Str, Int, Str)]) -> Text {
   })
 
   "[{items.join(",")}]"
+}
+
+pub fn Office.propose(self, server: Str, start: Str, end: Str) -> Reply {
+  @technician.post("/windows", downtime_of(server, start, end))
+}
+
+// What has become of a proposed window.
+pub fn Office.status_of(self, proposed: Reply) -> Text {
+  @technician.get("/windows/{proposed.text_at("id")}").text_at("status")
 }

@@ -7,7 +7,7 @@ import ./clock { CourtClock, minute_of, ZoneName }
 import ./history { History }
 import ./policy { Policy }
 import ./roles { Role }
-import ./spans { Span }
+import ./spans { Minute, Span }
 
 pub type Description = Text
   where not it.is_blank() and it.char_count() <= 200, "must have 1 to 200 characters"
@@ -53,6 +53,23 @@ pub OutageIndexes is store.Indexes<Text, Outage> {
   fn add_keys(edit self, _id: Text, outage: Outage) { @start.add(outage.downtime.span.start) }
 }
 
+// Only a booked window is downtime. A pending one is waiting for a clerk.
+pub type Status = pending | booked
+
+pub type Action = proposed
+pub data Event { action: Action, at: Minute, by: Person }
+
+pub data Window { downtime: Downtime, status: Status, events: List<Event> }
+
+pub data WindowIndexes { start: store.Index<Int>, status: store.Index<(Text, Int)> }
+
+pub WindowIndexes is store.Indexes<Text, Window> {
+  fn add_keys(edit self, _id: Text, window: Window) {
+    @start.add(window.downtime.span.start)
+    @status.add((window.status.name, window.downtime.span.start))
+  }
+}
+
 pub type State {
   pub court: Court? = none,
   pub holidays: store.Table<Date, Holiday> = store.Table(),
@@ -60,6 +77,7 @@ pub type State {
   // How many deadlines are due, by service and by their date before any extension.
   pub deadlines: store.Table<(Text, Date), DeadlineCount> = store.Table(),
   pub outages: store.Table<Text, Outage, store.InMemory, OutageIndexes> = store.Table(),
+  pub windows: store.Table<Text, Window, store.InMemory, WindowIndexes> = store.Table(),
 }
 
 pub State is store.Tables
@@ -80,6 +98,26 @@ pub fn State.outages_in(self, span: Span) -> List<(Text, Outage)> {
   found
 }
 
+// The windows with that status that overlap `span`, with their ids.
+pub fn State.windows_in(self, status: Status, span: Span) -> List<(Text, Window)> {
+  rows = @windows
+    .all_by(it => it.status)
+    .after((status.name, span.start - longest_downtime))
+    .before((status.name, span.end))
+  var found = List<(Text, Window)>()
+  for row in rows {
+    window = row.value()
+    if window.downtime.span.overlaps(span) { found.push((row.key(), window)) }
+  }
+
+  found
+}
+
+// How many windows with that status haven't begun.
+pub fn State.count_upcoming(self, status: Status, now: Moment) -> Int {
+  @windows.all_by(it => it.status).under(status.name).after((status.name, minute_of(now))).count()
+}
+
 pub const database = saved_state.Database<State>.new()
 
 pub State is saved_state.Stored {
@@ -87,7 +125,7 @@ pub State is saved_state.Stored {
 
   fn rules(before: State, after: State, edit tx: Tx) {
     // A new table won't compile until it's listed here.
-    State { court, holidays, services, deadlines, outages } = after
+    State { court, holidays, services, deadlines, outages, windows } = after
 
     same_setup = court == before.court
       and holidays.all_changes(before.holidays, (_, _, _) => false)
@@ -104,10 +142,14 @@ pub State is saved_state.Stored {
       tx.role == Role.technician.number or same_outages,
     )
 
+    allowed_steps =
+      windows.all_changes(before.windows, (_, was, window) => is_allowed_step(tx.role, was, window))
+    tx.guard_rule("a window changes only as its author's role allows", allowed_steps)
+
     // A new zone would move the downtime on record to other hours and days.
     tx.guard_rule(
       "the time zone is fixed once there's downtime",
-      court?.time_zone == before.court?.time_zone or outages.size() == 0,
+      court?.time_zone == before.court?.time_zone or outages.size() + windows.size() == 0,
       message: "The time zone can't change once there's downtime on record.",
     )
 
@@ -115,6 +157,12 @@ pub State is saved_state.Stored {
       "there are at most 100,000 outages",
       outages.size() <= 100_000,
       message: "There are too many outages.",
+    )
+
+    tx.guard_rule(
+      "there are at most 100,000 windows",
+      windows.size() <= 100_000,
+      message: "There are too many windows.",
     )
 
     tx.guard_rule(
@@ -145,4 +193,9 @@ pub State is saved_state.Stored {
       message: "There are too many holidays.",
     )
   }
+}
+
+// `was` is none for a new window, and `window` for one that's removed.
+fn is_allowed_step(role: Int, was: Window?, window: Window?) -> Bool {
+  was is none and window is not none and role == Role.technician.number
 }

@@ -2,9 +2,10 @@
 import time { Date }
 import ./clock { add_days, CourtClock }
 import ./days { CourtDay, Day, Period }
+import ./deadlines { Extension, extension, landings }
 import ./policy { weekday_of }
 import ./spans { merge, Span }
-import ./state { Downtime, Service, State }
+import ./state { Downtime, Name, Service, State }
 
 // The last day takes filings, so each deadline lands inside the run.
 pub data Timeline { name: Text, service: Service, days: List<Day> }
@@ -44,15 +45,16 @@ fn between(state: State, first: Date, last: Date) -> List<Timeline> {
   calendar = first.through(last).map(date => Frozen.of(court_day(state, clock, date)))
   whole = Span { start: clock.whole_day(first).start, end: clock.whole_day(last).end }
   outages = state.outages_in(whole).map(((_, outage)) => outage.downtime)
+  windows = state.windows_in(:booked, whole).map(((_, window)) => window.downtime)
 
   state.services.all().to_list().map(((name, service)) => {
-    unexpected = combined(service, outages)
+    (unexpected, planned) = (combined(service, outages), combined(service, windows))
     days = calendar.map(
       day => Day(
         copy day,
         state.deadlines.get((name, day.date)) else 0,
         unexpected.filter_map(span => span.part_in(day.span)),
-        [],
+        planned.filter_map(span => span.part_in(day.span)),
       )
     )
 
@@ -82,4 +84,25 @@ pub fn court_day(state: State, clock: CourtClock, date: Date) -> CourtDay {
     is_closed: state.holidays.has(date) or policy.closed_weekdays.has(weekday_of(date)),
     periods,
   }
+}
+
+// The deadlines that switching those servers off would have a part in extending. `span` has to be
+// within the one that the timelines were made around.
+pub fn extensions(timelines: [Timeline], servers: [Name], span: Span) -> List<Extension> {
+  var found = List<Extension>()
+  for timeline in timelines {
+    days = timeline.days
+    for due, landing in landings(days, timeline.service.stopped_by(servers, span)) {
+      if landing.is_extended_by_window and days[due].deadlines > 0 {
+        found.push(extension(timeline.name, days[due], days[landing.day]))
+      }
+    }
+  }
+
+  found
+}
+
+// The same for one window, as the records now stand.
+pub fn extensions_by(state: State, downtime: Downtime) -> List<Extension> {
+  extensions(around(state, downtime.span), downtime.servers, downtime.span)
 }

@@ -1,0 +1,116 @@
+// The routes for proposing maintenance windows, and for looking at them.
+import error
+import format
+import json { Json }
+import server/http { Created, Reply, Request, Response, SignedIn }
+import server/saved_state { Tx }
+import server/verbs { Verbs }
+import ./access { Technician }
+import ./clock { CourtClock, minute_of }
+import ./deadlines { Extension }
+import ./downtime { DowntimeView, NewDowntime }
+import ./listing { Wanted }
+import ./state { Action, database, Event, longest_downtime, State, Window }
+import ./timelines { extensions_by }
+
+pub fn add_routes(edit router: http.Router<Text>) {
+  router.read("GET /windows", list)
+  router.read("GET /windows/:id", show)
+  router.write("POST /windows", propose)
+}
+
+pub const longest_notice = 366 * 24 * 60  // in minutes
+const max_upcoming = 500
+
+pub data Summary is Json { id: Text, status: Text, downtime: format.Flat<DowntimeView> }
+
+pub fn summary(clock: CourtClock, id: Str, window: Window, now: Moment) -> Summary {
+  is_expired = window.status == :pending and window.downtime.has_begun(now)
+  Summary {
+    id,
+    status: if is_expired { "expired" } else { window.status.name },
+    downtime: format.Flat(downtime.view(clock, window.downtime)),
+  }
+}
+
+data EventView is Json { action: Action, at: Text, by: Text }
+
+pub data WindowView is Json {
+  summary: format.Flat<Summary>,
+  deadlines_extended: Int,
+  extensions: List<Extension>,
+  events: List<EventView>,
+}
+
+pub fn view(
+  state: State,
+  id: Str,
+  window: Window,
+  take extensions: List<Extension>,
+  now: Moment,
+) -> WindowView {
+  clock = state.required_court().clock()
+  WindowView {
+    summary: format.Flat(summary(clock, id, window, now)),
+    deadlines_extended: extensions.sum(each => each.count),
+    extensions,
+    events: window.events.map(event => EventView {
+      action: event.action,
+      at: clock.show(event.at),
+      by: event.by.name,
+    }),
+  }
+}
+
+pub fn event_by_author(tx: Tx, action: Action) -> Event {
+  Event { action, at: minute_of(tx.now), by: downtime.author(tx) }
+}
+
+data WindowList is Json { windows: List<Summary>, next: Text? }
+
+fn list(_: SignedIn<Text>, request: Request, wanted: Wanted) -> WindowList {
+  now = Clock.now()
+  database.read(request, state => {
+    clock = state.required_court().clock()
+    from = clock.whole_day(wanted.from).start
+    rows = state.windows.all_by(it => it.start).from(from - longest_downtime)
+    page = rows.page(wanted.cursor, wanted.limit, (id, window) => {
+      if window.downtime.span.end > from { summary(clock, id, window, now) } else { none }
+    })
+
+    WindowList { windows: page.items, next: page.next }
+  })
+}
+
+fn show(_: SignedIn<Text>, request: Request, id: Str) -> WindowView {
+  now = Clock.now()
+  database.read(request, state => {
+    window = error.found(state.windows.get(id))
+    view(state, id, window, extensions_by(state, window.downtime), now)
+  })
+}
+
+fn propose(technician: Technician, request: Request, new: NewDowntime) -> Response {
+  database.write(request, technician.staff, (state, tx) => {
+    wanted = new.checked(state)
+    if not 0 < wanted.span.start - minute_of(tx.now) <= longest_notice {
+      fail downtime.bad_field("start", "must be in the next 366 days")
+    }
+
+    if state.count_upcoming(:pending, tx.now) + state.count_upcoming(:booked, tx.now)
+        >= max_upcoming {
+      fail error.conflict("500 windows are pending or booked already", code: "too_many_windows")
+    }
+
+    extensions = extensions_by(state, wanted)
+    window = Window {
+      downtime: wanted,
+      status: if extensions.is_empty() { :booked } else { :pending },
+      events: [event_by_author(tx, :proposed)],
+    }
+
+    id = tx.new_id()
+    state.windows.insert(id, window)
+    Created(view(state, id, window, extensions, tx.now)).respond()
+  })
+}

@@ -1,0 +1,79 @@
+import tasks
+import server/scenarios { move_clock }
+import ./scenes { downtime_of, extended, open_office, with_server }
+
+test "a window that extends no deadline is booked at once" with scenarios {
+  with_server(() => {
+    office = open_office()
+    office.set_deadlines("filing", "02", 120)
+    harmless = [
+      office.propose("db", "02 00:00", "02 07:00"),      // 60 minutes of it count
+      office.propose("portal", "02 09:00", "02 18:00"),  // appeals has no deadlines
+      office.propose("db", "03 09:00", "03 18:00"),      // nothing is due that day
+    ]
+
+    expect harmless.all(window => window.text_at("status") == "booked")
+    expect office.filing_on("02", "unavailable_minutes") == "420"
+    expect office.clerk.get("/windows?from=2027-03-03").int_at("windows.size") == 1
+  })
+}
+
+test "a window that would extend a deadline waits, and isn't downtime meanwhile" with scenarios {
+  with_server(() => {
+    office = open_office()
+    office.set_deadlines("filing", "05", 120)
+    window = office.propose("web", "05 22:30", "05 23:01")
+    expect window.status() == 201 and window.text_at("status") == "pending"
+    expect window.json_at("extensions") == extended([("05", 120, "08")])
+    expect office.filing_on("05", "unavailable_minutes") == "0"
+
+    move_clock(24h * 5)
+    expect office.status_of(window) == "expired"
+  })
+}
+
+test "a window waits if it crosses the threshold only with others" with scenarios {
+  with_server(() => {
+    office = open_office()
+    office.set_deadlines("filing", "01", 120)
+    _ = office.report("db", "01 05:00", "01 06:20")
+    expect office.propose("web", "01 10:00", "01 10:20").text_at("status") == "booked"
+    expect office.propose("db", "01 10:10", "01 10:40").text_at("status") == "booked"
+    expect office.propose("web", "01 15:00", "01 15:01").text_at("status") == "pending"
+  })
+}
+
+test "a window waits for the deadlines that were carried to its day" with scenarios {
+  with_server(() => {
+    office = open_office()
+    office.set_deadlines("filing", "01", 120)
+    office.set_deadlines("filing", "06", 3)
+    _ = office.report("web", "01 06:00", "01 08:00")
+    expect office.propose("web", "02 10:00", "02 12:00").json_at("extensions")
+      == extended([("01", 120, "03")])
+    expect office.propose("web", "08 10:00", "08 12:00").json_at("extensions")
+      == extended([("06", 3, "09")])
+  })
+}
+
+test "of two windows that are proposed together and cross together, one waits" with scenarios {
+  with_server(() => {
+    office = open_office()
+    office.set_deadlines("filing", "02", 120)
+    statuses = simulate(only: [], () => tasks.map_index(2, i => {
+      office.propose("web", "02 1{i}:00", "02 1{i}:40").text_at("status")
+    }))
+
+    expect statuses.sorted() == ["booked", "pending"]
+  })
+}
+
+test "only a technician proposes, and only for the coming year" with scenarios {
+  with_server(() => {
+    office = open_office()
+    body = downtime_of("web", "03 10:00", "03 11:00")
+    expect office.clerk.post("/windows", body).status() == 403
+    expect office.technician.post("/windows", body.replace("2027", "2028")).status() == 400
+    expect office.propose("web", "01 06:00", "01 07:00").status() == 400
+  })
+}

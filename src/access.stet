@@ -27,6 +27,17 @@ pub Technician is verbs.Caller<Text> {
   }
 }
 
+pub check Clerk { pub staff: Staff<Text> }
+
+pub Clerk is verbs.Caller<Text> {
+  checks = ["clerk"]
+
+  fn admit(take by: Staff<Text>, _given: (), edit _tx: verbs.NoDatabase) -> Clerk {
+    require_role(by, :clerk)
+    Clerk { staff: by }
+  }
+}
+
 fn require_role(staff: Staff<Text>, role: Role) {
   claim succeeds == (staff.role == role.number)
 

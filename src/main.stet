@@ -16,6 +16,7 @@ import ./services
 import ./outages
 import ./statements
 import ./windows
+import ./decisions
 import ./roles { Role }
 import ./state { database }
 
@@ -27,6 +28,7 @@ fn add_routes(edit router: http.Router<Text>) {
   outages.add_routes(edit router)
   statements.add_routes(edit router)
   windows.add_routes(edit router)
+  decisions.add_routes(edit router)
   router.health("/healthz", () => true)
 }
 

@@ -92,3 +92,14 @@ pub fn Office.propose(self, server: Str, start: Str, end: Str) -> Reply {
 pub fn Office.status_of(self, proposed: Reply) -> Text {
   @technician.get("/windows/{proposed.text_at("id")}").text_at("status")
 }
+
+// The body that approves a window as it was shown.
+pub fn approval_of(shown: Reply) -> Text {
+  json.object().put("fingerprint", shown.text_at("fingerprint")).finish()
+}
+
+// The clerk looks at the window, and then approves what they saw.
+pub fn Office.approve(self, proposed: Reply) -> Reply {
+  path = "/windows/{proposed.text_at("id")}"
+  @clerk.post("{path}/approve", approval_of(@clerk.get(path)))
+}

@@ -4,6 +4,7 @@ import time { Date }
 import server/saved_state { Tx }
 import server/store
 import ./clock { CourtClock, minute_of, ZoneName }
+import ./deadlines { Extension }
 import ./history { History }
 import ./policy { Policy }
 import ./roles { Role }
@@ -54,12 +55,17 @@ pub OutageIndexes is store.Indexes<Text, Outage> {
 }
 
 // Only a booked window is downtime. A pending one is waiting for a clerk.
-pub type Status = pending | booked
+pub type Status = pending | booked | rejected
 
-pub type Action = proposed
+pub type Action = proposed | approved | rejected
 pub data Event { action: Action, at: Minute, by: Person }
 
-pub data Window { downtime: Downtime, status: Status, events: List<Event> }
+pub data Window {
+  downtime: Downtime,
+  status: Status,
+  approved: List<Extension> = [],  // what a clerk accepted in booking it
+  events: List<Event>,
+}
 
 pub data WindowIndexes { start: store.Index<Int>, status: store.Index<(Text, Int)> }
 
@@ -195,7 +201,14 @@ pub State is saved_state.Stored {
   }
 }
 
-// `was` is none for a new window, and `window` for one that's removed.
-fn is_allowed_step(role: Int, was: Window?, window: Window?) -> Bool {
-  was is none and window is not none and role == Role.technician.number
+// `old_row` is none for a new window, and `new_row` for one that's removed.
+fn is_allowed_step(role: Int, old_row: Window?, new_row: Window?) -> Bool {
+  window = new_row else return false
+  was = old_row else return role == Role.technician.number and window.approved.is_empty()
+  if window.downtime != was.downtime { return false }
+
+  match (was.status, window.status) {
+    (:pending, :booked) | (:pending, :rejected) => role == Role.clerk.number
+    else => false
+  }
 }

@@ -1,7 +1,9 @@
 // The routes for proposing maintenance windows, and for looking at them.
+import codec
 import error
 import format
 import json { Json }
+import sha256
 import server/http { Created, Reply, Request, Response, SignedIn }
 import server/saved_state { Tx }
 import server/verbs { Verbs }
@@ -39,6 +41,8 @@ pub data WindowView is Json {
   summary: format.Flat<Summary>,
   deadlines_extended: Int,
   extensions: List<Extension>,
+  fingerprint: Text,  // A clerk sends this back to approve those extensions.
+  approved: List<Extension>,
   events: List<EventView>,
 }
 
@@ -53,13 +57,19 @@ pub fn view(
   WindowView {
     summary: format.Flat(summary(clock, id, window, now)),
     deadlines_extended: extensions.sum(each => each.count),
+    fingerprint: fingerprint(extensions),
     extensions,
+    approved: window.approved,
     events: window.events.map(event => EventView {
       action: event.action,
       at: clock.show(event.at),
       by: event.by.name,
     }),
   }
+}
+
+pub fn fingerprint(extensions: List<Extension>) -> Text {
+  codec.hex(sha256.sha256(json.encode(extensions))[..12])
 }
 
 pub fn event_by_author(tx: Tx, action: Action) -> Event {

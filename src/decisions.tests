@@ -1,0 +1,68 @@
+import tasks
+import server/scenarios { move_clock }
+import ./scenes { approval_of, extended, Office, open_office, with_server }
+
+fn office_with_deadlines() -> Office {
+  office = open_office()
+  office.set_deadlines("filing", "02", 120)
+  office
+}
+
+test "only a clerk's approval books a window that extends deadlines" with scenarios {
+  with_server(() => {
+    office = office_with_deadlines()
+    window = office.propose("web", "02 10:00", "02 12:00")
+    for other in [office.technician, office.admin] {
+      expect other.post("/windows/{window.text_at("id")}/approve", approval_of(window)).status()
+        == 403
+    }
+
+    approved = office.approve(window)
+    expect approved.text_at("status") == "booked" and approved.text_at("events.1.by") == "clara"
+    expect approved.json_at("approved") == extended([("02", 120, "03")])
+    expect office.filing_on("02", "revised_deadlines") == extended([("02", 120, "03")])
+    expect office.approve(window).text_at("error") == "not_pending"
+  })
+}
+
+test "an approval is refused if the extensions have changed since they were shown" with scenarios {
+  with_server(() => {
+    office = office_with_deadlines()
+    window = office.propose("web", "02 10:00", "02 12:00")
+    office.set_deadlines("filing", "02", 900)
+    stale = office.clerk.post("/windows/{window.text_at("id")}/approve", approval_of(window))
+    expect stale.status() == 409 and stale.text_at("error") == "stale"
+    expect office.approve(window).int_at("deadlines_extended") == 900
+  })
+}
+
+test "a window can't be approved once it's rejected or its start has come" with scenarios {
+  with_server(() => {
+    office = office_with_deadlines()
+    (first, second) =
+      (office.propose("web", "02 10:00", "02 12:00"), office.propose("web", "02 06:00", "02 08:00"))
+    expect office.clerk.post("/windows/{first.text_at("id")}/reject", "").text_at("status")
+      == "rejected"
+    expect office.approve(first).status() == 409
+    move_clock(24h)
+    expect office.approve(second).status() == 409
+    expect office.filing_on("02", "unavailable_minutes") == "0"
+  })
+}
+
+test "when a window is approved and rejected at once, only one succeeds" with scenarios {
+  with_server(() => {
+    office = office_with_deadlines()
+    window = office.propose("web", "02 10:00", "02 12:00")
+    path = "/windows/{window.text_at("id")}"
+    statuses = simulate(only: [], () => tasks.map_index(2, i => {
+      office.clerk.post(
+        if i == 0 { "{path}/approve" } else { "{path}/reject" },
+        approval_of(window),
+      ).status()
+    }))
+
+    expect statuses.sorted() == [200, 409]
+    expect office.status_of(window) == if statuses[0] == 200 { "booked" } else { "rejected" }
+  })
+}

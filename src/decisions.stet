@@ -4,14 +4,19 @@ import json { Json }
 import server/http { Request, Response }
 import server/saved_state { Tx }
 import server/verbs { Verbs }
-import ./access { Clerk }
-import ./state { Action, database, State, Window }
+import ./access { Clerk, Technician }
+import ./clock { minute_of, Timestamp }
+import ./spans { Span }
+import ./state { Action, database, Downtime, State, Window }
 import ./timelines { extensions_by }
 import ./windows { event_by_author, fingerprint }
+import ./downtime
 
 pub fn add_routes(edit router: http.Router<Text>) {
   router.write("POST /windows/:id/approve", approve)
   router.write("POST /windows/:id/reject", reject)
+  router.write("POST /windows/:id/cancel", cancel)
+  router.write("POST /windows/:id/finish", finish)
 }
 
 data Approval is Json { fingerprint: Text }
@@ -47,6 +52,56 @@ fn pending_window(state: State, id: Str, now: Moment) -> Window {
   }
 
   window
+}
+
+fn cancel(technician: Technician, request: Request, id: Str) -> Response {
+  database.write(request, technician.staff, (state, tx) => {
+    window = error.found(state.windows.get(id))
+    if window.status is not (:pending | :booked) or window.downtime.has_begun(tx.now) {
+      fail error.conflict(
+        "only a pending or booked window that hasn't begun can be canceled",
+        code: "not_upcoming",
+      )
+    }
+
+    save(edit state, tx, id, Window { ..window, status: :canceled, approved: [] }, :canceled)
+  })
+}
+
+data Ending is Json { end: Timestamp }
+
+// Records that the servers came back early. An end at the start says that they never went down.
+fn finish(technician: Technician, request: Request, id: Str, ending: Ending) -> Response {
+  database.write(request, technician.staff, (state, tx) => {
+    var window = error.found(state.windows.get(id))
+    if window.status != :booked or not window.downtime.has_begun(tx.now) {
+      fail error.conflict("only a booked window that has begun can be finished", code: "not_begun")
+    }
+
+    (booked, end) = (window.downtime.span, minute_of(ending.end))
+    if not booked.start <= end <= min(booked.end, minute_of(tx.now)) {
+      fail downtime.bad_field("end", "must be inside the window, and not in the future")
+    }
+
+    if end == booked.start {
+      return save(
+        edit state,
+        tx,
+        id,
+        Window { ..window, status: :canceled, approved: [] },
+        :canceled,
+      )
+    }
+
+    window.downtime = Downtime { ..window.downtime, span: Span { start: booked.start, end } }
+    state.windows.put(id, window)
+
+    // An approval mustn't outlast the downtime that it was for.
+    still_extended =
+      Set.of(extensions_by(state, window.downtime).map(each => (each.service, each.due)))
+    window.approved.retain(each => still_extended.has((each.service, each.due)))
+    save(edit state, tx, id, window, :finished)
+  })
 }
 
 fn save(edit state: State, tx: Tx, id: Str, take window: Window, action: Action) -> Response {

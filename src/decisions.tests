@@ -66,3 +66,35 @@ test "when a window is approved and rejected at once, only one succeeds" with sc
     expect office.status_of(window) == if statuses[0] == 200 { "booked" } else { "rejected" }
   })
 }
+
+test "canceling a window takes its extensions back, until it has begun" with scenarios {
+  with_server(() => {
+    office = office_with_deadlines()
+    window = office.approve(office.propose("web", "02 10:00", "02 12:00"))
+    expect office.cancel(window).text_at("status") == "canceled"
+    expect office.filing_on("02", "revised_deadlines") == "[]"
+    expect office.cancel(window).status() == 409 and office.approve(window).status() == 409
+
+    begun = office.propose("web", "02 06:00", "02 06:30")
+    move_clock(24h)
+    expect office.cancel(begun).status() == 409
+  })
+}
+
+test "a window that finishes early counts only for as long as it lasted" with scenarios {
+  with_server(() => {
+    office = office_with_deadlines()
+    window = office.approve(office.propose("web", "02 10:00", "02 12:00"))
+    expect office.finish(window, "02 10:45").status() == 409
+
+    move_clock(29h)  // to 11:00
+    for end in ["02 09:59", "02 11:01"] { expect office.finish(window, end).status() == 400 }
+    expect office.finish(window, "02 10:45").json_at("approved") == "[]"
+    expect office.filing_on("02", "unavailable_minutes") == "45"
+    expect office.filing_on("02", "revised_deadlines") == "[]"
+    expect office.finish(window, "02 10:46").status() == 400
+
+    expect office.finish(window, "02 10:00").text_at("status") == "canceled"
+    expect office.filing_on("02", "unavailable_minutes") == "0"
+  })
+}

@@ -103,3 +103,14 @@ pub fn Office.approve(self, proposed: Reply) -> Reply {
   path = "/windows/{proposed.text_at("id")}"
   @clerk.post("{path}/approve", approval_of(@clerk.get(path)))
 }
+
+pub fn Office.cancel(self, proposed: Reply) -> Reply {
+  @technician.post("/windows/{proposed.text_at("id")}/cancel", "")
+}
+
+pub fn Office.finish(self, proposed: Reply, end: Str) -> Reply {
+  @technician.post(
+    "/windows/{proposed.text_at("id")}/finish",
+    json.object().put("end", at(end)).finish(),
+  )
+}

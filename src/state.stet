@@ -55,9 +55,9 @@ pub OutageIndexes is store.Indexes<Text, Outage> {
 }
 
 // Only a booked window is downtime. A pending one is waiting for a clerk.
-pub type Status = pending | booked | rejected
+pub type Status = pending | booked | rejected | canceled
 
-pub type Action = proposed | approved | rejected
+pub type Action = proposed | approved | rejected | canceled | finished
 pub data Event { action: Action, at: Minute, by: Person }
 
 pub data Window {
@@ -205,10 +205,21 @@ pub State is saved_state.Stored {
 fn is_allowed_step(role: Int, old_row: Window?, new_row: Window?) -> Bool {
   window = new_row else return false
   was = old_row else return role == Role.technician.number and window.approved.is_empty()
-  if window.downtime != was.downtime { return false }
+
+  // A window is never moved or made longer, and only a clerk adds to what's approved.
+  (from, to) = (was.downtime, window.downtime)
+  if to.servers != from.servers or to.span.start != from.span.start or to.span.end > from.span.end {
+    return false
+  }
+
+  if role != Role.clerk.number and not window.approved.all(each => was.approved.has(each)) {
+    return false
+  }
 
   match (was.status, window.status) {
     (:pending, :booked) | (:pending, :rejected) => role == Role.clerk.number
+    (:pending, :canceled) | (:booked, :canceled) | (:booked, :booked) =>
+      role == Role.technician.number
     else => false
   }
 }

@@ -65,3 +65,11 @@ pub data Extension is Json { service: Text, due: Date, count: Int, revised_due: 
 pub fn extension(service: Str, due: Day, landed: Day) -> Extension {
   Extension { service, due: due.court.date, count: due.deadlines, revised_due: landed.court.date }
 }
+
+// Whether approving this extension approves `other` too: it moves no more deadlines, and no
+// further.
+pub fn Extension.allows(self, other: Extension) -> Bool {
+  (other.service, other.due) == (@service, @due)
+    and other.count <= @count
+    and other.revised_due <= @revised_due
+}

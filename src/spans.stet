@@ -19,6 +19,14 @@ pub fn Span.part_in(self, period: Span) -> Span? {
   }
 }
 
+// From the first start to the last end, or none if there are no spans.
+pub fn enclosing(spans: [Span]) -> Span? {
+  Span {
+    start: try spans.map(span => span.start).min(),
+    end: try spans.map(span => span.end).max(),
+  }
+}
+
 pub spec fn covers(spans: [Span], minute: Int) -> Bool {
   any span in spans { span.start <= minute < span.end }
 }

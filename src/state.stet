@@ -3,6 +3,7 @@ import error
 import time { Date }
 import server/saved_state { Tx }
 import server/store
+import ./approvals
 import ./clock { CourtClock, minute_of, ZoneName }
 import ./deadlines { Extension }
 import ./history { History }
@@ -57,8 +58,10 @@ pub OutageIndexes is store.Indexes<Text, Outage> {
 // Only a booked window is downtime. A pending one is waiting for a clerk.
 pub type Status = pending | booked | rejected | canceled
 
-pub type Action = proposed | approved | rejected | canceled | finished
-pub data Event { action: Action, at: Minute, by: Person }
+pub type Action = proposed | approved | rejected | canceled | finished | sent_back
+
+// `by` is none for what the service does by itself.
+pub data Event { action: Action, at: Minute, by: Person? }
 
 pub data Window {
   downtime: Downtime,
@@ -119,9 +122,25 @@ pub fn State.windows_in(self, status: Status, span: Span) -> List<(Text, Window)
   found
 }
 
+// The windows with that status that haven't begun, by their start.
+pub fn State.upcoming(self, status: Status, now: Moment) -> List<(Text, Window)> {
+  @windows.all_by(it => it.status).under(status.name).after((status.name, minute_of(now))).to_list()
+}
+
 // How many windows with that status haven't begun.
 pub fn State.count_upcoming(self, status: Status, now: Moment) -> Int {
   @windows.all_by(it => it.status).under(status.name).after((status.name, minute_of(now))).count()
+}
+
+fn State.has_same_setup(self, before: State) -> Bool {
+  @court == before.court
+    and @holidays.all_changes(before.holidays, (_, _, _) => false)
+    and @services.all_changes(before.services, (_, _, _) => false)
+    and @deadlines.all_changes(before.deadlines, (_, _, _) => false)
+}
+
+fn State.has_same_outages(self, before: State) -> Bool {
+  @outages.all_changes(before.outages, (_, _, _) => false)
 }
 
 pub const database = saved_state.Database<State>.new()
@@ -129,23 +148,30 @@ pub const database = saved_state.Database<State>.new()
 pub State is saved_state.Stored {
   keeps_members = true
 
+  // This is here so that no route can forget it. A change such as a login needn't pay for it.
+  fn add_to_change(before: State, edit after: State, edit tx: Tx) {
+    has_same_windows = after.windows.all_changes(before.windows, (_, _, _) => false)
+    if has_same_windows and after.has_same_setup(before) and after.has_same_outages(before) {
+      return
+    }
+
+    approvals.send_back_unapproved(edit after, tx.now) catch _ {
+      panic("a court that has windows is set up")
+    }
+  }
+
   fn rules(before: State, after: State, edit tx: Tx) {
     // A new table won't compile until it's listed here.
-    State { court, holidays, services, deadlines, outages, windows } = after
+    State { court, holidays, services, deadlines: _, outages, windows } = after
 
-    same_setup = court == before.court
-      and holidays.all_changes(before.holidays, (_, _, _) => false)
-      and services.all_changes(before.services, (_, _, _) => false)
-      and deadlines.all_changes(before.deadlines, (_, _, _) => false)
     tx.guard_rule(
       "only an administrator sets up the court",
-      tx.role == Role.administrator.number or same_setup,
+      tx.role == Role.administrator.number or after.has_same_setup(before),
     )
 
-    same_outages = outages.all_changes(before.outages, (_, _, _) => false)
     tx.guard_rule(
       "only a technician reports outages",
-      tx.role == Role.technician.number or same_outages,
+      tx.role == Role.technician.number or after.has_same_outages(before),
     )
 
     allowed_steps =
@@ -220,6 +246,7 @@ fn is_allowed_step(role: Int, old_row: Window?, new_row: Window?) -> Bool {
     (:pending, :booked) | (:pending, :rejected) => role == Role.clerk.number
     (:pending, :canceled) | (:booked, :canceled) | (:booked, :booked) =>
       role == Role.technician.number
+    (:booked, :pending) => true  // Anyone's change may send a window back to the clerks.
     else => false
   }
 }

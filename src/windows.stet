@@ -35,7 +35,7 @@ pub fn summary(clock: CourtClock, id: Str, window: Window, now: Moment) -> Summa
   }
 }
 
-data EventView is Json { action: Action, at: Text, by: Text }
+data EventView is Json { action: Action, at: Text, by: Text? }
 
 pub data WindowView is Json {
   summary: format.Flat<Summary>,
@@ -63,7 +63,7 @@ pub fn view(
     events: window.events.map(event => EventView {
       action: event.action,
       at: clock.show(event.at),
-      by: event.by.name,
+      by: event.by?.name,
     }),
   }
 }

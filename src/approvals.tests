@@ -1,0 +1,97 @@
+import server/scenarios { move_clock }
+import ./scenes { extended, open_office, usual_court, with_server }
+
+type Surprise = outage | stricter_threshold | holiday_removed | new_deadlines | new_server
+
+test "a booked window goes back to the clerks once it would extend a deadline" with scenarios {
+  surprise = each(Surprise.all)
+  with_server(() => {
+    office = open_office()
+    office.set_deadlines("filing", "01", 120)
+    office.set_deadlines("filing", "02", 5)
+    expect office.admin.put("/holidays/2027-03-02", `{"name":"A holiday"}`).status() == 200
+    windows = [
+      office.propose("web", "01 10:00", "01 10:40"),
+      office.propose("web", "02 10:00", "02 12:00"),
+      office.propose("web", "04 10:00", "04 12:00"),
+      office.propose("portal", "01 23:00", "01 23:10"),
+    ]
+
+    expect windows.all(window => office.status_of(window) == "booked")
+    affected = match surprise {
+      :outage => {
+        _ = office.report("db", "01 06:00", "01 06:21")
+        0
+      }
+      :stricter_threshold => {
+        _ = office.admin.put("/court", usual_court.replace(":60", ":39"))
+        0
+      }
+      :holiday_removed => {
+        _ = office.admin.delete("/holidays/2027-03-02")
+        1
+      }
+      :new_deadlines => {
+        office.set_deadlines("filing", "04", 1)
+        2
+      }
+      :new_server => {
+        _ = office.admin.put("/services/filing", `{"servers":["web","portal"]}`)
+        3
+      }
+    }
+
+    for at, window in windows {
+      expect office.status_of(window) == if at == affected { "pending" } else { "booked" }
+    }
+
+    approved = office.approve(windows[affected])
+    expect approved.text_at("events.1.action") == "sent_back"
+    expect windows.all(window => office.status_of(window) == "booked")
+  })
+}
+
+test "an approval covers the combination, and no more deadlines than the clerk saw" with scenarios {
+  with_server(() => {
+    office = open_office()
+    office.set_deadlines("filing", "02", 120)
+    first = office.propose("web", "02 10:00", "02 10:40")
+    second = office.approve(office.propose("web", "02 14:00", "02 14:40"))
+    office.set_deadlines("filing", "02", 119)
+    expect office.status_of(first) == "booked" and office.status_of(second) == "booked"
+
+    office.set_deadlines("filing", "02", 121)
+    expect office.status_of(first) == "pending" and office.status_of(second) == "pending"
+  })
+}
+
+test "an approval doesn't cover a later date than the clerk saw" with scenarios {
+  with_server(() => {
+    office = open_office()
+    office.set_deadlines("filing", "02", 120)
+    approved = office.approve(office.propose("web", "02 10:00", "02 12:00"))
+    next_day = office.propose("web", "03 10:00", "03 10:40")
+    move_clock(48h)
+    _ = office.report("db", "03 06:00", "03 06:30")
+    expect office.status_of(next_day) == "pending"
+    expect office.status_of(approved) == "booked"  // It has happened.
+    expect office.filing_on("02", "revised_deadlines") == extended([("02", 120, "03")])
+  })
+}
+
+test "an approval still counts after its window is over, and not after it's canceled"
+    with scenarios {
+  is_canceled = each(false, true)
+  with_server(() => {
+    office = open_office()
+    office.set_deadlines("filing", "01", 120)
+    later = office.propose("web", "02 10:00", "02 12:00")
+    earlier = office.approve(office.propose("web", "01 10:00", "01 12:00"))
+    expect earlier.json_at("approved") == extended([("01", 120, "03")])
+
+    if is_canceled { expect office.cancel(earlier).status() == 200 }
+    move_clock(24h)
+    _ = office.report("db", "01 23:00", "01 23:05")
+    expect office.status_of(later) == if is_canceled { "pending" } else { "booked" }
+  })
+}

@@ -21,16 +21,16 @@ pub fn NewDowntime.checked(self, state: State) -> Downtime {
     fail bad_field("end", "must be after the start, by 31 days at most")
   }
 
-  check_servers(state, @servers)
+  check_servers(state, "servers", @servers)
   Downtime { servers: @servers, span: Span { start, end }, reason: @reason }
 }
 
 // A misspelled server would stop no service, and so its downtime would look harmless.
-pub fn check_servers(state: State, servers: [Name]) {
+pub fn check_servers(state: State, field: Literal, servers: [Name]) {
   services = state.services.all().values()
   for server in servers {
     if not services.any(service => service.servers.ever(listed => listed.has(server))) {
-      fail bad_field("servers", "must each be behind some service")
+      fail bad_field(field, "must each be behind some service")
     }
   }
 }

@@ -17,6 +17,7 @@ import ./outages
 import ./statements
 import ./windows
 import ./decisions
+import ./ranking
 import ./roles { Role }
 import ./state { database }
 
@@ -29,6 +30,7 @@ fn add_routes(edit router: http.Router<Text>) {
   statements.add_routes(edit router)
   windows.add_routes(edit router)
   decisions.add_routes(edit router)
+  ranking.add_routes(edit router)
   router.health("/healthz", () => true)
 }
 

@@ -12,6 +12,7 @@ import ./clock { CourtClock, minute_of }
 import ./deadlines { Extension }
 import ./downtime { DowntimeView, NewDowntime }
 import ./listing { Wanted }
+import ./spans { Minute }
 import ./state { Action, database, Event, longest_downtime, State, Window }
 import ./timelines { extensions_by }
 
@@ -21,8 +22,12 @@ pub fn add_routes(edit router: http.Router<Text>) {
   router.write("POST /windows", propose)
 }
 
-pub const longest_notice = 366 * 24 * 60  // in minutes
+const longest_notice = 366 * 24 * 60  // in minutes
 const max_upcoming = 500
+
+pub fn may_start_at(start: Minute, now: Moment) -> Bool {
+  0 < start - minute_of(now) <= longest_notice
+}
 
 pub data Summary is Json { id: Text, status: Text, downtime: format.Flat<DowntimeView> }
 
@@ -103,7 +108,7 @@ fn show(_: SignedIn<Text>, request: Request, id: Str) -> WindowView {
 fn propose(technician: Technician, request: Request, new: NewDowntime) -> Response {
   database.write(request, technician.staff, (state, tx) => {
     wanted = new.checked(state)
-    if not 0 < wanted.span.start - minute_of(tx.now) <= longest_notice {
+    if not may_start_at(wanted.span.start, tx.now) {
       fail downtime.bad_field("start", "must be in the next 366 days")
     }
 

@@ -1,0 +1,122 @@
+// Tests of the whole server: who may call each route, and what survives a fault.
+import json
+import tasks
+import server/access_test { Customer }
+import server/request_search
+import server/scenarios { checkpoint, move_clock, Reply, TestClient }
+import ./scenes { at, downtime_of, hire, log_in, Office, open_office, usual_court, with_server }
+
+fn propose_once(office: Office, i: Int) -> Reply {
+  office.technician.with_header("idempotency-key", "key-{i}")
+    .post("/windows", downtime_of("web", "02 1{i}:00", "02 1{i}:40"))
+}
+
+test "whatever fails, an acknowledged window is kept, and a retry doesn't propose it twice"
+    with scenarios {
+  set_time_limit(2m)
+  with_server(() => {
+    office = open_office()
+    office.set_deadlines("filing", "02", 120)
+    replies = simulate(() => tasks.map_index(2, i => propose_once(office, i)))
+    for reply in replies {
+      if reply.end is :status(201) { expect office.status_of(reply) == reply.text_at("status") }
+    }
+
+    retries = tasks.map_index(2, i => propose_once(office, i))
+    expect retries.map(reply => office.status_of(reply)).sorted() == ["booked", "pending"]
+    expect office.clerk.get("/windows").int_at("windows.size") == 2
+  })
+}
+
+test "whatever fails, an outage is never saved without sending back the window that it affects"
+    with scenarios {
+  set_time_limit(2m)
+  with_server(() => {
+    office = open_office()
+    office.set_deadlines("filing", "01", 120)
+    window = office.propose("web", "01 20:00", "01 20:40")
+    reply =
+      simulate(() => office.technician.post("/outages", downtime_of("db", "01 06:00", "01 06:30")))
+
+    is_saved = office.clerk.get("/outages").int_at("outages.size") == 1
+    expect is_saved or reply.end is not :status(201)
+    expect office.status_of(window) == if is_saved { "pending" } else { "booked" }
+  })
+}
+
+// The administrator sets the court up once, since everyone works for the same one.
+fn with_court(scene: fn()) {
+  with_server(() => {
+    office = open_office()
+    office.set_deadlines("filing", "02", 2)
+    scene()
+  })
+}
+
+// Adds a person for each role, and takes a window and an outage through each of their steps.
+fn set_up_staff(name: Str) -> Customer {
+  admin = log_in("ada")
+  office = Office {
+    admin,
+    clerk: hire(admin, "{name}-clerk", "clerk"),
+    technician: hire(admin, "{name}-technician", "technician"),
+  }
+
+  _ = admin.put(
+    "/court",
+    usual_court.replace("]}", `],"closed_weekdays":["sunday"],"since":"2027-03-01T12:00:00Z"}`),
+  )
+  _ = admin.put("/services/{name}", `{"servers":["web"]}`)
+  _ = admin.put("/holidays/2027-03-04", json.object().put("name", name).finish())
+  office.set_deadlines("filing", "03", 2)
+
+  outage = office.report("web", "01 05:00", "01 06:00")
+  _ = office.technician.put("/outages/{outage}", downtime_of("web", "01 05:00", "01 06:30"))
+  _ = office.cancel(office.approve(office.propose("web", "02 10:00", "02 12:00")))
+  _ = office.propose("db", "03 10:00", "03 12:00")
+  _ = office.clerk.get("/statements/2027-03-02")
+  _ = office.clerk.get("/slots?server=web&minutes=60&from={at("20 09:00")}&to={at("20 12:00")}")
+
+  soon = Moment.from_seconds((checkpoint().at / 60_000 + 2) * 60)
+  brief = json.object()
+    .put("servers", ["portal"])
+    .put("start", soon)
+    .put("end", soon + 30m)
+    .put("reason", name)
+  begun = office.technician.post("/windows", brief.finish()).text_at("id")
+  move_clock(5m)
+  _ = office.technician.post(
+    "/windows/{begun}/finish",
+    json.object().put("end", soon + 1m).finish(),
+  )
+
+  change = json.object()
+    .put("old_password", "{name}-spare password")
+    .put("new_password", "a better password")
+  _ = hire(admin, "{name}-spare", "clerk").post("/password", change.finish())
+
+  Customer {
+    people: [admin, office.clerk, office.technician],
+    refused: [
+      (
+        office.clerk,
+        "POST PUT DELETE /* except /windows/:id/approve /windows/:id/reject /login /logout /password",
+      ),
+      (
+        office.technician,
+        "POST PUT DELETE /* except /outages/* /windows /windows/:id/cancel /windows/:id/finish /login /logout /password",
+      ),
+      (admin, "POST PUT DELETE /windows/*"),
+      (admin, "POST PUT DELETE /outages/*"),
+    ],
+  }
+}
+
+test "each role is refused the others' routes, and a stranger sees nothing" with scenarios {
+  set_time_limit(5m)
+  access_test.run(with_court, set_up_staff, [:shared("/*")])
+}
+
+test "no sequence of requests breaks a rule" (seed: request_search.Seed) with scenarios {
+  request_search.run(with_court, seed, set_up_staff)
+}

@@ -1,0 +1,84 @@
+// These break the rules in `State.rules` on purpose. The routes never do, so nothing else would
+// notice if one were weakened.
+import ./clock { WallTime }
+import ./policy { Threshold }
+
+const monday: Date = Date { year: 2027, month: 3, day: 1 }
+
+fn an_hour(start: Minute = 0) -> Downtime {
+  Downtime { servers: ["web"], span: Span { start, end: start + 60 }, reason: "a disk" }
+}
+
+fn a_court() -> Court {
+  all_day = Threshold {
+    from: WallTime { minutes: 0 },
+    to: WallTime { minutes: 1440 },
+    tolerated_minutes: 60,
+  }
+
+  Court {
+    time_zone: "America/Sao_Paulo",
+    policy: History { first: Policy { thresholds: [all_day], closed_weekdays: [] } },
+  }
+}
+
+fn a_window(status: Status) -> Window { Window { downtime: an_hour(), status, events: [] } }
+
+// Whether someone in that role may make the edit, to a State with a pending and a booked window.
+fn is_allowed(role: Role, make_edit: fn(edit State)) -> Bool {
+  var before = State { court: a_court() }
+  before.services.put("0", Service { servers: History { first: ["web"] } })
+  for status in [Status.pending, :booked] { before.windows.put(status.name, a_window(status)) }
+  var after = copy before, tx = saved_state.fake_tx("someone", Moment.epoch(), role.number)
+  make_edit(edit after)
+  saved_state.run_rules(before, after, edit tx)
+  tx.broken_rule is none
+}
+
+fn who_may(make_edit: fn(edit State)) -> List<Role> {
+  Role.all.filter(role => is_allowed(role, make_edit))
+}
+
+test "only an administrator sets up the court" {
+  expect who_may(state => {
+    state.court = Court {
+      ..a_court(),
+      policy: History { first: Policy { ..a_court().policy.first, closed_weekdays: [:sunday] } },
+    }
+  }) == [:administrator]
+
+  expect who_may(state => state.holidays.put(monday, Holiday { name: "Carnival" }))
+    == [:administrator]
+  expect who_may(state => state.deadlines.put(("filing", monday), 1)) == [:administrator]
+  expect who_may(state => state.services.put("filing", Service { servers: History { first: [] } }))
+    == [:administrator]
+}
+
+test "only a technician reports outages and proposes windows" {
+  outage = Outage { downtime: an_hour(), reported_by: Person { id: "someone", name: "tiago" } }
+  expect who_may(state => state.outages.put("new", outage)) == [:technician]
+  expect who_may(state => state.windows.put("new", a_window(:pending))) == [:technician]
+}
+
+test "only a clerk books a pending window, or adds to what's approved" {
+  expect who_may(state => state.windows.put("pending", a_window(:booked))) == [:clerk]
+
+  extension = Extension { service: "filing", due: monday, count: 1, revised_due: monday }
+  approved = Window { ..a_window(:booked), approved: [extension] }
+  expect who_may(state => state.windows.put(each("new", "booked"), approved)).is_empty()
+}
+
+test "nobody moves or removes a window" {
+  moved = Window { ..a_window(:booked), downtime: an_hour(start: 5) }
+  expect who_may(state => state.windows.put("booked", moved)).is_empty()
+  expect who_may(state => state.windows.remove("booked")).is_empty()
+}
+
+test "there are at most 50 services" {
+  service = Service { servers: History { first: [] } }
+  expect is_allowed(:administrator, state => for i in 0..50 { state.services.put("{i}", service) })
+  expect not is_allowed(
+    :administrator,
+    state => for i in 0..51 { state.services.put("{i}", service) },
+  )
+}

@@ -4,7 +4,7 @@ import json { Json }
 import server/saved_state { Tx }
 import ./clock { CourtClock, minute_of, Timestamp }
 import ./spans { Span }
-import ./state { Description, Downtime, longest_downtime, Name, Person, Servers, State }
+import ./state { Description, Downtime, longest_downtime, Person, Servers, State }
 
 pub type StoppedServers = Servers where not it.is_empty(), "must name a server"
 
@@ -26,7 +26,7 @@ pub fn NewDowntime.checked(self, state: State) -> Downtime {
 }
 
 // A misspelled server would stop no service, and so its downtime would look harmless.
-pub fn check_servers(state: State, field: Literal, servers: [Name]) {
+pub fn check_servers(state: State, field: Literal, servers: Servers) {
   services = state.services.all().values()
   for server in servers {
     if not services.any(service => service.servers.ever(listed => listed.has(server))) {
@@ -39,7 +39,7 @@ pub fn bad_field(field: Literal, reason: error.Sentence) -> error.Error {
   error.with_field(error.bad_request(reason), field)
 }
 
-pub data DowntimeView is Json { servers: List<Name>, start: Text, end: Text, reason: Text }
+pub data DowntimeView is Json { servers: Servers, start: Text, end: Text, reason: Text }
 
 pub fn view(clock: CourtClock, downtime: Downtime) -> DowntimeView {
   DowntimeView {

@@ -8,7 +8,7 @@ import ./clock { minute_of, Timestamp }
 import ./deadlines { Extension }
 import ./downtime { bad_field, check_servers }
 import ./spans { minutes_covered, Span }
-import ./state { database, longest_downtime, Name, State }
+import ./state { database, longest_downtime, Name, Servers, State }
 import ./timelines { extensions, Timeline }
 import ./windows { Summary }
 
@@ -21,7 +21,7 @@ pub fn add_routes(edit router: http.Router<Text>) {
 // takes more bad luck to disrupt a day.
 data Cost is Json { deadlines_extended: Int, counted_minutes: Int }
 
-fn cost_of(all_timelines: [Timeline], servers: [Name], span: Span) -> Cost {
+fn cost_of(all_timelines: [Timeline], servers: Servers, span: Span) -> Cost {
   // Every service has the court's calendar, and a known server belongs to at least one.
   var counted = List<Span>()
   for day in all_timelines[0].days {
@@ -110,15 +110,16 @@ data SlotList is Json { slots: List<Slot> }
 
 fn rank_slots(_: SignedIn<Text>, request: Request, search: Search) -> SlotList {
   if not 1 <= search.server.size <= 32 { fail bad_field("server", "must be given 1 to 32 times") }
+  servers = Set.of(search.server)
   slots = search.slots(Clock.now())
 
   database.read(request, state => {
     clock = state.required_court().clock()
-    check_servers(state, "server", search.server)
+    check_servers(state, "server", servers)
     all_timelines =
       timelines.around(state, Span { start: minute_of(search.from), end: minute_of(search.to) })
 
-    var costed = slots.map(span => (span, cost_of(all_timelines, search.server, span)))
+    var costed = slots.map(span => (span, cost_of(all_timelines, servers, span)))
     costed.sort_by(((span, cost)) => rank(cost, span))
     SlotList {
       slots: costed.first_items(search.limit).map(((span, cost)) => Slot {
@@ -126,7 +127,7 @@ fn rank_slots(_: SignedIn<Text>, request: Request, search: Search) -> SlotList {
         end: clock.show(span.end),
         cost: format.Flat(cost),
         needs_approval: cost.deadlines_extended > 0,
-        extensions: extensions(all_timelines, search.server, span),
+        extensions: extensions(all_timelines, servers, span),
       }),
     }
   })

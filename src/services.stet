@@ -17,7 +17,7 @@ pub fn add_routes(edit router: http.Router<Text>) {
   router.write("PUT /services/:name/deadlines/:date", put_deadlines)
 }
 
-data VersionView is Json { since: Text?, servers: List<Name> }
+data VersionView is Json { since: Text?, servers: Servers }
 data ServiceView is Json { name: Text, versions: List<VersionView> }
 data ServiceList is Json { services: List<ServiceView> }
 

@@ -21,15 +21,15 @@ pub type Name = Text
   where 1 <= it.size <= 64 and it.bytes.all(byte => name_characters.has(byte)),
     "must be 1 to 64 lower-case letters, digits, dots, hyphens or underscores"
 
-pub type Servers = List<Name> where it.size <= 32, "must have at most 32 servers"
+pub type Servers = Set<Name> where it.size <= 32, "must have at most 32 servers"
 pub type DeadlineCount = Int where 0 <= it <= 1_000_000_000
 
 // A service is down while any of its servers is.
 pub data Service { servers: History<Servers> }
 
 // When the service is down, if those servers are off during `span`.
-pub fn Service.stopped_by(self, stopped: [Name], span: Span) -> List<Span> {
-  @servers.parts_where(span, needed => stopped.any(server => needed.has(server)))
+pub fn Service.stopped_by(self, stopped: Servers, span: Span) -> List<Span> {
+  @servers.parts_where(span, needed => needed.has_any(stopped))
 }
 
 pub data Holiday { name: Description }

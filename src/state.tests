@@ -5,8 +5,13 @@ import ./policy { Threshold }
 
 const monday: Date = Date { year: 2027, month: 3, day: 1 }
 
+fn web_only() -> Servers {
+  names: List<Name> = ["web"]
+  Set.of(names)
+}
+
 fn an_hour(start: Minute = 0) -> Downtime {
-  Downtime { servers: ["web"], span: Span { start, end: start + 60 }, reason: "a disk" }
+  Downtime { servers: web_only(), span: Span { start, end: start + 60 }, reason: "a disk" }
 }
 
 fn a_court() -> Court {
@@ -27,7 +32,7 @@ fn a_window(status: Status) -> Window { Window { downtime: an_hour(), status, ev
 // Whether someone in that role may make the edit, to a State with a pending and a booked window.
 fn is_allowed(role: Role, make_edit: fn(edit State)) -> Bool {
   var before = State { court: a_court() }
-  before.services.put("0", Service { servers: History { first: ["web"] } })
+  before.services.put("0", Service { servers: History { first: web_only() } })
   for status in [Status.pending, :booked] { before.windows.put(status.name, a_window(status)) }
   var after = copy before, tx = saved_state.fake_tx("someone", Moment.epoch(), role.number)
   make_edit(edit after)
@@ -50,8 +55,9 @@ test "only an administrator sets up the court" {
   expect who_may(state => state.holidays.put(monday, Holiday { name: "Carnival" }))
     == [:administrator]
   expect who_may(state => state.deadlines.put(("filing", monday), 1)) == [:administrator]
-  expect who_may(state => state.services.put("filing", Service { servers: History { first: [] } }))
-    == [:administrator]
+  expect who_may(state => state.services.put("filing", Service {
+    servers: History { first: Set() },
+  })) == [:administrator]
 }
 
 test "only a technician reports outages and proposes windows" {
@@ -75,7 +81,7 @@ test "nobody moves or removes a window" {
 }
 
 test "there are at most 50 services" {
-  service = Service { servers: History { first: [] } }
+  service = Service { servers: History { first: Set() } }
   expect is_allowed(:administrator, state => for i in 0..50 { state.services.put("{i}", service) })
   expect not is_allowed(
     :administrator,

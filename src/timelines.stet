@@ -5,7 +5,7 @@ import ./days { CourtDay, Day, Period }
 import ./deadlines { Extension, extension, landings }
 import ./policy { weekday_of }
 import ./spans { merge, Span }
-import ./state { Downtime, Name, Service, State }
+import ./state { Downtime, Servers, Service, State }
 
 // The last day takes filings, so each deadline lands inside the run.
 pub data Timeline { name: Text, service: Service, days: List<Day> }
@@ -88,7 +88,7 @@ pub fn court_day(state: State, clock: CourtClock, date: Date) -> CourtDay {
 
 // The deadlines that switching those servers off would have a part in extending. `span` has to be
 // within the one that the timelines were made around.
-pub fn extensions(timelines: [Timeline], servers: [Name], span: Span) -> List<Extension> {
+pub fn extensions(timelines: [Timeline], servers: Servers, span: Span) -> List<Extension> {
   var found = List<Extension>()
   for timeline in timelines {
     days = timeline.days

@@ -2,10 +2,12 @@
 // it was booked may not be after an outage, a stricter threshold or a new deadline count.
 import time { Date }
 import ./clock { minute_of }
-import ./deadlines { Extension }
+import ./deadlines { Extension, extension, landings }
 import ./spans { Span }
 import ./state { Event, State, Window }
-import ./timelines { extensions }
+import ./timelines { Timeline }
+
+type Approved = Map<(Text, Date), List<Extension>>  // by service and due date
 
 // Sends every booked window that hasn't begun back to the clerks, if it has a part in an extension
 // that none of them has approved.
@@ -31,17 +33,45 @@ fn unapproved_windows(state: State, now: Moment) -> List<(Text, Window)> {
 
   // The timelines all begin on one day, and no deadline from before it reaches these windows.
   start = all_timelines[0].days[0].court.span.start
-  var approved = Map<(Text, Date), List<Extension>>()
+  var approved = Approved()
   for (_, window) in state.windows_in(:booked, Span { start, end: whole.end }) {
     for each in window.approved {
-      approved.get_or_insert((each.service, each.due), []).push_unique(each)
+      edit given = approved.get_or_insert((each.service, each.due), [])
+      if given.any(other => other.allows(each)) { continue }
+      given.retain(other => not each.allows(other))
+      given.push(each)
     }
   }
 
-  upcoming.filter(((_, window)) => {
-    extensions(all_timelines, window.downtime.servers, window.downtime.span).any(needed => {
-      not (approved.get((needed.service, needed.due)) is some(given)
-        and given.any(each => each.allows(needed)))
-    })
-  })
+  var offending = Set<Text>()
+  for timeline in all_timelines {
+    places = unapproved_days(timeline, approved)
+    if places.is_empty() { continue }
+
+    for (id, window) in upcoming {
+      down = timeline.service.stopped_by(window.downtime.servers, window.downtime.span)
+      if places.any(place => timeline.days[place].is_disrupted_by(down)) { offending.add(id) }
+    }
+  }
+
+  upcoming.filter(((id, _)) => offending.has(id))
+}
+
+// The disrupted days that some deadline passes over without approval. There are usually none, so
+// most changes needn't look at each window.
+fn unapproved_days(timeline: Timeline, approved: Approved) -> List<Int> {
+  days = timeline.days
+  var places = List<Int>(), unapproved_until = 0
+  for due, landing in landings(days, []) {
+    if days[due].deadlines > 0 and due < landing.day {
+      needed = extension(timeline.name, days[due], days[landing.day])
+      is_approved = approved.get((needed.service, needed.due)) is some(given)
+        and given.any(each => each.allows(needed))
+      if not is_approved { unapproved_until = landing.day }
+    }
+
+    if due < unapproved_until and days[due].is_disrupted { places.push(due) }
+  }
+
+  places
 }

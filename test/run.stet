@@ -1,8 +1,10 @@
-// Tries the built server on real sockets and files. It's run in an empty folder, with the program's
-// path in PROGRAM, a free port in PORT, and that port's address in URL.
+// Runs a busy court through the built server, and kills it partway. This is run in
+// an empty folder, with the program's path in PROGRAM, a free port in PORT, and that port's address
+// in URL.
 import exec
 import json { Json }
 import settings
+import time
 import web
 
 data Login is Json { name: Text, password: Text }
@@ -42,16 +44,113 @@ fn put(api: web.Client, path: Url, body: Str) {
   })
 }
 
-fn main() {
+fn post(api: web.Client, path: Url, body: Str) -> json.Tree { api.post_json<json.Tree>(path, body) }
+
+fn hire(admin: web.Client, name: Str, role: Str) -> web.Client {
+  _ = post(
+    admin,
+    "/staff",
+    json.object().put("name", name).put("password", "{name} password").put("role", role).finish(),
+  )
+  log_in(name)
+}
+
+pub data Load { services: Int, windows: Int }
+
+// 32 servers with the longest names. Every service shares the last one.
+fn servers_of(service: Int) -> List<Text> {
+  List.filled_by(31, i => "{service}-{i}".pad_start(64, 'x')) + ["db"]
+}
+
+fn downtime(start: Moment, length: Duration) -> Text {
+  json.object()
+    .put("servers", servers_of(0))
+    .put("start", start)
+    .put("end", start + length)
+    .put("reason", "r".repeat(200))
+    .finish()
+}
+
+// The most thresholds and servers, with 100 deadlines for each service on each day of the
+// coming year. The court never closes, so the weekday of a run doesn't matter.
+fn set_up(admin: web.Client, today: Moment, load: Load) {
+  thresholds = List.filled_by(8, i => {
+    json.object()
+      .put("from", "{(6 + 2 * i).zero_pad(2)}:00")
+      .put("to", "{(8 + 2 * i).zero_pad(2)}:00")
+      .put("tolerated_minutes", 30)
+      .finish()
+  })
+
+  put(
+    admin,
+    "/court",
+    `{"time_zone":"UTC","closed_weekdays":[],"thresholds":[` + thresholds.join(",") + "]}",
+  )
+  for service in 0..load.services {
+    put(admin, "/services/s{service}", json.object().put("servers", servers_of(service)).finish())
+    for day in 0..366 {
+      put(admin, "/services/s{service}/deadlines/{time.date(today + 24h * day)}", `{"count":100}`)
+    }
+  }
+}
+
+// Every fifth window is in the daytime, and so needs approval.
+fn book_a_year(technician: web.Client, clerk: web.Client, today: Moment, load: Load) {
+  for i in 0..load.windows {
+    day = today + 24h * (2 + i * 360 / load.windows)
+    is_daytime = i % 5 == 0
+    window = post(technician, "/windows", downtime(day + if is_daytime { 10h } else { 1h }, 90m))
+    if (window.at("status").text() == "pending") != is_daytime {
+      panic("a window has the wrong status")
+    }
+
+    if is_daytime {
+      approval = json.object().put("fingerprint", window.at("fingerprint").text()).finish()
+      _ = post(clerk, "/windows/{window.at("id").text()}/approve", approval)
+    }
+  }
+}
+
+// slow/largest.stet has the most services and windows that the server allows.
+fn main() { try_court(Load { services: 5, windows: 100 }) }
+
+pub fn try_court(load: Load) {
   var server = start()
+  today = time.date(Clock.now()).start_of_day()
   admin = log_in("ada")
-  put(admin, "/holidays/2027-04-21", `{"name":"Tiradentes"}`)
+  (technician, clerk) = (hire(admin, "tiago", "technician"), hire(admin, "clara", "clerk"))
+  set_up(admin, today, load)
+
+  // They overlap, and cover yesterday's first 1,001 minutes.
+  for i in 0..2_000 {
+    _ = post(technician, "/outages", downtime(today - 24h + 1m * (i / 2), 2m))
+  }
+
+  book_a_year(technician, clerk, today, load)
 
   _ = exec.stop(server, :kill, 0s)
   server = start()
-  if admin.get_json<json.Tree>("/holidays").at("holidays").items().count() != 1 {
-    panic("the holiday is lost")
+
+  statement = clerk.get_json<json.Tree>("/statements/{time.date(today - 24h)}")
+  if not statement.at("services")
+      .items()
+      .all(each => each.at("unavailable_minutes").as_int() == 1_001) {
+    panic("the outages are miscounted")
   }
+
+  ranking = clerk.get_json<json.Tree>("/ranking")
+  extending = ranking.at("windows")
+    .items()
+    .filter(each => each.at("deadlines_extended").as_int() == 100 * load.services)
+  if ranking.at("windows").items().count() != load.windows or extending.size != load.windows / 5 {
+    panic("windows are lost or misjudged")
+  }
+
+  (from, to) = (today + 48h, today + 24h * 33)
+  slots =
+    technician.get_json<json.Tree>("/slots?server=db&minutes=600&limit=100&from={from}&to={to}")
+  if slots.at("slots").items().count() != 100 { panic("slots are missing") }
 
   if exec.stop(server, :term, 10s) is not :exited(0) { panic("the server didn't stop cleanly") }
 }

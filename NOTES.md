@@ -9,7 +9,8 @@
   higher deadline count? Here it goes back to the clerks, if it hasn't begun. That holds even if an
   approved count rises by one. Nobody is notified, so a technician has to look before starting.
 - **Does a window need approval on a day that's disrupted already?** Here it does if other windows
-  are part of the cause, since those may be canceled. It doesn't if unexpected outages are enough.
+  or an outage's estimated end are part of the cause, since those may not happen. It doesn't if
+  downtime that has been reported as past is enough.
 - **Is a statement final?** Here it's worked out from the records each time. An outage that's
   reported or corrected late changes it, and can take an extension back.
 

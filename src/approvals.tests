@@ -1,5 +1,5 @@
 import server/scenarios { move_clock }
-import ./scenes { extended, open_office, usual_court, with_server }
+import ./scenes { downtime_of, extended, open_office, usual_court, with_server }
 
 type Surprise = outage | stricter_threshold | holiday_removed | new_deadlines | new_server
 
@@ -93,5 +93,26 @@ test "an approval still counts after its window is over, and not after it's canc
     move_clock(24h)
     _ = office.report("db", "01 23:00", "01 23:05")
     expect office.status_of(later) == if is_canceled { "pending" } else { "booked" }
+  })
+}
+
+test "an outage excuses a window once it has disrupted the day, and not by an estimate"
+    with scenarios {
+  with_server(() => {
+    office = open_office()
+    office.set_deadlines("filing", "01", 120)
+    outage = office.report("db", "01 06:00", "01 12:00")
+    expect office.propose("web", "01 06:20", "01 09:00").text_at("status") == "pending"
+
+    move_clock(2h)
+    expect office.propose("web", "01 14:00", "01 16:00").text_at("status") == "pending"
+    expect office.technician.put("/outages/{outage}", downtime_of("db", "01 06:00", "01 07:30"))
+        .status()
+      == 200
+    excused = office.propose("web", "01 14:00", "01 16:00")
+    expect excused.text_at("status") == "booked"
+
+    expect office.technician.delete("/outages/{outage}").status() == 204
+    expect office.status_of(excused) == "pending"
   })
 }

@@ -10,12 +10,12 @@ pub data CourtDay { date: Date, span: Span, is_closed: Bool, periods: List<Perio
 
 pub type Day {
   pub readonly court: Frozen<CourtDay>,
-  pub readonly deadlines: Size,      // how many are due on this day, before any extension
-  pub readonly outages: List<Span>,  // unexpected downtime
-  pub readonly windows: List<Span>,  // booked downtime
-  pub readonly is_disrupted: Bool,   // worked out once, since a ranking asks for each window
+  pub readonly deadlines: Size,        // how many are due on this day, before any extension
+  pub readonly confirmed: List<Span>,  // outages, as far as they're known to have happened
+  pub readonly expected: List<Span>,   // booked windows, and outages up to their estimated ends
+  pub readonly is_disrupted: Bool,     // worked out once, since a ranking asks for each window
 }
-  claim @is_disrupted == disrupts(@outages + @windows, @court.is_closed, @court.periods)
+  claim @is_disrupted == disrupts(@confirmed + @expected, @court.is_closed, @court.periods)
 
 pub spec fn exceeds(down: [Span], period: Period) -> Bool {
   covered_count(down, period.span.start, period.span.end) > period.tolerated_minutes
@@ -29,14 +29,14 @@ pub spec fn disrupts(down: [Span], is_closed: Bool, periods: [Period]) -> Bool {
 // Whether a deadline could stay on this day, if the service were also down during `window`.
 pub spec fn is_workable(day: Day, window: [Span]) -> Bool {
   not day.court.is_closed
-    and not disrupts(day.outages + day.windows + window, false, day.court.periods)
+    and not disrupts(day.confirmed + day.expected + window, false, day.court.periods)
 }
 
 pub spec fn is_to_blame(day: Day, window: [Span]) -> Bool {
   not day.court.is_closed
-    and not disrupts(day.outages, false, day.court.periods)
+    and not disrupts(day.confirmed, false, day.court.periods)
     and any period in day.court.periods {
-      exceeds(day.outages + day.windows + window, period)
+      exceeds(day.confirmed + day.expected + window, period)
         and any span in window { span.overlaps(period.span) }
     }
 }
@@ -50,12 +50,12 @@ fn Period.is_exceeded_by(self, down: [Span]) -> Bool {
 pub fn Day.new(
   take court: Frozen<CourtDay>,
   deadlines: Size,
-  take outages: List<Span>,
-  take windows: List<Span>,
+  take confirmed: List<Span>,
+  take expected: List<Span>,
 ) -> Day {
-  down = outages + windows
+  down = confirmed + expected
   is_disrupted = not court.is_closed and court.periods.any(period => period.is_exceeded_by(down))
-  Day { court, deadlines, outages, windows, is_disrupted }
+  Day { court, deadlines, confirmed, expected, is_disrupted }
 }
 
 pub fn Day.takes_filings(self) -> Bool {
@@ -67,8 +67,8 @@ pub fn Day.takes_filings(self) -> Bool {
 // Whether the window has a minute in a threshold that's exceeded once all of the downtime is
 // combined. It's the same whether or not the window is booked yet.
 //
-// Other windows don't excuse it, even if they'd disrupt the day by themselves, since they may be
-// canceled. Unexpected outages that disrupt the day by themselves do.
+// Confirmed downtime that disrupts the day by itself excuses the window. Expected downtime doesn't,
+// since a window may be canceled and an outage may end early.
 pub fn Day.is_disrupted_by(self, window: [Span]) -> Bool {
   claim result == is_to_blame(self, window)
 
@@ -80,10 +80,10 @@ pub fn Day.is_disrupted_by(self, window: [Span]) -> Bool {
     return false
   }
 
-  down = @outages + @windows + window
+  down = @confirmed + @expected + window
   has_a_part = @court.periods.any(period => {
     window.any(span => span.overlaps(period.span)) and period.is_exceeded_by(down)
   })
 
-  has_a_part and not @court.periods.any(period => period.is_exceeded_by(@outages))
+  has_a_part and not @court.periods.any(period => period.is_exceeded_by(@confirmed))
 }

@@ -46,6 +46,7 @@ data Model {
   counts: List<Int> = [5, 0, 7, 0, 9],
   holidays: Set<Int> = Set(),
   outages: List<Stop> = [],
+  confirmed: List<Stop> = [],  // the part of each outage that had passed when it was reported
   windows: List<(Reply, Stop)> = [],
   // the due day, count and revised day that a clerk accepted
   approvals: List<(Int, Int, Int)> = [],
@@ -102,7 +103,7 @@ fn Model.propose(edit self, office: Office, stop: Stop) -> Reply? {
   if stop.start <= @now { return none }
 
   (was, would_be) = (@landings(before), @landings(before + [stop]))
-  without_windows = @landings(@outages)
+  certain = @landings(@confirmed)
   for due, count in @counts {
     if count > 0 and was[due] != would_be[due] {
       expect reply.text_at("status") == "pending"
@@ -111,8 +112,8 @@ fn Model.propose(edit self, office: Office, stop: Stop) -> Reply? {
     }
   }
 
-  // The clerks aren't bothered if all of the windows together move nothing.
-  if every due, count in @counts { count == 0 or would_be[due] == without_windows[due] } {
+  // The clerks aren't bothered if nothing moves any further than it's certain to.
+  if every due, count in @counts { count == 0 or would_be[due] == certain[due] } {
     expect reply.text_at("status") == "booked"
   }
 
@@ -151,7 +152,10 @@ fn Model.act(edit self, office: Office, action: Action) {
       stop = stop_at(server, @now / 1440, begin, length)
       expect office.technician.post("/outages", stop.body()).status()
         == if stop.start <= @now { 201 } else { 400 }
-      if stop.start <= @now { @outages.push(stop) }
+      if stop.start <= @now {
+        @outages.push(stop)
+        @confirmed.push(Stop { ..stop, end: min(stop.end, @now) })
+      }
     }
     :approve(choice) => if @windows.get(choice) is some((reply, _)) { @approve(office, reply) }
     :cancel(choice) => if @windows.get(choice) is some((reply, stop)) {

@@ -60,7 +60,12 @@ fn correct(technician: Technician, request: Request, id: Str, new: NewDowntime) 
 // as an outage to get around the clerks.
 fn save(edit state: State, tx: Tx, id: Str, new: NewDowntime) -> OutageView {
   clock = state.required_court().clock()
-  outage = Outage { downtime: new.checked(state), reported_by: downtime.author(tx) }
+  outage = Outage {
+    downtime: new.checked(state),
+    reported_by: downtime.author(tx),
+    reported_at: minute_of(tx.now),
+  }
+
   if not outage.downtime.has_begun(tx.now) {
     fail downtime.bad_field("start", "can't be in the future: propose a window instead")
   }

@@ -19,6 +19,10 @@ pub fn Span.part_in(self, period: Span) -> Span? {
   }
 }
 
+pub fn Span.part_before(self, minute: Minute) -> Span? {
+  if @start < minute { Span { start: @start, end: min(@end, minute) } } else { none }
+}
+
 // From the first start to the last end, or none if there are no spans.
 pub fn enclosing(spans: [Span]) -> Span? {
   Span {

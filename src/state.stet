@@ -48,7 +48,13 @@ pub fn Downtime.has_begun(self, now: Moment) -> Bool { @span.start <= minute_of(
 // The name is kept too, since the account may be removed.
 pub data Person { id: Text, name: Text }
 
-pub data Outage { downtime: Downtime, reported_by: Person }
+pub data Outage { downtime: Downtime, reported_by: Person, reported_at: Minute }
+
+// The part that had passed when it was last reported. The rest is an estimate.
+pub fn Outage.confirmed(self) -> Downtime? {
+  Downtime { ..@downtime, span: try @downtime.span.part_before(@reported_at) }
+}
+
 pub data OutageIndexes { start: store.Index<Int> }
 
 pub OutageIndexes is store.Indexes<Text, Outage> {

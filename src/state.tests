@@ -61,7 +61,12 @@ test "only an administrator sets up the court" {
 }
 
 test "only a technician reports outages and proposes windows" {
-  outage = Outage { downtime: an_hour(), reported_by: Person { id: "someone", name: "tiago" } }
+  outage = Outage {
+    downtime: an_hour(),
+    reported_by: Person { id: "someone", name: "tiago" },
+    reported_at: 0,
+  }
+
   expect who_may(state => state.outages.put("new", outage)) == [:technician]
   expect who_may(state => state.windows.put("new", a_window(:pending))) == [:technician]
 }

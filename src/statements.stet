@@ -59,7 +59,7 @@ fn service_statement(clock: CourtClock, timeline: Timeline, date: Date) -> Servi
   place = days.find_where(day => day.court.date == date)
     else panic("the timeline was made around this day")
   day = days[place]
-  down = merge(day.outages + day.windows)
+  down = merge(day.confirmed + day.expected)
 
   var revised_deadlines = List<Extension>()
   for due, landing in landings(days, []) {

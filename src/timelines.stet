@@ -44,17 +44,21 @@ fn between(state: State, first: Date, last: Date) -> List<Timeline> {
   clock = state.required_court().clock()
   calendar = first.through(last).map(date => Frozen.of(court_day(state, clock, date)))
   whole = Span { start: clock.whole_day(first).start, end: clock.whole_day(last).end }
-  outages = state.outages_in(whole).map(((_, outage)) => outage.downtime)
-  windows = state.windows_in(:booked, whole).map(((_, window)) => window.downtime)
+  var all_confirmed = List<Downtime>()
+  var all_expected = state.windows_in(:booked, whole).map(((_, window)) => window.downtime)
+  for (_, outage) in state.outages_in(whole) {
+    if outage.confirmed() is some(part) { all_confirmed.push(part) }
+    if outage.reported_at < outage.downtime.span.end { all_expected.push(outage.downtime) }
+  }
 
   state.services.all().to_list().map(((name, service)) => {
-    (unexpected, planned) = (combined(service, outages), combined(service, windows))
+    (confirmed, expected) = (combined(service, all_confirmed), combined(service, all_expected))
     days = calendar.map(
       day => Day(
         copy day,
         state.deadlines.get((name, day.date)) else 0,
-        unexpected.filter_map(span => span.part_in(day.span)),
-        planned.filter_map(span => span.part_in(day.span)),
+        confirmed.filter_map(span => span.part_in(day.span)),
+        expected.filter_map(span => span.part_in(day.span)),
       )
     )
 

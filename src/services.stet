@@ -44,7 +44,10 @@ data NewService is Json { servers: Servers, since: Timestamp? }
 fn put(admin: Administrator, request: Request, name: Name, new: NewService) -> Response {
   database.write(request, admin.staff, (state, tx) => {
     clock = state.required_court().clock()
-    var service = state.services.get(name) else Service { servers: History { first: new.servers } }
+
+    // A new service has always had these servers, unless it's given a time to begin.
+    first: Servers = if new.since is none { new.servers } else { Set() }
+    var service = state.services.get(name) else Service { servers: History { first } }
     service.servers.set(minute_of(new.since else tx.now), new.servers)
     state.services.put(name, service)
     http.json_of(200, view(clock, name, service))

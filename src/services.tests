@@ -36,3 +36,11 @@ test "the court is set up before its services" with scenarios {
     expect log_in("ada").put("/services/filing", `{"servers":["web"]}`).status() == 409
   })
 }
+
+test "a new service has no servers before the time that it's given to begin" with scenarios {
+  with_server(() => {
+    added = open_office().admin
+      .put("/services/fines", `{"servers":["db"],"since":"2027-03-05T12:00:00Z"}`)
+    expect added.json_at("versions.0.servers") == "[]" and added.int_at("versions.size") == 2
+  })
+}

@@ -19,7 +19,7 @@ pub fn send_back_unapproved(edit state: State, now: Moment) {
 
     for (id, window) in found {
       events = window.events + [Event { action: :sent_back, at: minute_of(now), by: none }]
-      state.windows.put(id, Window { ..window, status: :pending, approved: [], events })
+      state.windows.put(id, Window { ..window, status: :pending, approved: Frozen.of([]), events })
     }
   }
 }

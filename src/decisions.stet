@@ -33,7 +33,7 @@ fn approve(clerk: Clerk, request: Request, id: Str, approval: Approval) -> Respo
     }
 
     window.status = :booked
-    window.approved = extensions
+    window.approved = Frozen.of(extensions)
     save(edit state, tx, id, window, :approved)
   })
 }
@@ -64,7 +64,13 @@ fn cancel(technician: Technician, request: Request, id: Str) -> Response {
       )
     }
 
-    save(edit state, tx, id, Window { ..window, status: :canceled, approved: [] }, :canceled)
+    save(
+      edit state,
+      tx,
+      id,
+      Window { ..window, status: :canceled, approved: Frozen.of([]) },
+      :canceled,
+    )
   })
 }
 
@@ -88,7 +94,7 @@ fn finish(technician: Technician, request: Request, id: Str, ending: Ending) -> 
         edit state,
         tx,
         id,
-        Window { ..window, status: :canceled, approved: [] },
+        Window { ..window, status: :canceled, approved: Frozen.of([]) },
         :canceled,
       )
     }
@@ -99,7 +105,8 @@ fn finish(technician: Technician, request: Request, id: Str, ending: Ending) -> 
     // An approval mustn't outlast the downtime that it was for.
     still_extended =
       Set.of(extensions_by(state, window.downtime).map(each => (each.service, each.due)))
-    window.approved.retain(each => still_extended.has((each.service, each.due)))
+    window.approved =
+      Frozen.of(window.approved.filter(each => still_extended.has((each.service, each.due))))
     save(edit state, tx, id, window, :finished)
   })
 }

@@ -22,7 +22,7 @@ pub fn NewDowntime.checked(self, state: State) -> Downtime {
   }
 
   check_servers(state, "servers", @servers)
-  Downtime { servers: @servers, span: Span { start, end }, reason: @reason }
+  Downtime { servers: Frozen.of(@servers), span: Span { start, end }, reason: @reason }
 }
 
 // A misspelled server would stop no service, and so its downtime would look harmless.

@@ -40,7 +40,8 @@ pub fn Court.clock(self) -> CourtClock { CourtClock(@time_zone) }
 
 pub const longest_downtime = 31 * 24 * 60  // in minutes
 
-pub data Downtime { servers: Servers, span: Span, reason: Description }
+// Here and in a Window, the large field is shared, since a read may hold thousands of rows at once.
+pub data Downtime { servers: Frozen<Servers>, span: Span, reason: Description }
   where span.end - span.start <= longest_downtime
 
 pub fn Downtime.has_begun(self, now: Moment) -> Bool { @span.start <= minute_of(now) }
@@ -72,7 +73,7 @@ pub data Event { action: Action, at: Minute, by: Person? }
 pub data Window {
   downtime: Downtime,
   status: Status,
-  approved: List<Extension> = [],  // what a clerk accepted in booking it
+  approved: Frozen<List<Extension>> = Frozen.of([]),  // what a clerk accepted in booking it
   events: List<Event>,
 }
 

@@ -11,7 +11,11 @@ fn web_only() -> Servers {
 }
 
 fn an_hour(start: Minute = 0) -> Downtime {
-  Downtime { servers: web_only(), span: Span { start, end: start + 60 }, reason: "a disk" }
+  Downtime {
+    servers: Frozen.of(web_only()),
+    span: Span { start, end: start + 60 },
+    reason: "a disk",
+  }
 }
 
 fn a_court() -> Court {
@@ -75,7 +79,7 @@ test "only a clerk books a pending window, or adds to what's approved" {
   expect who_may(state => state.windows.put("pending", a_window(:booked))) == [:clerk]
 
   extension = Extension { service: "filing", due: monday, count: 1, revised_due: monday }
-  approved = Window { ..a_window(:booked), approved: [extension] }
+  approved = Window { ..a_window(:booked), approved: Frozen.of([extension]) }
   expect who_may(state => state.windows.put(each("new", "booked"), approved)).is_empty()
 }
 

@@ -24,3 +24,35 @@
 5. Only an administrator changes the thresholds, holidays, services and deadline counts.
 6. New thresholds or servers don't rewrite earlier days, unless the administrator backdates them.
 7. Whatever the service has acknowledged is still there after a crash.
+
+## Other rules
+- A day is disrupted by *more* than a threshold's `tolerated_minutes`. Each threshold is judged by
+  itself. Downtime outside every threshold, or on a closed day, is reported but extends nothing.
+- A deadline that's due on a closed day moves to the next workable one, as a disrupted day's does.
+  Downtime on the day that it was carried to extends it again.
+- A window needs approval if it has a minute in an exceeded threshold, on a day that some deadline is
+  due on or carried to. Pending windows aren't downtime, and don't count toward a threshold.
+- Approving the window that crosses a threshold approves the combination, so windows that were booked
+  earlier stay booked. An approval covers the counts and revised dates that were shown, or smaller
+  and earlier ones, and ends if its window is canceled or sent back.
+- A window is `pending`, `booked`, `rejected`, `canceled`, or `expired` if its start came while it was
+  pending. A pending one is never booked without a clerk, even if it has become harmless.
+- A booked window counts as downtime for all of its length, unless it's finished early. Finishing it
+  at its start cancels it. An overrun is reported as an outage. A window can't be moved or deleted.
+- A window that has begun is never sent back, whatever is entered afterward.
+- An outage can't start in the future. It counts until its `end`, so an estimate has to be corrected.
+- Rankings go by deadlines extended, then by minutes inside thresholds on open days, then by start.
+- A statement lists the deadlines that move off that day, past it or onto it. One for a day that
+  isn't over has `is_forecast`, and includes booked windows and outages' estimates.
+- New thresholds or servers apply from `since`, or else from now, and replace any later change. A day
+  is judged by the thresholds and working week in force as it ends. The first thresholds apply to all
+  earlier time, and so do a new service's servers if it has no `since`.
+- A service is retired by giving it no servers. Downtime can only name a server that is, was or will
+  be behind some service. Names are lower case.
+- The time zone can't change once there's an outage or a window.
+- The administrator chooses each person's first password, and so could sign in as a clerk. Another
+  administrator is added by starting the server with a new `ADMIN_NAME`, and none can be removed.
+- Sizes: 50 services of 32 servers, 8 thresholds, 200 changes each to the thresholds and to a
+  service, 5,000 holidays, 100,000 outages and 100,000 windows, of which 500 may be upcoming. An
+  outage, a window or a search for slots spans at most 31 days, and a search tries at most 1,500. A
+  window starts within 366 days. Dates are in the years 2000 to 2199.

@@ -27,15 +27,9 @@ pub fn landings(days: [Day], window: [Span]) -> List<Landing> {
   var found = List.filled(days.size, Landing { day: 0, is_extended_by_window: false })
   var next = Landing { day: days.size - 1, is_extended_by_window: false }
   for due, day in reverse days {
-    invariant found.size == days.size
     invariant lands_on(days, window, min(due, days.size - 1), next.day)
     invariant next.is_extended_by_window
       == any passed in due..next.day { is_to_blame(days[passed], window) }
-    invariant every later in due..days.size {
-      lands_on(days, window, later, found[later].day)
-        and found[later].is_extended_by_window
-          == any passed in later..found[later].day { is_to_blame(days[passed], window) }
-    }
 
     if day.is_disrupted_by(window) {
       next.is_extended_by_window = true

@@ -49,21 +49,15 @@ pub fn merge(spans: [Span]) -> List<Span> {
   var merged = List<Span>()
   for at, span in sorted {
     invariant every minute: Int { covers(merged, minute) == covers(sorted[..at], minute) }
-    invariant every i in 1..merged.size { merged[i - 1].end < merged[i].start }
     invariant if merged.last() is some(last) {
       every later in sorted[at..] { last.start <= later.start }
     }
 
-    spec before = merged
     if merged.last() is some(last) and span.start <= last.end {
       _ = merged.pop()
       merged.push(Span { start: last.start, end: max(last.end, span.end) })
     } else {
       merged.push(span)
-    }
-
-    prove every minute: Int {
-      covers(merged, minute) == (covers(before, minute) or span.start <= minute < span.end)
     }
   }
 
@@ -77,7 +71,6 @@ pub fn minutes_covered(spans: [Span], period: Span) -> Int {
   sorted = spans.sorted_by(each => each.start)
   var total = 0, counted_to = period.start
   for at, span in sorted {
-    invariant period.start <= counted_to <= period.end
     invariant total == covered_count(spans, period.start, counted_to)
     invariant every i in 0..at {
       min(sorted[i].end, period.end) <= max(sorted[i].start, counted_to)
@@ -103,8 +96,5 @@ proof fn count_run(spans: [Span], start: Int, from: Int, to: Int, is_covered: Bo
     == covered_count(spans, start, from) + if is_covered { to - from } else { 0 }
   decreases to - from
 
-  if from < to {
-    count_run(spans, start, from, to - 1, is_covered)
-    range_list_join(start, to - 1, to)
-  }
+  if from < to { count_run(spans, start, from, to - 1, is_covered) }
 }

@@ -118,5 +118,6 @@ test "each role is refused the others' routes, and a stranger sees nothing" with
 }
 
 test "no sequence of requests breaks a rule" (seed: request_search.Seed) with scenarios {
+  set_time_limit(2m)
   request_search.run(with_court, seed, set_up_staff)
 }

@@ -2,7 +2,7 @@
 import json { Json }
 import time { Date }
 import server/scenarios { kill, move_clock, Reply, start }
-import ./model { Model, Move, Server, Service, Stop }
+import ./model { Limit, Model, Move, Policy, Server, Service, Stop, usual_limits }
 import ./scenes { Office, open_office, with_server }
 
 type DayIndex = Int where 0 <= it <= 4
@@ -26,36 +26,81 @@ table Length | minutes: Int {
   whole_day  | 1440
 }
 
-// A Choice of a window counts back from the latest.
+type Servers = web | db | portal | web_and_portal
+
+table listed(servers: Servers) -> List<Server> {
+  :web            => [:web]
+  :db             => [:db]
+  :portal         => [:portal]
+  :web_and_portal => [:web, :portal]
+}
+
+type Limits = usual | strict | lenient | overlapping
+
+table limits_of(limits: Limits) -> List<Limit> {
+  :usual       => usual_limits
+  :strict      => [Limit { from: 0, to: 1440, tolerated: 29 }]
+  :lenient     => [Limit { from: 360, to: 1380, tolerated: 120 }]
+  :overlapping => usual_limits + [Limit { from: 300, to: 660, tolerated: 30 }]
+}
+
+type Week = usual | no_day_off | long_weekend | wednesdays_only
+
+table closed_weekdays(week: Week) -> List<Int> {
+  :usual           => [5, 6]
+  :no_day_off      => []
+  :long_weekend    => [0, 4, 5, 6]
+  :wednesdays_only => [0, 1, 3, 4, 5, 6]
+}
+
+const weekdays: List<Text> = [
+  "monday", "tuesday", "wednesday", "thursday", "friday", "saturday", "sunday",
+]
+
+// When a new setting applies from, which may be in the past or the future. None is now.
+type Since = (DayIndex, Begin)?
+
+// A Choice of a window or an outage counts back from the latest.
 type Action =
-  | propose(Server, DayIndex, Begin, Length)
-  | propose_and_approve(Server, DayIndex, Begin, Length)
+  | propose(Servers, DayIndex, Begin, Length)
+  | propose_and_approve(Servers, DayIndex, Begin, Length)
   | approve(Choice)
+  | reject(Choice)
   | cancel(Choice)
-  | report(Server, Begin, Length)
+  | finish(Choice, Length?)  // how long it lasted, if at all
+  | wait_and_finish(Choice, Length?)
+  | report(Servers, Begin, Length)
+  | correct(Choice, Servers, Begin, Length)
+  | withdraw(Choice)
   | set_count(Service, DayIndex, Choice)
   | toggle_holiday(DayIndex)
+  | set_policy(Limits, Week, Since)
+  | set_servers(Service, Servers?, Since)
   | skip_hours(Choice)
   | crash
 
-type Actions = List<Action> where it.size <= 14
+type Actions = List<Action> where it.size <= 20
 
-fn stop_at(server: Server, day: Int, begin: Begin, length: Length) -> Stop {
-  Stop { server, start: day * 1440 + begin.minute, end: day * 1440 + begin.minute + length.minutes }
+fn stop_at(servers: Servers, day: Int, begin: Begin, length: Length) -> Stop {
+  from = day * 1440 + begin.minute
+  Stop { servers: listed(servers), start: from, end: from + length.minutes }
 }
+
+fn minute_of(since: Since) -> Int? { since.map(((day, begin)) => day * 1440 + begin.minute) }
 
 fn date_of(day: Int) -> Date {
   Date { year: 2027, month: 3, day: 1 }.plus_days(day) else panic("the model stays near 2027")
 }
 
+fn wall_time(minutes: Int) -> Text { "{(minutes / 60).zero_pad(2)}:{(minutes % 60).zero_pad(2)}" }
+
 fn time_of(minute: Int) -> Text {
-  wall = "{(minute % 1440 / 60).zero_pad(2)}:{(minute % 60).zero_pad(2)}"
-  "{date_of(minute / 1440)}T{wall}:00-03:00"
+  "{date_of(minute / 1440)}T{wall_time(minute % 1440)}:00-03:00"
 }
 
 fn body_of(stop: Stop) -> Text {
   json.object()
-    .put("servers", [stop.server.name])
+    .put("servers", stop.servers.map(server => server.name))
     .put("start", time_of(stop.start))
     .put("end", time_of(stop.end))
     .put("reason", "a disk")
@@ -73,12 +118,19 @@ fn json_of(moves: [Move]) -> Text {
   }))
 }
 
-// `proposed` has the server's reply for each of the model's windows.
-data Pair { office: Office, model: Model = Model {}, proposed: List<Reply> = [] }
+// `proposed` and `outage_ids` are in the order of the model's windows and outages.
+data Pair {
+  office: Office,
+  model: Model = Model {},
+  proposed: List<Reply> = [],
+  outage_ids: List<Text> = [],
+}
 
 fn chosen(choice: Choice, count: Int) -> Int? {
   if count == 0 { none } else { count - 1 - choice % count }
 }
+
+fn Pair.path_of(self, at: Int) -> Text { "/windows/{@proposed[at].text_at("id")}" }
 
 fn Pair.propose(edit self, stop: Stop) {
   before = @model.downtime()
@@ -108,6 +160,48 @@ fn Pair.approve(edit self, at: Int) {
   }
 }
 
+fn Pair.finish(edit self, at: Int, lasted: Length?, waits: Bool) {
+  end = @model.windows[at].stop.start + (lasted?.minutes else 0)
+  if waits and end > @model.now { @skip_minutes(end - @model.now) }
+  body = json.object().put("end", time_of(end)).finish()
+  expect @office.technician.post("{@path_of(at)}/finish", body).status() == @model.finish(at, end)
+}
+
+fn Pair.report(edit self, stop: Stop) {
+  reply = @office.technician.post("/outages", body_of(stop))
+  expect reply.status() == @model.report(stop)
+  if reply.status() == 201 { @outage_ids.push(reply.text_at("id")) }
+}
+
+fn Pair.skip_minutes(edit self, minutes: Int) {
+  move_clock(1m * minutes)
+  @model.now += minutes
+}
+
+data SentLimit is Json { from: Text, to: Text, tolerated_minutes: Int }
+
+fn Pair.set_policy(edit self, policy: Policy, since: Int?) {
+  body = json.object()
+    .put("time_zone", "America/Sao_Paulo")
+    .put("thresholds", policy.limits.map(limit => SentLimit {
+      from: wall_time(limit.from),
+      to: wall_time(limit.to),
+      tolerated_minutes: limit.tolerated,
+    }))
+    .put("closed_weekdays", policy.closed_weekdays.map(day => weekdays[day]))
+    .put("since", since.map(time_of))
+  expect @office.admin.put("/court", body.finish()).status() == 200
+  @model.policies.push((since else @model.now, policy))
+}
+
+fn Pair.set_servers(edit self, service: Service, servers: List<Server>, since: Int?) {
+  body = json.object()
+    .put("servers", servers.map(server => server.name))
+    .put("since", since.map(time_of))
+  expect @office.admin.put("/services/{service.name}", body.finish()).status() == 200
+  @model.servers.push((since else @model.now, service, servers))
+}
+
 fn Pair.set_count(edit self, service: Service, day: Int, count: Int) {
   @model.counts[Int(service)][day] = count
   @office.set_deadlines(service.name, (day + 1).zero_pad(2), count)
@@ -126,26 +220,45 @@ fn Pair.set_holiday(edit self, day: Int, is_holiday: Bool) {
 
 fn Pair.act(edit self, action: Action) {
   match action {
-    :propose(server, day, begin, length) => @propose(stop_at(server, day, begin, length))
-    :propose_and_approve(server, day, begin, length) => {
+    :propose(servers, day, begin, length) => @propose(stop_at(servers, day, begin, length))
+    :propose_and_approve(servers, day, begin, length) => {
       at = @proposed.size
-      @propose(stop_at(server, day, begin, length))
+      @propose(stop_at(servers, day, begin, length))
       if at < @proposed.size { @approve(at) }
     }
     :approve(choice) => if chosen(choice, @proposed.size) is some(at) { @approve(at) }
     :cancel(choice) => if chosen(choice, @proposed.size) is some(at) {
       expect @office.cancel(@proposed[at]).status() == @model.cancel(at)
     }
-    :report(server, begin, length) => {
-      stop = stop_at(server, @model.now / 1440, begin, length)
-      expect @office.technician.post("/outages", body_of(stop)).status() == @model.report(stop)
+    :reject(choice) => if chosen(choice, @proposed.size) is some(at) {
+      expect @office.clerk.post("{@path_of(at)}/reject", "").status() == @model.reject(at)
+    }
+    :finish(choice, lasted) | :wait_and_finish(choice, lasted) => if chosen(choice, @proposed.size)
+        is some(at) {
+      @finish(at, lasted, waits: action is :wait_and_finish(_, _))
+    }
+    :report(servers, begin, length) => @report(stop_at(servers, @model.now / 1440, begin, length))
+    :correct(choice, servers, begin, length) => if chosen(choice, @outage_ids.size) is some(at) {
+      stop = stop_at(servers, @model.outages[at].stop.start / 1440, begin, length)
+      expect @office.technician.put("/outages/{@outage_ids[at]}", body_of(stop)).status()
+        == @model.correct(at, stop)
+    }
+    :withdraw(choice) => if chosen(choice, @outage_ids.size) is some(at) {
+      expect @office.technician.delete("/outages/{@outage_ids[at]}").status() == 204
+      @outage_ids.remove(at)
+      @model.outages.remove(at)
     }
     :set_count(service, day, choice) => @set_count(service, day, choice * 4)
     :toggle_holiday(day) => @set_holiday(day, not @model.holidays.has(day))
-    :skip_hours(choice) => {
-      move_clock(1h * (choice * 6 + 5))
-      @model.now += 60 * (choice * 6 + 5)
+    :set_policy(limits, week, since) => {
+      @set_policy(
+        Policy { limits: limits_of(limits), closed_weekdays: closed_weekdays(week) },
+        minute_of(since),
+      )
     }
+    :set_servers(service, servers, since) =>
+      @set_servers(service, servers.map(listed) else [], minute_of(since))
+    :skip_hours(choice) => @skip_minutes(60 * (choice * 6 + 5))
     :crash => {
       kill()
       start([])
@@ -157,7 +270,7 @@ fn Pair.act(edit self, action: Action) {
 
 fn Pair.check_windows(self) {
   for at, window in @model.windows {
-    shown = @office.clerk.get("/windows/{@proposed[at].text_at("id")}")
+    shown = @office.clerk.get(@path_of(at))
     expect shown.text_at("status") == @model.status_name(window)
     expect shown.text_at("end") == time_of(window.stop.end)
     expect shown.json_at("extensions") == json_of(@model.moves_by(window.stop))
@@ -213,4 +326,39 @@ fn play(actions: [Action]) {
 test "the server agrees with a model that looks at every minute" (actions: Actions) with scenarios {
   set_time_limit(2m)
   play(actions)
+}
+
+// Generated actions seldom get as far as a window that relies on something else to stay booked.
+type Opening = combination | carried_over | excused | under_way
+
+fn Opening.actions(self) -> List<Action> {
+  match self {
+    :combination => [
+      :propose(:web, 2, :ten, :longer),
+      :propose(:portal, 2, :ten, :hours),
+      :propose_and_approve(:db, 2, :noon, :longer),
+    ]
+    :carried_over => [
+      :propose(:web, 1, :ten, :hours),
+      :propose_and_approve(:web, 0, :ten, :hours),
+      :propose(:db, 2, :noon, :longer),
+    ]
+    :excused => [
+      :skip_hours(0),
+      :report(:db, :dawn, :hours),
+      :propose(:web, 0, :late, :hour),
+      :propose(:db, 1, :noon, :longer),
+    ]
+    :under_way => [
+      :propose(:web, 1, :noon, :longer),
+      :propose_and_approve(:db, 0, :ten, :whole_day),
+      :skip_hours(1),
+    ]
+  }
+}
+
+test "it agrees once windows rely on each other" (opening: Opening, actions: Actions)
+    with scenarios {
+  set_time_limit(2m)
+  play(opening.actions() + actions)
 }

@@ -5,8 +5,9 @@
 pub type Server = web | db | portal
 pub type Service = appeals | filing
 
-pub data Stop { server: Server, start: Int, end: Int }
+pub data Stop { servers: List<Server>, start: Int, end: Int }
 pub data Limit { from: Int, to: Int, tolerated: Int }
+pub data Policy { limits: List<Limit>, closed_weekdays: List<Int> }  // Monday is 0.
 
 // `count` deadlines move from the day `due` to the day `revised`.
 pub data Move { service: Service, due: Int, count: Int, revised: Int }
@@ -25,31 +26,44 @@ pub data Model {
   now: Int = 360,
   counts: List<List<Int>> = [[0, 3, 0, 2, 0], [5, 0, 7, 0, 9]],  // by service, and then by day
   holidays: Set<Int> = Set(),
+  // Every setting that was ever entered, in that order, with the minute that it applies from.
+  policies: List<(Int, Policy)> = [(0, Policy { limits: usual_limits, closed_weekdays: [5, 6] })],
+  servers: List<(Int, Service, List<Server>)> = [
+    (0, :filing, [:web, :db]),
+    (0, :appeals, [:portal, :db]),
+  ],
   outages: List<Outage> = [],
   windows: List<Window> = [],
 }
 
-fn Model.needs(self, service: Service, server: Server) -> Bool {
-  server == :db or server == if service == :filing { Server.web } else { Server.portal }
+fn Model.is_stopped(self, service: Service, stopped: [Server], minute: Int) -> Bool {
+  (_, _, needed) = @servers.last_where(((since, of, _)) => of == service and since <= minute)
+    else panic("each service has servers from the start")
+  needed.any(server => stopped.has(server))
 }
 
-pub fn Model.is_closed(self, day: Int) -> Bool { day % 7 >= 5 or @holidays.has(day) }
+fn Model.policy_on(self, day: Int) -> read Policy {
+  (_, policy) = @policies.last_where(((since, _)) => since < (day + 1) * 1440)
+    else panic("there's a policy from the start")
+  policy
+}
+
+pub fn Model.is_closed(self, day: Int) -> Bool {
+  @policy_on(day).closed_weekdays.has(day % 7) or @holidays.has(day)
+}
 
 // The thresholds that can disrupt a day, with their times on that day.
 fn Model.limits_on(self, day: Int) -> List<Limit> {
   if @is_closed(day) { return [] }
-  usual_limits.map(limit => Limit {
-    ..limit,
-    from: day * 1440 + limit.from,
-    to: day * 1440 + limit.to,
-  })
+  @policy_on(day).limits
+    .map(limit => Limit { ..limit, from: day * 1440 + limit.from, to: day * 1440 + limit.to })
 }
 
 pub fn Model.minutes_down(self, service: Service, stops: [Stop], from: Int, to: Int) -> Int {
   var down = Set<Int>()
   for stop in stops {
     for minute in max(from, stop.start)..min(to, stop.end) {
-      if @needs(service, stop.server) { down.add(minute) }
+      if @is_stopped(service, stop.servers, minute) { down.add(minute) }
     }
   }
 
@@ -155,6 +169,13 @@ pub fn Model.approve(edit self, at: Int) -> Int {
   200
 }
 
+pub fn Model.reject(edit self, at: Int) -> Int {
+  Window { stop, status, .. } = @windows[at]
+  if status != :pending or stop.start <= @now { return 409 }
+  @windows[at] = Window { stop, status: :rejected }
+  200
+}
+
 pub fn Model.cancel(edit self, at: Int) -> Int {
   Window { stop, status, .. } = @windows[at]
   if status is not (:pending | :booked) or stop.start <= @now { return 409 }
@@ -162,8 +183,31 @@ pub fn Model.cancel(edit self, at: Int) -> Int {
   200
 }
 
+pub fn Model.finish(edit self, at: Int, end: Int) -> Int {
+  Window { stop, status, approved } = @windows[at]
+  if status != :booked or stop.start > @now { return 409 }
+  if end < stop.start or end > stop.end or end > @now { return 400 }
+  if end == stop.start {
+    @windows[at] = Window { stop, status: :canceled }
+    return 200
+  }
+
+  @windows[at].stop.end = end
+  left = @moves_by(@windows[at].stop)
+  @windows[at].approved = approved.filter(
+    given => left.any(move => (move.service, move.due) == (given.service, given.due))
+  )
+  200
+}
+
 pub fn Model.report(edit self, stop: Stop) -> Int {
   if stop.start > @now { return 400 }
   @outages.push(Outage { stop, reported_at: @now })
   201
+}
+
+pub fn Model.correct(edit self, at: Int, stop: Stop) -> Int {
+  if stop.start > @now { return 400 }
+  @outages[at] = Outage { stop, reported_at: @now }
+  200
 }

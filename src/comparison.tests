@@ -306,7 +306,68 @@ fn Pair.check_statements(self) {
   }
 }
 
-fn play(actions: [Action]) {
+// The cost and start that a ranking shows for one of its items.
+fn shown_rank(ranking: Reply, item: Str) -> (Int, Int, Text) {
+  (
+    ranking.int_at("{item}.deadlines_extended"),
+    ranking.int_at("{item}.counted_minutes"),
+    ranking.text_at("{item}.start"),
+  )
+}
+
+fn Pair.check_ranking(self) {
+  var ranks = Map<Text, (Int, Int, Int)>()
+  for at, window in @model.windows {
+    if window.status is (:pending | :booked) and window.stop.start > @model.now {
+      ranks[@proposed[at].text_at("id")] = @model.rank(window.stop)
+    }
+  }
+
+  // Windows that tie on all three may come in either order, but each comes once.
+  ranking = @office.clerk.get("/ranking")
+  expect ranking.int_at("windows.size") == ranks.size
+  for place, rank in ranks.values().sorted() {
+    expect shown_rank(ranking, "windows.{place}") == (rank.0, rank.1, time_of(rank.2))
+    own_rank = ranks.swap_remove(ranking.text_at("windows.{place}.id"))
+    expect own_rank == rank
+  }
+}
+
+// A search for slots, over the day and a half from some time after today.
+data Search {
+  servers: Servers = :db,
+  days_ahead: Choice = 0,
+  begin: Begin = :dawn,
+  length: Length = :longer,
+  step: Length = :hours,
+  limit: Choice = 3,
+}
+
+fn Pair.check_slots(self, search: Search) {
+  from = (@model.now / 1440 + 1 + search.days_ahead) * 1440 + search.begin.minute
+  (to, minutes, limit) = (from + 36 * 60, search.length.minutes, 1 + 33 * search.limit)
+  servers = listed(search.servers)
+  var stops = List<Stop>(), next = from
+  while next + minutes <= to {
+    stops.push(Stop { servers, start: next, end: next + minutes })
+    next += search.step.minutes
+  }
+
+  named = servers.map(server => "server={server.name}").join("&")
+  range = "from={time_of(from)}&to={time_of(to)}&step={search.step.minutes}"
+  slots = @office.technician.get("/slots?{named}&{range}&minutes={minutes}&limit={limit}")
+  ranked = stops.map(stop => (@model.rank(stop), stop)).sorted_by(((rank, _)) => rank)
+  expect slots.int_at("slots.size") == min(limit, ranked.size)
+  for place, (rank, stop) in ranked.first_items(limit) {
+    moves = @model.moves_by(stop)
+    expect shown_rank(slots, "slots.{place}") == (rank.0, rank.1, time_of(rank.2))
+    expect slots.text_at("slots.{place}.end") == time_of(stop.end)
+    expect slots.json_at("slots.{place}.extensions") == json_of(moves)
+    expect slots.json_at("slots.{place}.needs_approval") == "{not moves.is_empty()}"
+  }
+}
+
+fn play(actions: [Action], search: Search = Search {}) {
   with_server(() => {
     var pair = Pair { office: open_office() }
     for service in Service.all {
@@ -320,12 +381,15 @@ fn play(actions: [Action]) {
     }
 
     pair.check_statements()
+    pair.check_ranking()
+    pair.check_slots(search)
   })
 }
 
-test "the server agrees with a model that looks at every minute" (actions: Actions) with scenarios {
+test "the server agrees with a model that looks at every minute" (actions: Actions, search: Search)
+    with scenarios {
   set_time_limit(2m)
-  play(actions)
+  play(actions, search)
 }
 
 // Generated actions seldom get as far as a window that relies on something else to stay booked.

@@ -114,6 +114,20 @@ pub fn Model.moves_by(self, stop: Stop) -> List<Move> {
   })
 }
 
+// What a window is ranked by: the deadlines that it extends, its minutes inside thresholds on open
+// days, and its start.
+pub fn Model.rank(self, stop: Stop) -> (Int, Int, Int) {
+  var counted = 0
+  for day in stop.start / 1440..=stop.end / 1440 {
+    limits = @limits_on(day)
+    for minute in max(stop.start, day * 1440)..min(stop.end, day * 1440 + 1440) {
+      if limits.any(limit => limit.from <= minute < limit.to) { counted += 1 }
+    }
+  }
+
+  (@moves_by(stop).sum(move => move.count), counted, stop.start)
+}
+
 pub fn Window.has_approval_for(self, move: Move) -> Bool {
   @approved.any(given => {
     (given.service, given.due) == (move.service, move.due)

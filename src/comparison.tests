@@ -288,10 +288,10 @@ fn check_approvals(model: Model) {
   }
 }
 
-fn Pair.check_statements(self) {
+fn Pair.check_statements(self, days: Int) {
   stops = @model.downtime()
   moves = @model.moves(stops)
-  for day in 0..8 {
+  for day in 0..days {
     statement = @office.clerk.get("/statements/{date_of(day)}")
     expect statement.json_at("is_closed") == "{@model.is_closed(day)}"
     for at, service in Service.all {
@@ -367,20 +367,25 @@ fn Pair.check_slots(self, search: Search) {
   }
 }
 
+fn Pair.new() -> Pair {
+  var pair = Pair { office: open_office() }
+  for service in Service.all {
+    for day, count in copy pair.model.counts[Int(service)] { pair.set_count(service, day, count) }
+  }
+
+  pair
+}
+
 fn play(actions: [Action], search: Search = Search {}) {
   with_server(() => {
-    var pair = Pair { office: open_office() }
-    for service in Service.all {
-      for day, count in copy pair.model.counts[Int(service)] { pair.set_count(service, day, count) }
-    }
-
+    var pair = Pair()
     for action in actions {
       pair.act(action)
       pair.check_windows()
       check_approvals(pair.model)
     }
 
-    pair.check_statements()
+    pair.check_statements(days: 8)
     pair.check_ranking()
     pair.check_slots(search)
   })
@@ -425,4 +430,50 @@ test "it agrees once windows rely on each other" (opening: Opening, actions: Act
     with scenarios {
   set_time_limit(2m)
   play(opening.actions() + actions)
+}
+
+// Only its last minute disrupts the 32nd day, so every deadline is carried to the 33rd.
+test "it agrees about downtime of the full 31 days" with scenarios {
+  set_time_limit(2m)
+  is_outage = each(false, true)
+  with_server(() => {
+    var pair = Pair()
+    month = Stop { servers: [:db], start: 1381, end: 1381 + 31 * 1440 }
+    if is_outage {
+      pair.skip_minutes(month.start - pair.model.now)
+      pair.report(month)
+    } else {
+      pair.propose(month)
+      pair.approve(0)
+    }
+
+    after = stop_at(:web, 32, :ten, :hours)
+    expect pair.model.rank(after).0 == 5 + 7 + 9
+    pair.propose(after)
+    pair.check_windows()
+    pair.check_statements(days: 40)
+    pair.check_ranking()
+
+    list = if is_outage { "outages" } else { "windows" }
+    expect pair.office.clerk.get("/{list}?from={date_of(31)}").text_at("{list}.0.end")
+      == time_of(month.end)
+  })
+}
+
+// The server looks 4 days to each side of a window, and then 16, 64 and 256.
+test "it agrees about deadlines that are carried across a recess" with scenarios {
+  set_time_limit(2m)
+  length = each(3, 4, 5, 15, 16, 17, 63, 64, 65)
+  with_server(() => {
+    var pair = Pair()
+    pair.act(:set_policy(:usual, :no_day_off, none))
+    for day in 1..=length { pair.set_holiday(day, true) }
+    pair.propose(stop_at(:db, 0, :ten, :hours))
+    pair.approve(0)
+    pair.propose(stop_at(:db, length + 1, :ten, :hours))
+    pair.check_windows()
+    pair.approve(1)
+    pair.check_statements(days: length + 4)
+    pair.check_ranking()
+  })
 }

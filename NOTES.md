@@ -39,6 +39,8 @@
   pending. A pending one is never booked without a clerk, even if it has become harmless.
 - A booked window counts as downtime for all of its length, unless it's finished early. Finishing it
   at its start cancels it. An overrun is reported as an outage. A window can't be moved or deleted.
+- Finishing a window narrows its approval to the deadlines that it still extends, and to the dates
+  that they now land on.
 - A window that has begun is never sent back, whatever is entered afterward.
 - An outage can't start in the future. It counts until its `end`, so an estimate has to be corrected.
 - Rankings go by deadlines extended, then by minutes inside thresholds on open days, then by start.

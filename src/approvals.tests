@@ -116,3 +116,22 @@ test "an outage excuses a window once it has disrupted the day, and not by an es
     expect office.status_of(excused) == "pending"
   })
 }
+
+test "a window that finishes early takes back the days that it no longer needs" with scenarios {
+  with_server(() => {
+    office = open_office()
+    office.set_deadlines("filing", "01", 120)
+    next_day = office.propose("web", "02 14:00", "02 14:40")
+    long = office.approve(office.propose("web", "01 10:00", "02 12:00"))
+    expect long.json_at("approved") == extended([("01", 120, "03")])
+
+    move_clock(6h)
+    finished = office.finish(long, "01 12:00")
+    expect office.status_of(next_day) == "booked"
+
+    move_clock(19h)
+    _ = office.report("db", "02 06:00", "02 06:30")
+    expect office.status_of(next_day) == "pending"
+    expect finished.json_at("approved") == extended([("01", 120, "02")])
+  })
+}

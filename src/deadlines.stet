@@ -67,3 +67,22 @@ pub fn Extension.allows(self, other: Extension) -> Bool {
     and other.count <= @count
     and other.revised_due <= @revised_due
 }
+
+// What's left of an approval once its window only needs `needed`.
+pub fn narrowed(approved: [Extension], needed: [Extension]) -> List<Extension> {
+  claim every left in result {
+    any given in approved { given.allows(left) }
+  }
+
+  claim every left in result {
+    any each in needed {
+      (each.service, each.due) == (left.service, left.due) and left.revised_due <= each.revised_due
+    }
+  }
+
+  latest = Map.of(needed, each => ((each.service, each.due), each.revised_due))
+  approved.filter_map(given => Extension {
+    ..given,
+    revised_due: min(given.revised_due, try latest.get((given.service, given.due))),
+  })
+}

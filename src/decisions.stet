@@ -6,6 +6,7 @@ import server/saved_state { Tx }
 import server/verbs { Verbs }
 import ./access { Clerk, Technician }
 import ./clock { minute_of, Timestamp }
+import ./deadlines { narrowed }
 import ./spans { Span }
 import ./state { Action, database, Downtime, State, Window }
 import ./timelines { extensions_by }
@@ -103,10 +104,7 @@ fn finish(technician: Technician, request: Request, id: Str, ending: Ending) -> 
     state.windows.put(id, window)
 
     // An approval mustn't outlast the downtime that it was for.
-    still_extended =
-      Set.of(extensions_by(state, window.downtime).map(each => (each.service, each.due)))
-    window.approved =
-      Frozen.of(window.approved.filter(each => still_extended.has((each.service, each.due))))
+    window.approved = Frozen.of(narrowed(window.approved, extensions_by(state, window.downtime)))
     save(edit state, tx, id, window, :finished)
   })
 }

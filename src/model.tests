@@ -208,9 +208,11 @@ pub fn Model.finish(edit self, at: Int, end: Int) -> Int {
 
   @windows[at].stop.end = end
   left = @moves_by(@windows[at].stop)
-  @windows[at].approved = approved.filter(
-    given => left.any(move => (move.service, move.due) == (given.service, given.due))
-  )
+  @windows[at].approved = approved.filter_map(given => {
+    move = try left.first_where(each => (each.service, each.due) == (given.service, given.due))
+    Move { ..given, revised: min(given.revised, move.revised) }
+  })
+
   200
 }
 

@@ -245,7 +245,8 @@ fn is_allowed_step(role: Int, old_row: Window?, new_row: Window?) -> Bool {
     return false
   }
 
-  if role != Role.clerk.number and not window.approved.all(each => was.approved.has(each)) {
+  if role != Role.clerk.number
+      and not window.approved.all(each => was.approved.any(given => given.allows(each))) {
     return false
   }
 

@@ -33,11 +33,19 @@ fn a_court() -> Court {
 
 fn a_window(status: Status) -> Window { Window { downtime: an_hour(), status, events: [] } }
 
-// Whether someone in that role may make the edit, to a State with a pending and a booked window.
+// A booked window, approved to move that many of Monday's deadlines to that day of the month.
+fn an_approved_window(count: Int = 5, revised: Int = 3) -> Window {
+  extension = Extension { service: "0", due: monday, count, revised_due: monday.with_day(revised) }
+  Window { ..a_window(:booked), approved: Frozen.of([extension]) }
+}
+
+// Whether someone in that role may make the edit, to a State with a pending, a booked and an
+// approved window.
 fn is_allowed(role: Role, make_edit: fn(edit State)) -> Bool {
   var before = State { court: a_court() }
   before.services.put("0", Service { servers: History { first: web_only() } })
   for status in [Status.pending, :booked] { before.windows.put(status.name, a_window(status)) }
+  before.windows.put("approved", an_approved_window())
   var after = copy before, tx = saved_state.fake_tx("someone", Moment.epoch(), role.number)
   make_edit(edit after)
   saved_state.run_rules(before, after, edit tx)
@@ -81,6 +89,13 @@ test "only a clerk books a pending window, or adds to what's approved" {
   extension = Extension { service: "filing", due: monday, count: 1, revised_due: monday }
   approved = Window { ..a_window(:booked), approved: Frozen.of([extension]) }
   expect who_may(state => state.windows.put(each("new", "booked"), approved)).is_empty()
+}
+
+test "an approval may be narrowed, and never widened" {
+  expect who_may(state => state.windows.put("approved", an_approved_window(revised: 2)))
+    == [:technician]
+  wider = each(an_approved_window(count: 6), an_approved_window(revised: 4))
+  expect who_may(state => state.windows.put("approved", wider)).is_empty()
 }
 
 test "nobody moves or removes a window" {

@@ -32,9 +32,12 @@
   Downtime on the day that it was carried to extends it again.
 - A window needs approval if it has a minute in an exceeded threshold, on a day that some deadline is
   due on or carried to. Pending windows aren't downtime, and don't count toward a threshold.
-- Approving the window that crosses a threshold approves the combination, so windows that were booked
-  earlier stay booked. An approval covers the counts and revised dates that were shown, or smaller
-  and earlier ones, and ends if its window is canceled or sent back.
+- Approving the window that crosses a threshold approves the combination: that window, and the booked
+  ones that then had a part in its extensions. It covers no other window, even for the same deadlines.
+  It covers the counts and revised dates that were shown, or smaller and earlier ones, and ends if its
+  window is canceled or sent back.
+- An approval that was saved without its combination covers only its own window. The others go back
+  to the clerks at the next change.
 - A window is `pending`, `booked`, `rejected`, `canceled`, or `expired` if its start came while it was
   pending. A pending one is never booked without a clerk, even if it has become harmless.
 - A booked window counts as downtime for all of its length, unless it's finished early. Finishing it

@@ -135,3 +135,34 @@ test "a window that finishes early takes back the days that it no longer needs" 
     expect finished.json_at("approved") == extended([("01", 120, "02")])
   })
 }
+
+test "an approval doesn't pass to a window that had no part in it" with scenarios {
+  with_server(() => {
+    office = open_office()
+    office.set_deadlines("filing", "02", 120)
+    bystander = office.propose("portal", "02 14:00", "02 16:00")
+    approved = office.approve(office.propose("web", "02 10:00", "02 12:00"))
+
+    // The approved window now stops nothing, and the other extends the deadlines all by itself.
+    expect office.admin.put("/services/filing", `{"servers":["portal"]}`).status() == 200
+    expect office.status_of(bystander) == "pending" and office.status_of(approved) == "booked"
+    expect office.filing_on("02", "revised_deadlines") == "[]"
+  })
+}
+
+test "an approval doesn't pass to a window that replaces a canceled one" with scenarios {
+  with_server(() => {
+    office = open_office()
+    office.set_deadlines("filing", "01", 120)
+    canceled = office.propose("web", "02 10:00", "02 12:00")
+    approved = office.approve(office.propose("web", "01 10:00", "01 12:00"))
+    expect approved.json_at("approved") == extended([("01", 120, "03")])
+    expect office.cancel(canceled).status() == 200
+
+    newcomer = office.propose("web", "02 14:00", "02 14:40")
+    move_clock(25h)
+    _ = office.report("db", "02 06:00", "02 06:30")
+    expect office.status_of(newcomer) == "pending"
+    expect office.filing_on("01", "revised_deadlines") == extended([("01", 120, "02")])
+  })
+}

@@ -124,6 +124,7 @@ data Pair {
   model: Model = Model {},
   proposed: List<Reply> = [],
   outage_ids: List<Text> = [],
+  booked_at_approval: Map<Int, List<Bool>> = Map(),  // which were booked, as each was last approved
 }
 
 fn chosen(choice: Choice, count: Int) -> Int? {
@@ -152,7 +153,11 @@ fn Pair.propose(edit self, stop: Stop) {
 }
 
 fn Pair.approve(edit self, at: Int) {
-  expect @office.approve(@proposed[at]).status() == @model.approve(at)
+  status = @office.approve(@proposed[at]).status()
+  expect status == @model.approve(at)
+  if status == 200 {
+    @booked_at_approval[at] = @model.windows.map(window => window.status == :booked)
+  }
 
   // Nothing is sent back by an approval.
   for other, window in @model.windows {
@@ -278,13 +283,27 @@ fn Pair.check_windows(self) {
   }
 }
 
-// The harm that approval guards against, with no word of blame: if the windows that haven't begun
-// move a deadline, then a clerk accepted that for a window that's still booked.
-fn check_approvals(model: Model) {
-  stops = model.downtime()
-  anyway = model.moves(stops.filter(stop => stop.start <= model.now))
-  for move in model.moves(stops) {
-    expect anyway.has(move) or model.booked().any(window => window.has_approval_for(move))
+// The harm that approval guards against, with no word of blame.
+fn Pair.check_approvals(self) {
+  // If the windows that haven't begun move a deadline, a clerk accepted that for a window that's
+  // still booked.
+  stops = @model.downtime()
+  moves = @model.moves(stops)
+  anyway = @model.moves(stops.filter(stop => stop.start <= @model.now))
+  for move in moves {
+    expect anyway.has(move) or @model.booked().any(window => window.has_approval_for(move))
+  }
+
+  // If one of them makes the difference, it was already booked when the clerk accepted that.
+  for at in 0..@model.windows.size {
+    var without = copy @model
+    _ = without.cancel(at)
+    left = without.moves(without.downtime())
+    for move in moves {
+      expect left.has(move) or @booked_at_approval.any((approver, was_booked) => {
+        was_booked.get(at) == true and @model.windows[approver].has_approval_for(move)
+      })
+    }
   }
 }
 
@@ -382,7 +401,7 @@ fn play(actions: [Action], search: Search = Search {}) {
     for action in actions {
       pair.act(action)
       pair.check_windows()
-      check_approvals(pair.model)
+      pair.check_approvals()
     }
 
     pair.check_statements(days: 8)
@@ -398,7 +417,7 @@ test "the server agrees with a model that looks at every minute" (actions: Actio
 }
 
 // Generated actions seldom get as far as a window that relies on something else to stay booked.
-type Opening = combination | carried_over | excused | under_way
+type Opening = combination | carried_over | excused | under_way | replaced
 
 fn Opening.actions(self) -> List<Action> {
   match self {
@@ -411,6 +430,14 @@ fn Opening.actions(self) -> List<Action> {
       :propose(:web, 1, :ten, :hours),
       :propose_and_approve(:web, 0, :ten, :hours),
       :propose(:db, 2, :noon, :longer),
+    ]
+    :replaced => [
+      :propose(:web, 1, :ten, :hours),
+      :propose_and_approve(:web, 0, :ten, :hours),
+      :cancel(1),
+      :propose(:web, 1, :noon, :hour),
+      :skip_hours(3),
+      :skip_hours(0),
     ]
     :excused => [
       :skip_hours(0),

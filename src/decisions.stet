@@ -5,6 +5,7 @@ import server/http { Request, Response }
 import server/saved_state { Tx }
 import server/verbs { Verbs }
 import ./access { Clerk, Technician }
+import ./approvals
 import ./clock { minute_of, Timestamp }
 import ./deadlines { narrowed }
 import ./spans { Span }
@@ -35,7 +36,13 @@ fn approve(clerk: Clerk, request: Request, id: Str, approval: Approval) -> Respo
 
     window.status = :booked
     window.approved = Frozen.of(extensions)
-    save(edit state, tx, id, window, :approved)
+    window.events.push(event_by_author(tx, :approved))
+    state.windows.put(id, window)
+
+    // Other windows may have a part only now that this one is booked.
+    window.combination = Frozen.of(approvals.combination(state, id, window, tx.now))
+    state.windows.put(id, window)
+    http.json_of(200, windows.view(state, id, window, extensions, tx.now))
   })
 }
 
@@ -65,13 +72,7 @@ fn cancel(technician: Technician, request: Request, id: Str) -> Response {
       )
     }
 
-    save(
-      edit state,
-      tx,
-      id,
-      Window { ..window, status: :canceled, approved: Frozen.of([]) },
-      :canceled,
-    )
+    save(edit state, tx, id, window.unbooked(:canceled), :canceled)
   })
 }
 
@@ -91,13 +92,7 @@ fn finish(technician: Technician, request: Request, id: Str, ending: Ending) -> 
     }
 
     if end == booked.start {
-      return save(
-        edit state,
-        tx,
-        id,
-        Window { ..window, status: :canceled, approved: Frozen.of([]) },
-        :canceled,
-      )
+      return save(edit state, tx, id, window.unbooked(:canceled), :canceled)
     }
 
     window.downtime = Downtime { ..window.downtime, span: Span { start: booked.start, end } }

@@ -15,7 +15,9 @@ pub data Move { service: Service, due: Int, count: Int, revised: Int }
 pub data Outage { stop: Stop, reported_at: Int }
 
 pub type Status = pending | booked | rejected | canceled
-pub data Window { stop: Stop, status: Status, approved: List<Move> = [] }
+
+// `covers` has the places of the windows that had a part in those moves when they were approved.
+pub data Window { stop: Stop, status: Status, approved: List<Move> = [], covers: List<Int> = [] }
 
 pub const usual_limits: List<Limit> = [
   Limit { from: 360, to: 1380, tolerated: 60 },
@@ -148,11 +150,13 @@ pub fn Model.status_name(self, window: Window) -> Text {
 pub fn Model.send_back(edit self) {
   loop {
     booked = @booked()
-    is_unapproved = @windows.map(window => {
+    is_unapproved = List.filled_by(@windows.size, at => {
+      window = @windows[at]
       window.status == :booked
         and window.stop.start > @now
-        and @moves_by(window.stop)
-          .any(move => not booked.any(other => other.has_approval_for(move)))
+        and @moves_by(window.stop).any(
+          move => not booked.any(other => other.covers.has(at) and other.has_approval_for(move))
+        )
     })
 
     if not is_unapproved.has(true) { return }
@@ -179,7 +183,14 @@ pub fn Model.propose(edit self, stop: Stop) -> Int {
 pub fn Model.approve(edit self, at: Int) -> Int {
   Window { stop, status, .. } = @windows[at]
   if status != :pending or stop.start <= @now { return 409 }
-  @windows[at] = Window { stop, status: :booked, approved: @moves_by(stop) }
+  approved = @moves_by(stop)
+  @windows[at] = Window { stop, status: :booked, approved }
+  for other, window in copy @windows {
+    if window.status == :booked and @moves_by(window.stop).any(move => approved.has(move)) {
+      @windows[at].covers.push(other)
+    }
+  }
+
   200
 }
 
@@ -198,7 +209,7 @@ pub fn Model.cancel(edit self, at: Int) -> Int {
 }
 
 pub fn Model.finish(edit self, at: Int, end: Int) -> Int {
-  Window { stop, status, approved } = @windows[at]
+  Window { stop, status, approved, .. } = @windows[at]
   if status != :booked or stop.start > @now { return 409 }
   if end < stop.start or end > stop.end or end > @now { return 400 }
   if end == stop.start {

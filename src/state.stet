@@ -74,7 +74,13 @@ pub data Window {
   downtime: Downtime,
   status: Status,
   approved: Frozen<List<Extension>> = Frozen.of([]),  // what a clerk accepted in booking it
+  combination: Frozen<Set<Text>> = Frozen.of(Set()),  // the other windows that they accepted it for
   events: List<Event>,
+}
+
+// An approval ends once its window is no longer booked.
+pub fn Window.unbooked(self, status: Status) -> Window {
+  Window { ..self, status, approved: Frozen.of([]), combination: Frozen.of(Set()) }
 }
 
 pub data WindowIndexes { start: store.Index<Int>, status: store.Index<(Text, Int)> }
@@ -245,10 +251,9 @@ fn is_allowed_step(role: Int, old_row: Window?, new_row: Window?) -> Bool {
     return false
   }
 
-  if role != Role.clerk.number
-      and not window.approved.all(each => was.approved.any(given => given.allows(each))) {
-    return false
-  }
+  is_no_wider = window.approved.all(each => was.approved.any(given => given.allows(each)))
+    and was.combination.has_all(window.combination)
+  if role != Role.clerk.number and not is_no_wider { return false }
 
   match (was.status, window.status) {
     (:pending, :booked) | (:pending, :rejected) => role == Role.clerk.number

@@ -94,7 +94,12 @@ test "only a clerk books a pending window, or adds to what's approved" {
 test "an approval may be narrowed, and never widened" {
   expect who_may(state => state.windows.put("approved", an_approved_window(revised: 2)))
     == [:technician]
-  wider = each(an_approved_window(count: 6), an_approved_window(revised: 4))
+  others: List<Text> = ["booked"]
+  wider = each(an_approved_window(count: 6), an_approved_window(revised: 4), Window {
+    ..an_approved_window(),
+    combination: Frozen.of(Set.of(others)),
+  })
+
   expect who_may(state => state.windows.put("approved", wider)).is_empty()
 }
 

@@ -1,10 +1,14 @@
 // A setting that changes over time, so that a change today doesn't rewrite what happened before.
-import ./spans { Minute, Span }
+import ./spans { covers, Minute, Span }
 
 pub data Change<T> { since: Minute, value: T }
 
-// `first` has always applied, until the first change, and the changes are in order.
+// `first` has always applied, until the first change.
 pub data History<T> { first: T, changes: List<Change<T>> = [] }
+
+pub fn History.is_in_order<T>(self) -> Bool {
+  every i in 1..@changes.size { @changes[i - 1].since < @changes[i].since }
+}
 
 pub fn History.at<T>(self, minute: Minute) -> read T {
   if @changes.last_where(change => change.since <= minute) is some(change) {
@@ -19,6 +23,8 @@ pub fn History.set<T: Equal + Copy>(edit self, since: Minute, take value: T) {
   claim every minute: Minute {
     @at(minute) == if minute < since { (old self).at(minute) } else { old value }
   }
+
+  claim if (old self).is_in_order() { @is_in_order() }
 
   @changes.retain(change => change.since < since)
   if @at(since) != value { @changes.push(Change { since, value }) }
@@ -37,8 +43,21 @@ pub fn History.ever<T>(self, test: fn(T) -> Bool) -> Bool {
 
 // The parts of `span` during which the value passes the test.
 pub fn History.parts_where<T>(self, span: Span, test: fn(T) -> Bool) -> List<Span> {
+  require @is_in_order()
+  claim every minute: Minute {
+    covers(result, minute) == (span.start <= minute < span.end and test(@at(minute)))
+  }
+
   var parts = List<Span>(), start = span.start
-  for change in @changes {
+  for done, change in @changes {
+    invariant span.start <= start <= span.end
+    invariant every minute: Minute {
+      covers(parts, minute) == (span.start <= minute < start and test(@at(minute)))
+    }
+
+    invariant every i in 0..done { @changes[i].since <= start or @changes[i].since >= span.end }
+    invariant every i in done..@changes.size { start == span.start or start < @changes[i].since }
+
     if not span.start < change.since < span.end { continue }
     if test(@at(start)) { parts.push(Span { start, end: change.since }) }
     start = change.since

@@ -111,33 +111,77 @@ pub fn State.required_court(self) -> read Court {
 
 // The outages that overlap `span`, with their ids.
 pub fn State.outages_in(self, span: Span) -> List<(Text, Outage)> {
-  var found = List<(Text, Outage)>()
-  for row in @outages.all_by(it => it.start).after(span.start - longest_downtime).before(span.end) {
-    outage = row.value()
-    if outage.downtime.span.overlaps(span) { found.push((row.key(), outage)) }
+  claim every (id, outage) in result { @outages.row(id) is some(row) and identical(row, outage) }
+  claim every id: Text {
+    if @outages.row(id) is some(outage) {
+      result.any(each => each.0 == id) == outage.downtime.span.overlaps(span)
+    }
   }
 
+  var found =
+    @outages.all_by(it => it.start).after(span.start - longest_downtime).before(span.end).to_list()
+  prove every id: Text {
+    if @outages.row(id) is some(outage) and outage.downtime.span.overlaps(span) {
+      found.map(row => row.0).has(id)
+    }
+  }
+
+  found.retain(((_, outage)) => outage.downtime.span.overlaps(span))
   found
 }
 
 // The windows with that status that overlap `span`, with their ids.
 pub fn State.windows_in(self, status: Status, span: Span) -> List<(Text, Window)> {
+  claim every (id, window) in result { @windows.row(id) is some(row) and identical(row, window) }
+  claim every id: Text {
+    if @windows.row(id) is some(window) {
+      result.any(each => each.0 == id)
+        == (window.status == status and window.downtime.span.overlaps(span))
+    }
+  }
+
   rows = @windows
     .all_by(it => it.status)
     .after((status.name, span.start - longest_downtime))
     .before((status.name, span.end))
-  var found = List<(Text, Window)>()
-  for row in rows {
-    window = row.value()
-    if window.downtime.span.overlaps(span) { found.push((row.key(), window)) }
+  var found = rows.to_list()
+  prove every id: Text {
+    if @windows.row(id) is some(window)
+        and window.status == status
+        and window.downtime.span.overlaps(span) {
+      found.map(row => row.0).has(id)
+    }
   }
 
+  prove every (_, window) in found { window.status.name == status.name }
+  found.retain(((_, window)) => window.downtime.span.overlaps(span))
   found
 }
 
 // The windows with that status that haven't begun, by their start.
 pub fn State.upcoming(self, status: Status, now: Moment) -> List<(Text, Window)> {
-  @windows.all_by(it => it.status).under(status.name).after((status.name, minute_of(now))).to_list()
+  claim every (id, window) in result { @windows.row(id) is some(row) and identical(row, window) }
+  claim every id: Text {
+    if @windows.row(id) is some(window) {
+      result.any(each => each.0 == id)
+        == (window.status == status and not window.downtime.has_begun(now))
+    }
+  }
+
+  found = @windows
+    .all_by(it => it.status)
+    .under(status.name)
+    .after((status.name, minute_of(now)))
+    .to_list()
+  prove every id: Text {
+    if @windows.row(id) is some(window)
+        and window.status == status
+        and not window.downtime.has_begun(now) {
+      found.map(row => row.0).has(id)
+    }
+  }
+
+  found
 }
 
 // How many windows with that status haven't begun.

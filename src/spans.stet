@@ -10,6 +10,8 @@ pub fn Span.minutes(self) -> Int { @end - @start }
 
 pub fn Span.overlaps(self, other: Span) -> Bool { max(@start, other.start) < min(@end, other.end) }
 
+pub fn Span.contains(self, other: Span) -> Bool { @start <= other.start and other.end <= @end }
+
 // The part that's inside `period`, or none if there's no such minute.
 pub fn Span.part_in(self, period: Span) -> Span? {
   if @overlaps(period) {
@@ -25,6 +27,11 @@ pub fn Span.part_before(self, minute: Minute) -> Span? {
 
 // From the first start to the last end, or none if there are no spans.
 pub fn enclosing(spans: [Span]) -> Span? {
+  claim (result is none) == spans.is_empty()
+  claim if result is some(whole) {
+    every span in spans { whole.contains(span) }
+  }
+
   Span {
     start: try spans.map(span => span.start).min(),
     end: try spans.map(span => span.end).max(),
@@ -38,6 +45,14 @@ pub spec fn covers(spans: [Span], minute: Int) -> Bool {
 // How many of the minutes in `from..to` are in at least one of the spans.
 pub spec fn covered_count(spans: [Span], from: Int, to: Int) -> Int {
   range_list(from, to).count(minute => covers(spans, minute))
+}
+
+pub fn parts_in(spans: [Span], period: Span) -> List<Span> {
+  claim every minute: Int {
+    covers(result, minute) == (covers(spans, minute) and period.start <= minute < period.end)
+  }
+
+  spans.filter_map(span => span.part_in(period))
 }
 
 // The same minutes, as spans that are in order and don't touch.

@@ -4,74 +4,185 @@ import ./clock { add_days, CourtClock }
 import ./days { CourtDay, Day, Period }
 import ./deadlines { Extension, extension, landings }
 import ./policy { weekday_of }
-import ./spans { merge, Span }
+import ./meaning { day_on, is_down, stops, was_down }
+import ./spans { covers, enclosing, merge, parts_in, Span }
 import ./state { Downtime, Servers, Service, State }
 
 // The last day takes filings, so each deadline lands inside the run.
 pub data Timeline { name: Text, service: Service, days: List<Day> }
 
-// Each service's days around `span`. On both sides they reach a day that takes filings and that
-// `span` doesn't touch. So they have every deadline that could be carried into it, and the day that
-// it would land on, whatever window is added within it.
+// The day has just the downtime that's on record for the service.
+pub spec fn is_true_day(state: State, service: Service, day: Day) -> Bool {
+  day_on(state, day.court.date) is some(court) and court == day.court and every minute: Int {
+    is_today = day.court.span.start <= minute < day.court.span.end
+    covers(day.confirmed, minute) == (is_today and was_down(state, service, minute))
+      and (covers(day.confirmed, minute) or covers(day.expected, minute))
+        == (is_today and is_down(state, service, minute))
+  }
+}
+
+// The timeline has a run of consecutive dates, just as the records have them.
+pub spec fn is_true(state: State, timeline: Timeline) -> Bool {
+  state.services.row(timeline.name) is some(service)
+    and identical(service, timeline.service)
+    and every place, day in timeline.days {
+      time.epoch_day(day.court.date) == time.epoch_day(timeline.days[0].court.date) + place
+        and day.deadlines == (state.deadlines.row((timeline.name, day.court.date)) else 0)
+        and is_true_day(state, timeline.service, day)
+    }
+}
+
+// On both sides, the days reach one that takes filings and that `span` doesn't touch. So they have
+// every deadline that could be carried into it, and the day that it would land on, whatever window
+// is added within it.
+pub fn Timeline.surrounds(self, span: Span) -> Bool {
+  @days.any(day => day.takes_filings() and day.court.span.end <= span.start)
+    and @days.any(day => day.takes_filings() and span.end <= day.court.span.start)
+}
+
+// There's a true timeline for every service.
+pub spec fn are_true(state: State, timelines: [Timeline]) -> Bool {
+  (every timeline in timelines { is_true(state, timeline) }) and every name: Text {
+    state.services.row(name) is none or any timeline in timelines { timeline.name == name }
+  }
+}
+
+// Each service's days around `span`.
 pub fn around(state: State, span: Span) -> List<Timeline> {
+  claim succeeds == (state.court is not none)
+  claim if succeeds {
+    are_true(state, result) and every timeline in result { timeline.surrounds(span) }
+  }
+
   clock = state.required_court().clock()
   (first, last) = (clock.date_of(span.start), clock.date_of(span.end))
 
   // This ends, since there are only so many holidays and outages, and some weekday is open.
   var margin = 4
   loop {
-    var timelines = between(state, add_days(first, -margin), add_days(last, margin))
-    is_wide_enough = timelines.all(timeline => {
-      timeline.days.first_items(margin).any(day => day.takes_filings())
-        and timeline.days.last_items(margin).any(day => day.takes_filings())
-    })
-
-    if is_wide_enough {
-      for edit timeline in timelines {
-        while timeline.days.last() is some(day) and not day.takes_filings() {
-          _ = timeline.days.pop()
-        }
-      }
-
-      return timelines
-    }
-
+    timelines = between(state, add_days(first, -margin), add_days(last, margin))
+    if timelines.all(timeline => timeline.surrounds(span)) { return timelines }
     margin *= 4
   }
 }
 
+// Each service's days from `first`, to the latest up to `last` that takes filings.
 fn between(state: State, first: Date, last: Date) -> List<Timeline> {
+  claim succeeds == (state.court is not none)
+  claim if succeeds { are_true(state, result) }
+
+  calendar = calendar_of(state, first, last)
+  whole = enclosing(calendar.map(day => day.span)) else panic("`last` is after `first`")
+  records = downtime_in(state, whole)
+  state.services.all()
+    .to_list()
+    .map(((name, service)) => lay_out(state, name, service, calendar, records))
+}
+
+spec fn is_calendar(state: State, calendar: [Frozen<CourtDay>]) -> Bool {
+  every place, day in calendar {
+    time.epoch_day(day.date) == time.epoch_day(calendar[0].date) + place
+      and day_on(state, day.date) is some(court)
+      and court == day
+  }
+}
+
+fn calendar_of(state: State, first: Date, last: Date) -> List<Frozen<CourtDay>> {
+  claim succeeds == (state.court is not none)
+  claim if succeeds { is_calendar(state, result) }
+
   clock = state.required_court().clock()
-  calendar = first.through(last).map(date => Frozen.of(court_day(state, clock, date)))
-  whole = Span { start: clock.whole_day(first).start, end: clock.whole_day(last).end }
-  var all_confirmed = List<Downtime>()
-  var all_expected = state.windows_in(:booked, whole).map(((_, window)) => window.downtime)
-  for (_, outage) in state.outages_in(whole) {
-    if outage.confirmed() is some(part) { all_confirmed.push(part) }
-    if outage.reported_at < outage.downtime.span.end { all_expected.push(outage.downtime) }
+  var calendar = List<Frozen<CourtDay>>()
+  dates = first.through(last)
+  for done, date in dates {
+    invariant calendar.size == done
+    invariant every place, day in calendar {
+      day.date == dates[place] and day_on(state, day.date) is some(court) and court == day
+    }
+
+    day = court_day(state, clock, date)
+    prove day_on(state, date) == day
+    calendar.push(Frozen.of(day))
   }
 
-  state.services.all().to_list().map(((name, service)) => {
-    (confirmed, expected) = (combined(service, all_confirmed), combined(service, all_expected))
-    days = calendar.map(
-      day => Day(
-        copy day,
-        state.deadlines.get((name, day.date)) else 0,
-        confirmed.filter_map(span => span.part_in(day.span)),
-        expected.filter_map(span => span.part_in(day.span)),
-      )
-    )
+  calendar
+}
 
-    Timeline { name, service, days }
+// The downtime on record that overlaps `span`, divided as a Day's is.
+data Records { span: Span, confirmed: List<Downtime>, expected: List<Downtime> }
+
+spec fn any_stops(all_downtime: [Downtime], service: Service, minute: Int) -> Bool {
+  any downtime in all_downtime { stops(downtime, service, minute) }
+}
+
+spec fn are_complete(state: State, records: Records, service: Service) -> Bool {
+  every minute in records.span.start..records.span.end {
+    any_stops(records.confirmed, service, minute) == was_down(state, service, minute)
+      and (any_stops(records.confirmed, service, minute)
+          or any_stops(records.expected, service, minute))
+        == is_down(state, service, minute)
+  }
+}
+
+fn downtime_in(state: State, span: Span) -> Records {
+  claim result.span == span
+  claim every service: Service { are_complete(state, result, service) }
+
+  outages = state.outages_in(span)
+  confirmed = outages.filter_map(((_, outage)) => outage.confirmed())
+  booked = state.windows_in(:booked, span).map(((_, window)) => window.downtime)
+  estimated = outages.filter_map(((_, outage)) => {
+    if outage.reported_at < outage.downtime.span.end { outage.downtime } else { none }
   })
+
+  Records { span, confirmed, expected: booked + estimated }
+}
+
+fn lay_out(
+  state: State,
+  name: Str,
+  service: Service,
+  calendar: [Frozen<CourtDay>],
+  records: Records,
+) -> Timeline {
+  proved require state.services.row(name) is some(row) and identical(row, service)
+  proved require is_calendar(state, calendar) and are_complete(state, records, service)
+  proved require every day in calendar { records.span.contains(day.span) }
+  claim result.name == name and is_true(state, result)
+
+  (confirmed, expected) =
+    (combined(service, records.confirmed), combined(service, records.expected))
+  var days = calendar.map(
+    day => Day(
+      copy day,
+      state.deadlines.get((name, day.date)) else 0,
+      parts_in(confirmed, day.span),
+      parts_in(expected, day.span),
+    )
+  )
+
+  days.truncate((days.find_last_where(day => day.takes_filings()) else -1) + 1)
+  Timeline { name, service, days }
 }
 
 fn combined(service: Service, all_downtime: [Downtime]) -> List<Span> {
+  claim every minute: Int {
+    covers(result, minute) == any_stops(all_downtime, service, minute)
+  }
+
   merge(all_downtime.flat_map(each => service.stopped_by(each.servers, each.span)))
 }
 
 // A day is judged by the policy that's in force as it ends.
 pub fn court_day(state: State, clock: CourtClock, date: Date) -> CourtDay {
+  claim succeeds == (state.court is not none)
+  claim if succeeds { result.date == date and result.span == clock.whole_day(date) }
+  claim if succeeds and state.court is some(court) {
+    result.is_closed
+      == (state.holidays.row(date) is not none
+        or court.policy.at(result.span.end - 1).closed_weekdays.has(weekday_of(date)))
+  }
+
   span = clock.whole_day(date)
   policy = state.required_court().policy.at(span.end - 1)
   periods = policy.thresholds.map(threshold => Period {

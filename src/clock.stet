@@ -52,9 +52,18 @@ pub fn CourtClock.date_of(self, minute: Minute) -> Date { @zone.to_local(moment_
 
 // This isn't 24 hours long if the clocks change that day.
 pub fn CourtClock.whole_day(self, date: Date) -> Span {
+  if not 0 < date.year < 9998 { panic("the court's dates are far from the years 0 and 9999") }
+
   Span {
     start: minute_of(@zone.start_of_day(date)),
     end: minute_of(@zone.start_of_day(add_days(date, 1))),
+  }
+}
+
+pub proof fn days_are_in_order(clock: CourtClock, earlier: Date, later: Date) {
+  require earlier < later
+  claim if clock.whole_day(earlier) returns first {
+    if clock.whole_day(later) returns second { first.end <= second.start }
   }
 }
 

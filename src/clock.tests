@@ -27,3 +27,25 @@ test "a day may be short or long" {
   expect shown_at("2019-02-16", "23:00") == "2019-02-16T23:00:00-02:00"
   expect shown_at("2019-02-16", "24:00") == "2019-02-17T00:00:00-03:00"
 }
+
+// A CourtDay refuses a threshold that sticks out of its day. These zones have changed their clocks
+// at midnight, just after it and by half an hour, and Samoa skipped a whole day.
+test "wall times are in order, and inside their day, however the clocks change" {
+  clock = CourtClock(
+    each(
+      "America/Sao_Paulo",
+      "America/Havana",
+      "America/St_Johns",
+      "Australia/Lord_Howe",
+      "Pacific/Apia",
+    )
+  )
+  for day in date("2010-01-01").through(date("2011-12-31")) {
+    whole = clock.whole_day(day)
+    minutes = [0, 1, 30, 60, 135, 180, 1380, 1439, 1440].map(wall => clock.minute_at(day, WallTime {
+      minutes: wall,
+    }))
+
+    expect minutes.is_sorted() and minutes.first() == whole.start and minutes.last() == whole.end
+  }
+}

@@ -7,6 +7,7 @@ import ./spans { covered_count, minutes_covered, Span }
 pub data Period { span: Span, tolerated_minutes: Size }
 
 pub data CourtDay { date: Date, span: Span, is_closed: Bool, periods: List<Period> }
+  where every period in periods { span.contains(period.span) }
 
 pub type Day {
   pub readonly court: Frozen<CourtDay>,

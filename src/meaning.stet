@@ -1,13 +1,17 @@
 // What the stored records mean, a minute and a date at a time. None of this runs. The claims about
 // timelines, extensions and approvals are made in these terms.
 import time { Date }
-import ./days { CourtDay }
+import ./days { CourtDay, Period }
+import ./deadlines { Extension }
+import ./spans { Span }
 import ./state { Downtime, Service, State }
 import ./timelines { court_day }
 
 // This is none until the court is set up, and for a date that's too far off to work out.
 pub fn day_on(state: State, date: Date) -> CourtDay? {
-  claim if result is some(day) { day.date == date }
+  claim if result is some(day) {
+    day.date == date and state.court is some(court) and day.span == court.clock().whole_day(date)
+  }
 
   court_day(state, state.required_court().clock(), date) catch _ { return none }
 }
@@ -36,4 +40,65 @@ pub spec fn was_down(state: State, service: Service, minute: Int) -> Bool {
       and stops(outage.downtime, service, minute)
       and minute < outage.reported_at
   }
+}
+
+pub spec fn touches(state: State, span: Span, date: Date) -> Bool {
+  day_on(state, date) is some(day) and day.span.overlaps(span)
+}
+
+// Here and below, `window` is downtime to count along with what's on record, which may have it
+// already.
+pub spec fn is_exceeded(state: State, service: Service, window: Downtime?, period: Period) -> Bool {
+  unavailable = range_list(period.span.start, period.span.end).count(minute => {
+    is_down(state, service, minute) or (window is some(added) and stops(added, service, minute))
+  })
+
+  unavailable > period.tolerated_minutes
+}
+
+pub spec fn was_exceeded(state: State, service: Service, period: Period) -> Bool {
+  range_list(period.span.start, period.span.end).count(minute => was_down(state, service, minute))
+    > period.tolerated_minutes
+}
+
+// The date is neither closed nor disrupted.
+pub spec fn takes_filings(state: State, service: Service, window: Downtime?, date: Date) -> Bool {
+  opaque
+  day_on(state, date) is some(day)
+    and not day.is_closed
+    and not any period in day.periods { is_exceeded(state, service, window, period) }
+}
+
+// That many deadlines were due on a date that takes no filings, and move to the next one that does.
+pub spec fn is_extension(state: State, window: Downtime?, moved: Extension) -> Bool {
+  state.services.row(moved.service) is some(service)
+    and moved.count == (state.deadlines.row((moved.service, moved.due)) else 0)
+    and moved.count > 0
+    and moved.due < moved.revised_due
+    and takes_filings(state, service, window, moved.revised_due)
+    and every date: Date {
+      if moved.due <= date < moved.revised_due { not takes_filings(state, service, window, date) }
+    }
+}
+
+// The window has a minute in a threshold that's exceeded on an open date, and confirmed outages
+// aren't enough to disrupt that date.
+pub spec fn has_part(state: State, service: Service, window: Downtime, date: Date) -> Bool {
+  opaque
+  day_on(state, date) is some(day)
+    and not day.is_closed
+    and not (any period in day.periods { was_exceeded(state, service, period) })
+    and any period in day.periods {
+      is_exceeded(state, service, window, period)
+        and any minute in period.span.start..period.span.end { stops(window, service, minute) }
+    }
+}
+
+// The window has a part in disrupting some date that those deadlines pass over.
+pub spec fn extends(state: State, window: Downtime, moved: Extension) -> Bool {
+  is_extension(state, window, moved)
+    and state.services.row(moved.service) is some(service)
+    and any date: Date {
+      moved.due <= date < moved.revised_due and has_part(state, service, window, date)
+    }
 }

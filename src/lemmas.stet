@@ -1,0 +1,188 @@
+// Why a true timeline gives the same answers as src/meaning.stet, which looks at every date.
+import time { Date, epoch_day }
+import ./clock
+import ./days { Day, exceeds, is_to_blame, is_workable, Period }
+import ./deadlines { Extension, extension, lands_on }
+import ./meaning {
+  day_on, extends, has_part, is_exceeded, is_extension, is_down, stops, takes_filings, touches,
+  was_down, was_exceeded,
+}
+import ./spans { covers, Span }
+import ./state { Downtime, Service, State }
+import ./timelines { is_true, is_true_day, Timeline }
+
+// `down` has just the minutes in which the window, if there is one, stops the service.
+pub spec fn is_effect(down: [Span], window: Downtime?, service: Service) -> Bool {
+  every minute: Int {
+    covers(down, minute) == (window is some(added) and stops(added, service, minute))
+  }
+}
+
+// Where a date is in the timeline, which may be outside it.
+pub spec fn place_of(timeline: Timeline, date: Date) -> Int {
+  first = timeline.days.first() else return -1
+  epoch_day(date) - epoch_day(first.court.date)
+}
+
+proof fn period_agrees(
+  state: State,
+  service: Service,
+  day: Day,
+  period: Period,
+  window: Downtime?,
+  down: [Span],
+) {
+  require is_true_day(state, service, day), is_effect(down, window, service)
+  require day.court.span.contains(period.span)
+  claim exceeds(day.confirmed, period) == was_exceeded(state, service, period)
+  claim exceeds(day.confirmed + day.expected + down, period)
+    == is_exceeded(state, service, window, period)
+}
+
+pub proof fn day_agrees(state: State, service: Service, day: Day, window: Downtime?, down: [Span]) {
+  require is_true_day(state, service, day), is_effect(down, window, service)
+  claim is_workable(day, down) == takes_filings(state, service, window, day.court.date)
+  claim if window is some(added) {
+    is_to_blame(day, down) == has_part(state, service, added, day.court.date)
+  }
+
+  prove every period in day.court.periods {
+    exceeds(day.confirmed, period) == was_exceeded(state, service, period)
+      and exceeds(day.confirmed + day.expected + down, period)
+        == is_exceeded(state, service, window, period)
+  } by {
+    period_agrees(state, service, day, period, window, down)
+  }
+
+  prove every period in day.court.periods {
+    every span in down {
+      if span.overlaps(period.span) { covers(down, max(span.start, period.span.start)) }
+    }
+  }
+}
+
+pub proof fn days_agree(state: State, timeline: Timeline, window: Downtime?, down: [Span]) {
+  require is_true(state, timeline), is_effect(down, window, timeline.service)
+  claim every day in timeline.days {
+    is_workable(day, down) == takes_filings(state, timeline.service, window, day.court.date)
+      and if window is some(added) {
+        is_to_blame(day, down) == has_part(state, timeline.service, added, day.court.date)
+      }
+  } by {
+    day_agrees(state, timeline.service, day, window, down)
+  }
+}
+
+pub proof fn dates_have_places(state: State, timeline: Timeline) {
+  require is_true(state, timeline)
+  claim every place, day in timeline.days { place_of(timeline, day.court.date) == place }
+  claim every date: Date {
+    if 0 <= place_of(timeline, date) < timeline.days.size {
+      timeline.days[place_of(timeline, date)].court.date == date
+    }
+  } by {
+    time.epoch_day_round_trip(date)
+    time.epoch_day_round_trip(timeline.days[place_of(timeline, date)].court.date)
+  }
+}
+
+proof fn days_are_in_order(state: State, earlier: Date, later: Date) {
+  claim if earlier < later
+      and day_on(state, earlier) is some(first)
+      and day_on(state, later) is some(second) {
+    first.span.end <= second.span.start
+  } by {
+    if state.court is some(court) { clock.days_are_in_order(court.clock(), earlier, later) }
+  }
+}
+
+// A move between two of a timeline's days is one that the records have.
+pub proof fn landing_agrees(
+  state: State,
+  timeline: Timeline,
+  window: Downtime?,
+  down: [Span],
+  due: Int,
+  landed: Int,
+) {
+  require is_true(state, timeline), is_effect(down, window, timeline.service)
+  require 0 <= due < landed < timeline.days.size
+  claim is_extension(
+    state,
+    window,
+    extension(timeline.name, timeline.days[due], timeline.days[landed]),
+  ) == (timeline.days[due].deadlines > 0 and lands_on(timeline.days, down, due, landed))
+
+  days_agree(state, timeline, window, down)
+  dates_have_places(state, timeline)
+  (days, service) = (timeline.days, timeline.service)
+  (from, to) = (days[due].court.date, days[landed].court.date)
+  prove every date: Date {
+    (from <= date < to) == (due <= place_of(timeline, date) < landed)
+  }
+
+  prove every passed in due..landed { from <= days[passed].court.date < to }
+  prove if lands_on(days, down, due, landed) {
+    every date: Date {
+      if from <= date < to { not takes_filings(state, service, window, date) }
+    }
+  }
+
+  prove if is_extension(state, window, extension(timeline.name, days[due], days[landed])) {
+    every passed in due..landed { not is_workable(days[passed], down) }
+  }
+}
+
+// A day that takes filings still does with a window that doesn't touch it.
+proof fn is_left_alone(state: State, service: Service, day: Day, window: Downtime?) {
+  require is_true_day(state, service, day), day.takes_filings()
+  require if window is some(added) { not added.span.overlaps(day.court.span) }
+  claim takes_filings(state, service, window, day.court.date)
+
+  day_agrees(state, service, day, none, [])
+  prove every period in day.court.periods {
+    is_exceeded(state, service, window, period) == is_exceeded(state, service, none, period)
+  }
+}
+
+// However far a deadline is carried, if it comes to a date that `span` touches, then a timeline
+// around `span` has both the day that it was due and the day that it lands on.
+pub proof fn no_deadline_is_lost(
+  state: State,
+  timeline: Timeline,
+  span: Span,
+  window: Downtime?,
+  moved: Extension,
+  date: Date,
+) {
+  require is_true(state, timeline), timeline.surrounds(span), moved.service == timeline.name
+  require if window is some(added) { span.contains(added.span) }
+  require is_extension(state, window, moved),
+    moved.due <= date <= moved.revised_due,
+    touches(state, span, date)
+
+  spec due = place_of(timeline, moved.due)
+  spec landed = place_of(timeline, moved.revised_due)
+  claim 0 <= due < landed < timeline.days.size
+    and moved == extension(timeline.name, timeline.days[due], timeline.days[landed])
+
+  dates_have_places(state, timeline)
+  if timeline.days.first_where(day => day.takes_filings() and day.court.span.end <= span.start)
+      is some(before) {
+    is_left_alone(state, timeline.service, before, window)
+    days_are_in_order(state, date, before.court.date)
+    prove before.court.date < date
+    prove before.court.date < moved.due
+  }
+
+  prove 0 <= due
+  if timeline.days.first_where(day => day.takes_filings() and span.end <= day.court.span.start)
+      is some(after) {
+    is_left_alone(state, timeline.service, after, window)
+    days_are_in_order(state, after.court.date, date)
+    prove date < after.court.date
+    prove moved.revised_due <= after.court.date
+  }
+
+  prove landed < timeline.days.size
+}

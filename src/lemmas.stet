@@ -186,3 +186,85 @@ pub proof fn no_deadline_is_lost(
 
   prove landed < timeline.days.size
 }
+
+pub proof fn a_part_touches(state: State, service: Service, window: Downtime, date: Date) {
+  require has_part(state, service, window, date)
+  claim touches(state, window.span, date)
+}
+
+// The timeline has the window extending those deadlines.
+pub spec fn is_marked(timeline: Timeline, down: [Span], moved: Extension) -> Bool {
+  days = timeline.days
+  any due in 0..days.size {
+    any landed in 0..days.size {
+      lands_on(days, down, due, landed)
+        and days[due].deadlines > 0
+        and moved == extension(timeline.name, days[due], days[landed])
+        and any passed in due..landed { is_to_blame(days[passed], down) }
+    }
+  }
+}
+
+pub proof fn marks_are_true(
+  state: State,
+  timeline: Timeline,
+  window: Downtime,
+  down: [Span],
+  moved: Extension,
+) {
+  require is_true(state, timeline), is_effect(down, window, timeline.service)
+  claim if is_marked(timeline, down, moved) {
+    moved.service == timeline.name and extends(state, window, moved)
+  }
+
+  days = timeline.days
+  days_agree(state, timeline, window, down)
+  dates_have_places(state, timeline)
+  prove every due in 0..days.size {
+    every landed in due + 1..days.size {
+      every passed in due..landed {
+        if lands_on(days, down, due, landed)
+            and days[due].deadlines > 0
+            and is_to_blame(days[passed], down) {
+          extends(state, window, extension(timeline.name, days[due], days[landed]))
+        }
+      }
+    }
+  } by {
+    landing_agrees(state, timeline, window, down, due, landed)
+    prove days[due].court.date <= days[passed].court.date < days[landed].court.date
+    prove has_part(state, timeline.service, window, days[passed].court.date)
+  }
+}
+
+pub proof fn no_mark_is_missing(
+  state: State,
+  timeline: Timeline,
+  window: Downtime,
+  down: [Span],
+  moved: Extension,
+) {
+  require is_true(state, timeline), is_effect(down, window, timeline.service)
+  require timeline.surrounds(window.span)
+  claim if moved.service == timeline.name and extends(state, window, moved) {
+    is_marked(timeline, down, moved)
+  }
+
+  days_agree(state, timeline, window, down)
+  dates_have_places(state, timeline)
+  (due, landed) = (place_of(timeline, moved.due), place_of(timeline, moved.revised_due))
+  prove every date: Date {
+    if moved.service == timeline.name
+        and is_extension(state, window, moved)
+        and moved.due <= date < moved.revised_due
+        and has_part(state, timeline.service, window, date) {
+      is_marked(timeline, down, moved)
+    }
+  } by {
+    a_part_touches(state, timeline.service, window, date)
+    no_deadline_is_lost(state, timeline, window.span, window, moved, date)
+    landing_agrees(state, timeline, window, down, due, landed)
+    prove due <= place_of(timeline, date) < landed
+    prove is_to_blame(timeline.days[place_of(timeline, date)], down)
+  }
+}

@@ -4,7 +4,8 @@ import ./clock { add_days, CourtClock }
 import ./days { CourtDay, Day, Period }
 import ./deadlines { Extension, extension, landings }
 import ./policy { weekday_of }
-import ./meaning { day_on, is_down, stops, was_down }
+import ./lemmas { is_marked }
+import ./meaning { day_on, extends, is_down, stops, was_down }
 import ./spans { covers, enclosing, merge, parts_in, Span }
 import ./state { Downtime, Servers, Service, State }
 
@@ -47,12 +48,14 @@ pub spec fn are_true(state: State, timelines: [Timeline]) -> Bool {
   }
 }
 
+pub spec fn are_around(state: State, timelines: [Timeline], span: Span) -> Bool {
+  are_true(state, timelines) and every timeline in timelines { timeline.surrounds(span) }
+}
+
 // Each service's days around `span`.
 pub fn around(state: State, span: Span) -> List<Timeline> {
   claim succeeds == (state.court is not none)
-  claim if succeeds {
-    are_true(state, result) and every timeline in result { timeline.surrounds(span) }
-  }
+  claim if succeeds { are_around(state, result, span) }
 
   clock = state.required_court().clock()
   (first, last) = (clock.date_of(span.start), clock.date_of(span.end))
@@ -204,13 +207,55 @@ pub fn court_day(state: State, clock: CourtClock, date: Date) -> CourtDay {
 // The deadlines that switching those servers off would have a part in extending. `span` has to be
 // within the one that the timelines were made around.
 pub fn extensions(timelines: [Timeline], servers: Servers, span: Span) -> List<Extension> {
-  var found = List<Extension>()
-  for timeline in timelines {
-    days = timeline.days
-    for due, landing in landings(days, timeline.service.stopped_by(servers, span)) {
-      if landing.is_extended_by_window and days[due].deadlines > 0 {
-        found.push(extension(timeline.name, days[due], days[landing.day]))
+  claim every state: State {
+    every window: Downtime {
+      if are_around(state, timelines, span)
+          and identical(window.servers, Frozen.of(servers))
+          and window.span == span {
+        every moved: Extension { result.has(moved) == extends(state, window, moved) }
       }
+    }
+  }
+
+  timelines.flat_map(timeline => timeline.extensions(servers, span))
+}
+
+fn Timeline.extensions(self, servers: Servers, span: Span) -> List<Extension> {
+  claim every state: State {
+    every window: Downtime {
+      every moved: Extension {
+        if is_true(state, self)
+            and @surrounds(span)
+            and identical(window.servers, Frozen.of(servers))
+            and window.span == span {
+          result.has(moved) == (moved.service == @name and extends(state, window, moved))
+        }
+      }
+    }
+  } by {
+    lemmas.marks_are_true(state, self, window, @service.stopped_by(servers, span), moved)
+    lemmas.no_mark_is_missing(state, self, window, @service.stopped_by(servers, span), moved)
+  }
+
+  @marked(@service.stopped_by(servers, span))
+}
+
+fn Timeline.marked(self, down: [Span]) -> List<Extension> {
+  claim every moved: Extension { result.has(moved) == is_marked(self, down, moved) }
+
+  var found = List<Extension>()
+  landed = landings(@days, down)
+  for due, landing in landed {
+    invariant every moved: Extension {
+      found.has(moved) == any done in 0..due {
+        landed[done].is_extended_by_window
+          and @days[done].deadlines > 0
+          and moved == extension(@name, @days[done], @days[landed[done].day])
+      }
+    }
+
+    if landing.is_extended_by_window and @days[due].deadlines > 0 {
+      found.push(extension(@name, @days[due], @days[landing.day]))
     }
   }
 
@@ -219,5 +264,10 @@ pub fn extensions(timelines: [Timeline], servers: Servers, span: Span) -> List<E
 
 // The same for one window, as the records now stand.
 pub fn extensions_by(state: State, downtime: Downtime) -> List<Extension> {
+  claim succeeds == (state.court is not none)
+  claim if succeeds {
+    every moved: Extension { result.has(moved) == extends(state, downtime, moved) }
+  }
+
   extensions(around(state, downtime.span), downtime.servers, downtime.span)
 }

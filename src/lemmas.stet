@@ -7,7 +7,7 @@ import ./meaning {
   day_on, extends, has_part, is_exceeded, is_extension, is_down, stops, takes_filings, touches,
   was_down, was_exceeded,
 }
-import ./spans { covers, Span }
+import ./spans { covered_count, covers, Span }
 import ./state { Downtime, Service, State }
 import ./timelines { is_true, is_true_day, Timeline }
 
@@ -37,6 +37,14 @@ proof fn period_agrees(
   claim exceeds(day.confirmed, period) == was_exceeded(state, service, period)
   claim exceeds(day.confirmed + day.expected + down, period)
     == is_exceeded(state, service, window, period)
+}
+
+pub proof fn count_agrees(state: State, service: Service, down: [Span], span: Span) {
+  require every minute in span.start..span.end {
+    covers(down, minute) == is_down(state, service, minute)
+  }
+
+  claim covered_count(down, span.start, span.end) == meaning.minutes_down(state, service, span)
 }
 
 pub proof fn day_agrees(state: State, service: Service, day: Day, window: Downtime?, down: [Span]) {
@@ -266,5 +274,50 @@ pub proof fn no_mark_is_missing(
     landing_agrees(state, timeline, window, down, due, landed)
     prove due <= place_of(timeline, date) < landed
     prove is_to_blame(timeline.days[place_of(timeline, date)], down)
+  }
+}
+
+// The timeline has those deadlines moving, with the downtime that's on record.
+pub spec fn has_move(timeline: Timeline, due: Int, landed: Int, moved: Extension) -> Bool {
+  lands_on(timeline.days, [], due, landed)
+    and due < landed
+    and timeline.days[due].deadlines > 0
+    and moved == extension(timeline.name, timeline.days[due], timeline.days[landed])
+}
+
+// Of the moves that reach a date within `span`, a timeline has just those that the records do.
+pub proof fn moves_agree(
+  state: State,
+  timeline: Timeline,
+  span: Span,
+  moved: Extension,
+  date: Date,
+) {
+  require is_true(state, timeline), timeline.surrounds(span), touches(state, span, date)
+  claim (moved.service == timeline.name
+      and is_extension(state, none, moved)
+      and moved.due <= date <= moved.revised_due)
+    == any due in 0..timeline.days.size {
+      any landed in 0..timeline.days.size {
+        has_move(timeline, due, landed, moved) and due <= place_of(timeline, date) <= landed
+      }
+    }
+
+  dates_have_places(state, timeline)
+  prove every due in 0..timeline.days.size {
+    every landed in 0..timeline.days.size {
+      if has_move(timeline, due, landed, moved) { is_extension(state, none, moved) }
+    }
+  } by {
+    landing_agrees(state, timeline, none, [], due, landed)
+  }
+
+  if moved.service == timeline.name
+      and is_extension(state, none, moved)
+      and moved.due <= date <= moved.revised_due {
+    (due, landed) = (place_of(timeline, moved.due), place_of(timeline, moved.revised_due))
+    no_deadline_is_lost(state, timeline, span, none, moved, date)
+    landing_agrees(state, timeline, none, [], due, landed)
+    prove has_move(timeline, due, landed, moved) and due <= place_of(timeline, date) <= landed
   }
 }

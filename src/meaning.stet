@@ -42,6 +42,10 @@ pub spec fn was_down(state: State, service: Service, minute: Int) -> Bool {
   }
 }
 
+pub spec fn minutes_down(state: State, service: Service, span: Span) -> Int {
+  range_list(span.start, span.end).count(minute => is_down(state, service, minute))
+}
+
 pub spec fn touches(state: State, span: Span, date: Date) -> Bool {
   day_on(state, date) is some(day) and day.span.overlaps(span)
 }

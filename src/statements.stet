@@ -4,10 +4,13 @@ import time { Date }
 import server/http { Request, SignedIn }
 import server/verbs { Verbs }
 import ./clock { CourtClock, CourtDate, minute_of }
+import ./days { CourtDay }
 import ./deadlines { Extension, extension, landings }
+import ./lemmas { has_move }
+import ./meaning { day_on, is_extension, minutes_down, takes_filings }
 import ./spans { merge, minutes_covered, Span }
 import ./state { database, State }
-import ./timelines { Timeline }
+import ./timelines { is_true, Timeline }
 
 pub fn add_routes(edit router: http.Router<Text>) { router.read("GET /statements/:date", show) }
 
@@ -42,30 +45,93 @@ fn show(_: SignedIn<Text>, request: Request, date: CourtDate) -> Statement {
   database.read(request, state => statement(state, date, now))
 }
 
+// Each unavailable minute counts once, for the day and for each threshold. The deadlines are listed
+// just as they move, unless the clocks skipped the whole date.
+spec fn is_accurate(state: State, day: CourtDay, stated: ServiceStatement) -> Bool {
+  state.services.row(stated.service) is some(service)
+    and stated.is_disrupted
+      == (not day.is_closed and not takes_filings(state, service, none, day.date))
+    and stated.unavailable_minutes == minutes_down(state, service, day.span)
+    and stated.thresholds.size == day.periods.size
+    and (every at, period in day.periods {
+      stated.thresholds[at].unavailable_minutes == minutes_down(state, service, period.span)
+    })
+    and (day.span.start == day.span.end or every moved: Extension {
+      stated.revised_deadlines.has(moved)
+        == (moved.service == stated.service
+          and is_extension(state, none, moved)
+          and moved.due <= day.date <= moved.revised_due)
+    })
+}
+
 fn statement(state: State, date: Date, now: Moment) -> Statement {
+  claim succeeds == (state.court is not none)
+  claim if succeeds {
+    day_on(state, date) is some(day)
+      and result.is_closed == day.is_closed
+      and every stated in result.services { is_accurate(state, day, stated) }
+  }
+
+  claim if succeeds {
+    every name: Text {
+      state.services.row(name) is none or any stated in result.services { stated.service == name }
+    }
+  }
+
   clock = state.required_court().clock()
   day = timelines.court_day(state, clock, date)
+  records: ProofOnly<State> = proof_only(state)
+  prove day_on(state, date) == day
   Statement {
     date,
     is_closed: day.is_closed,
     is_forecast: minute_of(now) < day.span.end,
     services: timelines.around(state, day.span)
-      .map(timeline => service_statement(clock, timeline, date)),
+      .map(timeline => service_statement(records, clock, timeline, day)),
   }
 }
 
-fn service_statement(clock: CourtClock, timeline: Timeline, date: Date) -> ServiceStatement {
-  days = timeline.days
-  place = days.find_where(day => day.court.date == date)
-    else panic("the timeline was made around this day")
-  day = days[place]
-  down = merge(day.confirmed + day.expected)
+fn service_statement(
+  state: ProofOnly<State>,
+  clock: CourtClock,
+  timeline: Timeline,
+  court: CourtDay,
+) -> ServiceStatement {
+  proved require is_true(state, timeline) and timeline.surrounds(court.span)
+  proved require day_on(state, court.date) == court
+  claim result.service == timeline.name and is_accurate(state, court, result)
 
-  var revised_deadlines = List<Extension>()
-  for due, landing in landings(days, []) {
-    if days[due].deadlines > 0 and due < landing.day and due <= place <= landing.day {
-      revised_deadlines.push(extension(timeline.name, days[due], days[landing.day]))
+  place = timeline.days.find_where(day => day.court.date == court.date)
+    else panic("the timeline was made around this day")
+  day = timeline.days[place]
+  down = merge(day.confirmed + day.expected)
+  revised_deadlines = moves_reaching(timeline, place)
+
+  prove court == day.court
+  proof lemmas.day_agrees(state, timeline.service, day, none, [])
+  proof lemmas.dates_have_places(state, timeline)
+  prove day.takes_filings() == takes_filings(state, timeline.service, none, court.date)
+  prove every minute in court.span.start..court.span.end {
+    spans.covers(down, minute) == meaning.is_down(state, timeline.service, minute)
+  }
+
+  proof lemmas.count_agrees(state, timeline.service, down, court.span)
+  prove every period in court.periods {
+    spans.covered_count(down, period.span.start, period.span.end)
+      == minutes_down(state, timeline.service, period.span)
+  } by {
+    lemmas.count_agrees(state, timeline.service, down, period.span)
+  }
+
+  prove every moved: Extension {
+    if court.span.start < court.span.end {
+      revised_deadlines.has(moved)
+        == (moved.service == timeline.name
+          and is_extension(state, none, moved)
+          and moved.due <= court.date <= moved.revised_due)
     }
+  } by {
+    lemmas.moves_agree(state, timeline, court.span, moved, court.date)
   }
 
   ServiceStatement {
@@ -85,4 +151,33 @@ fn service_statement(clock: CourtClock, timeline: Timeline, date: Date) -> Servi
     }),
     revised_deadlines,
   }
+}
+
+// The deadlines that move off the day at `place`, past it or onto it.
+fn moves_reaching(timeline: Timeline, place: Int) -> List<Extension> {
+  claim every moved: Extension {
+    result.has(moved) == any due in 0..timeline.days.size {
+      any landed in 0..timeline.days.size {
+        has_move(timeline, due, landed, moved) and due <= place <= landed
+      }
+    }
+  }
+
+  days = timeline.days
+  all_landings = landings(days, [])
+  var found = List<Extension>()
+  for due, landing in all_landings {
+    invariant every moved: Extension {
+      found.has(moved) == any done in 0..due {
+        has_move(timeline, done, all_landings[done].day, moved)
+          and done <= place <= all_landings[done].day
+      }
+    }
+
+    if days[due].deadlines > 0 and due < landing.day and due <= place <= landing.day {
+      found.push(extension(timeline.name, days[due], days[landing.day]))
+    }
+  }
+
+  found
 }

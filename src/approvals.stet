@@ -1,15 +1,18 @@
 // Keeps booked windows approved as the records change around them. A window that was harmless when
 // it was booked may not be after an outage, a stricter threshold or a new deadline count.
 import ./clock { minute_of }
-import ./days { Day }
-import ./deadlines { Extension, extension, landings }
+import ./deadlines { Extension }
+import ./disruptions { Move, moves_in, no_move_is_missing }
+import ./meaning { are_all_approved, extends, has_approval, is_approved, is_booked }
 import ./spans { enclosing, Span }
-import ./state { Downtime, Event, Service, State, Window }
-import ./timelines { Timeline }
+import ./state { Event, State, Window }
+import ./timelines
 
 // Sends every booked window that hasn't begun back to the clerks, if it has a part in an extension
 // that none of them has approved for it.
 pub fn send_back_unapproved(edit state: State, now: Moment) {
+  claim if succeeds { are_all_approved(state, now) }
+
   // A window takes its approval with it, and another may have relied on that.
   loop {
     found = unapproved_windows(state, now)
@@ -47,6 +50,16 @@ pub fn combination(state: State, id: Str, window: Window, now: Moment) -> Set<Te
 }
 
 fn unapproved_windows(state: State, now: Moment) -> List<(Text, Window)> {
+  claim if succeeds and result.is_empty() { are_all_approved(state, now) }
+  claim if succeeds {
+    every (id, window) in result {
+      state.windows.row(id) is some(row)
+        and identical(row, window)
+        and window.status == :booked
+        and not window.downtime.has_begun(now)
+    }
+  }
+
   upcoming = state.upcoming(:booked, now)
   whole = enclosing(upcoming.map(((_, window)) => window.downtime.span)) else return []
   all_timelines = timelines.around(state, whole)
@@ -57,11 +70,50 @@ fn unapproved_windows(state: State, now: Moment) -> List<(Text, Window)> {
   start = all_timelines[0].days[0].court.span.start
   booked = state.windows_in(:booked, Span { start, end: whole.end })
     .sorted_by(((_, window)) => -window.combination.size)
-  approvers = approvers_of(moves, booked)
+  offending = unvouched(proof_only(state), moves, upcoming, booked)
 
+  prove every (id, window) in upcoming {
+    offending.has(id) or is_approved(state, id, window.downtime)
+  } by {
+    prove is_booked(state, id, window.downtime) and whole.contains(window.downtime.span)
+    prove every moved: Extension {
+      if extends(state, window.downtime, moved) {
+        any move in moves {
+          move.extension == moved and move.involves(state, window.downtime)
+        }
+      }
+    } by {
+      no_move_is_missing(state, all_timelines, whole, moves, id, window.downtime, moved)
+    }
+  }
+
+  upcoming.filter(((id, _)) => offending.has(id))
+}
+
+// Those of `upcoming` that have a part in some move, without an approval from any of `booked`.
+fn unvouched(
+  state: ProofOnly<State>,
+  moves: [Move],
+  upcoming: [(Text, Window)],
+  booked: [(Text, Window)],
+) -> Set<Text> {
+  proved require every (id, window) in booked {
+    state.windows.row(id) is some(row) and identical(row, window) and window.status == :booked
+  }
+
+  claim every move in moves { is_settled(state, move, upcoming, result) }
+
+  approvers = approvers_of(moves, booked)
   var offending = Set<Text>()
   for at, move in moves {
-    for (id, window) in upcoming {
+    invariant every earlier in moves[..at] { is_settled(state, earlier, upcoming, offending) }
+
+    for done, (id, window) in upcoming {
+      invariant every earlier in moves[..at] { is_settled(state, earlier, upcoming, offending) }
+      invariant is_settled(state, move, upcoming[..done], offending)
+
+      prove if is_vouched_for(id, approvers[at], booked) { has_approval(state, id, move.extension) }
+
       // The cheaper tests come first, since this follows every change.
       if move.span.overlaps(window.downtime.span)
           and not is_vouched_for(id, approvers[at], booked)
@@ -72,17 +124,36 @@ fn unapproved_windows(state: State, now: Moment) -> List<(Text, Window)> {
     }
   }
 
-  upcoming.filter(((id, _)) => offending.has(id))
+  offending
+}
+
+spec fn is_settled(
+  state: State,
+  move: Move,
+  windows: [(Text, Window)],
+  offending: Set<Text>,
+) -> Bool {
+  every (id, window) in windows {
+    if move.involves(state, window.downtime) {
+      offending.has(id) or has_approval(state, id, move.extension)
+    }
+  }
 }
 
 // For each move, the places in `booked` of the windows whose approval allows it.
 fn approvers_of(moves: [Move], booked: [(Text, Window)]) -> List<List<Size>> {
+  claim are_approvers(result, moves, booked)
+
   places = Map.of_pairs(
     List.filled_by(moves.size, at => ((moves[at].extension.service, moves[at].extension.due), at))
   )
   var approvers = List.filled(moves.size, List<Size>())
   for approver, (_, window) in booked {
+    invariant are_approvers(approvers, moves, booked)
+
     for given in window.approved {
+      invariant are_approvers(approvers, moves, booked)
+
       if places.get((given.service, given.due)) is some(at) and given.allows(moves[at].extension) {
         approvers[at].push(approver)
       }
@@ -92,35 +163,15 @@ fn approvers_of(moves: [Move], booked: [(Text, Window)]) -> List<List<Size>> {
   approvers
 }
 
-fn is_vouched_for(id: Str, approvers: [Size], booked: [(Text, Window)]) -> Bool {
-  approvers.any(at => booked[at].0 == id or booked[at].1.combination.has(id))
-}
-
-// An extension that downtime has a part in. `days` are those that its deadlines pass over, and
-// `span` encloses the disrupted ones.
-data Move { extension: Extension, service: read Service, days: [Day], span: Span }
-
-fn moves_in(all_timelines: [Timeline]) -> List<Move> {
-  var moves = List<Move>()
-  for timeline in all_timelines {
-    for due, landing in landings(timeline.days, []) {
-      if timeline.days[due].deadlines == 0 { continue }
-      days = timeline.days[due..landing.day]
-      span = enclosing(days.filter_map(day => if day.is_disrupted { day.court.span } else { none }))
-        else continue
-      moves.push(Move {
-        extension: extension(timeline.name, timeline.days[due], timeline.days[landing.day]),
-        service: timeline.service,
-        days,
-        span,
-      })
+spec fn are_approvers(approvers: [List<Size>], moves: [Move], booked: [(Text, Window)]) -> Bool {
+  approvers.size == moves.size and every at, move in moves {
+    every approver in approvers[at] {
+      approver < booked.size
+        and any given in booked[approver].1.approved { given.allows(move.extension) }
     }
   }
-
-  moves
 }
 
-fn Move.is_caused_by(self, downtime: Downtime) -> Bool {
-  down = @service.stopped_by(downtime.servers, downtime.span)
-  @days.any(day => day.is_disrupted_by(down))
+fn is_vouched_for(id: Str, approvers: [Size], booked: [(Text, Window)]) -> Bool {
+  approvers.any(at => booked[at].0 == id or booked[at].1.combination.has(id))
 }

@@ -4,8 +4,8 @@ import ./clock
 import ./days { Day, exceeds, is_to_blame, is_workable, Period }
 import ./deadlines { Extension, extension, lands_on }
 import ./meaning {
-  day_on, extends, has_part, is_exceeded, is_extension, is_down, stops, takes_filings, touches,
-  was_down, was_exceeded,
+  day_on, is_booked, extends, has_part, is_exceeded, is_extension, is_down, stops, takes_filings,
+  touches, was_down, was_exceeded,
 }
 import ./spans { covered_count, covers, Span }
 import ./state { Downtime, Service, State }
@@ -320,4 +320,66 @@ pub proof fn moves_agree(
     landing_agrees(state, timeline, none, [], due, landed)
     prove has_move(timeline, due, landed, moved) and due <= place_of(timeline, date) <= landed
   }
+}
+
+// A booked window is on record, so counting it again changes nothing.
+proof fn booked_adds_nothing(
+  state: State,
+  service: Service,
+  id: Str,
+  window: Downtime,
+  date: Date,
+) {
+  require is_booked(state, id, window)
+  claim takes_filings(state, service, window, date) == takes_filings(state, service, none, date)
+
+  prove every minute: Int {
+    if stops(window, service, minute) { is_down(state, service, minute) }
+  }
+
+  prove every period: Period {
+    is_exceeded(state, service, window, period) == is_exceeded(state, service, none, period)
+  }
+}
+
+// If a booked window has a part in an extension, the timeline has it passing over a disrupted day.
+pub proof fn booked_part_is_shown(
+  state: State,
+  timeline: Timeline,
+  span: Span,
+  id: Str,
+  window: Downtime,
+  moved: Extension,
+  date: Date,
+) {
+  require is_true(state, timeline), timeline.surrounds(span), moved.service == timeline.name
+  require is_booked(state, id, window), span.contains(window.span)
+  require is_extension(state, window, moved), moved.due <= date < moved.revised_due
+  require has_part(state, timeline.service, window, date)
+
+  spec due = place_of(timeline, moved.due)
+  spec passed = place_of(timeline, date)
+  spec landed = place_of(timeline, moved.revised_due)
+  claim has_move(timeline, due, landed, moved)
+    and due <= passed < landed
+    and timeline.days[passed].court.date == date
+    and timeline.days[passed].court.span.overlaps(window.span)
+    and timeline.days[passed].is_disrupted
+
+  prove every other: Date {
+    takes_filings(state, timeline.service, window, other)
+      == takes_filings(state, timeline.service, none, other)
+  } by {
+    booked_adds_nothing(state, timeline.service, id, window, other)
+  }
+
+  prove is_extension(state, none, moved)
+  a_part_touches(state, timeline.service, window, date)
+  no_deadline_is_lost(state, timeline, span, none, moved, date)
+  landing_agrees(state, timeline, none, [], due, landed)
+  dates_have_places(state, timeline)
+  prove due <= passed < landed
+  prove timeline.days[passed].court.date == date
+  prove not timeline.days[passed].court.is_closed
+  prove not timeline.days[passed].takes_filings()
 }

@@ -106,3 +106,41 @@ pub spec fn extends(state: State, window: Downtime, moved: Extension) -> Bool {
       moved.due <= date < moved.revised_due and has_part(state, service, window, date)
     }
 }
+
+pub spec fn is_booked(state: State, id: Str, downtime: Downtime) -> Bool {
+  state.windows.row(id) is some(window)
+    and window.status == :booked
+    and identical(window.downtime, downtime)
+}
+
+// A window that's still booked has an approval of that extension, which covers the window `id`.
+pub spec fn has_approval(state: State, id: Str, moved: Extension) -> Bool {
+  any approver: Text {
+    state.windows.row(approver) is some(window)
+      and window.status == :booked
+      and (approver == id or window.combination.has(id))
+      and any given in window.approved {
+        (given.service, given.due) == (moved.service, moved.due)
+          and moved.count <= given.count
+          and moved.revised_due <= given.revised_due
+      }
+  }
+}
+
+pub spec fn is_approved(state: State, id: Str, downtime: Downtime) -> Bool {
+  opaque
+  every moved: Extension {
+    if extends(state, downtime, moved) { has_approval(state, id, moved) }
+  }
+}
+
+// Rule 2 of NOTES.md, for every window that can still be stopped.
+pub spec fn are_all_approved(state: State, now: Moment) -> Bool {
+  every id: Text {
+    if state.windows.row(id) is some(window)
+        and window.status == :booked
+        and not window.downtime.has_begun(now) {
+      is_approved(state, id, window.downtime)
+    }
+  }
+}

@@ -235,6 +235,16 @@ pub State is saved_state.Stored {
       windows.all_changes(before.windows, (_, was, window) => is_allowed_step(tx.role, was, window))
     tx.guard_rule("a window changes only as its author's role allows", allowed_steps)
 
+    // One that had begun would be out of the clerks' reach, since it's never sent back.
+    in_time = windows.all_changes(before.windows, (_, was, row) => {
+      row is some(window)
+        and (window.status != :booked
+          or was?.status == :booked
+          or not window.downtime.has_begun(tx.now))
+    })
+
+    tx.guard_rule("a window is booked only before it begins", in_time)
+
     // A new zone would move the downtime on record to other hours and days.
     tx.guard_rule(
       "the time zone is fixed once there's downtime",
@@ -287,7 +297,12 @@ pub State is saved_state.Stored {
 // `old_row` is none for a new window, and `new_row` for one that's removed.
 fn is_allowed_step(role: Int, old_row: Window?, new_row: Window?) -> Bool {
   window = new_row else return false
-  was = old_row else return role == Role.technician.number and window.approved.is_empty()
+  has_approval = not window.approved.is_empty() or not window.combination.is_empty()
+  if has_approval and window.status != :booked { return false }
+  was = old_row
+    else return role == Role.technician.number
+      and not has_approval
+      and window.status is (:pending | :booked)
 
   // A window is never moved or made longer, and only a clerk adds to what's approved.
   (from, to) = (was.downtime, window.downtime)

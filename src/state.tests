@@ -10,7 +10,7 @@ fn web_only() -> Servers {
   Set.of(names)
 }
 
-fn an_hour(start: Minute = 0) -> Downtime {
+fn an_hour(start: Minute = 1) -> Downtime {
   Downtime {
     servers: Frozen.of(web_only()),
     span: Span { start, end: start + 60 },
@@ -101,6 +101,35 @@ test "an approval may be narrowed, and never widened" {
   })
 
   expect who_may(state => state.windows.put("approved", wider)).is_empty()
+}
+
+test "nobody books a window that has begun" {
+  begun = Window { ..a_window(:booked), downtime: an_hour(start: each(-5, 0)) }
+  expect who_may(state => state.windows.put("new", begun)).is_empty()
+}
+
+test "an approval ends with the booking" {
+  status = each(Status.pending, Status.canceled)
+  expect who_may(state => state.windows.put("approved", Window { ..an_approved_window(), status }))
+    .is_empty()
+  expect is_allowed(
+    :technician,
+    state => state.windows.put("approved", an_approved_window().unbooked(status)),
+  )
+}
+
+test "if a route booked a new window that extends a deadline, that change would send it back" {
+  var state = State { court: a_court() }
+  state.services.put("0", Service { servers: History { first: web_only() } })
+  state.deadlines.put(("0", monday), 5)
+  noon = minute_of(monday.start_of_day() + 15h)
+  downtime = Downtime { ..an_hour(), span: Span { start: noon, end: noon + 61 } }
+
+  // Another window's approval of just the same extension is no excuse.
+  state.windows.put("approved", Window { ..an_approved_window(), downtime })
+  state.windows.put("new", Window { ..a_window(:booked), downtime })
+  approvals.send_back_unapproved(edit state, Moment.epoch())
+  expect state.windows.all().values().map(window => window.status) == [:booked, :pending]
 }
 
 test "nobody moves or removes a window" {

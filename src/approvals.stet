@@ -12,16 +12,37 @@ import ./timelines
 // that none of them has approved for it.
 pub fn send_back_unapproved(edit state: State, now: Moment) {
   claim if succeeds { are_all_approved(state, now) }
+  claim only_sends_back(old state, state, now)
 
   // A window takes its approval with it, and another may have relied on that.
   loop {
+    invariant only_sends_back(old state, state, now)
+
     found = unapproved_windows(state, now)
     if found.is_empty() { return }
 
     for (id, window) in found {
+      invariant only_sends_back(old state, state, now)
+
       events = window.events + [Event { action: :sent_back, at: minute_of(now), by: none }]
       state.windows.put(id, Window { ..window.unbooked(:pending), events })
     }
+  }
+}
+
+// All that changes is that some booked windows which haven't begun become pending, with no
+// approval.
+pub spec fn only_sends_back(before: State, after: State, now: Moment) -> Bool {
+  identical(after, State { ..before, windows: after.windows }) and every id: Text {
+    identical(after.windows.row(id), before.windows.row(id))
+      or (before.windows.row(id) is some(was)
+        and was.status == :booked
+        and not was.downtime.has_begun(now)
+        and after.windows.row(id) is some(window)
+        and window.status == :pending
+        and identical(window.downtime, was.downtime)
+        and window.approved.is_empty()
+        and window.combination.is_empty())
   }
 }
 

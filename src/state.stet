@@ -7,6 +7,7 @@ import ./approvals
 import ./clock { CourtClock, minute_of, ZoneName }
 import ./deadlines { Extension }
 import ./history { History }
+import ./meaning { are_all_approved }
 import ./policy { Policy }
 import ./roles { Role }
 import ./spans { Minute, Span }
@@ -44,7 +45,7 @@ pub const longest_downtime = 31 * 24 * 60  // in minutes
 pub data Downtime { servers: Frozen<Servers>, span: Span, reason: Description }
   where span.end - span.start <= longest_downtime
 
-pub fn Downtime.has_begun(self, now: Moment) -> Bool { @span.start <= minute_of(now) }
+pub fn Downtime.has_begun(self, now: Moment) -> Bool { @span.start * 60 <= now.seconds() }
 
 // The name is kept too, since the account may be removed.
 pub data Person { id: Text, name: Text }
@@ -200,6 +201,12 @@ fn State.has_same_outages(self, before: State) -> Bool {
   @outages.all_changes(before.outages, (_, _, _) => false)
 }
 
+fn State.has_same_records(self, before: State) -> Bool {
+  @has_same_setup(before)
+    and @has_same_outages(before)
+    and @windows.all_changes(before.windows, (_, _, _) => false)
+}
+
 pub const database = saved_state.Database<State>.new()
 
 pub State is saved_state.Stored {
@@ -207,10 +214,9 @@ pub State is saved_state.Stored {
 
   // This is here so that no route can forget it. A change such as a login needn't pay for it.
   fn add_to_change(before: State, edit after: State, edit tx: Tx) {
-    has_same_windows = after.windows.all_changes(before.windows, (_, _, _) => false)
-    if has_same_windows and after.has_same_setup(before) and after.has_same_outages(before) {
-      return
-    }
+    claim after.has_same_records(before) or are_all_approved(after, tx.now)
+
+    if after.has_same_records(before) { return }
 
     approvals.send_back_unapproved(edit after, tx.now) catch _ {
       panic("a court that has windows is set up")
@@ -243,7 +249,8 @@ pub State is saved_state.Stored {
           or not window.downtime.has_begun(tx.now))
     })
 
-    tx.guard_rule("a window is booked only before it begins", in_time)
+    kept_in_time = tx.keeps_rule("a window is booked only before it begins", in_time)
+    proved require kept_in_time
 
     // A new zone would move the downtime on record to other hours and days.
     tx.guard_rule(

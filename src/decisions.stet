@@ -7,9 +7,10 @@ import server/verbs { Verbs }
 import ./access { Clerk, Technician }
 import ./approvals
 import ./clock { minute_of, Timestamp }
-import ./deadlines { narrowed }
+import ./deadlines { Extension, narrowed }
+import ./meaning { extends }
 import ./spans { Span }
-import ./state { Action, database, Downtime, State, Window }
+import ./state { Action, Event, database, Downtime, State, Window }
 import ./timelines { extensions_by }
 import ./windows { event_by_author, fingerprint }
 import ./downtime
@@ -25,25 +26,39 @@ data Approval is Json { fingerprint: Text }
 
 fn approve(clerk: Clerk, request: Request, id: Str, approval: Approval) -> Response {
   database.write(request, clerk.staff, (state, tx) => {
-    var window = pending_window(state, id, tx.now)
-    extensions = extensions_by(state, window.downtime)
-    if fingerprint(extensions) != approval.fingerprint {
-      fail error.conflict(
-        "the window's extensions have changed, so look at it again",
-        code: "stale",
-      )
-    }
-
-    window.status = :booked
-    window.approved = Frozen.of(extensions)
-    window.events.push(event_by_author(tx, :approved))
-    state.windows.put(id, window)
-
-    // Other windows may have a part only now that this one is booked.
-    window.combination = Frozen.of(approvals.combination(state, id, window, tx.now))
-    state.windows.put(id, window)
-    http.json_of(200, windows.view(state, id, window, extensions, tx.now))
+    window = book(edit state, id, approval, event_by_author(tx, :approved), tx.now)
+    http.json_of(200, windows.view(state, id, window, window.approved, tx.now))
   })
+}
+
+fn book(edit state: State, id: Str, approval: Approval, event: Event, now: Moment) -> Window {
+  claim if succeeds {
+    state.windows.row(id) is some(saved) and identical(saved, result) and saved.status == :booked
+  }
+
+  // What's approved is what the clerk was shown, and just what the window extends.
+  claim if succeeds { fingerprint(result.approved) == approval.fingerprint }
+  claim if succeeds {
+    every moved: Extension {
+      result.approved.has(moved) == extends(old state, result.downtime, moved)
+    }
+  }
+
+  var window = pending_window(state, id, now)
+  extensions = extensions_by(state, window.downtime)
+  if fingerprint(extensions) != approval.fingerprint {
+    fail error.conflict("the window's extensions have changed, so look at it again", code: "stale")
+  }
+
+  window.status = :booked
+  window.approved = Frozen.of(extensions)
+  window.events.push(event)
+  state.windows.put(id, window)
+
+  // Other windows may have a part only now that this one is booked.
+  window.combination = Frozen.of(approvals.combination(state, id, window, now))
+  state.windows.put(id, window)
+  window
 }
 
 fn reject(clerk: Clerk, request: Request, id: Str) -> Response {

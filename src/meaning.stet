@@ -107,6 +107,40 @@ pub spec fn extends(state: State, window: Downtime, moved: Extension) -> Bool {
     }
 }
 
+// The harm that approval guards against, with no word of blame: if deadlines would land anywhere
+// else with the window than without it, then it counts as extending them.
+pub proof fn every_difference_counts(state: State, window: Downtime, moved: Extension) {
+  require is_extension(state, window, moved), not is_extension(state, none, moved)
+  claim extends(state, window, moved)
+
+  service = state.services.row(moved.service) else return
+  prove every date: Date {
+    takes_filings(state, service, window, date)
+      == (takes_filings(state, service, none, date) and not has_part(state, service, window, date))
+  } by {
+    a_lost_day_is_blamed(state, service, window, date)
+  }
+}
+
+proof fn a_lost_day_is_blamed(state: State, service: Service, window: Downtime, date: Date) {
+  claim takes_filings(state, service, window, date)
+    == (takes_filings(state, service, none, date) and not has_part(state, service, window, date))
+
+  prove every period: Period {
+    if was_exceeded(state, service, period) { is_exceeded(state, service, none, period) }
+  }
+
+  prove every period: Period {
+    if is_exceeded(state, service, none, period) { is_exceeded(state, service, window, period) }
+  }
+
+  prove every period: Period {
+    if not any minute in period.span.start..period.span.end { stops(window, service, minute) } {
+      is_exceeded(state, service, window, period) == is_exceeded(state, service, none, period)
+    }
+  }
+}
+
 pub spec fn is_booked(state: State, id: Str, downtime: Downtime) -> Bool {
   state.windows.row(id) is some(window)
     and window.status == :booked

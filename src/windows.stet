@@ -12,8 +12,9 @@ import ./clock { CourtClock, minute_of }
 import ./deadlines { Extension }
 import ./downtime { DowntimeView, NewDowntime }
 import ./listing { Wanted }
+import ./meaning { extends }
 import ./spans { Minute }
-import ./state { Action, database, Event, longest_downtime, State, Window }
+import ./state { Action, database, Downtime, Event, longest_downtime, State, Window }
 import ./timelines { extensions_by }
 
 pub fn add_routes(edit router: http.Router<Text>) {
@@ -117,15 +118,35 @@ fn propose(technician: Technician, request: Request, new: NewDowntime) -> Respon
       fail error.conflict("500 windows are pending or booked already", code: "too_many_windows")
     }
 
-    extensions = extensions_by(state, wanted)
-    window = Window {
-      downtime: wanted,
-      status: if extensions.is_empty() { :booked } else { :pending },
-      events: [event_by_author(tx, :proposed)],
-    }
-
     id = tx.new_id()
-    state.windows.insert(id, window)
+    (window, extensions) = add(edit state, id, wanted, event_by_author(tx, :proposed))
     Created(view(state, id, window, extensions, tx.now)).respond()
   })
+}
+
+// Returns the new window, and what it would extend.
+fn add(edit state: State, id: Str, wanted: Downtime, proposal: Event) -> (Window, List<Extension>) {
+  claim succeeds == ((old state).court is not none)
+  claim if succeeds {
+    state.windows.row(id) is some(saved)
+      and identical(saved, result.0)
+      and identical(saved.downtime, wanted)
+  }
+
+  // It waits for a clerk if it would extend any deadline, and is otherwise booked at once.
+  claim if succeeds {
+    result.0.status
+      == if any moved: Extension { extends(old state, wanted, moved) } { :pending } else { :booked }
+  }
+
+  extensions = extensions_by(state, wanted)
+  prove if extensions.first() is some(moved) { extends(state, wanted, moved) }
+  window = Window {
+    downtime: wanted,
+    status: if extensions.is_empty() { :booked } else { :pending },
+    events: [proposal],
+  }
+
+  state.windows.insert(id, window)
+  (window, extensions)
 }

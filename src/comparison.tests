@@ -1,7 +1,7 @@
 // Runs generated actions on the server and on the model in src/model.tests, and compares the two.
 import json { Json }
 import time { Date }
-import server/scenarios { kill, move_clock, Reply, start }
+import server/scenarios { kill, move_clock, power_loss, Reply, start }
 import ./model { Limit, Model, Move, Policy, Server, Service, Stop, usual_limits }
 import ./scenes { Office, open_office, with_server }
 
@@ -78,6 +78,7 @@ type Action =
   | set_servers(Service, Servers?, Since)
   | skip_hours(Choice)
   | crash
+  | lose_power
 
 type Actions = List<Action> where it.size <= 20
 
@@ -264,8 +265,8 @@ fn Pair.act(edit self, action: Action) {
     :set_servers(service, servers, since) =>
       @set_servers(service, servers.map(listed) else [], minute_of(since))
     :skip_hours(choice) => @skip_minutes(60 * (choice * 6 + 5))
-    :crash => {
-      kill()
+    :crash | :lose_power => {
+      if action == :crash { kill() } else { power_loss() }
       start([])
     }
   }

@@ -67,6 +67,25 @@ test "when a window is approved and rejected at once, only one succeeds" with sc
   })
 }
 
+test "an approval that races with a higher count never leaves the window booked" with scenarios {
+  with_server(() => {
+    office = office_with_deadlines()
+    window = office.propose("web", "02 10:00", "02 12:00")
+    statuses = simulate(only: [], () => tasks.map_index(2, i => {
+      if i == 0 {
+        office.clerk.post("/windows/{window.text_at("id")}/approve", approval_of(window)).status()
+      } else {
+        office.admin.put("/services/filing/deadlines/2027-03-02", `{"count":121}`).status()
+      }
+    }))
+
+    // Either the approval was stale, or it came first and was then sent back.
+    shown = office.clerk.get("/windows/{window.text_at("id")}")
+    expect statuses == [if shown.contains("sent_back") { 200 } else { 409 }, 200]
+    expect shown.text_at("status") == "pending"
+  })
+}
+
 test "canceling a window takes its extensions back, until it has begun" with scenarios {
   with_server(() => {
     office = office_with_deadlines()

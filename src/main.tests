@@ -4,7 +4,9 @@ import tasks
 import server/access_test { Customer }
 import server/request_search
 import server/scenarios { checkpoint, move_clock, Reply, TestClient }
-import ./scenes { at, downtime_of, hire, log_in, Office, open_office, usual_court, with_server }
+import ./scenes {
+  approval_of, at, downtime_of, hire, log_in, Office, open_office, usual_court, with_server,
+}
 
 fn propose_once(office: Office, i: Int) -> Reply {
   office.technician.with_header("idempotency-key", "key-{i}")
@@ -41,6 +43,22 @@ test "whatever fails, an outage is never saved without sending back the window t
     is_saved = office.clerk.get("/outages").int_at("outages.size") == 1
     expect is_saved or reply.end is not :status(201)
     expect office.status_of(window) == if is_saved { "pending" } else { "booked" }
+  })
+}
+
+test "whatever fails, an acknowledged approval is kept, along with its combination" with scenarios {
+  set_time_limit(2m)
+  with_server(() => {
+    office = open_office()
+    office.set_deadlines("filing", "02", 120)
+    (first, second) = (propose_once(office, 0), propose_once(office, 1))
+    reply = simulate(
+      () => office.clerk.post("/windows/{second.text_at("id")}/approve", approval_of(second))
+    )
+
+    office.set_deadlines("filing", "02", 119)  // This has the server look at the approvals again.
+    expect office.status_of(first) == "booked"
+    expect office.status_of(second) == "booked" or reply.end is not :status(200)
   })
 }
 

@@ -1,4 +1,5 @@
 import tasks
+import time
 import server/scenarios { move_clock }
 import ./scenes { downtime_of, extended, open_office, with_server }
 
@@ -76,4 +77,26 @@ test "only a technician proposes, and only for the coming year" with scenarios {
     expect office.technician.post("/windows", body.replace("2027", "2028")).status() == 400
     expect office.propose("web", "01 06:00", "01 07:00").status() == 400
   })
+}
+
+// The proof of `book` only knows that the fingerprints match.
+test "a fingerprint changes with any part of any extension" {
+  monday = time.Date { year: 2027, month: 3, day: 1 }
+  shown = Extension { service: "filing", due: monday, count: 5, revised_due: monday.with_day(3) }
+  changed = each(
+    Extension { ..shown, service: "appeals" },
+    Extension { ..shown, due: monday.with_day(2) },
+    Extension { ..shown, count: 6 },
+    Extension { ..shown, revised_due: monday.with_day(4) },
+  )
+
+  lists: List<List<Extension>> = [
+    [],
+    [shown],
+    [changed],
+    [shown, shown],
+    [shown, changed],
+    [changed, shown],
+  ]
+  expect Set.of(lists.map(fingerprint)).size == lists.size
 }

@@ -137,10 +137,13 @@ test "a window that finishes early takes back the days that it no longer needs" 
 }
 
 test "an approval doesn't pass to a window that had no part in it" with scenarios {
+  has_own_approval = each(false, true)  // for another service's deadlines
   with_server(() => {
     office = open_office()
     office.set_deadlines("filing", "02", 120)
+    if has_own_approval { office.set_deadlines("appeals", "02", 80) }
     bystander = office.propose("portal", "02 14:00", "02 16:00")
+    if has_own_approval { expect office.approve(bystander).status() == 200 }
     approved = office.approve(office.propose("web", "02 10:00", "02 12:00"))
 
     // The approved window now stops nothing, and the other extends the deadlines all by itself.

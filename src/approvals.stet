@@ -22,8 +22,6 @@ pub fn send_back_unapproved(edit state: State, now: Moment) {
     if found.is_empty() { return }
 
     for (id, window) in found {
-      invariant only_sends_back(old state, state, now)
-
       events = window.events + [Event { action: :sent_back, at: minute_of(now), by: none }]
       state.windows.put(id, Window { ..window.unbooked(:pending), events })
     }
@@ -96,7 +94,6 @@ fn unapproved_windows(state: State, now: Moment) -> List<(Text, Window)> {
   prove every (id, window) in upcoming {
     offending.has(id) or is_approved(state, id, window.downtime)
   } by {
-    prove is_booked(state, id, window.downtime) and whole.contains(window.downtime.span)
     prove every moved: Extension {
       if extends(state, window.downtime, moved) {
         any move in moves {
@@ -127,8 +124,6 @@ fn unvouched(
   approvers = approvers_of(moves, booked)
   var offending = Set<Text>()
   for at, move in moves {
-    invariant every earlier in moves[..at] { is_settled(state, earlier, upcoming, offending) }
-
     for done, (id, window) in upcoming {
       invariant every earlier in moves[..at] { is_settled(state, earlier, upcoming, offending) }
       invariant is_settled(state, move, upcoming[..done], offending)
@@ -173,8 +168,6 @@ fn approvers_of(moves: [Move], booked: [(Text, Window)]) -> List<List<Size>> {
     invariant are_approvers(approvers, moves, booked)
 
     for given in window.approved {
-      invariant are_approvers(approvers, moves, booked)
-
       if places.get((given.service, given.due)) is some(at) and given.allows(moves[at].extension) {
         approvers[at].push(approver)
       }

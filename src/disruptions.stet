@@ -25,10 +25,6 @@ fn moves_of(timeline: Timeline) -> List<Move> {
   for due, landing in landings(timeline.days, []) {
     invariant has_moves(moves, timeline, due)
 
-    prove every landed: Int {
-      if lands_on(timeline.days, [], due, landed) { landed == landing.day }
-    }
-
     if timeline.days[due].deadlines > 0 and move_between(timeline, due, landing.day) is some(move) {
       moves.push(move)
     }
@@ -47,7 +43,6 @@ fn move_between(timeline: Timeline, due: Int, landed: Int) -> Move? {
   }
 
   days = timeline.days[due..landed]
-  prove every passed in due..landed { identical(days[passed - due], timeline.days[passed]) }
   span = try enclosing(days.filter_map(day => if day.is_disrupted { day.court.span } else { none }))
   Move {
     extension: extension(timeline.name, timeline.days[due], timeline.days[landed]),
@@ -134,7 +129,6 @@ pub proof fn no_move_is_missing(
 
   timeline = all_timelines.first_where(each => each.name == moved.service) else return
   prove timelines.is_true(state, timeline) and timeline.surrounds(span)
-  prove meaning.is_extension(state, window, moved)
   (due, landed) = (place_of(timeline, moved.due), place_of(timeline, moved.revised_due))
   prove every date: Date {
     if moved.due <= date < moved.revised_due and has_part(state, timeline.service, window, date) {
@@ -143,7 +137,6 @@ pub proof fn no_move_is_missing(
   } by {
     lemmas.booked_part_is_shown(state, timeline, span, id, window, moved, date)
     some_move_passes(moves, timeline, due, landed, place_of(timeline, date))
-    prove is_true_day(state, timeline.service, timeline.days[place_of(timeline, date)])
     prove every move in moves {
       if move.passes(timeline, due, landed, place_of(timeline, date)) {
         move.extension == moved and move.involves(state, window)

@@ -24,21 +24,6 @@ pub spec fn place_of(timeline: Timeline, date: Date) -> Int {
   epoch_day(date) - epoch_day(first.court.date)
 }
 
-proof fn period_agrees(
-  state: State,
-  service: Service,
-  day: Day,
-  period: Period,
-  window: Downtime?,
-  down: [Span],
-) {
-  require is_true_day(state, service, day), is_effect(down, window, service)
-  require day.court.span.contains(period.span)
-  claim exceeds(day.confirmed, period) == was_exceeded(state, service, period)
-  claim exceeds(day.confirmed + day.expected + down, period)
-    == is_exceeded(state, service, window, period)
-}
-
 pub proof fn count_agrees(state: State, service: Service, down: [Span], span: Span) {
   require every minute in span.start..span.end {
     covers(down, minute) == is_down(state, service, minute)
@@ -58,8 +43,6 @@ pub proof fn day_agrees(state: State, service: Service, day: Day, window: Downti
     exceeds(day.confirmed, period) == was_exceeded(state, service, period)
       and exceeds(day.confirmed + day.expected + down, period)
         == is_exceeded(state, service, window, period)
-  } by {
-    period_agrees(state, service, day, period, window, down)
   }
 
   prove every period in day.court.periods {
@@ -88,9 +71,6 @@ pub proof fn dates_have_places(state: State, timeline: Timeline) {
     if 0 <= place_of(timeline, date) < timeline.days.size {
       timeline.days[place_of(timeline, date)].court.date == date
     }
-  } by {
-    time.epoch_day_round_trip(date)
-    time.epoch_day_round_trip(timeline.days[place_of(timeline, date)].court.date)
   }
 }
 
@@ -129,15 +109,10 @@ pub proof fn landing_agrees(
     (from <= date < to) == (due <= place_of(timeline, date) < landed)
   }
 
-  prove every passed in due..landed { from <= days[passed].court.date < to }
   prove if lands_on(days, down, due, landed) {
     every date: Date {
       if from <= date < to { not takes_filings(state, service, window, date) }
     }
-  }
-
-  prove if is_extension(state, window, extension(timeline.name, days[due], days[landed])) {
-    every passed in due..landed { not is_workable(days[passed], down) }
   }
 }
 
@@ -146,11 +121,6 @@ proof fn is_left_alone(state: State, service: Service, day: Day, window: Downtim
   require is_true_day(state, service, day), day.takes_filings()
   require if window is some(added) { not added.span.overlaps(day.court.span) }
   claim takes_filings(state, service, window, day.court.date)
-
-  day_agrees(state, service, day, none, [])
-  prove every period in day.court.periods {
-    is_exceeded(state, service, window, period) == is_exceeded(state, service, none, period)
-  }
 }
 
 // However far a deadline is carried, if it comes to a date that `span` touches, then a timeline
@@ -174,6 +144,7 @@ pub proof fn no_deadline_is_lost(
   claim 0 <= due < landed < timeline.days.size
     and moved == extension(timeline.name, timeline.days[due], timeline.days[landed])
 
+  // No deadline passes over the workable day on either side.
   dates_have_places(state, timeline)
   if timeline.days.first_where(day => day.takes_filings() and day.court.span.end <= span.start)
       is some(before) {
@@ -227,7 +198,6 @@ pub proof fn marks_are_true(
 
   days = timeline.days
   days_agree(state, timeline, window, down)
-  dates_have_places(state, timeline)
   prove every due in 0..days.size {
     every landed in due + 1..days.size {
       every passed in due..landed {
@@ -240,8 +210,6 @@ pub proof fn marks_are_true(
     }
   } by {
     landing_agrees(state, timeline, window, down, due, landed)
-    prove days[due].court.date <= days[passed].court.date < days[landed].court.date
-    prove has_part(state, timeline.service, window, days[passed].court.date)
   }
 }
 
@@ -272,8 +240,6 @@ pub proof fn no_mark_is_missing(
     a_part_touches(state, timeline.service, window, date)
     no_deadline_is_lost(state, timeline, window.span, window, moved, date)
     landing_agrees(state, timeline, window, down, due, landed)
-    prove due <= place_of(timeline, date) < landed
-    prove is_to_blame(timeline.days[place_of(timeline, date)], down)
   }
 }
 
@@ -322,26 +288,6 @@ pub proof fn moves_agree(
   }
 }
 
-// A booked window is on record, so counting it again changes nothing.
-proof fn booked_adds_nothing(
-  state: State,
-  service: Service,
-  id: Str,
-  window: Downtime,
-  date: Date,
-) {
-  require is_booked(state, id, window)
-  claim takes_filings(state, service, window, date) == takes_filings(state, service, none, date)
-
-  prove every minute: Int {
-    if stops(window, service, minute) { is_down(state, service, minute) }
-  }
-
-  prove every period: Period {
-    is_exceeded(state, service, window, period) == is_exceeded(state, service, none, period)
-  }
-}
-
 // If a booked window has a part in an extension, the timeline has it passing over a disrupted day.
 pub proof fn booked_part_is_shown(
   state: State,
@@ -366,18 +312,15 @@ pub proof fn booked_part_is_shown(
     and timeline.days[passed].court.span.overlaps(window.span)
     and timeline.days[passed].is_disrupted
 
+  // A booked window is on record, so counting it again changes nothing.
   prove every other: Date {
     takes_filings(state, timeline.service, window, other)
       == takes_filings(state, timeline.service, none, other)
-  } by {
-    booked_adds_nothing(state, timeline.service, id, window, other)
   }
 
-  prove is_extension(state, none, moved)
   a_part_touches(state, timeline.service, window, date)
   no_deadline_is_lost(state, timeline, span, none, moved, date)
   landing_agrees(state, timeline, none, [], due, landed)
-  dates_have_places(state, timeline)
   prove due <= passed < landed
   prove timeline.days[passed].court.date == date
   prove not timeline.days[passed].court.is_closed

@@ -133,12 +133,6 @@ proof fn a_lost_day_is_blamed(state: State, service: Service, window: Downtime, 
   prove every period: Period {
     if is_exceeded(state, service, none, period) { is_exceeded(state, service, window, period) }
   }
-
-  prove every period: Period {
-    if not any minute in period.span.start..period.span.end { stops(window, service, minute) } {
-      is_exceeded(state, service, window, period) == is_exceeded(state, service, none, period)
-    }
-  }
 }
 
 pub spec fn is_booked(state: State, id: Str, downtime: Downtime) -> Bool {

@@ -8,6 +8,8 @@
 - **What if a booked window becomes consequential later,** as after an outage, a new threshold or a
   higher deadline count? Here it goes back to the clerks, if it hasn't begun. That holds even if an
   approved count rises by one. Nobody is notified, so a technician has to look before starting.
+- **Does a clerk approve an extension, or the windows that cause it?** Here it's the windows. One that
+  comes to have a part later needs its own approval, even if the same deadlines move to the same day.
 - **Does a window need approval on a day that's disrupted already?** Here it does if other windows
   or an outage's estimated end are part of the cause, since those may not happen. It doesn't if
   downtime that has been reported as past is enough.

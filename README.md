@@ -71,27 +71,50 @@ three.
 
 ## What's proved, and what's tested
 
-Proved, for the downtime, thresholds and run of days that each function is given:
-- Each unavailable minute is counted once, however the downtime overlaps (src/spans.stet).
-- An open day is disrupted exactly when its downtime exceeds what some threshold tolerates
-  (src/days.stet).
-- A deadline lands on the first day from its due date on that's neither closed nor disrupted
+The rules are numbered as in NOTES.md. The claims are in the terms of src/meaning.stet, which says
+from the stored records alone when a service is down and where a deadline lands. So they hold for
+downtime of any allowed length, and for a deadline that's carried any distance.
+
+Proved:
+- **Rule 1.** A statement has every service, and counts each of its unavailable minutes once, for the
+  day and for each threshold. No outage or booked window is left out (src/statements.stet).
+- **Rule 2.** A window is shown with just the extensions that it has a part in. They include every
+  deadline that would land anywhere else without it, alone or with other downtime
+  (src/timelines.stet, src/meaning.stet). A new window is saved as pending if it has any, and as
+  booked if it has none (src/windows.stet).
+- **Rule 2, for every route.** After any change to the court's records, each extension of each booked
+  window that hasn't begun has an approval, on that window or on a booked one whose combination lists
+  it. No window is booked once it has begun (src/state.stet, src/approvals.stet).
+- **Rule 3.** A statement lists just the deadlines that move off its day, past it or onto it, each with
+  the first later day that's neither closed nor disrupted. It calls an open day disrupted exactly when
+  a threshold is exceeded (src/statements.stet). A window never brings a deadline forward
   (src/deadlines.stet).
-- If a window changes where a deadline lands, alone or with other downtime, it's marked as extending
-  that deadline. It never brings one forward (src/deadlines.stet).
-- Changing thresholds or servers from some minute on leaves what applied before that minute as it
-  was (src/history.stet).
+- **Rule 4, in part.** An approval is saved only if the clerk sent the fingerprint of what the window
+  then extends, and it's for just that (src/decisions.stet). What's left of it after an early finish
+  is no wider, and has no date later than the window still needs (src/deadlines.stet).
+- **Rule 6, in part.** Setting thresholds or servers from some minute on leaves what applied before
+  that minute as it was (src/history.stet). Which minute a route passes is only tested.
 
-Checked on every change, whichever route makes it (src/state.stet):
-- Only a clerk books a pending window, only a technician records downtime, and only an administrator
-  sets up the court.
-- A booked window that hasn't begun goes back to the clerks, if it now has a part in an extension
-  that they haven't approved. The search for such windows is only tested.
+Where the proofs stop:
+- They share the calendar with the code (`court_day` and `History.at`). When a date and its thresholds
+  begin and end in the court's time zone, its weekday, and which settings apply are only tested. They
+  say nothing of the deadlines in a statement for a date that the clocks skipped altogether.
+- They would let a window be sent back needlessly, or an early finish drop too much of an approval.
+  That neither happens is only tested, and so is which windows go in a combination.
+- They say what's in a list of extensions, and not its order or that nothing comes twice.
+- They're about calls that return, and take the store's word for its tables. A change that panics or
+  runs out of time saves nothing.
 
-Only tested: gathering the stored records into days (time zones, holidays, and which servers stop
-which service), turning the marks into a window's status, fingerprints, the rankings, and the
-replies. src/model.tests compares statuses and statements with a model that looks at every minute.
-Other tests cover simultaneous requests, crashes and disk faults.
+Checked as the server runs, on every change, whichever route makes it (src/state.stet):
+- **Rules 4 and 5.** Only a clerk books a pending window or widens an approval, only a technician
+  records downtime, and only an administrator sets up the court.
+- A window is never moved, lengthened or removed, and has no approval unless it's booked.
+
+Only tested: **rule 7**, the order and costs of the rankings, that different extensions have different
+fingerprints, and the replies. src/comparison.tests makes every kind of change to the court's records,
+on the server and on a model that looks at every minute (src/model.tests). It compares each window's
+status, extensions and approval after every step, and then the statements, /ranking and /slots. Other
+tests cover simultaneous requests, crashes and disk faults.
 
 With 50 services, a year of deadlines and 500 windows (slow/largest.stet), a change takes about
 0.1 s. A change gets 422 and saves nothing if it needs over a second. At that size, that took booking

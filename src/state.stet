@@ -45,6 +45,7 @@ pub const longest_downtime = 31 * 24 * 60  // in minutes
 pub data Downtime { servers: Frozen<Servers>, span: Span, reason: Description }
   where span.end - span.start <= longest_downtime
 
+// This avoids `minute_of`, which could panic, so that a rule's proof can use it.
 pub fn Downtime.has_begun(self, now: Moment) -> Bool { @span.start * 60 <= now.seconds() }
 
 // The name is kept too, since the account may be removed.

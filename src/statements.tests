@@ -60,6 +60,46 @@ test "a deadline is followed across a long recess" with scenarios {
   })
 }
 
+type Ahead = window | estimate
+
+test "yesterday's statement is a forecast while a revised date counts on downtime to come"
+    with scenarios {
+  ahead = each(Ahead.all)
+  with_server(() => {
+    office = open_office()
+    office.set_deadlines("filing", "01", 120)
+    move_clock(24h)
+    _ = office.report("web", "01 10:00", "01 12:00")
+    expect office.clerk.get("/statements/2027-03-01").json_at("is_forecast") == "false"
+    expect office.filing_on("01", "revised_deadlines") == extended([("01", 120, "02")])
+
+    // Either may come to nothing, and Monday's deadlines would then be due on Tuesday after all.
+    match ahead {
+      :window => _ = office.approve(office.propose("web", "02 20:00", "02 22:00"))
+      :estimate => _ = office.report("web", "02 06:00", "02 12:00")
+    }
+
+    expect office.filing_on("01", "revised_deadlines") == extended([("01", 120, "03")])
+    expect office.clerk.get("/statements/2027-03-01").json_at("is_forecast") == "true"
+
+    move_clock(18h - 1m)  // to 23:59
+    expect office.clerk.get("/statements/2027-03-01").json_at("is_forecast") == "true"
+    move_clock(1m)
+    expect office.clerk.get("/statements/2027-03-01").json_at("is_forecast") == "false"
+  })
+}
+
+test "a weekend that's still to come doesn't make Friday's statement a forecast" with scenarios {
+  with_server(() => {
+    office = open_office()
+    office.set_deadlines("filing", "05", 7)
+    move_clock(24h * 5)
+    _ = office.report("web", "05 10:00", "06 12:00")
+    expect office.filing_on("05", "revised_deadlines") == extended([("05", 7, "08")])
+    expect office.clerk.get("/statements/2027-03-05").json_at("is_forecast") == "false"
+  })
+}
+
 test "new thresholds and servers leave earlier days alone, unless they're backdated"
     with scenarios {
   with_server(() => {

@@ -319,11 +319,35 @@ fn Pair.check_statements(self, days: Int) {
         == @model.minutes_down(service, stops, day * 1440, day * 1440 + 1440)
       expect statement.json_at("services.{at}.is_disrupted")
         == "{not @model.exceeded(service, stops, day).is_empty()}"
-      expect statement.json_at("services.{at}.revised_deadlines") == json_of(
-        moves.filter(move => move.service == service and move.due <= day <= move.revised)
-      )
+      expect statement.json_at("services.{at}.revised_deadlines")
+        == json_of(reaching(moves, day).filter(move => move.service == service))
     }
   }
+}
+
+// The harm that `is_forecast` warns of. A statement without it has the same deadlines if none of
+// the downtime that's still to come ever happens.
+fn Pair.check_forecasts(self) {
+  (stops, today) = (@model.downtime(), @model.now / 1440)
+  so_far = @model.moves(stops.map(stop => Stop { ..stop, end: min(stop.end, @model.now) }))
+  before_today = @model.moves(stops.map(stop => Stop { ..stop, end: min(stop.end, today * 1440) }))
+  for day in 0..=today {
+    statement = @office.clerk.get("/statements/{date_of(day)}")
+    is_forecast = statement.json_at("is_forecast") == "true"
+    for at, service in Service.all {
+      expect is_forecast
+        or statement.json_at("services.{at}.revised_deadlines")
+          == json_of(reaching(so_far, day).filter(move => move.service == service))
+    }
+
+    // It's no false alarm: the day isn't over, or downtime from today on carries them further.
+    expect is_forecast
+      == (day == today or reaching(@model.moves(stops), day) != reaching(before_today, day))
+  }
+}
+
+fn reaching(moves: [Move], day: Int) -> List<Move> {
+  moves.filter(move => move.due <= day <= move.revised)
 }
 
 // The cost and start that a ranking shows for one of its items.
@@ -403,6 +427,7 @@ fn play(actions: [Action], search: Search = Search {}) {
       pair.act(action)
       pair.check_windows()
       pair.check_approvals()
+      pair.check_forecasts()
     }
 
     pair.check_statements(days: 8)
@@ -417,8 +442,9 @@ test "the server agrees with a model that looks at every minute" (actions: Actio
   play(actions, search)
 }
 
-// Generated actions seldom get as far as a window that relies on something else to stay booked.
-type Opening = combination | carried_over | excused | under_way | replaced
+// Generated actions seldom get as far as a window that relies on something else to stay booked, or
+// the day after a disruption.
+type Opening = combination | carried_over | excused | under_way | replaced | morning_after
 
 fn Opening.actions(self) -> List<Action> {
   match self {
@@ -451,6 +477,7 @@ fn Opening.actions(self) -> List<Action> {
       :propose_and_approve(:db, 0, :ten, :whole_day),
       :skip_hours(1),
     ]
+    :morning_after => [:report(:db, :dawn, :hours), :skip_hours(3), :skip_hours(0)]
   }
 }
 

@@ -3,7 +3,7 @@
 import time { Date }
 import ./days { CourtDay, Period }
 import ./deadlines { Extension }
-import ./spans { Span }
+import ./spans { Minute, Span }
 import ./state { Downtime, Service, State }
 import ./timelines { court_day }
 
@@ -83,6 +83,11 @@ pub spec fn is_extension(state: State, window: Downtime?, moved: Extension) -> B
     and every date: Date {
       if moved.due <= date < moved.revised_due { not takes_filings(state, service, window, date) }
     }
+}
+
+// The date is open and isn't over, so whether it takes filings is still to be seen.
+pub spec fn is_undecided(state: State, date: Date, now: Minute) -> Bool {
+  day_on(state, date) is some(day) and not day.is_closed and now < day.span.end
 }
 
 // The window has a minute in a threshold that's exceeded on an open date, and confirmed outages

@@ -7,7 +7,7 @@ import ./clock { CourtClock, CourtDate, minute_of }
 import ./days { CourtDay }
 import ./deadlines { Extension, extension, landings }
 import ./lemmas { has_move }
-import ./meaning { day_on, is_extension, minutes_down, takes_filings }
+import ./meaning { day_on, is_extension, is_undecided, minutes_down, takes_filings }
 import ./spans { merge, minutes_covered, Span }
 import ./state { database, State }
 import ./timelines { is_true, Timeline }
@@ -76,6 +76,18 @@ fn statement(state: State, date: Date, now: Moment) -> Statement {
     every name: Text {
       state.services.row(name) is none or any stated in result.services { stated.service == name }
     }
+  }
+
+  // It's a forecast until its day is over, and so is each open day that its deadlines pass over.
+  claim if succeeds and day_on(state, date) is some(day) {
+    result.is_forecast
+      == (minute_of(now) < day.span.end or any stated in result.services {
+        any moved in stated.revised_deadlines {
+          any passed: Date {
+            date <= passed < moved.revised_due and is_undecided(state, passed, minute_of(now))
+          }
+        }
+      })
   }
 
   clock = state.required_court().clock()

@@ -49,8 +49,9 @@
 - A window that has begun is never sent back, whatever is entered afterward.
 - An outage can't start in the future. It counts until its `end`, so an estimate has to be corrected.
 - Rankings go by deadlines extended, then by minutes inside thresholds on open days, then by start.
-- A statement lists the deadlines that move off that day, past it or onto it. One for a day that
-  isn't over has `is_forecast`, and includes booked windows and outages' estimates.
+- A statement lists the deadlines that move off that day, past it or onto it. It includes booked
+  windows and outages' estimates, so it has `is_forecast` until its day is over, and so is every
+  later open day that one of those deadlines passes over.
 - New thresholds or servers apply from `since`, or else from now, and replace any later change. A day
   is judged by the thresholds and working week in force as it ends. The first thresholds apply to all
   earlier time, and so do a new service's servers if it has no `since`.

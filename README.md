@@ -87,8 +87,9 @@ Proved:
   it. No window is booked once it has begun (src/state.stet, src/approvals.stet).
 - **Rule 3.** A statement lists just the deadlines that move off its day, past it or onto it, each with
   the first later day that's neither closed nor disrupted. It calls an open day disrupted exactly when
-  a threshold is exceeded (src/statements.stet). A window never brings a deadline forward
-  (src/deadlines.stet).
+  a threshold is exceeded. It's marked as a forecast exactly while its day, or a later open day that
+  one of its deadlines passes over, isn't over (src/statements.stet). A window never brings a deadline
+  forward (src/deadlines.stet).
 - **Rule 4, in part.** An approval is saved only if the clerk sent the fingerprint of what the window
   then extends, and it's for just that (src/decisions.stet). What's left of it after an early finish
   is no wider, and has no date later than the window still needs (src/deadlines.stet).
@@ -113,8 +114,8 @@ Checked as the server runs, on every change, whichever route makes it (src/state
 Only tested: **rule 7**, the order and costs of the rankings, that different extensions have different
 fingerprints, and the replies. src/comparison.tests makes every kind of change to the court's records,
 on the server and on a model that looks at every minute (src/model.tests). It compares each window's
-status, extensions and approval after every step, and then the statements, /ranking and /slots. Other
-tests cover simultaneous requests, crashes and disk faults.
+status, extensions and approval, and which statements are forecasts, after every step, and then the
+statements, /ranking and /slots. Other tests cover simultaneous requests, crashes and disk faults.
 
 With 50 services, a year of deadlines and 500 windows (slow/largest.stet), a change takes about
 0.1 s. A change gets 422 and saves nothing if it needs over a second. At that size, that took booking

@@ -8,7 +8,7 @@ import ./days { CourtDay }
 import ./deadlines { Extension, extension, landings }
 import ./lemmas { has_move }
 import ./meaning { day_on, is_extension, is_undecided, minutes_down, takes_filings }
-import ./spans { merge, minutes_covered, Span }
+import ./spans { merge, Minute, minutes_covered, Span }
 import ./state { database, State }
 import ./timelines { is_true, Timeline }
 
@@ -36,7 +36,7 @@ data ServiceStatement is Json {
 data Statement is Json {
   date: Date,
   is_closed: Bool,
-  is_forecast: Bool,  // The day isn't over yet.
+  is_forecast: Bool,  // It depends on a day that isn't over yet.
   services: List<ServiceStatement>,
 }
 
@@ -94,13 +94,48 @@ fn statement(state: State, date: Date, now: Moment) -> Statement {
   day = timelines.court_day(state, clock, date)
   records: ProofOnly<State> = proof_only(state)
   prove day_on(state, date) == day
+  services = timelines.around(state, day.span)
+    .map(timeline => service_statement(records, clock, timeline, day))
+  minute = minute_of(now)
   Statement {
     date,
     is_closed: day.is_closed,
-    is_forecast: minute_of(now) < day.span.end,
-    services: timelines.around(state, day.span)
-      .map(timeline => service_statement(records, clock, timeline, day)),
+    is_forecast: minute < day.span.end
+      or any_undecided(state, date, last_landing(services, date), minute),
+    services,
   }
+}
+
+// The latest revised due date, or `date` if there's none after it.
+fn last_landing(services: [ServiceStatement], date: Date) -> Date {
+  claim every stated in services {
+    every moved in stated.revised_deadlines { moved.revised_due <= result }
+  }
+
+  claim result == date or any stated in services {
+    any moved in stated.revised_deadlines { moved.revised_due == result }
+  }
+
+  var latest = date
+  for stated in services {
+    for moved in stated.revised_deadlines { latest = max(latest, moved.revised_due) }
+  }
+
+  latest
+}
+
+// Whether an open day from `first` on, and before `end`, isn't over.
+fn any_undecided(state: State, first: Date, end: Date, now: Minute) -> Bool {
+  claim succeeds == (state.court is not none)
+  claim if succeeds {
+    result == any date: Date { first <= date < end and is_undecided(state, date, now) }
+  }
+
+  clock = state.required_court().clock()
+  first.through(end).any(date => {
+    day = timelines.court_day(state, clock, date)
+    date < end and not day.is_closed and now < day.span.end
+  })
 }
 
 fn service_statement(

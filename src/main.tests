@@ -80,16 +80,21 @@ fn set_up_staff(name: Str) -> Customer {
     technician: hire(admin, "{name}-technician", "technician"),
   }
 
-  _ = admin.put(
-    "/court",
-    usual_court.replace("]}", `],"closed_weekdays":["sunday"],"since":"2027-03-01T12:00:00Z"}`),
-  )
+  // The court is left closed on Sundays alone.
+  for day in ["tuesday", "wednesday", "thursday", "friday", "saturday", "sunday"] {
+    closed = json.encode(Set.of([copy day, "sunday"]).into_list())
+    rest = `],"closed_weekdays":` + closed + `,"since":"2027-03-01T12:00:00Z"}`
+    _ = admin.put("/court", usual_court.replace("]}", rest))
+  }
+
   _ = admin.put("/services/{name}", `{"servers":["web"]}`)
   _ = admin.put("/holidays/2027-03-04", json.object().put("name", name).finish())
   office.set_deadlines("filing", "03", 2)
 
   outage = office.report("web", "01 05:00", "01 06:00")
   _ = office.technician.put("/outages/{outage}", downtime_of("web", "01 05:00", "01 06:30"))
+  both = downtime_of("web", "01 04:00", "01 04:30").replace(`["web"]`, `["db","web"]`)
+  _ = office.technician.post("/outages", both)
   _ = office.cancel(office.approve(office.propose("web", "02 10:00", "02 12:00")))
   _ = office.propose("db", "03 10:00", "03 12:00")
   _ = office.clerk.get("/statements/2027-03-02")

@@ -308,6 +308,9 @@ fn Pair.check_approvals(self) {
   }
 }
 
+data ShownInterval is Json { start: Text, end: Text, minutes: Int }
+data ShownUse is Json { start: Text, end: Text, tolerated_minutes: Int, unavailable_minutes: Int }
+
 fn Pair.check_statements(self, days: Int) {
   stops = @model.downtime()
   moves = @model.moves(stops)
@@ -321,6 +324,22 @@ fn Pair.check_statements(self, days: Int) {
         == "{not @model.exceeded(service, stops, day).is_empty()}"
       expect statement.json_at("services.{at}.revised_deadlines")
         == json_of(reaching(moves, day).filter(move => move.service == service))
+
+      intervals = @model.runs_down(service, stops, day).map(((start, end)) => {
+        ShownInterval { start: time_of(start), end: time_of(end), minutes: end - start }
+      })
+
+      expect statement.json_at("services.{at}.unavailable") == json.encode(intervals)
+
+      uses = @model.limits_on(day).map(limit => ShownUse {
+        start: time_of(limit.from),
+        end: time_of(limit.to),
+        tolerated_minutes: limit.tolerated,
+        unavailable_minutes: @model.minutes_down(service, stops, limit.from, limit.to),
+      })
+
+      expect @model.is_closed(day)
+        or statement.json_at("services.{at}.thresholds") == json.encode(uses)
     }
   }
 }

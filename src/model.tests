@@ -55,7 +55,7 @@ pub fn Model.is_closed(self, day: Int) -> Bool {
 }
 
 // The thresholds that can disrupt a day, with their times on that day.
-fn Model.limits_on(self, day: Int) -> List<Limit> {
+pub fn Model.limits_on(self, day: Int) -> List<Limit> {
   if @is_closed(day) { return [] }
   @policy_on(day).limits
     .map(limit => Limit { ..limit, from: day * 1440 + limit.from, to: day * 1440 + limit.to })
@@ -70,6 +70,21 @@ pub fn Model.minutes_down(self, service: Service, stops: [Stop], from: Int, to: 
   }
 
   down.size
+}
+
+// Each unbroken run of the day's unavailable minutes, as its start and end.
+pub fn Model.runs_down(self, service: Service, stops: [Stop], day: Int) -> List<(Int, Int)> {
+  var runs = List<(Int, Int)>()
+  for minute in day * 1440..day * 1440 + 1440 {
+    if @minutes_down(service, stops, minute, minute + 1) == 0 { continue }
+    if runs.last() is some((start, end)) and end == minute {
+      runs[runs.size - 1] = (start, minute + 1)
+    } else {
+      runs.push((minute, minute + 1))
+    }
+  }
+
+  runs
 }
 
 pub fn Model.exceeded(self, service: Service, stops: [Stop], day: Int) -> List<Limit> {

@@ -84,15 +84,16 @@ Proved:
   booked if it has none (src/windows.stet).
 - **Rule 2, for every route.** After any change to the court's records, each extension of each booked
   window that hasn't begun has an approval, on that window or on a booked one whose combination lists
-  it. No window is booked once it has begun (src/state.stet, src/approvals.stet).
+  it. No window becomes booked after its start (src/state.stet, src/approvals.stet).
 - **Rule 3.** A statement lists just the deadlines that move off its day, past it or onto it, each with
   the first later day that's neither closed nor disrupted. It calls an open day disrupted exactly when
   a threshold is exceeded. It's marked as a forecast exactly while its day, or a later open day that
   one of its deadlines passes over, isn't over (src/statements.stet). A window never brings a deadline
   forward (src/deadlines.stet).
 - **Rule 4, in part.** An approval is saved only if the clerk sent the fingerprint of what the window
-  then extends, and it's for just that (src/decisions.stet). What's left of it after an early finish
-  is no wider, and has no date later than the window still needs (src/deadlines.stet).
+  then extends, and it's for just that (src/decisions.stet). Narrowing an approval to what a window
+  still needs leaves it no wider, and with no later date than that (src/deadlines.stet). That an early
+  finish narrows it is only tested.
 - **Rule 6, in part.** Setting thresholds or servers from some minute on leaves what applied before
   that minute as it was (src/history.stet). Which minute a route passes is only tested.
 
@@ -100,6 +101,10 @@ Where the proofs stop:
 - They share the calendar with the code (`court_day` and `History.at`). When a date and its thresholds
   begin and end in the court's time zone, its weekday, and which settings apply are only tested. They
   say nothing of the deadlines in a statement for a date that the clocks skipped altogether.
+- Rule 2 is looked at again only when the court's records have changed. Its claim asks that just as
+  the code does (`has_same_records`), so it's only tested that no kind of change goes unnoticed.
+- They cover a statement's totals of minutes. Its list of unavailable intervals, and the hours and
+  tolerance that it shows for each threshold, are only tested.
 - They would let a window be sent back needlessly, or an early finish drop too much of an approval.
   That neither happens is only tested, and so is which windows go in a combination.
 - They say what's in a list of extensions, and not its order or that nothing comes twice.
@@ -119,5 +124,5 @@ statements, /ranking and /slots. Other tests cover simultaneous requests, crashe
 
 With 50 services, a year of deadlines and 500 windows (slow/largest.stet), a change takes about
 0.1 s. A change gets 422 and saves nothing if it needs over a second. At that size, that took booking
-every service down for about nine months on end. A statement for a day at the end of 100,000 outages
-in a row takes about 12 s.
+every service down for a fourth month on end. A statement for a day at the end of 100,000 outages in a
+row takes about 12 s.

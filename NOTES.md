@@ -13,15 +13,25 @@
 - **Does a window need approval on a day that's disrupted already?** Here it does if other windows
   or an outage's estimated end are part of the cause, since those may not happen. It doesn't if
   downtime that has been reported as past is enough.
-- **Is a statement final?** Here it's worked out from the records each time. An outage that's
-  reported or corrected late changes it, and can take an extension back.
+- **Is a statement final?** Here it's worked out from the records each time, so a technician alone can
+  take an extension back, however long ago it was stated: by correcting or deleting an outage, which
+  keeps no history, or by finishing a past window. Instead, a clerk could issue a statement that's
+  then kept, and have to accept any correction to it.
+- **Should a clerk confirm outages?** Here a technician's word is enough, which leaves two ways around
+  the clerks. An outage that starts now extends deadlines for its whole estimate, of up to 31 days.
+  And a window that an outage excused stays booked if that outage is deleted after the window begins.
+  Instead, an outage that extends a deadline could wait for a clerk, or be flagged to them.
+- **Is an estimate that nobody corrected a fact?** Here it is, once its day is over. Instead, the
+  statement could stay a forecast until a technician confirms the outage's end.
+- **Should a clerk see which windows an approval covers?** Here they see, and their fingerprint stands
+  for, the extensions alone. Instead, the combination could be listed, and be in the fingerprint.
 
 ## Rules that must always hold
 1. A minute of downtime is counted once, however many outages and windows overlap in it.
 2. No window is booked to extend a deadline without a clerk's approval, even if it crosses a
    threshold only together with other windows or outages.
 3. An extended deadline never lands on a closed or a disrupted day. It lands on the first day that's
-   neither, and a deadline never moves earlier.
+   neither, and never before its due date. More downtime never brings it forward.
 4. Only a clerk approves a window, and only for the extensions that they were shown.
 5. Only an administrator changes the thresholds, holidays, services and deadline counts.
 6. New thresholds or servers don't rewrite earlier days, unless the administrator backdates them.

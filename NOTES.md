@@ -1,26 +1,6 @@
 # Notes
 
 ## Open questions about the spec
-- **Does one stopped server stop a service?** Here it does. There's no notion of a spare, so list
-  only the servers that a service can't work without.
-- **Does downtime of one service extend another's deadlines?** Here it doesn't. Deadlines are
-  counted for a service, and each service is judged by itself.
-- **What if a booked window becomes consequential later,** as after an outage, a new threshold or a
-  higher deadline count? Here it goes back to the clerks, if it hasn't begun. That holds even if an
-  approved count rises by one. Nobody is notified, so a technician has to look before starting.
-- **Does a clerk approve an extension, or the windows that cause it?** Here it's the windows. One that
-  comes to have a part later needs its own approval, even if the same deadlines move to the same day.
-- **Does a window need approval on a day that's disrupted already?** Here it does if other windows
-  or an outage's estimated end are part of the cause, since those may not happen. It doesn't if
-  downtime that has been reported as past is enough.
-- **Is a statement final?** Here it's worked out from the records each time, so a technician alone can
-  take an extension back, however long ago it was stated: by correcting or deleting an outage, which
-  keeps no history, or by finishing a past window. Instead, a clerk could issue a statement that's
-  then kept, and have to accept any correction to it.
-- **Should a clerk confirm outages?** Here a technician's word is enough, which leaves two ways around
-  the clerks. An outage that starts now extends deadlines for its whole estimate, of up to 31 days.
-  And a window that an outage excused stays booked if that outage is deleted after the window begins.
-  Instead, an outage that extends a deadline could wait for a clerk, or be flagged to them.
 - **Is an estimate that nobody corrected a fact?** Here it is, once its day is over. Instead, the
   statement could stay a forecast until a technician confirms the outage's end.
 - **Should a clerk see which windows an approval covers?** Here they see, and their fingerprint stands
@@ -38,16 +18,24 @@
 7. Whatever the service has acknowledged is still there after a crash.
 
 ## Other rules
+- One stopped server stops its service. There's no notion of a spare, so list only the servers that a
+  service can't work without. Each service is judged alone, and never extends another's deadlines.
 - A day is disrupted by *more* than a threshold's `tolerated_minutes`. Each threshold is judged by
   itself. Downtime outside every threshold, or on a closed day, is reported but extends nothing.
 - A deadline that's due on a closed day moves to the next workable one, as a disrupted day's does.
   Downtime on the day that it was carried to extends it again.
 - A window needs approval if it has a minute in an exceeded threshold, on a day that some deadline is
   due on or carried to. Pending windows aren't downtime, and don't count toward a threshold.
-- Approving the window that crosses a threshold approves the combination: that window, and the booked
-  ones that then had a part in its extensions. It covers no other window, even for the same deadlines.
-  It covers the counts and revised dates that were shown, or smaller and earlier ones, and ends if its
-  window is canceled or sent back.
+- On a day that's disrupted already, a window still needs approval if other windows or an outage's
+  estimated end are part of the cause, since those may not happen. It doesn't if downtime that has
+  been reported as past is enough.
+- A clerk approves windows, and not an extension. Approving the window that crosses a threshold
+  approves it and its combination: the booked windows, yet to begin, that then had a part in its
+  extensions. It covers no other window, even for the same deadlines. It covers the counts and revised
+  dates that were shown, or smaller and earlier ones, and ends if its window is canceled or sent back.
+- A booked window that hasn't begun goes back to the clerks once it has a part in an extension that
+  wasn't approved for it, as after an outage, a new threshold or any rise above an approved count.
+  There's no margin, and nobody is notified, so a technician has to look before starting.
 - An approval that was saved without its combination covers only its own window. The others go back
   to the clerks at the next change.
 - A window is `pending`, `booked`, `rejected`, `canceled`, or `expired` if its start came while it was
@@ -58,16 +46,21 @@
   that they now land on.
 - A window that has begun is never sent back, whatever is entered afterward.
 - An outage can't start in the future. It counts until its `end`, so an estimate has to be corrected.
+- Outages need no clerk. A technician's word is enough, even for one that extends deadlines or excuses
+  a window.
 - Rankings go by deadlines extended, then by minutes inside thresholds on open days, then by start.
 - A statement lists the deadlines that move off that day, past it or onto it. It includes booked
   windows and outages' estimates, so it has `is_forecast` until its day is over, and so is every
   later open day that one of those deadlines passes over.
+- A statement is worked out from the records each time, and no copy is kept. So correcting or deleting
+  an outage, or finishing a past window, changes it, however long ago it was taken.
 - New thresholds or servers apply from `since`, or else from now, and replace any later change. A day
   is judged by the thresholds and working week in force as it ends. The first thresholds apply to all
   earlier time, and so do a new service's servers if it has no `since`.
-- A service is retired by giving it no servers. Downtime can only name a server that is, was or will
-  be behind some service. Names are lower case.
+- A service is retired by giving it no servers, and still counts toward the 50. Downtime can only name
+  a server that is, was or will be behind some service. Names are lower case.
 - The time zone can't change once there's an outage or a window.
+- A deadline can land on a date that the clocks skipped altogether, as Samoa's did 2011-12-30.
 - The administrator chooses each person's first password, and so could sign in as a clerk. Another
   administrator is added by starting the server with a new `ADMIN_NAME`, and none can be removed.
 - Sizes: 50 services of 32 servers, 8 thresholds, 200 changes each to the thresholds and to a

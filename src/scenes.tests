@@ -1,7 +1,8 @@
 // Helpers for the tests that run the real server on a simulated network, disk and clock. Each scene
 // begins on Monday 2027-03-01, just after 06:00 in São Paulo.
 import json
-import server/scenarios { Reply, TestClient, anonymous, as_user }
+import time
+import server/scenarios { Reply, TestClient, anonymous, as_user, checkpoint, move_clock }
 import ./main
 
 pub fn with_server(scene: fn()) {
@@ -28,18 +29,28 @@ pub const usual_court = """
 
 pub data Office { admin: TestClient, clerk: TestClient, technician: TestClient }
 
-// Sets up the usual court with two services. `filing` runs on web and db, and `appeals` on portal
-// and db.
-pub fn open_office() -> Office {
+// Sets up the usual court, with each of those services and the body that defines it.
+fn office_with(services: [(Str, Str)]) -> Office {
   admin = log_in("ada")
   expect admin.put("/court", usual_court).status() == 200
-  expect admin.put("/services/filing", `{"servers":["web","db"]}`).status() == 200
-  expect admin.put("/services/appeals", `{"servers":["portal","db"]}`).status() == 200
+  for (name, body) in services { expect admin.put("/services/{name}", body).status() == 200 }
   Office {
     admin,
     clerk: hire(admin, "clara", "clerk"),
     technician: hire(admin, "tiago", "technician"),
   }
+}
+
+pub fn open_office() -> Office {
+  office_with([("filing", `{"servers":["web","db"]}`), ("appeals", `{"servers":["portal","db"]}`)])
+}
+
+// It's February 22, and the only service has 120 deadlines on Monday, March 1.
+pub fn office_a_week_before() -> Office {
+  move_clock(24h * -7)
+  office = office_with([("filing", `{"servers":["db"]}`)])
+  office.set_deadlines("filing", "01", 120)
+  office
 }
 
 // The helpers' days are in March 2027, as in "02".
@@ -50,6 +61,11 @@ pub fn Office.set_deadlines(self, service: Str, day: Str, count: Int) {
 
 // A time in São Paulo, from a day and a time such as "02 14:30".
 pub fn at(when: Str) -> Text { "2027-03-{when.replace(" ", "T")}:00-03:00" }
+
+pub fn set_clock(when: Str) {
+  wanted = time.parse(at(when)) else panic("that's a time")
+  move_clock(wanted - Moment.from_ms(checkpoint().at))
+}
 
 pub fn downtime_of(server: Str, start: Str, end: Str) -> Text {
   json.object()
@@ -65,9 +81,19 @@ pub fn Office.report(self, server: Str, start: Str, end: Str) -> Text {
   @technician.post("/outages", downtime_of(server, start, end)).text_at("id")
 }
 
+pub fn Office.correct(self, id: Str, server: Str, start: Str, end: Str) -> Reply {
+  @technician.put("/outages/{id}", downtime_of(server, start, end))
+}
+
+pub fn Office.statement(self, day: Str) -> Reply { @clerk.get("/statements/2027-03-{day}") }
+
+pub fn Office.is_forecast(self, day: Str) -> Bool {
+  @statement(day).json_at("is_forecast") == "true"
+}
+
 // The part of a day's statement that's about `filing`.
 pub fn Office.filing_on(self, day: Str, field: Str) -> Text {
-  @clerk.get("/statements/2027-03-{day}").json_at("services.1.{field}")
+  @statement(day).json_at("services.1.{field}")
 }
 
 // The JSON for some deadlines of `filing`, each with its day, count and revised day.

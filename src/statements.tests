@@ -1,5 +1,7 @@
 import server/scenarios { move_clock }
-import ./scenes { at, extended, open_office, usual_court, with_server }
+import ./scenes {
+  at, extended, office_a_week_before, open_office, set_clock, usual_court, with_server,
+}
 
 test "overlapping outages of a service's servers count each minute once" with scenarios {
   with_server(() => {
@@ -115,5 +117,59 @@ test "new thresholds and servers leave earlier days alone, unless they're backda
     backdated = `{"servers":["db"],"since":"2027-03-01T06:30:00-03:00"}`
     expect office.admin.put("/services/filing", backdated).status() == 200
     expect office.filing_on("01", "unavailable_minutes") == "30"
+  })
+}
+
+test "a statement that counts on an estimate is a forecast until a technician confirms it"
+    with scenarios {
+  with_server(() => {
+    office = office_a_week_before()
+    set_clock("01 10:10")
+    outage = office.report("db", "01 10:00", "01 12:00")
+
+    set_clock("04 09:00")
+    expect office.statement("03").json_at("services.0.revised_deadlines") == "[]"
+    expect not office.is_forecast("03")
+
+    day = each("01", "02")
+    before = office.statement(day)
+    expect before.json_at("services.0.revised_deadlines") == extended([("01", 120, "02")])
+    expect office.is_forecast(day)
+
+    expect office.correct(outage, "db", "01 10:00", "01 12:00").status() == 200
+    expect office.statement(day).body
+      == before.body.replace(`"is_forecast":true`, `"is_forecast":false`)
+  })
+}
+
+test "an outage's true end takes back what its estimate extended" with scenarios {
+  with_server(() => {
+    office = office_a_week_before()
+    set_clock("01 10:10")
+    outage = office.report("db", "01 10:00", "01 12:00")
+    set_clock("04 09:00")
+    expect office.correct(outage, "db", "01 10:00", "01 10:30").status() == 200
+
+    expect office.statement("01").int_at("services.0.unavailable_minutes") == 30
+    expect office.statement("01").json_at("services.0.revised_deadlines") == "[]"
+    expect not office.is_forecast("01")
+  })
+}
+
+test "an estimate on a later day makes a forecast only if it stops the deadlines' own service"
+    with scenarios {
+  (server, revised, is_forecast) = each(("db", "03", true), ("portal", "02", false))
+  with_server(() => {
+    office = office_a_week_before()
+    expect office.admin.put("/services/fines", `{"servers":["portal"]}`).status() == 200
+    set_clock("01 12:00")
+    _ = office.report("db", "01 10:00", "01 12:00")
+    set_clock("02 10:10")
+    _ = office.report(server, "02 10:00", "02 12:00")
+
+    set_clock("04 09:00")
+    expect office.statement("01").json_at("services.0.revised_deadlines")
+      == extended([("01", 120, revised)])
+    expect office.is_forecast("01") == is_forecast
   })
 }

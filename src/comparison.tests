@@ -71,6 +71,7 @@ type Action =
   | wait_and_finish(Choice, Length?)
   | report(Servers, Begin, Length)
   | correct(Choice, Servers, Begin, Length)
+  | confirm(Choice)  // with the same fields
   | withdraw(Choice)
   | set_count(Service, DayIndex, Choice)
   | toggle_holiday(DayIndex)
@@ -179,6 +180,11 @@ fn Pair.report(edit self, stop: Stop) {
   if reply.status() == 201 { @outage_ids.push(reply.text_at("id")) }
 }
 
+fn Pair.correct(edit self, at: Int, stop: Stop) {
+  expect @office.technician.put("/outages/{@outage_ids[at]}", body_of(stop)).status()
+    == @model.correct(at, stop)
+}
+
 fn Pair.skip_minutes(edit self, minutes: Int) {
   move_clock(1m * minutes)
   @model.now += minutes
@@ -245,9 +251,10 @@ fn Pair.act(edit self, action: Action) {
     }
     :report(servers, begin, length) => @report(stop_at(servers, @model.now / 1440, begin, length))
     :correct(choice, servers, begin, length) => if chosen(choice, @outage_ids.size) is some(at) {
-      stop = stop_at(servers, @model.outages[at].stop.start / 1440, begin, length)
-      expect @office.technician.put("/outages/{@outage_ids[at]}", body_of(stop)).status()
-        == @model.correct(at, stop)
+      @correct(at, stop_at(servers, @model.outages[at].stop.start / 1440, begin, length))
+    }
+    :confirm(choice) => if chosen(choice, @outage_ids.size) is some(at) {
+      @correct(at, @model.outages[at].stop)
     }
     :withdraw(choice) => if chosen(choice, @outage_ids.size) is some(at) {
       expect @office.technician.delete("/outages/{@outage_ids[at]}").status() == 204
@@ -312,56 +319,64 @@ data ShownInterval is Json { start: Text, end: Text, minutes: Int }
 data ShownUse is Json { start: Text, end: Text, tolerated_minutes: Int, unavailable_minutes: Int }
 
 fn Pair.check_statements(self, days: Int) {
-  stops = @model.downtime()
-  moves = @model.moves(stops)
   for day in 0..days {
-    statement = @office.clerk.get("/statements/{date_of(day)}")
-    expect statement.json_at("is_closed") == "{@model.is_closed(day)}"
-    for at, service in Service.all {
-      expect statement.int_at("services.{at}.unavailable_minutes")
-        == @model.minutes_down(service, stops, day * 1440, day * 1440 + 1440)
-      expect statement.json_at("services.{at}.is_disrupted")
-        == "{not @model.exceeded(service, stops, day).is_empty()}"
-      expect statement.json_at("services.{at}.revised_deadlines")
-        == json_of(reaching(moves, day).filter(move => move.service == service))
-
-      intervals = @model.runs_down(service, stops, day).map(((start, end)) => {
-        ShownInterval { start: time_of(start), end: time_of(end), minutes: end - start }
-      })
-
-      expect statement.json_at("services.{at}.unavailable") == json.encode(intervals)
-
-      uses = @model.limits_on(day).map(limit => ShownUse {
-        start: time_of(limit.from),
-        end: time_of(limit.to),
-        tolerated_minutes: limit.tolerated,
-        unavailable_minutes: @model.minutes_down(service, stops, limit.from, limit.to),
-      })
-
-      expect @model.is_closed(day)
-        or statement.json_at("services.{at}.thresholds") == json.encode(uses)
-    }
+    @check_statement(@office.clerk.get("/statements/{date_of(day)}"), day, @model.downtime())
   }
 }
 
-// The harm that `is_forecast` warns of. A statement without it has the same deadlines if none of
-// the downtime that's still to come ever happens.
+// The statement reads as it should if `stops` is all of the downtime.
+fn Pair.check_statement(self, statement: Reply, day: Int, stops: [Stop]) {
+  moves = @model.moves(stops)
+  expect statement.json_at("is_closed") == "{@model.is_closed(day)}"
+  for at, service in Service.all {
+    expect statement.int_at("services.{at}.unavailable_minutes")
+      == @model.minutes_down(service, stops, day * 1440, day * 1440 + 1440)
+    expect statement.json_at("services.{at}.is_disrupted")
+      == "{not @model.exceeded(service, stops, day).is_empty()}"
+    expect statement.json_at("services.{at}.revised_deadlines")
+      == json_of(reaching(moves, day).filter(move => move.service == service))
+
+    intervals = @model.runs_down(service, stops, day).map(((start, end)) => {
+      ShownInterval { start: time_of(start), end: time_of(end), minutes: end - start }
+    })
+
+    expect statement.json_at("services.{at}.unavailable") == json.encode(intervals)
+
+    uses = @model.limits_on(day).map(limit => ShownUse {
+      start: time_of(limit.from),
+      end: time_of(limit.to),
+      tolerated_minutes: limit.tolerated,
+      unavailable_minutes: @model.minutes_down(service, stops, limit.from, limit.to),
+    })
+
+    expect @model.is_closed(day)
+      or statement.json_at("services.{at}.thresholds") == json.encode(uses)
+  }
+}
+
+// The harm that `is_forecast` warns of. A statement without it reads the same if no estimated
+// minute ever happened, nor any downtime that's still to come.
 fn Pair.check_forecasts(self) {
   (stops, today) = (@model.downtime(), @model.now / 1440)
-  so_far = @model.moves(stops.map(stop => Stop { ..stop, end: min(stop.end, @model.now) }))
+  certain = @model.confirmed()
+    + @model.booked().map(window => Stop { ..window.stop, end: min(window.stop.end, @model.now) })
+  moves = @model.moves(stops)
   before_today = @model.moves(stops.map(stop => Stop { ..stop, end: min(stop.end, today * 1440) }))
   for day in 0..=today {
     statement = @office.clerk.get("/statements/{date_of(day)}")
     is_forecast = statement.json_at("is_forecast") == "true"
-    for at, service in Service.all {
-      expect is_forecast
-        or statement.json_at("services.{at}.revised_deadlines")
-          == json_of(reaching(so_far, day).filter(move => move.service == service))
-    }
+    if not is_forecast { @check_statement(statement, day, certain) }
 
-    // It's no false alarm: the day isn't over, or downtime from today on carries them further.
+    // It's no false alarm: the day isn't over, downtime from today on carries its deadlines
+    // further, or there's an estimate on the day or in their way.
+    stated = reaching(moves, day)
     expect is_forecast
-      == (day == today or reaching(@model.moves(stops), day) != reaching(before_today, day))
+      == (day == today
+        or stated != reaching(before_today, day)
+        or Service.all.any(service => @model.has_estimate(service, day))
+        or stated.any(move => any passed in move.due..move.revised {
+          not @model.is_closed(passed) and @model.has_estimate(move.service, passed)
+        }))
   }
 }
 
@@ -462,8 +477,15 @@ test "the server agrees with a model that looks at every minute" (actions: Actio
 }
 
 // Generated actions seldom get as far as a window that relies on something else to stay booked, or
-// the day after a disruption.
-type Opening = combination | carried_over | excused | under_way | replaced | morning_after
+// the days after a disruption.
+type Opening =
+  | combination
+  | carried_over
+  | excused
+  | under_way
+  | replaced
+  | morning_after
+  | days_after
 
 fn Opening.actions(self) -> List<Action> {
   match self {
@@ -497,6 +519,14 @@ fn Opening.actions(self) -> List<Action> {
       :skip_hours(1),
     ]
     :morning_after => [:report(:db, :dawn, :hours), :skip_hours(3), :skip_hours(0)]
+    :days_after => [
+      :report(:db, :dawn, :hours),
+      :skip_hours(3),
+      :skip_hours(0),
+      :report(:web, :ten, :hours),
+      :skip_hours(3),
+      :skip_hours(3),
+    ]
   }
 }
 

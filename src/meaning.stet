@@ -42,6 +42,15 @@ pub spec fn was_down(state: State, service: Service, minute: Int) -> Bool {
   }
 }
 
+// Whether an outage has it down, in a minute that was still to come when it was last reported.
+pub spec fn is_estimated(state: State, service: Service, minute: Int) -> Bool {
+  any id: Text {
+    state.outages.row(id) is some(outage)
+      and stops(outage.downtime, service, minute)
+      and minute >= outage.reported_at
+  }
+}
+
 pub spec fn minutes_down(state: State, service: Service, span: Span) -> Int {
   range_list(span.start, span.end).count(minute => is_down(state, service, minute))
 }
@@ -85,9 +94,20 @@ pub spec fn is_extension(state: State, window: Downtime?, moved: Extension) -> B
     }
 }
 
-// The date is open and isn't over, so whether it takes filings is still to be seen.
-pub spec fn is_undecided(state: State, date: Date, now: Minute) -> Bool {
-  day_on(state, date) is some(day) and not day.is_closed and now < day.span.end
+// The day isn't over, or an estimate stops the service on it, so its downtime is still to be seen.
+pub spec fn is_unsettled(state: State, service: Service, day: CourtDay, now: Minute) -> Bool {
+  now < day.span.end
+    or any minute in day.span.start..day.span.end { is_estimated(state, service, minute) }
+}
+
+// Those deadlines move off such a day, or pass over one, and it's open.
+pub spec fn is_in_doubt(state: State, service: Service, moved: Extension, now: Minute) -> Bool {
+  any date: Date {
+    moved.due <= date < moved.revised_due
+      and day_on(state, date) is some(day)
+      and not day.is_closed
+      and is_unsettled(state, service, day, now)
+  }
 }
 
 // The window has a minute in a threshold that's exceeded on an open date, and confirmed outages

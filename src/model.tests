@@ -121,6 +121,15 @@ pub fn Model.confirmed(self) -> List<Stop> {
   @outages.map(outage => Stop { ..outage.stop, end: min(outage.stop.end, outage.reported_at) })
 }
 
+// The rest of each outage.
+fn Model.estimated(self) -> List<Stop> {
+  @outages.map(outage => Stop { ..outage.stop, start: outage.reported_at })
+}
+
+pub fn Model.has_estimate(self, service: Service, day: Int) -> Bool {
+  @minutes_down(service, @estimated(), day * 1440, day * 1440 + 1440) > 0
+}
+
 // The moves that a window has a part in, or would have if it were booked.
 pub fn Model.moves_by(self, stop: Stop) -> List<Move> {
   stops = @downtime() + [stop]

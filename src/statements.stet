@@ -7,7 +7,7 @@ import ./clock { CourtClock, CourtDate, minute_of }
 import ./days { CourtDay }
 import ./deadlines { Extension, extension, landings }
 import ./lemmas { has_move }
-import ./meaning { day_on, is_extension, is_undecided, minutes_down, takes_filings }
+import ./meaning { day_on, is_extension, is_in_doubt, is_unsettled, minutes_down, takes_filings }
 import ./spans { merge, Minute, minutes_covered, Span }
 import ./state { database, State }
 import ./timelines { is_true, Timeline }
@@ -64,6 +64,14 @@ spec fn is_accurate(state: State, day: CourtDay, stated: ServiceStatement) -> Bo
     })
 }
 
+// The service's downtime is unsettled on that day, or on an open one that its deadlines move off or
+// pass over.
+spec fn is_tentative(state: State, day: CourtDay, stated: ServiceStatement, now: Minute) -> Bool {
+  state.services.row(stated.service) is some(service)
+    and (is_unsettled(state, service, day, now)
+      or any moved in stated.revised_deadlines { is_in_doubt(state, service, moved, now) })
+}
+
 fn statement(state: State, date: Date, now: Moment) -> Statement {
   claim succeeds == (state.court is not none)
   claim if succeeds {
@@ -78,16 +86,10 @@ fn statement(state: State, date: Date, now: Moment) -> Statement {
     }
   }
 
-  // It's a forecast until its day is over, and so is each open day that its deadlines pass over.
   claim if succeeds and day_on(state, date) is some(day) {
     result.is_forecast
-      == (minute_of(now) < day.span.end or any stated in result.services {
-        any moved in stated.revised_deadlines {
-          any passed: Date {
-            date <= passed < moved.revised_due and is_undecided(state, passed, minute_of(now))
-          }
-        }
-      })
+      == (minute_of(now) < day.span.end
+        or any stated in result.services { is_tentative(state, day, stated, minute_of(now)) })
   }
 
   clock = state.required_court().clock()
@@ -128,7 +130,12 @@ fn last_landing(services: [ServiceStatement], date: Date) -> Date {
 fn any_undecided(state: State, first: Date, end: Date, now: Minute) -> Bool {
   claim succeeds == (state.court is not none)
   claim if succeeds {
-    result == any date: Date { first <= date < end and is_undecided(state, date, now) }
+    result == any date: Date {
+      first <= date < end
+        and day_on(state, date) is some(day)
+        and not day.is_closed
+        and now < day.span.end
+    }
   }
 
   clock = state.required_court().clock()

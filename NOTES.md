@@ -1,8 +1,6 @@
 # Notes
 
 ## Open questions about the spec
-- **Is an estimate that nobody corrected a fact?** Here it is, once its day is over. Instead, the
-  statement could stay a forecast until a technician confirms the outage's end.
 - **Should a clerk see which windows an approval covers?** Here they see, and their fingerprint stands
   for, the extensions alone. Instead, the combination could be listed, and be in the fingerprint.
 
@@ -16,6 +14,7 @@
 5. Only an administrator changes the thresholds, holidays, services and deadline counts.
 6. New thresholds or servers don't rewrite earlier days, unless the administrator backdates them.
 7. Whatever the service has acknowledged is still there after a crash.
+8. A statement that isn't a forecast would read the same if no estimated minute had happened.
 
 ## Other rules
 - One stopped server stops its service. There's no notion of a spare, so list only the servers that a
@@ -45,13 +44,18 @@
 - Finishing a window narrows its approval to the deadlines that it still extends, and to the dates
   that they now land on.
 - A window that has begun is never sent back, whatever is entered afterward.
-- An outage can't start in the future. It counts until its `end`, so an estimate has to be corrected.
+- An outage can't start in the future. It counts until its `end`. Its minutes from its last report or
+  correction on are estimated, and it has `is_estimate`, until a technician PUTs it at or after its
+  end, even with the same fields.
 - Outages need no clerk. A technician's word is enough, even for one that extends deadlines or excuses
   a window.
 - Rankings go by deadlines extended, then by minutes inside thresholds on open days, then by start.
 - A statement lists the deadlines that move off that day, past it or onto it. It includes booked
   windows and outages' estimates, so it has `is_forecast` until its day is over, and so is every
   later open day that one of those deadlines passes over.
+- A statement is also a forecast while an estimated minute stops a service on its own day, open or
+  closed, or on any open day that one of that service's listed deadlines moves off or passes over.
+  That holds even if confirmed downtime is enough.
 - A statement is worked out from the records each time, and no copy is kept. So correcting or deleting
   an outage, or finishing a past window, changes it, however long ago it was taken.
 - New thresholds or servers apply from `since`, or else from now, and replace any later change. A day

@@ -56,7 +56,7 @@ three.
 | `PUT /holidays/:date`, `DELETE /holidays/:date` | administrator | `name` |
 | `PUT /services/:name` | administrator | `servers`, and optionally `since` |
 | `PUT /services/:name/deadlines/:date` | administrator | `count`: how many are due that day, before any extension |
-| `POST /outages`, `PUT /outages/:id`, `DELETE /outages/:id` | technician | `servers`, `start`, `end`, `reason`. While it lasts, `end` is an estimate |
+| `POST /outages`, `PUT /outages/:id`, `DELETE /outages/:id` | technician | `servers`, `start`, `end`, `reason`. If `end` is still to come, it has `is_estimate` until it's PUT again at or after its end |
 | `POST /windows` | technician | The same fields. Gives its `status`, `extensions` and `fingerprint` |
 | `POST /windows/:id/cancel` | technician | For a window that hasn't begun |
 | `POST /windows/:id/finish` | technician | `end`, if the servers came back early |
@@ -64,7 +64,7 @@ three.
 | `GET /windows/:id` | staff | Its status, what it would extend now, what was approved, and who did what |
 | `GET /ranking` | staff | The pending and booked windows that haven't begun, least disturbing first |
 | `GET /slots` | staff | `server` (repeatable), `minutes`, `from`, `to`, and optionally `step` (30) and `limit` (10). Possible windows, least disturbing first |
-| `GET /statements/:date` | staff | Each service's unavailable minutes, use of each threshold, and revised due dates |
+| `GET /statements/:date` | staff | Each service's unavailable minutes, use of each threshold, and revised due dates. `is_forecast` says that it rests on an estimate, or on a day that isn't over |
 | `GET /court`, `GET /holidays`, `GET /services` | staff | What the administrator entered |
 | `GET /windows`, `GET /outages`, `GET /services/:name/deadlines` | staff | Optionally `from` (a date), `limit`, and `cursor` (the last page's `next`) |
 | `GET /healthz` | anyone | Whether it's up |
@@ -87,15 +87,17 @@ Proved:
   it. No window becomes booked after its start (src/state.stet, src/approvals.stet).
 - **Rule 3.** A statement lists just the deadlines that move off its day, past it or onto it, each with
   the first later day that's neither closed nor disrupted. It calls an open day disrupted exactly when
-  a threshold is exceeded. It's marked as a forecast exactly while its day, or a later open day that
-  one of its deadlines passes over, isn't over (src/statements.stet). A window never brings a deadline
-  forward (src/deadlines.stet).
+  a threshold is exceeded (src/statements.stet). A window never brings a deadline forward
+  (src/deadlines.stet).
 - **Rule 4, in part.** An approval is saved only if the clerk sent the fingerprint of what the window
   then extends, and it's for just that (src/decisions.stet). Narrowing an approval to what a window
   still needs leaves it no wider, and with no later date than that (src/deadlines.stet). That an early
   finish narrows it is only tested.
 - **Rule 6, in part.** Setting thresholds or servers from some minute on leaves what applied before
   that minute as it was (src/history.stet). Which minute a route passes is only tested.
+- **Rule 8.** A statement is marked as a forecast exactly while a day that it rests on isn't over, or
+  has an estimated minute that stops the service. Those days are its own, and the open ones that the
+  service's listed deadlines move off or pass over (src/statements.stet).
 
 Where the proofs stop:
 - They share the calendar with the code (`court_day` and `History.at`). When a date and its thresholds

@@ -1,7 +1,7 @@
 // One day of one service: whether its downtime crosses a threshold, and whether a window has a part
 // in that.
 import time { Date }
-import ./spans { covered_count, minutes_covered, Span }
+import ./spans { covered_count, Minute, minutes_covered, Span }
 
 // A threshold, as it falls on one day.
 pub data Period { span: Span, tolerated_minutes: Size }
@@ -14,6 +14,7 @@ pub type Day {
   pub readonly deadlines: Size,        // how many are due on this day, before any extension
   pub readonly confirmed: List<Span>,  // outages, as far as they're known to have happened
   pub readonly expected: List<Span>,   // booked windows, and outages up to their estimated ends
+  pub readonly has_estimate: Bool,     // whether an outage's estimate has any minute of the day
   pub readonly is_disrupted: Bool,     // worked out once, since a ranking asks for each window
 }
   claim @is_disrupted == disrupts(@confirmed + @expected, @court.is_closed, @court.periods)
@@ -53,10 +54,11 @@ pub fn Day.new(
   deadlines: Size,
   take confirmed: List<Span>,
   take expected: List<Span>,
+  has_estimate: Bool,
 ) -> Day {
   down = confirmed + expected
   is_disrupted = not court.is_closed and court.periods.any(period => period.is_exceeded_by(down))
-  Day { court, deadlines, confirmed, expected, is_disrupted }
+  Day { court, deadlines, confirmed, expected, has_estimate, is_disrupted }
 }
 
 pub fn Day.takes_filings(self) -> Bool {
@@ -64,6 +66,9 @@ pub fn Day.takes_filings(self) -> Bool {
 
   not @court.is_closed and not @is_disrupted
 }
+
+// Its downtime is still to be seen.
+pub fn Day.is_unsettled(self, now: Minute) -> Bool { now < @court.span.end or @has_estimate }
 
 // Whether the window has a minute in a threshold that's exceeded once all of the downtime is
 // combined. It's the same whether or not the window is booked yet.

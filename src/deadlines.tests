@@ -12,7 +12,7 @@ fn run_of(letters: Str) -> List<Day> {
       periods: [Period { span, tolerated_minutes: 10 }],
     }
 
-    Day(Frozen.of(court), 1, if letters[at] == 'd' { [span] } else { [] }, [])
+    Day(Frozen.of(court), 1, if letters[at] == 'd' { [span] } else { [] }, [], has_estimate: false)
   })
 }
 

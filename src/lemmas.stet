@@ -4,10 +4,10 @@ import ./clock
 import ./days { Day, exceeds, is_to_blame, is_workable, Period }
 import ./deadlines { Extension, extension, lands_on }
 import ./meaning {
-  day_on, is_booked, extends, has_part, is_exceeded, is_extension, is_down, stops, takes_filings,
-  touches, was_down, was_exceeded,
+  day_on, is_booked, extends, has_part, is_exceeded, is_extension, is_down, is_in_doubt, stops,
+  takes_filings, touches, was_down, was_exceeded,
 }
-import ./spans { covered_count, covers, Span }
+import ./spans { covered_count, covers, Minute, Span }
 import ./state { Downtime, Service, State }
 import ./timelines { is_true, is_true_day, Timeline }
 
@@ -285,6 +285,36 @@ pub proof fn moves_agree(
     no_deadline_is_lost(state, timeline, span, none, moved, date)
     landing_agrees(state, timeline, none, [], due, landed)
     prove has_move(timeline, due, landed, moved) and due <= place_of(timeline, date) <= landed
+  }
+}
+
+// The timeline has those deadlines moving off or passing over an open day that's unsettled.
+pub spec fn passes_unsettled(timeline: Timeline, moved: Extension, now: Minute) -> Bool {
+  opaque
+  any day in timeline.days {
+    moved.due <= day.court.date < moved.revised_due
+      and not day.court.is_closed
+      and day.is_unsettled(now)
+  }
+}
+
+pub proof fn doubt_agrees(state: State, timeline: Timeline, moved: Extension, now: Minute) {
+  require is_true(state, timeline)
+  require 0 <= place_of(timeline, moved.due),
+    place_of(timeline, moved.revised_due) < timeline.days.size
+  claim passes_unsettled(timeline, moved, now) == is_in_doubt(state, timeline.service, moved, now)
+
+  dates_have_places(state, timeline)
+  prove every day in timeline.days {
+    day_on(state, day.court.date) is some(court)
+      and court.is_closed == day.court.is_closed
+      and meaning.is_unsettled(state, timeline.service, court, now) == day.is_unsettled(now)
+  }
+
+  prove every date: Date {
+    if moved.due <= date < moved.revised_due {
+      any day in timeline.days { day.court.date == date }
+    }
   }
 }
 

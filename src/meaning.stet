@@ -51,6 +51,10 @@ pub spec fn is_estimated(state: State, service: Service, minute: Int) -> Bool {
   }
 }
 
+pub spec fn has_estimate(state: State, service: Service, span: Span) -> Bool {
+  any minute in span.start..span.end { is_estimated(state, service, minute) }
+}
+
 pub spec fn minutes_down(state: State, service: Service, span: Span) -> Int {
   range_list(span.start, span.end).count(minute => is_down(state, service, minute))
 }
@@ -96,12 +100,12 @@ pub spec fn is_extension(state: State, window: Downtime?, moved: Extension) -> B
 
 // The day isn't over, or an estimate stops the service on it, so its downtime is still to be seen.
 pub spec fn is_unsettled(state: State, service: Service, day: CourtDay, now: Minute) -> Bool {
-  now < day.span.end
-    or any minute in day.span.start..day.span.end { is_estimated(state, service, minute) }
+  now < day.span.end or has_estimate(state, service, day.span)
 }
 
 // Those deadlines move off such a day, or pass over one, and it's open.
 pub spec fn is_in_doubt(state: State, service: Service, moved: Extension, now: Minute) -> Bool {
+  opaque
   any date: Date {
     moved.due <= date < moved.revised_due
       and day_on(state, date) is some(day)

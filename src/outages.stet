@@ -18,13 +18,20 @@ pub fn add_routes(edit router: http.Router<Text>) {
   router.write("DELETE /outages/:id", withdraw)
 }
 
-data OutageView is Json { id: Text, downtime: format.Flat<DowntimeView>, reported_by: Text }
+data OutageView is Json {
+  id: Text,
+  downtime: format.Flat<DowntimeView>,
+  is_estimate: Bool,
+  reported_by: Text,
+}
+
 data OutageList is Json { outages: List<OutageView>, next: Text? }
 
 fn view(clock: CourtClock, id: Str, outage: Outage) -> OutageView {
   OutageView {
     id,
     downtime: format.Flat(downtime.view(clock, outage.downtime)),
+    is_estimate: outage.estimated() is not none,
     reported_by: outage.reported_by.name,
   }
 }

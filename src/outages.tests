@@ -1,5 +1,7 @@
 import server/scenarios { move_clock }
-import ./scenes { at, downtime_of, open_office, usual_court, with_server }
+import ./scenes {
+  at, downtime_of, office_a_week_before, open_office, set_clock, usual_court, with_server,
+}
 
 test "an outage is reported, corrected and withdrawn" with scenarios {
   with_server(() => {
@@ -56,5 +58,23 @@ test "the time zone can be corrected until there's downtime" with scenarios {
     expect office.admin.put("/court", usual_court.replace("Sao_Paulo", "Manaus")).status() == 200
     _ = office.report("web", "01 05:00", "01 06:00")
     expect office.admin.put("/court", usual_court).status() == 409
+  })
+}
+
+test "an outage is an estimate until it's sent again at or after its end" with scenarios {
+  with_server(() => {
+    office = office_a_week_before()
+    set_clock("01 10:10")
+    id = office.report("db", "01 10:00", "01 12:00")
+    set_clock("01 11:59")
+    expect office.correct(id, "db", "01 10:00", "01 12:00").json_at("is_estimate") == "true"
+
+    set_clock(each("01 12:00", "04 09:00"))
+    expect office.clerk.get("/outages").json_at("outages.0.is_estimate") == "true"
+    expect office.correct(id, "db", "01 10:00", "01 12:00").json_at("is_estimate") == "false"
+    expect office.clerk.get("/outages").json_at("outages.0.is_estimate") == "false"
+
+    past = office.technician.post("/outages", downtime_of("db", "01 10:00", "01 12:00"))
+    expect past.json_at("is_estimate") == "false"
   })
 }

@@ -25,6 +25,10 @@ pub fn Span.part_before(self, minute: Minute) -> Span? {
   if @start < minute { Span { start: @start, end: min(@end, minute) } } else { none }
 }
 
+pub fn Span.part_from(self, minute: Minute) -> Span? {
+  if minute < @end { Span { start: max(@start, minute), end: @end } } else { none }
+}
+
 // From the first start to the last end, or none if there are no spans.
 pub fn enclosing(spans: [Span]) -> Span? {
   claim (result is none) == spans.is_empty()
@@ -53,6 +57,16 @@ pub fn parts_in(spans: [Span], period: Span) -> List<Span> {
   }
 
   spans.filter_map(span => span.part_in(period))
+}
+
+pub fn any_overlaps(spans: [Span], period: Span) -> Bool {
+  claim result == any minute in period.start..period.end { covers(spans, minute) }
+
+  prove every span in spans {
+    if span.overlaps(period) { covers(spans, max(span.start, period.start)) }
+  }
+
+  spans.any(span => span.overlaps(period))
 }
 
 // The same minutes, as spans that are in order and don't touch.

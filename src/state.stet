@@ -53,9 +53,14 @@ pub data Person { id: Text, name: Text }
 
 pub data Outage { downtime: Downtime, reported_by: Person, reported_at: Minute }
 
-// The part that had passed when it was last reported. The rest is an estimate.
+// The part that had passed when it was last reported.
 pub fn Outage.confirmed(self) -> Downtime? {
   Downtime { ..@downtime, span: try @downtime.span.part_before(@reported_at) }
+}
+
+// The rest, which stays an estimate until it's reported again, however long ago it ended.
+pub fn Outage.estimated(self) -> Downtime? {
+  Downtime { ..@downtime, span: try @downtime.span.part_from(@reported_at) }
 }
 
 pub data OutageIndexes { start: store.Index<Int> }

@@ -6,7 +6,7 @@ import server/verbs { Verbs }
 import ./clock { CourtClock, CourtDate, minute_of }
 import ./days { CourtDay }
 import ./deadlines { Extension, extension, landings }
-import ./lemmas { has_move }
+import ./lemmas { has_move, passes_unsettled }
 import ./meaning { day_on, is_extension, is_in_doubt, is_unsettled, minutes_down, takes_filings }
 import ./spans { merge, Minute, minutes_covered, Span }
 import ./state { database, State }
@@ -23,7 +23,7 @@ data ThresholdUse is Json {
   unavailable_minutes: Int,
 }
 
-data ServiceStatement is Json {
+data ServiceStatement {
   service: Text,
   is_disrupted: Bool,
   unavailable_minutes: Int,
@@ -31,12 +31,15 @@ data ServiceStatement is Json {
   thresholds: List<ThresholdUse>,
   // The deadlines that move off this day, past it or onto it.
   revised_deadlines: List<Extension>,
+  is_forecast: Bool = false,  // This is shown only for the statement as a whole.
 }
+
+ServiceStatement is Json { skip is_forecast }
 
 data Statement is Json {
   date: Date,
   is_closed: Bool,
-  is_forecast: Bool,  // It depends on a day that isn't over yet.
+  is_forecast: Bool,  // It depends on an estimate, or on a day that isn't over yet.
   services: List<ServiceStatement>,
 }
 
@@ -96,53 +99,15 @@ fn statement(state: State, date: Date, now: Moment) -> Statement {
   day = timelines.court_day(state, clock, date)
   records: ProofOnly<State> = proof_only(state)
   prove day_on(state, date) == day
-  services = timelines.around(state, day.span)
-    .map(timeline => service_statement(records, clock, timeline, day))
   minute = minute_of(now)
+  services = timelines.around(state, day.span)
+    .map(timeline => service_statement(records, clock, timeline, day, minute))
   Statement {
     date,
     is_closed: day.is_closed,
-    is_forecast: minute < day.span.end
-      or any_undecided(state, date, last_landing(services, date), minute),
+    is_forecast: minute < day.span.end or services.any(stated => stated.is_forecast),
     services,
   }
-}
-
-// The latest revised due date, or `date` if there's none after it.
-fn last_landing(services: [ServiceStatement], date: Date) -> Date {
-  claim every stated in services {
-    every moved in stated.revised_deadlines { moved.revised_due <= result }
-  }
-
-  claim result == date or any stated in services {
-    any moved in stated.revised_deadlines { moved.revised_due == result }
-  }
-
-  var latest = date
-  for stated in services {
-    for moved in stated.revised_deadlines { latest = max(latest, moved.revised_due) }
-  }
-
-  latest
-}
-
-// Whether an open day from `first` on, and before `end`, isn't over.
-fn any_undecided(state: State, first: Date, end: Date, now: Minute) -> Bool {
-  claim succeeds == (state.court is not none)
-  claim if succeeds {
-    result == any date: Date {
-      first <= date < end
-        and day_on(state, date) is some(day)
-        and not day.is_closed
-        and now < day.span.end
-    }
-  }
-
-  clock = state.required_court().clock()
-  first.through(end).any(date => {
-    day = timelines.court_day(state, clock, date)
-    date < end and not day.is_closed and now < day.span.end
-  })
 }
 
 fn service_statement(
@@ -150,10 +115,12 @@ fn service_statement(
   clock: CourtClock,
   timeline: Timeline,
   court: CourtDay,
+  now: Minute,
 ) -> ServiceStatement {
   proved require is_true(state, timeline) and timeline.surrounds(court.span)
   proved require day_on(state, court.date) == court
   claim result.service == timeline.name and is_accurate(state, court, result)
+  claim result.is_forecast == is_tentative(state, court, result, now)
 
   place = timeline.days.find_where(day => day.court.date == court.date)
     else panic("the timeline was made around this day")
@@ -188,6 +155,12 @@ fn service_statement(
     lemmas.moves_agree(state, timeline, court.span, moved, court.date)
   }
 
+  prove every moved in revised_deadlines {
+    is_in_doubt(state, timeline.service, moved, now) == passes_unsettled(timeline, moved, now)
+  } by {
+    lemmas.doubt_agrees(state, timeline, moved, now)
+  }
+
   ServiceStatement {
     service: timeline.name,
     is_disrupted: day.is_disrupted,
@@ -204,7 +177,23 @@ fn service_statement(
       unavailable_minutes: minutes_covered(down, period.span),
     }),
     revised_deadlines,
+    is_forecast: day.is_unsettled(now) or any_in_doubt(timeline, revised_deadlines, now),
   }
+}
+
+// The moves all reach one day, so between them they pass over an unbroken run of dates.
+fn any_in_doubt(timeline: Timeline, moves: [Extension], now: Minute) -> Bool {
+  proved require every one in moves {
+    every other in moves { one.due <= other.revised_due }
+  }
+
+  claim result == any moved in moves { passes_unsettled(timeline, moved, now) }
+
+  first = moves.min_by(moved => moved.due)?.due else return false
+  end = moves.max_by(moved => moved.revised_due)?.revised_due else return false
+  timeline.days.any(day => {
+    first <= day.court.date < end and not day.court.is_closed and day.is_unsettled(now)
+  })
 }
 
 // The deadlines that move off the day at `place`, past it or onto it.

@@ -87,7 +87,7 @@ test "yesterday's statement is a forecast while a revised date counts on downtim
     move_clock(18h - 1m)  // to 23:59
     expect office.clerk.get("/statements/2027-03-01").json_at("is_forecast") == "true"
     move_clock(1m)
-    expect office.clerk.get("/statements/2027-03-01").json_at("is_forecast") == "false"
+    expect office.is_forecast("01") == (ahead == :estimate)  // Nobody has confirmed it.
   })
 }
 
@@ -106,8 +106,8 @@ test "new thresholds and servers leave earlier days alone, unless they're backda
     with scenarios {
   with_server(() => {
     office = open_office()
-    _ = office.report("web", "01 06:00", "01 08:00")
     move_clock(24h)
+    _ = office.report("web", "01 06:00", "01 08:00")
     before = office.clerk.get("/statements/2027-03-01")
     expect before.json_at("is_forecast") == "false"
     expect office.admin.put("/court", usual_court.replace(":60", ":600")).status() == 200
@@ -171,5 +171,28 @@ test "an estimate on a later day makes a forecast only if it stops the deadlines
     expect office.statement("01").json_at("services.0.revised_deadlines")
       == extended([("01", 120, revised)])
     expect office.is_forecast("01") == is_forecast
+  })
+}
+
+test "an estimate makes a forecast even if confirmed downtime has the same minutes" with scenarios {
+  with_server(() => {
+    office = office_a_week_before()
+    set_clock("01 10:10")
+    _ = office.report("db", "01 10:00", "01 10:11")
+    set_clock("04 09:00")
+    _ = office.report("db", "01 09:00", "01 12:00")
+    expect office.is_forecast("01") and office.is_forecast("02")
+  })
+}
+
+test "an estimate on a closed day makes a forecast of that day's statement alone" with scenarios {
+  with_server(() => {
+    office = open_office()
+    office.set_deadlines("filing", "05", 7)
+    set_clock("06 00:00")
+    _ = office.report("web", "05 10:00", "07 00:00")
+    set_clock("09 09:00")
+    expect ["05", "06", "07", "08"].map(day => office.is_forecast(day))
+      == [false, true, false, false]
   })
 }

@@ -5,8 +5,8 @@ import ./days { CourtDay, Day, Period }
 import ./deadlines { Extension, extension, landings }
 import ./policy { weekday_of }
 import ./lemmas { is_marked }
-import ./meaning { day_on, extends, is_down, stops, was_down }
-import ./spans { covers, enclosing, merge, parts_in, Span }
+import ./meaning { day_on, extends, has_estimate, is_down, is_estimated, stops, was_down }
+import ./spans { any_overlaps, covers, enclosing, merge, parts_in, Span }
 import ./state { Downtime, Servers, Service, State }
 
 // The last day takes filings, so each deadline lands inside the run.
@@ -30,6 +30,7 @@ pub spec fn is_true(state: State, timeline: Timeline) -> Bool {
       time.epoch_day(day.court.date) == time.epoch_day(timeline.days[0].court.date) + place
         and day.deadlines == (state.deadlines.row((timeline.name, day.court.date)) else 0)
         and is_true_day(state, timeline.service, day)
+        and day.has_estimate == has_estimate(state, timeline.service, day.court.span)
     }
 }
 
@@ -111,8 +112,14 @@ fn calendar_of(state: State, first: Date, last: Date) -> List<Frozen<CourtDay>> 
   calendar
 }
 
-// The downtime on record that overlaps `span`, divided as a Day's is.
-data Records { span: Span, confirmed: List<Downtime>, expected: List<Downtime> }
+// The downtime on record that overlaps `span`: the two parts of each outage, and the booked
+// windows.
+data Records {
+  span: Span,
+  confirmed: List<Downtime>,
+  estimated: List<Downtime>,
+  booked: List<Downtime>,
+}
 
 spec fn any_stops(all_downtime: [Downtime], service: Service, minute: Int) -> Bool {
   any downtime in all_downtime { stops(downtime, service, minute) }
@@ -121,8 +128,10 @@ spec fn any_stops(all_downtime: [Downtime], service: Service, minute: Int) -> Bo
 spec fn are_complete(state: State, records: Records, service: Service) -> Bool {
   every minute in records.span.start..records.span.end {
     any_stops(records.confirmed, service, minute) == was_down(state, service, minute)
+      and any_stops(records.estimated, service, minute) == is_estimated(state, service, minute)
       and (any_stops(records.confirmed, service, minute)
-          or any_stops(records.expected, service, minute))
+          or any_stops(records.estimated, service, minute)
+          or any_stops(records.booked, service, minute))
         == is_down(state, service, minute)
   }
 }
@@ -133,12 +142,9 @@ fn downtime_in(state: State, span: Span) -> Records {
 
   outages = state.outages_in(span)
   confirmed = outages.filter_map(((_, outage)) => outage.confirmed())
+  estimated = outages.filter_map(((_, outage)) => outage.estimated())
   booked = state.windows_in(:booked, span).map(((_, window)) => window.downtime)
-  estimated = outages.filter_map(((_, outage)) => {
-    if outage.reported_at < outage.downtime.span.end { outage.downtime } else { none }
-  })
-
-  Records { span, confirmed, expected: booked + estimated }
+  Records { span, confirmed, estimated, booked }
 }
 
 fn lay_out(
@@ -153,14 +159,16 @@ fn lay_out(
   proved require every day in calendar { records.span.contains(day.span) }
   claim result.name == name and is_true(state, result)
 
-  (confirmed, expected) =
-    (combined(service, records.confirmed), combined(service, records.expected))
+  confirmed = combined(service, records.confirmed)
+  estimated = combined(service, records.estimated)
+  expected = merge(estimated + combined(service, records.booked))
   var days = calendar.map(
     day => Day(
       copy day,
       state.deadlines.get((name, day.date)) else 0,
       parts_in(confirmed, day.span),
       parts_in(expected, day.span),
+      has_estimate: any_overlaps(estimated, day.span),
     )
   )
 

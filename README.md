@@ -97,7 +97,8 @@ Proved:
   that minute as it was (src/history.stet). Which minute a route passes is only tested.
 - **Rule 8.** A statement is marked as a forecast exactly while a day that it rests on isn't over, or
   has an estimated minute that stops the service. Those days are its own, and the open ones that the
-  service's listed deadlines move off or pass over (src/statements.stet).
+  service's listed deadlines move off or pass over. One that isn't a forecast has the right minutes
+  and revised deadlines whichever of the estimated minutes never happened (src/statements.stet).
 
 Where the proofs stop:
 - They share the calendar with the code (`court_day` and `History.at`). When a date and its thresholds

@@ -1,7 +1,7 @@
 // Why a true timeline gives the same answers as src/meaning.stet, which looks at every date.
 import time { Date, epoch_day }
 import ./clock
-import ./days { Day, exceeds, is_to_blame, is_workable, Period }
+import ./days { CourtDay, Day, exceeds, is_to_blame, is_workable, Period }
 import ./deadlines { Extension, extension, lands_on }
 import ./meaning {
   day_on, is_booked, extends, has_part, is_exceeded, is_extension, is_down, is_in_doubt, stops,
@@ -164,6 +164,20 @@ pub proof fn no_deadline_is_lost(
   }
 
   prove landed < timeline.days.size
+}
+
+pub proof fn some_day_follows(state: State, timeline: Timeline, court: CourtDay) {
+  require is_true(state, timeline), timeline.surrounds(court.span)
+  require day_on(state, court.date) == court, court.span.start < court.span.end
+  claim any day in timeline.days {
+    court.date <= day.court.date and takes_filings(state, timeline.service, none, day.court.date)
+  }
+
+  after = timeline.days.first_where(
+    day => day.takes_filings() and court.span.end <= day.court.span.start
+  ) else return
+  is_left_alone(state, timeline.service, after, none)
+  days_are_in_order(state, after.court.date, court.date)
 }
 
 pub proof fn a_part_touches(state: State, service: Service, window: Downtime, date: Date) {

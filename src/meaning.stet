@@ -55,6 +55,17 @@ pub spec fn has_estimate(state: State, service: Service, span: Span) -> Bool {
   any minute in span.start..span.end { is_estimated(state, service, minute) }
 }
 
+// `actual` has the same records as `state`, except that any of the estimated minutes may be
+// missing.
+pub spec fn differs_only_in_estimates(state: State, actual: State) -> Bool {
+  identical(actual, State { ..state, outages: actual.outages }) and every service: Service {
+    every minute: Int {
+      is_estimated(state, service, minute)
+        or is_down(actual, service, minute) == is_down(state, service, minute)
+    }
+  }
+}
+
 pub spec fn minutes_down(state: State, service: Service, span: Span) -> Int {
   range_list(span.start, span.end).count(minute => is_down(state, service, minute))
 }

@@ -6,8 +6,12 @@ import server/verbs { Verbs }
 import ./clock { CourtClock, CourtDate, minute_of }
 import ./days { CourtDay }
 import ./deadlines { Extension, extension, landings }
+import ./estimates
 import ./lemmas { has_move, passes_unsettled }
-import ./meaning { day_on, is_extension, is_in_doubt, is_unsettled, minutes_down, takes_filings }
+import ./meaning {
+  day_on, differs_only_in_estimates, is_extension, is_in_doubt, is_unsettled, minutes_down,
+  takes_filings,
+}
 import ./spans { merge, Minute, minutes_covered, Span }
 import ./state { database, State }
 import ./timelines { is_true, Timeline }
@@ -95,6 +99,16 @@ fn statement(state: State, date: Date, now: Moment) -> Statement {
         or any stated in result.services { is_tentative(state, day, stated, minute_of(now)) })
   }
 
+  // The harm that the flag warns of: without it, no estimate makes any difference to what's stated.
+  claim if succeeds and not result.is_forecast {
+    every actual: State {
+      if differs_only_in_estimates(state, actual) {
+        day_on(actual, date) is some(day)
+          and every stated in result.services { is_accurate(actual, day, stated) }
+      }
+    }
+  }
+
   clock = state.required_court().clock()
   day = timelines.court_day(state, clock, date)
   records: ProofOnly<State> = proof_only(state)
@@ -121,6 +135,13 @@ fn service_statement(
   proved require day_on(state, court.date) == court
   claim result.service == timeline.name and is_accurate(state, court, result)
   claim result.is_forecast == is_tentative(state, court, result, now)
+  claim every actual: State {
+    if not result.is_forecast and differs_only_in_estimates(state, actual) {
+      is_accurate(actual, court, result)
+    }
+  } by {
+    stands_without_estimates(state, actual, timeline, court, result, now)
+  }
 
   place = timeline.days.find_where(day => day.court.date == court.date)
     else panic("the timeline was made around this day")
@@ -223,4 +244,29 @@ fn moves_reaching(timeline: Timeline, place: Int) -> List<Extension> {
   }
 
   found
+}
+
+proof fn stands_without_estimates(
+  state: State,
+  actual: State,
+  timeline: Timeline,
+  day: CourtDay,
+  stated: ServiceStatement,
+  now: Minute,
+) {
+  require is_true(state, timeline), timeline.surrounds(day.span), stated.service == timeline.name
+  require day_on(state, day.date) == day, differs_only_in_estimates(state, actual)
+  require is_accurate(state, day, stated), not is_tentative(state, day, stated, now)
+  claim is_accurate(actual, day, stated)
+
+  estimates.day_stands(state, actual, timeline.service, day.date)
+  prove every moved: Extension {
+    if day.span.start < day.span.end
+        and moved.service == timeline.name
+        and moved.due <= day.date <= moved.revised_due {
+      is_extension(actual, none, moved) == is_extension(state, none, moved)
+    }
+  } by {
+    estimates.moves_stand(state, actual, timeline, day, moved, now)
+  }
 }

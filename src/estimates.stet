@@ -1,0 +1,108 @@
+// Why estimates make no difference to a day that has none, or to deadlines with none in their way.
+import time { Date }
+import ./days { CourtDay, Period }
+import ./deadlines { Extension }
+import ./lemmas
+import ./meaning {
+  day_on, differs_only_in_estimates, has_estimate, is_down, is_exceeded, is_extension, is_in_doubt,
+  minutes_down, takes_filings,
+}
+import ./spans { Minute }
+import ./state { Service, State }
+import ./timelines { is_true, Timeline }
+
+pub proof fn day_stands(state: State, actual: State, service: Service, date: Date) {
+  require differs_only_in_estimates(state, actual)
+  claim if takes_filings(state, service, none, date) { takes_filings(actual, service, none, date) }
+  claim if day_on(state, date) is some(day) and not has_estimate(state, service, day.span) {
+    minutes_down(actual, service, day.span) == minutes_down(state, service, day.span)
+      and every period in day.periods {
+        minutes_down(actual, service, period.span) == minutes_down(state, service, period.span)
+      }
+  }
+
+  claim takes_filings(actual, service, none, date) == takes_filings(state, service, none, date)
+    or (day_on(state, date) is some(day)
+      and not day.is_closed
+      and has_estimate(state, service, day.span))
+
+  prove day_on(actual, date) == day_on(state, date)
+  prove every minute: Int {
+    if is_down(actual, service, minute) { is_down(state, service, minute) }
+  }
+
+  prove every period: Period {
+    if is_exceeded(actual, service, none, period) { is_exceeded(state, service, none, period) }
+  }
+}
+
+proof fn move_stands(state: State, actual: State, service: Service, moved: Extension, now: Minute) {
+  require differs_only_in_estimates(state, actual)
+  require state.services.row(moved.service) is some(row) and identical(row, service)
+  require is_extension(state, none, moved), not is_in_doubt(state, service, moved, now)
+  claim is_extension(actual, none, moved)
+
+  prove every date: Date {
+    if moved.due <= date <= moved.revised_due {
+      takes_filings(actual, service, none, date) == takes_filings(state, service, none, date)
+    }
+  } by {
+    day_stands(state, actual, service, date)
+  }
+}
+
+// If none of the moves that reach a day is in doubt, then just the same ones reach it either way.
+pub proof fn moves_stand(
+  state: State,
+  actual: State,
+  timeline: Timeline,
+  day: CourtDay,
+  moved: Extension,
+  now: Minute,
+) {
+  require is_true(state, timeline), timeline.surrounds(day.span), day.span.start < day.span.end
+  require day_on(state, day.date) == day, differs_only_in_estimates(state, actual)
+  require moved.service == timeline.name, moved.due <= day.date <= moved.revised_due
+  require every other: Extension {
+    if other.service == timeline.name
+        and is_extension(state, none, other)
+        and other.due <= day.date <= other.revised_due {
+      not is_in_doubt(state, timeline.service, other, now)
+    }
+  }
+
+  claim is_extension(actual, none, moved) == is_extension(state, none, moved)
+
+  service = timeline.service
+  if is_extension(state, none, moved) { move_stands(state, actual, service, moved, now) }
+  if not is_extension(actual, none, moved) { return }
+
+  // With the estimates, these deadlines land no sooner. That move stands, so it's this one.
+  prove every date: Date {
+    if takes_filings(state, service, none, date) { takes_filings(actual, service, none, date) }
+  } by {
+    day_stands(state, actual, service, date)
+  }
+
+  lemmas.some_day_follows(state, timeline, day)
+  after = timeline.days.first_where(
+    each => day.date <= each.court.date and takes_filings(state, service, none, each.court.date)
+  ) else return
+  recorded = Extension {
+    ..moved,
+    revised_due: first_workable(state, service, moved.due, after.court.date),
+  }
+
+  prove moved.revised_due <= recorded.revised_due
+  move_stands(state, actual, service, recorded, now)
+}
+
+spec fn first_workable(state: State, service: Service, from: Date, last: Date) -> Date {
+  claim if from <= last and takes_filings(state, service, none, last) {
+    from <= result and takes_filings(state, service, none, result) and every date: Date {
+      if from <= date < result { not takes_filings(state, service, none, date) }
+    }
+  }
+
+  from.through(last).first_where(date => takes_filings(state, service, none, date)) else last
+}

@@ -1,5 +1,5 @@
 import server/scenarios { wait }
-import ./scenes { log_in, usual_court, with_server }
+import ./scenes { log_in, office_a_week_before, set_clock, usual_court, with_server }
 
 test "a new policy is kept beside the one that it replaces" with scenarios {
   with_server(() => {
@@ -34,5 +34,26 @@ test "settings that make no sense are refused" with scenarios {
     for (right, wrong) in mistakes {
       expect admin.put("/court", usual_court.replace(right, wrong)).status() == 400
     }
+  })
+}
+
+fn tolerating(minutes: Int, since: Str) -> Text {
+  usual_court.replace(":60", ":{minutes}").replace("]}", "],\"since\":\"{since}T00:00:00-03:00\"}")
+}
+
+test "scheduled thresholds may be corrected, and backdated over once they've begun" with scenarios {
+  with_server(() => {
+    admin = office_a_week_before().admin
+    for minutes in [30, 45] {
+      expect admin.put("/court", tolerating(minutes, "2027-03-01")).status() == 200
+    }
+
+    backdated = tolerating(50, "2027-02-01")
+    refused = admin.put("/court", backdated)
+    expect refused.status() == 409 and refused.text_at("error") == "later_changes"
+    expect admin.get("/court").int_at("policies.1.thresholds.0.tolerated_minutes") == 45
+
+    set_clock(each("01 00:00", "02 09:00"))
+    expect admin.put("/court", backdated).status() == 200
   })
 }

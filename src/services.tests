@@ -1,5 +1,5 @@
 import server/scenarios
-import ./scenes { log_in, open_office, with_server }
+import ./scenes { log_in, office_a_week_before, open_office, with_server }
 
 test "a service keeps the servers that it used to have" with scenarios {
   with_server(() => {
@@ -42,5 +42,25 @@ test "a new service has no servers before the time that it's given to begin" wit
     added = open_office().admin
       .put("/services/fines", `{"servers":["db"],"since":"2027-03-05T12:00:00Z"}`)
     expect added.json_at("versions.0.servers") == "[]" and added.int_at("versions.size") == 2
+  })
+}
+
+test "a service's scheduled change is kept, unless the administrator says to replace it"
+    with scenarios {
+  with_server(() => {
+    office = office_a_week_before()
+    scheduled = `{"servers":["db","db2"],"since":"2027-03-01T00:00:00-03:00"}`
+    expect office.admin.put("/services/filing", scheduled).status() == 200
+
+    before = office.admin.get("/services").body
+    refused = office.admin.put("/services/filing", `{"servers":["db","web"]}`)
+    expect refused.status() == 409 and refused.text_at("error") == "later_changes"
+    expect office.admin.get("/services").body == before
+    expect office.propose("db2", "01 10:00", "01 12:00").text_at("status") == "pending"
+
+    replaced = office.admin.put("/services/filing", `{"servers":["db","web"],"replace_later":true}`)
+    expect replaced.status() == 200
+    expect replaced.json_at("versions")
+      == `[{"servers":["db"]},{"since":"2027-02-22T06:00:00-03:00","servers":["db","web"]}]`
   })
 }

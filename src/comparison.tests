@@ -75,8 +75,8 @@ type Action =
   | withdraw(Choice)
   | set_count(Service, DayIndex, Choice)
   | toggle_holiday(DayIndex)
-  | set_policy(Limits, Week, Since)
-  | set_servers(Service, Servers?, Since)
+  | set_policy(Limits, Week, Since, replaces: Bool)
+  | set_servers(Service, Servers?, Since, replaces: Bool)
   | skip_hours(Choice)
   | crash
   | lose_power
@@ -190,10 +190,28 @@ fn Pair.skip_minutes(edit self, minutes: Int) {
   @model.now += minutes
 }
 
+// The versions of a setting that the server lists as still to come, as JSON by their `since`.
+fn Pair.scheduled(self, path: Str, versions: Str) -> Map<Text, Text> {
+  shown = @office.admin.get(path)
+  var found = Map<Text, Text>()
+  for at in 1..shown.int_at("{versions}.size") {
+    since = shown.text_at("{versions}.{at}.since")
+    if since > time_of(@model.now) { found[since] = shown.json_at("{versions}.{at}") }
+  }
+
+  found
+}
+
+// The harm that `later_changes` guards against. The only scheduled change that may go is one that
+// the administrator named by its `since`.
+fn are_kept(before: Map<Text, Text>, after: Map<Text, Text>, named: Int?) -> Bool {
+  before.all((since, version) => named.map(time_of) == since or after.get(since) == version)
+}
+
 data SentLimit is Json { from: Text, to: Text, tolerated_minutes: Int }
 
-fn Pair.set_policy(edit self, policy: Policy, since: Int?) {
-  body = json.object()
+fn Pair.set_policy(edit self, policy: Policy, since: Int?, replaces: Bool) {
+  var body = json.object()
     .put("time_zone", "America/Sao_Paulo")
     .put("thresholds", policy.limits.map(limit => SentLimit {
       from: wall_time(limit.from),
@@ -202,16 +220,31 @@ fn Pair.set_policy(edit self, policy: Policy, since: Int?) {
     }))
     .put("closed_weekdays", policy.closed_weekdays.map(day => weekdays[day]))
     .put("since", since.map(time_of))
-  expect @office.admin.put("/court", body.finish()).status() == 200
-  @model.policies.push((since else @model.now, policy))
+  if replaces { body = body.put("replace_later", true) }
+
+  before = @scheduled("/court", "policies")
+  status = @office.admin.put("/court", body.finish()).status()
+  expect replaces or are_kept(before, @scheduled("/court", "policies"), since)
+  expect status == @model.set_policy(policy, since else @model.now, replaces)
 }
 
-fn Pair.set_servers(edit self, service: Service, servers: List<Server>, since: Int?) {
-  body = json.object()
+fn Pair.set_servers(
+  edit self,
+  service: Service,
+  servers: List<Server>,
+  since: Int?,
+  replaces: Bool,
+) {
+  var body = json.object()
     .put("servers", servers.map(server => server.name))
     .put("since", since.map(time_of))
-  expect @office.admin.put("/services/{service.name}", body.finish()).status() == 200
-  @model.servers.push((since else @model.now, service, servers))
+  if replaces { body = body.put("replace_later", true) }
+
+  versions = "services.{Int(service)}.versions"
+  before = @scheduled("/services", versions)
+  status = @office.admin.put("/services/{service.name}", body.finish()).status()
+  expect replaces or are_kept(before, @scheduled("/services", versions), since)
+  expect status == @model.set_servers(service, servers, since else @model.now, replaces)
 }
 
 fn Pair.set_count(edit self, service: Service, day: Int, count: Int) {
@@ -263,14 +296,15 @@ fn Pair.act(edit self, action: Action) {
     }
     :set_count(service, day, choice) => @set_count(service, day, choice * 4)
     :toggle_holiday(day) => @set_holiday(day, not @model.holidays.has(day))
-    :set_policy(limits, week, since) => {
+    :set_policy(limits, week, since, replaces) => {
       @set_policy(
         Policy { limits: limits_of(limits), closed_weekdays: closed_weekdays(week) },
         minute_of(since),
+        replaces,
       )
     }
-    :set_servers(service, servers, since) =>
-      @set_servers(service, servers.map(listed) else [], minute_of(since))
+    :set_servers(service, servers, since, replaces) =>
+      @set_servers(service, servers.map(listed) else [], minute_of(since), replaces)
     :skip_hours(choice) => @skip_minutes(60 * (choice * 6 + 5))
     :crash | :lose_power => {
       if action == :crash { kill() } else { power_loss() }
@@ -536,6 +570,22 @@ test "it agrees once windows rely on each other" (opening: Opening, actions: Act
   play(opening.actions() + actions)
 }
 
+type Puts = List<(Limits, Servers?, Since, Bool)> where it.size <= 8
+
+test "it agrees about settings that are scheduled over each other" (puts: Puts) with scenarios {
+  set_time_limit(2m)
+  with_server(() => {
+    var pair = Pair()
+    for (limits, servers, since, replaces) in puts {
+      pair.act(:set_policy(limits, :usual, since, replaces))
+      pair.act(:set_servers(:filing, servers, since, replaces))
+      pair.skip_minutes(6 * 60)  // So some steps come in the very minute that a change begins.
+    }
+
+    pair.check_statements(days: 5)
+  })
+}
+
 // Only its last minute disrupts the 32nd day, so every deadline is carried to the 33rd.
 test "it agrees about downtime of the full 31 days" with scenarios {
   set_time_limit(2m)
@@ -570,7 +620,7 @@ test "it agrees about deadlines that are carried across a recess" with scenarios
   length = each(3, 4, 5, 15, 16, 17, 63, 64, 65)
   with_server(() => {
     var pair = Pair()
-    pair.act(:set_policy(:usual, :no_day_off, none))
+    pair.act(:set_policy(:usual, :no_day_off, none, replaces: false))
     for day in 1..=length { pair.set_holiday(day, true) }
     pair.propose(stop_at(:db, 0, :ten, :hours))
     pair.approve(0)

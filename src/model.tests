@@ -38,17 +38,23 @@ pub data Model {
   windows: List<Window> = [],
 }
 
-fn Model.is_stopped(self, service: Service, stopped: [Server], minute: Int) -> Bool {
+fn Model.servers_at(self, service: Service, minute: Int) -> [Server] {
   (_, _, needed) = @servers.last_where(((since, of, _)) => of == service and since <= minute)
     else panic("each service has servers from the start")
-  needed.any(server => stopped.has(server))
+  needed
 }
 
-fn Model.policy_on(self, day: Int) -> read Policy {
-  (_, policy) = @policies.last_where(((since, _)) => since < (day + 1) * 1440)
+fn Model.is_stopped(self, service: Service, stopped: [Server], minute: Int) -> Bool {
+  @servers_at(service, minute).any(server => stopped.has(server))
+}
+
+fn Model.policy_at(self, minute: Int) -> read Policy {
+  (_, policy) = @policies.last_where(((since, _)) => since <= minute)
     else panic("there's a policy from the start")
   policy
 }
+
+fn Model.policy_on(self, day: Int) -> read Policy { @policy_at(day * 1440 + 1439) }
 
 pub fn Model.is_closed(self, day: Int) -> Bool {
   @policy_on(day).closed_weekdays.has(day % 7) or @holidays.has(day)
@@ -193,6 +199,34 @@ pub fn Model.send_back(edit self) {
 }
 
 // Each of these makes a request, and returns the HTTP status that it should get.
+
+pub fn Model.set_policy(edit self, policy: Policy, since: Int, replaces: Bool) -> Int {
+  has_later = @policies.any(((minute, _)) => {
+    minute > @now and minute > since and @policy_at(minute) != @policy_at(minute - 1)
+  })
+
+  if has_later and not replaces { return 409 }
+  @policies.push((since, policy))
+  200
+}
+
+pub fn Model.set_servers(
+  edit self,
+  service: Service,
+  servers: List<Server>,
+  since: Int,
+  replaces: Bool,
+) -> Int {
+  has_later = @servers.any(((minute, _, _)) => {
+    minute > @now
+      and minute > since
+      and @servers_at(service, minute) != @servers_at(service, minute - 1)
+  })
+
+  if has_later and not replaces { return 409 }
+  @servers.push((since, service, servers))
+  200
+}
 
 pub fn Model.propose(edit self, stop: Stop) -> Int {
   if stop.start <= @now { return 400 }

@@ -15,6 +15,7 @@
 6. New thresholds or servers don't rewrite earlier days, unless the administrator backdates them.
 7. Whatever the service has acknowledged is still there after a crash.
 8. A statement that isn't a forecast would read the same if no estimated minute had happened.
+9. A change that's scheduled for later is never lost unless the administrator says so.
 
 ## Other rules
 - One stopped server stops its service. There's no notion of a spare, so list only the servers that a
@@ -58,9 +59,13 @@
   That holds even if confirmed downtime is enough.
 - A statement is worked out from the records each time, and no copy is kept. So correcting or deleting
   an outage, or finishing a past window, changes it, however long ago it was taken.
-- New thresholds or servers apply from `since`, or else from now, and replace any later change. A day
-  is judged by the thresholds and working week in force as it ends. The first thresholds apply to all
-  earlier time, and so do a new service's servers if it has no `since`.
+- New thresholds or servers apply from `since`, or else from now. A day is judged by the thresholds
+  and working week in force as it ends. The first thresholds apply to all earlier time, and so do a
+  new service's servers if it has no `since`.
+- A PUT of the court or a service replaces every change from its `since` on. If one of those begins
+  after both now and that `since`, it gets 409 `later_changes` and saves nothing, unless it has
+  `"replace_later": true`. Settings that would apply at their `since` anyway aren't a change, so they
+  aren't listed, and don't hold up a later PUT.
 - A service is retired by giving it no servers, and still counts toward the 50. Downtime can only name
   a server that is, was or will be behind some service. Names are lower case.
 - The time zone can't change once there's an outage or a window.

@@ -52,9 +52,9 @@ three.
 | `POST /login` | anyone | `name`, `password`. Gives a bearer `token` |
 | `POST /logout`, `POST /password` | staff | The second takes `old_password`, `new_password` |
 | `GET /staff`, `POST /staff`, `DELETE /staff/:id` | administrator | `name`, `password`, `role` (`technician` or `clerk`) |
-| `PUT /court` | administrator | `time_zone`, `thresholds`, and optionally `closed_weekdays` (Saturday and Sunday) and `since`. This comes first |
+| `PUT /court` | administrator | `time_zone`, `thresholds`, and optionally `closed_weekdays` (Saturday and Sunday), `since` and `replace_later`. This comes first |
 | `PUT /holidays/:date`, `DELETE /holidays/:date` | administrator | `name` |
-| `PUT /services/:name` | administrator | `servers`, and optionally `since` |
+| `PUT /services/:name` | administrator | `servers`, and optionally `since` and `replace_later`. Here and for the court, a PUT that would drop a scheduled change gets 409 `later_changes` unless that flag is true |
 | `PUT /services/:name/deadlines/:date` | administrator | `count`: how many are due that day, before any extension |
 | `POST /outages`, `PUT /outages/:id`, `DELETE /outages/:id` | technician | `servers`, `start`, `end`, `reason`. If `end` is still to come, it has `is_estimate` until it's PUT again at or after its end |
 | `POST /windows` | technician | The same fields. Gives its `status`, `extensions` and `fingerprint` |
@@ -99,6 +99,9 @@ Proved:
   has an estimated minute that stops the service. Those days are its own, and the open ones that the
   service's listed deadlines move off or pass over. One that isn't a forecast has the right minutes
   and revised deadlines whichever of the estimated minutes never happened (src/statements.stet).
+- **Rule 9, in part.** Without `replace_later`, new thresholds or servers keep every change that hasn't
+  begun, apart from one at their own `since`. They're refused just when one begins after that, and
+  then nothing changes (src/history.stet). The times and flag that a route passes are only tested.
 
 Where the proofs stop:
 - They share the calendar with the code (`court_day` and `History.at`). When a date and its thresholds

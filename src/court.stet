@@ -41,13 +41,14 @@ data CourtSettings is Json {
   thresholds: Thresholds,
   closed_weekdays: ClosedWeekdays = [:saturday, :sunday],
   since: Timestamp?,
+  replace_later: Bool = false,
 }
 
 fn put(admin: Administrator, request: Request, new: CourtSettings) -> Response {
   database.write(request, admin.staff, (state, tx) => {
     policy = Policy { thresholds: new.thresholds, closed_weekdays: new.closed_weekdays }
     var policies = state.court?.policy else History { first: policy }
-    policies.set(minute_of(new.since else tx.now), policy)
+    policies.put(minute_of(new.since else tx.now), policy, minute_of(tx.now), new.replace_later)
 
     court = Court { time_zone: new.time_zone, policy: policies }
     state.court = court

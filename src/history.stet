@@ -1,4 +1,5 @@
 // A setting that changes over time, so that a change today doesn't rewrite what happened before.
+import error
 import ./spans { covers, Minute, Span }
 
 pub data Change<T> { since: Minute, value: T }
@@ -18,8 +19,42 @@ pub fn History.at<T>(self, minute: Minute) -> read T {
   }
 }
 
+// Makes `value` apply from `since` on. That's refused if it would drop a later change which hasn't
+// begun, unless `replace_later` allows it.
+pub fn History.put<T: Equal + Copy>(
+  edit self,
+  since: Minute,
+  take value: T,
+  now: Minute,
+  replace_later: Bool,
+) {
+  claim succeeds
+    == (replace_later
+      or every change in old @changes { change.since <= now or change.since <= since })
+  claim if fails { identical(self, old self) }
+  claim if succeeds {
+    every minute: Minute {
+      @at(minute) == if minute < since { (old self).at(minute) } else { old value }
+    }
+  }
+
+  // A scheduled change is lost only if the caller says so, or names its very minute.
+  claim every change in old @changes {
+    if change.since > now and change.since != since and not replace_later { @changes.has(change) }
+  }
+
+  if not replace_later and @changes.any(change => change.since > max(now, since)) {
+    fail error.conflict(
+      "this would drop a change that's scheduled for later, so it needs replace_later",
+      code: "later_changes",
+    )
+  }
+
+  @set(since, value)
+}
+
 // Makes `value` apply from `since` on, in place of any later changes too.
-pub fn History.set<T: Equal + Copy>(edit self, since: Minute, take value: T) {
+fn History.set<T: Equal + Copy>(edit self, since: Minute, take value: T) {
   claim every minute: Minute {
     @at(minute) == if minute < since { (old self).at(minute) } else { old value }
   }

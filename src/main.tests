@@ -83,8 +83,8 @@ fn set_up_staff(name: Str) -> Customer {
   // The court is left closed on Sundays alone.
   for day in ["tuesday", "wednesday", "thursday", "friday", "saturday", "sunday"] {
     closed = json.encode(Set.of([copy day, "sunday"]).into_list())
-    rest = `],"closed_weekdays":` + closed + `,"since":"2027-03-01T12:00:00Z"}`
-    _ = admin.put("/court", usual_court.replace("]}", rest))
+    rest = `],"closed_weekdays":` + closed + `,"since":"2027-03-01T12:00:00Z","replace_later":`
+    _ = admin.put("/court", usual_court.replace("]}", "{rest}{day == "sunday"}}"))
   }
 
   _ = admin.put("/services/{name}", `{"servers":["web"]}`)

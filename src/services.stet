@@ -39,7 +39,7 @@ fn list(_: SignedIn<Text>, request: Request) -> ServiceList {
   })
 }
 
-data NewService is Json { servers: Servers, since: Timestamp? }
+data NewService is Json { servers: Servers, since: Timestamp?, replace_later: Bool = false }
 
 fn put(admin: Administrator, request: Request, name: Name, new: NewService) -> Response {
   database.write(request, admin.staff, (state, tx) => {
@@ -48,7 +48,8 @@ fn put(admin: Administrator, request: Request, name: Name, new: NewService) -> R
     // A new service has always had these servers, unless it's given a time to begin.
     first: Servers = if new.since is none { new.servers } else { Set() }
     var service = state.services.get(name) else Service { servers: History { first } }
-    service.servers.set(minute_of(new.since else tx.now), new.servers)
+    since = minute_of(new.since else tx.now)
+    service.servers.put(since, new.servers, minute_of(tx.now), new.replace_later)
     state.services.put(name, service)
     http.json_of(200, view(clock, name, service))
   })

@@ -1,6 +1,6 @@
 import tasks
-import server/scenarios { move_clock }
-import ./scenes { approval_of, extended, Office, open_office, with_server }
+import server/scenarios { kill, move_clock, start }
+import ./scenes { approval_of, extended, Office, office_a_week_before, open_office, with_server }
 
 fn office_with_deadlines() -> Office {
   office = open_office()
@@ -116,4 +116,40 @@ test "a window that finishes early counts only for as long as it lasted" with sc
     expect office.finish(window, "02 10:00").text_at("status") == "canceled"
     expect office.filing_on("02", "unavailable_minutes") == "0"
   })
+}
+
+test "an approval is refused if it would cover a window that was booked since it was shown"
+    with scenarios {
+  with_server(() => {
+    office = office_a_week_before()
+    first = office.propose("db", "01 10:00", "01 10:40")
+    crossing = office.propose("db", "01 15:00", "01 15:40")
+    unseen = office.propose("db", "01 17:00", "01 17:20")
+    expect [first, crossing, unseen].map(window => window.text_at("status"))
+      == ["booked", "pending", "booked"]
+
+    path = "/windows/{crossing.text_at("id")}"
+    stale = office.clerk.post("{path}/approve", approval_of(crossing))
+    expect stale.status() == 409 and stale.text_at("error") == "stale"
+    expect crossing.json_at("combination") == listed(office, [0])
+
+    shown = office.clerk.get(path)
+    expect shown.json_at("extensions") == crossing.json_at("extensions")
+    expect shown.json_at("combination") == listed(office, [0, 2])
+    approved = office.clerk.post("{path}/approve", approval_of(shown))
+    expect approved.text_at("status") == "booked"
+    expect approved.json_at("combination") == listed(office, [0, 2])
+
+    kill()
+    start([])
+    expect office.clerk.get(path).json_at("combination") == listed(office, [0, 2])
+    expect office.clerk.get("/windows/{first.text_at("id")}").json_at("combination") == "[]"
+    expect office.cancel(crossing).json_at("combination") == "[]"
+  })
+}
+
+// The windows at those places in GET /windows, as JSON.
+fn listed(office: Office, places: [Int]) -> Text {
+  list = office.clerk.get("/windows")
+  "[{places.map(place => list.json_at("windows.{place}")).join(",")}]"
 }

@@ -2,8 +2,8 @@
 import json { Json }
 import time { Date }
 import server/scenarios { kill, move_clock, power_loss, Reply, start }
-import ./model { Limit, Model, Move, Policy, Server, Service, Stop, usual_limits }
-import ./scenes { Office, open_office, with_server }
+import ./model { Limit, Model, Move, Policy, Server, Service, Sight, Stop, usual_limits }
+import ./scenes { approval_of, Office, open_office, with_server }
 
 type DayIndex = Int where 0 <= it <= 4
 type Choice = Int where 0 <= it <= 3
@@ -64,7 +64,9 @@ type Since = (DayIndex, Begin)?
 type Action =
   | propose(Servers, DayIndex, Begin, Length)
   | propose_and_approve(Servers, DayIndex, Begin, Length)
-  | approve(Choice)
+  | look(Choice)
+  | approve(Choice)  // as it was last seen, or else as it was proposed
+  | look_and_approve(Choice)
   | reject(Choice)
   | cancel(Choice)
   | finish(Choice, Length?)  // how long it lasted, if at all
@@ -120,11 +122,12 @@ fn json_of(moves: [Move]) -> Text {
   }))
 }
 
-// `proposed` and `outage_ids` are in the order of the model's windows and outages.
+// `proposed`, `seen` and `outage_ids` are in the order of the model's windows and outages.
 data Pair {
   office: Office,
   model: Model = Model {},
   proposed: List<Reply> = [],
+  seen: List<(Reply, Sight)> = [],  // what the clerk last saw of each
   outage_ids: List<Text> = [],
   booked_at_approval: Map<Int, List<Bool>> = Map(),  // which were booked, as each was last approved
 }
@@ -141,6 +144,7 @@ fn Pair.propose(edit self, stop: Stop) {
   expect reply.status() == @model.propose(stop)
   if reply.status() != 201 { return }
   @proposed.push(reply)
+  @seen.push((reply, @model.sight_of(@proposed.size - 1)))
 
   // Whatever the rule for blame says, a window waits if it changes where a deadline lands.
   (was, would_be) = (@model.moves(before), @model.moves(before + [stop]))
@@ -154,11 +158,20 @@ fn Pair.propose(edit self, stop: Stop) {
   if would_be == @model.moves(@model.confirmed()) { expect reply.text_at("status") == "booked" }
 }
 
+fn Pair.look(edit self, at: Int) {
+  @seen[at] = (@office.clerk.get(@path_of(at)), @model.sight_of(at))
+}
+
 fn Pair.approve(edit self, at: Int) {
-  status = @office.approve(@proposed[at]).status()
-  expect status == @model.approve(at)
-  if status == 200 {
+  (shown, sight) = @seen[at]
+  reply = @office.clerk.post("{@path_of(at)}/approve", approval_of(shown))
+  expect reply.status() == @model.approve(at, sight)
+  if reply.status() == 200 {
     @booked_at_approval[at] = @model.windows.map(window => window.status == :booked)
+
+    // Whatever the model says, the clerk was shown all that they've approved.
+    expect reply.json_at("approved") == shown.json_at("extensions")
+    expect reply.json_at("combination") == shown.json_at("combination")
   }
 
   // Nothing is sent back by an approval.
@@ -171,7 +184,9 @@ fn Pair.finish(edit self, at: Int, lasted: Length?, waits: Bool) {
   end = @model.windows[at].stop.start + (lasted?.minutes else 0)
   if waits and end > @model.now { @skip_minutes(end - @model.now) }
   body = json.object().put("end", time_of(end)).finish()
-  expect @office.technician.post("{@path_of(at)}/finish", body).status() == @model.finish(at, end)
+  reply = @office.technician.post("{@path_of(at)}/finish", body)
+  expect reply.status() == @model.finish(at, end)
+  expect reply.status() != 200 or reply.body == @office.clerk.get(@path_of(at)).body
 }
 
 fn Pair.report(edit self, stop: Stop) {
@@ -271,7 +286,12 @@ fn Pair.act(edit self, action: Action) {
       @propose(stop_at(servers, day, begin, length))
       if at < @proposed.size { @approve(at) }
     }
+    :look(choice) => if chosen(choice, @proposed.size) is some(at) { @look(at) }
     :approve(choice) => if chosen(choice, @proposed.size) is some(at) { @approve(at) }
+    :look_and_approve(choice) => {
+      @act(:look(choice))
+      @act(:approve(choice))
+    }
     :cancel(choice) => if chosen(choice, @proposed.size) is some(at) {
       expect @office.cancel(@proposed[at]).status() == @model.cancel(at)
     }
@@ -316,12 +336,24 @@ fn Pair.act(edit self, action: Action) {
 }
 
 fn Pair.check_windows(self) {
+  list = @office.clerk.get("/windows")
+  summaries = Map.of_pairs(List.filled_by(@proposed.size, place => {
+    (list.text_at("windows.{place}.id"), list.json_at("windows.{place}"))
+  }))
+
   for at, window in @model.windows {
     shown = @office.clerk.get(@path_of(at))
     expect shown.text_at("status") == @model.status_name(window)
     expect shown.text_at("end") == time_of(window.stop.end)
-    expect shown.json_at("extensions") == json_of(@model.moves_by(window.stop))
     expect shown.json_at("approved") == json_of(window.approved)
+
+    sight = @model.sight_of(at)
+    others = sight.combination
+      .map(other => (@model.windows[other].stop.start, @proposed[other].text_at("id")))
+      .sorted()
+      .map(((_, id)) => summaries.get(id) else panic("every window is listed"))
+    expect shown.json_at("extensions") == json_of(sight.moves)
+    expect shown.json_at("combination") == "[{others.join(",")}]"
   }
 }
 
@@ -514,6 +546,7 @@ test "the server agrees with a model that looks at every minute" (actions: Actio
 // the days after a disruption.
 type Opening =
   | combination
+  | overtaken
   | carried_over
   | excused
   | under_way
@@ -527,6 +560,11 @@ fn Opening.actions(self) -> List<Action> {
       :propose(:web, 2, :ten, :longer),
       :propose(:portal, 2, :ten, :hours),
       :propose_and_approve(:db, 2, :noon, :longer),
+    ]
+    :overtaken => [
+      :propose(:web, 2, :noon, :half_hour),
+      :propose(:db, 2, :half_past, :longer),
+      :propose(:web, 2, :ten, :half_hour),
     ]
     :carried_over => [
       :propose(:web, 1, :ten, :hours),

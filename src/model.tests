@@ -16,8 +16,11 @@ pub data Outage { stop: Stop, reported_at: Int }
 
 pub type Status = pending | booked | rejected | canceled
 
-// `covers` has the places of the windows that had a part in those moves when they were approved.
+// `covers` has the places of the other windows that those moves were approved for.
 pub data Window { stop: Stop, status: Status, approved: List<Move> = [], covers: List<Int> = [] }
+
+// What a clerk is shown of a window: its moves, and the places of the windows in its combination.
+pub data Sight { moves: List<Move>, combination: List<Int> }
 
 pub const usual_limits: List<Limit> = [
   Limit { from: 360, to: 1380, tolerated: 60 },
@@ -176,6 +179,25 @@ pub fn Model.status_name(self, window: Window) -> Text {
   }
 }
 
+pub fn Model.sight_of(self, at: Int) -> Sight {
+  window = @windows[at]
+  moves = @moves_by(window.stop)
+  if @status_name(window) != "pending" { return Sight { moves, combination: window.covers } }
+
+  var if_booked = copy self
+  if_booked.windows[at].status = :booked
+  var combination = List<Int>()
+  for place, other in @windows {
+    if other.status == :booked
+        and other.stop.start > @now
+        and if_booked.moves_by(other.stop).any(move => moves.has(move)) {
+      combination.push(place)
+    }
+  }
+
+  Sight { moves, combination }
+}
+
 // This follows every change.
 pub fn Model.send_back(edit self) {
   loop {
@@ -185,7 +207,8 @@ pub fn Model.send_back(edit self) {
       window.status == :booked
         and window.stop.start > @now
         and @moves_by(window.stop).any(
-          move => not booked.any(other => other.covers.has(at) and other.has_approval_for(move))
+          move => not window.has_approval_for(move)
+            and not booked.any(other => other.covers.has(at) and other.has_approval_for(move))
         )
     })
 
@@ -238,17 +261,10 @@ pub fn Model.propose(edit self, stop: Stop) -> Int {
   201
 }
 
-pub fn Model.approve(edit self, at: Int) -> Int {
+pub fn Model.approve(edit self, at: Int, seen: Sight) -> Int {
   Window { stop, status, .. } = @windows[at]
-  if status != :pending or stop.start <= @now { return 409 }
-  approved = @moves_by(stop)
-  @windows[at] = Window { stop, status: :booked, approved }
-  for other, window in copy @windows {
-    if window.status == :booked and @moves_by(window.stop).any(move => approved.has(move)) {
-      @windows[at].covers.push(other)
-    }
-  }
-
+  if status != :pending or stop.start <= @now or seen != @sight_of(at) { return 409 }
+  @windows[at] = Window { stop, status: :booked, approved: seen.moves, covers: seen.combination }
   200
 }
 

@@ -1,16 +1,13 @@
 # Notes
 
-## Open questions about the spec
-- **Should a clerk see which windows an approval covers?** Here they see, and their fingerprint stands
-  for, the extensions alone. Instead, the combination could be listed, and be in the fingerprint.
-
 ## Rules that must always hold
 1. A minute of downtime is counted once, however many outages and windows overlap in it.
 2. No window is booked to extend a deadline without a clerk's approval, even if it crosses a
    threshold only together with other windows or outages.
 3. An extended deadline never lands on a closed or a disrupted day. It lands on the first day that's
    neither, and never before its due date. More downtime never brings it forward.
-4. Only a clerk approves a window, and only for the extensions that they were shown.
+4. Only a clerk approves a window, and only for the extensions that they were shown. An approval
+   never covers a window that the clerk wasn't shown.
 5. Only an administrator changes the thresholds, holidays, services and deadline counts.
 6. New thresholds or servers don't rewrite earlier days, unless the administrator backdates them.
 7. Whatever the service has acknowledged is still there after a crash.
@@ -33,11 +30,16 @@
   approves it and its combination: the booked windows, yet to begin, that then had a part in its
   extensions. It covers no other window, even for the same deadlines. It covers the counts and revised
   dates that were shown, or smaller and earlier ones, and ends if its window is canceled or sent back.
+- A window's `combination` lists other windows, by start and then id. If it's pending, they're those
+  that approving it now would cover. If it's booked, they're those that its own approval was given
+  for, whatever their status now. Otherwise there are none. Its fingerprint stands for which windows
+  those are and for its extensions, so an approval after a change to either gets 409 `stale`.
 - A booked window that hasn't begun goes back to the clerks once it has a part in an extension that
   wasn't approved for it, as after an outage, a new threshold or any rise above an approved count.
   There's no margin, and nobody is notified, so a technician has to look before starting.
 - An approval that was saved without its combination covers only its own window. The others go back
-  to the clerks at the next change.
+  to the clerks at the next change. One that was saved with it, before clerks were shown
+  combinations, still stands.
 - A window is `pending`, `booked`, `rejected`, `canceled`, or `expired` if its start came while it was
   pending. A pending one is never booked without a clerk, even if it has become harmless.
 - A booked window counts as downtime for all of its length, unless it's finished early. Finishing it

@@ -3,8 +3,7 @@
 An HTTP service that books downtime for a court's filing systems. It combines booked windows with
 unexpected outages, shows which filing deadlines each window would extend, and ranks windows by
 that. A window that extends none is booked at once, and any other waits for a clerk. Clerks get a
-daily statement of unavailability and revised due dates. NOTES.md has the finer rules, and the
-questions that the spec leaves open.
+daily statement of unavailability and revised due dates. NOTES.md has the finer rules.
 
 ## Running it
 
@@ -44,8 +43,8 @@ api $clerk GET /statements/$day
 
 Bodies are JSON. Times are RFC 3339 in whole minutes, with any offset, and come back in the court's
 time zone. Dates are the court's. A failure is `{"error": CODE, "message": …}`. A write may carry an
-`Idempotency-Key` header, so that it's safe to repeat. No role includes another, and "staff" is all
-three.
+`Idempotency-Key` header, so that it's safe to repeat. A repeat gets the first reply, or 409
+`already_done` if that was over 1 MiB. No role includes another, and "staff" is all three.
 
 | Route | Who | What it takes or gives |
 |-|-|-|
@@ -57,11 +56,11 @@ three.
 | `PUT /services/:name` | administrator | `servers`, and optionally `since` and `replace_later`. Here and for the court, a PUT that would drop a scheduled change gets 409 `later_changes` unless that flag is true |
 | `PUT /services/:name/deadlines/:date` | administrator | `count`: how many are due that day, before any extension |
 | `POST /outages`, `PUT /outages/:id`, `DELETE /outages/:id` | technician | `servers`, `start`, `end`, `reason`. If `end` is still to come, it has `is_estimate` until it's PUT again at or after its end |
-| `POST /windows` | technician | The same fields. Gives its `status`, `extensions` and `fingerprint` |
+| `POST /windows` | technician | The same fields. Gives its `status`, `extensions`, `combination` (the other windows that its approval covers) and `fingerprint` |
 | `POST /windows/:id/cancel` | technician | For a window that hasn't begun |
 | `POST /windows/:id/finish` | technician | `end`, if the servers came back early |
-| `POST /windows/:id/approve`, `POST /windows/:id/reject` | clerk | The first takes the `fingerprint` that the clerk was shown, and gets 409 if the extensions have changed |
-| `GET /windows/:id` | staff | Its status, what it would extend now, what was approved, and who did what |
+| `POST /windows/:id/approve`, `POST /windows/:id/reject` | clerk | The first takes the `fingerprint` that the clerk was shown, and gets 409 if the extensions or the combination have changed |
+| `GET /windows/:id` | staff | Its status, what it would extend now, its combination, what was approved, and who did what |
 | `GET /ranking` | staff | The pending and booked windows that haven't begun, least disturbing first |
 | `GET /slots` | staff | `server` (repeatable), `minutes`, `from`, `to`, and optionally `step` (30) and `limit` (10). Possible windows, least disturbing first |
 | `GET /statements/:date` | staff | Each service's unavailable minutes, use of each threshold, and revised due dates. `is_forecast` says that it rests on an estimate, or on a day that isn't over |
@@ -89,10 +88,11 @@ Proved:
   the first later day that's neither closed nor disrupted. It calls an open day disrupted exactly when
   a threshold is exceeded (src/statements.stet). A window never brings a deadline forward
   (src/deadlines.stet).
-- **Rule 4, in part.** An approval is saved only if the clerk sent the fingerprint of what the window
-  then extends, and it's for just that (src/decisions.stet). Narrowing an approval to what a window
-  still needs leaves it no wider, and with no later date than that (src/deadlines.stet). That an early
-  finish narrows it is only tested.
+- **Rule 4, in part.** An approval is saved only if the clerk sent the fingerprint of the extensions and
+  the combination that are saved, and those extensions are just what the window then extends
+  (src/decisions.stet). That a reply lists the windows in its fingerprint is only tested. Narrowing an
+  approval to what a window still needs leaves it no wider, and with no later date than that
+  (src/deadlines.stet). That an early finish narrows it is only tested.
 - **Rule 6, in part.** Setting thresholds or servers from some minute on leaves what applied before
   that minute as it was (src/history.stet). Which minute a route passes is only tested.
 - **Rule 8.** A statement is marked as a forecast exactly while a day that it rests on isn't over, or
@@ -122,11 +122,12 @@ Checked as the server runs, on every change, whichever route makes it (src/state
   records downtime, and only an administrator sets up the court.
 - A window is never moved, lengthened or removed, and has no approval unless it's booked.
 
-Only tested: **rule 7**, the order and costs of the rankings, that different extensions have different
-fingerprints, and the replies. src/comparison.tests makes every kind of change to the court's records,
-on the server and on a model that looks at every minute (src/model.tests). It compares each window's
-status, extensions and approval, and which statements are forecasts, after every step, and then the
-statements, /ranking and /slots. Other tests cover simultaneous requests, crashes and disk faults.
+Only tested: **rule 7**, the order and costs of the rankings, that different extensions or combinations
+have different fingerprints, and the replies. src/comparison.tests makes every kind of change to the
+court's records, on the server and on a model that looks at every minute (src/model.tests). It compares
+each window's status, extensions, combination and approval, and which statements are forecasts, after
+every step, and then the statements, /ranking and /slots. Other tests cover simultaneous requests,
+crashes and disk faults.
 
 With 50 services, a year of deadlines and 500 windows (slow/largest.stet), a change takes about
 0.1 s. A change gets 422 and saves nothing if it needs over a second. At that size, that took booking

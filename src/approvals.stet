@@ -6,7 +6,7 @@ import ./disruptions { Move, moves_in, no_move_is_missing }
 import ./meaning { are_all_approved, extends, has_approval, is_approved, is_booked }
 import ./spans { enclosing, Span }
 import ./state { Event, State, Window }
-import ./timelines
+import ./timelines { Timeline }
 
 // Sends every booked window that hasn't begun back to the clerks, if it has a part in an extension
 // that none of them has approved for it.
@@ -44,24 +44,49 @@ pub spec fn only_sends_back(before: State, after: State, now: Moment) -> Bool {
   }
 }
 
-// The other booked windows, yet to begin, that have a part in the extensions that were just
-// approved for this one. A clerk who approves the window that crosses a threshold has approved that
-// whole combination.
-pub fn combination(state: State, id: Str, window: Window, now: Moment) -> Set<Text> {
-  upcoming = state.upcoming(:booked, now)
-  approved = Set.of(window.approved)
-  all_timelines = timelines.around(state, window.downtime.span)
+// What a clerk is shown of a window, and what they accept in approving it.
+pub data Terms { extensions: List<Extension>, combination: Set<Text> }
+
+// Unless the window is waiting for a clerk, its combination is the one that it was approved with.
+pub fn terms_of(state: State, window: Window, now: Moment) -> Terms {
+  claim succeeds == (state.court is not none)
+  claim if succeeds {
+    every moved: Extension {
+      result.extensions.has(moved) == extends(state, window.downtime, moved)
+    }
+  }
+
+  downtime = window.downtime
+  all_timelines = timelines.around(state, downtime.span)
+  extensions = timelines.extensions(all_timelines, downtime.servers, downtime.span)
+  if extensions.is_empty() or not window.is_waiting(now) {
+    return Terms { extensions, combination: window.combination }
+  }
+
+  // Other windows may have a part only once this one is booked.
+  once_booked = all_timelines.map(timeline => timeline.with_downtime(downtime))
+  combination = with_a_part(state.upcoming(:booked, now), once_booked, Set.of(extensions))
+  Terms { extensions, combination }
+}
+
+// Those of the windows that have a part in any of the extensions.
+fn with_a_part(
+  windows: [(Text, Window)],
+  all_timelines: [Timeline],
+  extensions: Set<Extension>,
+) -> Set<Text> {
+  var moves = moves_in(all_timelines)
+  moves.retain(move => extensions.has(move.extension))
+
+  // Of the deadlines that land together, the first to be due passes over all of the others' days.
+  moves.dedup_by(move => (move.extension.service, move.extension.revised_due))
 
   var found = Set<Text>()
-  for move in moves_in(all_timelines) {
-    if not approved.has(move.extension) { continue }
-    for (other_id, other) in upcoming {
-      if move.span.overlaps(other.downtime.span)
-          and other_id != id
-          and not found.has(other_id)
-          and move.is_caused_by(other.downtime) {
-        found.add(other_id)
-      }
+  for (id, window) in windows {
+    if moves.any(
+      move => move.span.overlaps(window.downtime.span) and move.is_caused_by(window.downtime)
+    ) {
+      found.add(id)
     }
   }
 

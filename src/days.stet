@@ -61,6 +61,11 @@ pub fn Day.new(
   Day { court, deadlines, confirmed, expected, has_estimate, is_disrupted }
 }
 
+pub fn Day.with_expected(self, more: [Span]) -> Day {
+  if more.is_empty() { return self }
+  Day(@court, @deadlines, @confirmed, @expected + more, @has_estimate)
+}
+
 pub fn Day.takes_filings(self) -> Bool {
   claim result == is_workable(self, [])
 

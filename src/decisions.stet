@@ -5,7 +5,7 @@ import server/http { Request, Response }
 import server/saved_state { Tx }
 import server/verbs { Verbs }
 import ./access { Clerk, Technician }
-import ./approvals
+import ./approvals { Terms, terms_of }
 import ./clock { minute_of, Timestamp }
 import ./deadlines { Extension, narrowed }
 import ./meaning { extends }
@@ -26,39 +26,49 @@ data Approval is Json { fingerprint: Text }
 
 fn approve(clerk: Clerk, request: Request, id: Str, approval: Approval) -> Response {
   database.write(request, clerk.staff, (state, tx) => {
-    window = book(edit state, id, approval, event_by_author(tx, :approved), tx.now)
-    http.json_of(200, windows.view(state, id, window, window.approved, tx.now))
+    (window, terms) = book(edit state, id, approval, event_by_author(tx, :approved), tx.now)
+    http.json_of(200, windows.view(state, id, window, terms, tx.now))
   })
 }
 
-fn book(edit state: State, id: Str, approval: Approval, event: Event, now: Moment) -> Window {
+fn book(
+  edit state: State,
+  id: Str,
+  approval: Approval,
+  event: Event,
+  now: Moment,
+) -> (Window, Terms) {
   claim if succeeds {
-    state.windows.row(id) is some(saved) and identical(saved, result) and saved.status == :booked
+    state.windows.row(id) is some(saved) and identical(saved, result.0) and saved.status == :booked
   }
 
-  // What's approved is what the clerk was shown, and just what the window extends.
-  claim if succeeds { fingerprint(result.approved) == approval.fingerprint }
+  // What's approved, and for which windows, is what the clerk was shown. It's just what the window
+  // extends.
+  claim if succeeds {
+    fingerprint(result.0.approved, result.0.combination) == approval.fingerprint
+  }
+
   claim if succeeds {
     every moved: Extension {
-      result.approved.has(moved) == extends(old state, result.downtime, moved)
+      result.0.approved.has(moved) == extends(old state, result.0.downtime, moved)
     }
   }
 
   var window = pending_window(state, id, now)
-  extensions = extensions_by(state, window.downtime)
-  if fingerprint(extensions) != approval.fingerprint {
-    fail error.conflict("the window's extensions have changed, so look at it again", code: "stale")
+  terms = terms_of(state, window, now)
+  if fingerprint(terms.extensions, terms.combination) != approval.fingerprint {
+    fail error.conflict(
+      "the window's extensions or combination have changed, so look at it again",
+      code: "stale",
+    )
   }
 
   window.status = :booked
-  window.approved = Frozen.of(extensions)
+  window.approved = Frozen.of(terms.extensions)
+  window.combination = Frozen.of(terms.combination)
   window.events.push(event)
   state.windows.put(id, window)
-
-  // Other windows may have a part only now that this one is booked.
-  window.combination = Frozen.of(approvals.combination(state, id, window, now))
-  state.windows.put(id, window)
-  window
+  (window, terms)
 }
 
 fn reject(clerk: Clerk, request: Request, id: Str) -> Response {
@@ -70,7 +80,7 @@ fn reject(clerk: Clerk, request: Request, id: Str) -> Response {
 
 fn pending_window(state: State, id: Str, now: Moment) -> Window {
   window = error.found(state.windows.get(id))
-  if window.status != :pending or window.downtime.has_begun(now) {
+  if not window.is_waiting(now) {
     fail error.conflict("the window isn't waiting for a clerk", code: "not_pending")
   }
 
@@ -122,5 +132,8 @@ fn finish(technician: Technician, request: Request, id: Str, ending: Ending) -> 
 fn save(edit state: State, tx: Tx, id: Str, take window: Window, action: Action) -> Response {
   window.events.push(event_by_author(tx, action))
   state.windows.put(id, window)
-  http.json_of(200, windows.view(state, id, window, extensions_by(state, window.downtime), tx.now))
+
+  // This follows every change anyway, but too late for a reply that shows other windows' statuses.
+  if not window.combination.is_empty() { approvals.send_back_unapproved(edit state, tx.now) }
+  http.json_of(200, windows.view(state, id, window, terms_of(state, window, tx.now), tx.now))
 }

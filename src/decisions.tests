@@ -1,6 +1,8 @@
 import tasks
 import server/scenarios { kill, move_clock, start }
-import ./scenes { approval_of, extended, Office, office_a_week_before, open_office, with_server }
+import ./scenes {
+  approval_of, extended, Office, office_a_week_before, open_office, set_clock, with_server,
+}
 
 fn office_with_deadlines() -> Office {
   office = open_office()
@@ -152,4 +154,49 @@ test "an approval is refused if it would cover a window that was booked since it
 fn listed(office: Office, places: [Int]) -> Text {
   list = office.clerk.get("/windows")
   "[{places.map(place => list.json_at("windows.{place}")).join(",")}]"
+}
+
+test "a window that's rejected or has expired has no combination" with scenarios {
+  is_rejected = each(false, true)
+  with_server(() => {
+    office = office_with_deadlines()
+    _ = office.propose("web", "02 15:00", "02 15:40")
+    path = "/windows/{office.propose("web", "02 10:00", "02 10:40").text_at("id")}"
+    expect office.clerk.get(path).json_at("combination") == listed(office, [1])
+    if is_rejected { _ = office.clerk.post("{path}/reject", "") } else { set_clock("02 10:00") }
+    expect office.clerk.get(path).json_at("combination") == "[]"
+  })
+}
+
+test "a finish shows that it has sent back a window of its combination" with scenarios {
+  with_server(() => {
+    office = office_with_deadlines()
+    _ = office.propose("web", "02 15:00", "02 15:40")
+    early = office.approve(office.propose("web", "02 05:00", "02 07:00"))
+    set_clock("02 09:00")
+    _ = office.report("db", "02 08:00", "02 08:30")
+
+    finished = office.finish(early, "02 05:30")
+    expect finished.text_at("combination.0.status") == "pending"
+    expect finished.json_at("combination") == listed(office, [1])
+  })
+}
+
+test "an approval that races with a new window never covers it" with scenarios {
+  with_server(() => {
+    office = office_with_deadlines()
+    _ = office.propose("web", "02 10:00", "02 10:40")
+    crossing = office.propose("web", "02 15:00", "02 15:40")
+    replies = simulate(only: [], () => tasks.map_index(2, i => {
+      if i == 0 {
+        office.clerk.post("/windows/{crossing.text_at("id")}/approve", approval_of(crossing))
+      } else {
+        office.propose("web", "02 17:00", "02 17:20")
+      }
+    }))
+
+    // Whichever comes second waits for a clerk.
+    expect [office.status_of(crossing), office.status_of(replies[1])].sorted()
+      == ["booked", "pending"]
+  })
 }

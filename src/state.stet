@@ -85,6 +85,11 @@ pub data Window {
   events: List<Event>,
 }
 
+// A pending window expires at its start.
+pub fn Window.is_waiting(self, now: Moment) -> Bool {
+  @status == :pending and not @downtime.has_begun(now)
+}
+
 // An approval ends once its window is no longer booked.
 pub fn Window.unbooked(self, status: Status) -> Window {
   Window { ..self, status, approved: Frozen.of([]), combination: Frozen.of(Set()) }

@@ -176,6 +176,13 @@ fn lay_out(
   Timeline { name, service, days }
 }
 
+// As it would be if that window were booked. It has to be within the span that the timeline was
+// made around.
+pub fn Timeline.with_downtime(self, window: Downtime) -> Timeline {
+  down = @service.stopped_by(window.servers, window.span)
+  Timeline { ..self, days: @days.map(day => day.with_expected(parts_in(down, day.court.span))) }
+}
+
 fn combined(service: Service, all_downtime: [Downtime]) -> List<Span> {
   claim every minute: Int {
     covers(result, minute) == any_stops(all_downtime, service, minute)

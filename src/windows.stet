@@ -8,6 +8,7 @@ import server/http { Created, Reply, Request, Response, SignedIn }
 import server/saved_state { Tx }
 import server/verbs { Verbs }
 import ./access { Technician }
+import ./approvals { Terms, terms_of }
 import ./clock { CourtClock, minute_of }
 import ./deadlines { Extension }
 import ./downtime { DowntimeView, NewDowntime }
@@ -15,7 +16,6 @@ import ./listing { Wanted }
 import ./meaning { extends }
 import ./spans { Minute }
 import ./state { Action, database, Downtime, Event, longest_downtime, State, Window }
-import ./timelines { extensions_by }
 
 pub fn add_routes(edit router: http.Router<Text>) {
   router.read("GET /windows", list)
@@ -47,24 +47,23 @@ pub data WindowView is Json {
   summary: format.Flat<Summary>,
   deadlines_extended: Int,
   extensions: List<Extension>,
-  fingerprint: Text,  // A clerk sends this back to approve those extensions.
+  combination: List<Summary>,
+  fingerprint: Text,  // A clerk sends this back to approve those extensions, for those windows too.
   approved: List<Extension>,
   events: List<EventView>,
 }
 
-pub fn view(
-  state: State,
-  id: Str,
-  window: Window,
-  take extensions: List<Extension>,
-  now: Moment,
-) -> WindowView {
+pub fn view(state: State, id: Str, window: Window, terms: Terms, now: Moment) -> WindowView {
   clock = state.required_court().clock()
+  others = terms.combination
+    .map(other_id => (other_id, state.windows.get(other_id) else panic("no window is removed")))
+    .sorted_by(((other_id, other)) => (other.downtime.span.start, other_id))
   WindowView {
     summary: format.Flat(summary(clock, id, window, now)),
-    deadlines_extended: extensions.sum(each => each.count),
-    fingerprint: fingerprint(extensions),
-    extensions,
+    deadlines_extended: terms.extensions.sum(each => each.count),
+    extensions: terms.extensions,
+    combination: others.map(((other_id, other)) => summary(clock, other_id, other, now)),
+    fingerprint: fingerprint(terms.extensions, terms.combination),
     approved: window.approved,
     events: window.events.map(event => EventView {
       action: event.action,
@@ -74,8 +73,9 @@ pub fn view(
   }
 }
 
-pub fn fingerprint(extensions: List<Extension>) -> Text {
-  codec.hex(sha256.sha256(json.encode(extensions))[..12])
+pub fn fingerprint(extensions: List<Extension>, combination: Set<Text>) -> Text {
+  both = json.encode(extensions) + json.encode(combination.keys().sorted())
+  codec.hex(sha256.sha256(both)[..12])
 }
 
 pub fn event_by_author(tx: Tx, action: Action) -> Event {
@@ -102,7 +102,7 @@ fn show(_: SignedIn<Text>, request: Request, id: Str) -> WindowView {
   now = Clock.now()
   database.read(request, state => {
     window = error.found(state.windows.get(id))
-    view(state, id, window, extensions_by(state, window.downtime), now)
+    view(state, id, window, terms_of(state, window, now), now)
   })
 }
 
@@ -119,13 +119,18 @@ fn propose(technician: Technician, request: Request, new: NewDowntime) -> Respon
     }
 
     id = tx.new_id()
-    (window, extensions) = add(edit state, id, wanted, event_by_author(tx, :proposed))
-    Created(view(state, id, window, extensions, tx.now)).respond()
+    (window, terms) = add(edit state, id, wanted, event_by_author(tx, :proposed), tx.now)
+    Created(view(state, id, window, terms, tx.now)).respond()
   })
 }
 
-// Returns the new window, and what it would extend.
-fn add(edit state: State, id: Str, wanted: Downtime, proposal: Event) -> (Window, List<Extension>) {
+fn add(
+  edit state: State,
+  id: Str,
+  wanted: Downtime,
+  proposal: Event,
+  now: Moment,
+) -> (Window, Terms) {
   claim succeeds == ((old state).court is not none)
   claim if succeeds {
     state.windows.row(id) is some(saved)
@@ -139,14 +144,11 @@ fn add(edit state: State, id: Str, wanted: Downtime, proposal: Event) -> (Window
       == if any moved: Extension { extends(old state, wanted, moved) } { :pending } else { :booked }
   }
 
-  extensions = extensions_by(state, wanted)
-  prove if extensions.first() is some(moved) { extends(state, wanted, moved) }
-  window = Window {
-    downtime: wanted,
-    status: if extensions.is_empty() { :booked } else { :pending },
-    events: [proposal],
-  }
+  var window = Window { downtime: wanted, status: :pending, events: [proposal] }
+  terms = terms_of(state, window, now)
+  prove if terms.extensions.first() is some(moved) { extends(state, wanted, moved) }
+  if terms.extensions.is_empty() { window.status = :booked }
 
   state.windows.insert(id, window)
-  (window, extensions)
+  (window, terms)
 }

@@ -80,7 +80,7 @@ test "only a technician proposes, and only for the coming year" with scenarios {
 }
 
 // The proof of `book` only knows that the fingerprints match.
-test "a fingerprint changes with any part of any extension" {
+test "a fingerprint changes with any part of any extension, and with the combination" {
   monday = time.Date { year: 2027, month: 3, day: 1 }
   shown = Extension { service: "filing", due: monday, count: 5, revised_due: monday.with_day(3) }
   changed = each(
@@ -98,5 +98,7 @@ test "a fingerprint changes with any part of any extension" {
     [shown, changed],
     [changed, shown],
   ]
-  expect Set.of(lists.map(fingerprint)).size == lists.size
+  combinations: List<List<Text>> = [[], ["a"], ["b"], ["a", "b"], ["ab"]]
+  prints = lists.flat_map(list => combinations.map(ids => fingerprint(list, Set.of(ids))))
+  expect Set.of(prints).size == lists.size * combinations.size
 }

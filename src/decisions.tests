@@ -200,3 +200,15 @@ test "an approval that races with a new window never covers it" with scenarios {
       == ["booked", "pending"]
   })
 }
+
+test "repeating a finish records nothing" with scenarios {
+  with_server(() => {
+    office = office_a_week_before()
+    window = office.propose("db", "01 02:00", "01 04:00")
+    set_clock("01 03:10")
+    for (end, events) in [("01 03:00", 1), ("01 03:00", 1), ("01 02:50", 2)] {
+      finished = office.finish(window, end)
+      expect finished.status() == 200 and finished.body.count(`"finished"`) == events
+    }
+  })
+}

@@ -186,7 +186,13 @@ fn Pair.finish(edit self, at: Int, lasted: Length?, waits: Bool) {
   body = json.object().put("end", time_of(end)).finish()
   reply = @office.technician.post("{@path_of(at)}/finish", body)
   expect reply.status() == @model.finish(at, end)
-  expect reply.status() != 200 or reply.body == @office.clerk.get(@path_of(at)).body
+  if reply.status() != 200 { return }
+
+  // It's on record, even if the window ran to its booked end, and a repeat changes nothing.
+  expect reply.text_at("events.{reply.int_at("events.size") - 1}.action")
+    == if lasted is none { "canceled" } else { "finished" }
+  expect @office.technician.post("{@path_of(at)}/finish", body).body == reply.body
+  expect @office.clerk.get(@path_of(at)).body == reply.body
 }
 
 fn Pair.report(edit self, stop: Stop) {
@@ -606,6 +612,16 @@ test "it agrees once windows rely on each other" (opening: Opening, actions: Act
     with scenarios {
   set_time_limit(2m)
   play(opening.actions() + actions)
+}
+
+test "it agrees about a window that's finished at its start, early or on time, and then again"
+    with scenarios {
+  lengths: List<Length?> = [none, :half_hour, :hour]
+  play([
+    :propose(:web, 0, :ten, :hour),
+    :wait_and_finish(0, each(lengths)),
+    :wait_and_finish(0, each(lengths)),
+  ])
 }
 
 type Puts = List<(Limits, Servers?, Since, Bool)> where it.size <= 8

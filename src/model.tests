@@ -17,7 +17,13 @@ pub data Outage { stop: Stop, reported_at: Int }
 pub type Status = pending | booked | rejected | canceled
 
 // `covers` has the places of the other windows that those moves were approved for.
-pub data Window { stop: Stop, status: Status, approved: List<Move> = [], covers: List<Int> = [] }
+pub data Window {
+  stop: Stop,
+  status: Status,
+  approved: List<Move> = [],
+  covers: List<Int> = [],
+  is_finished_at_start: Bool = false,
+}
 
 // What a clerk is shown of a window: its moves, and the places of the windows in its combination.
 pub data Sight { moves: List<Move>, combination: List<Int> }
@@ -284,10 +290,11 @@ pub fn Model.cancel(edit self, at: Int) -> Int {
 
 pub fn Model.finish(edit self, at: Int, end: Int) -> Int {
   Window { stop, status, approved, .. } = @windows[at]
+  if @windows[at].is_finished_at_start and end == stop.start { return 200 }
   if status != :booked or stop.start > @now { return 409 }
   if end < stop.start or end > stop.end or end > @now { return 400 }
   if end == stop.start {
-    @windows[at] = Window { stop, status: :canceled }
+    @windows[at] = Window { stop, status: :canceled, is_finished_at_start: true }
     return 200
   }
 

@@ -46,6 +46,7 @@
   at its start cancels it. An overrun is reported as an outage. A window can't be moved or deleted.
 - Finishing a window narrows its approval to the deadlines that it still extends, and to the dates
   that they now land on.
+- Repeating a finish with the same end gets 200 and records nothing, even if it canceled the window.
 - A window that has begun is never sent back, whatever is entered afterward.
 - An outage can't start in the future. It counts until its `end`. Its minutes from its last report or
   correction on are estimated, and it has `is_estimate`, until a technician PUTs it at or after its

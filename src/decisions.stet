@@ -9,7 +9,7 @@ import ./approvals { Terms, terms_of }
 import ./clock { minute_of, Timestamp }
 import ./deadlines { Extension, narrowed }
 import ./meaning { extends }
-import ./spans { Span }
+import ./spans { Minute, Span }
 import ./state { Action, Event, database, Downtime, State, Window }
 import ./timelines { extensions_by }
 import ./windows { event_by_author, fingerprint }
@@ -107,11 +107,13 @@ data Ending is Json { end: Timestamp }
 fn finish(technician: Technician, request: Request, id: Str, ending: Ending) -> Response {
   database.write(request, technician.staff, (state, tx) => {
     var window = error.found(state.windows.get(id))
+    (booked, end) = (window.downtime.span, minute_of(ending.end))
+    if finished_at(window) == end { return reply(state, id, window, tx.now) }
+
     if window.status != :booked or not window.downtime.has_begun(tx.now) {
       fail error.conflict("only a booked window that has begun can be finished", code: "not_begun")
     }
 
-    (booked, end) = (window.downtime.span, minute_of(ending.end))
     if not booked.start <= end <= min(booked.end, minute_of(tx.now)) {
       fail downtime.bad_field("end", "must be inside the window, and not in the future")
     }
@@ -129,11 +131,26 @@ fn finish(technician: Technician, request: Request, id: Str, ending: Ending) -> 
   })
 }
 
+// The end that its last finish gave, if it has had one. Only a finish cancels a window that has
+// begun.
+fn finished_at(window: Window) -> Minute? {
+  (last, span) = (try window.events.last(), window.downtime.span)
+  match last.action {
+    :finished => span.end
+    :canceled if last.at >= span.start => span.start
+    else => none
+  }
+}
+
 fn save(edit state: State, tx: Tx, id: Str, take window: Window, action: Action) -> Response {
   window.events.push(event_by_author(tx, action))
   state.windows.put(id, window)
 
   // This follows every change anyway, but too late for a reply that shows other windows' statuses.
   if not window.combination.is_empty() { approvals.send_back_unapproved(edit state, tx.now) }
-  http.json_of(200, windows.view(state, id, window, terms_of(state, window, tx.now), tx.now))
+  reply(state, id, window, tx.now)
+}
+
+fn reply(state: State, id: Str, window: Window, now: Moment) -> Response {
+  http.json_of(200, windows.view(state, id, window, terms_of(state, window, now), now))
 }

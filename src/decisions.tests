@@ -212,3 +212,12 @@ test "repeating a finish records nothing" with scenarios {
     }
   })
 }
+
+test "a window that was canceled in time can't be finished" with scenarios {
+  with_server(() => {
+    office = open_office()
+    window = office.cancel(office.propose("db", "02 02:00", "02 04:00"))
+    set_clock("02 03:00")
+    expect office.finish(window, "02 02:00").text_at("error") == "not_begun"
+  })
+}

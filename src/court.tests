@@ -25,6 +25,7 @@ test "settings that make no sense are refused" with scenarios {
     mistakes: List<(Text, Text)> = [
       ("Sao_Paulo", "Atlantis"),
       ("06:00", "23:30"),
+      ("06:00", "06"),
       ("24:00", "24:30"),
       (":60", ":-1"),
       ("]}", "],\"closed_weekdays\":{whole_week}}"),

@@ -10,6 +10,18 @@ expect WallTime.read(each("", "6:30", "24:01", "23:60", "06:30:15", "06:30:00", 
 
 test "a wall time reads back" (wall: WallTime) { expect WallTime.read("{wall}") == wall }
 
+test "only HH:MM is read as a wall time" {
+  parts = ["", "6", "06", "24", "00", "006", "00.5", " 06", "+6"]
+  var texts = parts.map(part => "{part}")
+  for _ in 0..3 {
+    for text in texts {
+      if WallTime.read(text) is some(wall) { expect "{wall}" == text }
+    }
+
+    texts = texts.flat_map(text => parts.map(part => "{text}:{part}"))
+  }
+}
+
 expect shown_at("2027-03-01", "23:00") == "2027-03-01T23:00:00-03:00"
 expect shown_at("2027-03-01", "24:00") == "2027-03-02T00:00:00-03:00"
 

@@ -42,7 +42,7 @@ api $clerk GET /statements/$day
 ## Routes
 
 Bodies are JSON. Times are RFC 3339 in whole minutes, with any offset, and come back in the court's
-time zone. Dates are the court's. A failure is `{"error": CODE, "message": …}`. A write may carry an
+time zone. Dates are the court's, and a threshold's times are HH:MM. A failure is `{"error": CODE, "message": …}`. A write may carry an
 `Idempotency-Key` header, so that it's safe to repeat. A repeat gets the first reply, or 409
 `already_done` if that was over 1 MiB. No role includes another, and "staff" is all three.
 

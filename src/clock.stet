@@ -34,7 +34,8 @@ pub WallTime is FromText {
 
   fn read(text: Str) -> WallTime? {
     if text == "24:00" { return WallTime { minutes: minutes_a_day } }
-    time_of_day = try time.TimeOfDay.parse("{text}:00")
+    if text.size != "HH:MM".size { return none }  // `parse` would take seconds too.
+    time_of_day = try time.TimeOfDay.parse(text)
     WallTime { minutes: time_of_day.hour * 60 + time_of_day.minute }
   }
 }

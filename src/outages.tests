@@ -78,3 +78,25 @@ test "an outage is an estimate until it's sent again at or after its end" with s
     expect past.json_at("is_estimate") == "false"
   })
 }
+
+fn outage_between(start: Str, end: Str) -> Text {
+  json.object()
+    .put("servers", ["db"])
+    .put("start", start)
+    .put("end", end)
+    .put("reason", "a disk")
+    .finish()
+}
+
+test "an outage can't start before the court's 2000-01-01" with scenarios {
+  with_server(() => {
+    office = office_a_week_before()
+    too_early = outage_between("2000-01-01T00:00:00Z", "2000-01-01T01:00:00Z")
+    refused = office.technician.post("/outages", too_early)
+    expect refused.status() == 400 and refused.text_at("field") == "start"
+
+    earliest = outage_between("2000-01-01T00:00:00-02:00", "2000-01-01T01:00:00-02:00")
+    expect office.technician.post("/outages", earliest).status() == 201
+    expect office.clerk.get("/outages").int_at("outages.size") == 1
+  })
+}

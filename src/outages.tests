@@ -1,4 +1,5 @@
 import server/scenarios { move_clock }
+import ./clock { first_date }
 import ./scenes {
   at, downtime_of, office_a_week_before, open_office, set_clock, usual_court, with_server,
 }
@@ -98,5 +99,32 @@ test "an outage can't start before the court's 2000-01-01" with scenarios {
     earliest = outage_between("2000-01-01T00:00:00-02:00", "2000-01-01T01:00:00-02:00")
     expect office.technician.post("/outages", earliest).status() == 201
     expect office.clerk.get("/outages").int_at("outages.size") == 1
+  })
+}
+
+test "in any zone, an outage near 2000-01-01 is either refused or listed" with scenarios {
+  (zone, hours_behind) =
+    each(("Asia/Tokyo", -9), ("UTC", 0), ("America/Sao_Paulo", 2), ("Pacific/Honolulu", 10))
+  length = each(1m, 2h)
+  with_server(() => {
+    office = open_office()
+    expect office.admin.put("/court", usual_court.replace("America/Sao_Paulo", zone)).status()
+      == 200
+    corrected = office.report("db", "01 05:00", "01 06:00")
+
+    var saved = 1
+    for hour in 1..12 {
+      for offset in [-1m, 0m] {
+        start = first_date.start_of_day() + 1h * hour + offset
+        body = outage_between("{start}", "{start + length}")
+        reported = office.technician.post("/outages", body).status()
+        put = office.technician.put("/outages/{corrected}", body).status()
+        if reported == 201 { saved += 1 }
+        expect office.clerk.get("/outages").int_at("outages.size") == saved
+
+        is_too_early = 1h * hour + offset < 1h * hours_behind
+        expect (reported, put) == if is_too_early { (400, 400) } else { (201, 200) }
+      }
+    }
   })
 }

@@ -48,9 +48,9 @@
   that they now land on.
 - Repeating a finish with the same end gets 200 and records nothing, even if it canceled the window.
 - A window that has begun is never sent back, whatever is entered afterward.
-- An outage can't start in the future. It counts until its `end`. Its minutes from its last report or
-  correction on are estimated, and it has `is_estimate`, until a technician PUTs it at or after its
-  end, even with the same fields.
+- An outage can't start in the future, or before the court's 2000-01-01. It counts until its `end`.
+  Its minutes from its last report or correction on are estimated, and it has `is_estimate`, until a
+  technician PUTs it at or after its end, even with the same fields.
 - Outages need no clerk. A technician's word is enough, even for one that extends deadlines or excuses
   a window.
 - Rankings go by deadlines extended, then by minutes inside thresholds on open days, then by start.

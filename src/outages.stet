@@ -6,7 +6,7 @@ import server/http { Created, Reply, Request, Response, SignedIn }
 import server/saved_state { Tx }
 import server/verbs { Verbs }
 import ./access { Technician }
-import ./clock { CourtClock, minute_of }
+import ./clock { CourtClock, first_date, minute_of }
 import ./downtime { DowntimeView, NewDowntime }
 import ./listing { Wanted }
 import ./state { database, longest_downtime, Outage, State }
@@ -75,6 +75,11 @@ fn save(edit state: State, tx: Tx, id: Str, new: NewDowntime) -> OutageView {
 
   if not outage.downtime.has_begun(tx.now) {
     fail downtime.bad_field("start", "can't be in the future: propose a window instead")
+  }
+
+  // A Timestamp's range is in UTC, and the lists begin on the court's own first date.
+  if outage.downtime.span.start < clock.whole_day(first_date).start {
+    fail downtime.bad_field("start", "can't be before 2000-01-01 in the court's time zone")
   }
 
   state.outages.put(id, outage)

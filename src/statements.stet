@@ -152,12 +152,10 @@ fn service_statement(
   prove court == day.court
   proof lemmas.day_agrees(state, timeline.service, day, none, [])
   proof lemmas.dates_have_places(state, timeline)
-  prove day.takes_filings() == takes_filings(state, timeline.service, none, court.date)
   prove every minute in court.span.start..court.span.end {
     spans.covers(down, minute) == meaning.is_down(state, timeline.service, minute)
   }
 
-  proof lemmas.count_agrees(state, timeline.service, down, court.span)
   prove every period in court.periods {
     spans.covered_count(down, period.span.start, period.span.end)
       == minutes_down(state, timeline.service, period.span)

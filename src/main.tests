@@ -107,6 +107,9 @@ fn set_up_staff(name: Str) -> Customer {
     .put("end", soon + 30m)
     .put("reason", name)
   begun = office.technician.post("/windows", brief.finish()).text_at("id")
+
+  // This one is left for the search to finish.
+  _ = office.technician.post("/windows", brief.finish())
   move_clock(5m)
   _ = office.technician.post(
     "/windows/{begun}/finish",

@@ -96,11 +96,11 @@ Proved:
 - **Rule 6, in part.** Setting thresholds or servers from some minute on leaves what applied before
   that minute as it was (src/history.stet). Which minute a route passes is only tested.
 - **Rule 8.** A statement is marked as a forecast exactly while a day that it rests on isn't over, or
-  has an estimated minute that stops the service. Those days are its own, and the open ones that the
+  has an estimated minute that stops a service. Those days are its own, and the open ones that this
   service's listed deadlines move off or pass over. One that isn't a forecast has the right minutes
   and revised deadlines whichever of the estimated minutes never happened (src/statements.stet).
 - **Rule 9, in part.** Without `replace_later`, new thresholds or servers keep every change that hasn't
-  begun, apart from one at their own `since`. They're refused just when one begins after that, and
+  begun, apart from one at their own `since`. They're refused just when such a change is later, and
   then nothing changes (src/history.stet). The times and flag that a route passes are only tested.
 
 Where the proofs stop:

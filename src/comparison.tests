@@ -624,6 +624,16 @@ test "it agrees about a window that's finished at its start, early or on time, a
   ])
 }
 
+test "it agrees that a repeated finish narrows an approval no further" with scenarios {
+  play([
+    :propose_and_approve(:web, 0, :half_past, :hours),
+    :propose_and_approve(:web, 0, :late, :whole_day),
+    :wait_and_finish(0, :half_hour),
+    :set_policy(:overlapping, :long_weekend, none, replaces: false),
+    :wait_and_finish(0, :half_hour),
+  ])
+}
+
 type Puts = List<(Limits, Servers?, Since, Bool)> where it.size <= 8
 
 test "it agrees about settings that are scheduled over each other" (puts: Puts) with scenarios {

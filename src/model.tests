@@ -22,7 +22,7 @@ pub data Window {
   status: Status,
   approved: List<Move> = [],
   covers: List<Int> = [],
-  is_finished_at_start: Bool = false,
+  finished_at: Int? = none,  // the end that its last finish gave
 }
 
 // What a clerk is shown of a window: its moves, and the places of the windows in its combination.
@@ -290,15 +290,16 @@ pub fn Model.cancel(edit self, at: Int) -> Int {
 
 pub fn Model.finish(edit self, at: Int, end: Int) -> Int {
   Window { stop, status, approved, .. } = @windows[at]
-  if @windows[at].is_finished_at_start and end == stop.start { return 200 }
+  if @windows[at].finished_at == end { return 200 }
   if status != :booked or stop.start > @now { return 409 }
   if end < stop.start or end > stop.end or end > @now { return 400 }
   if end == stop.start {
-    @windows[at] = Window { stop, status: :canceled, is_finished_at_start: true }
+    @windows[at] = Window { stop, status: :canceled, finished_at: end }
     return 200
   }
 
   @windows[at].stop.end = end
+  @windows[at].finished_at = end
   left = @moves_by(@windows[at].stop)
   @windows[at].approved = approved.filter_map(given => {
     move = try left.first_where(each => (each.service, each.due) == (given.service, given.due))

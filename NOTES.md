@@ -4,8 +4,8 @@
 1. A minute of downtime is counted once, however many outages and windows overlap in it.
 2. No window is booked to extend a deadline without a clerk's approval, even if it crosses a
    threshold only together with other windows or outages.
-3. An extended deadline never lands on a closed or a disrupted day. It lands on the first day that's
-   neither, and never before its due date. More downtime never brings it forward.
+3. An extended deadline never lands on a closed, a disrupted or a protected day. It lands on the first
+   day that's none of those, and never before its due date. More downtime never brings it forward.
 4. Only a clerk approves a window, and only for the extensions that they were shown. An approval
    never covers a window that the clerk wasn't shown.
 5. Only an administrator changes the thresholds, holidays, services and deadline counts.
@@ -13,6 +13,10 @@
 7. Whatever the service has acknowledged is still there after a crash.
 8. A statement that isn't a forecast would read the same if no estimated minute had happened.
 9. A change that's scheduled for later is never lost unless the administrator says so.
+10. A certificate says just what the clerk was shown, is never a forecast, and never changes or
+    disappears. Only a clerk issues one, and their numbers run from 1 without gaps.
+11. No deadline ever lands earlier than a certificate said, whatever anyone enters afterward.
+12. No version of an outage is lost.
 
 ## Other rules
 - One stopped server stops its service. There's no notion of a spare, so list only the servers that a
@@ -51,6 +55,10 @@
 - An outage can't start in the future, or before the court's 2000-01-01. It counts until its `end`.
   Its minutes from its last report or correction on are estimated, and it has `is_estimate`, until a
   technician PUTs it at or after its end, even with the same fields.
+- An outage has an event for its report, for every PUT, even of the same fields, and for its deletion.
+  One that was saved before events were kept begins with `reported`, from its last report.
+- A deleted outage is withdrawn for good. It stays readable, but is neither downtime nor an estimate,
+  and a PUT or DELETE of it gets 404. `reported_by` is whoever last reported or corrected an outage.
 - Outages need no clerk. A technician's word is enough, even for one that extends deadlines or excuses
   a window.
 - Rankings go by deadlines extended, then by minutes inside thresholds on open days, then by start.
@@ -60,8 +68,24 @@
 - A statement is also a forecast while an estimated minute stops a service on its own day, open or
   closed, or on any open day that one of that service's listed deadlines moves off or passes over.
   That holds even if confirmed downtime is enough.
-- A statement is worked out from the records each time, and no copy is kept. So correcting or deleting
-  an outage, or finishing a past window, changes it, however long ago it was taken.
+- A statement is worked out from the records each time. So correcting or deleting an outage, or
+  finishing a past window, changes it, however long ago it was taken. A certificate is a copy of its
+  `date`, `is_closed` and `services`, which are also what its fingerprint stands for.
+- For each service in it, a certificate protects its own day, if it calls that closed or disrupted,
+  and every day that one of the service's listed deadlines moves off or passes over. That lasts for
+  good, even after a correction, and even for a holiday that's still to come.
+- A protected day counts as closed for that service in deciding where its deadlines land, what a
+  window or a slot extends, and which statements are forecasts. Unavailable minutes, `is_closed`,
+  `is_disrupted` and the rankings' counted minutes follow the records alone. `is_protected` is true
+  just when the day is protected but is neither closed nor disrupted.
+- A certificate fixes no counts. If one is set to 0 afterward, statements stop listing those deadlines,
+  though their days stay protected.
+- A date's newest certificate is outdated while that date's statement, forecast or not, differs from
+  it in `is_closed` or `services`. A service that was added since counts only if it has unavailable
+  minutes or revised deadlines in that statement.
+- Issuing gets 409 `is_forecast`, or else 409 `stale`, before anything else is looked at. If the date's
+  newest certificate isn't outdated, it gets 200 with that one, and saves nothing. If it is, the
+  correction needs a `reason`, which can't be all spaces. Otherwise `reason` is ignored, whatever it is.
 - New thresholds or servers apply from `since`, or else from now. A day is judged by the thresholds
   and working week in force as it ends. The first thresholds apply to all earlier time, and so do a
   new service's servers if it has no `since`.
@@ -71,11 +95,12 @@
   aren't listed, and don't hold up a later PUT.
 - A service is retired by giving it no servers, and still counts toward the 50. Downtime can only name
   a server that is, was or will be behind some service. Names are lower case.
-- The time zone can't change once there's an outage or a window.
+- The time zone can't change once there's an outage, even a withdrawn one, a window or a certificate.
 - A deadline can land on a date that the clocks skipped altogether, as Samoa's did 2011-12-30.
 - The administrator chooses each person's first password, and so could sign in as a clerk. Another
   administrator is added by starting the server with a new `ADMIN_NAME`, and none can be removed.
 - Sizes: 50 services of 32 servers, 8 thresholds, 200 changes each to the thresholds and to a
-  service, 5,000 holidays, 100,000 outages and 100,000 windows, of which 500 may be upcoming. An
-  outage, a window or a search for slots spans at most 31 days, and a search tries at most 1,500. A
-  window starts within 366 days. Dates are in the years 2000 to 2199.
+  service, 5,000 holidays, 10,000 certificates, 100,000 outages with the withdrawn ones, and 100,000
+  windows, of which 500 may be upcoming. An outage takes 200 PUTs, and can still be deleted after
+  them. An outage, a window or a search for slots spans at most 31 days, and a search tries at most
+  1,500. A window starts within 366 days. Dates are in the years 2000 to 2199.

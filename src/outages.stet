@@ -13,6 +13,7 @@ import ./state { database, longest_downtime, Outage, State }
 
 pub fn add_routes(edit router: http.Router<Text>) {
   router.read("GET /outages", list)
+  router.read("GET /outages/:id", show)
   router.write("POST /outages", report)
   router.write("PUT /outages/:id", correct)
   router.write("DELETE /outages/:id", withdraw)
@@ -49,6 +50,39 @@ fn list(_: SignedIn<Text>, request: Request, wanted: Wanted) -> OutageList {
   })
 }
 
+type OutageAction = reported | corrected
+
+data EventView is Json {
+  action: OutageAction,
+  at: Text,
+  by: Text,
+  downtime: format.Flat<DowntimeView>,
+}
+
+data OutageHistory is Json { outage: format.Flat<OutageView>, events: List<EventView> }
+
+fn events_of(clock: CourtClock, outage: Outage) -> List<EventView> {
+  var events = List<EventView>()
+  for place, version in outage.reports() {
+    events.push(EventView {
+      action: if place == 0 { :reported } else { :corrected },
+      at: clock.show(version.at),
+      by: version.by.name,
+      downtime: format.Flat(downtime.view(clock, version.downtime)),
+    })
+  }
+
+  events
+}
+
+fn show(_: SignedIn<Text>, request: Request, id: Str) -> OutageHistory {
+  database.read(request, state => {
+    outage = error.found(state.outages.get(id))
+    clock = state.required_court().clock()
+    OutageHistory { outage: format.Flat(view(clock, id, outage)), events: events_of(clock, outage) }
+  })
+}
+
 fn report(technician: Technician, request: Request, new: NewDowntime) -> Response {
   database.write(request, technician.staff, (state, tx) => {
     id = tx.new_id()
@@ -71,6 +105,7 @@ fn save(edit state: State, tx: Tx, id: Str, new: NewDowntime) -> OutageView {
     downtime: new.checked(state),
     reported_by: downtime.author(tx),
     reported_at: minute_of(tx.now),
+    earlier: Frozen.of(state.outages.get(id)?.reports() else []),
   }
 
   if not outage.downtime.has_begun(tx.now) {

@@ -1,3 +1,4 @@
+import tasks
 import server/scenarios { move_clock }
 import ./clock { first_date }
 import ./scenes {
@@ -126,5 +127,46 @@ test "in any zone, an outage near 2000-01-01 is either refused or listed" with s
         expect (reported, put) == if is_too_early { (400, 400) } else { (201, 200) }
       }
     }
+  })
+}
+
+// The JSON of an event that leaves db out from Monday at 10:00 to `end`.
+fn event(action: Str, when: Str, by: Str, end: Str) -> Text {
+  head = json.object().put("action", action).put("at", at(when)).put("by", by).finish()
+  "{head.trim_suffix("}")},{downtime_of("db", "01 10:00", end).trim_prefix("\{")}"
+}
+
+test "every PUT of an outage is an event, even with the same fields, up to 200" with scenarios {
+  with_server(() => {
+    office = office_a_week_before()
+    set_clock("01 12:00")
+    id = office.report("db", "01 10:00", "01 12:00")
+    set_clock("01 12:30")
+    expect office.correct(id, "db", "01 10:00", "01 09:00").status() == 400
+    for _ in 0..200 {
+      expect office.correct(id, "db", "01 10:00", "01 11:00").status() == 200
+    }
+
+    expect office.correct(id, "db", "01 10:00", "01 10:30").status() == 409
+
+    shown = office.clerk.get("/outages/{id}")
+    expect shown.text_at("end") == at("01 11:00") and shown.int_at("events.size") == 201
+    expect shown.json_at("events.0") == event("reported", "01 12:00", "tiago", "01 12:00")
+    expect shown.json_at("events.200") == event("corrected", "01 12:30", "tiago", "01 11:00")
+    expect office.clerk.get("/outages/unknown").status() == 404
+  })
+}
+
+test "corrections that come at the same time are all kept" with scenarios {
+  with_server(() => {
+    office = office_a_week_before()
+    set_clock("01 12:00")
+    id = office.report("db", "01 10:00", "01 12:00")
+    _ = tasks.map_index(3, i => office.correct(id, "db", "01 10:00", "01 11:0{i}"))
+
+    shown = office.clerk.get("/outages/{id}")
+    expect List.filled_by(3, i => shown.text_at("events.{i + 1}.end")).sorted()
+      == List.filled_by(3, i => at("01 11:0{i}"))
+    expect shown.text_at("end") == shown.text_at("events.3.end")
   })
 }

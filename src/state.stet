@@ -51,7 +51,21 @@ pub fn Downtime.has_begun(self, now: Moment) -> Bool { @span.start * 60 <= now.s
 // The name is kept too, since the account may be removed.
 pub data Person { id: Text, name: Text }
 
-pub data Outage { downtime: Downtime, reported_by: Person, reported_at: Minute }
+// One version of an outage.
+pub data Report { downtime: Downtime, by: Person, at: Minute }
+
+// The first three fields are its last report.
+pub data Outage {
+  downtime: Downtime,
+  reported_by: Person,
+  reported_at: Minute,
+  earlier: Frozen<List<Report>> = Frozen.of([]),
+}
+
+// Every version, oldest first.
+pub fn Outage.reports(self) -> List<Report> {
+  @earlier.value + [Report { downtime: @downtime, by: @reported_by, at: @reported_at }]
+}
 
 // The part that had passed when it was last reported.
 pub fn Outage.confirmed(self) -> Downtime? {
@@ -248,6 +262,10 @@ pub State is saved_state.Stored {
       tx.role == Role.technician.number or after.has_same_outages(before),
     )
 
+    has_every_version =
+      outages.all_changes(before.outages, (_, was, row) => keeps_history(was, row))
+    tx.guard_rule("no version of an outage is lost", has_every_version)
+
     allowed_steps =
       windows.all_changes(before.windows, (_, was, window) => is_allowed_step(tx.role, was, window))
     tx.guard_rule("a window changes only as its author's role allows", allowed_steps)
@@ -274,6 +292,12 @@ pub State is saved_state.Stored {
       "there are at most 100,000 outages",
       outages.size() <= 100_000,
       message: "There are too many outages.",
+    )
+
+    tx.guard_rule(
+      "an outage is corrected at most 200 times",
+      outages.all_new_values(before.outages, outage => outage.earlier.size, size => size <= 200),
+      message: "That outage has been corrected too many times.",
     )
 
     tx.guard_rule(
@@ -310,6 +334,13 @@ pub State is saved_state.Stored {
       message: "There are too many holidays.",
     )
   }
+}
+
+// A change to an outage adds one version, after all that it had.
+fn keeps_history(old_row: Outage?, new_row: Outage?) -> Bool {
+  was = old_row else return true
+  outage = new_row else return true
+  outage.earlier.value == was.reports()
 }
 
 // `old_row` is none for a new window, and `new_row` for one that's removed.

@@ -31,6 +31,14 @@ fn a_court() -> Court {
   }
 }
 
+fn an_outage() -> Outage {
+  Outage {
+    downtime: an_hour(),
+    reported_by: Person { id: "someone", name: "tiago" },
+    reported_at: 0,
+  }
+}
+
 fn a_window(status: Status) -> Window { Window { downtime: an_hour(), status, events: [] } }
 
 // A booked window, approved to move that many of Monday's deadlines to that day of the month.
@@ -39,13 +47,14 @@ fn an_approved_window(count: Int = 5, revised: Int = 3) -> Window {
   Window { ..a_window(:booked), approved: Frozen.of([extension]) }
 }
 
-// Whether someone in that role may make the edit, to a State with a pending, a booked and an
-// approved window.
+// Whether someone in that role may make the edit, to a State with an outage, and a pending, a
+// booked and an approved window.
 fn is_allowed(role: Role, make_edit: fn(edit State)) -> Bool {
   var before = State { court: a_court() }
   before.services.put("0", Service { servers: History { first: web_only() } })
   for status in [Status.pending, :booked] { before.windows.put(status.name, a_window(status)) }
   before.windows.put("approved", an_approved_window())
+  before.outages.put("reported", an_outage())
   var after = copy before, tx = saved_state.fake_tx("someone", Moment.epoch(), role.number)
   make_edit(edit after)
   saved_state.run_rules(before, after, edit tx)
@@ -73,14 +82,16 @@ test "only an administrator sets up the court" {
 }
 
 test "only a technician reports outages and proposes windows" {
-  outage = Outage {
-    downtime: an_hour(),
-    reported_by: Person { id: "someone", name: "tiago" },
-    reported_at: 0,
-  }
-
-  expect who_may(state => state.outages.put("new", outage)) == [:technician]
+  expect who_may(state => state.outages.put("new", an_outage())) == [:technician]
   expect who_may(state => state.windows.put("new", a_window(:pending))) == [:technician]
+}
+
+test "an outage is corrected only by adding a version" {
+  corrected = Outage { ..an_outage(), downtime: an_hour(start: 5) }
+  expect who_may(state => state.outages.put("reported", corrected)).is_empty()
+
+  with_history = Outage { ..corrected, earlier: Frozen.of(an_outage().reports()) }
+  expect who_may(state => state.outages.put("reported", with_history)) == [:technician]
 }
 
 test "only a clerk books a pending window, or adds to what's approved" {

@@ -21,10 +21,13 @@ pub spec fn stops(downtime: Downtime, service: Service, minute: Int) -> Bool {
     and service.servers.at(minute).has_any(downtime.servers)
 }
 
-// Whether an outage or a booked window has the service down.
+// Whether an outage or a booked window has the service down. Here and below, a withdrawn outage
+// counts for nothing.
 pub spec fn is_down(state: State, service: Service, minute: Int) -> Bool {
   (any id: Text {
-    state.outages.row(id) is some(outage) and stops(outage.downtime, service, minute)
+    state.outages.row(id) is some(outage)
+      and outage.withdrawal is none
+      and stops(outage.downtime, service, minute)
   })
     or any id: Text {
       state.windows.row(id) is some(window)
@@ -37,6 +40,7 @@ pub spec fn is_down(state: State, service: Service, minute: Int) -> Bool {
 pub spec fn was_down(state: State, service: Service, minute: Int) -> Bool {
   any id: Text {
     state.outages.row(id) is some(outage)
+      and outage.withdrawal is none
       and stops(outage.downtime, service, minute)
       and minute < outage.reported_at
   }
@@ -46,6 +50,7 @@ pub spec fn was_down(state: State, service: Service, minute: Int) -> Bool {
 pub spec fn is_estimated(state: State, service: Service, minute: Int) -> Bool {
   any id: Text {
     state.outages.row(id) is some(outage)
+      and outage.withdrawal is none
       and stops(outage.downtime, service, minute)
       and minute >= outage.reported_at
   }

@@ -9,7 +9,7 @@ import ./access { Technician }
 import ./clock { CourtClock, first_date, minute_of }
 import ./downtime { DowntimeView, NewDowntime }
 import ./listing { Wanted }
-import ./state { database, longest_downtime, Outage, State }
+import ./state { database, longest_downtime, Outage, Report, State, Withdrawal }
 
 pub fn add_routes(edit router: http.Router<Text>) {
   router.read("GET /outages", list)
@@ -23,6 +23,7 @@ data OutageView is Json {
   id: Text,
   downtime: format.Flat<DowntimeView>,
   is_estimate: Bool,
+  is_withdrawn: Bool,
   reported_by: Text,
 }
 
@@ -32,17 +33,25 @@ fn view(clock: CourtClock, id: Str, outage: Outage) -> OutageView {
   OutageView {
     id,
     downtime: format.Flat(downtime.view(clock, outage.downtime)),
-    is_estimate: outage.estimated() is not none,
+    is_estimate: not outage.is_withdrawn() and outage.estimated() is not none,
+    is_withdrawn: outage.is_withdrawn(),
     reported_by: outage.reported_by.name,
   }
 }
 
-fn list(_: SignedIn<Text>, request: Request, wanted: Wanted) -> OutageList {
+data Filter is http.Query { withdrawn: Bool = false }
+
+fn list(_: SignedIn<Text>, request: Request, wanted: Wanted, filter: Filter) -> OutageList {
   database.read(request, state => {
     clock = state.required_court().clock()
     from = clock.whole_day(wanted.from).start
-    rows = state.outages.all_by(it => it.start).from(from - longest_downtime)
-    page = rows.page(wanted.cursor, wanted.limit, (id, outage) => {
+    rows = if filter.withdrawn {
+      state.outages.all_by(it => it.withdrawn_start)
+    } else {
+      state.outages.all_by(it => it.start)
+    }
+
+    page = rows.from(from - longest_downtime).page(wanted.cursor, wanted.limit, (id, outage) => {
       if outage.downtime.span.end > from { view(clock, id, outage) } else { none }
     })
 
@@ -50,7 +59,7 @@ fn list(_: SignedIn<Text>, request: Request, wanted: Wanted) -> OutageList {
   })
 }
 
-type OutageAction = reported | corrected
+type OutageAction = reported | corrected | withdrawn
 
 data EventView is Json {
   action: OutageAction,
@@ -61,15 +70,23 @@ data EventView is Json {
 
 data OutageHistory is Json { outage: format.Flat<OutageView>, events: List<EventView> }
 
+fn event_view(clock: CourtClock, action: OutageAction, version: Report) -> EventView {
+  EventView {
+    action,
+    at: clock.show(version.at),
+    by: version.by.name,
+    downtime: format.Flat(downtime.view(clock, version.downtime)),
+  }
+}
+
 fn events_of(clock: CourtClock, outage: Outage) -> List<EventView> {
   var events = List<EventView>()
   for place, version in outage.reports() {
-    events.push(EventView {
-      action: if place == 0 { :reported } else { :corrected },
-      at: clock.show(version.at),
-      by: version.by.name,
-      downtime: format.Flat(downtime.view(clock, version.downtime)),
-    })
+    events.push(event_view(clock, if place == 0 { :reported } else { :corrected }, version))
+  }
+
+  if outage.withdrawal is some(Withdrawal { by, at }) {
+    events.push(event_view(clock, :withdrawn, Report { downtime: outage.downtime, by, at }))
   }
 
   events
@@ -86,26 +103,38 @@ fn show(_: SignedIn<Text>, request: Request, id: Str) -> OutageHistory {
 fn report(technician: Technician, request: Request, new: NewDowntime) -> Response {
   database.write(request, technician.staff, (state, tx) => {
     id = tx.new_id()
-    Created(save(edit state, tx, id, new)).respond()
+    Created(save(edit state, tx, id, new, earlier: [])).respond()
   })
 }
 
 fn correct(technician: Technician, request: Request, id: Str, new: NewDowntime) -> Response {
   database.write(request, technician.staff, (state, tx) => {
-    if not state.outages.has(id) { fail error.not_found() }
-    http.json_of(200, save(edit state, tx, id, new))
+    earlier = standing_outage(state, id).reports()
+    http.json_of(200, save(edit state, tx, id, new, earlier))
   })
+}
+
+fn standing_outage(state: State, id: Str) -> Outage {
+  outage = error.found(state.outages.get(id))
+  if outage.is_withdrawn() { fail error.not_found() }
+  outage
 }
 
 // The end may be in the future, as an estimate. The start may not, or maintenance could be entered
 // as an outage to get around the clerks.
-fn save(edit state: State, tx: Tx, id: Str, new: NewDowntime) -> OutageView {
+fn save(
+  edit state: State,
+  tx: Tx,
+  id: Str,
+  new: NewDowntime,
+  take earlier: List<Report>,
+) -> OutageView {
   clock = state.required_court().clock()
   outage = Outage {
     downtime: new.checked(state),
     reported_by: downtime.author(tx),
     reported_at: minute_of(tx.now),
-    earlier: Frozen.of(state.outages.get(id)?.reports() else []),
+    earlier: Frozen.of(earlier),
   }
 
   if not outage.downtime.has_begun(tx.now) {
@@ -122,9 +151,10 @@ fn save(edit state: State, tx: Tx, id: Str, new: NewDowntime) -> OutageView {
 }
 
 fn withdraw(technician: Technician, request: Request, id: Str) -> Response {
-  database.write(request, technician.staff, (state, _) => {
-    if not state.outages.has(id) { fail error.not_found() }
-    state.outages.remove(id)
+  database.write(request, technician.staff, (state, tx) => {
+    var outage = standing_outage(state, id)
+    outage.withdrawal = Withdrawal { by: downtime.author(tx), at: minute_of(tx.now) }
+    state.outages.put(id, outage)
     http.empty(204)
   })
 }

@@ -1,8 +1,8 @@
 import tasks
-import server/scenarios { move_clock }
+import server/scenarios { kill, move_clock, start }
 import ./clock { first_date }
 import ./scenes {
-  at, downtime_of, office_a_week_before, open_office, set_clock, usual_court, with_server,
+  at, downtime_of, hire, office_a_week_before, open_office, set_clock, usual_court, with_server,
 }
 
 test "an outage is reported, corrected and withdrawn" with scenarios {
@@ -58,7 +58,9 @@ test "the time zone can be corrected until there's downtime" with scenarios {
   with_server(() => {
     office = open_office()
     expect office.admin.put("/court", usual_court.replace("Sao_Paulo", "Manaus")).status() == 200
-    _ = office.report("web", "01 05:00", "01 06:00")
+    id = office.report("web", "01 05:00", "01 06:00")
+    expect office.admin.put("/court", usual_court).status() == 409
+    expect office.technician.delete("/outages/{id}").status() == 204
     expect office.admin.put("/court", usual_court).status() == 409
   })
 }
@@ -154,6 +156,7 @@ test "every PUT of an outage is an event, even with the same fields, up to 200" 
     expect shown.json_at("events.0") == event("reported", "01 12:00", "tiago", "01 12:00")
     expect shown.json_at("events.200") == event("corrected", "01 12:30", "tiago", "01 11:00")
     expect office.clerk.get("/outages/unknown").status() == 404
+    expect office.technician.delete("/outages/{id}").status() == 204
   })
 }
 
@@ -168,5 +171,62 @@ test "corrections that come at the same time are all kept" with scenarios {
     expect List.filled_by(3, i => shown.text_at("events.{i + 1}.end")).sorted()
       == List.filled_by(3, i => at("01 11:0{i}"))
     expect shown.text_at("end") == shown.text_at("events.3.end")
+  })
+}
+
+test "a deleted outage stays readable, with who changed what, and is no longer downtime"
+    with scenarios {
+  with_server(() => {
+    office = office_a_week_before()
+    other = hire(office.admin, "teresa", "technician")
+    set_clock("01 10:10")
+    id = office.report("db", "01 10:00", "01 12:00")
+    set_clock("01 11:00")
+    expect office.correct(id, "db", "01 10:00", "01 10:30").json_at("is_withdrawn") == "false"
+    set_clock("01 11:05")
+    expect other.delete("/outages/{id}").status() == 204
+    kill()
+    start([])
+
+    expect office.correct(id, "db", "01 10:00", "01 10:30").status() == 404
+    expect other.delete("/outages/{id}").status() == 404
+    shown = office.clerk.get("/outages/{id}")
+    events = [
+      event("reported", "01 10:10", "tiago", "01 12:00"),
+      event("corrected", "01 11:00", "tiago", "01 10:30"),
+      event("withdrawn", "01 11:05", "teresa", "01 10:30"),
+    ]
+
+    expect shown.json_at("is_withdrawn") == "true"
+    expect shown.json_at("events") == "[{events.join(",")}]"
+    expect office.clerk.get("/outages").json_at("outages") == "[]"
+    expect office.clerk.get("/outages?withdrawn=true").text_at("outages.0.id") == id
+    expect office.statement("01").int_at("services.0.unavailable_minutes") == 0
+  })
+}
+
+test "withdrawn outages aren't estimates, and are listed apart, in pages" with scenarios {
+  with_server(() => {
+    office = office_a_week_before()
+    set_clock("02 10:10")
+    ids = [("01 09:00", "01 10:00"), ("02 09:00", "02 09:30"), ("02 10:00", "02 12:00")].map(
+      ((from, to)) => office.report("db", from, to)
+    )
+    for id in [ids[0], ids[2]] {
+      expect office.technician.delete("/outages/{id}").status() == 204
+    }
+
+    set_clock("03 09:00")
+    expect not office.is_forecast("02")
+
+    standing = office.clerk.get(each("/outages", "/outages?withdrawn=false"))
+    expect standing.int_at("outages.size") == 1 and standing.text_at("outages.0.id") == ids[1]
+
+    first = office.clerk.get("/outages?withdrawn=true&limit=1")
+    rest = office.clerk.get("/outages?withdrawn=true&cursor={first.text_at("next")}")
+    expect first.text_at("outages.0.id") == ids[0]
+    expect rest.int_at("outages.size") == 1 and rest.text_at("outages.0.id") == ids[2]
+    expect rest.json_at("outages.0.is_estimate") == "false"
+    expect office.clerk.get("/outages?withdrawn=true&from=2027-03-02").body == rest.body
   })
 }

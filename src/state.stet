@@ -54,13 +54,18 @@ pub data Person { id: Text, name: Text }
 // One version of an outage.
 pub data Report { downtime: Downtime, by: Person, at: Minute }
 
-// The first three fields are its last report.
+pub data Withdrawal { by: Person, at: Minute }
+
+// The first three fields are its last report. It's downtime only until it's withdrawn.
 pub data Outage {
   downtime: Downtime,
   reported_by: Person,
   reported_at: Minute,
   earlier: Frozen<List<Report>> = Frozen.of([]),
+  withdrawal: Withdrawal? = none,
 }
+
+pub fn Outage.is_withdrawn(self) -> Bool { @withdrawal is not none }
 
 // Every version, oldest first.
 pub fn Outage.reports(self) -> List<Report> {
@@ -77,10 +82,14 @@ pub fn Outage.estimated(self) -> Downtime? {
   Downtime { ..@downtime, span: try @downtime.span.part_from(@reported_at) }
 }
 
-pub data OutageIndexes { start: store.Index<Int> }
+// Each outage is in just one of these.
+pub data OutageIndexes { start: store.Index<Int>, withdrawn_start: store.Index<Int> }
 
 pub OutageIndexes is store.Indexes<Text, Outage> {
-  fn add_keys(edit self, _id: Text, outage: Outage) { @start.add(outage.downtime.span.start) }
+  fn add_keys(edit self, _id: Text, outage: Outage) {
+    start = outage.downtime.span.start
+    if outage.is_withdrawn() { @withdrawn_start.add(start) } else { @start.add(start) }
+  }
 }
 
 // Only a booked window is downtime. A pending one is waiting for a clerk.
@@ -135,19 +144,22 @@ pub fn State.required_court(self) -> read Court {
   @court else fail error.conflict("an administrator has to PUT /court first", code: "not_set_up")
 }
 
-// The outages that overlap `span`, with their ids.
+// The outages that overlap `span` and aren't withdrawn, with their ids.
 pub fn State.outages_in(self, span: Span) -> List<(Text, Outage)> {
   claim every (id, outage) in result { @outages.row(id) is some(row) and identical(row, outage) }
   claim every id: Text {
     if @outages.row(id) is some(outage) {
-      result.any(each => each.0 == id) == outage.downtime.span.overlaps(span)
+      result.any(each => each.0 == id)
+        == (not outage.is_withdrawn() and outage.downtime.span.overlaps(span))
     }
   }
 
   var found =
     @outages.all_by(it => it.start).after(span.start - longest_downtime).before(span.end).to_list()
   prove every id: Text {
-    if @outages.row(id) is some(outage) and outage.downtime.span.overlaps(span) {
+    if @outages.row(id) is some(outage)
+        and not outage.is_withdrawn()
+        and outage.downtime.span.overlaps(span) {
       found.map(row => row.0).has(id)
     }
   }
@@ -336,10 +348,16 @@ pub State is saved_state.Stored {
   }
 }
 
-// A change to an outage adds one version, after all that it had.
+// An outage is never removed. A change adds one version after all that it had, or else withdraws
+// it, which is final.
 fn keeps_history(old_row: Outage?, new_row: Outage?) -> Bool {
+  outage = new_row else return false
   was = old_row else return true
-  outage = new_row else return true
+  if was.is_withdrawn() { return false }
+  if outage.is_withdrawn() {
+    return outage == Outage { ..was, withdrawal: outage.withdrawal }
+  }
+
   outage.earlier.value == was.reports()
 }
 

@@ -39,6 +39,10 @@ fn an_outage() -> Outage {
   }
 }
 
+fn a_withdrawn_outage() -> Outage {
+  Outage { ..an_outage(), withdrawal: Withdrawal { by: an_outage().reported_by, at: 9 } }
+}
+
 fn a_window(status: Status) -> Window { Window { downtime: an_hour(), status, events: [] } }
 
 // A booked window, approved to move that many of Monday's deadlines to that day of the month.
@@ -47,14 +51,15 @@ fn an_approved_window(count: Int = 5, revised: Int = 3) -> Window {
   Window { ..a_window(:booked), approved: Frozen.of([extension]) }
 }
 
-// Whether someone in that role may make the edit, to a State with an outage, and a pending, a
-// booked and an approved window.
+// Whether someone in that role may make the edit, to a State with a reported and a withdrawn
+// outage, and a pending, a booked and an approved window.
 fn is_allowed(role: Role, make_edit: fn(edit State)) -> Bool {
   var before = State { court: a_court() }
   before.services.put("0", Service { servers: History { first: web_only() } })
   for status in [Status.pending, :booked] { before.windows.put(status.name, a_window(status)) }
   before.windows.put("approved", an_approved_window())
   before.outages.put("reported", an_outage())
+  before.outages.put("withdrawn", a_withdrawn_outage())
   var after = copy before, tx = saved_state.fake_tx("someone", Moment.epoch(), role.number)
   make_edit(edit after)
   saved_state.run_rules(before, after, edit tx)
@@ -92,6 +97,16 @@ test "an outage is corrected only by adding a version" {
 
   with_history = Outage { ..corrected, earlier: Frozen.of(an_outage().reports()) }
   expect who_may(state => state.outages.put("reported", with_history)) == [:technician]
+}
+
+test "an outage is withdrawn as it stands and for good, and never removed" {
+  expect who_may(state => state.outages.put("reported", a_withdrawn_outage())) == [:technician]
+
+  altered = Outage { ..a_withdrawn_outage(), downtime: an_hour(start: 5) }
+  restored = Outage { ..an_outage(), earlier: Frozen.of(an_outage().reports()) }
+  expect who_may(state => state.outages.put("reported", altered)).is_empty()
+  expect who_may(state => state.outages.put("withdrawn", restored)).is_empty()
+  expect who_may(state => state.outages.remove(each("reported", "withdrawn"))).is_empty()
 }
 
 test "only a clerk books a pending window, or adds to what's approved" {

@@ -7,6 +7,7 @@ import ./clock { CourtClock, CourtDate, minute_of }
 import ./days { CourtDay }
 import ./deadlines { Extension, extension, landings }
 import ./estimates
+import ./findings { Findings, Interval, ServiceStatement, ThresholdUse }
 import ./lemmas { has_move, passes_unsettled }
 import ./meaning {
   day_on, differs_only_in_estimates, is_extension, is_in_doubt, is_unsettled, minutes_down,
@@ -18,38 +19,31 @@ import ./timelines { is_true, Timeline }
 
 pub fn add_routes(edit router: http.Router<Text>) { router.read("GET /statements/:date", show) }
 
-data Interval is Json { start: Text, end: Text, minutes: Int }
-
-data ThresholdUse is Json {
-  start: Text,
-  end: Text,
-  tolerated_minutes: Int,
-  unavailable_minutes: Int,
+pub data Statement {
+  findings: Findings,
+  is_forecast: Bool,  // It depends on an estimate, or on a day that isn't over yet.
 }
 
-data ServiceStatement {
-  service: Text,
-  is_disrupted: Bool,
-  unavailable_minutes: Int,
-  unavailable: List<Interval>,
-  thresholds: List<ThresholdUse>,
-  // The deadlines that move off this day, past it or onto it.
-  revised_deadlines: List<Extension>,
-  is_forecast: Bool = false,  // This is shown only for the statement as a whole.
-}
-
-ServiceStatement is Json { skip is_forecast }
-
-data Statement is Json {
+data StatementView is Json {
   date: Date,
   is_closed: Bool,
-  is_forecast: Bool,  // It depends on an estimate, or on a day that isn't over yet.
+  is_forecast: Bool,
   services: List<ServiceStatement>,
+  fingerprint: Text,  // A clerk sends this back to certify the findings.
 }
 
-fn show(_: SignedIn<Text>, request: Request, date: CourtDate) -> Statement {
+fn show(_: SignedIn<Text>, request: Request, date: CourtDate) -> StatementView {
   now = Clock.now()
-  database.read(request, state => statement(state, date, now))
+  database.read(request, state => {
+    Statement { findings, is_forecast } = statement(state, date, now)
+    StatementView {
+      date: findings.date,
+      is_closed: findings.is_closed,
+      is_forecast,
+      services: findings.services,
+      fingerprint: findings.fingerprint(),
+    }
+  })
 }
 
 // Each unavailable minute counts once, for the day and for each threshold. The deadlines are listed
@@ -79,24 +73,27 @@ spec fn is_tentative(state: State, day: CourtDay, stated: ServiceStatement, now:
       or any moved in stated.revised_deadlines { is_in_doubt(state, service, moved, now) })
 }
 
-fn statement(state: State, date: Date, now: Moment) -> Statement {
+pub fn statement(state: State, date: Date, now: Moment) -> Statement {
   claim succeeds == (state.court is not none)
   claim if succeeds {
     day_on(state, date) is some(day)
-      and result.is_closed == day.is_closed
-      and every stated in result.services { is_accurate(state, day, stated) }
+      and result.findings.date == date
+      and result.findings.is_closed == day.is_closed
+      and every stated in result.findings.services { is_accurate(state, day, stated) }
   }
 
   claim if succeeds {
     every name: Text {
-      state.services.row(name) is none or any stated in result.services { stated.service == name }
+      state.services.row(name) is none
+        or any stated in result.findings.services { stated.service == name }
     }
   }
 
   claim if succeeds and day_on(state, date) is some(day) {
     result.is_forecast
-      == (minute_of(now) < day.span.end
-        or any stated in result.services { is_tentative(state, day, stated, minute_of(now)) })
+      == (minute_of(now) < day.span.end or any stated in result.findings.services {
+        is_tentative(state, day, stated, minute_of(now))
+      })
   }
 
   // The harm that the flag warns of: without it, no estimate makes any difference to what's stated.
@@ -104,7 +101,7 @@ fn statement(state: State, date: Date, now: Moment) -> Statement {
     every actual: State {
       if differs_only_in_estimates(state, actual) {
         day_on(actual, date) is some(day)
-          and every stated in result.services { is_accurate(actual, day, stated) }
+          and every stated in result.findings.services { is_accurate(actual, day, stated) }
       }
     }
   }
@@ -114,15 +111,16 @@ fn statement(state: State, date: Date, now: Moment) -> Statement {
   records: ProofOnly<State> = proof_only(state)
   prove day_on(state, date) == day
   minute = minute_of(now)
-  services = timelines.around(state, day.span)
+  parts = timelines.around(state, day.span)
     .map(timeline => service_statement(records, clock, timeline, day, minute))
   Statement {
-    date,
-    is_closed: day.is_closed,
-    is_forecast: minute < day.span.end or services.any(stated => stated.is_forecast),
-    services,
+    findings: Findings { date, is_closed: day.is_closed, services: parts.map(part => part.stated) },
+    is_forecast: minute < day.span.end or parts.any(part => part.is_forecast),
   }
 }
+
+// One service's part of a statement.
+data Part { stated: ServiceStatement, is_forecast: Bool }
 
 fn service_statement(
   state: ProofOnly<State>,
@@ -130,17 +128,17 @@ fn service_statement(
   timeline: Timeline,
   court: CourtDay,
   now: Minute,
-) -> ServiceStatement {
+) -> Part {
   proved require is_true(state, timeline) and timeline.surrounds(court.span)
   proved require day_on(state, court.date) == court
-  claim result.service == timeline.name and is_accurate(state, court, result)
-  claim result.is_forecast == is_tentative(state, court, result, now)
+  claim result.stated.service == timeline.name and is_accurate(state, court, result.stated)
+  claim result.is_forecast == is_tentative(state, court, result.stated, now)
   claim every actual: State {
     if not result.is_forecast and differs_only_in_estimates(state, actual) {
-      is_accurate(actual, court, result)
+      is_accurate(actual, court, result.stated)
     }
   } by {
-    stands_without_estimates(state, actual, timeline, court, result, now)
+    stands_without_estimates(state, actual, timeline, court, result.stated, now)
   }
 
   place = timeline.days.find_where(day => day.court.date == court.date)
@@ -180,7 +178,8 @@ fn service_statement(
     lemmas.doubt_agrees(state, timeline, moved, now)
   }
 
-  ServiceStatement {
+  is_forecast = day.is_unsettled(now) or any_in_doubt(timeline, revised_deadlines, now)
+  stated = ServiceStatement {
     service: timeline.name,
     is_disrupted: day.is_disrupted,
     unavailable_minutes: minutes_covered(down, day.court.span),
@@ -196,8 +195,9 @@ fn service_statement(
       unavailable_minutes: minutes_covered(down, period.span),
     }),
     revised_deadlines,
-    is_forecast: day.is_unsettled(now) or any_in_doubt(timeline, revised_deadlines, now),
   }
+
+  Part { stated, is_forecast }
 }
 
 // The moves all reach one day, so between them they pass over an unbroken run of dates.

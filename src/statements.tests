@@ -196,3 +196,23 @@ test "an estimate on a closed day makes a forecast of that day's statement alone
       == [false, true, false, false]
   })
 }
+
+test "a statement's fingerprint changes just when its date, closure or services do" with scenarios {
+  with_server(() => {
+    office = office_a_week_before()
+    set_clock("01 12:00")
+    outage = office.report("db", "01 10:00", "01 12:00")
+    forecast = office.statement("01").text_at("fingerprint")
+    set_clock("02 09:00")
+    expect office.statement("01").text_at("fingerprint") == forecast
+
+    // It has as many minutes, at other times.
+    expect office.correct(outage, "db", "01 10:01", "01 12:01").status() == 200
+    expect office.statement("01").text_at("fingerprint") != forecast
+
+    open = office.statement("04").text_at("fingerprint")
+    expect office.statement("05").text_at("fingerprint") != open
+    expect office.admin.put("/holidays/2027-03-04", `{"name":"A holiday"}`).status() == 200
+    expect office.statement("04").text_at("fingerprint") != open
+  })
+}

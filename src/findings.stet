@@ -1,0 +1,29 @@
+// What a statement says about its date. These are the fields that a clerk certifies.
+import codec
+import json { Json }
+import sha256
+import time { Date }
+import ./deadlines { Extension }
+
+pub data Interval is Json { start: Text, end: Text, minutes: Int }
+
+pub data ThresholdUse is Json {
+  start: Text,
+  end: Text,
+  tolerated_minutes: Int,
+  unavailable_minutes: Int,
+}
+
+pub data ServiceStatement is Json {
+  service: Text,
+  is_disrupted: Bool,
+  unavailable_minutes: Int,
+  unavailable: List<Interval>,
+  thresholds: List<ThresholdUse>,
+  // The deadlines that move off this day, past it or onto it.
+  revised_deadlines: List<Extension>,
+}
+
+pub data Findings is Json { date: Date, is_closed: Bool, services: List<ServiceStatement> }
+
+pub fn Findings.fingerprint(self) -> Text { codec.hex(sha256.sha256(json.encode(self))[..12]) }

@@ -15,6 +15,7 @@ import ./court
 import ./services
 import ./outages
 import ./statements
+import ./certificates
 import ./windows
 import ./decisions
 import ./ranking
@@ -28,6 +29,7 @@ fn add_routes(edit router: http.Router<Text>) {
   services.add_routes(edit router)
   outages.add_routes(edit router)
   statements.add_routes(edit router)
+  certificates.add_routes(edit router)
   windows.add_routes(edit router)
   decisions.add_routes(edit router)
   ranking.add_routes(edit router)

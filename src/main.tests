@@ -5,7 +5,8 @@ import server/access_test { Customer }
 import server/request_search
 import server/scenarios { checkpoint, move_clock, Reply, TestClient }
 import ./scenes {
-  approval_of, at, downtime_of, hire, log_in, Office, open_office, usual_court, with_server,
+  approval_of, at, downtime_of, hire, log_in, morning_after, Office, open_office, usual_court,
+  with_server,
 }
 
 fn propose_once(office: Office, i: Int) -> Reply {
@@ -62,6 +63,26 @@ test "whatever fails, an acknowledged approval is kept, along with its combinati
   })
 }
 
+test "whatever fails, an acknowledged certificate is kept, and no number is skipped"
+    with scenarios {
+  set_time_limit(2m)
+  with_server(() => {
+    (office, _) = morning_after()
+    shown = ["2027-03-01", "2027-02-26"].map(date => office.clerk.get("/statements/{date}"))
+    replies = simulate(() => tasks.map_index(2, i => {
+      office.clerk.post("/statements/{shown[i].text_at("date")}/issue", approval_of(shown[i]))
+    }))
+
+    retries = shown.map(statement => office.issue_on(statement.text_at("date")))
+    expect retries.map(reply => reply.int_at("number")).sorted() == [1, 2]
+    for i, reply in replies {
+      if reply.end is :status(201) {
+        expect retries[i].status() == 200 and retries[i].body == reply.body
+      }
+    }
+  })
+}
+
 // The administrator sets the court up once, since everyone works for the same one.
 fn with_court(scene: fn()) {
   with_server(() => {
@@ -98,6 +119,7 @@ fn set_up_staff(name: Str) -> Customer {
   _ = office.cancel(office.approve(office.propose("web", "02 10:00", "02 12:00")))
   _ = office.propose("db", "03 10:00", "03 12:00")
   _ = office.clerk.get("/statements/2027-03-02")
+  _ = office.issue_on("2027-02-26")
   _ = office.clerk.get("/slots?server=web&minutes=60&from={at("20 09:00")}&to={at("20 12:00")}")
 
   soon = Moment.from_seconds((checkpoint().at / 60_000 + 2) * 60)
@@ -126,7 +148,7 @@ fn set_up_staff(name: Str) -> Customer {
     refused: [
       (
         office.clerk,
-        "POST PUT DELETE /* except /windows/:id/approve /windows/:id/reject /login /logout /password",
+        "POST PUT DELETE /* except /windows/:id/approve /windows/:id/reject /statements/:date/issue /login /logout /password",
       ),
       (
         office.technician,
@@ -134,13 +156,19 @@ fn set_up_staff(name: Str) -> Customer {
       ),
       (admin, "POST PUT DELETE /windows/*"),
       (admin, "POST PUT DELETE /outages/*"),
+      (admin, "POST PUT DELETE /statements/*"),
     ],
   }
 }
 
-test "each role is refused the others' routes, and a stranger sees nothing" with scenarios {
+test "each role is refused the others' routes, and a stranger sees only certificates"
+    with scenarios {
   set_time_limit(5m)
-  access_test.run(with_court, set_up_staff, [:shared("/*")])
+  access_test.run(with_court, set_up_staff, [
+    :shared("/*"),
+    :shared_reply("GET /certificates"),
+    :shared_reply("GET /certificates/:number"),
+  ])
 }
 
 test "no sequence of requests breaks a rule" (seed: request_search.Seed) with scenarios {

@@ -53,6 +53,16 @@ pub fn office_a_week_before() -> Office {
   office
 }
 
+// It's Tuesday at 09:00, and that service was out on Monday from 10:00 to 12:00, as was reported at
+// 12:00. Returns the outage's id too.
+pub fn morning_after() -> (Office, Text) {
+  office = office_a_week_before()
+  set_clock("01 12:00")
+  outage = office.report("db", "01 10:00", "01 12:00")
+  set_clock("02 09:00")
+  (office, outage)
+}
+
 // The helpers' days are in March 2027, as in "02".
 pub fn Office.set_deadlines(self, service: Str, day: Str, count: Int) {
   body = json.object().put("count", count).finish()
@@ -91,6 +101,13 @@ pub fn Office.is_forecast(self, day: Str) -> Bool {
   @statement(day).json_at("is_forecast") == "true"
 }
 
+// The clerk looks at the date's statement, and then issues what they saw.
+pub fn Office.issue_on(self, date: Str) -> Reply {
+  @clerk.post("/statements/{date}/issue", approval_of(@clerk.get("/statements/{date}")))
+}
+
+pub fn Office.issue(self, day: Str) -> Reply { @issue_on("2027-03-{day}") }
+
 // The part of a day's statement that's about `filing`.
 pub fn Office.filing_on(self, day: Str, field: Str) -> Text {
   @statement(day).json_at("services.1.{field}")
@@ -119,7 +136,7 @@ pub fn Office.status_of(self, proposed: Reply) -> Text {
   @technician.get("/windows/{proposed.text_at("id")}").text_at("status")
 }
 
-// The body that approves a window as it was shown.
+// The body that approves a window, or issues a statement, as it was shown.
 pub fn approval_of(shown: Reply) -> Text {
   json.object().put("fingerprint", shown.text_at("fingerprint")).finish()
 }

@@ -6,6 +6,7 @@ import server/store
 import ./approvals
 import ./clock { CourtClock, minute_of, ZoneName }
 import ./deadlines { Extension }
+import ./findings { Findings }
 import ./history { History }
 import ./meaning { are_all_approved }
 import ./policy { Policy }
@@ -127,6 +128,17 @@ pub WindowIndexes is store.Indexes<Text, Window> {
   }
 }
 
+// Its times are kept as they were shown, so it reads the same whatever becomes of the zone's rules.
+pub data Certificate { findings: Frozen<Findings>, issued_by: Person, issued_at: Text }
+
+pub data CertificateIndexes { date: store.Index<Date> }
+
+pub CertificateIndexes is store.Indexes<Int, Certificate> {
+  fn add_keys(edit self, _number: Int, certificate: Certificate) {
+    @date.add(certificate.findings.date)
+  }
+}
+
 pub type State {
   pub court: Court? = none,
   pub holidays: store.Table<Date, Holiday> = store.Table(),
@@ -135,6 +147,8 @@ pub type State {
   pub deadlines: store.Table<(Text, Date), DeadlineCount> = store.Table(),
   pub outages: store.Table<Text, Outage, store.InMemory, OutageIndexes> = store.Table(),
   pub windows: store.Table<Text, Window, store.InMemory, WindowIndexes> = store.Table(),
+  pub certificates: store.Table<Int, Certificate, store.InMemory, CertificateIndexes> =
+    store.Table(),
 }
 
 pub State is store.Tables
@@ -227,6 +241,11 @@ pub fn State.count_upcoming(self, status: Status, now: Moment) -> Int {
   @windows.all_by(it => it.status).under(status.name).after((status.name, minute_of(now))).count()
 }
 
+// Its number, if the date has one.
+pub fn State.newest_certificate(self, date: Date) -> Int? {
+  @certificates.all_with_key(it => it.date, date).reversed().limit(1).keys().first()
+}
+
 fn State.has_same_setup(self, before: State) -> Bool {
   @court == before.court
     and @holidays.all_changes(before.holidays, (_, _, _) => false)
@@ -262,7 +281,7 @@ pub State is saved_state.Stored {
 
   fn rules(before: State, after: State, edit tx: Tx) {
     // A new table won't compile until it's listed here.
-    State { court, holidays, services, deadlines: _, outages, windows } = after
+    State { court, holidays, services, deadlines: _, outages, windows, certificates } = after
 
     tx.guard_rule(
       "only an administrator sets up the court",
@@ -293,11 +312,35 @@ pub State is saved_state.Stored {
     kept_in_time = tx.keeps_rule("a window is booked only before it begins", in_time)
     proved require kept_in_time
 
+    tx.guard_rule(
+      "a certificate never changes or disappears",
+      certificates.all_old_rows(before.certificates, _ => false),
+    )
+
+    tx.guard_rule(
+      "only a clerk issues a certificate, and it takes the next number",
+      certificates.all_changes(before.certificates, (number, _, _) => {
+        tx.role == Role.clerk.number and number == before.certificates.size() + 1
+      }),
+    )
+
     // A new zone would move the downtime on record to other hours and days.
     tx.guard_rule(
       "the time zone is fixed once there's downtime",
       court?.time_zone == before.court?.time_zone or outages.size() + windows.size() == 0,
       message: "The time zone can't change once there's downtime on record.",
+    )
+
+    tx.guard_rule(
+      "the time zone is fixed once there's a certificate",
+      court?.time_zone == before.court?.time_zone or certificates.size() == 0,
+      message: "The time zone can't change once there's a certificate.",
+    )
+
+    tx.guard_rule(
+      "there are at most 10,000 certificates",
+      certificates.size() <= 10_000,
+      message: "There are too many certificates.",
     )
 
     tx.guard_rule(

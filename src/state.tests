@@ -43,6 +43,14 @@ fn a_withdrawn_outage() -> Outage {
   Outage { ..an_outage(), withdrawal: Withdrawal { by: an_outage().reported_by, at: 9 } }
 }
 
+fn a_certificate(is_closed: Bool = false) -> Certificate {
+  Certificate {
+    findings: Frozen.of(Findings { date: monday, is_closed, services: [] }),
+    issued_by: Person { id: "someone", name: "clara" },
+    issued_at: "2027-03-02T09:00:00-03:00",
+  }
+}
+
 fn a_window(status: Status) -> Window { Window { downtime: an_hour(), status, events: [] } }
 
 // A booked window, approved to move that many of Monday's deadlines to that day of the month.
@@ -52,7 +60,7 @@ fn an_approved_window(count: Int = 5, revised: Int = 3) -> Window {
 }
 
 // Whether someone in that role may make the edit, to a State with a reported and a withdrawn
-// outage, and a pending, a booked and an approved window.
+// outage, a certificate, and a pending, a booked and an approved window.
 fn is_allowed(role: Role, make_edit: fn(edit State)) -> Bool {
   var before = State { court: a_court() }
   before.services.put("0", Service { servers: History { first: web_only() } })
@@ -60,6 +68,7 @@ fn is_allowed(role: Role, make_edit: fn(edit State)) -> Bool {
   before.windows.put("approved", an_approved_window())
   before.outages.put("reported", an_outage())
   before.outages.put("withdrawn", a_withdrawn_outage())
+  before.certificates.put(1, a_certificate())
   var after = copy before, tx = saved_state.fake_tx("someone", Moment.epoch(), role.number)
   make_edit(edit after)
   saved_state.run_rules(before, after, edit tx)
@@ -171,4 +180,21 @@ test "there are at most 50 services" {
     :administrator,
     state => for i in 0..51 { state.services.put("{i}", service) },
   )
+}
+
+test "only a clerk issues a certificate, with the next number, and nobody changes or removes one" {
+  expect who_may(state => state.certificates.put(2, a_certificate())) == [:clerk]
+  expect who_may(state => state.certificates.put(each(0, 1, 3), a_certificate(is_closed: true)))
+    .is_empty()
+  expect who_may(state => state.certificates.remove(1)).is_empty()
+}
+
+test "there are at most 10,000 certificates" {
+  number = each(10_000, 10_001)
+  var before = State { court: a_court() }
+  for earlier in 1..number { before.certificates.put(earlier, a_certificate()) }
+  var after = copy before, tx = saved_state.fake_tx("someone", Moment.epoch(), Role.clerk.number)
+  after.certificates.put(number, a_certificate())
+  saved_state.run_rules(before, after, edit tx)
+  expect (tx.broken_rule is none) == (number == 10_000)
 }

@@ -30,6 +30,7 @@ data StatementView is Json {
   is_forecast: Bool,
   services: List<ServiceStatement>,
   fingerprint: Text,  // A clerk sends this back to certify the findings.
+  certificate: Int?,
 }
 
 fn show(_: SignedIn<Text>, request: Request, date: CourtDate) -> StatementView {
@@ -42,6 +43,7 @@ fn show(_: SignedIn<Text>, request: Request, date: CourtDate) -> StatementView {
       is_forecast,
       services: findings.services,
       fingerprint: findings.fingerprint(),
+      certificate: state.newest_certificate(date),
     }
   })
 }

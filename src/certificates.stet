@@ -10,6 +10,7 @@ import ./clock { CourtDate, minute_of }
 import ./downtime
 import ./findings { ServiceStatement }
 import ./listing { Wanted }
+import ./protection
 import ./state { Certificate, database, Person, State }
 import ./statements { Statement, statement }
 
@@ -78,6 +79,7 @@ fn certify(edit state: State, date: Date, order: Order, clerk: Person, now: Mome
   if state.newest_certificate(date) is some(newest) { return (newest, false) }
 
   number = state.certificates.size() + 1
+  protection.protect(edit state, number, findings)
   state.certificates.insert(number, Certificate {
     findings: Frozen.of(findings),
     issued_by: clerk,

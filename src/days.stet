@@ -15,6 +15,7 @@ pub type Day {
   pub readonly confirmed: List<Span>,  // outages, as far as they're known to have happened
   pub readonly expected: List<Span>,   // booked windows, and outages up to their estimated ends
   pub readonly has_estimate: Bool,     // whether an outage's estimate has any minute of the day
+  pub readonly is_protected: Bool,     // by a certificate, whatever the records now say
   pub readonly is_disrupted: Bool,     // worked out once, since a ranking asks for each window
 }
   claim @is_disrupted == disrupts(@confirmed + @expected, @court.is_closed, @court.periods)
@@ -30,12 +31,12 @@ pub spec fn disrupts(down: [Span], is_closed: Bool, periods: [Period]) -> Bool {
 
 // Whether a deadline could stay on this day, if the service were also down during `window`.
 pub spec fn is_workable(day: Day, window: [Span]) -> Bool {
-  not day.court.is_closed
+  not day.counts_as_closed()
     and not disrupts(day.confirmed + day.expected + window, false, day.court.periods)
 }
 
 pub spec fn is_to_blame(day: Day, window: [Span]) -> Bool {
-  not day.court.is_closed
+  not day.counts_as_closed()
     and not disrupts(day.confirmed, false, day.court.periods)
     and any period in day.court.periods {
       exceeds(day.confirmed + day.expected + window, period)
@@ -55,21 +56,25 @@ pub fn Day.new(
   take confirmed: List<Span>,
   take expected: List<Span>,
   has_estimate: Bool,
+  is_protected: Bool,
 ) -> Day {
   down = confirmed + expected
   is_disrupted = not court.is_closed and court.periods.any(period => period.is_exceeded_by(down))
-  Day { court, deadlines, confirmed, expected, has_estimate, is_disrupted }
+  Day { court, deadlines, confirmed, expected, has_estimate, is_protected, is_disrupted }
 }
 
 pub fn Day.with_expected(self, more: [Span]) -> Day {
   if more.is_empty() { return self }
-  Day(@court, @deadlines, @confirmed, @expected + more, @has_estimate)
+  Day(@court, @deadlines, @confirmed, @expected + more, @has_estimate, @is_protected)
 }
+
+// No deadline lands on it, whatever its downtime.
+pub fn Day.counts_as_closed(self) -> Bool { @court.is_closed or @is_protected }
 
 pub fn Day.takes_filings(self) -> Bool {
   claim result == is_workable(self, [])
 
-  not @court.is_closed and not @is_disrupted
+  not @counts_as_closed() and not @is_disrupted
 }
 
 // Its downtime is still to be seen.
@@ -86,7 +91,7 @@ pub fn Day.is_disrupted_by(self, window: [Span]) -> Bool {
   // No window costs a day without getting the blame.
   claim is_workable(self, window) == (is_workable(self, []) and not result)
 
-  if @court.is_closed
+  if @counts_as_closed()
       or not window.any(span => @court.periods.any(period => span.overlaps(period.span))) {
     return false
   }

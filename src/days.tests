@@ -7,7 +7,7 @@ fn day(outages: [Span], windows: [Span], is_closed: Bool = false) -> Day {
     Period { span: span(1380, 1440), tolerated_minutes: 0 },
   ]
   court = CourtDay { date: Date.from_day_number(0), span: span(0, 1440), is_closed, periods }
-  Day(Frozen.of(court), 1, outages, windows, has_estimate: false)
+  Day(Frozen.of(court), 1, outages, windows, has_estimate: false, is_protected: false)
 }
 
 test "a day is disrupted by more than the tolerated minutes" {

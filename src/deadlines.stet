@@ -7,7 +7,7 @@ import ./spans { Span }
 // Where the deadlines that are due on some day end up.
 pub data Landing { day: Size, is_extended_by_window: Bool }
 
-// `landed` is the first day from `due` on that's neither closed nor disrupted.
+// `landed` is the first day from `due` on that isn't closed, protected or disrupted.
 pub spec fn lands_on(days: [Day], window: [Span], due: Int, landed: Int) -> Bool {
   0 <= due <= landed < days.size
     and is_workable(days[landed], window)

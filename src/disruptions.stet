@@ -81,7 +81,8 @@ pub spec fn has_moves(moves: [Move], timeline: Timeline, end: Int) -> Bool {
 // By the records, the window has a part in one of its days.
 pub spec fn Move.involves(self, state: State, window: Downtime) -> Bool {
   @span.overlaps(window.span) and any day in @days {
-    is_true_day(state, @service, day) and has_part(state, @service, window, day.court.date)
+    is_true_day(state, @extension.service, @service, day)
+      and has_part(state, @extension.service, @service, window, day.court.date)
   }
 }
 
@@ -93,12 +94,13 @@ pub fn Move.is_caused_by(self, downtime: Downtime) -> Bool {
   down = @service.stopped_by(downtime.servers, downtime.span)
   prove every state: State {
     every day in @days {
-      if is_true_day(state, @service, day) {
-        is_to_blame(day, down) == has_part(state, @service, downtime, day.court.date)
+      if is_true_day(state, @extension.service, @service, day) {
+        is_to_blame(day, down)
+          == has_part(state, @extension.service, @service, downtime, day.court.date)
       }
     }
   } by {
-    lemmas.day_agrees(state, @service, day, downtime, down)
+    lemmas.day_agrees(state, @extension.service, @service, day, downtime, down)
   }
 
   @days.any(day => day.is_disrupted_by(down))
@@ -131,7 +133,8 @@ pub proof fn no_move_is_missing(
   prove timelines.is_true(state, timeline) and timeline.surrounds(span)
   (due, landed) = (place_of(timeline, moved.due), place_of(timeline, moved.revised_due))
   prove every date: Date {
-    if moved.due <= date < moved.revised_due and has_part(state, timeline.service, window, date) {
+    if moved.due <= date < moved.revised_due
+        and has_part(state, timeline.name, timeline.service, window, date) {
       any move in moves { move.extension == moved and move.involves(state, window) }
     }
   } by {

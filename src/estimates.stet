@@ -5,15 +5,18 @@ import ./deadlines { Extension }
 import ./lemmas
 import ./meaning {
   day_on, differs_only_in_estimates, has_estimate, is_down, is_exceeded, is_extension, is_in_doubt,
-  minutes_down, takes_filings,
+  is_protected, minutes_down, takes_filings,
 }
 import ./spans { Minute }
 import ./state { Service, State }
 import ./timelines { is_true, Timeline }
 
-pub proof fn day_stands(state: State, actual: State, service: Service, date: Date) {
+pub proof fn day_stands(state: State, actual: State, name: Str, service: Service, date: Date) {
   require differs_only_in_estimates(state, actual)
-  claim if takes_filings(state, service, none, date) { takes_filings(actual, service, none, date) }
+  claim if takes_filings(state, name, service, none, date) {
+    takes_filings(actual, name, service, none, date)
+  }
+
   claim if day_on(state, date) is some(day) and not has_estimate(state, service, day.span) {
     minutes_down(actual, service, day.span) == minutes_down(state, service, day.span)
       and every period in day.periods {
@@ -21,9 +24,11 @@ pub proof fn day_stands(state: State, actual: State, service: Service, date: Dat
       }
   }
 
-  claim takes_filings(actual, service, none, date) == takes_filings(state, service, none, date)
+  claim takes_filings(actual, name, service, none, date)
+      == takes_filings(state, name, service, none, date)
     or (day_on(state, date) is some(day)
       and not day.is_closed
+      and not is_protected(state, name, date)
       and has_estimate(state, service, day.span))
 
   prove day_on(actual, date) == day_on(state, date)
@@ -44,10 +49,11 @@ proof fn move_stands(state: State, actual: State, service: Service, moved: Exten
 
   prove every date: Date {
     if moved.due <= date <= moved.revised_due {
-      takes_filings(actual, service, none, date) == takes_filings(state, service, none, date)
+      takes_filings(actual, moved.service, service, none, date)
+        == takes_filings(state, moved.service, service, none, date)
     }
   } by {
-    day_stands(state, actual, service, date)
+    day_stands(state, actual, moved.service, service, date)
   }
 }
 
@@ -79,30 +85,33 @@ pub proof fn moves_stand(
 
   // With the estimates, these deadlines land no sooner. That move stands, so it's this one.
   prove every date: Date {
-    if takes_filings(state, service, none, date) { takes_filings(actual, service, none, date) }
+    if takes_filings(state, timeline.name, service, none, date) {
+      takes_filings(actual, timeline.name, service, none, date)
+    }
   } by {
-    day_stands(state, actual, service, date)
+    day_stands(state, actual, timeline.name, service, date)
   }
 
   lemmas.some_day_follows(state, timeline, day)
   after = timeline.days.first_where(
-    each => day.date <= each.court.date and takes_filings(state, service, none, each.court.date)
+    each => day.date <= each.court.date
+      and takes_filings(state, timeline.name, service, none, each.court.date)
   ) else return
   recorded = Extension {
     ..moved,
-    revised_due: first_workable(state, service, moved.due, after.court.date),
+    revised_due: first_workable(state, timeline.name, service, moved.due, after.court.date),
   }
 
   prove moved.revised_due <= recorded.revised_due
   move_stands(state, actual, service, recorded, now)
 }
 
-spec fn first_workable(state: State, service: Service, from: Date, last: Date) -> Date {
-  claim if from <= last and takes_filings(state, service, none, last) {
-    from <= result and takes_filings(state, service, none, result) and every date: Date {
-      if from <= date < result { not takes_filings(state, service, none, date) }
+spec fn first_workable(state: State, name: Str, service: Service, from: Date, last: Date) -> Date {
+  claim if from <= last and takes_filings(state, name, service, none, last) {
+    from <= result and takes_filings(state, name, service, none, result) and every date: Date {
+      if from <= date < result { not takes_filings(state, name, service, none, date) }
     }
   }
 
-  from.through(last).first_where(date => takes_filings(state, service, none, date)) else last
+  from.through(last).first_where(date => takes_filings(state, name, service, none, date)) else last
 }

@@ -17,6 +17,7 @@ pub data ThresholdUse is Json {
 pub data ServiceStatement is Json {
   service: Text,
   is_disrupted: Bool,
+  is_protected: Bool,  // by a certificate, on a day that's neither closed nor disrupted
   unavailable_minutes: Int,
   unavailable: List<Interval>,
   thresholds: List<ThresholdUse>,

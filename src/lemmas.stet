@@ -32,11 +32,18 @@ pub proof fn count_agrees(state: State, service: Service, down: [Span], span: Sp
   claim covered_count(down, span.start, span.end) == meaning.minutes_down(state, service, span)
 }
 
-pub proof fn day_agrees(state: State, service: Service, day: Day, window: Downtime?, down: [Span]) {
-  require is_true_day(state, service, day), is_effect(down, window, service)
-  claim is_workable(day, down) == takes_filings(state, service, window, day.court.date)
+pub proof fn day_agrees(
+  state: State,
+  name: Str,
+  service: Service,
+  day: Day,
+  window: Downtime?,
+  down: [Span],
+) {
+  require is_true_day(state, name, service, day), is_effect(down, window, service)
+  claim is_workable(day, down) == takes_filings(state, name, service, window, day.court.date)
   claim if window is some(added) {
-    is_to_blame(day, down) == has_part(state, service, added, day.court.date)
+    is_to_blame(day, down) == has_part(state, name, service, added, day.court.date)
   }
 
   prove every period in day.court.periods {
@@ -55,12 +62,14 @@ pub proof fn day_agrees(state: State, service: Service, day: Day, window: Downti
 pub proof fn days_agree(state: State, timeline: Timeline, window: Downtime?, down: [Span]) {
   require is_true(state, timeline), is_effect(down, window, timeline.service)
   claim every day in timeline.days {
-    is_workable(day, down) == takes_filings(state, timeline.service, window, day.court.date)
+    is_workable(day, down)
+        == takes_filings(state, timeline.name, timeline.service, window, day.court.date)
       and if window is some(added) {
-        is_to_blame(day, down) == has_part(state, timeline.service, added, day.court.date)
+        is_to_blame(day, down)
+          == has_part(state, timeline.name, timeline.service, added, day.court.date)
       }
   } by {
-    day_agrees(state, timeline.service, day, window, down)
+    day_agrees(state, timeline.name, timeline.service, day, window, down)
   }
 }
 
@@ -111,16 +120,18 @@ pub proof fn landing_agrees(
 
   prove if lands_on(days, down, due, landed) {
     every date: Date {
-      if from <= date < to { not takes_filings(state, service, window, date) }
+      if from <= date < to {
+        not takes_filings(state, timeline.name, service, window, date)
+      }
     }
   }
 }
 
 // A day that takes filings still does with a window that doesn't touch it.
-proof fn is_left_alone(state: State, service: Service, day: Day, window: Downtime?) {
-  require is_true_day(state, service, day), day.takes_filings()
+proof fn is_left_alone(state: State, name: Str, service: Service, day: Day, window: Downtime?) {
+  require is_true_day(state, name, service, day), day.takes_filings()
   require if window is some(added) { not added.span.overlaps(day.court.span) }
-  claim takes_filings(state, service, window, day.court.date)
+  claim takes_filings(state, name, service, window, day.court.date)
 }
 
 // However far a deadline is carried, if it comes to a date that `span` touches, then a timeline
@@ -148,7 +159,7 @@ pub proof fn no_deadline_is_lost(
   dates_have_places(state, timeline)
   if timeline.days.first_where(day => day.takes_filings() and day.court.span.end <= span.start)
       is some(before) {
-    is_left_alone(state, timeline.service, before, window)
+    is_left_alone(state, timeline.name, timeline.service, before, window)
     days_are_in_order(state, date, before.court.date)
     prove before.court.date < date
     prove before.court.date < moved.due
@@ -157,7 +168,7 @@ pub proof fn no_deadline_is_lost(
   prove 0 <= due
   if timeline.days.first_where(day => day.takes_filings() and span.end <= day.court.span.start)
       is some(after) {
-    is_left_alone(state, timeline.service, after, window)
+    is_left_alone(state, timeline.name, timeline.service, after, window)
     days_are_in_order(state, after.court.date, date)
     prove date < after.court.date
     prove moved.revised_due <= after.court.date
@@ -170,18 +181,25 @@ pub proof fn some_day_follows(state: State, timeline: Timeline, court: CourtDay)
   require is_true(state, timeline), timeline.surrounds(court.span)
   require day_on(state, court.date) == court, court.span.start < court.span.end
   claim any day in timeline.days {
-    court.date <= day.court.date and takes_filings(state, timeline.service, none, day.court.date)
+    court.date <= day.court.date
+      and takes_filings(state, timeline.name, timeline.service, none, day.court.date)
   }
 
   after = timeline.days.first_where(
     day => day.takes_filings() and court.span.end <= day.court.span.start
   ) else return
-  is_left_alone(state, timeline.service, after, none)
+  is_left_alone(state, timeline.name, timeline.service, after, none)
   days_are_in_order(state, after.court.date, court.date)
 }
 
-pub proof fn a_part_touches(state: State, service: Service, window: Downtime, date: Date) {
-  require has_part(state, service, window, date)
+pub proof fn a_part_touches(
+  state: State,
+  name: Str,
+  service: Service,
+  window: Downtime,
+  date: Date,
+) {
+  require has_part(state, name, service, window, date)
   claim touches(state, window.span, date)
 }
 
@@ -247,11 +265,11 @@ pub proof fn no_mark_is_missing(
     if moved.service == timeline.name
         and is_extension(state, window, moved)
         and moved.due <= date < moved.revised_due
-        and has_part(state, timeline.service, window, date) {
+        and has_part(state, timeline.name, timeline.service, window, date) {
       is_marked(timeline, down, moved)
     }
   } by {
-    a_part_touches(state, timeline.service, window, date)
+    a_part_touches(state, timeline.name, timeline.service, window, date)
     no_deadline_is_lost(state, timeline, window.span, window, moved, date)
     landing_agrees(state, timeline, window, down, due, landed)
   }
@@ -302,18 +320,19 @@ pub proof fn moves_agree(
   }
 }
 
-// The timeline has those deadlines moving off or passing over an open day that's unsettled.
+// The timeline has those deadlines moving off or passing over an open, unprotected day that's
+// unsettled.
 pub spec fn passes_unsettled(timeline: Timeline, moved: Extension, now: Minute) -> Bool {
   opaque
   any day in timeline.days {
     moved.due <= day.court.date < moved.revised_due
-      and not day.court.is_closed
+      and not day.counts_as_closed()
       and day.is_unsettled(now)
   }
 }
 
 pub proof fn doubt_agrees(state: State, timeline: Timeline, moved: Extension, now: Minute) {
-  require is_true(state, timeline)
+  require is_true(state, timeline), moved.service == timeline.name
   require 0 <= place_of(timeline, moved.due),
     place_of(timeline, moved.revised_due) < timeline.days.size
   claim passes_unsettled(timeline, moved, now) == is_in_doubt(state, timeline.service, moved, now)
@@ -345,7 +364,7 @@ pub proof fn booked_part_is_shown(
   require is_true(state, timeline), timeline.surrounds(span), moved.service == timeline.name
   require is_booked(state, id, window), span.contains(window.span)
   require is_extension(state, window, moved), moved.due <= date < moved.revised_due
-  require has_part(state, timeline.service, window, date)
+  require has_part(state, timeline.name, timeline.service, window, date)
 
   spec due = place_of(timeline, moved.due)
   spec passed = place_of(timeline, date)
@@ -358,11 +377,11 @@ pub proof fn booked_part_is_shown(
 
   // A booked window is on record, so counting it again changes nothing.
   prove every other: Date {
-    takes_filings(state, timeline.service, window, other)
-      == takes_filings(state, timeline.service, none, other)
+    takes_filings(state, timeline.name, timeline.service, window, other)
+      == takes_filings(state, timeline.name, timeline.service, none, other)
   }
 
-  a_part_touches(state, timeline.service, window, date)
+  a_part_touches(state, timeline.name, timeline.service, window, date)
   no_deadline_is_lost(state, timeline, span, none, moved, date)
   landing_agrees(state, timeline, none, [], due, landed)
   prove due <= passed < landed

@@ -94,11 +94,27 @@ pub spec fn was_exceeded(state: State, service: Service, period: Period) -> Bool
     > period.tolerated_minutes
 }
 
-// The date is neither closed nor disrupted.
-pub spec fn takes_filings(state: State, service: Service, window: Downtime?, date: Date) -> Bool {
+pub spec fn is_disrupted(state: State, service: Service, day: CourtDay) -> Bool {
+  not day.is_closed and any period in day.periods { is_exceeded(state, service, none, period) }
+}
+
+// Here and below, `name` is the service's.
+pub spec fn is_protected(state: State, name: Str, date: Date) -> Bool {
+  state.protected_days.row((name, date)) is not none
+}
+
+// The date isn't closed, protected or disrupted.
+pub spec fn takes_filings(
+  state: State,
+  name: Str,
+  service: Service,
+  window: Downtime?,
+  date: Date,
+) -> Bool {
   opaque
   day_on(state, date) is some(day)
     and not day.is_closed
+    and not is_protected(state, name, date)
     and not any period in day.periods { is_exceeded(state, service, window, period) }
 }
 
@@ -108,9 +124,11 @@ pub spec fn is_extension(state: State, window: Downtime?, moved: Extension) -> B
     and moved.count == (state.deadlines.row((moved.service, moved.due)) else 0)
     and moved.count > 0
     and moved.due < moved.revised_due
-    and takes_filings(state, service, window, moved.revised_due)
+    and takes_filings(state, moved.service, service, window, moved.revised_due)
     and every date: Date {
-      if moved.due <= date < moved.revised_due { not takes_filings(state, service, window, date) }
+      if moved.due <= date < moved.revised_due {
+        not takes_filings(state, moved.service, service, window, date)
+      }
     }
 }
 
@@ -119,23 +137,31 @@ pub spec fn is_unsettled(state: State, service: Service, day: CourtDay, now: Min
   now < day.span.end or has_estimate(state, service, day.span)
 }
 
-// Those deadlines move off such a day, or pass over one, and it's open.
+// Those deadlines move off such a day, or pass over one, and it's open and not protected.
 pub spec fn is_in_doubt(state: State, service: Service, moved: Extension, now: Minute) -> Bool {
   opaque
   any date: Date {
     moved.due <= date < moved.revised_due
       and day_on(state, date) is some(day)
       and not day.is_closed
+      and not is_protected(state, moved.service, date)
       and is_unsettled(state, service, day, now)
   }
 }
 
-// The window has a minute in a threshold that's exceeded on an open date, and confirmed outages
-// aren't enough to disrupt that date.
-pub spec fn has_part(state: State, service: Service, window: Downtime, date: Date) -> Bool {
+// The window has a minute in a threshold that's exceeded on an open date that isn't protected, and
+// confirmed outages aren't enough to disrupt that date.
+pub spec fn has_part(
+  state: State,
+  name: Str,
+  service: Service,
+  window: Downtime,
+  date: Date,
+) -> Bool {
   opaque
   day_on(state, date) is some(day)
     and not day.is_closed
+    and not is_protected(state, name, date)
     and not (any period in day.periods { was_exceeded(state, service, period) })
     and any period in day.periods {
       is_exceeded(state, service, window, period)
@@ -148,7 +174,8 @@ pub spec fn extends(state: State, window: Downtime, moved: Extension) -> Bool {
   is_extension(state, window, moved)
     and state.services.row(moved.service) is some(service)
     and any date: Date {
-      moved.due <= date < moved.revised_due and has_part(state, service, window, date)
+      moved.due <= date < moved.revised_due
+        and has_part(state, moved.service, service, window, date)
     }
 }
 
@@ -160,16 +187,24 @@ pub proof fn every_difference_counts(state: State, window: Downtime, moved: Exte
 
   service = state.services.row(moved.service) else return
   prove every date: Date {
-    takes_filings(state, service, window, date)
-      == (takes_filings(state, service, none, date) and not has_part(state, service, window, date))
+    takes_filings(state, moved.service, service, window, date)
+      == (takes_filings(state, moved.service, service, none, date)
+        and not has_part(state, moved.service, service, window, date))
   } by {
-    a_lost_day_is_blamed(state, service, window, date)
+    a_lost_day_is_blamed(state, moved.service, service, window, date)
   }
 }
 
-proof fn a_lost_day_is_blamed(state: State, service: Service, window: Downtime, date: Date) {
-  claim takes_filings(state, service, window, date)
-    == (takes_filings(state, service, none, date) and not has_part(state, service, window, date))
+proof fn a_lost_day_is_blamed(
+  state: State,
+  name: Str,
+  service: Service,
+  window: Downtime,
+  date: Date,
+) {
+  claim takes_filings(state, name, service, window, date)
+    == (takes_filings(state, name, service, none, date)
+      and not has_part(state, name, service, window, date))
 
   prove every period: Period {
     if was_exceeded(state, service, period) { is_exceeded(state, service, none, period) }

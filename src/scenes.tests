@@ -72,8 +72,10 @@ pub fn Office.set_deadlines(self, service: Str, day: Str, count: Int) {
 // A time in São Paulo, from a day and a time such as "02 14:30".
 pub fn at(when: Str) -> Text { "2027-03-{when.replace(" ", "T")}:00-03:00" }
 
-pub fn set_clock(when: Str) {
-  wanted = time.parse(at(when)) else panic("that's a time")
+pub fn set_clock(when: Str) { set_time(at(when)) }
+
+pub fn set_time(timestamp: Str) {
+  wanted = time.parse(timestamp) else panic("that's a time")
   move_clock(wanted - Moment.from_ms(checkpoint().at))
 }
 

@@ -149,6 +149,8 @@ pub type State {
   pub windows: store.Table<Text, Window, store.InMemory, WindowIndexes> = store.Table(),
   pub certificates: store.Table<Int, Certificate, store.InMemory, CertificateIndexes> =
     store.Table(),
+  // By service and date, with the number of the first certificate that protected it.
+  pub protected_days: store.Table<(Text, Date), Int> = store.Table(),
 }
 
 pub State is store.Tables
@@ -261,6 +263,7 @@ fn State.has_same_records(self, before: State) -> Bool {
   @has_same_setup(before)
     and @has_same_outages(before)
     and @windows.all_changes(before.windows, (_, _, _) => false)
+    and @protected_days.all_changes(before.protected_days, (_, _, _) => false)
 }
 
 pub const database = saved_state.Database<State>.new()
@@ -281,7 +284,16 @@ pub State is saved_state.Stored {
 
   fn rules(before: State, after: State, edit tx: Tx) {
     // A new table won't compile until it's listed here.
-    State { court, holidays, services, deadlines: _, outages, windows, certificates } = after
+    State {
+      court,
+      holidays,
+      services,
+      deadlines: _,
+      outages,
+      windows,
+      certificates,
+      protected_days,
+    } = after
 
     tx.guard_rule(
       "only an administrator sets up the court",
@@ -321,6 +333,16 @@ pub State is saved_state.Stored {
       "only a clerk issues a certificate, and it takes the next number",
       certificates.all_changes(before.certificates, (number, _, _) => {
         tx.role == Role.clerk.number and number == before.certificates.size() + 1
+      }),
+    )
+
+    tx.guard_rule(
+      "only a new certificate protects a day, and that lasts for good",
+      protected_days.all_changes(before.protected_days, (_, was, row) => {
+        was is none
+          and row is some(number)
+          and certificates.has(number)
+          and not before.certificates.has(number)
       }),
     )
 

@@ -60,7 +60,7 @@ fn an_approved_window(count: Int = 5, revised: Int = 3) -> Window {
 }
 
 // Whether someone in that role may make the edit, to a State with a reported and a withdrawn
-// outage, a certificate, and a pending, a booked and an approved window.
+// outage, a certificate with a protected day, and a pending, a booked and an approved window.
 fn is_allowed(role: Role, make_edit: fn(edit State)) -> Bool {
   var before = State { court: a_court() }
   before.services.put("0", Service { servers: History { first: web_only() } })
@@ -69,6 +69,7 @@ fn is_allowed(role: Role, make_edit: fn(edit State)) -> Bool {
   before.outages.put("reported", an_outage())
   before.outages.put("withdrawn", a_withdrawn_outage())
   before.certificates.put(1, a_certificate())
+  before.protected_days.put(("1", monday), 1)
   var after = copy before, tx = saved_state.fake_tx("someone", Moment.epoch(), role.number)
   make_edit(edit after)
   saved_state.run_rules(before, after, edit tx)
@@ -197,4 +198,14 @@ test "there are at most 10,000 certificates" {
   after.certificates.put(number, a_certificate())
   saved_state.run_rules(before, after, edit tx)
   expect (tx.broken_rule is none) == (number == 10_000)
+}
+
+test "only a new certificate protects a day, and nobody takes that back" {
+  expect who_may(state => {
+    state.certificates.put(2, a_certificate())
+    state.protected_days.put(("0", monday), 2)
+  }) == [:clerk]
+
+  expect who_may(state => state.protected_days.put(("0", monday), each(1, 2))).is_empty()
+  expect who_may(state => state.protected_days.remove(("1", monday))).is_empty()
 }

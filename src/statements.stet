@@ -10,8 +10,8 @@ import ./estimates
 import ./findings { Findings, Interval, ServiceStatement, ThresholdUse }
 import ./lemmas { has_move, passes_unsettled }
 import ./meaning {
-  day_on, differs_only_in_estimates, is_extension, is_in_doubt, is_unsettled, minutes_down,
-  takes_filings,
+  day_on, differs_only_in_estimates, is_disrupted, is_extension, is_in_doubt, is_protected,
+  is_unsettled, minutes_down,
 }
 import ./spans { merge, Minute, minutes_covered, Span }
 import ./state { database, State }
@@ -52,8 +52,11 @@ fn show(_: SignedIn<Text>, request: Request, date: CourtDate) -> StatementView {
 // just as they move, unless the clocks skipped the whole date.
 spec fn is_accurate(state: State, day: CourtDay, stated: ServiceStatement) -> Bool {
   state.services.row(stated.service) is some(service)
-    and stated.is_disrupted
-      == (not day.is_closed and not takes_filings(state, service, none, day.date))
+    and stated.is_disrupted == is_disrupted(state, service, day)
+    and stated.is_protected
+      == (is_protected(state, stated.service, day.date)
+        and not day.is_closed
+        and not stated.is_disrupted)
     and stated.unavailable_minutes == minutes_down(state, service, day.span)
     and stated.thresholds.size == day.periods.size
     and (every at, period in day.periods {
@@ -67,8 +70,8 @@ spec fn is_accurate(state: State, day: CourtDay, stated: ServiceStatement) -> Bo
     })
 }
 
-// The service's downtime is unsettled on that day, or on an open one that its deadlines move off or
-// pass over.
+// The service's downtime is unsettled on that day, or on an open, unprotected one that its
+// deadlines move off or pass over.
 spec fn is_tentative(state: State, day: CourtDay, stated: ServiceStatement, now: Minute) -> Bool {
   state.services.row(stated.service) is some(service)
     and (is_unsettled(state, service, day, now)
@@ -150,7 +153,7 @@ fn service_statement(
   revised_deadlines = moves_reaching(timeline, place)
 
   prove court == day.court
-  proof lemmas.day_agrees(state, timeline.service, day, none, [])
+  proof lemmas.day_agrees(state, timeline.name, timeline.service, day, none, [])
   proof lemmas.dates_have_places(state, timeline)
   prove every minute in court.span.start..court.span.end {
     spans.covers(down, minute) == meaning.is_down(state, timeline.service, minute)
@@ -184,6 +187,7 @@ fn service_statement(
   stated = ServiceStatement {
     service: timeline.name,
     is_disrupted: day.is_disrupted,
+    is_protected: day.is_protected and not court.is_closed and not day.is_disrupted,
     unavailable_minutes: minutes_covered(down, day.court.span),
     unavailable: down.map(span => Interval {
       start: clock.show(span.start),
@@ -213,7 +217,7 @@ fn any_in_doubt(timeline: Timeline, moves: [Extension], now: Minute) -> Bool {
   first = moves.min_by(moved => moved.due)?.due else return false
   end = moves.max_by(moved => moved.revised_due)?.revised_due else return false
   timeline.days.any(day => {
-    first <= day.court.date < end and not day.court.is_closed and day.is_unsettled(now)
+    first <= day.court.date < end and not day.counts_as_closed() and day.is_unsettled(now)
   })
 }
 
@@ -259,7 +263,7 @@ proof fn stands_without_estimates(
   require is_accurate(state, day, stated), not is_tentative(state, day, stated, now)
   claim is_accurate(actual, day, stated)
 
-  estimates.day_stands(state, actual, timeline.service, day.date)
+  estimates.day_stands(state, actual, timeline.name, timeline.service, day.date)
   prove every moved: Extension {
     if day.span.start < day.span.end
         and moved.service == timeline.name

@@ -5,21 +5,26 @@ import ./days { CourtDay, Day, Period }
 import ./deadlines { Extension, extension, landings }
 import ./policy { weekday_of }
 import ./lemmas { is_marked }
-import ./meaning { day_on, extends, has_estimate, is_down, is_estimated, stops, was_down }
+import ./meaning {
+  day_on, extends, has_estimate, is_down, is_estimated, is_protected, stops, was_down,
+}
 import ./spans { any_overlaps, covers, enclosing, merge, parts_in, Span }
 import ./state { Downtime, Servers, Service, State }
 
 // The last day takes filings, so each deadline lands inside the run.
 pub data Timeline { name: Text, service: Service, days: List<Day> }
 
-// The day has just the downtime that's on record for the service.
-pub spec fn is_true_day(state: State, service: Service, day: Day) -> Bool {
-  day_on(state, day.court.date) is some(court) and court == day.court and every minute: Int {
-    is_today = day.court.span.start <= minute < day.court.span.end
-    covers(day.confirmed, minute) == (is_today and was_down(state, service, minute))
-      and (covers(day.confirmed, minute) or covers(day.expected, minute))
-        == (is_today and is_down(state, service, minute))
-  }
+// The day has just the downtime and the protection that are on record for the service.
+pub spec fn is_true_day(state: State, name: Str, service: Service, day: Day) -> Bool {
+  day_on(state, day.court.date) is some(court)
+    and court == day.court
+    and day.is_protected == is_protected(state, name, day.court.date)
+    and every minute: Int {
+      is_today = day.court.span.start <= minute < day.court.span.end
+      covers(day.confirmed, minute) == (is_today and was_down(state, service, minute))
+        and (covers(day.confirmed, minute) or covers(day.expected, minute))
+          == (is_today and is_down(state, service, minute))
+    }
 }
 
 // The timeline has a run of consecutive dates, just as the records have them.
@@ -29,7 +34,7 @@ pub spec fn is_true(state: State, timeline: Timeline) -> Bool {
     and every place, day in timeline.days {
       time.epoch_day(day.court.date) == time.epoch_day(timeline.days[0].court.date) + place
         and day.deadlines == (state.deadlines.row((timeline.name, day.court.date)) else 0)
-        and is_true_day(state, timeline.service, day)
+        and is_true_day(state, timeline.name, timeline.service, day)
         and day.has_estimate == has_estimate(state, timeline.service, day.court.span)
     }
 }
@@ -61,7 +66,8 @@ pub fn around(state: State, span: Span) -> List<Timeline> {
   clock = state.required_court().clock()
   (first, last) = (clock.date_of(span.start), clock.date_of(span.end))
 
-  // This ends, since there are only so many holidays and outages, and some weekday is open.
+  // This ends, since there are only so many holidays, outages and protected days, and some weekday
+  // is open.
   var margin = 4
   loop {
     timelines = between(state, add_days(first, -margin), add_days(last, margin))
@@ -169,6 +175,7 @@ fn lay_out(
       parts_in(confirmed, day.span),
       parts_in(expected, day.span),
       has_estimate: any_overlaps(estimated, day.span),
+      is_protected: state.protected_days.has((name, day.date)),
     )
   )
 

@@ -1,0 +1,123 @@
+import server/scenarios { Reply }
+import ./scenes {
+  at, downtime_of, extended, morning_after, office_a_week_before, set_clock, set_time, usual_court,
+  with_server,
+}
+
+// What a statement calls the day, for the service at that place.
+fn flags(statement: Reply, place: Int = 0) -> List<Text> {
+  paths: List<Text> = [
+    "is_closed",
+    "services.{place}.is_disrupted",
+    "services.{place}.is_protected",
+  ]
+  paths
+    .filter(path => statement.json_at(path) == "true")
+    .map(path => path.trim_prefix("services.{place}."))
+}
+
+test "a certified extension outlasts its outage, and a window can extend it again" with scenarios {
+  with_server(() => {
+    (office, outage) = morning_after()
+    expect flags(office.issue("01")) == ["is_disrupted"]
+    expect flags(office.statement("01")) == ["is_disrupted"]
+    expect office.technician.delete("/outages/{outage}").status() == 204
+
+    monday = office.statement("01")
+    expect monday.int_at("certificate") == 1
+      and monday.int_at("services.0.unavailable_minutes") == 0
+    expect flags(monday) == ["is_protected"]
+    expect monday.json_at("services.0.revised_deadlines") == extended([("01", 120, "02")])
+    expect flags(office.statement("02")).is_empty()
+
+    window = office.propose("db", "02 14:00", "02 16:00")
+    expect window.text_at("status") == "pending"
+    expect window.json_at("extensions") == extended([("01", 120, "03")])
+  })
+}
+
+test "a disrupted day is protected for its own service, even if no deadlines were due"
+    with scenarios {
+  with_server(() => {
+    (office, _) = morning_after()
+    office.set_deadlines("filing", "01", 0)
+    expect office.admin.put("/services/portal", `{"servers":["web"]}`).status() == 200
+    office.set_deadlines("portal", "01", 10)
+    issued = office.issue("01")
+    expect flags(issued) == ["is_disrupted"]
+    expect issued.json_at("services.{each(0, 1)}.revised_deadlines") == "[]"
+
+    lenient =
+      usual_court.replace(":60", ":180").replace("]}", `],"since":"2027-02-01T00:00:00-03:00"}`)
+    expect office.admin.put("/court", lenient).status() == 200
+    office.set_deadlines("filing", "01", 40)
+
+    monday = office.statement("01")
+    expect monday.int_at("services.0.unavailable_minutes") == 120
+      and flags(monday) == ["is_protected"]
+    expect monday.json_at("services.0.revised_deadlines") == extended([("01", 40, "02")])
+    expect flags(monday, 1).is_empty() and monday.json_at("services.1.revised_deadlines") == "[]"
+  })
+}
+
+test "a holiday that certified deadlines pass over counts as closed once it's deleted"
+    with scenarios {
+  with_server(() => {
+    office = office_a_week_before()
+    expect office.admin.put("/holidays/2027-03-01", `{"name":"A holiday"}`).status() == 200
+    expect office.admin.put("/services/filing/deadlines/2027-02-26", `{"count":30}`).status() == 200
+    set_time("2027-02-26T12:00:00-03:00")
+    outage = downtime_of("db", "26 10:00", "26 12:00").replace("-03-26", "-02-26")
+    expect office.technician.post("/outages", outage).status() == 201
+    set_time("2027-02-27T09:00:00-03:00")
+    expect office.issue_on("2027-02-26").text_at("services.0.revised_deadlines.0.revised_due")
+      == "2027-03-02"
+    expect flags(office.statement("01")) == ["is_closed"]
+    expect office.admin.delete("/holidays/2027-03-01").status() == 204
+
+    monday = office.statement("01")
+    expect flags(monday) == ["is_protected"]
+    expect monday.json_at("services.0.revised_deadlines")
+      == extended([("26", 30, "02"), ("01", 120, "02")]).replace("-03-26", "-02-26")
+    expect office.clerk.get("/statements/2027-02-26").json_at("is_forecast") == "false"
+
+    // Its minutes still count in the rankings, and still disrupt it.
+    slots = office.technician.get(
+      "/slots?server=db&minutes=120&from={at("01 10:00")}&to={at("01 12:00")}"
+    )
+    expect slots.int_at("slots.0.deadlines_extended") == 0
+      and slots.int_at("slots.0.counted_minutes") == 120
+    expect office.propose("db", "01 10:00", "01 12:00").text_at("status") == "booked"
+    expect flags(office.statement("01")) == ["is_disrupted"]
+  })
+}
+
+test "a closed day is protected only for the services that its certificate has" with scenarios {
+  with_server(() => {
+    office = office_a_week_before()
+    expect office.admin.put("/holidays/2027-03-03", `{"name":"A holiday"}`).status() == 200
+    set_clock("04 09:00")
+    expect flags(office.issue("03")) == ["is_closed"]
+    expect office.admin.put("/services/portal", `{"servers":["web"]}`).status() == 200
+    expect office.admin.delete("/holidays/2027-03-03").status() == 204
+    expect flags(office.statement("03")) == ["is_protected"]
+      and flags(office.statement("03"), 1).is_empty()
+  })
+}
+
+test "an estimate on a protected day makes a forecast of that day's statement alone"
+    with scenarios {
+  with_server(() => {
+    office = office_a_week_before()
+    expect office.admin.put("/holidays/2027-03-02", `{"name":"A holiday"}`).status() == 200
+    set_clock("01 12:00")
+    _ = office.report("db", "01 10:00", "01 12:00")
+    set_clock("02 10:10")
+    expect office.issue("01").status() == 201
+    expect office.admin.delete("/holidays/2027-03-02").status() == 204
+    _ = office.report("db", "02 10:00", "02 12:00")
+
+    set_clock("04 09:00")
+    expect ["01", "02", "03"].map(day => office.is_forecast(day)) == [false, true, false]
+  })
+}

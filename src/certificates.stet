@@ -3,32 +3,45 @@ import error
 import format
 import json { Json }
 import time { Date }
-import server/http { Anyone, Request, Response }
+import server/http { Anyone, Request, Response, SignedIn }
 import server/verbs { Verbs }
 import ./access { Clerk }
 import ./clock { CourtDate, minute_of }
 import ./downtime
-import ./findings { ServiceStatement }
+import ./findings { Findings, ServiceStatement }
 import ./listing { Wanted }
 import ./protection
-import ./state { Certificate, database, Person, State }
+import ./state { Certificate, Correction, database, Description, Person, State }
 import ./statements { Statement, statement }
 
 pub fn add_routes(edit router: http.Router<Text>) {
   router.write("POST /statements/:date/issue", issue)
   router.read("GET /certificates", list)
   router.read("GET /certificates/:number", show)
+  router.read("GET /corrections", list_outdated)
 }
 
-data Summary is Json { number: Int, issued_at: Text, issued_by: Text, date: Date, is_closed: Bool }
+data Summary is Json {
+  number: Int,
+  issued_at: Text,
+  issued_by: Text,
+  date: Date,
+  is_closed: Bool,
+  reason: Text?,
+  replaces: Int?,
+  replaced_by: Int?,
+}
 
-fn summary(number: Int, certificate: Certificate) -> Summary {
+fn summary(state: State, number: Int, certificate: Certificate) -> Summary {
   Summary {
     number,
     issued_at: certificate.issued_at,
     issued_by: certificate.issued_by.name,
     date: certificate.findings.date,
     is_closed: certificate.findings.is_closed,
+    reason: certificate.correction?.reason,
+    replaces: certificate.correction?.replaces,
+    replaced_by: state.replacement_of(number, certificate.findings.date),
   }
 }
 
@@ -37,7 +50,7 @@ data CertificateView is Json { summary: format.Flat<Summary>, services: List<Ser
 fn view(state: State, number: Int) -> CertificateView {
   certificate = error.found(state.certificates.get(number))
   CertificateView {
-    summary: format.Flat(summary(number, certificate)),
+    summary: format.Flat(summary(state, number, certificate)),
     services: certificate.findings.services,
   }
 }
@@ -49,14 +62,39 @@ fn show(_: Anyone, request: Request, number: Int) -> CertificateView {
 data CertificateList is Json { certificates: List<Summary>, next: Text? }
 
 fn list(_: Anyone, request: Request, wanted: Wanted) -> CertificateList {
-  database.read(request, state => {
-    rows = state.certificates.all_by(it => it.date).from(wanted.from)
-    page = rows.page(wanted.cursor, wanted.limit, summary)
-    CertificateList { certificates: page.items, next: page.next }
-  })
+  database.read(request, state => page_of(state, wanted, (_, _) => true))
 }
 
-data Order is Json { fingerprint: Text }
+fn list_outdated(_: SignedIn<Text>, request: Request, wanted: Wanted) -> CertificateList {
+  now = Clock.now()
+  database.read(request, state => page_of(state, wanted, (number, certified) => {
+    state.newest_certificate(certified.date) == number
+      and certified.is_outdated_by(statement(state, certified.date, now).findings)
+  }))
+}
+
+fn page_of<E>(
+  state: State,
+  wanted: Wanted,
+  is_listed: fn(Int, Findings) -> Bool fails E,
+) -> CertificateList {
+  rows = state.certificates.all_by(it => it.date).from(wanted.from)
+  page = rows.page(wanted.cursor, wanted.limit, (number, certificate) => {
+    if is_listed(number, certificate.findings) { summary(state, number, certificate) } else { none }
+  })
+
+  CertificateList { certificates: page.items, next: page.next }
+}
+
+// Only a correction looks at `reason`, so it's left unread until then.
+data Order is Json { fingerprint: Text, reason: json.RawJson? }
+
+fn Order.required_reason(self) -> Description {
+  json.try_decode<Description>(@reason?.text() else "null") else fail downtime.bad_field(
+    "reason",
+    "must have 1 to 200 characters, since this is a correction",
+  )
+}
 
 fn issue(clerk: Clerk, request: Request, date: CourtDate, order: Order) -> Response {
   database.write(request, clerk.staff, (state, tx) => {
@@ -65,7 +103,7 @@ fn issue(clerk: Clerk, request: Request, date: CourtDate, order: Order) -> Respo
   })
 }
 
-// Returns the number of the date's certificate, and whether it's new.
+// Returns the number of the date's newest certificate, and whether it's new.
 fn certify(edit state: State, date: Date, order: Order, clerk: Person, now: Moment) -> (Int, Bool) {
   Statement { findings, is_forecast } = statement(state, date, now)
   if is_forecast {
@@ -76,7 +114,12 @@ fn certify(edit state: State, date: Date, order: Order, clerk: Person, now: Mome
     fail error.conflict("the statement has changed, so look at it again", code: "stale")
   }
 
-  if state.newest_certificate(date) is some(newest) { return (newest, false) }
+  var correction: Correction? = none
+  if state.newest_certificate(date) is some(newest) {
+    certified = state.certificates.get(newest)?.findings else panic("the index has that number")
+    if not certified.is_outdated_by(findings) { return (newest, false) }
+    correction = Correction { replaces: newest, reason: order.required_reason() }
+  }
 
   number = state.certificates.size() + 1
   protection.protect(edit state, number, findings)
@@ -84,6 +127,7 @@ fn certify(edit state: State, date: Date, order: Order, clerk: Person, now: Mome
     findings: Frozen.of(findings),
     issued_by: clerk,
     issued_at: state.required_court().clock().show(minute_of(now)),
+    correction,
   })
 
   (number, true)

@@ -27,4 +27,16 @@ pub data ServiceStatement is Json {
 
 pub data Findings is Json { date: Date, is_closed: Bool, services: List<ServiceStatement> }
 
+// Whether a certificate of these findings needs correcting, now that the date's are `current`. A
+// service that was added since counts only if it has something to report.
+pub fn Findings.is_outdated_by(self, current: Findings) -> Bool {
+  counted = current.services.filter(stated => {
+    stated.unavailable_minutes > 0
+      or not stated.revised_deadlines.is_empty()
+      or @services.any(certified => certified.service == stated.service)
+  })
+
+  current.is_closed != @is_closed or counted != @services
+}
+
 pub fn Findings.fingerprint(self) -> Text { codec.hex(sha256.sha256(json.encode(self))[..12]) }

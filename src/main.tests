@@ -119,7 +119,11 @@ fn set_up_staff(name: Str) -> Customer {
   _ = office.cancel(office.approve(office.propose("web", "02 10:00", "02 12:00")))
   _ = office.propose("db", "03 10:00", "03 12:00")
   _ = office.clerk.get("/statements/2027-03-02")
-  _ = office.issue_on("2027-02-26")
+
+  // Friday is certified, and left outdated for the search to correct.
+  _ = office.issue_on("2027-02-26", name)
+  friday = downtime_of("web", "26 10:00", "26 10:05").replace("-03-26", "-02-26")
+  _ = office.technician.post("/outages", friday)
   _ = office.clerk.get("/slots?server=web&minutes=60&from={at("20 09:00")}&to={at("20 12:00")}")
 
   soon = Moment.from_seconds((checkpoint().at / 60_000 + 2) * 60)

@@ -80,6 +80,7 @@ test "a holiday that certified deadlines pass over counts as closed once it's de
     expect monday.json_at("services.0.revised_deadlines")
       == extended([("26", 30, "02"), ("01", 120, "02")]).replace("-03-26", "-02-26")
     expect office.clerk.get("/statements/2027-02-26").json_at("is_forecast") == "false"
+    expect office.outdated().is_empty()
 
     // Its minutes still count in the rankings, and still disrupt it.
     slots = office.technician.get(

@@ -104,11 +104,26 @@ pub fn Office.is_forecast(self, day: Str) -> Bool {
 }
 
 // The clerk looks at the date's statement, and then issues what they saw.
-pub fn Office.issue_on(self, date: Str) -> Reply {
-  @clerk.post("/statements/{date}/issue", approval_of(@clerk.get("/statements/{date}")))
+pub fn Office.issue_on(self, date: Str, reason: Str? = none) -> Reply {
+  var body =
+    json.object().put("fingerprint", @clerk.get("/statements/{date}").text_at("fingerprint"))
+  if reason is some(text) { body = body.put("reason", text) }
+  @clerk.post("/statements/{date}/issue", body.finish())
 }
 
-pub fn Office.issue(self, day: Str) -> Reply { @issue_on("2027-03-{day}") }
+pub fn Office.issue(self, day: Str, reason: Str? = none) -> Reply {
+  @issue_on("2027-03-{day}", reason)
+}
+
+// The numbers in a list of certificates.
+pub fn numbers_in(list: Reply) -> List<Int> {
+  List.filled_by(
+    list.int_at("certificates.size"),
+    place => list.int_at("certificates.{place}.number"),
+  )
+}
+
+pub fn Office.outdated(self) -> List<Int> { numbers_in(@clerk.get("/corrections")) }
 
 // The part of a day's statement that's about `filing`.
 pub fn Office.filing_on(self, day: Str, field: Str) -> Text {

@@ -128,8 +128,15 @@ pub WindowIndexes is store.Indexes<Text, Window> {
   }
 }
 
+pub data Correction { replaces: Int, reason: Description }
+
 // Its times are kept as they were shown, so it reads the same whatever becomes of the zone's rules.
-pub data Certificate { findings: Frozen<Findings>, issued_by: Person, issued_at: Text }
+pub data Certificate {
+  findings: Frozen<Findings>,
+  issued_by: Person,
+  issued_at: Text,
+  correction: Correction? = none,
+}
 
 pub data CertificateIndexes { date: store.Index<Date> }
 
@@ -246,6 +253,11 @@ pub fn State.count_upcoming(self, status: Status, now: Moment) -> Int {
 // Its number, if the date has one.
 pub fn State.newest_certificate(self, date: Date) -> Int? {
   @certificates.all_with_key(it => it.date, date).reversed().limit(1).keys().first()
+}
+
+// The number of the certificate that corrects this one, which is the next for its date.
+pub fn State.replacement_of(self, number: Int, date: Date) -> Int? {
+  @certificates.all_with_key(it => it.date, date).after(number).limit(1).keys().first()
 }
 
 fn State.has_same_setup(self, before: State) -> Bool {

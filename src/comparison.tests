@@ -1,9 +1,9 @@
 // Runs generated actions on the server and on the model in src/model.tests, and compares the two.
 import json { Json }
 import time { Date }
-import server/scenarios { kill, move_clock, power_loss, Reply, start }
-import ./model { Limit, Model, Move, Policy, Server, Service, Sight, Stop, usual_limits }
-import ./scenes { approval_of, Office, open_office, with_server }
+import server/scenarios { anonymous, kill, move_clock, power_loss, Reply, start }
+import ./model { Limit, Model, Move, Policy, Server, Service, Sight, Statement, Stop, usual_limits }
+import ./scenes { approval_of, numbers_in, Office, open_office, with_server }
 
 type DayIndex = Int where 0 <= it <= 4
 type Choice = Int where 0 <= it <= 3
@@ -60,7 +60,7 @@ const weekdays: List<Text> = [
 // When a new setting applies from, which may be in the past or the future. None is now.
 type Since = (DayIndex, Begin)?
 
-// A Choice of a window or an outage counts back from the latest.
+// A Choice of a window, an outage or a day that's over counts back from the latest.
 type Action =
   | propose(Servers, DayIndex, Begin, Length)
   | propose_and_approve(Servers, DayIndex, Begin, Length)
@@ -75,6 +75,9 @@ type Action =
   | correct(Choice, Servers, Begin, Length)
   | confirm(Choice)  // with the same fields
   | withdraw(Choice)
+  | read_statement(Choice)
+  | issue(has_reason: Bool)  // the statement that was last read
+  | read_and_issue(Choice, has_reason: Bool)
   | set_count(Service, DayIndex, Choice)
   | toggle_holiday(DayIndex)
   | set_policy(Limits, Week, Since, replaces: Bool)
@@ -129,6 +132,9 @@ data Pair {
   proposed: List<Reply> = [],
   seen: List<(Reply, Sight)> = [],  // what the clerk last saw of each
   outage_ids: List<Text> = [],
+  statement_seen: (Reply, Statement)? = none,
+  issued: List<Reply> = [],  // each certificate, as it was first sent
+  events: Map<Text, List<Text>> = Map(),  // the JSON that each outage should have, by its id
   booked_at_approval: Map<Int, List<Bool>> = Map(),  // which were booked, as each was last approved
 }
 
@@ -198,12 +204,39 @@ fn Pair.finish(edit self, at: Int, lasted: Length?, waits: Bool) {
 fn Pair.report(edit self, stop: Stop) {
   reply = @office.technician.post("/outages", body_of(stop))
   expect reply.status() == @model.report(stop)
-  if reply.status() == 201 { @outage_ids.push(reply.text_at("id")) }
+  if reply.status() != 201 { return }
+  @outage_ids.push(reply.text_at("id"))
+  @note_event(reply.text_at("id"), "reported", stop)
+}
+
+fn Pair.note_event(edit self, id: Str, action: Str, stop: Stop) {
+  head =
+    json.object().put("action", action).put("at", time_of(@model.now)).put("by", "tiago").finish()
+  @events.get_or_insert(id, []).push("{head.trim_suffix("}")},{body_of(stop).trim_prefix("\{")}")
 }
 
 fn Pair.correct(edit self, at: Int, stop: Stop) {
-  expect @office.technician.put("/outages/{@outage_ids[at]}", body_of(stop)).status()
-    == @model.correct(at, stop)
+  status = @office.technician.put("/outages/{@outage_ids[at]}", body_of(stop)).status()
+  expect status == @model.correct(at, stop)
+  if status == 200 { @note_event(@outage_ids[at], "corrected", stop) }
+}
+
+fn Pair.issue(edit self, has_reason: Bool) {
+  (shown, seen) = @statement_seen else return
+  var body = json.object().put("fingerprint", shown.text_at("fingerprint"))
+  if has_reason { body = body.put("reason", "a recount") }
+  reply = @office.clerk.post("/statements/{date_of(seen.day)}/issue", body.finish())
+  expect reply.status() == @model.issue(seen, has_reason)
+  if reply.status() >= 400 { return }
+  expect @model.newest(seen.day) == reply.int_at("number") - 1
+
+  // Whatever the model says, the certificate has what the clerk was shown, and that's no forecast.
+  for field in ["date", "is_closed", "services"] {
+    expect reply.json_at(field) == shown.json_at(field)
+  }
+
+  expect @office.clerk.get("/statements/{date_of(seen.day)}").json_at("is_forecast") == "false"
+  if reply.status() == 201 { @issued.push(reply) }
 }
 
 fn Pair.skip_minutes(edit self, minutes: Int) {
@@ -317,8 +350,18 @@ fn Pair.act(edit self, action: Action) {
     }
     :withdraw(choice) => if chosen(choice, @outage_ids.size) is some(at) {
       expect @office.technician.delete("/outages/{@outage_ids[at]}").status() == 204
+      @note_event(@outage_ids[at], "withdrawn", @model.outages[at].stop)
       @outage_ids.remove(at)
       @model.outages.remove(at)
+    }
+    :read_statement(choice) => {
+      day = chosen(choice, @model.now / 1440) else 0
+      @statement_seen = (@office.clerk.get("/statements/{date_of(day)}"), @model.statement(day))
+    }
+    :issue(has_reason) => @issue(has_reason)
+    :read_and_issue(choice, has_reason) => {
+      @act(:read_statement(choice))
+      @issue(has_reason)
     }
     :set_count(service, day, choice) => @set_count(service, day, choice * 4)
     :toggle_holiday(day) => @set_holiday(day, not @model.holidays.has(day))
@@ -387,6 +430,49 @@ fn Pair.check_approvals(self) {
   }
 }
 
+fn Pair.check_outages(self) {
+  for id, events in @events {
+    expect @office.clerk.get("/outages/{id}").json_at("events") == "[{events.join(",")}]"
+  }
+
+  expect @office.clerk.get("/outages").int_at("outages.size") == @outage_ids.size
+  expect @office.clerk.get("/outages?withdrawn=true").int_at("outages.size")
+    == @events.size - @outage_ids.size
+}
+
+fn Pair.check_certificates(self) {
+  certificates = @model.certificates
+  numbers = List
+    .filled_by(certificates.size, at => at + 1)
+    .sorted_by(number => certificates[number - 1].day)
+  expect numbers_in(anonymous().get("/certificates")) == numbers
+  expect @office.outdated() == numbers.filter(number => @model.is_outdated(number - 1))
+
+  for at, first in @issued {
+    next = numbers.first_where(
+      number => number > at + 1 and certificates[number - 1].day == certificates[at].day
+    )
+    gained = next.map(number => "\"replaced_by\":{number},") else ""
+    expect anonymous().get("/certificates/{at + 1}").body
+      == first.body.replace(`"services"`, gained + `"services"`)
+    @check_promises(first)
+  }
+}
+
+// The harm that protection guards against, with no word of protected days. Deadlines that are still
+// on record land no earlier than the certificate said.
+fn Pair.check_promises(self, certificate: Reply) {
+  for service in Service.all {
+    path = "services.{Int(service)}.revised_deadlines"
+    for promised in json.decode<List<ShownMove>>(certificate.json_at(path)) {
+      if @model.counts[Int(service)][promised.due.day - 1] == 0 { continue }
+      stated = @office.clerk.get("/statements/{promised.due}").json_at(path)
+      expect json.decode<List<ShownMove>>(stated)
+        .any(move => move.due == promised.due and move.revised_due >= promised.revised_due)
+    }
+  }
+}
+
 data ShownInterval is Json { start: Text, end: Text, minutes: Int }
 data ShownUse is Json { start: Text, end: Text, tolerated_minutes: Int, unavailable_minutes: Int }
 
@@ -403,8 +489,10 @@ fn Pair.check_statement(self, statement: Reply, day: Int, stops: [Stop]) {
   for at, service in Service.all {
     expect statement.int_at("services.{at}.unavailable_minutes")
       == @model.minutes_down(service, stops, day * 1440, day * 1440 + 1440)
-    expect statement.json_at("services.{at}.is_disrupted")
-      == "{not @model.exceeded(service, stops, day).is_empty()}"
+    is_disrupted = not @model.exceeded(service, stops, day).is_empty()
+    expect statement.json_at("services.{at}.is_disrupted") == "{is_disrupted}"
+    expect statement.json_at("services.{at}.is_protected")
+      == "{@model.is_protected(service, day) and not @model.is_closed(day) and not is_disrupted}"
     expect statement.json_at("services.{at}.revised_deadlines")
       == json_of(reaching(moves, day).filter(move => move.service == service))
 
@@ -447,7 +535,8 @@ fn Pair.check_forecasts(self) {
         or stated != reaching(before_today, day)
         or Service.all.any(service => @model.has_estimate(service, day))
         or stated.any(move => any passed in move.due..move.revised {
-          not @model.is_closed(passed) and @model.has_estimate(move.service, passed)
+          not @model.counts_as_closed(move.service, passed)
+            and @model.has_estimate(move.service, passed)
         }))
   }
 }
@@ -534,8 +623,10 @@ fn play(actions: [Action], search: Search = Search {}) {
       pair.check_windows()
       pair.check_approvals()
       pair.check_forecasts()
+      pair.check_certificates()
     }
 
+    pair.check_outages()
     pair.check_statements(days: 8)
     pair.check_ranking()
     pair.check_slots(search)
@@ -610,6 +701,47 @@ fn Opening.actions(self) -> List<Action> {
 
 test "it agrees once windows rely on each other" (opening: Opening, actions: Actions)
     with scenarios {
+  set_time_limit(2m)
+  play(opening.actions() + actions)
+}
+
+// Nor do they often get as far as a certificate, and then take its grounds away.
+type Certified = outage | withdrawn_outage | holiday_ahead | two_days | window
+
+fn Certified.actions(self) -> List<Action> {
+  issue: Action = :read_and_issue(0, has_reason: false)
+  match self {
+    :outage => Opening.morning_after.actions() + [:confirm(0), issue]
+    :withdrawn_outage => Certified.outage.actions() + [:withdraw(0)]
+    :holiday_ahead => [
+      :toggle_holiday(1),
+      :toggle_holiday(2),
+      :toggle_holiday(0),
+      :skip_hours(3),
+      issue,
+      :toggle_holiday(2),
+    ]
+    :two_days => Opening.days_after.actions()
+      + [:confirm(0), :confirm(1), :read_and_issue(1, has_reason: false)]
+    :window => [
+      :propose_and_approve(:web, 0, :ten, :hours),
+      :skip_hours(3),
+      issue,
+      :finish(0, :half_hour),
+    ]
+  }
+}
+
+test "each of those openings does issue a certificate" with scenarios {
+  opening = each(Certified.all)
+  with_server(() => {
+    var pair = Pair()
+    for action in opening.actions() { pair.act(action) }
+    expect pair.issued.size == 1
+  })
+}
+
+test "it agrees once there's a certificate" (opening: Certified, actions: Actions) with scenarios {
   set_time_limit(2m)
   play(opening.actions() + actions)
 }

@@ -14,6 +14,18 @@ pub data Move { service: Service, due: Int, count: Int, revised: Int }
 
 pub data Outage { stop: Stop, reported_at: Int }
 
+// What a statement says of one service. `uses` has each threshold with its unavailable minutes.
+pub data Entry {
+  runs: List<(Int, Int)>,
+  uses: List<(Limit, Int)>,
+  is_disrupted: Bool,
+  is_protected: Bool,
+  moves: List<Move>,
+}
+
+// A statement or a certificate, with an entry for each service.
+pub data Statement { day: Int, is_closed: Bool, entries: List<Entry> }
+
 pub type Status = pending | booked | rejected | canceled
 
 // `covers` has the places of the other windows that those moves were approved for.
@@ -45,6 +57,7 @@ pub data Model {
   ],
   outages: List<Outage> = [],
   windows: List<Window> = [],
+  certificates: List<Statement> = [],  // in the order that they were issued
 }
 
 fn Model.servers_at(self, service: Service, minute: Int) -> [Server] {
@@ -67,6 +80,18 @@ fn Model.policy_on(self, day: Int) -> read Policy { @policy_at(day * 1440 + 1439
 
 pub fn Model.is_closed(self, day: Int) -> Bool {
   @policy_on(day).closed_weekdays.has(day % 7) or @holidays.has(day)
+}
+
+pub fn Model.is_protected(self, service: Service, day: Int) -> Bool {
+  @certificates.any(certified => {
+    entry = certified.entries[Int(service)]
+    (certified.day == day and (certified.is_closed or entry.is_disrupted))
+      or entry.moves.any(move => move.due <= day < move.revised)
+  })
+}
+
+pub fn Model.counts_as_closed(self, service: Service, day: Int) -> Bool {
+  @is_closed(day) or @is_protected(service, day)
 }
 
 // The thresholds that can disrupt a day, with their times on that day.
@@ -114,7 +139,8 @@ pub fn Model.moves(self, stops: [Stop]) -> List<Move> {
     for due, count in @counts[Int(service)] {
       if count == 0 { continue }
       var revised = due
-      while @is_closed(revised) or not @exceeded(service, stops, revised).is_empty() {
+      while @counts_as_closed(service, revised)
+          or not @exceeded(service, stops, revised).is_empty() {
         revised += 1
       }
 
@@ -152,7 +178,50 @@ pub fn Model.moves_by(self, stop: Stop) -> List<Move> {
     @exceeded(move.service, stops, day)
         .any(limit => @minutes_down(move.service, [stop], limit.from, limit.to) > 0)
       and @exceeded(move.service, @confirmed(), day).is_empty()
+      and not @is_protected(move.service, day)
   })
+}
+
+pub fn Model.statement(self, day: Int) -> Statement {
+  (stops, midnight) = (@downtime(), day * 1440)
+  moves = @moves(stops).filter(move => move.due <= day <= move.revised)
+  entries = Service.all.map(service => {
+    is_disrupted = not @exceeded(service, stops, day).is_empty()
+    Entry {
+      runs: @runs_down(service, stops, day),
+      uses: @policy_on(day).limits.map(limit => {
+        (limit, @minutes_down(service, stops, midnight + limit.from, midnight + limit.to))
+      }),
+      is_disrupted,
+      is_protected: @is_protected(service, day) and not @is_closed(day) and not is_disrupted,
+      moves: moves.filter(move => move.service == service),
+    }
+  })
+
+  Statement { day, is_closed: @is_closed(day), entries }
+}
+
+fn Model.is_unsettled(self, service: Service, day: Int) -> Bool {
+  day >= @now / 1440 or @has_estimate(service, day)
+}
+
+fn Model.is_forecast(self, statement: Statement) -> Bool {
+  Service.all.any(service => {
+    @is_unsettled(service, statement.day)
+      or statement.entries[Int(service)].moves.any(move => any day in move.due..move.revised {
+        not @counts_as_closed(service, day) and @is_unsettled(service, day)
+      })
+  })
+}
+
+// The place of the day's newest certificate.
+pub fn Model.newest(self, day: Int) -> Int? {
+  @certificates.find_last_where(certified => certified.day == day)
+}
+
+pub fn Model.is_outdated(self, at: Int) -> Bool {
+  day = @certificates[at].day
+  @newest(day) == at and @certificates[at] != @statement(day)
 }
 
 // What a window is ranked by: the deadlines that it extends, its minutes inside thresholds on open
@@ -319,4 +388,15 @@ pub fn Model.correct(edit self, at: Int, stop: Stop) -> Int {
   if stop.start > @now { return 400 }
   @outages[at] = Outage { stop, reported_at: @now }
   200
+}
+
+pub fn Model.issue(edit self, seen: Statement, has_reason: Bool) -> Int {
+  if @is_forecast(@statement(seen.day)) or seen != @statement(seen.day) { return 409 }
+  if @newest(seen.day) is some(at) {
+    if not @is_outdated(at) { return 200 }
+    if not has_reason { return 400 }
+  }
+
+  @certificates.push(seen)
+  201
 }

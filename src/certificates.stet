@@ -18,7 +18,12 @@ pub fn add_routes(edit router: http.Router<Text>) {
   router.write("POST /statements/:date/issue", issue)
   router.read("GET /certificates", list)
   router.read("GET /certificates/:number", show)
-  router.read("GET /corrections", list_outdated)
+
+  // This may work out a statement for each of 10,000 certificates.
+  router.with(
+    http.Options { time_limit: 5m },
+    group => group.read("GET /corrections", list_outdated),
+  )
 }
 
 data Summary is Json {

@@ -55,7 +55,7 @@ fn hire(admin: web.Client, name: Str, role: Str) -> web.Client {
   log_in(name)
 }
 
-pub data Load { services: Int, windows: Int }
+pub data Load { services: Int, windows: Int, certificates: Int }
 
 // 32 servers with the longest names. Every service shares the last one.
 fn servers_of(service: Int) -> List<Text> {
@@ -112,8 +112,22 @@ fn book_a_year(technician: web.Client, clerk: web.Client, today: Moment, load: L
   }
 }
 
+// Yesterday gets number 1, and each earlier day the next.
+fn certify_past_days(clerk: web.Client, today: Moment, load: Load) {
+  for number in 1..=load.certificates {
+    date = time.date(today - 24h * number)
+    shown = clerk.get_json<json.Tree>("/statements/{date}")
+    order = json.object().put("fingerprint", shown.at("fingerprint").text()).finish()
+    if post(clerk, "/statements/{date}/issue", order).at("number").as_int() != number {
+      panic("a certificate has the wrong number")
+    }
+  }
+}
+
 // slow/largest.stet has the most services and windows that the server allows.
-fn main() { try_court(Load { services: 5, windows: 100 }) }
+fn main() {
+  try_court(Load { services: 5, windows: 100, certificates: 500 })
+}
 
 pub fn try_court(load: Load) {
   var server = start()
@@ -127,6 +141,7 @@ pub fn try_court(load: Load) {
     _ = post(technician, "/outages", downtime(today - 24h + 1m * (i / 2), 2m))
   }
 
+  certify_past_days(clerk, today, load)
   book_a_year(technician, clerk, today, load)
 
   _ = exec.stop(server, :kill, 0s)
@@ -137,6 +152,12 @@ pub fn try_court(load: Load) {
       .items()
       .all(each => each.at("unavailable_minutes").as_int() == 1_001) {
     panic("the outages are miscounted")
+  }
+
+  put(admin, "/services/s0/deadlines/{time.date(today - 24h)}", `{"count":100}`)
+  outdated = clerk.get_json<json.Tree>("/corrections").at("certificates")
+  if outdated.items().count() != 1 or outdated.item(0).at("number").as_int() != 1 {
+    panic("certificates are lost or misjudged")
   }
 
   ranking = clerk.get_json<json.Tree>("/ranking")

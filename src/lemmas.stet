@@ -4,8 +4,8 @@ import ./clock
 import ./days { CourtDay, Day, exceeds, is_to_blame, is_workable, Period }
 import ./deadlines { Extension, extension, lands_on }
 import ./meaning {
-  day_on, is_booked, extends, has_part, is_exceeded, is_extension, is_down, is_in_doubt, stops,
-  takes_filings, touches, was_down, was_exceeded,
+  day_on, is_booked, extends, has_part, is_exceeded, is_extension, is_disrupted, is_down,
+  is_in_doubt, stops, takes_filings, touches, was_down, was_exceeded,
 }
 import ./spans { covered_count, covers, Minute, Span }
 import ./state { Downtime, Service, State }
@@ -56,6 +56,15 @@ pub proof fn day_agrees(
     every span in down {
       if span.overlaps(period.span) { covers(down, max(span.start, period.span.start)) }
     }
+  }
+}
+
+pub proof fn disruption_agrees(state: State, name: Str, service: Service, day: Day) {
+  require is_true_day(state, name, service, day)
+  claim day.is_disrupted == is_disrupted(state, service, day.court)
+
+  prove every period in day.court.periods {
+    exceeds(day.confirmed + day.expected, period) == is_exceeded(state, service, none, period)
   }
 }
 
@@ -341,6 +350,7 @@ pub proof fn doubt_agrees(state: State, timeline: Timeline, moved: Extension, no
   prove every day in timeline.days {
     day_on(state, day.court.date) is some(court)
       and court.is_closed == day.court.is_closed
+      and meaning.is_protected(state, moved.service, day.court.date) == day.is_protected
       and meaning.is_unsettled(state, timeline.service, court, now) == day.is_unsettled(now)
   }
 

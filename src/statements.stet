@@ -153,7 +153,7 @@ fn service_statement(
   revised_deadlines = moves_reaching(timeline, place)
 
   prove court == day.court
-  proof lemmas.day_agrees(state, timeline.name, timeline.service, day, none, [])
+  proof lemmas.disruption_agrees(state, timeline.name, timeline.service, day)
   proof lemmas.dates_have_places(state, timeline)
   prove every minute in court.span.start..court.span.end {
     spans.covers(down, minute) == meaning.is_down(state, timeline.service, minute)

@@ -179,6 +179,11 @@ fn lay_out(
     )
   )
 
+  prove every day in days {
+    day.has_estimate == has_estimate(state, service, day.court.span)
+  }
+
+  prove every day in days { is_true_day(state, name, service, day) }
   days.truncate((days.find_last_where(day => day.takes_filings()) else -1) + 1)
   Timeline { name, service, days }
 }

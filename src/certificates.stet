@@ -110,6 +110,18 @@ fn issue(clerk: Clerk, request: Request, date: CourtDate, order: Order) -> Respo
 
 // Returns the number of the date's newest certificate, and whether it's new.
 fn certify(edit state: State, date: Date, order: Order, clerk: Person, now: Moment) -> (Int, Bool) {
+  claim if fails or not result.1 { identical(state, old state) }
+
+  // What's saved is the date's statement as it stands, which is no forecast, and has the
+  // fingerprint that the clerk sent.
+  claim if succeeds and result.1 {
+    state.certificates.row(result.0) is some(saved)
+      and saved.findings.fingerprint() == order.fingerprint
+      and statement(old state, date, now) returns shown
+      and identical(saved.findings.value, shown.findings)
+      and not shown.is_forecast
+  }
+
   Statement { findings, is_forecast } = statement(state, date, now)
   if is_forecast {
     fail error.conflict("a forecast can't be certified", code: "is_forecast")

@@ -25,6 +25,10 @@ pub data ServiceStatement is Json {
   revised_deadlines: List<Extension>,
 }
 
+pub spec fn ServiceStatement.moves_reach(self, date: Date) -> Bool {
+  every moved in @revised_deadlines { moved.due <= date <= moved.revised_due }
+}
+
 pub data Findings is Json { date: Date, is_closed: Bool, services: List<ServiceStatement> }
 
 // Whether a certificate of these findings needs correcting, now that the date's are `current`. A

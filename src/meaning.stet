@@ -3,6 +3,7 @@
 import time { Date }
 import ./days { CourtDay, Period }
 import ./deadlines { Extension }
+import ./findings { Findings, ServiceStatement }
 import ./spans { Minute, Span }
 import ./state { Downtime, Service, State }
 import ./timelines { court_day }
@@ -249,6 +250,31 @@ pub spec fn are_all_approved(state: State, now: Moment) -> Bool {
         and window.status == :booked
         and not window.downtime.has_begun(now) {
       is_approved(state, id, window.downtime)
+    }
+  }
+}
+
+// It's the certificate's own day, called closed or disrupted, or the service's listed deadlines
+// move off it or pass over it.
+pub spec fn counts_on(certified: Findings, stated: ServiceStatement, date: Date) -> Bool {
+  (date == certified.date and (certified.is_closed or stated.is_disrupted))
+    or any moved in stated.revised_deadlines { moved.due <= date < moved.revised_due }
+}
+
+pub spec fn protects(certified: Findings, name: Str, date: Date) -> Bool {
+  any stated in certified.services {
+    stated.service == name and counts_on(certified, stated, date)
+  }
+}
+
+// The protected days are just those of the certificates, replaced or not.
+pub spec fn honors_certificates(state: State) -> Bool {
+  every name: Text {
+    every date: Date {
+      is_protected(state, name, date) == any number: Int {
+        state.certificates.row(number) is some(certificate)
+          and protects(certificate.findings, name, date)
+      }
     }
   }
 }

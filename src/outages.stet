@@ -102,15 +102,18 @@ fn show(_: SignedIn<Text>, request: Request, id: Str) -> OutageHistory {
 
 fn report(technician: Technician, request: Request, new: NewDowntime) -> Response {
   database.write(request, technician.staff, (state, tx) => {
-    id = tx.new_id()
-    Created(save(edit state, tx, id, new, earlier: [])).respond()
+    (id, outage) = (tx.new_id(), as_reported(state, tx, new))
+    state.outages.insert(id, outage)
+    Created(view(state.required_court().clock(), id, outage)).respond()
   })
 }
 
 fn correct(technician: Technician, request: Request, id: Str, new: NewDowntime) -> Response {
   database.write(request, technician.staff, (state, tx) => {
     earlier = standing_outage(state, id).reports()
-    http.json_of(200, save(edit state, tx, id, new, earlier))
+    outage = Outage { ..as_reported(state, tx, new), earlier: Frozen.of(earlier) }
+    state.outages.put(id, outage)
+    http.json_of(200, view(state.required_court().clock(), id, outage))
   })
 }
 
@@ -122,19 +125,12 @@ fn standing_outage(state: State, id: Str) -> Outage {
 
 // The end may be in the future, as an estimate. The start may not, or maintenance could be entered
 // as an outage to get around the clerks.
-fn save(
-  edit state: State,
-  tx: Tx,
-  id: Str,
-  new: NewDowntime,
-  take earlier: List<Report>,
-) -> OutageView {
+fn as_reported(state: State, tx: Tx, new: NewDowntime) -> Outage {
   clock = state.required_court().clock()
   outage = Outage {
     downtime: new.checked(state),
     reported_by: downtime.author(tx),
     reported_at: minute_of(tx.now),
-    earlier: Frozen.of(earlier),
   }
 
   if not outage.downtime.has_begun(tx.now) {
@@ -146,8 +142,7 @@ fn save(
     fail downtime.bad_field("start", "can't be before 2000-01-01 in the court's time zone")
   }
 
-  state.outages.put(id, outage)
-  view(clock, id, outage)
+  outage
 }
 
 fn withdraw(technician: Technician, request: Request, id: Str) -> Response {

@@ -8,7 +8,7 @@ import ./clock { CourtClock, minute_of, ZoneName }
 import ./deadlines { Extension }
 import ./findings { Findings }
 import ./history { History }
-import ./meaning { are_all_approved }
+import ./meaning { are_all_approved, honors_certificates }
 import ./policy { Policy }
 import ./roles { Role }
 import ./spans { Minute, Span }
@@ -319,7 +319,8 @@ pub State is saved_state.Stored {
 
     has_every_version =
       outages.all_changes(before.outages, (_, was, row) => keeps_history(was, row))
-    tx.guard_rule("no version of an outage is lost", has_every_version)
+    kept_every_version = tx.keeps_rule("no version of an outage is lost", has_every_version)
+    proved require kept_every_version
 
     allowed_steps =
       windows.all_changes(before.windows, (_, was, window) => is_allowed_step(tx.role, was, window))
@@ -336,10 +337,11 @@ pub State is saved_state.Stored {
     kept_in_time = tx.keeps_rule("a window is booked only before it begins", in_time)
     proved require kept_in_time
 
-    tx.guard_rule(
+    kept_certificates = tx.keeps_rule(
       "a certificate never changes or disappears",
       certificates.all_old_rows(before.certificates, _ => false),
     )
+    proved require kept_certificates
 
     tx.guard_rule(
       "only a clerk issues a certificate, and it takes the next number",
@@ -422,6 +424,10 @@ pub State is saved_state.Stored {
       holidays.size() <= 5_000,
       message: "There are too many holidays.",
     )
+
+    if not tx.skips_proof {
+      proved require if honors_certificates(before) { honors_certificates(after) }
+    }
   }
 }
 

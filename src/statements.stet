@@ -88,6 +88,10 @@ pub fn statement(state: State, date: Date, now: Moment) -> Statement {
   }
 
   claim if succeeds {
+    every stated in result.findings.services { stated.moves_reach(date) }
+  }
+
+  claim if succeeds {
     every name: Text {
       state.services.row(name) is none
         or any stated in result.findings.services { stated.service == name }
@@ -137,6 +141,7 @@ fn service_statement(
   proved require is_true(state, timeline) and timeline.surrounds(court.span)
   proved require day_on(state, court.date) == court
   claim result.stated.service == timeline.name and is_accurate(state, court, result.stated)
+  claim result.stated.moves_reach(court.date)
   claim result.is_forecast == is_tentative(state, court, result.stated, now)
   claim every actual: State {
     if not result.is_forecast and differs_only_in_estimates(state, actual) {

@@ -3,7 +3,8 @@
 An HTTP service that books downtime for a court's filing systems. It combines booked windows with
 unexpected outages, shows which filing deadlines each window would extend, and ranks windows by
 that. A window that extends none is booked at once, and any other waits for a clerk. Clerks get a
-daily statement of unavailability and revised due dates. NOTES.md has the finer rules.
+daily statement of unavailability and revised due dates, and issue it as a numbered certificate that
+anyone can read. No deadline then lands earlier than it said. NOTES.md has the finer rules.
 
 ## Running it
 
@@ -37,6 +38,11 @@ echo "$window"  # It's pending, since 120 deadlines would move to Monday.
 clerk=$(login clara)
 api $clerk POST /windows/$(jq -r .id <<< "$window")/approve "$(jq '{fingerprint}' <<< "$window")"
 api $clerk GET /statements/$day
+
+# Only a day that's over can be certified. Reading the certificate needs no login.
+past=/statements/$(date -d '2 days ago' +%F)
+api $clerk POST $past/issue "$(api $clerk GET $past | jq '{fingerprint}')"
+curl -s 127.0.0.1:8080/certificates/1
 ```
 
 ## Routes
@@ -55,7 +61,8 @@ time zone. Dates are the court's, and a threshold's times are HH:MM. A failure i
 | `PUT /holidays/:date`, `DELETE /holidays/:date` | administrator | `name` |
 | `PUT /services/:name` | administrator | `servers`, and optionally `since` and `replace_later`. Here and for the court, a PUT that would drop a scheduled change gets 409 `later_changes` unless that flag is true |
 | `PUT /services/:name/deadlines/:date` | administrator | `count`: how many are due that day, before any extension |
-| `POST /outages`, `PUT /outages/:id`, `DELETE /outages/:id` | technician | `servers`, `start`, `end`, `reason`. If `end` is still to come, it has `is_estimate` until it's PUT again at or after its end |
+| `POST /outages`, `PUT /outages/:id`, `DELETE /outages/:id` | technician | `servers`, `start`, `end`, `reason`. If `end` is still to come, it has `is_estimate` until it's PUT again at or after its end. A deleted one stays readable, with `is_withdrawn` |
+| `GET /outages/:id` | staff | The outage, and its `events`: who reported, corrected or withdrew it, when, and what it then said |
 | `POST /windows` | technician | The same fields. Gives its `status`, `extensions`, `combination` (the other windows that its approval covers) and `fingerprint` |
 | `POST /windows/:id/cancel` | technician | For a window that hasn't begun |
 | `POST /windows/:id/finish` | technician | `end`, if the servers came back early |
@@ -63,9 +70,13 @@ time zone. Dates are the court's, and a threshold's times are HH:MM. A failure i
 | `GET /windows/:id` | staff | Its status, what it would extend now, its combination, what was approved, and who did what |
 | `GET /ranking` | staff | The pending and booked windows that haven't begun, least disturbing first |
 | `GET /slots` | staff | `server` (repeatable), `minutes`, `from`, `to`, and optionally `step` (30) and `limit` (10). Possible windows, least disturbing first |
-| `GET /statements/:date` | staff | Each service's unavailable minutes, use of each threshold, and revised due dates. `is_forecast` says that it rests on an estimate, or on a day that isn't over |
+| `GET /statements/:date` | staff | Each service's unavailable minutes, use of each threshold, and revised due dates. `is_forecast` says that it rests on an estimate, or on a day that isn't over, and a service's `is_protected` that the day counts as closed only because of a certificate. It has a `fingerprint`, and the number of its date's newest `certificate`, if any |
+| `POST /statements/:date/issue` | clerk | The statement's `fingerprint`, and a `reason` if this corrects an outdated certificate. Gives 201 with a new certificate, or 200 with one that's still right. Gets 409 `is_forecast` or `stale` |
+| `GET /certificates/:number` | anyone | `number`, `issued_at`, `issued_by`, and the statement's `date`, `is_closed` and `services`. A correction has `reason` and `replaces`, and what it corrects has `replaced_by` |
+| `GET /certificates` | anyone | The `certificates` without their `services`, by date and then number. Optionally `from`, `limit` and `cursor`, as below |
+| `GET /corrections` | staff | The same, for those that are their date's newest and no longer match its statement |
 | `GET /court`, `GET /holidays`, `GET /services` | staff | What the administrator entered |
-| `GET /windows`, `GET /outages`, `GET /services/:name/deadlines` | staff | Optionally `from` (a date), `limit`, and `cursor` (the last page's `next`) |
+| `GET /windows`, `GET /outages`, `GET /services/:name/deadlines` | staff | Optionally `from` (a date), `limit`, and `cursor` (the last page's `next`). Withdrawn outages are left out, and `withdrawn=true` lists only them |
 | `GET /healthz` | anyone | Whether it's up |
 
 ## What's proved, and what's tested
@@ -76,7 +87,8 @@ downtime of any allowed length, and for a deadline that's carried any distance.
 
 Proved:
 - **Rule 1.** A statement has every service, and counts each of its unavailable minutes once, for the
-  day and for each threshold. No outage or booked window is left out (src/statements.stet).
+  day and for each threshold. No outage or booked window is left out, and no withdrawn outage
+  counts (src/statements.stet).
 - **Rule 2.** A window is shown with just the extensions that it has a part in. They include every
   deadline that would land anywhere else without it, alone or with other downtime
   (src/timelines.stet, src/meaning.stet). A new window is saved as pending if it has any, and as
@@ -85,9 +97,9 @@ Proved:
   window that hasn't begun has an approval, on that window or on a booked one whose combination lists
   it. No window becomes booked after its start (src/state.stet, src/approvals.stet).
 - **Rule 3.** A statement lists just the deadlines that move off its day, past it or onto it, each with
-  the first later day that's neither closed nor disrupted. It calls an open day disrupted exactly when
-  a threshold is exceeded (src/statements.stet). A window never brings a deadline forward
-  (src/deadlines.stet).
+  the first later day that isn't closed, disrupted or protected. It calls an open day disrupted exactly
+  when a threshold is exceeded, and protected exactly when it's protected but not disrupted
+  (src/statements.stet). A window never brings a deadline forward (src/deadlines.stet).
 - **Rule 4, in part.** An approval is saved only if the clerk sent the fingerprint of the extensions and
   the combination that are saved, and those extensions are just what the window then extends
   (src/decisions.stet). That a reply lists the windows in its fingerprint is only tested. Narrowing an
@@ -96,12 +108,24 @@ Proved:
 - **Rule 6, in part.** Setting thresholds or servers from some minute on leaves what applied before
   that minute as it was (src/history.stet). Which minute a route passes is only tested.
 - **Rule 8.** A statement is marked as a forecast exactly while a day that it rests on isn't over, or
-  has an estimated minute that stops a service. Those days are its own, and the open ones that this
-  service's listed deadlines move off or pass over. One that isn't a forecast has the right minutes
-  and revised deadlines whichever of the estimated minutes never happened (src/statements.stet).
+  has an estimated minute that stops a service. Those days are its own, and the open, unprotected ones
+  that this service's listed deadlines move off or pass over. One that isn't a forecast has the right
+  minutes and revised deadlines whichever of the estimated minutes never happened
+  (src/statements.stet).
 - **Rule 9, in part.** Without `replace_later`, new thresholds or servers keep every change that hasn't
   begun, apart from one at their own `since`. They're refused just when such a change is later, and
   then nothing changes (src/history.stet). The times and flag that a route passes are only tested.
+- **Rule 10, in part.** A certificate that's issued is a copy of the date's statement at that moment,
+  which isn't a forecast and has the fingerprint that the clerk sent (src/certificates.stet). No route
+  changes or removes one (src/state.stet). That replies show the fields that are fingerprinted and
+  saved is only tested. So are when a request is accepted, which certificates are outdated, and
+  `replaces` and `replaced_by`.
+- **Rule 11.** After any change by any route, a service's protected days are just those that the
+  certificates count on, replaced or not (src/state.stet). So deadlines that a certificate moved can't
+  land before the date that it gave, whatever else is on record and whatever window is added
+  (src/protection.stet).
+- **Rule 12.** No route removes an outage or changes a withdrawn one. Any other change to one keeps
+  all of its versions, in order (src/state.stet). That its `events` show them is only tested.
 
 Where the proofs stop:
 - They share the calendar with the code (`court_day` and `History.at`). When a date and its thresholds
@@ -120,16 +144,24 @@ Where the proofs stop:
 Checked as the server runs, on every change, whichever route makes it (src/state.stet):
 - **Rules 4 and 5.** Only a clerk books a pending window or widens an approval, only a technician
   records downtime, and only an administrator sets up the court.
+- **Rule 10.** Only a clerk issues a certificate, and it takes the next number.
 - A window is never moved, lengthened or removed, and has no approval unless it's booked.
 
-Only tested: **rule 7**, the order and costs of the rankings, that different extensions or combinations
-have different fingerprints, and the replies. src/comparison.tests makes every kind of change to the
-court's records, on the server and on a model that looks at every minute (src/model.tests). It compares
-each window's status, extensions, combination and approval, and which statements are forecasts, after
-every step, and then the statements, /ranking and /slots. Other tests cover simultaneous requests,
-crashes and disk faults.
+Only tested: **rule 7**, the order and costs of the rankings, that different extensions, combinations
+or statements have different fingerprints, and the replies. src/comparison.tests makes every kind of
+change to the court's records, apart from adding a service, on the server and on a model that looks at
+every minute (src/model.tests). After every step it compares each window's status, extensions,
+combination and approval, which statements are forecasts, the certificates and /corrections. At the end
+it compares the outages' events, the statements, /ranking and /slots. Other tests cover added services,
+simultaneous requests, crashes and disk faults.
 
 With 50 services, a year of deadlines and 500 windows (slow/largest.stet), a change takes about
 0.1 s. A change gets 422 and saves nothing if it needs over a second. At that size, that took booking
 every service down for a fourth month on end. A statement for a day at the end of 100,000 outages in a
 row takes about 12 s.
+
+Issuing is a change too, so a statement that needs over a second can't be certified. With 50 services,
+that took some 35,000 outages in one day. /corrections works out a statement for each certified date
+from `from` on, until its page is full, and is stopped after 5 minutes. With 50 services, 8 thresholds and
+9,860 certificates it took 3 s, and the server used 0.6 GB. With 100,000 outages too, that was 19 s and
+1.6 GB.

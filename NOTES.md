@@ -1,5 +1,13 @@
 # Notes
 
+## Open questions
+- Should an approval survive a move that extends just the same deadlines? The ticket on moves says
+  that only the times change, but rule 4 says that an approval never covers a window that the clerk
+  wasn't shown. For now, a window that gains any minute needs a clerk again, or else an approved hour
+  could grow into a whole day.
+- Should a window's events show the end that an early finish cut off? That ticket wants them to show
+  all of its earlier times, but gives `old_start` and `old_end` to moves alone. For now they don't.
+
 ## Rules that must always hold
 1. A minute of downtime is counted once, however many outages and windows overlap in it.
 2. No window is booked to extend a deadline without a clerk's approval, even if it crosses a
@@ -17,6 +25,10 @@
     disappears. Only a clerk issues one, and their numbers run from 1 without gaps.
 11. No deadline ever lands earlier than a certificate said, whatever anyone enters afterward.
 12. No version of an outage is lost.
+13. A moved window never counts as downtime at the times that it left, unless its new times include
+    them.
+14. A window's events show all the times that it has been moved from.
+15. A window that has begun never moves.
 
 ## Other rules
 - One stopped server stops its service. There's no notion of a spare, so list only the servers that a
@@ -37,7 +49,8 @@
 - A window's `combination` lists other windows, by start and then id. If it's pending, they're those
   that approving it now would cover. If it's booked, they're those that its own approval was given
   for, whatever their status now. Otherwise there are none. Its fingerprint stands for which windows
-  those are and for its extensions, so an approval after a change to either gets 409 `stale`.
+  those are and for its extensions, so an approval after a change to either gets 409 `stale`. So does
+  one after any move of the window or of those others, even if it has since been moved back.
 - A booked window that hasn't begun goes back to the clerks once it has a part in an extension that
   wasn't approved for it, as after an outage, a new threshold or any rise above an approved count.
   There's no margin, and nobody is notified, so a technician has to look before starting.
@@ -47,7 +60,13 @@
 - A window is `pending`, `booked`, `rejected`, `canceled`, or `expired` if its start came while it was
   pending. A pending one is never booked without a clerk, even if it has become harmless.
 - A booked window counts as downtime for all of its length, unless it's finished early. Finishing it
-  at its start cancels it. An overrun is reported as an outage. A window can't be moved or deleted.
+  at its start cancels it. An overrun is reported as an outage. A window can't be deleted.
+- A move that gives a window any minute that it didn't just have ends its own approval, and takes it
+  out of the combinations that were approved with it. Moving back restores neither. If it was booked
+  and extends a deadline at its new times, it becomes pending, with `sent_back` after `moved`. As with
+  a new window, the booked ones that it would cross a threshold with stay booked.
+- A move that only takes minutes away keeps those approvals, and narrows its own as a finish does.
+- A move gets 404, or else 409 `not_upcoming`, before its body is looked at.
 - Finishing a window narrows its approval to the deadlines that it still extends, and to the dates
   that they now land on.
 - Repeating a finish with the same end gets 200 and records nothing, even if it canceled the window.
@@ -103,4 +122,4 @@
   service, 5,000 holidays, 10,000 certificates, 100,000 outages with the withdrawn ones, and 100,000
   windows, of which 500 may be upcoming. An outage takes 200 PUTs, and can still be deleted after
   them. An outage, a window or a search for slots spans at most 31 days, and a search tries at most
-  1,500. A window starts within 366 days. Dates are in the years 2000 to 2199.
+  1,500. A window starts within 366 days, and takes 200 moves. Dates are in the years 2000 to 2199.

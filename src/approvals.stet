@@ -21,11 +21,14 @@ pub fn send_back_unapproved(edit state: State, now: Moment) {
     found = unapproved_windows(state, now)
     if found.is_empty() { return }
 
-    for (id, window) in found {
-      events = window.events + [Event { action: :sent_back, at: minute_of(now), by: none }]
-      state.windows.put(id, Window { ..window.unbooked(:pending), events })
-    }
+    for (id, window) in found { state.windows.put(id, sent_back(window, now)) }
   }
+}
+
+fn sent_back(window: Window, now: Moment) -> Window {
+  var waiting = window.unbooked(:pending)
+  waiting.record(Event { action: :sent_back, at: minute_of(now), by: none })
+  waiting
 }
 
 // All that changes is that some booked windows which haven't begun become pending, with no

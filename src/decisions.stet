@@ -66,7 +66,7 @@ fn book(
   window.status = :booked
   window.approved = Frozen.of(terms.extensions)
   window.combination = Frozen.of(terms.combination)
-  window.events.push(event)
+  window.record(event)
   state.windows.put(id, window)
   (window, terms)
 }
@@ -143,7 +143,7 @@ fn finished_at(window: Window) -> Minute? {
 }
 
 fn save(edit state: State, tx: Tx, id: Str, take window: Window, action: Action) -> Response {
-  window.events.push(event_by_author(tx, action))
+  window.record(event_by_author(tx, action))
   state.windows.put(id, window)
 
   // This follows every change anyway, but too late for a reply that shows other windows' statuses.

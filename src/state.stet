@@ -42,7 +42,7 @@ pub fn Court.clock(self) -> CourtClock { CourtClock(@time_zone) }
 
 pub const longest_downtime = 31 * 24 * 60  // in minutes
 
-// Here and in a Window, the large field is shared, since a read may hold thousands of rows at once.
+// Here and in a Window, large fields are shared, since a read may hold thousands of rows at once.
 pub data Downtime { servers: Frozen<Servers>, span: Span, reason: Description }
   where span.end - span.start <= longest_downtime
 
@@ -106,8 +106,10 @@ pub data Window {
   status: Status,
   approved: Frozen<List<Extension>> = Frozen.of([]),  // what a clerk accepted in booking it
   combination: Frozen<Set<Text>> = Frozen.of(Set()),  // the other windows that they accepted it for
-  events: List<Event>,
+  events: Frozen<List<Event>>,
 }
+
+pub fn Window.record(edit self, event: Event) { @events.edit_value(events => events.push(event)) }
 
 // A pending window expires at its start.
 pub fn Window.is_waiting(self, now: Moment) -> Bool {

@@ -51,7 +51,9 @@ fn a_certificate(is_closed: Bool = false) -> Certificate {
   }
 }
 
-fn a_window(status: Status) -> Window { Window { downtime: an_hour(), status, events: [] } }
+fn a_window(status: Status) -> Window {
+  Window { downtime: an_hour(), status, events: Frozen.of([]) }
+}
 
 // A booked window, approved to move that many of Monday's deadlines to that day of the month.
 fn an_approved_window(count: Int = 5, revised: Int = 3) -> Window {

@@ -144,7 +144,7 @@ fn add(
       == if any moved: Extension { extends(old state, wanted, moved) } { :pending } else { :booked }
   }
 
-  var window = Window { downtime: wanted, status: :pending, events: [proposal] }
+  var window = Window { downtime: wanted, status: :pending, events: Frozen.of([proposal]) }
   terms = terms_of(state, window, now)
   prove if terms.extensions.first() is some(moved) { extends(state, wanted, moved) }
   if terms.extensions.is_empty() { window.status = :booked }

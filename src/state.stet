@@ -96,10 +96,10 @@ pub OutageIndexes is store.Indexes<Text, Outage> {
 // Only a booked window is downtime. A pending one is waiting for a clerk.
 pub type Status = pending | booked | rejected | canceled
 
-pub type Action = proposed | approved | rejected | canceled | finished | sent_back
+pub type Action = proposed | approved | rejected | canceled | finished | sent_back | moved
 
-// `by` is none for what the service does by itself.
-pub data Event { action: Action, at: Minute, by: Person? }
+// `by` is none for what the service does by itself. `left` has the times that a move left.
+pub data Event { action: Action, at: Minute, by: Person?, left: Span? = none }
 
 pub data Window {
   downtime: Downtime,
@@ -110,6 +110,9 @@ pub data Window {
 }
 
 pub fn Window.record(edit self, event: Event) { @events.edit_value(events => events.push(event)) }
+
+// The times that it has been moved from, oldest first.
+pub fn Window.earlier_times(self) -> List<Span> { @events.filter_map(event => event.left) }
 
 // A pending window expires at its start.
 pub fn Window.is_waiting(self, now: Moment) -> Bool {
@@ -332,12 +335,17 @@ pub State is saved_state.Stored {
     in_time = windows.all_changes(before.windows, (_, was, row) => {
       row is some(window)
         and (window.status != :booked
-          or was?.status == :booked
+          or (was?.status == :booked and was?.downtime.span.start == window.downtime.span.start)
           or not window.downtime.has_begun(tx.now))
     })
 
     kept_in_time = tx.keeps_rule("a window is booked only before it begins", in_time)
     proved require kept_in_time
+
+    tx.guard_rule(
+      "a window moves only before it begins, and its events keep the times that it left",
+      windows.all_changes(before.windows, (_, was, row) => keeps_times(was, row, tx.now)),
+    )
 
     kept_certificates = tx.keeps_rule(
       "a certificate never changes or disappears",
@@ -400,6 +408,16 @@ pub State is saved_state.Stored {
     )
 
     tx.guard_rule(
+      "a window is moved at most 200 times",
+      windows.all_new_values(
+        before.windows,
+        window => window.earlier_times().size,
+        size => size <= 200,
+      ),
+      message: "That window has been moved too many times.",
+    )
+
+    tx.guard_rule(
       "the thresholds change at most 200 times",
       (court?.policy.changes.size else 0) <= 200,
       message: "The thresholds have changed too many times.",
@@ -446,6 +464,18 @@ fn keeps_history(old_row: Outage?, new_row: Outage?) -> Bool {
   outage.earlier.value == was.reports()
 }
 
+// Until a window begins, any change to its times is a move. After that, it can only finish early.
+fn keeps_times(old_row: Window?, new_row: Window?, now: Moment) -> Bool {
+  window = new_row else return false
+  was = old_row else return true
+  (from, to) = (was.downtime.span, window.downtime.span)
+  if to != from and not was.downtime.has_begun(now) {
+    return window.earlier_times() == was.earlier_times() + [from]
+  }
+
+  window.earlier_times() == was.earlier_times() and to.start == from.start and to.end <= from.end
+}
+
 // `old_row` is none for a new window, and `new_row` for one that's removed.
 fn is_allowed_step(role: Int, old_row: Window?, new_row: Window?) -> Bool {
   window = new_row else return false
@@ -456,12 +486,12 @@ fn is_allowed_step(role: Int, old_row: Window?, new_row: Window?) -> Bool {
       and not has_approval
       and window.status is (:pending | :booked)
 
-  // A window is never moved or made longer, and only a clerk adds to what's approved.
   (from, to) = (was.downtime, window.downtime)
-  if to.servers != from.servers or to.span.start != from.span.start or to.span.end > from.span.end {
-    return false
-  }
+  if to.servers != from.servers { return false }
+  if to.span != from.span and role != Role.technician.number { return false }
 
+  // An approval doesn't follow its window to new minutes, and only a clerk adds to one.
+  if has_approval and not from.span.contains(to.span) { return false }
   is_no_wider = window.approved.all(each => was.approved.any(given => given.allows(each)))
     and was.combination.has_all(window.combination)
   if role != Role.clerk.number and not is_no_wider { return false }
@@ -471,6 +501,7 @@ fn is_allowed_step(role: Int, old_row: Window?, new_row: Window?) -> Bool {
     (:pending, :canceled) | (:booked, :canceled) | (:booked, :booked) =>
       role == Role.technician.number
     (:booked, :pending) => true  // Anyone's change may send a window back to the clerks.
+    (:pending, :pending) => to.span != from.span
     else => false
   }
 }

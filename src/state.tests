@@ -55,6 +55,14 @@ fn a_window(status: Status) -> Window {
   Window { downtime: an_hour(), status, events: Frozen.of([]) }
 }
 
+fn a_begun_window() -> Window { Window { ..a_window(:booked), downtime: an_hour(start: 0) } }
+
+fn Window.moved_to(self, start: Minute) -> Window {
+  var window = Window { ..self, downtime: an_hour(start) }
+  window.record(Event { action: :moved, at: 0, by: none, left: @downtime.span })
+  window
+}
+
 // A booked window, approved to move that many of Monday's deadlines to that day of the month.
 fn an_approved_window(count: Int = 5, revised: Int = 3) -> Window {
   extension = Extension { service: "0", due: monday, count, revised_due: monday.with_day(revised) }
@@ -62,12 +70,14 @@ fn an_approved_window(count: Int = 5, revised: Int = 3) -> Window {
 }
 
 // Whether someone in that role may make the edit, to a State with a reported and a withdrawn
-// outage, a certificate with a protected day, and a pending, a booked and an approved window.
+// outage, a certificate with a protected day, and a window at each of several stages.
 fn is_allowed(role: Role, make_edit: fn(edit State)) -> Bool {
   var before = State { court: a_court() }
   before.services.put("0", Service { servers: History { first: web_only() } })
   for status in [Status.pending, :booked] { before.windows.put(status.name, a_window(status)) }
   before.windows.put("approved", an_approved_window())
+  before.windows.put("moved", a_window(:booked).moved_to(5))
+  before.windows.put("begun", a_begun_window())
   before.outages.put("reported", an_outage())
   before.outages.put("withdrawn", a_withdrawn_outage())
   before.certificates.put(1, a_certificate())
@@ -170,10 +180,23 @@ test "if a route booked a new window that extends a deadline, that change would 
   expect state.windows.all().values().map(window => window.status) == [:booked, :pending]
 }
 
-test "nobody moves or removes a window" {
+test "nobody removes a window, or loses the times that it has left" {
   moved = Window { ..a_window(:booked), downtime: an_hour(start: 5) }
-  expect who_may(state => state.windows.put("booked", moved)).is_empty()
+  expect who_may(state => state.windows.put(each("booked", "moved"), moved)).is_empty()
   expect who_may(state => state.windows.remove("booked")).is_empty()
+}
+
+test "only a technician moves a window, and only from and to a start that's still to come" {
+  status = each(Status.pending, Status.booked)
+  expect who_may(state => state.windows.put(status.name, a_window(status).moved_to(5)))
+    == [:technician]
+  expect who_may(state => state.windows.put("booked", a_window(:booked).moved_to(0))).is_empty()
+  expect who_may(state => state.windows.put("begun", a_begun_window().moved_to(5))).is_empty()
+}
+
+test "an approval doesn't follow its window to new minutes" {
+  expect who_may(state => state.windows.put("approved", an_approved_window().moved_to(2)))
+    .is_empty()
 }
 
 test "there are at most 50 services" {

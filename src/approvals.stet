@@ -25,7 +25,7 @@ pub fn send_back_unapproved(edit state: State, now: Moment) {
   }
 }
 
-fn sent_back(window: Window, now: Moment) -> Window {
+pub fn sent_back(window: Window, now: Moment) -> Window {
   var waiting = window.unbooked(:pending)
   waiting.record(Event { action: :sent_back, at: minute_of(now), by: none })
   waiting
@@ -44,6 +44,16 @@ pub spec fn only_sends_back(before: State, after: State, now: Moment) -> Bool {
         and identical(window.downtime, was.downtime)
         and window.approved.is_empty()
         and window.combination.is_empty())
+  }
+}
+
+// Afterward, no other window's approval covers this one, not even that of a window that's over.
+pub fn remove_from_combinations(edit state: State, id: Str) {
+  for (approver, window) in state.windows.all().to_list() {
+    if not window.combination.has(id) { continue }
+    var others = copy window.combination.value
+    others.retain(other => other != id)
+    state.windows.put(approver, Window { ..window, combination: Frozen.of(others) })
   }
 }
 

@@ -90,7 +90,7 @@ fn pending_window(state: State, id: Str, now: Moment) -> Window {
 fn cancel(technician: Technician, request: Request, id: Str) -> Response {
   database.write(request, technician.staff, (state, tx) => {
     window = error.found(state.windows.get(id))
-    if window.status is not (:pending | :booked) or window.downtime.has_begun(tx.now) {
+    if not window.is_upcoming(tx.now) {
       fail error.conflict(
         "only a pending or booked window that hasn't begun can be canceled",
         code: "not_upcoming",

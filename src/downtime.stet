@@ -16,13 +16,18 @@ pub data NewDowntime is Json {
 }
 
 pub fn NewDowntime.checked(self, state: State) -> Downtime {
-  (start, end) = (minute_of(@start), minute_of(@end))
+  span = checked_span(@start, @end)
+  check_servers(state, "servers", @servers)
+  Downtime { servers: Frozen.of(@servers), span, reason: @reason }
+}
+
+pub fn checked_span(from: Timestamp, to: Timestamp) -> Span {
+  (start, end) = (minute_of(from), minute_of(to))
   if not 0 < end - start <= longest_downtime {
     fail bad_field("end", "must be after the start, by 31 days at most")
   }
 
-  check_servers(state, "servers", @servers)
-  Downtime { servers: Frozen.of(@servers), span: Span { start, end }, reason: @reason }
+  Span { start, end }
 }
 
 // A misspelled server would stop no service, and so its downtime would look harmless.

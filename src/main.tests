@@ -117,7 +117,7 @@ fn set_up_staff(name: Str) -> Customer {
   both = downtime_of("web", "01 04:00", "01 04:30").replace(`["web"]`, `["db","web"]`)
   _ = office.technician.post("/outages", both)
   _ = office.cancel(office.approve(office.propose("web", "02 10:00", "02 12:00")))
-  _ = office.propose("db", "03 10:00", "03 12:00")
+  _ = office.move(office.propose("db", "03 09:00", "03 11:00"), "03 10:00", "03 12:00")
   _ = office.clerk.get("/statements/2027-03-02")
 
   // Friday is certified, and left outdated for the search to correct.
@@ -156,7 +156,7 @@ fn set_up_staff(name: Str) -> Customer {
       ),
       (
         office.technician,
-        "POST PUT DELETE /* except /outages/* /windows /windows/:id/cancel /windows/:id/finish /login /logout /password",
+        "POST PUT DELETE /* except /outages/* /windows /windows/:id/cancel /windows/:id/finish /windows/:id/move /login /logout /password",
       ),
       (admin, "POST PUT DELETE /windows/*"),
       (admin, "POST PUT DELETE /outages/*"),

@@ -174,3 +174,11 @@ pub fn Office.finish(self, proposed: Reply, end: Str) -> Reply {
     json.object().put("end", at(end)).finish(),
   )
 }
+
+pub fn times_of(start: Str, end: Str) -> Text {
+  json.object().put("start", at(start)).put("end", at(end)).finish()
+}
+
+pub fn Office.move(self, proposed: Reply, start: Str, end: Str) -> Reply {
+  @technician.post("/windows/{proposed.text_at("id")}/move", times_of(start, end))
+}

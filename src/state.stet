@@ -119,10 +119,16 @@ pub fn Window.is_waiting(self, now: Moment) -> Bool {
   @status == :pending and not @downtime.has_begun(now)
 }
 
-// An approval ends once its window is no longer booked.
-pub fn Window.unbooked(self, status: Status) -> Window {
-  Window { ..self, status, approved: Frozen.of([]), combination: Frozen.of(Set()) }
+pub fn Window.is_upcoming(self, now: Moment) -> Bool {
+  @status is (:pending | :booked) and not @downtime.has_begun(now)
 }
+
+pub fn Window.without_approval(self) -> Window {
+  Window { ..self, approved: Frozen.of([]), combination: Frozen.of(Set()) }
+}
+
+// An approval ends once its window is no longer booked.
+pub fn Window.unbooked(self, status: Status) -> Window { Window { ..@without_approval(), status } }
 
 pub data WindowIndexes { start: store.Index<Int>, status: store.Index<(Text, Int)> }
 

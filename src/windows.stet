@@ -30,6 +30,12 @@ pub fn may_start_at(start: Minute, now: Moment) -> Bool {
   0 < start - minute_of(now) <= longest_notice
 }
 
+pub fn check_start(start: Minute, now: Moment) {
+  if not may_start_at(start, now) {
+    fail downtime.bad_field("start", "must be in the next 366 days")
+  }
+}
+
 pub data Summary is Json { id: Text, status: Text, downtime: format.Flat<DowntimeView> }
 
 pub fn summary(clock: CourtClock, id: Str, window: Window, now: Moment) -> Summary {
@@ -41,7 +47,7 @@ pub fn summary(clock: CourtClock, id: Str, window: Window, now: Moment) -> Summa
   }
 }
 
-data EventView is Json { action: Action, at: Text, by: Text? }
+data EventView is Json { action: Action, at: Text, by: Text?, old_start: Text?, old_end: Text? }
 
 pub data WindowView is Json {
   summary: format.Flat<Summary>,
@@ -69,6 +75,8 @@ pub fn view(state: State, id: Str, window: Window, terms: Terms, now: Moment) ->
       action: event.action,
       at: clock.show(event.at),
       by: event.by?.name,
+      old_start: event.left.map(span => clock.show(span.start)),
+      old_end: event.left.map(span => clock.show(span.end)),
     }),
   }
 }
@@ -100,18 +108,18 @@ fn list(_: SignedIn<Text>, request: Request, wanted: Wanted) -> WindowList {
 
 fn show(_: SignedIn<Text>, request: Request, id: Str) -> WindowView {
   now = Clock.now()
-  database.read(request, state => {
-    window = error.found(state.windows.get(id))
-    view(state, id, window, terms_of(state, window, now), now)
-  })
+  database.read(request, state => current_view(state, id, now))
+}
+
+pub fn current_view(state: State, id: Str, now: Moment) -> WindowView {
+  window = error.found(state.windows.get(id))
+  view(state, id, window, terms_of(state, window, now), now)
 }
 
 fn propose(technician: Technician, request: Request, new: NewDowntime) -> Response {
   database.write(request, technician.staff, (state, tx) => {
     wanted = new.checked(state)
-    if not may_start_at(wanted.span.start, tx.now) {
-      fail downtime.bad_field("start", "must be in the next 366 days")
-    }
+    check_start(wanted.span.start, tx.now)
 
     if state.count_upcoming(:pending, tx.now) + state.count_upcoming(:booked, tx.now)
         >= max_upcoming {

@@ -1,0 +1,181 @@
+import server/scenarios { anonymous, kill, Reply, start }
+import ./scenes {
+  at, downtime_of, extended, hire, Office, office_a_week_before, set_clock, times_of, with_server,
+}
+
+// It's Monday March 1 at 09:00. There are 120 deadlines on March 8, and 80 on March 10.
+fn office_on_monday() -> Office {
+  office = office_a_week_before()
+  for (day, count) in [("01", 0), ("08", 120), ("10", 80)] {
+    office.set_deadlines("filing", day, count)
+  }
+
+  set_clock("01 09:00")
+  office
+}
+
+fn move_path(window: Reply) -> Text { "/windows/{window.text_at("id")}/move" }
+
+fn Office.show(self, window: Reply) -> Reply { @clerk.get("/windows/{window.text_at("id")}") }
+
+fn Office.minutes_on(self, day: Str) -> Int {
+  @statement(day).int_at("services.0.unavailable_minutes")
+}
+
+fn actions_of(window: Reply) -> List<Text> {
+  List.filled_by(window.int_at("events.size"), place => window.text_at("events.{place}.action"))
+}
+
+test "any technician moves a window, which keeps its id and history" with scenarios {
+  with_server(() => {
+    office = office_on_monday()
+    other = hire(office.admin, "tania", "technician")
+    window = office.propose("db", "06 01:00", "06 03:00")
+    set_clock("01 09:30")
+    moved = other.post(move_path(window), times_of("07 02:00", "07 05:00"))
+    expect moved.status() == 200 and moved.text_at("status") == "booked"
+    expect moved.text_at("start") == at("07 02:00") and moved.text_at("end") == at("07 05:00")
+    for field in ["id", "servers", "reason"] {
+      expect moved.json_at(field) == window.json_at(field)
+    }
+
+    expect moved.json_at("events")
+      == `[{"action":"proposed","at":"2027-03-01T09:00:00-03:00","by":"tiago"},`
+        + `{"action":"moved","at":"2027-03-01T09:30:00-03:00","by":"tania",`
+        + `"old_start":"2027-03-06T01:00:00-03:00","old_end":"2027-03-06T03:00:00-03:00"}]`
+
+    kill()
+    start([])
+    expect office.show(window).body == moved.body
+    expect office.minutes_on("06") == 0 and office.minutes_on("07") == 180
+  })
+}
+
+test "a move to the same times records nothing, and a move back does" with scenarios {
+  with_server(() => {
+    office = office_on_monday()
+    moved = office.move(office.propose("db", "06 01:00", "06 03:00"), "07 02:00", "07 05:00")
+    in_utc = `{"start":"2027-03-07T05:00:00Z","end":"2027-03-07T08:00:00Z"}`
+    again = office.technician.post(move_path(moved), in_utc)
+    expect again.status() == 200 and again.body == moved.body
+
+    back = office.move(moved, "06 01:00", "06 03:00")
+    expect actions_of(back) == ["proposed", "moved", "moved"]
+    expect back.text_at("events.2.old_start") == at("07 02:00")
+    expect back.text_at("events.2.old_end") == at("07 05:00")
+    expect office.minutes_on("06") == 120 and office.minutes_on("07") == 0
+  })
+}
+
+test "lists and statements have a moved window at its new times" with scenarios {
+  with_server(() => {
+    office = office_on_monday()
+    first = office.propose("db", "02 01:00", "02 02:00")
+    second = office.propose("db", "03 01:00", "03 02:00")
+    expect office.move(first, "03 01:30", "03 03:00").status() == 200
+    for path in ["/windows?from=2027-03-03", "/ranking"] {
+      list = office.clerk.get(path)
+      expect List.filled_by(
+        list.int_at("windows.size"),
+        place => list.text_at("windows.{place}.id"),
+      ) == [second.text_at("id"), first.text_at("id")]
+    }
+
+    expect office.minutes_on("02") == 0 and office.minutes_on("03") == 120
+    expect office.statement("03").int_at("services.0.unavailable.size") == 1
+  })
+}
+
+test "a pending window stays pending, and expires at its new start" with scenarios {
+  with_server(() => {
+    office = office_on_monday()
+    window = office.propose("db", "08 14:00", "08 16:00")
+    expect window.json_at("extensions") == extended([("08", 120, "09")])
+    expect office.move(window, "06 14:00", "06 16:00").text_at("status") == "pending"
+
+    moved = office.move(window, "10 14:00", "10 16:00")
+    expect moved.text_at("status") == "pending" and not actions_of(moved).has("sent_back")
+    expect moved.json_at("extensions") == extended([("10", 80, "11")])
+
+    set_clock("09 12:00")
+    expect office.status_of(window) == "pending"
+    set_clock("10 14:00")
+    expect office.status_of(window) == "expired"
+    refused = office.move(window, "13 14:00", "13 16:00")
+    expect refused.status() == 409 and refused.text_at("error") == "not_upcoming"
+  })
+}
+
+test "a move takes a technician, a known window and a new window's limits" with scenarios {
+  with_server(() => {
+    office = office_on_monday()
+    window = office.propose("db", "06 01:00", "06 03:00")
+    (path, sunday) = (move_path(window), times_of("07 02:00", "07 05:00"))
+    expect anonymous().post(path, sunday).status() == 401
+    for other in [office.clerk, office.admin] { expect other.post(path, sunday).status() == 403 }
+    expect office.technician.post("/windows/unknown/move", sunday).status() == 404
+
+    bodies: List<Text> = [
+      `{"start":"2027-03-07T02:00:00-03:00"}`,
+      times_of("07 02:00", "07 02:00"),
+      times_of("01 09:00", "01 10:00"),
+      times_of("07 02:00", "07 02:01").replace("03-07T02:01", "04-07T02:01"),
+      times_of("01 09:01", "01 10:00").replace("2027", "2028"),
+      downtime_of("db", "07 02:00", "07 05:00").replace(`,"reason":"a disk"`, ""),
+    ]
+
+    for body in bodies { expect office.technician.post(path, body).status() == 400 }
+    expect office.show(window).body == window.body
+
+    furthest = `{"start":"2028-03-01T09:00:00-03:00","end":"2028-04-01T09:00:00-03:00"}`
+    expect office.technician.post(path, furthest).status() == 200
+  })
+}
+
+test "a window that's begun, canceled or rejected can't be moved to any times" with scenarios {
+  with_server(() => {
+    office = office_on_monday()
+    begun = office.propose("db", "06 01:00", "06 03:00")
+    canceled = office.cancel(office.propose("db", "07 01:00", "07 03:00"))
+    pending = office.propose("db", "08 14:00", "08 16:00")
+    rejected = office.clerk.post("/windows/{pending.text_at("id")}/reject", "")
+
+    set_clock("06 01:00")
+    later = times_of("13 01:00", "13 03:00")
+    bodies = [
+      later,
+      times_of("06 01:00", "06 03:00"),
+      times_of("13 01:00", "13 01:00"),
+      later.replace("2027", "2300"),
+    ]
+    for window in [begun, canceled, rejected] {
+      for body in bodies {
+        refused = office.technician.post(move_path(window), body)
+        expect refused.status() == 409 and refused.text_at("error") == "not_upcoming"
+      }
+
+      expect office.show(window).body == window.body
+    }
+  })
+}
+
+test "a window takes 200 moves, even when 500 are upcoming" with scenarios {
+  set_time_limit(2m)
+  with_server(() => {
+    office = office_on_monday()
+    for _ in 0..499 {
+      expect office.propose("db", "06 01:00", "06 02:00").status() == 201
+    }
+
+    window = office.propose("db", "06 01:00", "06 02:00")
+    for _ in 0..100 {
+      expect office.move(window, "07 01:00", "07 02:00").status() == 200
+      expect office.move(window, "06 01:00", "06 02:00").status() == 200
+    }
+
+    expect office.move(window, "07 01:00", "07 02:00").status() == 409
+    unmoved = office.move(window, "06 01:00", "06 02:00")
+    expect unmoved.status() == 200 and unmoved.int_at("events.size") == 201
+    expect office.cancel(window).text_at("status") == "canceled"
+  })
+}

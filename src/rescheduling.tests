@@ -1,3 +1,4 @@
+import tasks
 import server/scenarios { anonymous, kill, Reply, start }
 import ./scenes {
   at, downtime_of, extended, hire, Office, office_a_week_before, set_clock, times_of, with_server,
@@ -177,5 +178,103 @@ test "a window takes 200 moves, even when 500 are upcoming" with scenarios {
     unmoved = office.move(window, "06 01:00", "06 02:00")
     expect unmoved.status() == 200 and unmoved.int_at("events.size") == 201
     expect office.cancel(window).text_at("status") == "canceled"
+  })
+}
+
+test "a booked window that's moved across a threshold waits, and the others stay booked"
+    with scenarios {
+  with_server(() => {
+    office = office_on_monday()
+    bystander = office.propose("db", "08 10:00", "08 10:40")
+    moved = office.move(office.propose("db", "06 14:00", "06 14:40"), "08 14:00", "08 14:40")
+    expect moved.text_at("status") == "pending" and moved.body == office.show(moved).body
+    expect actions_of(moved) == ["proposed", "moved", "sent_back"]
+    expect office.show(bystander).body == bystander.body and office.minutes_on("08") == 40
+    expect office.approve(moved).text_at("combination.0.id") == bystander.text_at("id")
+  })
+}
+
+test "a window's old times don't count against its new ones" with scenarios {
+  with_server(() => {
+    office = office_on_monday()
+    window = office.propose("db", "08 10:00", "08 10:40")
+    expect office.move(window, "08 14:00", "08 14:40").text_at("status") == "booked"
+  })
+}
+
+test "an approved window needs a clerk again for any new minute" with scenarios {
+  (from, to) = each(("08 13:59", "08 16:00"), ("08 14:00", "08 16:01"), ("08 15:00", "08 17:00"))
+  with_server(() => {
+    office = office_on_monday()
+    moved = office.move(office.approve(office.propose("db", "08 14:00", "08 16:00")), from, to)
+    expect moved.text_at("status") == "pending" and moved.json_at("approved") == "[]"
+  })
+}
+
+test "an approval doesn't stay behind for its combination, or come back with its window"
+    with scenarios {
+  with_server(() => {
+    office = office_on_monday()
+    covered = office.propose("db", "08 10:00", "08 10:40")
+    approved = office.approve(office.propose("db", "08 14:00", "08 16:00"))
+    set_clock("08 07:00")
+    _ = office.report("db", "08 06:00", "08 06:30")
+    expect office.status_of(covered) == "booked"
+
+    moved = office.move(approved, "13 14:00", "13 16:00")
+    expect moved.text_at("status") == "booked" and office.status_of(covered) == "pending"
+    expect moved.json_at("approved") == "[]" and moved.json_at("combination") == "[]"
+    expect office.move(approved, "08 14:00", "08 16:00").text_at("status") == "pending"
+  })
+}
+
+test "another window's approval doesn't cover new minutes" with scenarios {
+  now = each("01 10:00", "08 12:00")  // before the approved window, and after it
+  with_server(() => {
+    office = office_on_monday()
+    covered = office.propose("db", "08 14:00", "08 14:40")
+    approved = office.approve(office.propose("db", "08 10:00", "08 10:40"))
+    set_clock(now)
+    expect office.move(covered, "08 14:05", "08 14:35").text_at("status") == "booked"
+    expect office.move(covered, "08 14:05", "08 22:00").text_at("status") == "pending"
+    expect office.status_of(approved) == "booked"
+      and office.show(approved).json_at("combination") == "[]"
+  })
+}
+
+test "a window that's only shortened keeps as much of its approval as it needs" with scenarios {
+  with_server(() => {
+    office = office_on_monday()
+    approved = office.approve(office.propose("db", "08 14:00", "10 16:00"))
+    expect approved.json_at("approved") == extended([("08", 120, "11"), ("10", 80, "11")])
+    shorter = office.move(approved, "08 15:00", "08 17:00")
+    expect shorter.text_at("status") == "booked"
+    expect shorter.json_at("approved") == extended([("08", 120, "09")])
+  })
+}
+
+test "a move shows that it has sent back a window of its combination" with scenarios {
+  with_server(() => {
+    office = office_on_monday()
+    _ = office.propose("db", "08 10:00", "08 10:40")
+    approved = office.approve(office.propose("db", "08 22:00", "09 03:00"))
+    set_clock("08 07:00")
+    _ = office.report("db", "08 06:00", "08 06:30")
+
+    shorter = office.move(approved, "09 01:00", "09 03:00")
+    expect shorter.text_at("combination.0.status") == "pending"
+    expect shorter.body == office.show(approved).body
+  })
+}
+
+test "of two windows that are moved together and cross together, one waits" with scenarios {
+  with_server(() => {
+    office = office_on_monday()
+    both = List.filled_by(2, _ => office.propose("db", "06 01:00", "06 02:00"))
+    _ = simulate(
+      only: [],
+      () => tasks.map_index(2, i => office.move(both[i], "08 1{i}:00", "08 1{i}:40")),
+    )
+    expect both.map(window => office.status_of(window)).sorted() == ["booked", "pending"]
   })
 }

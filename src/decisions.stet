@@ -12,7 +12,7 @@ import ./meaning { extends }
 import ./spans { Minute, Span }
 import ./state { Action, Event, database, Downtime, State, Window }
 import ./timelines { extensions_by }
-import ./windows { event_by_author, fingerprint }
+import ./windows { event_by_author, fingerprint, move_counts }
 import ./downtime
 
 pub fn add_routes(edit router: http.Router<Text>) {
@@ -45,7 +45,11 @@ fn book(
   // What's approved, and for which windows, is what the clerk was shown. It's just what the window
   // extends.
   claim if succeeds {
-    fingerprint(result.0.approved, result.0.combination) == approval.fingerprint
+    fingerprint(
+      result.0.approved,
+      result.0.combination,
+      move_counts(old state, id, result.0.combination),
+    ) == approval.fingerprint
   }
 
   claim if succeeds {
@@ -56,9 +60,10 @@ fn book(
 
   var window = pending_window(state, id, now)
   terms = terms_of(state, window, now)
-  if fingerprint(terms.extensions, terms.combination) != approval.fingerprint {
+  moves = move_counts(state, id, terms.combination)
+  if fingerprint(terms.extensions, terms.combination, moves) != approval.fingerprint {
     fail error.conflict(
-      "the window's extensions or combination have changed, so look at it again",
+      "the window's times, extensions or combination have changed, so look at it again",
       code: "stale",
     )
   }

@@ -1,7 +1,8 @@
 import tasks
 import server/scenarios { anonymous, kill, Reply, start }
 import ./scenes {
-  at, downtime_of, extended, hire, Office, office_a_week_before, set_clock, times_of, with_server,
+  approval_of, at, downtime_of, extended, hire, Office, office_a_week_before, set_clock, times_of,
+  with_server,
 }
 
 // It's Monday March 1 at 09:00. There are 120 deadlines on March 8, and 80 on March 10.
@@ -276,5 +277,38 @@ test "of two windows that are moved together and cross together, one waits" with
       () => tasks.map_index(2, i => office.move(both[i], "08 1{i}:00", "08 1{i}:40")),
     )
     expect both.map(window => office.status_of(window)).sorted() == ["booked", "pending"]
+  })
+}
+
+test "an approval is stale once its window, or one of its combination, has moved" with scenarios {
+  which = each(0, 1)
+  with_server(() => {
+    office = office_on_monday()
+    both = [
+      office.propose("db", "08 10:00", "08 10:40"),
+      office.propose("db", "08 14:00", "08 14:40"),
+    ]
+    expect office.move(both[which], "08 18:00", "08 19:00").status() == 200
+    expect office.show(both[1]).json_at("extensions") == both[1].json_at("extensions")
+
+    stale = office.clerk.post("/windows/{both[1].text_at("id")}/approve", approval_of(both[1]))
+    expect stale.status() == 409 and stale.text_at("error") == "stale"
+    expect office.approve(both[1]).text_at("status") == "booked"
+  })
+}
+
+test "an approval that races with a move never covers the new times" with scenarios {
+  with_server(() => {
+    office = office_on_monday()
+    window = office.propose("db", "08 14:00", "08 16:00")
+    replies = simulate(only: [], () => tasks.map_index(2, i => {
+      if i == 0 {
+        office.clerk.post("/windows/{window.text_at("id")}/approve", approval_of(window))
+      } else {
+        office.move(window, "08 06:00", "08 23:00")
+      }
+    }))
+
+    expect replies[1].status() == 200 and office.status_of(window) == "pending"
   })
 }

@@ -69,7 +69,11 @@ pub fn view(state: State, id: Str, window: Window, terms: Terms, now: Moment) ->
     deadlines_extended: terms.extensions.sum(each => each.count),
     extensions: terms.extensions,
     combination: others.map(((other_id, other)) => summary(clock, other_id, other, now)),
-    fingerprint: fingerprint(terms.extensions, terms.combination),
+    fingerprint: fingerprint(
+      terms.extensions,
+      terms.combination,
+      move_counts(state, id, terms.combination),
+    ),
     approved: window.approved,
     events: window.events.map(event => EventView {
       action: event.action,
@@ -81,9 +85,22 @@ pub fn view(state: State, id: Str, window: Window, terms: Terms, now: Moment) ->
   }
 }
 
-pub fn fingerprint(extensions: List<Extension>, combination: Set<Text>) -> Text {
-  both = json.encode(extensions) + json.encode(combination.keys().sorted())
-  codec.hex(sha256.sha256(both)[..12])
+// A move keeps a window's id, so `moves` is what tells it from the one that a clerk was shown.
+pub fn fingerprint(extensions: List<Extension>, combination: Set<Text>, moves: List<Int>) -> Text {
+  var shown = json.encode(extensions) + json.encode(combination.keys().sorted())
+
+  // Zeros alone are left out, so that fingerprints from before there were moves still match.
+  if moves.any(count => count > 0) { shown += json.encode(moves) }
+  codec.hex(sha256.sha256(shown)[..12])
+}
+
+// How often the window has been moved, and then each one in its combination, by id.
+pub fn move_counts(state: State, id: Str, combination: Set<Text>) -> List<Int> {
+  own: List<Text> = [id]
+  (own + combination.keys().sorted()).map(each => {
+    window = state.windows.get(each) else panic("no window is removed")
+    window.earlier_times().size
+  })
 }
 
 pub fn event_by_author(tx: Tx, action: Action) -> Event {

@@ -26,6 +26,8 @@ table Length | minutes: Int {
   whole_day  | 1440
 }
 
+type Nudge = Int where -1 <= it <= 1  // in quarters of an hour
+
 type Servers = web | db | portal | web_and_portal
 
 table listed(servers: Servers) -> List<Server> {
@@ -69,6 +71,8 @@ type Action =
   | look_and_approve(Choice)
   | reject(Choice)
   | cancel(Choice)
+  | move(Choice, DayIndex, Begin, Length)
+  | nudge(Choice, start: Nudge, end: Nudge)
   | finish(Choice, Length?)  // how long it lasted, if at all
   | wait_and_finish(Choice, Length?)
   | report(Servers, Begin, Length)
@@ -183,6 +187,22 @@ fn Pair.approve(edit self, at: Int) {
   // Nothing is sent back by an approval.
   for other, window in @model.windows {
     expect @office.status_of(@proposed[other]) == @model.status_name(window)
+  }
+}
+
+fn Pair.move(edit self, at: Int, from: Int, to: Int) {
+  was = @model.windows[at].stop
+  body = json.object().put("start", time_of(from)).put("end", time_of(to)).finish()
+  reply = @office.technician.post("{@path_of(at)}/move", body)
+  expect reply.status() == @model.move_window(at, from, to)
+  if reply.status() != 200 { return }
+  expect @office.clerk.get(@path_of(at)).body == reply.body
+
+  // Whatever the model says, its new minutes weren't booked at any approval so far.
+  if from < was.start or to > was.end {
+    for _, edit was_booked in @booked_at_approval {
+      if at < was_booked.size { was_booked[at] = false }
+    }
   }
 }
 
@@ -337,6 +357,14 @@ fn Pair.act(edit self, action: Action) {
     :reject(choice) => if chosen(choice, @proposed.size) is some(at) {
       expect @office.clerk.post("{@path_of(at)}/reject", "").status() == @model.reject(at)
     }
+    :move(choice, day, begin, length) => if chosen(choice, @proposed.size) is some(at) {
+      from = day * 1440 + begin.minute
+      @move(at, from, from + length.minutes)
+    }
+    :nudge(choice, from, to) => if chosen(choice, @proposed.size) is some(at) {
+      stop = @model.windows[at].stop
+      @move(at, stop.start + 15 * from, stop.end + 15 * to)
+    }
     :finish(choice, lasted) | :wait_and_finish(choice, lasted) => if chosen(choice, @proposed.size)
         is some(at) {
       @finish(at, lasted, waits: action is :wait_and_finish(_, _))
@@ -384,6 +412,13 @@ fn Pair.act(edit self, action: Action) {
   @model.send_back()
 }
 
+data ShownEvent is Json { old_start: Text?, old_end: Text? }
+
+fn times_left(window: Reply) -> List<(Text, Text)> {
+  json.decode<List<ShownEvent>>(window.json_at("events"))
+    .filter_map(event => (try event.old_start, try event.old_end))
+}
+
 fn Pair.check_windows(self) {
   list = @office.clerk.get("/windows")
   summaries = Map.of_pairs(List.filled_by(@proposed.size, place => {
@@ -393,7 +428,9 @@ fn Pair.check_windows(self) {
   for at, window in @model.windows {
     shown = @office.clerk.get(@path_of(at))
     expect shown.text_at("status") == @model.status_name(window)
+    expect shown.text_at("start") == time_of(window.stop.start)
     expect shown.text_at("end") == time_of(window.stop.end)
+    expect times_left(shown) == window.left.map(stop => (time_of(stop.start), time_of(stop.end)))
     expect shown.json_at("approved") == json_of(window.approved)
 
     sight = @model.sight_of(at)
@@ -703,6 +740,19 @@ test "it agrees once windows rely on each other" (opening: Opening, actions: Act
     with scenarios {
   set_time_limit(2m)
   play(opening.actions() + actions)
+}
+
+type Nudges = List<(Choice, Nudge, Nudge)> where it.size <= 4
+
+test "it agrees when those windows are moved a little" (opening: Opening, nudges: Nudges)
+    with scenarios {
+  set_time_limit(2m)
+  var actions = opening.actions()
+  for (choice, from, to) in nudges {
+    actions += [:nudge(choice, from, to), :approve(0), :look_and_approve(choice)]
+  }
+
+  play(actions)
 }
 
 // Nor do they often get as far as a certificate, and then take its grounds away.

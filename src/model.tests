@@ -35,10 +35,16 @@ pub data Window {
   approved: List<Move> = [],
   covers: List<Int> = [],
   finished_at: Int? = none,  // the end that its last finish gave
+  left: List<Stop> = [],     // as it was before each time that it was moved
 }
 
-// What a clerk is shown of a window: its moves, and the places of the windows in its combination.
-pub data Sight { moves: List<Move>, combination: List<Int> }
+fn Window.unapproved(self, status: Status) -> Window {
+  Window { ..self, status, approved: [], covers: [] }
+}
+
+// What a clerk is shown of a window: its moves, the places of the windows in its combination, and
+// all the times that it and they have had.
+pub data Sight { moves: List<Move>, combination: List<Int>, times: List<List<Stop>> }
 
 pub const usual_limits: List<Limit> = [
   Limit { from: 360, to: 1380, tolerated: 60 },
@@ -257,7 +263,9 @@ pub fn Model.status_name(self, window: Window) -> Text {
 pub fn Model.sight_of(self, at: Int) -> Sight {
   window = @windows[at]
   moves = @moves_by(window.stop)
-  if @status_name(window) != "pending" { return Sight { moves, combination: window.covers } }
+  if @status_name(window) != "pending" {
+    return Sight { moves, combination: window.covers, times: @times_of(window.covers + [at]) }
+  }
 
   var if_booked = copy self
   if_booked.windows[at].status = :booked
@@ -270,7 +278,11 @@ pub fn Model.sight_of(self, at: Int) -> Sight {
     }
   }
 
-  Sight { moves, combination }
+  Sight { moves, combination, times: @times_of(combination + [at]) }
+}
+
+fn Model.times_of(self, places: [Int]) -> List<List<Stop>> {
+  places.map(place => @windows[place].left + [@windows[place].stop])
 }
 
 // This follows every change.
@@ -289,9 +301,7 @@ pub fn Model.send_back(edit self) {
 
     if not is_unapproved.has(true) { return }
     for at, goes_back in is_unapproved {
-      if goes_back {
-        @windows[at] = Window { stop: @windows[at].stop, status: :pending }
-      }
+      if goes_back { @windows[at] = @windows[at].unapproved(:pending) }
     }
   }
 }
@@ -339,42 +349,70 @@ pub fn Model.propose(edit self, stop: Stop) -> Int {
 pub fn Model.approve(edit self, at: Int, seen: Sight) -> Int {
   Window { stop, status, .. } = @windows[at]
   if status != :pending or stop.start <= @now or seen != @sight_of(at) { return 409 }
-  @windows[at] = Window { stop, status: :booked, approved: seen.moves, covers: seen.combination }
+  @windows[at] = Window {
+    ..@windows[at],
+    status: :booked,
+    approved: seen.moves,
+    covers: seen.combination,
+  }
+
   200
 }
 
 pub fn Model.reject(edit self, at: Int) -> Int {
   Window { stop, status, .. } = @windows[at]
   if status != :pending or stop.start <= @now { return 409 }
-  @windows[at] = Window { stop, status: :rejected }
+  @windows[at] = @windows[at].unapproved(:rejected)
   200
 }
 
 pub fn Model.cancel(edit self, at: Int) -> Int {
   Window { stop, status, .. } = @windows[at]
   if status is not (:pending | :booked) or stop.start <= @now { return 409 }
-  @windows[at] = Window { stop, status: :canceled }
+  @windows[at] = @windows[at].unapproved(:canceled)
   200
 }
 
 pub fn Model.finish(edit self, at: Int, end: Int) -> Int {
-  Window { stop, status, approved, .. } = @windows[at]
+  Window { stop, status, .. } = @windows[at]
   if @windows[at].finished_at == end { return 200 }
   if status != :booked or stop.start > @now { return 409 }
   if end < stop.start or end > stop.end or end > @now { return 400 }
   if end == stop.start {
-    @windows[at] = Window { stop, status: :canceled, finished_at: end }
+    @windows[at] = Window { ..@windows[at].unapproved(:canceled), finished_at: end }
     return 200
   }
 
   @windows[at].stop.end = end
   @windows[at].finished_at = end
+  @narrow_approval(at)
+  200
+}
+
+fn Model.narrow_approval(edit self, at: Int) {
   left = @moves_by(@windows[at].stop)
-  @windows[at].approved = approved.filter_map(given => {
+  @windows[at].approved = @windows[at].approved.filter_map(given => {
     move = try left.first_where(each => (each.service, each.due) == (given.service, given.due))
     Move { ..given, revised: min(given.revised, move.revised) }
   })
+}
 
+pub fn Model.move_window(edit self, at: Int, start: Int, end: Int) -> Int {
+  Window { stop, status, .. } = copy @windows[at]
+  if status is not (:pending | :booked) or stop.start <= @now { return 409 }
+  if start <= @now or end <= start { return 400 }
+  if (start, end) == (stop.start, stop.end) { return 200 }
+
+  @windows[at].left.push(stop)
+  @windows[at].stop = Stop { ..stop, start, end }
+  if stop.start <= start and end <= stop.end {
+    @narrow_approval(at)
+    return 200
+  }
+
+  is_harmless = @moves_by(@windows[at].stop).is_empty()
+  @windows[at] = @windows[at].unapproved(if is_harmless { status } else { :pending })
+  for edit other in @windows { other.covers.retain(place => place != at) }
   200
 }
 

@@ -498,7 +498,10 @@ fn is_allowed_step(role: Int, old_row: Window?, new_row: Window?) -> Bool {
 
   // An approval doesn't follow its window to new minutes, and only a clerk adds to one.
   if has_approval and not from.span.contains(to.span) { return false }
-  is_no_wider = window.approved.all(each => was.approved.any(given => given.allows(each)))
+
+  // The `==` saves time, since one move may change the combinations of hundreds of large approvals.
+  is_no_wider = (window.approved == was.approved
+      or window.approved.all(each => was.approved.any(given => given.allows(each))))
     and was.combination.has_all(window.combination)
   if role != Role.clerk.number and not is_no_wider { return false }
 

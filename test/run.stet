@@ -112,6 +112,19 @@ fn book_a_year(technician: web.Client, clerk: web.Client, today: Moment, load: L
   }
 }
 
+// The least disturbing window is moved as often as it may be, and ends up where it began.
+fn move_to_and_fro(technician: web.Client) {
+  ranking = technician.get_json<json.Tree>("/ranking")
+  window = ranking.at("windows").item(0)
+  home = time.parse(window.at("start").text()) else panic("that's a time")
+  for count in 1..=200 {
+    from = home + 1h * (count % 2)
+    times = json.object().put("start", from).put("end", from + 90m).finish()
+    moved = post(technician, "/windows/{window.at("id").text()}/move", times)
+    if moved.at("events").items().count() != count + 1 { panic("a move isn't on record") }
+  }
+}
+
 // Yesterday gets number 1, and each earlier day the next.
 fn certify_past_days(clerk: web.Client, today: Moment, load: Load) {
   for number in 1..=load.certificates {
@@ -143,6 +156,7 @@ pub fn try_court(load: Load) {
 
   certify_past_days(clerk, today, load)
   book_a_year(technician, clerk, today, load)
+  move_to_and_fro(technician)
 
   _ = exec.stop(server, :kill, 0s)
   server = start()

@@ -42,6 +42,7 @@ pub spec fn only_sends_back(before: State, after: State, now: Moment) -> Bool {
         and after.windows.row(id) is some(window)
         and window.status == :pending
         and identical(window.downtime, was.downtime)
+        and window.earlier_times() == was.earlier_times()
         and window.approved.is_empty()
         and window.combination.is_empty())
   }
@@ -49,11 +50,32 @@ pub spec fn only_sends_back(before: State, after: State, now: Moment) -> Bool {
 
 // Afterward, no other window's approval covers this one, not even that of a window that's over.
 pub fn remove_from_combinations(edit state: State, id: Str) {
-  for (approver, window) in state.windows.all().to_list() {
+  claim only_narrows_combinations(old state, state)
+  claim every approver: Text {
+    if state.windows.row(approver) is some(window) { not window.combination.has(id) }
+  }
+
+  rows = state.windows.all().to_list()
+  for done, (approver, window) in rows {
+    invariant only_narrows_combinations(old state, state)
+    invariant every (earlier, _) in rows[..done] {
+      if state.windows.row(earlier) is some(row) { not row.combination.has(id) }
+    }
+
     if not window.combination.has(id) { continue }
     var others = copy window.combination.value
     others.retain(other => other != id)
     state.windows.put(approver, Window { ..window, combination: Frozen.of(others) })
+  }
+}
+
+pub spec fn only_narrows_combinations(before: State, after: State) -> Bool {
+  identical(after, State { ..before, windows: after.windows }) and every id: Text {
+    identical(after.windows.row(id), before.windows.row(id))
+      or (before.windows.row(id) is some(was)
+        and after.windows.row(id) is some(window)
+        and identical(window, Window { ..was, combination: window.combination })
+        and was.combination.has_all(window.combination))
   }
 }
 

@@ -254,6 +254,25 @@ pub spec fn are_all_approved(state: State, now: Moment) -> Bool {
   }
 }
 
+// The window has no approval of its own, and is in no other's combination.
+pub spec fn is_uncovered(state: State, id: Str) -> Bool {
+  every approver: Text {
+    if state.windows.row(approver) is some(window) {
+      not window.combination.has(id) and (approver != id or window.approved.is_empty())
+    }
+  }
+}
+
+// The harm that a move could do: no approval follows a window to a minute that it didn't have.
+pub spec fn new_minutes_are_unapproved(before: State, after: State) -> Bool {
+  every id: Text {
+    if before.windows.row(id) is some(was) and after.windows.row(id) is some(window) {
+      (from, to) = (was.downtime.span, window.downtime.span)
+      (from.start <= to.start and to.end <= from.end) or is_uncovered(after, id)
+    }
+  }
+}
+
 // It's the certificate's own day, called closed or disrupted, or the service's listed deadlines
 // move off it or pass over it.
 pub spec fn counts_on(certified: Findings, stated: ServiceStatement, date: Date) -> Bool {

@@ -43,6 +43,20 @@ fn move(technician: Technician, request: Request, id: Str, body: http.Later<Time
 }
 
 fn reschedule(edit state: State, id: Str, was: Window, span: Span, event: Event, now: Moment) {
+  claim if succeeds {
+    state.windows.row(id) is some(saved)
+      and identical(saved.downtime, Downtime { ..was.downtime, span })
+      and (was.status != :pending or saved.status == :pending)
+  }
+
+  // Nothing takes its place at the times that it left.
+  claim identical(state, State { ..old state, windows: state.windows })
+  claim every other: Text {
+    (before, after) = ((old state).windows.row(other), state.windows.row(other))
+    other == id
+      or (after?.status == before?.status and identical(after?.downtime, before?.downtime))
+  }
+
   var window = Window { ..was, downtime: Downtime { ..was.downtime, span } }
   window.record(Event { ..event, left: was.downtime.span })
 

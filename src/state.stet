@@ -8,7 +8,7 @@ import ./clock { CourtClock, minute_of, ZoneName }
 import ./deadlines { Extension }
 import ./findings { Findings }
 import ./history { History }
-import ./meaning { are_all_approved, honors_certificates }
+import ./meaning { are_all_approved, honors_certificates, new_minutes_are_unapproved }
 import ./policy { Policy }
 import ./roles { Role }
 import ./spans { Minute, Span }
@@ -109,7 +109,16 @@ pub data Window {
   events: Frozen<List<Event>>,
 }
 
-pub fn Window.record(edit self, event: Event) { @events.edit_value(events => events.push(event)) }
+pub fn Window.record(edit self, event: Event) {
+  claim identical(self, Window { ..old self, events: @events })
+  claim if event.left is some(span) {
+    @earlier_times() == (old self).earlier_times() + [span]
+  } else {
+    @earlier_times() == (old self).earlier_times()
+  }
+
+  @events.edit_value(events => events.push(event))
+}
 
 // The times that it has been moved from, oldest first.
 pub fn Window.earlier_times(self) -> List<Span> { @events.filter_map(event => event.left) }
@@ -348,10 +357,11 @@ pub State is saved_state.Stored {
     kept_in_time = tx.keeps_rule("a window is booked only before it begins", in_time)
     proved require kept_in_time
 
-    tx.guard_rule(
+    kept_times = tx.keeps_rule(
       "a window moves only before it begins, and its events keep the times that it left",
       windows.all_changes(before.windows, (_, was, row) => keeps_times(was, row, tx.now)),
     )
+    proved require kept_times
 
     kept_certificates = tx.keeps_rule(
       "a certificate never changes or disappears",
@@ -453,6 +463,7 @@ pub State is saved_state.Stored {
 
     if not tx.skips_proof {
       proved require if honors_certificates(before) { honors_certificates(after) }
+      proved require new_minutes_are_unapproved(before, after)
     }
   }
 }

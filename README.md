@@ -65,8 +65,9 @@ time zone. Dates are the court's, and a threshold's times are HH:MM. A failure i
 | `GET /outages/:id` | staff | The outage, and its `events`: who reported, corrected or withdrew it, when, and what it then said |
 | `POST /windows` | technician | The same fields. Gives its `status`, `extensions`, `combination` (the other windows that its approval covers) and `fingerprint` |
 | `POST /windows/:id/cancel` | technician | For a window that hasn't begun |
+| `POST /windows/:id/move` | technician | `start`, `end`, for a window that hasn't begun. Adds a `moved` event with `old_start` and `old_end`. If the window gains any minute, no earlier approval covers it, so look at its `status` |
 | `POST /windows/:id/finish` | technician | `end`, if the servers came back early |
-| `POST /windows/:id/approve`, `POST /windows/:id/reject` | clerk | The first takes the `fingerprint` that the clerk was shown, and gets 409 if the extensions or the combination have changed |
+| `POST /windows/:id/approve`, `POST /windows/:id/reject` | clerk | The first takes the `fingerprint` that the clerk was shown, and gets 409 if the extensions or the combination have changed, or if any of those windows has moved |
 | `GET /windows/:id` | staff | Its status, what it would extend now, its combination, what was approved, and who did what |
 | `GET /ranking` | staff | The pending and booked windows that haven't begun, least disturbing first |
 | `GET /slots` | staff | `server` (repeatable), `minutes`, `from`, `to`, and optionally `step` (30) and `limit` (10). Possible windows, least disturbing first |
@@ -104,7 +105,10 @@ Proved:
   the combination that are saved, and those extensions are just what the window then extends
   (src/decisions.stet). That a reply lists the windows in its fingerprint is only tested. Narrowing an
   approval to what a window still needs leaves it no wider, and with no later date than that
-  (src/deadlines.stet). That an early finish narrows it is only tested.
+  (src/deadlines.stet). That an early finish or a shortening move narrows it is only tested.
+- **Rule 4, for moves.** If any route gives a window a minute that it didn't just have, it's left with no
+  approval and in no approved combination (src/state.stet). That a move makes an earlier fingerprint
+  stale is only tested.
 - **Rule 6, in part.** Setting thresholds or servers from some minute on leaves what applied before
   that minute as it was (src/history.stet). Which minute a route passes is only tested.
 - **Rule 8.** A statement is marked as a forecast exactly while a day that it rests on isn't over, or
@@ -126,6 +130,13 @@ Proved:
   (src/protection.stet).
 - **Rule 12.** No route removes an outage or changes a withdrawn one. Any other change to one keeps
   all of its versions, in order (src/state.stet). That its `events` show them is only tested.
+- **Rule 13.** A move saves the window with just its new times, and adds no other downtime
+  (src/rescheduling.stet). So by rule 1, it counts only at those. Which times the route passes is only
+  tested.
+- **Rules 14 and 15.** Any route that changes the times of a window that hasn't begun saves the old ones
+  in its events, after all the earlier ones, and no route loses those. Once it has begun, its start
+  never changes, and its end only comes earlier, as by a finish (src/state.stet). That replies show the
+  old times is only tested.
 
 Where the proofs stop:
 - They share the calendar with the code (`court_day` and `History.at`). When a date and its thresholds
@@ -135,7 +146,7 @@ Where the proofs stop:
   the code does (`has_same_records`), so it's only tested that no kind of change goes unnoticed.
 - They cover a statement's totals of minutes. Its list of unavailable intervals, and the hours and
   tolerance that it shows for each threshold, are only tested.
-- They would let a window be sent back needlessly, or an early finish drop too much of an approval.
+- They would let a window be sent back needlessly, or a finish or a move drop too much of an approval.
   That neither happens is only tested, and so is which windows go in a combination.
 - They say what's in a list of extensions, and not its order or that nothing comes twice.
 - They're about calls that return, and take the store's word for its tables. A change that panics or
@@ -145,7 +156,8 @@ Checked as the server runs, on every change, whichever route makes it (src/state
 - **Rules 4 and 5.** Only a clerk books a pending window or widens an approval, only a technician
   records downtime, and only an administrator sets up the court.
 - **Rule 10.** Only a clerk issues a certificate, and it takes the next number.
-- A window is never moved, lengthened or removed, and has no approval unless it's booked.
+- A window is never removed or given other servers, and has no approval unless it's booked. Only a
+  technician changes its times.
 
 Only tested: **rule 7**, the order and costs of the rankings, that different extensions, combinations
 or statements have different fingerprints, and the replies. src/comparison.tests makes every kind of
@@ -158,7 +170,8 @@ simultaneous requests, crashes and disk faults.
 With 50 services, a year of deadlines and 500 windows (slow/largest.stet), a change takes about
 0.1 s. A change gets 422 and saves nothing if it needs over a second. At that size, that took booking
 every service down for a fourth month on end. A statement for a day at the end of 100,000 outages in a
-row takes about 12 s.
+row takes about 12 s. A move took 0.2 s with 100,000 windows on record, and 0.3 s when it took a window
+out of some 500 combinations.
 
 Issuing is a change too, so a statement that needs over a second can't be certified. With 50 services,
 that took some 35,000 outages in one day. /corrections works out a statement for each certified date

@@ -90,60 +90,62 @@ Proved:
 - **Rule 1.** A statement has every service, and counts each of its unavailable minutes once, for the
   day and for each threshold. No outage or booked window is left out, and no withdrawn outage
   counts (src/statements.stet).
-- **Rule 2.** A window is shown with just the extensions that it has a part in. They include every
-  deadline that would land anywhere else without it, alone or with other downtime
-  (src/timelines.stet, src/meaning.stet). A new window is saved as pending if it has any, and as
-  booked if it has none (src/windows.stet).
-- **Rule 2, for every route.** After any change to the court's records, each extension of each booked
-  window that hasn't begun has an approval, on that window or on a booked one whose combination lists
-  it. No window becomes booked after its start (src/state.stet, src/approvals.stet).
-- **Rule 3.** A statement lists just the deadlines that move off its day, past it or onto it, each with
-  the first later day that isn't closed, disrupted or protected. It calls an open day disrupted exactly
-  when a threshold is exceeded, and protected exactly when it's protected but not disrupted
+- **Rule 2.** A window's extensions are just those that it has a part in, alone or with other downtime.
+  They include every deadline that would land anywhere else without it (src/timelines.stet,
+  src/meaning.stet). A new window is saved as pending if it has any, and as booked if it has none
+  (src/windows.stet).
+- **Rule 2, until a window begins.** After any change by any route, whatever a booked window extends has
+  been approved, either for that window or for a booked one whose combination lists it. No window
+  becomes booked after its start (src/state.stet, src/approvals.stet). One that has begun stays booked,
+  so a later change, such as a new count or a deleted outage, can leave it extending deadlines that
+  nobody approved.
+- **Rule 3.** A statement lists just the deadlines that move off its day, past it or onto it. Each lands on
+  the first later day that isn't closed, disrupted or protected. An open day is called disrupted just
+  when a threshold is exceeded. Otherwise it's called protected just when a certificate counts on it
   (src/statements.stet). A window never brings a deadline forward (src/deadlines.stet).
-- **Rule 4, in part.** An approval is saved only if the clerk sent the fingerprint of the extensions and
-  the combination that are saved, and those extensions are just what the window then extends
-  (src/decisions.stet). That a reply lists the windows in its fingerprint is only tested. Narrowing an
-  approval to what a window still needs leaves it no wider, and with no later date than that
-  (src/deadlines.stet). That an early finish or a shortening move narrows it is only tested.
-- **Rule 4, for moves.** If any route gives a window a minute that it didn't just have, it's left with no
-  approval and in no approved combination (src/state.stet). That a move makes an earlier fingerprint
-  stale is only tested.
-- **Rule 6, in part.** Setting thresholds or servers from some minute on leaves what applied before
-  that minute as it was (src/history.stet). Which minute a route passes is only tested.
-- **Rule 8.** A statement is marked as a forecast exactly while a day that it rests on isn't over, or
-  has an estimated minute that stops a service. Those days are its own, and the open, unprotected ones
-  that this service's listed deadlines move off or pass over. One that isn't a forecast has the right
-  minutes and revised deadlines whichever of the estimated minutes never happened
-  (src/statements.stet).
-- **Rule 9, in part.** Without `replace_later`, new thresholds or servers keep every change that hasn't
-  begun, apart from one at their own `since`. They're refused just when such a change is later, and
-  then nothing changes (src/history.stet). The times and flag that a route passes are only tested.
+- **Rule 4, in part.** An approval saves just what the window then extends, and only if the clerk sent the
+  fingerprint of those extensions and of the combination that's saved (src/decisions.stet). A
+  fingerprint doesn't name the window itself, so two windows can have the same one. Narrowing an approval
+  never adds to it, and leaves no date later than the window still needs (src/deadlines.stet). That
+  an early finish or a shortening move does narrow it is only tested.
+- **Rule 4, for moves.** If any route gives a window a minute outside its current times, it loses its
+  approval and its place in every approved combination (src/state.stet). That a move makes an earlier
+  fingerprint stale is only tested.
+- **Rule 6, in part.** Changing thresholds or servers from some minute on leaves what applied before
+  that minute as it was (src/history.stet). Adding a service is different: without `since`, it appears in
+  earlier statements as if it had always had those servers.
+- **Rule 8.** A statement is marked as a forecast just while a day that it rests on isn't over, or has an
+  estimated minute that stops a service. It rests on its own day, and for each service, on the open,
+  unprotected days that the listed deadlines move off or pass over. If it isn't a forecast, its minutes
+  and revised deadlines are right whether or not any estimated minute happened (src/statements.stet).
+- **Rule 9, in part.** Without `replace_later`, new thresholds or servers keep every change that's still to
+  come, unless it has the same `since`. If one is scheduled after their `since`, they're refused and
+  nothing changes (src/history.stet). A backdated PUT does replace later changes that have begun.
 - **Rule 10, in part.** A certificate that's issued is a copy of the date's statement at that moment,
   which isn't a forecast and has the fingerprint that the clerk sent (src/certificates.stet). No route
-  changes or removes one (src/state.stet). That replies show the fields that are fingerprinted and
-  saved is only tested. So are when a request is accepted, which certificates are outdated, and
-  `replaces` and `replaced_by`.
+  changes or removes one (src/state.stet). When a request is accepted, which certificates are outdated,
+  and which replaces which are only tested.
 - **Rule 11.** After any change by any route, a service's protected days are just those that the
   certificates count on, replaced or not (src/state.stet). So deadlines that a certificate moved can't
   land before the date that it gave, whatever else is on record and whatever window is added
   (src/protection.stet).
 - **Rule 12.** No route removes an outage or changes a withdrawn one. Any other change to one keeps
-  all of its versions, in order (src/state.stet). That its `events` show them is only tested.
+  all of its versions, in order (src/state.stet).
 - **Rule 13.** A move saves the window with just its new times, and adds no other downtime
-  (src/rescheduling.stet). So by rule 1, it counts only at those. Which times the route passes is only
-  tested.
+  (src/rescheduling.stet). So by rule 1, it counts only at those.
 - **Rules 14 and 15.** Any route that changes the times of a window that hasn't begun saves the old ones
   in its events, after all the earlier ones, and no route loses those. Once it has begun, its start
-  never changes, and its end only comes earlier, as by a finish (src/state.stet). That replies show the
-  old times is only tested.
+  never changes, and its end only comes earlier (src/state.stet). A finish does that, and the end that it
+  cuts off isn't kept.
 
 Where the proofs stop:
+- They're about what's worked out and saved. It's only tested that a route passes on the times and flags
+  that it was sent, and that a reply shows what was worked out, saved or fingerprinted, including `events`.
 - They share the calendar with the code (`court_day` and `History.at`). When a date and its thresholds
   begin and end in the court's time zone, its weekday, and which settings apply are only tested. They
   say nothing of the deadlines in a statement for a date that the clocks skipped altogether.
-- Rule 2 is looked at again only when the court's records have changed. Its claim asks that just as
-  the code does (`has_same_records`), so it's only tested that no kind of change goes unnoticed.
+- Booked windows are looked at again only when the court's records have changed (`has_same_records`).
+  That every kind of change is noticed is only tested.
 - They cover a statement's totals of minutes. Its list of unavailable intervals, and the hours and
   tolerance that it shows for each threshold, are only tested.
 - They would let a window be sent back needlessly, or a finish or a move drop too much of an approval.
@@ -159,19 +161,20 @@ Checked as the server runs, on every change, whichever route makes it (src/state
 - A window is never removed or given other servers, and has no approval unless it's booked. Only a
   technician changes its times.
 
-Only tested: **rule 7**, the order and costs of the rankings, that different extensions, combinations
-or statements have different fingerprints, and the replies. src/comparison.tests makes every kind of
-change to the court's records, apart from adding a service, on the server and on a model that looks at
-every minute (src/model.tests). After every step it compares each window's status, extensions,
-combination and approval, which statements are forecasts, the certificates and /corrections. At the end
-it compares the outages' events, the statements, /ranking and /slots. Other tests cover added services,
-simultaneous requests, crashes and disk faults.
+Only tested: **rule 7**, the order and costs of the rankings, and that different extensions,
+combinations or statements have different fingerprints. src/comparison.tests makes every kind of change
+to the court's records, apart from adding a service, on the server and on a model that looks at every
+minute (src/model.tests). After every step it compares each window's status, extensions, combination and
+approval, which statements are forecasts, the certificates and /corrections. At the end it compares the
+outages' events, the statements, /ranking and /slots. Other tests cover added services, simultaneous
+requests, crashes and disk faults.
 
-With 50 services, a year of deadlines and 500 windows (slow/largest.stet), a change takes about
-0.1 s. A change gets 422 and saves nothing if it needs over a second. At that size, that took booking
-every service down for a fourth month on end. A statement for a day at the end of 100,000 outages in a
-row takes about 12 s. A move took 0.2 s with 100,000 windows on record, and 0.3 s when it took a window
-out of some 500 combinations.
+With 50 services, a year of deadlines and 500 windows (slow/largest.stet), a change takes about 0.1 s. A
+change gets 422 and saves nothing if it needs over a second. At that size, that happened on booking
+every service down for a fourth month on end, and on tightening the thresholds so that all the windows
+would extend deadlines. A statement for a day at the end of 100,000 outages in a row takes about 12 s. A
+move took 0.2 s with 100,000 windows on record, and 0.3 s when it took a window out of some 500
+combinations.
 
 Issuing is a change too, so a statement that needs over a second can't be certified. With 50 services,
 that took some 35,000 outages in one day. /corrections works out a statement for each certified date

@@ -1,5 +1,8 @@
 import server/scenarios { wait }
-import ./scenes { log_in, office_a_week_before, set_clock, usual_court, with_server }
+import ./scenes {
+  log_in, office_a_week_before, office_at_nine, replacing_later, set_clock, starting, usual_court,
+  with_server,
+}
 
 test "a new policy is kept beside the one that it replaces" with scenarios {
   with_server(() => {
@@ -38,23 +41,41 @@ test "settings that make no sense are refused" with scenarios {
   })
 }
 
-fn tolerating(minutes: Int, since: Str) -> Text {
-  usual_court.replace(":60", ":{minutes}").replace("]}", "],\"since\":\"{since}T00:00:00-03:00\"}")
-}
+fn tolerating(minutes: Int) -> Text { usual_court.replace(":60", ":{minutes}") }
 
 test "scheduled thresholds may be corrected, and backdated over once they've begun" with scenarios {
   with_server(() => {
     admin = office_a_week_before().admin
     for minutes in [30, 45] {
-      expect admin.put("/court", tolerating(minutes, "2027-03-01")).status() == 200
+      expect admin.put("/court", starting("03-01", tolerating(minutes))).status() == 200
     }
 
-    backdated = tolerating(50, "2027-02-01")
+    backdated = starting("02-01", tolerating(50))
     refused = admin.put("/court", backdated)
     expect refused.status() == 409 and refused.text_at("error") == "later_changes"
     expect admin.get("/court").int_at("policies.1.thresholds.0.tolerated_minutes") == 45
 
     set_clock(each("01 00:00", "02 09:00"))
     expect admin.put("/court", backdated).status() == 200
+  })
+}
+
+test "a scheduled return to today's thresholds is a change like any other" with scenarios {
+  with_server(() => {
+    admin = office_at_nine().admin
+    expect admin.put("/court", starting("04-01", usual_court)).int_at("policies.size") == 2
+    refused = admin.put("/court", starting("03-15", tolerating(600)))
+    expect refused.status() == 409 and refused.text_at("error") == "later_changes"
+
+    for body in [replacing_later(usual_court), copy usual_court, starting("02-01", usual_court)] {
+      expect admin.put("/court", body).int_at("policies.size") == 1
+    }
+  })
+}
+
+test "the court's first settings have always applied, whatever their `since`" with scenarios {
+  with_server(() => {
+    first = log_in("ada").put("/court", starting(each("02-01", "04-01"), usual_court))
+    expect first.int_at("policies.size") == 1
   })
 }

@@ -27,6 +27,13 @@ pub const usual_court = """
     \{"from":"23:00","to":"24:00","tolerated_minutes":0}]}
   """
 
+// Adds to the body of a PUT that it applies from the start of a date in 2027, such as "04-01".
+pub fn starting(date: Str, body: Str) -> Text {
+  "{body.trim_suffix("}")},\"since\":\"2027-{date}T00:00:00-03:00\"}"
+}
+
+pub fn replacing_later(body: Str) -> Text { body.trim_suffix("}") + `,"replace_later":true}` }
+
 pub data Office { admin: TestClient, clerk: TestClient, technician: TestClient }
 
 // Sets up the usual court, with each of those services and the body that defines it.
@@ -43,6 +50,12 @@ fn office_with(services: [(Str, Str)]) -> Office {
 
 pub fn open_office() -> Office {
   office_with([("filing", `{"servers":["web","db"]}`), ("appeals", `{"servers":["portal","db"]}`)])
+}
+
+// It's Monday, March 1 at 09:00, and the only service has no deadlines yet.
+pub fn office_at_nine() -> Office {
+  set_clock("01 09:00")
+  office_with([("filing", `{"servers":["db"]}`)])
 }
 
 // It's February 22, and the only service has 120 deadlines on Monday, March 1.

@@ -1,5 +1,8 @@
-import server/scenarios
-import ./scenes { log_in, office_a_week_before, open_office, with_server }
+import server/scenarios { kill, start }
+import ./scenes {
+  downtime_of, log_in, office_a_week_before, office_at_nine, open_office, replacing_later, set_time,
+  starting, with_server,
+}
 
 test "a service keeps the servers that it used to have" with scenarios {
   with_server(() => {
@@ -62,5 +65,56 @@ test "a service's scheduled change is kept, unless the administrator says to rep
     expect replaced.status() == 200
     expect replaced.json_at("versions")
       == `[{"servers":["db"]},{"since":"2027-02-22T06:00:00-03:00","servers":["db","web"]}]`
+  })
+}
+
+const filing = "/services/filing"
+
+test "a scheduled return to today's servers is a change like any other" with scenarios {
+  with_server(() => {
+    office = office_at_nine()
+    expect office.admin.put("{filing}/deadlines/2027-04-05", `{"count":120}`).status() == 200
+    back_to_db = starting("04-01", `{"servers":["db"]}`)
+    scheduled = office.admin.put(filing, back_to_db).json_at("versions")
+    expect scheduled
+      == `[{"servers":["db"]},{"since":"2027-04-01T00:00:00-03:00","servers":["db"]}]`
+
+    kill()
+    start([])
+    to_spare = starting("03-15", `{"servers":["spare"]}`)
+    refused = office.admin.put(filing, to_spare)
+    expect refused.status() == 409 and refused.text_at("error") == "later_changes"
+    expect office.admin.get("/services").json_at("services.0.versions") == scheduled
+
+    expect office.admin.put(filing, replacing_later(to_spare)).json_at("versions")
+      == `[{"servers":["db"]},{"since":"2027-03-15T00:00:00-03:00","servers":["spare"]}]`
+    expect office.admin.put(filing, back_to_db).int_at("versions.size") == 3
+
+    eight_hours = downtime_of("db", "05 09:00", "05 17:00").replace("-03-05", "-04-05")
+    window = office.technician.post("/windows", eight_hours)
+    expect window.text_at("status") == "pending"
+    expect window.json_at("extensions")
+      == `[{"service":"filing","due":"2027-04-05","count":120,"revised_due":"2027-04-06"}]`
+  })
+}
+
+test "repeating a scheduled return once it has begun leaves it on record" with scenarios {
+  with_server(() => {
+    admin = office_at_nine().admin
+    back_to_db = starting("03-03", `{"servers":["db"]}`)
+    expect admin.put(filing, back_to_db).int_at("versions.size") == 2
+    set_time(each("2027-03-03T00:00:00-03:00", "2027-03-04T09:00:00-03:00"))
+    expect admin.put(filing, back_to_db).int_at("versions.size") == 2
+  })
+}
+
+test "scheduled changes count toward the 200, even if they change nothing" with scenarios {
+  with_server(() => {
+    admin = office_at_nine().admin
+    april = time.Date { year: 2027, month: 4, day: 1 }.start_of_day()
+    for count in 1..=201 {
+      body = json.object().put("servers", ["db"]).put("since", april + 1m * count)
+      expect admin.put(filing, body.finish()).status() == if count <= 200 { 200 } else { 409 }
+    }
   })
 }

@@ -264,28 +264,47 @@ fn Pair.skip_minutes(edit self, minutes: Int) {
   @model.now += minutes
 }
 
-// The versions of a setting that the server lists as still to come, as JSON by their `since`.
-fn Pair.scheduled(self, path: Str, versions: Str) -> Map<Text, Text> {
+// The changes to a setting that the server lists, as JSON by their `since`.
+fn Pair.changes(self, path: Str, versions: Str) -> Map<Text, Text> {
   shown = @office.admin.get(path)
   var found = Map<Text, Text>()
   for at in 1..shown.int_at("{versions}.size") {
-    since = shown.text_at("{versions}.{at}.since")
-    if since > time_of(@model.now) { found[since] = shown.json_at("{versions}.{at}") }
+    found[shown.text_at("{versions}.{at}.since")] = shown.json_at("{versions}.{at}")
   }
 
   found
 }
 
-// The harm that `later_changes` guards against. The only scheduled change that may go is one that
-// the administrator named by its `since`.
-fn are_kept(before: Map<Text, Text>, after: Map<Text, Text>, named: Int?) -> Bool {
-  before.all((since, version) => named.map(time_of) == since or after.get(since) == version)
+// Sends a PUT of a setting, whose versions are at that place in the reply to a GET of `list`.
+// Returns its status, and when each change that's then listed begins.
+fn Pair.put_setting(
+  self,
+  path: Str,
+  take body: json.Writer,
+  since: Int?,
+  replaces: Bool,
+  list: Str,
+  versions: Str,
+) -> (Int, List<Text>) {
+  body = body.put("since", since.map(time_of))
+  if replaces { body = body.put("replace_later", true) }
+  before = @changes(list, versions)
+  status = @office.admin.put(path, body.finish()).status()
+  after = @changes(list, versions)
+
+  // The harm that `later_changes` guards against. What's accepted for later is a change, and the
+  // only scheduled change that may go is one that the administrator named by its `since`.
+  (now, named) = (time_of(@model.now), time_of(since else @model.now))
+  expect status != 200 or named <= now or after.has(named)
+  expect replaces
+    or before.all((from, version) => from <= now or from == named or after.get(from) == version)
+  (status, after.keys())
 }
 
 data SentLimit is Json { from: Text, to: Text, tolerated_minutes: Int }
 
 fn Pair.set_policy(edit self, policy: Policy, since: Int?, replaces: Bool) {
-  var body = json.object()
+  body = json.object()
     .put("time_zone", "America/Sao_Paulo")
     .put("thresholds", policy.limits.map(limit => SentLimit {
       from: wall_time(limit.from),
@@ -293,13 +312,9 @@ fn Pair.set_policy(edit self, policy: Policy, since: Int?, replaces: Bool) {
       tolerated_minutes: limit.tolerated,
     }))
     .put("closed_weekdays", policy.closed_weekdays.map(day => weekdays[day]))
-    .put("since", since.map(time_of))
-  if replaces { body = body.put("replace_later", true) }
-
-  before = @scheduled("/court", "policies")
-  status = @office.admin.put("/court", body.finish()).status()
-  expect replaces or are_kept(before, @scheduled("/court", "policies"), since)
+  (status, changes) = @put_setting("/court", body, since, replaces, "/court", "policies")
   expect status == @model.set_policy(policy, since else @model.now, replaces)
+  expect changes == @model.policy_changes.map(time_of)
 }
 
 fn Pair.set_servers(
@@ -309,16 +324,11 @@ fn Pair.set_servers(
   since: Int?,
   replaces: Bool,
 ) {
-  var body = json.object()
-    .put("servers", servers.map(server => server.name))
-    .put("since", since.map(time_of))
-  if replaces { body = body.put("replace_later", true) }
-
-  versions = "services.{Int(service)}.versions"
-  before = @scheduled("/services", versions)
-  status = @office.admin.put("/services/{service.name}", body.finish()).status()
-  expect replaces or are_kept(before, @scheduled("/services", versions), since)
+  body = json.object().put("servers", servers.map(server => server.name))
+  (path, versions) = ("/services/{service.name}", "services.{Int(service)}.versions")
+  (status, changes) = @put_setting(path, body, since, replaces, "/services", versions)
   expect status == @model.set_servers(service, servers, since else @model.now, replaces)
+  expect changes == @model.server_changes[Int(service)].map(time_of)
 }
 
 fn Pair.set_count(edit self, service: Service, day: Int, count: Int) {

@@ -19,6 +19,10 @@ pub fn History.at<T>(self, minute: Minute) -> read T {
   }
 }
 
+fn History.has_change<T: Equal>(self, since: Minute, value: T) -> Bool {
+  @changes.any(change => change.since == since and change.value == value)
+}
+
 // Makes `value` apply from `since` on. That's refused if it would drop a later change which hasn't
 // begun, unless `replace_later` allows it.
 pub fn History.put<T: Equal + Copy>(
@@ -36,6 +40,11 @@ pub fn History.put<T: Equal + Copy>(
     every minute: Minute {
       @at(minute) == if minute < since { (old self).at(minute) } else { old value }
     }
+  }
+
+  // What's entered for later is saved as a change, and no repeat of a change takes it away.
+  claim if succeeds and (since > now or (old self).has_change(since, old value)) {
+    @has_change(since, old value)
   }
 
   // A scheduled change is lost only if the caller says so, or names its very minute.

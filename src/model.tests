@@ -61,6 +61,9 @@ pub data Model {
     (0, :filing, [:web, :db]),
     (0, :appeals, [:portal, :db]),
   ],
+  // The minutes of the changes that still stand, for the court and by service.
+  policy_changes: List<Int> = [],
+  server_changes: List<List<Int>> = [[], []],
   outages: List<Outage> = [],
   windows: List<Window> = [],
   certificates: List<Statement> = [],  // in the order that they were issued
@@ -306,14 +309,27 @@ pub fn Model.send_back(edit self) {
   }
 }
 
+// The minutes of a setting's changes after a PUT, or none if that's refused. `applies_at` says
+// whether the PUT's settings already apply at some minute.
+fn Model.changes_after(
+  self,
+  changes: [Int],
+  since: Int,
+  replaces: Bool,
+  applies_at: fn(Int) -> Bool,
+) -> List<Int>? {
+  if not replaces and changes.any(minute => minute > @now and minute > since) { return none }
+  var left = changes.filter(minute => minute < since)
+  is_repeat = changes.has(since) and applies_at(since)
+  if since > @now or is_repeat or not applies_at(since - 1) { left.push(since) }
+  left
+}
+
 // Each of these makes a request, and returns the HTTP status that it should get.
 
 pub fn Model.set_policy(edit self, policy: Policy, since: Int, replaces: Bool) -> Int {
-  has_later = @policies.any(((minute, _)) => {
-    minute > @now and minute > since and @policy_at(minute) != @policy_at(minute - 1)
-  })
-
-  if has_later and not replaces { return 409 }
+  changes = @changes_after(@policy_changes, since, replaces, minute => @policy_at(minute) == policy)
+  @policy_changes = changes else return 409
   @policies.push((since, policy))
   200
 }
@@ -325,13 +341,11 @@ pub fn Model.set_servers(
   since: Int,
   replaces: Bool,
 ) -> Int {
-  has_later = @servers.any(((minute, _, _)) => {
-    minute > @now
-      and minute > since
-      and @servers_at(service, minute) != @servers_at(service, minute - 1)
+  changes = @changes_after(@server_changes[Int(service)], since, replaces, minute => {
+    @servers_at(service, minute) == servers
   })
 
-  if has_later and not replaces { return 409 }
+  @server_changes[Int(service)] = changes else return 409
   @servers.push((since, service, servers))
   200
 }

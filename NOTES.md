@@ -110,8 +110,11 @@
   new service's servers if it has no `since`.
 - A PUT of the court or a service replaces every change from its `since` on. If one of those begins
   after both now and that `since`, it gets 409 `later_changes` and saves nothing, unless it has
-  `"replace_later": true`. Settings that would apply at their `since` anyway aren't a change, so they
-  aren't listed, and don't hold up a later PUT.
+  `"replace_later": true`.
+- A PUT whose `since` is still to come is a change even if those settings would apply then anyway,
+  unless it's the court's first. It's listed, counts toward the 200, and stays once it has begun, even
+  if it's sent again. Any other PUT of the settings that applied just before its `since` isn't a
+  change, so it isn't listed, and holds up no other PUT.
 - A service is retired by giving it no servers, and still counts toward the 50. Downtime can only name
   a server that is, was or will be behind some service. Names are lower case.
 - The time zone can't change once there's an outage, even a withdrawn one, a window or a certificate.

@@ -48,7 +48,9 @@ fn put(admin: Administrator, request: Request, new: CourtSettings) -> Response {
   database.write(request, admin.staff, (state, tx) => {
     policy = Policy { thresholds: new.thresholds, closed_weekdays: new.closed_weekdays }
     var policies = state.court?.policy else History { first: policy }
-    policies.put(minute_of(new.since else tx.now), policy, minute_of(tx.now), new.replace_later)
+    if state.court is not none {
+      policies.put(minute_of(new.since else tx.now), policy, minute_of(tx.now), new.replace_later)
+    }
 
     court = Court { time_zone: new.time_zone, policy: policies }
     state.court = court

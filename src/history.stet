@@ -59,11 +59,18 @@ pub fn History.put<T: Equal + Copy>(
     )
   }
 
-  @set(since, value)
+  // A scheduled change that makes no difference yet would make one after an earlier PUT.
+  @set(since, value, always_lists: since > now or @has_change(since, value))
 }
 
-// Makes `value` apply from `since` on, in place of any later changes too.
-fn History.set<T: Equal + Copy>(edit self, since: Minute, take value: T) {
+// Makes `value` apply from `since` on, in place of any later changes too. If it would apply then
+// anyway, it's listed as a change only with `always_lists`.
+fn History.set<T: Equal + Copy>(
+  edit self,
+  since: Minute,
+  take value: T,
+  always_lists: Bool = false,
+) {
   claim every minute: Minute {
     @at(minute) == if minute < since { (old self).at(minute) } else { old value }
   }
@@ -71,7 +78,7 @@ fn History.set<T: Equal + Copy>(edit self, since: Minute, take value: T) {
   claim if (old self).is_in_order() { @is_in_order() }
 
   @changes.retain(change => change.since < since)
-  if @at(since) != value { @changes.push(Change { since, value }) }
+  if always_lists or @at(since) != value { @changes.push(Change { since, value }) }
 }
 
 // Each value in turn, with the minute that it took effect. The first has none.

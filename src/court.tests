@@ -1,7 +1,7 @@
 import server/scenarios { wait }
 import ./scenes {
-  log_in, office_a_week_before, office_at_nine, replacing_later, set_clock, starting, usual_court,
-  with_server,
+  at, log_in, office_a_week_before, office_at_nine, replacing_later, set_time, starting,
+  usual_court, with_server,
 }
 
 test "a new policy is kept beside the one that it replaces" with scenarios {
@@ -43,20 +43,32 @@ test "settings that make no sense are refused" with scenarios {
 
 fn tolerating(minutes: Int) -> Text { usual_court.replace(":60", ":{minutes}") }
 
-test "scheduled thresholds may be corrected, and backdated over once they've begun" with scenarios {
+test "thresholds may be corrected, but begun or not, backdating over them takes `replace_later`"
+    with scenarios {
   with_server(() => {
     admin = office_a_week_before().admin
     for minutes in [30, 45] {
       expect admin.put("/court", starting("03-01", tolerating(minutes))).status() == 200
     }
 
+    set_time(each("2027-02-22T09:00:00-03:00", at("01 00:00"), at("02 09:00")))
     backdated = starting("02-01", tolerating(50))
     refused = admin.put("/court", backdated)
     expect refused.status() == 409 and refused.text_at("error") == "later_changes"
     expect admin.get("/court").int_at("policies.1.thresholds.0.tolerated_minutes") == 45
+    expect admin.put("/court", replacing_later(backdated)).status() == 200
+  })
+}
 
-    set_clock(each("01 00:00", "02 09:00"))
-    expect admin.put("/court", backdated).status() == 200
+test "backdated thresholds aren't lost to others that are backdated further" with scenarios {
+  with_server(() => {
+    admin = office_at_nine().admin
+    expect admin.put("/court", starting("02-01", tolerating(90))).status() == 200
+    january = starting("01-01", tolerating(30))
+    expect admin.put("/court", january).text_at("error") == "later_changes"
+    replaced = admin.put("/court", replacing_later(january))
+    expect replaced.int_at("policies.size") == 2
+    expect replaced.int_at("policies.1.thresholds.0.tolerated_minutes") == 30
   })
 }
 

@@ -118,3 +118,30 @@ test "scheduled changes count toward the 200, even if they change nothing" with 
     }
   })
 }
+
+test "a backdated PUT keeps a change that has begun, unless the administrator says to replace it"
+    with scenarios {
+  with_server(() => {
+    office = office_at_nine()
+    expect office.admin.put(filing, starting("02-01", `{"servers":["new"]}`)).status() == 200
+    expect office.admin.put("{filing}/deadlines/2027-02-10", `{"count":120}`).status() == 200
+    outage = downtime_of("new", "10 14:00", "10 16:00").replace("-03-10", "-02-10")
+    expect office.technician.post("/outages", outage).status() == 201
+    (tenth, revised) = ("/statements/2027-02-10", "services.0.revised_deadlines")
+    before = office.clerk.get(tenth)
+    expect before.json_at(revised)
+      == `[{"service":"filing","due":"2027-02-10","count":120,"revised_due":"2027-02-11"}]`
+
+    backdated = starting("01-01", `{"servers":["db","web"]}`)
+    refused = office.admin.put(filing, backdated)
+    expect refused.status() == 409 and refused.text_at("error") == "later_changes"
+    expect office.clerk.get(tenth).body == before.body
+
+    expect office.admin.put(filing, starting("02-01", `{"servers":["new","web"]}`)).status() == 200
+    expect office.clerk.get(tenth).json_at(revised) == before.json_at(revised)
+
+    expect office.admin.put(filing, replacing_later(backdated)).status() == 200
+    after = office.clerk.get(tenth)
+    expect after.int_at("services.0.unavailable_minutes") == 0 and after.json_at(revised) == "[]"
+  })
+}

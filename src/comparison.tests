@@ -293,11 +293,10 @@ fn Pair.put_setting(
   after = @changes(list, versions)
 
   // The harm that `later_changes` guards against. What's accepted for later is a change, and the
-  // only scheduled change that may go is one that the administrator named by its `since`.
-  (now, named) = (time_of(@model.now), time_of(since else @model.now))
-  expect status != 200 or named <= now or after.has(named)
-  expect replaces
-    or before.all((from, version) => from <= now or from == named or after.get(from) == version)
+  // only change that may go, begun or not, is one that the administrator named by its `since`.
+  named = time_of(since else @model.now)
+  expect status != 200 or named <= time_of(@model.now) or after.has(named)
+  expect replaces or before.all((from, version) => from == named or after.get(from) == version)
   (status, after.keys())
 }
 
@@ -828,10 +827,13 @@ test "it agrees that a repeated finish narrows an approval no further" with scen
 
 type Puts = List<(Limits, Servers?, Since, Bool)> where it.size <= 8
 
-test "it agrees about settings that are scheduled over each other" (puts: Puts) with scenarios {
+test "it agrees about settings that are scheduled or backdated over each other" (puts: Puts)
+    with scenarios {
   set_time_limit(2m)
+  first_day = each(0, 2, 4)
   with_server(() => {
     var pair = Pair()
+    pair.skip_minutes(first_day * 1440)
     for (limits, servers, since, replaces) in puts {
       pair.act(:set_policy(limits, :usual, since, replaces))
       pair.act(:set_servers(:filing, servers, since, replaces))

@@ -32,9 +32,7 @@ pub fn History.put<T: Equal + Copy>(
   now: Minute,
   replace_later: Bool,
 ) {
-  claim succeeds
-    == (replace_later
-      or every change in old @changes { change.since <= now or change.since <= since })
+  claim succeeds == (replace_later or every change in old @changes { change.since <= since })
   claim if fails { identical(self, old self) }
   claim if succeeds {
     every minute: Minute {
@@ -47,9 +45,9 @@ pub fn History.put<T: Equal + Copy>(
     @has_change(since, old value)
   }
 
-  // A scheduled change is lost only if the caller says so, or names its very minute.
+  // A change, begun or not, is lost only if the caller says so, or names its very minute.
   claim every change in old @changes {
-    if change.since > now and change.since != since and not replace_later { @changes.has(change) }
+    if change.since != since and not replace_later { @changes.has(change) }
   }
 
   if not replace_later and @changes.any(change => change.since > max(now, since)) {

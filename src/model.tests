@@ -318,7 +318,7 @@ fn Model.changes_after(
   replaces: Bool,
   applies_at: fn(Int) -> Bool,
 ) -> List<Int>? {
-  if not replaces and changes.any(minute => minute > @now and minute > since) { return none }
+  if not replaces and changes.any(minute => minute > since) { return none }
   var left = changes.filter(minute => minute < since)
   is_repeat = changes.has(since) and applies_at(since)
   if since > @now or is_repeat or not applies_at(since - 1) { left.push(since) }

@@ -20,7 +20,8 @@
 6. New thresholds or servers don't rewrite earlier days, unless the administrator backdates them.
 7. Whatever the service has acknowledged is still there after a crash.
 8. A statement that isn't a forecast would read the same if no estimated minute had happened.
-9. A change that's scheduled for later is never lost unless the administrator says so.
+9. No thresholds, working week or servers that an administrator entered are lost unless the
+   administrator says so.
 10. A certificate says just what the clerk was shown, is never a forecast, and never changes or
     disappears. Only a clerk issues one, and their numbers run from 1 without gaps.
 11. No deadline ever lands earlier than a certificate said, whatever anyone enters afterward.
@@ -108,9 +109,9 @@
 - New thresholds or servers apply from `since`, or else from now. A day is judged by the thresholds
   and working week in force as it ends. The first thresholds apply to all earlier time, and so do a
   new service's servers if it has no `since`.
-- A PUT of the court or a service replaces every change from its `since` on. If one of those begins
-  after both now and that `since`, it gets 409 `later_changes` and saves nothing, unless it has
-  `"replace_later": true`.
+- A PUT of the court or a service replaces every change from its `since` on. If one of those is
+  after that `since`, begun or not, it gets 409 `later_changes` and saves nothing, unless it has
+  `"replace_later": true`. So correcting the last change at its own `since` needs no flag.
 - A PUT whose `since` is still to come is a change even if those settings would apply then anyway,
   unless it's the court's first. It's listed, counts toward the 200, and stays once it has begun, even
   if it's sent again. Any other PUT of the settings that applied just before its `since` isn't a

@@ -59,7 +59,7 @@ time zone. Dates are the court's, and a threshold's times are HH:MM. A failure i
 | `GET /staff`, `POST /staff`, `DELETE /staff/:id` | administrator | `name`, `password`, `role` (`technician` or `clerk`) |
 | `PUT /court` | administrator | `time_zone`, `thresholds`, and optionally `closed_weekdays` (Saturday and Sunday), `since` and `replace_later`. This comes first |
 | `PUT /holidays/:date`, `DELETE /holidays/:date` | administrator | `name` |
-| `PUT /services/:name` | administrator | `servers`, and optionally `since` and `replace_later`. Here and for the court, a PUT that would drop a scheduled change gets 409 `later_changes` unless that flag is true |
+| `PUT /services/:name` | administrator | `servers`, and optionally `since` and `replace_later`. Here and for the court, a PUT gets 409 `later_changes` if there's any change after its `since`, unless that flag is true |
 | `PUT /services/:name/deadlines/:date` | administrator | `count`: how many are due that day, before any extension |
 | `POST /outages`, `PUT /outages/:id`, `DELETE /outages/:id` | technician | `servers`, `start`, `end`, `reason`. If `end` is still to come, it has `is_estimate` until it's PUT again at or after its end. A deleted one stays readable, with `is_withdrawn` |
 | `GET /outages/:id` | staff | The outage, and its `events`: who reported, corrected or withdrew it, when, and what it then said |
@@ -118,9 +118,11 @@ Proved:
   estimated minute that stops a service. It rests on its own day, and for each service, on the open,
   unprotected days that the listed deadlines move off or pass over. If it isn't a forecast, its minutes
   and revised deadlines are right whether or not any estimated minute happened (src/statements.stet).
-- **Rule 9, in part.** Without `replace_later`, new thresholds or servers keep every change that's still to
-  come, unless it has the same `since`. If one is scheduled after their `since`, they're refused and
-  nothing changes (src/history.stet). A backdated PUT does replace later changes that have begun.
+- **Rule 9, for changes.** Settings whose `since` is still to come are saved as a change, apart from the
+  court's first. Without `replace_later`, new settings keep every change, begun or not, unless they
+  give other settings for its very `since`. If there's one after their `since`, they're refused and nothing
+  changes (src/history.stet). Settings from now or earlier that applied anyway aren't saved as a change,
+  so a PUT can be backdated over those.
 - **Rule 10, in part.** A certificate that's issued is a copy of the date's statement at that moment,
   which isn't a forecast and has the fingerprint that the clerk sent (src/certificates.stet). No route
   changes or removes one (src/state.stet). When a request is accepted, which certificates are outdated,

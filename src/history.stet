@@ -23,8 +23,8 @@ fn History.has_change<T: Equal>(self, since: Minute, value: T) -> Bool {
   @changes.any(change => change.since == since and change.value == value)
 }
 
-// Makes `value` apply from `since` on. That's refused if it would drop a later change which hasn't
-// begun, unless `replace_later` allows it.
+// Makes `value` apply from `since` on. That's refused if it would drop a later change, unless
+// `replace_later` allows it.
 pub fn History.put<T: Equal + Copy>(
   edit self,
   since: Minute,
@@ -50,9 +50,9 @@ pub fn History.put<T: Equal + Copy>(
     if change.since != since and not replace_later { @changes.has(change) }
   }
 
-  if not replace_later and @changes.any(change => change.since > max(now, since)) {
+  if not replace_later and @changes.any(change => change.since > since) {
     fail error.conflict(
-      "this would drop a change that's scheduled for later, so it needs replace_later",
+      "this would drop a later change, so it needs replace_later",
       code: "later_changes",
     )
   }

@@ -114,7 +114,7 @@ test "new thresholds and servers leave earlier days alone, unless they're backda
     expect office.admin.put("/services/filing", `{"servers":["db"]}`).status() == 200
     expect office.clerk.get("/statements/2027-03-01").body == before.body
 
-    backdated = `{"servers":["db"],"since":"2027-03-01T06:30:00-03:00"}`
+    backdated = `{"servers":["db"],"since":"2027-03-01T06:30:00-03:00","replace_later":true}`
     expect office.admin.put("/services/filing", backdated).status() == 200
     expect office.filing_on("01", "unavailable_minutes") == "30"
   })

@@ -1,6 +1,6 @@
 import server/scenarios { wait }
 import ./scenes {
-  at, log_in, office_a_week_before, office_at_nine, replacing_later, set_time, starting,
+  at, extended, log_in, office_a_week_before, office_at_nine, replacing_later, set_time, starting,
   usual_court, with_server,
 }
 
@@ -32,6 +32,7 @@ test "settings that make no sense are refused" with scenarios {
       ("24:00", "24:30"),
       (":60", ":-1"),
       ("]}", "],\"closed_weekdays\":{whole_week}}"),
+      ("]}", `],"closed_weekdays":null}`),
       ("]}", `],"since":"2027-03-01T06:00:30-03:00"}`),
     ]
 
@@ -89,5 +90,45 @@ test "the court's first settings have always applied, whatever their `since`" wi
   with_server(() => {
     first = log_in("ada").put("/court", starting(each("02-01", "04-01"), usual_court))
     expect first.int_at("policies.size") == 1
+  })
+}
+
+fn closed_on(days: Str, body: Str) -> Text { "{body.trim_suffix("}")},\"closed_weekdays\":{days}}" }
+
+test "a PUT without `closed_weekdays` keeps the working week, and an empty list opens every day"
+    with scenarios {
+  with_server(() => {
+    office = office_at_nine()
+    office.set_deadlines("filing", "11", 120)
+    long_weekend = `["friday","saturday","sunday"]`
+    expect office.admin.put("/court", closed_on(long_weekend, usual_court)).status() == 200
+    window = office.propose("db", "11 14:00", "11 16:00")
+    path = "/windows/{window.text_at("id")}"
+    expect window.json_at("extensions") == extended([("11", 120, "15")])
+
+    court = office.admin.put("/court", tolerating(90))
+    expect court.int_at("policies.size") == 2
+    expect court.int_at("policies.1.thresholds.0.tolerated_minutes") == 90
+    expect court.json_at("policies.1.closed_weekdays") == long_weekend
+    expect office.clerk.get(path).json_at("extensions") == extended([("11", 120, "15")])
+
+    expect office.admin.put("/court", closed_on("[]", tolerating(90))).status() == 200
+    expect office.clerk.get(path).json_at("extensions") == extended([("11", 120, "12")])
+  })
+}
+
+test "the week that's kept is the one at the PUT's `since`, or else today's" with scenarios {
+  with_server(() => {
+    admin = office_at_nine().admin
+    expect admin.put("/court", starting("04-01", closed_on(`["sunday"]`, usual_court))).status()
+      == 200
+    may = admin.put("/court", starting("05-03", tolerating(90)))
+    expect may.json_at("policies.2.closed_weekdays") == `["sunday"]`
+
+    today = admin.put("/court", replacing_later(tolerating(90)))
+    expect today.int_at("policies.size") == 2
+    for place in 0..2 {
+      expect today.json_at("policies.{place}.closed_weekdays") == `["saturday","sunday"]`
+    }
   })
 }

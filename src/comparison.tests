@@ -2,7 +2,7 @@
 import json { Json }
 import time { Date }
 import server/scenarios { anonymous, kill, move_clock, power_loss, Reply, start }
-import ./model { Limit, Model, Move, Policy, Server, Service, Sight, Statement, Stop, usual_limits }
+import ./model { Limit, Model, Move, Server, Service, Sight, Statement, Stop, usual_limits }
 import ./scenes { approval_of, numbers_in, Office, open_office, with_server }
 
 type DayIndex = Int where 0 <= it <= 4
@@ -84,7 +84,7 @@ type Action =
   | read_and_issue(Choice, has_reason: Bool)
   | set_count(Service, DayIndex, Choice)
   | toggle_holiday(DayIndex)
-  | set_policy(Limits, Week, Since, replaces: Bool)
+  | set_policy(Limits, Week?, Since, replaces: Bool)
   | set_servers(Service, Servers?, Since, replaces: Bool)
   | skip_hours(Choice)
   | crash
@@ -302,18 +302,33 @@ fn Pair.put_setting(
 
 data SentLimit is Json { from: Text, to: Text, tolerated_minutes: Int }
 
-fn Pair.set_policy(edit self, policy: Policy, since: Int?, replaces: Bool) {
-  body = json.object()
+// Whether the server calls each day of the first two weeks closed.
+fn Pair.closures(self) -> List<Text> {
+  List.filled_by(14, day => @office.clerk.get("/statements/{date_of(day)}").json_at("is_closed"))
+}
+
+fn Pair.set_policy(edit self, limits: List<Limit>, week: List<Int>?, since: Int?, replaces: Bool) {
+  var body = json.object()
     .put("time_zone", "America/Sao_Paulo")
-    .put("thresholds", policy.limits.map(limit => SentLimit {
+    .put("thresholds", limits.map(limit => SentLimit {
       from: wall_time(limit.from),
       to: wall_time(limit.to),
       tolerated_minutes: limit.tolerated,
     }))
-    .put("closed_weekdays", policy.closed_weekdays.map(day => weekdays[day]))
+
+  if week is some(days) {
+    body = body.put("closed_weekdays", days.map(day => weekdays[day]))
+  }
+
+  before = @closures()
   (status, changes) = @put_setting("/court", body, since, replaces, "/court", "policies")
-  expect status == @model.set_policy(policy, since else @model.now, replaces)
+  after = @closures()
+
+  // Whatever the model says, no day opens or closes unless the administrator asked for that.
+  expect week is not none or replaces or after == before
+  expect status == @model.set_policy(limits, week, since else @model.now, replaces)
   expect changes == @model.policy_changes.map(time_of)
+  expect after == List.filled_by(after.size, day => "{@model.is_closed(day)}")
 }
 
 fn Pair.set_servers(
@@ -402,13 +417,8 @@ fn Pair.act(edit self, action: Action) {
     }
     :set_count(service, day, choice) => @set_count(service, day, choice * 4)
     :toggle_holiday(day) => @set_holiday(day, not @model.holidays.has(day))
-    :set_policy(limits, week, since, replaces) => {
-      @set_policy(
-        Policy { limits: limits_of(limits), closed_weekdays: closed_weekdays(week) },
-        minute_of(since),
-        replaces,
-      )
-    }
+    :set_policy(limits, week, since, replaces) =>
+      @set_policy(limits_of(limits), week.map(closed_weekdays), minute_of(since), replaces)
     :set_servers(service, servers, since, replaces) =>
       @set_servers(service, servers.map(listed) else [], minute_of(since), replaces)
     :skip_hours(choice) => @skip_minutes(60 * (choice * 6 + 5))
@@ -825,7 +835,7 @@ test "it agrees that a repeated finish narrows an approval no further" with scen
   ])
 }
 
-type Puts = List<(Limits, Servers?, Since, Bool)> where it.size <= 8
+type Puts = List<(Limits, Week?, Servers?, Since, Bool)> where it.size <= 8
 
 test "it agrees about settings that are scheduled or backdated over each other" (puts: Puts)
     with scenarios {
@@ -833,9 +843,10 @@ test "it agrees about settings that are scheduled or backdated over each other" 
   first_day = each(0, 2, 4)
   with_server(() => {
     var pair = Pair()
+    pair.act(:set_policy(:usual, :long_weekend, (0, :dawn), replaces: false))  // not the default
     pair.skip_minutes(first_day * 1440)
-    for (limits, servers, since, replaces) in puts {
-      pair.act(:set_policy(limits, :usual, since, replaces))
+    for (limits, week, servers, since, replaces) in puts {
+      pair.act(:set_policy(limits, week, since, replaces))
       pair.act(:set_servers(:filing, servers, since, replaces))
       pair.skip_minutes(6 * 60)  // So some steps come in the very minute that a change begins.
     }

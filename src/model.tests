@@ -327,7 +327,14 @@ fn Model.changes_after(
 
 // Each of these makes a request, and returns the HTTP status that it should get.
 
-pub fn Model.set_policy(edit self, policy: Policy, since: Int, replaces: Bool) -> Int {
+pub fn Model.set_policy(
+  edit self,
+  limits: List<Limit>,
+  week: List<Int>?,
+  since: Int,
+  replaces: Bool,
+) -> Int {
+  policy = Policy { limits, closed_weekdays: week else @policy_at(since).closed_weekdays }
   changes = @changes_after(@policy_changes, since, replaces, minute => @policy_at(minute) == policy)
   @policy_changes = changes else return 409
   @policies.push((since, policy))

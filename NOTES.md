@@ -116,6 +116,9 @@
   unless it's the court's first. It's listed, counts toward the 200, and stays once it has begun, even
   if it's sent again. Any other PUT of the settings that applied just before its `since` isn't a
   change, so it isn't listed, and holds up no other PUT.
+- A PUT of the court without `closed_weekdays` keeps the week that applied at its `since`, or else
+  now, just before that PUT. Only the court's first defaults to Saturday and Sunday. An empty list
+  closes no weekday, and null gets 400.
 - A service is retired by giving it no servers, and still counts toward the 50. Downtime can only name
   a server that is, was or will be behind some service. Names are lower case.
 - The time zone can't change once there's an outage, even a withdrawn one, a window or a certificate.

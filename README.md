@@ -57,7 +57,7 @@ time zone. Dates are the court's, and a threshold's times are HH:MM. A failure i
 | `POST /login` | anyone | `name`, `password`. Gives a bearer `token` |
 | `POST /logout`, `POST /password` | staff | The second takes `old_password`, `new_password` |
 | `GET /staff`, `POST /staff`, `DELETE /staff/:id` | administrator | `name`, `password`, `role` (`technician` or `clerk`) |
-| `PUT /court` | administrator | `time_zone`, `thresholds`, and optionally `closed_weekdays` (Saturday and Sunday), `since` and `replace_later`. This comes first |
+| `PUT /court` | administrator | `time_zone`, `thresholds`, and optionally `closed_weekdays` (Saturday and Sunday at first, and then as they were), `since` and `replace_later`. This comes first |
 | `PUT /holidays/:date`, `DELETE /holidays/:date` | administrator | `name` |
 | `PUT /services/:name` | administrator | `servers`, and optionally `since` and `replace_later`. Here and for the court, a PUT gets 409 `later_changes` if there's any change after its `since`, unless that flag is true |
 | `PUT /services/:name/deadlines/:date` | administrator | `count`: how many are due that day, before any extension |
@@ -123,6 +123,8 @@ Proved:
   give other settings for its very `since`. If there's one after their `since`, they're refused and nothing
   changes (src/history.stet). Settings from now or earlier that applied anyway aren't saved as a change,
   so a PUT can be backdated over those.
+- **Rule 9, for the working week.** New thresholds without `closed_weekdays` take the week that applied at
+  their `since`. Without `replace_later` too, the week stays as it was at every minute (src/court.stet).
 - **Rule 10, in part.** A certificate that's issued is a copy of the date's statement at that moment,
   which isn't a forecast and has the fingerprint that the clerk sent (src/certificates.stet). No route
   changes or removes one (src/state.stet). When a request is accepted, which certificates are outdated,

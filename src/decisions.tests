@@ -1,7 +1,8 @@
 import tasks
 import server/scenarios { kill, move_clock, start }
 import ./scenes {
-  approval_of, extended, Office, office_a_week_before, open_office, set_clock, with_server,
+  approval_of, extended, Office, office_a_week_before, office_at_nine, open_office, set_clock,
+  with_server,
 }
 
 fn office_with_deadlines() -> Office {
@@ -35,6 +36,37 @@ test "an approval is refused if the extensions have changed since they were show
     stale = office.clerk.post("/windows/{window.text_at("id")}/approve", approval_of(window))
     expect stale.status() == 409 and stale.text_at("error") == "stale"
     expect office.approve(window).int_at("deadlines_extended") == 900
+  })
+}
+
+test "a fingerprint approves no other window, even one with the same servers and times"
+    with scenarios {
+  with_server(() => {
+    office = office_at_nine()
+    office.set_deadlines("filing", "08", 120)
+    seen = office.propose("db", "08 14:00", "08 16:00")
+    others = [
+      office.propose("db", "08 14:00", "08 16:00"),
+      office.propose("db", "08 06:00", "08 22:00"),
+    ]
+    for window in [seen, others[0], others[1]] {
+      expect window.text_at("status") == "pending"
+      expect window.json_at("extensions") == extended([("08", 120, "09")])
+    }
+
+    for other in others {
+      path = "/windows/{other.text_at("id")}"
+      refused = office.clerk.post("{path}/approve", approval_of(seen))
+      expect refused.status() == 409 and refused.text_at("error") == "stale"
+      expect office.clerk.get(path).body == other.body and other.int_at("events.size") == 1
+    }
+
+    expect Set.of([seen, others[0], others[1]].map(approval_of)).size == 3
+
+    kill()
+    start([])
+    approved = office.clerk.post("/windows/{seen.text_at("id")}/approve", approval_of(seen))
+    expect approved.text_at("status") == "booked"
   })
 }
 

@@ -69,6 +69,7 @@ type Action =
   | look(Choice)
   | approve(Choice)  // as it was last seen, or else as it was proposed
   | look_and_approve(Choice)
+  | mix_up(seen: Choice, approved: Choice)  // looks at one, and sends its fingerprint to the other
   | reject(Choice)
   | cancel(Choice)
   | move(Choice, DayIndex, Begin, Length)
@@ -172,8 +173,8 @@ fn Pair.look(edit self, at: Int) {
   @seen[at] = (@office.clerk.get(@path_of(at)), @model.sight_of(at))
 }
 
-fn Pair.approve(edit self, at: Int) {
-  (shown, sight) = @seen[at]
+fn Pair.approve(edit self, at: Int, looked_at: Int? = none) {
+  (shown, sight) = @seen[looked_at else at]
   reply = @office.clerk.post("{@path_of(at)}/approve", approval_of(shown))
   expect reply.status() == @model.approve(at, sight)
   if reply.status() == 200 {
@@ -181,7 +182,9 @@ fn Pair.approve(edit self, at: Int) {
 
     // Whatever the model says, the clerk was shown all that they've approved.
     expect reply.json_at("approved") == shown.json_at("extensions")
-    expect reply.json_at("combination") == shown.json_at("combination")
+    for field in ["id", "servers", "start", "end", "combination"] {
+      expect reply.json_at(field) == shown.json_at(field)
+    }
   }
 
   // Nothing is sent back by an approval.
@@ -375,6 +378,11 @@ fn Pair.act(edit self, action: Action) {
       @act(:look(choice))
       @act(:approve(choice))
     }
+    :mix_up(seen, approved) => if chosen(seen, @proposed.size) is some(looked_at)
+        and chosen(approved, @proposed.size) is some(at) {
+      @look(looked_at)
+      @approve(at, looked_at)
+    }
     :cancel(choice) => if chosen(choice, @proposed.size) is some(at) {
       expect @office.cancel(@proposed[at]).status() == @model.cancel(at)
     }
@@ -444,8 +452,10 @@ fn Pair.check_windows(self) {
     (list.text_at("windows.{place}.id"), list.json_at("windows.{place}"))
   }))
 
+  var fingerprints = Set<Text>()
   for at, window in @model.windows {
     shown = @office.clerk.get(@path_of(at))
+    fingerprints.add(shown.text_at("fingerprint"))
     expect shown.text_at("status") == @model.status_name(window)
     expect shown.text_at("start") == time_of(window.stop.start)
     expect shown.text_at("end") == time_of(window.stop.end)
@@ -460,6 +470,9 @@ fn Pair.check_windows(self) {
     expect shown.json_at("extensions") == json_of(sight.moves)
     expect shown.json_at("combination") == "[{others.join(",")}]"
   }
+
+  // No window's fingerprint could be taken for another's.
+  expect fingerprints.size == @proposed.size
 }
 
 // The harm that approval guards against, with no word of blame.

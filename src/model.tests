@@ -42,9 +42,9 @@ fn Window.unapproved(self, status: Status) -> Window {
   Window { ..self, status, approved: [], covers: [] }
 }
 
-// What a clerk is shown of a window: its moves, the places of the windows in its combination, and
-// all the times that it and they have had.
-pub data Sight { moves: List<Move>, combination: List<Int>, times: List<List<Stop>> }
+// What a clerk is shown of a window: its place, its moves, the places of the windows in its
+// combination, and all the times that it and they have had.
+pub data Sight { at: Int, moves: List<Move>, combination: List<Int>, times: List<List<Stop>> }
 
 pub const usual_limits: List<Limit> = [
   Limit { from: 360, to: 1380, tolerated: 60 },
@@ -267,7 +267,7 @@ pub fn Model.sight_of(self, at: Int) -> Sight {
   window = @windows[at]
   moves = @moves_by(window.stop)
   if @status_name(window) != "pending" {
-    return Sight { moves, combination: window.covers, times: @times_of(window.covers + [at]) }
+    return Sight { at, moves, combination: window.covers, times: @times_of(window.covers + [at]) }
   }
 
   var if_booked = copy self
@@ -281,7 +281,7 @@ pub fn Model.sight_of(self, at: Int) -> Sight {
     }
   }
 
-  Sight { moves, combination, times: @times_of(combination + [at]) }
+  Sight { at, moves, combination, times: @times_of(combination + [at]) }
 }
 
 fn Model.times_of(self, places: [Int]) -> List<List<Stop>> {

@@ -52,6 +52,8 @@
   for, whatever their status now. Otherwise there are none. Its fingerprint stands for which windows
   those are and for its extensions, so an approval after a change to either gets 409 `stale`. So does
   one after any move of the window or of those others, even if it has since been moved back.
+- A fingerprint also stands for which window it is. Any other window's gets 409 `stale`, even if their
+  servers and times are the same.
 - A booked window that hasn't begun goes back to the clerks once it has a part in an extension that
   wasn't approved for it, as after an outage, a new threshold or any rise above an approved count.
   There's no margin, and nobody is notified, so a technician has to look before starting.

@@ -67,7 +67,7 @@ time zone. Dates are the court's, and a threshold's times are HH:MM. A failure i
 | `POST /windows/:id/cancel` | technician | For a window that hasn't begun |
 | `POST /windows/:id/move` | technician | `start`, `end`, for a window that hasn't begun. Adds a `moved` event with `old_start` and `old_end`. If the window gains any minute, no earlier approval covers it, so look at its `status` |
 | `POST /windows/:id/finish` | technician | `end`, if the servers came back early |
-| `POST /windows/:id/approve`, `POST /windows/:id/reject` | clerk | The first takes the `fingerprint` that the clerk was shown, and gets 409 if the extensions or the combination have changed, or if any of those windows has moved |
+| `POST /windows/:id/approve`, `POST /windows/:id/reject` | clerk | The first takes the `fingerprint` that the clerk was shown, and gets 409 if that was another window's, if the extensions or the combination have changed, or if any of those windows has moved |
 | `GET /windows/:id` | staff | Its status, what it would extend now, its combination, what was approved, and who did what |
 | `GET /ranking` | staff | The pending and booked windows that haven't begun, least disturbing first |
 | `GET /slots` | staff | `server` (repeatable), `minutes`, `from`, `to`, and optionally `step` (30) and `limit` (10). Possible windows, least disturbing first |
@@ -104,10 +104,9 @@ Proved:
   when a threshold is exceeded. Otherwise it's called protected just when a certificate counts on it
   (src/statements.stet). A window never brings a deadline forward (src/deadlines.stet).
 - **Rule 4, in part.** An approval saves just what the window then extends, and only if the clerk sent the
-  fingerprint of those extensions and of the combination that's saved (src/decisions.stet). A
-  fingerprint doesn't name the window itself, so two windows can have the same one. Narrowing an approval
-  never adds to it, and leaves no date later than the window still needs (src/deadlines.stet). That
-  an early finish or a shortening move does narrow it is only tested.
+  fingerprint of that window, those extensions and the combination that's saved (src/decisions.stet).
+  Narrowing an approval never adds to it, and leaves no date later than the window still needs
+  (src/deadlines.stet). That an early finish or a shortening move does narrow it is only tested.
 - **Rule 4, for moves.** If any route gives a window a minute outside its current times, it loses its
   approval and its place in every approved combination (src/state.stet). That a move makes an earlier
   fingerprint stale is only tested.
@@ -165,7 +164,7 @@ Checked as the server runs, on every change, whichever route makes it (src/state
 - A window is never removed or given other servers, and has no approval unless it's booked. Only a
   technician changes its times.
 
-Only tested: **rule 7**, the order and costs of the rankings, and that different extensions,
+Only tested: **rule 7**, the order and costs of the rankings, and that different windows, extensions,
 combinations or statements have different fingerprints. src/comparison.tests makes every kind of change
 to the court's records, apart from adding a service, on the server and on a model that looks at every
 minute (src/model.tests). After every step it compares each window's status, extensions, combination and

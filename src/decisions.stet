@@ -42,10 +42,11 @@ fn book(
     state.windows.row(id) is some(saved) and identical(saved, result.0) and saved.status == :booked
   }
 
-  // What's approved, and for which windows, is what the clerk was shown. It's just what the window
-  // extends.
+  // This window, what's approved, and for which others, are what the clerk was shown. It's just
+  // what the window extends.
   claim if succeeds {
     fingerprint(
+      id,
       result.0.approved,
       result.0.combination,
       move_counts(old state, id, result.0.combination),
@@ -61,9 +62,9 @@ fn book(
   var window = pending_window(state, id, now)
   terms = terms_of(state, window, now)
   moves = move_counts(state, id, terms.combination)
-  if fingerprint(terms.extensions, terms.combination, moves) != approval.fingerprint {
+  if fingerprint(id, terms.extensions, terms.combination, moves) != approval.fingerprint {
     fail error.conflict(
-      "the window's times, extensions or combination have changed, so look at it again",
+      "that fingerprint isn't for this window as it now stands, so look at it again",
       code: "stale",
     )
   }

@@ -54,7 +54,7 @@ pub data WindowView is Json {
   deadlines_extended: Int,
   extensions: List<Extension>,
   combination: List<Summary>,
-  fingerprint: Text,  // A clerk sends this back to approve those extensions, for those windows too.
+  fingerprint: Text,  // A clerk sends this back to approve this window, as it's shown here.
   approved: List<Extension>,
   events: List<EventView>,
 }
@@ -70,6 +70,7 @@ pub fn view(state: State, id: Str, window: Window, terms: Terms, now: Moment) ->
     extensions: terms.extensions,
     combination: others.map(((other_id, other)) => summary(clock, other_id, other, now)),
     fingerprint: fingerprint(
+      id,
       terms.extensions,
       terms.combination,
       move_counts(state, id, terms.combination),
@@ -86,11 +87,16 @@ pub fn view(state: State, id: Str, window: Window, terms: Terms, now: Moment) ->
 }
 
 // A move keeps a window's id, so `moves` is what tells it from the one that a clerk was shown.
-pub fn fingerprint(extensions: List<Extension>, combination: Set<Text>, moves: List<Int>) -> Text {
-  var shown = json.encode(extensions) + json.encode(combination.keys().sorted())
-
-  // Zeros alone are left out, so that fingerprints from before there were moves still match.
-  if moves.any(count => count > 0) { shown += json.encode(moves) }
+pub fn fingerprint(
+  id: Str,
+  extensions: List<Extension>,
+  combination: Set<Text>,
+  moves: List<Int>,
+) -> Text {
+  shown = json.quote(id)
+    + json.encode(extensions)
+    + json.encode(combination.keys().sorted())
+    + json.encode(moves)
   codec.hex(sha256.sha256(shown)[..12])
 }
 

@@ -80,7 +80,7 @@ test "only a technician proposes, and only for the coming year" with scenarios {
 }
 
 // The proof of `book` only knows that the fingerprints match.
-test "a fingerprint changes with any part of any extension, with the combination, and with a move" {
+test "a fingerprint changes with the window, any part of an extension, the combination or a move" {
   monday = time.Date { year: 2027, month: 3, day: 1 }
   shown = Extension { service: "filing", due: monday, count: 5, revised_due: monday.with_day(3) }
   changed = each(
@@ -100,9 +100,12 @@ test "a fingerprint changes with any part of any extension, with the combination
   ]
   combinations: List<List<Text>> = [[], ["a"], ["b"], ["a", "b"], ["ab"]]
   counts: List<List<Int>> = [[0, 0], [0, 1], [1, 0], [2, 0]]
-  prints = lists.flat_map(list => {
-    combinations.flat_map(ids => counts.map(moves => fingerprint(list, Set.of(ids), moves)))
-  })
+  ids: List<Text> = ["a", "b", "c"]
+  prints = ids.flat_map(id => lists.flat_map(list => {
+    combinations.flat_map(
+      others => counts.map(moves => fingerprint(id, list, Set.of(others), moves))
+    )
+  }))
 
-  expect Set.of(prints).size == lists.size * combinations.size * counts.size
+  expect Set.of(prints).size == ids.size * lists.size * combinations.size * counts.size
 }

@@ -1,7 +1,7 @@
 import tasks
 import server/scenarios { kill, move_clock, start }
 import ./scenes {
-  approval_of, extended, Office, office_a_week_before, office_at_nine, open_office, set_clock,
+  approval_of, at, extended, Office, office_a_week_before, office_at_nine, open_office, set_clock,
   with_server,
 }
 
@@ -251,5 +251,57 @@ test "a window that was canceled in time can't be finished" with scenarios {
     window = office.cancel(office.propose("db", "02 02:00", "02 04:00"))
     set_clock("02 03:00")
     expect office.finish(window, "02 02:00").text_at("error") == "not_begun"
+  })
+}
+
+// The JSON of an event of tiago's.
+fn event_json(action: Str, when: Str, old_times: (Str, Str)? = none) -> Text {
+  var event = json.object().put("action", action).put("at", at(when)).put("by", "tiago")
+  if old_times is some((from, to)) {
+    event = event.put("old_start", at(from)).put("old_end", at(to))
+  }
+
+  event.finish()
+}
+
+test "each finish keeps the times that the window had just before it" with scenarios {
+  with_server(() => {
+    office = office_at_nine()
+    window = office.propose("db", "06 01:00", "06 03:00")
+    set_clock("06 02:30")
+    for _ in 0..2 {
+      finished = office.finish(window, "06 02:00")
+      expect finished.int_at("events.size") == 2
+      expect finished.json_at("events.1")
+        == event_json("finished", "06 02:30", ("06 01:00", "06 03:00"))
+    }
+
+    expect office.finish(window, "06 01:30").json_at("events.2")
+      == event_json("finished", "06 02:30", ("06 01:00", "06 02:00"))
+    canceled = office.finish(window, "06 01:00")
+    expect canceled.json_at("events.3") == event_json("canceled", "06 02:30")
+    expect canceled.text_at("start") == at("06 01:00") and canceled.text_at("end") == at("06 01:30")
+
+    kill()
+    start([])
+    expect office.clerk.get("/windows/{window.text_at("id")}").body == canceled.body
+    expect office.statement("06").int_at("services.0.unavailable_minutes") == 0
+  })
+}
+
+test "a window that has had its 200 moves can still be finished, on time and then early"
+    with scenarios {
+  with_server(() => {
+    office = office_at_nine()
+    window = office.propose("db", "06 01:00", "06 03:00")
+    for _ in 0..100 {
+      expect office.move(window, "07 01:00", "07 03:00").status() == 200
+      expect office.move(window, "06 01:00", "06 03:00").status() == 200
+    }
+
+    set_clock("06 04:00")
+    booked = event_json("finished", "06 04:00", ("06 01:00", "06 03:00"))
+    expect office.finish(window, "06 03:00").json_at("events.201") == booked
+    expect office.finish(window, "06 02:00").json_at("events.202") == booked
   })
 }

@@ -35,7 +35,7 @@ pub data Window {
   approved: List<Move> = [],
   covers: List<Int> = [],
   finished_at: Int? = none,  // the end that its last finish gave
-  left: List<Stop> = [],     // as it was before each time that it was moved
+  left: List<Stop> = [],     // as it was before each move, and each finish that didn't cancel it
 }
 
 fn Window.unapproved(self, status: Status) -> Window {
@@ -395,7 +395,7 @@ pub fn Model.cancel(edit self, at: Int) -> Int {
 }
 
 pub fn Model.finish(edit self, at: Int, end: Int) -> Int {
-  Window { stop, status, .. } = @windows[at]
+  Window { stop, status, .. } = copy @windows[at]
   if @windows[at].finished_at == end { return 200 }
   if status != :booked or stop.start > @now { return 409 }
   if end < stop.start or end > stop.end or end > @now { return 400 }
@@ -404,6 +404,7 @@ pub fn Model.finish(edit self, at: Int, end: Int) -> Int {
     return 200
   }
 
+  @windows[at].left.push(stop)
   @windows[at].stop.end = end
   @windows[at].finished_at = end
   @narrow_approval(at)

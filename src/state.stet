@@ -358,7 +358,7 @@ pub State is saved_state.Stored {
     proved require kept_in_time
 
     kept_times = tx.keeps_rule(
-      "a window moves only before it begins, and its events keep the times that it left",
+      "a window moves only before it begins, and its events keep all the times that it had",
       windows.all_changes(before.windows, (_, was, row) => keeps_times(was, row, tx.now)),
     )
     proved require kept_times
@@ -481,16 +481,20 @@ fn keeps_history(old_row: Outage?, new_row: Outage?) -> Bool {
   outage.earlier.value == was.reports()
 }
 
-// Until a window begins, any change to its times is a move. After that, it can only finish early.
+// Any change to a window's times adds the old ones to its events. Once it has begun, it can only
+// finish, and a finish on time adds them too.
 fn keeps_times(old_row: Window?, new_row: Window?, now: Moment) -> Bool {
   window = new_row else return false
   was = old_row else return true
   (from, to) = (was.downtime.span, window.downtime.span)
-  if to != from and not was.downtime.has_begun(now) {
-    return window.earlier_times() == was.earlier_times() + [from]
-  }
+  if to == from and window.earlier_times() == was.earlier_times() { return true }
 
-  window.earlier_times() == was.earlier_times() and to.start == from.start and to.end <= from.end
+  window.earlier_times() == was.earlier_times() + [from]
+    and if was.downtime.has_begun(now) {
+      to.start == from.start and to.end <= from.end
+    } else {
+      to != from
+    }
 }
 
 // `old_row` is none for a new window, and `new_row` for one that's removed.

@@ -186,6 +186,16 @@ test "nobody removes a window, or loses the times that it has left" {
   expect who_may(state => state.windows.remove("booked")).is_empty()
 }
 
+test "a window that has begun may end earlier, but only if its events keep the times that it had" {
+  was = a_begun_window()
+  end = each(30, 61)
+  var window = Window { ..was, downtime: Downtime { ..was.downtime, span: Span { start: 0, end } } }
+  expect who_may(state => state.windows.put("begun", window)).is_empty()
+
+  window.record(Event { action: :finished, at: 0, by: none, left: was.downtime.span })
+  expect is_allowed(:technician, state => state.windows.put("begun", window)) == (end == 30)
+}
+
 test "only a technician moves a window, and only from and to a start that's still to come" {
   status = each(Status.pending, Status.booked)
   expect who_may(state => state.windows.put(status.name, a_window(status).moved_to(5)))

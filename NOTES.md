@@ -1,12 +1,10 @@
 # Notes
 
 ## Open questions
-- Should an approval survive a move that extends just the same deadlines? The ticket on moves says
-  that only the times change, but rule 4 says that an approval never covers a window that the clerk
-  wasn't shown. For now, a window that gains any minute needs a clerk again, or else an approved hour
-  could grow into a whole day.
-- Should a window's events show the end that an early finish cut off? That ticket wants them to show
-  all of its earlier times, but gives `old_start` and `old_end` to moves alone. For now they don't.
+- Should settings that change nothing hold up a PUT that's backdated over them? Rule 9 says that
+  nothing an administrator entered is lost, but the ticket says that a PUT from now or earlier that
+  changes nothing adds no entry. So for now, db since February 15 when filing ran on db anyway, and
+  then spare since February 1, leaves filing on spare with no warning.
 
 ## Rules that must always hold
 1. A minute of downtime is counted once, however many outages and windows overlap in it.
@@ -28,7 +26,7 @@
 12. No version of an outage is lost.
 13. A moved window never counts as downtime at the times that it left, unless its new times include
     them.
-14. A window's events show all the times that it has been moved from.
+14. A window's events show all the times that it had before.
 15. A window that has begun never moves.
 
 ## Other rules
@@ -72,6 +70,10 @@
 - A move gets 404, or else 409 `not_upcoming`, before its body is looked at.
 - Finishing a window narrows its approval to the deadlines that it still extends, and to the dates
   that they now land on.
+- Every `finished` event has `old_start` and `old_end`, the window's times just before that finish, even
+  if it ran to its booked end. One that was saved before those were kept has neither. Nor does the
+  `canceled` event of a finish at the start, which leaves the times as they are. A finish isn't a
+  move, and doesn't count toward the 200.
 - Repeating a finish with the same end gets 200 and records nothing, even if it canceled the window.
 - A window that has begun is never sent back, whatever is entered afterward.
 - An outage can't start in the future, or before the court's 2000-01-01. It counts until its `end`.

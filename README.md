@@ -66,7 +66,7 @@ time zone. Dates are the court's, and a threshold's times are HH:MM. A failure i
 | `POST /windows` | technician | The same fields. Gives its `status`, `extensions`, `combination` (the other windows that its approval covers) and `fingerprint` |
 | `POST /windows/:id/cancel` | technician | For a window that hasn't begun |
 | `POST /windows/:id/move` | technician | `start`, `end`, for a window that hasn't begun. Adds a `moved` event with `old_start` and `old_end`. If the window gains any minute, no earlier approval covers it, so look at its `status` |
-| `POST /windows/:id/finish` | technician | `end`, if the servers came back early |
+| `POST /windows/:id/finish` | technician | `end`, if the servers came back early. Adds a `finished` event with `old_start` and `old_end`, or `canceled` if `end` is its start |
 | `POST /windows/:id/approve`, `POST /windows/:id/reject` | clerk | The first takes the `fingerprint` that the clerk was shown, and gets 409 if that was another window's, if the extensions or the combination have changed, or if any of those windows has moved |
 | `GET /windows/:id` | staff | Its status, what it would extend now, its combination, what was approved, and who did what |
 | `GET /ranking` | staff | The pending and booked windows that haven't begun, least disturbing first |
@@ -136,10 +136,10 @@ Proved:
   all of its versions, in order (src/state.stet).
 - **Rule 13.** A move saves the window with just its new times, and adds no other downtime
   (src/rescheduling.stet). So by rule 1, it counts only at those.
-- **Rules 14 and 15.** Any route that changes the times of a window that hasn't begun saves the old ones
-  in its events, after all the earlier ones, and no route loses those. Once it has begun, its start
-  never changes, and its end only comes earlier (src/state.stet). A finish does that, and the end that it
-  cuts off isn't kept.
+- **Rules 14 and 15.** Any route that changes a window's times saves the old ones in its events, after
+  all the earlier ones, and no route loses those. Once it has begun, its start never changes, and its
+  end only comes earlier (src/state.stet). That a finish on time saves them too is only tested. A finish
+  that an older build saved has none.
 
 Where the proofs stop:
 - They're about what's worked out and saved. It's only tested that a route passes on the times and flags
@@ -162,7 +162,7 @@ Checked as the server runs, on every change, whichever route makes it (src/state
   records downtime, and only an administrator sets up the court.
 - **Rule 10.** Only a clerk issues a certificate, and it takes the next number.
 - A window is never removed or given other servers, and has no approval unless it's booked. Only a
-  technician changes its times.
+  technician changes its times, and that counts as a move just if it hasn't begun.
 
 Only tested: **rule 7**, the order and costs of the rankings, and that different windows, extensions,
 combinations or statements have different fingerprints. src/comparison.tests makes every kind of change

@@ -133,7 +133,7 @@ fn finish(technician: Technician, request: Request, id: Str, ending: Ending) -> 
 
     // An approval mustn't outlast the downtime that it was for.
     window.approved = Frozen.of(narrowed(window.approved, extensions_by(state, window.downtime)))
-    save(edit state, tx, id, window, :finished)
+    save(edit state, tx, id, window, :finished, left: booked)
   })
 }
 
@@ -148,8 +148,15 @@ fn finished_at(window: Window) -> Minute? {
   }
 }
 
-fn save(edit state: State, tx: Tx, id: Str, take window: Window, action: Action) -> Response {
-  window.record(event_by_author(tx, action))
+fn save(
+  edit state: State,
+  tx: Tx,
+  id: Str,
+  take window: Window,
+  action: Action,
+  left: Span? = none,
+) -> Response {
+  window.record(Event { ..event_by_author(tx, action), left })
   state.windows.put(id, window)
 
   // This follows every change anyway, but too late for a reply that shows other windows' statuses.

@@ -98,7 +98,8 @@ pub type Status = pending | booked | rejected | canceled
 
 pub type Action = proposed | approved | rejected | canceled | finished | sent_back | moved
 
-// `by` is none for what the service does by itself. `left` has the times that a move left.
+// `by` is none for what the service does by itself. `left` has the window's times just before a
+// move or a finish, though older builds didn't save them for a finish.
 pub data Event { action: Action, at: Minute, by: Person?, left: Span? = none }
 
 pub data Window {
@@ -120,8 +121,10 @@ pub fn Window.record(edit self, event: Event) {
   @events.edit_value(events => events.push(event))
 }
 
-// The times that it has been moved from, oldest first.
+// The times that it had before each move or finish, oldest first.
 pub fn Window.earlier_times(self) -> List<Span> { @events.filter_map(event => event.left) }
+
+pub fn Window.move_count(self) -> Int { @events.count(event => event.action == :moved) }
 
 // A pending window expires at its start.
 pub fn Window.is_waiting(self, now: Moment) -> Bool {
@@ -363,6 +366,12 @@ pub State is saved_state.Stored {
     )
     proved require kept_times
 
+    // Fingerprints and the limit of 200 go by this count.
+    tx.guard_rule(
+      "each change to a window's times before it begins is a move, and nothing else is",
+      windows.all_changes(before.windows, (_, was, row) => counts_moves(was, row, tx.now)),
+    )
+
     kept_certificates = tx.keeps_rule(
       "a certificate never changes or disappears",
       certificates.all_old_rows(before.certificates, _ => false),
@@ -425,11 +434,7 @@ pub State is saved_state.Stored {
 
     tx.guard_rule(
       "a window is moved at most 200 times",
-      windows.all_new_values(
-        before.windows,
-        window => window.earlier_times().size,
-        size => size <= 200,
-      ),
+      windows.all_new_values(before.windows, window => window.move_count(), count => count <= 200),
       message: "That window has been moved too many times.",
     )
 
@@ -495,6 +500,13 @@ fn keeps_times(old_row: Window?, new_row: Window?, now: Moment) -> Bool {
     } else {
       to != from
     }
+}
+
+fn counts_moves(old_row: Window?, new_row: Window?, now: Moment) -> Bool {
+  window = new_row else return false
+  was = old_row else return true
+  is_move = window.downtime.span != was.downtime.span and not was.downtime.has_begun(now)
+  window.move_count() == was.move_count() + if is_move { 1 } else { 0 }
 }
 
 // `old_row` is none for a new window, and `new_row` for one that's removed.

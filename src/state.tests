@@ -204,6 +204,15 @@ test "only a technician moves a window, and only from and to a start that's stil
   expect who_may(state => state.windows.put("begun", a_begun_window().moved_to(5))).is_empty()
 }
 
+test "a move can't be recorded as a finish, nor a finish as a move" {
+  (id, was, action) =
+    each(("booked", a_window(:booked), Action.finished), ("begun", a_begun_window(), Action.moved))
+  span = Span { ..was.downtime.span, end: 30 }
+  var window = Window { ..was, downtime: Downtime { ..was.downtime, span } }
+  window.record(Event { action, at: 0, by: none, left: was.downtime.span })
+  expect who_may(state => state.windows.put(id, window)).is_empty()
+}
+
 test "an approval doesn't follow its window to new minutes" {
   expect who_may(state => state.windows.put("approved", an_approved_window().moved_to(2)))
     .is_empty()

@@ -105,7 +105,7 @@ pub fn move_counts(state: State, id: Str, combination: Set<Text>) -> List<Int> {
   own: List<Text> = [id]
   (own + combination.keys().sorted()).map(each => {
     window = state.windows.get(each) else panic("no window is removed")
-    window.earlier_times().size
+    window.move_count()
   })
 }
 

@@ -1,7 +1,9 @@
 // These break the rules in `State.rules` on purpose. The routes never do, so nothing else would
 // notice if one were weakened.
+import json
 import ./clock { WallTime }
 import ./policy { Threshold }
+import ./windows
 
 const monday: Date = Date { year: 2027, month: 3, day: 1 }
 
@@ -178,6 +180,29 @@ test "if a route booked a new window that extends a deadline, that change would 
   state.windows.put("new", Window { ..a_window(:booked), downtime })
   approvals.send_back_unapproved(edit state, Moment.epoch())
   expect state.windows.all().values().map(window => window.status) == [:booked, :pending]
+}
+
+test "an older build's approval still stands, and its finish still shows no old times" {
+  var before = State { court: a_court() }
+  before.services.put("0", Service { servers: History { first: web_only() } })
+  before.deadlines.put(("0", monday), 5)
+  noon = minute_of(monday.start_of_day() + 15h)
+  downtime = Downtime { ..an_hour(), span: Span { start: noon, end: noon + 61 } }
+  approved = Window { ..an_approved_window(), downtime }
+  before.windows.put("approved", approved)
+
+  var finished = Window { ..a_window(:booked), downtime: an_hour(start: noon - 24 * 60) }
+  finished.record(Event { action: :finished, at: finished.downtime.span.end, by: none })
+  before.windows.put("finished", finished)
+
+  now = monday.start_of_day()
+  var after = copy before, tx = saved_state.fake_tx("someone", now, Role.administrator.number)
+  after.holidays.put(Date { year: 2027, month: 12, day: 25 }, Holiday { name: "Christmas" })
+  approvals.send_back_unapproved(edit after, now)
+  saved_state.run_rules(before, after, edit tx)
+  expect tx.broken_rule is none and after.windows.get("approved") == approved
+  expect json.encode(windows.current_view(after, "finished", now))
+    .ends_with(`"events":[{"action":"finished","at":"2027-02-28T13:00:00-03:00"}]}`)
 }
 
 test "nobody removes a window, or loses the times that it has left" {

@@ -1,3 +1,4 @@
+import tasks
 import server/scenarios { wait }
 import ./scenes {
   at, extended, log_in, office_a_week_before, office_at_nine, replacing_later, set_time, starting,
@@ -130,5 +131,16 @@ test "the week that's kept is the one at the PUT's `since`, or else today's" wit
     for place in 0..2 {
       expect today.json_at("policies.{place}.closed_weekdays") == `["saturday","sunday"]`
     }
+  })
+}
+
+test "thresholds that race with a new working week never undo it" with scenarios {
+  with_server(() => {
+    admin = office_at_nine().admin
+    bodies = [closed_on(`["sunday"]`, usual_court), tolerating(90)]
+    statuses =
+      simulate(only: [], () => tasks.map_index(2, i => admin.put("/court", bodies[i]).status()))
+    expect statuses == [200, 200]
+    expect admin.get("/court").json_at("policies.1.closed_weekdays") == `["sunday"]`
   })
 }

@@ -120,8 +120,8 @@ Proved:
 - **Rule 9, for changes.** Settings whose `since` is still to come are saved as a change, apart from the
   court's first. Without `replace_later`, new settings keep every change, begun or not, unless they
   give other settings for its very `since`. If there's one after their `since`, they're refused and nothing
-  changes (src/history.stet). Settings from now or earlier that applied anyway aren't saved as a change,
-  so a PUT can be backdated over those.
+  changes (src/history.stet). This says nothing of settings from now or earlier that applied anyway.
+  Those aren't saved as a change, so a PUT can be backdated over them.
 - **Rule 9, for the working week.** New thresholds without `closed_weekdays` take the week that applied at
   their `since`. Without `replace_later` too, the week stays as it was at every minute (src/court.stet).
 - **Rule 10, in part.** A certificate that's issued is a copy of the date's statement at that moment,
@@ -168,9 +168,9 @@ Only tested: **rule 7**, the order and costs of the rankings, and that different
 combinations or statements have different fingerprints. src/comparison.tests makes every kind of change
 to the court's records, apart from adding a service, on the server and on a model that looks at every
 minute (src/model.tests). After every step it compares each window's status, extensions, combination and
-approval, which statements are forecasts, the certificates and /corrections. At the end it compares the
-outages' events, the statements, /ranking and /slots. Other tests cover added services, simultaneous
-requests, crashes and disk faults.
+approval, which statements are forecasts, the certificates and /corrections. After a PUT of settings it
+compares which changes are listed. At the end it compares the outages' events, the statements, /ranking
+and /slots. Other tests cover added services, simultaneous requests, crashes and disk faults.
 
 With 50 services, a year of deadlines and 500 windows (slow/largest.stet), a change takes about 0.1 s. A
 change gets 422 and saves nothing if it needs over a second. At that size, that happened on booking

@@ -2,7 +2,7 @@
 // it was booked may not be after an outage, a stricter threshold or a new deadline count.
 import ./clock { minute_of }
 import ./deadlines { Extension }
-import ./disruptions { Move, moves_in, no_move_is_missing }
+import ./delays { Delay, delays_in, no_delay_is_missing }
 import ./meaning { are_all_approved, extends, has_approval, is_approved, is_booked }
 import ./spans { enclosing, Span }
 import ./state { Event, State, Window }
@@ -86,8 +86,8 @@ pub data Terms { extensions: List<Extension>, combination: Set<Text> }
 pub fn terms_of(state: State, window: Window, now: Moment) -> Terms {
   claim succeeds == (state.court is not none)
   claim if succeeds {
-    every moved: Extension {
-      result.extensions.has(moved) == extends(state, window.downtime, moved)
+    every extension: Extension {
+      result.extensions.has(extension) == extends(state, window.downtime, extension)
     }
   }
 
@@ -110,16 +110,16 @@ fn with_a_part(
   all_timelines: [Timeline],
   extensions: Set<Extension>,
 ) -> Set<Text> {
-  var moves = moves_in(all_timelines)
-  moves.retain(move => extensions.has(move.extension))
+  var delays = delays_in(all_timelines)
+  delays.retain(delay => extensions.has(delay.extension))
 
   // Of the deadlines that land together, the first to be due passes over all of the others' days.
-  moves.dedup_by(move => (move.extension.service, move.extension.revised_due))
+  delays.dedup_by(delay => (delay.extension.service, delay.extension.revised_due))
 
   var found = Set<Text>()
   for (id, window) in windows {
-    if moves.any(
-      move => move.span.overlaps(window.downtime.span) and move.is_caused_by(window.downtime)
+    if delays.any(
+      delay => delay.span.overlaps(window.downtime.span) and delay.is_caused_by(window.downtime)
     ) {
       found.add(id)
     }
@@ -142,36 +142,36 @@ fn unapproved_windows(state: State, now: Moment) -> List<(Text, Window)> {
   upcoming = state.upcoming(:booked, now)
   whole = enclosing(upcoming.map(((_, window)) => window.downtime.span)) else return []
   all_timelines = timelines.around(state, whole)
-  moves = moves_in(all_timelines)
+  delays = delays_in(all_timelines)
 
   // The timelines all begin on one day, and no deadline from before it reaches these windows. The
   // largest combinations come first, since they're the likeliest to have any given window.
   start = all_timelines[0].days[0].court.span.start
   booked = state.windows_in(:booked, Span { start, end: whole.end })
     .sorted_by(((_, window)) => -window.combination.size)
-  offending = unvouched(proof_only(state), moves, upcoming, booked)
+  offending = unvouched(proof_only(state), delays, upcoming, booked)
 
   prove every (id, window) in upcoming {
     offending.has(id) or is_approved(state, id, window.downtime)
   } by {
-    prove every moved: Extension {
-      if extends(state, window.downtime, moved) {
-        any move in moves {
-          move.extension == moved and move.involves(state, window.downtime)
+    prove every extension: Extension {
+      if extends(state, window.downtime, extension) {
+        any delay in delays {
+          delay.extension == extension and delay.involves(state, window.downtime)
         }
       }
     } by {
-      no_move_is_missing(state, all_timelines, whole, moves, id, window.downtime, moved)
+      no_delay_is_missing(state, all_timelines, whole, delays, id, window.downtime, extension)
     }
   }
 
   upcoming.filter(((id, _)) => offending.has(id))
 }
 
-// Those of `upcoming` that have a part in some move, without an approval from any of `booked`.
+// Those of `upcoming` that have a part in some delay, without an approval from any of `booked`.
 fn unvouched(
   state: ProofOnly<State>,
-  moves: [Move],
+  delays: [Delay],
   upcoming: [(Text, Window)],
   booked: [(Text, Window)],
 ) -> Set<Text> {
@@ -179,22 +179,24 @@ fn unvouched(
     state.windows.row(id) is some(row) and identical(row, window) and window.status == :booked
   }
 
-  claim every move in moves { is_settled(state, move, upcoming, result) }
+  claim every delay in delays { is_settled(state, delay, upcoming, result) }
 
-  approvers = approvers_of(moves, booked)
+  approvers = approvers_of(delays, booked)
   var offending = Set<Text>()
-  for at, move in moves {
+  for at, delay in delays {
     for done, (id, window) in upcoming {
-      invariant every earlier in moves[..at] { is_settled(state, earlier, upcoming, offending) }
-      invariant is_settled(state, move, upcoming[..done], offending)
+      invariant every earlier in delays[..at] { is_settled(state, earlier, upcoming, offending) }
+      invariant is_settled(state, delay, upcoming[..done], offending)
 
-      prove if is_vouched_for(id, approvers[at], booked) { has_approval(state, id, move.extension) }
+      prove if is_vouched_for(id, approvers[at], booked) {
+        has_approval(state, id, delay.extension)
+      }
 
       // The cheaper tests come first, since this follows every change.
-      if move.span.overlaps(window.downtime.span)
+      if delay.span.overlaps(window.downtime.span)
           and not is_vouched_for(id, approvers[at], booked)
           and not offending.has(id)
-          and move.is_caused_by(window.downtime) {
+          and delay.is_caused_by(window.downtime) {
         offending.add(id)
       }
     }
@@ -205,30 +207,33 @@ fn unvouched(
 
 spec fn is_settled(
   state: State,
-  move: Move,
+  delay: Delay,
   windows: [(Text, Window)],
   offending: Set<Text>,
 ) -> Bool {
   every (id, window) in windows {
-    if move.involves(state, window.downtime) {
-      offending.has(id) or has_approval(state, id, move.extension)
+    if delay.involves(state, window.downtime) {
+      offending.has(id) or has_approval(state, id, delay.extension)
     }
   }
 }
 
-// For each move, the places in `booked` of the windows whose approval allows it.
-fn approvers_of(moves: [Move], booked: [(Text, Window)]) -> List<List<Size>> {
-  claim are_approvers(result, moves, booked)
+// For each delay, the places in `booked` of the windows whose approval allows it.
+fn approvers_of(delays: [Delay], booked: [(Text, Window)]) -> List<List<Size>> {
+  claim are_approvers(result, delays, booked)
 
   places = Map.of_pairs(
-    List.filled_by(moves.size, at => ((moves[at].extension.service, moves[at].extension.due), at))
+    List.filled_by(
+      delays.size,
+      at => ((delays[at].extension.service, delays[at].extension.due), at),
+    )
   )
-  var approvers = List.filled(moves.size, List<Size>())
+  var approvers = List.filled(delays.size, List<Size>())
   for approver, (_, window) in booked {
-    invariant are_approvers(approvers, moves, booked)
+    invariant are_approvers(approvers, delays, booked)
 
     for given in window.approved {
-      if places.get((given.service, given.due)) is some(at) and given.allows(moves[at].extension) {
+      if places.get((given.service, given.due)) is some(at) and given.allows(delays[at].extension) {
         approvers[at].push(approver)
       }
     }
@@ -237,11 +242,11 @@ fn approvers_of(moves: [Move], booked: [(Text, Window)]) -> List<List<Size>> {
   approvers
 }
 
-spec fn are_approvers(approvers: [List<Size>], moves: [Move], booked: [(Text, Window)]) -> Bool {
-  approvers.size == moves.size and every at, move in moves {
+spec fn are_approvers(approvers: [List<Size>], delays: [Delay], booked: [(Text, Window)]) -> Bool {
+  approvers.size == delays.size and every at, delay in delays {
     every approver in approvers[at] {
       approver < booked.size
-        and any given in booked[approver].1.approved { given.allows(move.extension) }
+        and any given in booked[approver].1.approved { given.allows(delay.extension) }
     }
   }
 }

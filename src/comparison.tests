@@ -2,7 +2,7 @@
 import json { Json }
 import time { Date }
 import server/scenarios { anonymous, kill, move_clock, power_loss, Reply, start }
-import ./model { Limit, Model, Move, Server, Service, Sight, Statement, Stop, usual_limits }
+import ./model { Extension, Limit, Model, Server, Service, Sight, Statement, Stop, usual_limits }
 import ./scenes { approval_of, numbers_in, Office, open_office, with_server }
 
 type DayIndex = Int where 0 <= it <= 4
@@ -119,14 +119,14 @@ fn body_of(stop: Stop) -> Text {
     .finish()
 }
 
-data ShownMove is Json { service: Text, due: Date, count: Int, revised_due: Date }
+data ShownExtension is Json { service: Text, due: Date, count: Int, revised_due: Date }
 
-fn json_of(moves: [Move]) -> Text {
-  json.encode(moves.map(move => ShownMove {
-    service: move.service.name,
-    due: date_of(move.due),
-    count: move.count,
-    revised_due: date_of(move.revised),
+fn json_of(extensions: [Extension]) -> Text {
+  json.encode(extensions.map(extension => ShownExtension {
+    service: extension.service.name,
+    due: date_of(extension.due),
+    count: extension.count,
+    revised_due: date_of(extension.revised),
   }))
 }
 
@@ -158,15 +158,18 @@ fn Pair.propose(edit self, stop: Stop) {
   @seen.push((reply, @model.sight_of(@proposed.size - 1)))
 
   // Whatever the rule for blame says, a window waits if it changes where a deadline lands.
-  (was, would_be) = (@model.moves(before), @model.moves(before + [stop]))
-  for move in would_be {
-    if was.has(move) { continue }
+  (was, would_be) = (@model.extensions(before), @model.extensions(before + [stop]))
+  for extension in would_be {
+    if was.has(extension) { continue }
     expect reply.text_at("status") == "pending"
-    expect reply.json_at("extensions").contains(json_of([move]).trim_prefix("[").trim_suffix("]"))
+    expect reply.json_at("extensions")
+      .contains(json_of([extension]).trim_prefix("[").trim_suffix("]"))
   }
 
-  // The clerks aren't bothered if nothing moves any further than it's certain to.
-  if would_be == @model.moves(@model.confirmed()) { expect reply.text_at("status") == "booked" }
+  // The clerks aren't bothered if nothing is extended any further than it's certain to.
+  if would_be == @model.extensions(@model.confirmed()) {
+    expect reply.text_at("status") == "booked"
+  }
 }
 
 fn Pair.look(edit self, at: Int) {
@@ -197,7 +200,7 @@ fn Pair.move(edit self, at: Int, from: Int, to: Int) {
   was = @model.windows[at].stop
   body = json.object().put("start", time_of(from)).put("end", time_of(to)).finish()
   reply = @office.technician.post("{@path_of(at)}/move", body)
-  expect reply.status() == @model.move_window(at, from, to)
+  expect reply.status() == @model.move(at, from, to)
   if reply.status() != 200 { return }
   expect @office.clerk.get(@path_of(at)).body == reply.body
 
@@ -467,7 +470,7 @@ fn Pair.check_windows(self) {
       .map(other => (@model.windows[other].stop.start, @proposed[other].text_at("id")))
       .sorted()
       .map(((_, id)) => summaries.get(id) else panic("every window is listed"))
-    expect shown.json_at("extensions") == json_of(sight.moves)
+    expect shown.json_at("extensions") == json_of(sight.extensions)
     expect shown.json_at("combination") == "[{others.join(",")}]"
   }
 
@@ -477,23 +480,24 @@ fn Pair.check_windows(self) {
 
 // The harm that approval guards against, with no word of blame.
 fn Pair.check_approvals(self) {
-  // If the windows that haven't begun move a deadline, a clerk accepted that for a window that's
+  // If the windows that haven't begun extend a deadline, a clerk accepted that for a window that's
   // still booked.
   stops = @model.downtime()
-  moves = @model.moves(stops)
-  anyway = @model.moves(stops.filter(stop => stop.start <= @model.now))
-  for move in moves {
-    expect anyway.has(move) or @model.booked().any(window => window.has_approval_for(move))
+  extensions = @model.extensions(stops)
+  anyway = @model.extensions(stops.filter(stop => stop.start <= @model.now))
+  for extension in extensions {
+    expect anyway.has(extension)
+      or @model.booked().any(window => window.has_approval_for(extension))
   }
 
   // If one of them makes the difference, it was already booked when the clerk accepted that.
   for at in 0..@model.windows.size {
     var without = copy @model
     _ = without.cancel(at)
-    left = without.moves(without.downtime())
-    for move in moves {
-      expect left.has(move) or @booked_at_approval.any((approver, was_booked) => {
-        was_booked.get(at) == true and @model.windows[approver].has_approval_for(move)
+    left = without.extensions(without.downtime())
+    for extension in extensions {
+      expect left.has(extension) or @booked_at_approval.any((approver, was_booked) => {
+        was_booked.get(at) == true and @model.windows[approver].has_approval_for(extension)
       })
     }
   }
@@ -533,11 +537,11 @@ fn Pair.check_certificates(self) {
 fn Pair.check_promises(self, certificate: Reply) {
   for service in Service.all {
     path = "services.{Int(service)}.revised_deadlines"
-    for promised in json.decode<List<ShownMove>>(certificate.json_at(path)) {
+    for promised in json.decode<List<ShownExtension>>(certificate.json_at(path)) {
       if @model.counts[Int(service)][promised.due.day - 1] == 0 { continue }
       stated = @office.clerk.get("/statements/{promised.due}").json_at(path)
-      expect json.decode<List<ShownMove>>(stated)
-        .any(move => move.due == promised.due and move.revised_due >= promised.revised_due)
+      expect json.decode<List<ShownExtension>>(stated)
+        .any(each => each.due == promised.due and each.revised_due >= promised.revised_due)
     }
   }
 }
@@ -553,7 +557,7 @@ fn Pair.check_statements(self, days: Int) {
 
 // The statement reads as it should if `stops` is all of the downtime.
 fn Pair.check_statement(self, statement: Reply, day: Int, stops: [Stop]) {
-  moves = @model.moves(stops)
+  extensions = @model.extensions(stops)
   expect statement.json_at("is_closed") == "{@model.is_closed(day)}"
   for at, service in Service.all {
     expect statement.int_at("services.{at}.unavailable_minutes")
@@ -563,7 +567,7 @@ fn Pair.check_statement(self, statement: Reply, day: Int, stops: [Stop]) {
     expect statement.json_at("services.{at}.is_protected")
       == "{@model.is_protected(service, day) and not @model.is_closed(day) and not is_disrupted}"
     expect statement.json_at("services.{at}.revised_deadlines")
-      == json_of(reaching(moves, day).filter(move => move.service == service))
+      == json_of(reaching(extensions, day).filter(each => each.service == service))
 
     intervals = @model.runs_down(service, stops, day).map(((start, end)) => {
       ShownInterval { start: time_of(start), end: time_of(end), minutes: end - start }
@@ -589,8 +593,9 @@ fn Pair.check_forecasts(self) {
   (stops, today) = (@model.downtime(), @model.now / 1440)
   certain = @model.confirmed()
     + @model.booked().map(window => Stop { ..window.stop, end: min(window.stop.end, @model.now) })
-  moves = @model.moves(stops)
-  before_today = @model.moves(stops.map(stop => Stop { ..stop, end: min(stop.end, today * 1440) }))
+  extensions = @model.extensions(stops)
+  before_today =
+    @model.extensions(stops.map(stop => Stop { ..stop, end: min(stop.end, today * 1440) }))
   for day in 0..=today {
     statement = @office.clerk.get("/statements/{date_of(day)}")
     is_forecast = statement.json_at("is_forecast") == "true"
@@ -598,20 +603,20 @@ fn Pair.check_forecasts(self) {
 
     // It's no false alarm: the day isn't over, downtime from today on carries its deadlines
     // further, or there's an estimate on the day or in their way.
-    stated = reaching(moves, day)
+    stated = reaching(extensions, day)
     expect is_forecast
       == (day == today
         or stated != reaching(before_today, day)
         or Service.all.any(service => @model.has_estimate(service, day))
-        or stated.any(move => any passed in move.due..move.revised {
-          not @model.counts_as_closed(move.service, passed)
-            and @model.has_estimate(move.service, passed)
+        or stated.any(extension => any passed in extension.due..extension.revised {
+          not @model.counts_as_closed(extension.service, passed)
+            and @model.has_estimate(extension.service, passed)
         }))
   }
 }
 
-fn reaching(moves: [Move], day: Int) -> List<Move> {
-  moves.filter(move => move.due <= day <= move.revised)
+fn reaching(extensions: [Extension], day: Int) -> List<Extension> {
+  extensions.filter(each => each.due <= day <= each.revised)
 }
 
 // The cost and start that a ranking shows for one of its items.
@@ -667,11 +672,11 @@ fn Pair.check_slots(self, search: Search) {
   ranked = stops.map(stop => (@model.rank(stop), stop)).sorted_by(((rank, _)) => rank)
   expect slots.int_at("slots.size") == min(limit, ranked.size)
   for place, (rank, stop) in ranked.first_items(limit) {
-    moves = @model.moves_by(stop)
+    extensions = @model.extensions_by(stop)
     expect shown_rank(slots, "slots.{place}") == (rank.0, rank.1, time_of(rank.2))
     expect slots.text_at("slots.{place}.end") == time_of(stop.end)
-    expect slots.json_at("slots.{place}.extensions") == json_of(moves)
-    expect slots.json_at("slots.{place}.needs_approval") == "{not moves.is_empty()}"
+    expect slots.json_at("slots.{place}.extensions") == json_of(extensions)
+    expect slots.json_at("slots.{place}.needs_approval") == "{not extensions.is_empty()}"
   }
 }
 

@@ -45,7 +45,7 @@ pub fn landings(days: [Day], window: [Span]) -> List<Landing> {
 
 // The harm that approval guards against: if a window changes where a deadline lands at all, it's
 // reported as extending that deadline. And it never brings one forward.
-pub proof fn no_deadline_moves_unnoticed(days: [Day], window: [Span], due: Int) {
+pub proof fn no_extension_goes_unnoticed(days: [Day], window: [Span], due: Int) {
   require days.last() is some(last) and last.takes_filings() and not last.is_disrupted_by(window)
   require 0 <= due < days.size
   claim landings(days, window)[due].day >= landings(days, [])[due].day
@@ -53,14 +53,14 @@ pub proof fn no_deadline_moves_unnoticed(days: [Day], window: [Span], due: Int) 
     or landings(days, window)[due].is_extended_by_window
 }
 
-// The deadlines that a service has on one date, and the later date that they move to.
+// The deadlines that a service has on one date, and the later date that they're extended to.
 pub data Extension is Json { service: Text, due: Date, count: Int, revised_due: Date }
 
-pub fn extension(service: Str, due: Day, landed: Day) -> Extension {
+pub fn extension_of(service: Str, due: Day, landed: Day) -> Extension {
   Extension { service, due: due.court.date, count: due.deadlines, revised_due: landed.court.date }
 }
 
-// Whether approving this extension approves `other` too: it moves no more deadlines, and no
+// Whether approving this extension approves `other` too: it extends no more deadlines, and no
 // further.
 pub fn Extension.allows(self, other: Extension) -> Bool {
   (other.service, other.due) == (@service, @due)

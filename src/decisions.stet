@@ -54,8 +54,8 @@ fn book(
   }
 
   claim if succeeds {
-    every moved: Extension {
-      result.0.approved.has(moved) == extends(old state, result.0.downtime, moved)
+    every extension: Extension {
+      result.0.approved.has(extension) == extends(old state, result.0.downtime, extension)
     }
   }
 

@@ -41,34 +41,41 @@ pub proof fn day_stands(state: State, actual: State, name: Str, service: Service
   }
 }
 
-proof fn move_stands(state: State, actual: State, service: Service, moved: Extension, now: Minute) {
+proof fn extension_stands(
+  state: State,
+  actual: State,
+  service: Service,
+  extension: Extension,
+  now: Minute,
+) {
   require differs_only_in_estimates(state, actual)
-  require state.services.row(moved.service) is some(row) and identical(row, service)
-  require is_extension(state, none, moved), not is_in_doubt(state, service, moved, now)
-  claim is_extension(actual, none, moved)
+  require state.services.row(extension.service) is some(row) and identical(row, service)
+  require is_extension(state, none, extension), not is_in_doubt(state, service, extension, now)
+  claim is_extension(actual, none, extension)
 
   prove every date: Date {
-    if moved.due <= date <= moved.revised_due {
-      takes_filings(actual, moved.service, service, none, date)
-        == takes_filings(state, moved.service, service, none, date)
+    if extension.due <= date <= extension.revised_due {
+      takes_filings(actual, extension.service, service, none, date)
+        == takes_filings(state, extension.service, service, none, date)
     }
   } by {
-    day_stands(state, actual, moved.service, service, date)
+    day_stands(state, actual, extension.service, service, date)
   }
 }
 
-// If none of the moves that reach a day is in doubt, then just the same ones reach it either way.
-pub proof fn moves_stand(
+// If none of the extensions that reach a day is in doubt, then just the same ones reach it either
+// way.
+pub proof fn extensions_stand(
   state: State,
   actual: State,
   timeline: Timeline,
   day: CourtDay,
-  moved: Extension,
+  extension: Extension,
   now: Minute,
 ) {
   require is_true(state, timeline), timeline.surrounds(day.span), day.span.start < day.span.end
   require day_on(state, day.date) == day, differs_only_in_estimates(state, actual)
-  require moved.service == timeline.name, moved.due <= day.date <= moved.revised_due
+  require extension.service == timeline.name, extension.due <= day.date <= extension.revised_due
   require every other: Extension {
     if other.service == timeline.name
         and is_extension(state, none, other)
@@ -77,13 +84,16 @@ pub proof fn moves_stand(
     }
   }
 
-  claim is_extension(actual, none, moved) == is_extension(state, none, moved)
+  claim is_extension(actual, none, extension) == is_extension(state, none, extension)
 
   service = timeline.service
-  if is_extension(state, none, moved) { move_stands(state, actual, service, moved, now) }
-  if not is_extension(actual, none, moved) { return }
+  if is_extension(state, none, extension) {
+    extension_stands(state, actual, service, extension, now)
+  }
 
-  // With the estimates, these deadlines land no sooner. That move stands, so it's this one.
+  if not is_extension(actual, none, extension) { return }
+
+  // With the estimates, these deadlines land no sooner. That extension stands, so it's this one.
   prove every date: Date {
     if takes_filings(state, timeline.name, service, none, date) {
       takes_filings(actual, timeline.name, service, none, date)
@@ -98,12 +108,12 @@ pub proof fn moves_stand(
       and takes_filings(state, timeline.name, service, none, each.court.date)
   ) else return
   recorded = Extension {
-    ..moved,
-    revised_due: first_workable(state, timeline.name, service, moved.due, after.court.date),
+    ..extension,
+    revised_due: first_workable(state, timeline.name, service, extension.due, after.court.date),
   }
 
-  prove moved.revised_due <= recorded.revised_due
-  move_stands(state, actual, service, recorded, now)
+  prove extension.revised_due <= recorded.revised_due
+  extension_stands(state, actual, service, recorded, now)
 }
 
 spec fn first_workable(state: State, name: Str, service: Service, from: Date, last: Date) -> Date {

@@ -21,12 +21,12 @@ pub data ServiceStatement is Json {
   unavailable_minutes: Int,
   unavailable: List<Interval>,
   thresholds: List<ThresholdUse>,
-  // The deadlines that move off this day, past it or onto it.
+  // The deadlines that are extended from this day, past it or to it.
   revised_deadlines: List<Extension>,
 }
 
-pub spec fn ServiceStatement.moves_reach(self, date: Date) -> Bool {
-  every moved in @revised_deadlines { moved.due <= date <= moved.revised_due }
+pub spec fn ServiceStatement.extensions_reach(self, date: Date) -> Bool {
+  every extension in @revised_deadlines { extension.due <= date <= extension.revised_due }
 }
 
 pub data Findings is Json { date: Date, is_closed: Bool, services: List<ServiceStatement> }

@@ -2,7 +2,7 @@
 import time { Date, epoch_day }
 import ./clock
 import ./days { CourtDay, Day, exceeds, is_to_blame, is_workable, Period }
-import ./deadlines { Extension, extension, lands_on }
+import ./deadlines { Extension, extension_of, lands_on }
 import ./meaning {
   day_on, is_booked, extends, has_part, is_exceeded, is_extension, is_disrupted, is_down,
   is_in_doubt, stops, takes_filings, touches, was_down, was_exceeded,
@@ -102,7 +102,7 @@ proof fn days_are_in_order(state: State, earlier: Date, later: Date) {
   }
 }
 
-// A move between two of a timeline's days is one that the records have.
+// An extension between two of a timeline's days is one that the records have.
 pub proof fn landing_agrees(
   state: State,
   timeline: Timeline,
@@ -116,7 +116,7 @@ pub proof fn landing_agrees(
   claim is_extension(
     state,
     window,
-    extension(timeline.name, timeline.days[due], timeline.days[landed]),
+    extension_of(timeline.name, timeline.days[due], timeline.days[landed]),
   ) == (timeline.days[due].deadlines > 0 and lands_on(timeline.days, down, due, landed))
 
   days_agree(state, timeline, window, down)
@@ -150,19 +150,19 @@ pub proof fn no_deadline_is_lost(
   timeline: Timeline,
   span: Span,
   window: Downtime?,
-  moved: Extension,
+  extension: Extension,
   date: Date,
 ) {
-  require is_true(state, timeline), timeline.surrounds(span), moved.service == timeline.name
+  require is_true(state, timeline), timeline.surrounds(span), extension.service == timeline.name
   require if window is some(added) { span.contains(added.span) }
-  require is_extension(state, window, moved),
-    moved.due <= date <= moved.revised_due,
+  require is_extension(state, window, extension),
+    extension.due <= date <= extension.revised_due,
     touches(state, span, date)
 
-  spec due = place_of(timeline, moved.due)
-  spec landed = place_of(timeline, moved.revised_due)
+  spec due = place_of(timeline, extension.due)
+  spec landed = place_of(timeline, extension.revised_due)
   claim 0 <= due < landed < timeline.days.size
-    and moved == extension(timeline.name, timeline.days[due], timeline.days[landed])
+    and extension == extension_of(timeline.name, timeline.days[due], timeline.days[landed])
 
   // No deadline passes over the workable day on either side.
   dates_have_places(state, timeline)
@@ -171,7 +171,7 @@ pub proof fn no_deadline_is_lost(
     is_left_alone(state, timeline.name, timeline.service, before, window)
     days_are_in_order(state, date, before.court.date)
     prove before.court.date < date
-    prove before.court.date < moved.due
+    prove before.court.date < extension.due
   }
 
   prove 0 <= due
@@ -180,7 +180,7 @@ pub proof fn no_deadline_is_lost(
     is_left_alone(state, timeline.name, timeline.service, after, window)
     days_are_in_order(state, after.court.date, date)
     prove date < after.court.date
-    prove moved.revised_due <= after.court.date
+    prove extension.revised_due <= after.court.date
   }
 
   prove landed < timeline.days.size
@@ -213,13 +213,13 @@ pub proof fn a_part_touches(
 }
 
 // The timeline has the window extending those deadlines.
-pub spec fn is_marked(timeline: Timeline, down: [Span], moved: Extension) -> Bool {
+pub spec fn is_marked(timeline: Timeline, down: [Span], extension: Extension) -> Bool {
   days = timeline.days
   any due in 0..days.size {
     any landed in 0..days.size {
       lands_on(days, down, due, landed)
         and days[due].deadlines > 0
-        and moved == extension(timeline.name, days[due], days[landed])
+        and extension == extension_of(timeline.name, days[due], days[landed])
         and any passed in due..landed { is_to_blame(days[passed], down) }
     }
   }
@@ -230,11 +230,11 @@ pub proof fn marks_are_true(
   timeline: Timeline,
   window: Downtime,
   down: [Span],
-  moved: Extension,
+  extension: Extension,
 ) {
   require is_true(state, timeline), is_effect(down, window, timeline.service)
-  claim if is_marked(timeline, down, moved) {
-    moved.service == timeline.name and extends(state, window, moved)
+  claim if is_marked(timeline, down, extension) {
+    extension.service == timeline.name and extends(state, window, extension)
   }
 
   days = timeline.days
@@ -245,7 +245,7 @@ pub proof fn marks_are_true(
         if lands_on(days, down, due, landed)
             and days[due].deadlines > 0
             and is_to_blame(days[passed], down) {
-          extends(state, window, extension(timeline.name, days[due], days[landed]))
+          extends(state, window, extension_of(timeline.name, days[due], days[landed]))
         }
       }
     }
@@ -259,103 +259,106 @@ pub proof fn no_mark_is_missing(
   timeline: Timeline,
   window: Downtime,
   down: [Span],
-  moved: Extension,
+  extension: Extension,
 ) {
   require is_true(state, timeline), is_effect(down, window, timeline.service)
   require timeline.surrounds(window.span)
-  claim if moved.service == timeline.name and extends(state, window, moved) {
-    is_marked(timeline, down, moved)
+  claim if extension.service == timeline.name and extends(state, window, extension) {
+    is_marked(timeline, down, extension)
   }
 
   days_agree(state, timeline, window, down)
   dates_have_places(state, timeline)
-  (due, landed) = (place_of(timeline, moved.due), place_of(timeline, moved.revised_due))
+  (due, landed) = (place_of(timeline, extension.due), place_of(timeline, extension.revised_due))
   prove every date: Date {
-    if moved.service == timeline.name
-        and is_extension(state, window, moved)
-        and moved.due <= date < moved.revised_due
+    if extension.service == timeline.name
+        and is_extension(state, window, extension)
+        and extension.due <= date < extension.revised_due
         and has_part(state, timeline.name, timeline.service, window, date) {
-      is_marked(timeline, down, moved)
+      is_marked(timeline, down, extension)
     }
   } by {
     a_part_touches(state, timeline.name, timeline.service, window, date)
-    no_deadline_is_lost(state, timeline, window.span, window, moved, date)
+    no_deadline_is_lost(state, timeline, window.span, window, extension, date)
     landing_agrees(state, timeline, window, down, due, landed)
   }
 }
 
-// The timeline has those deadlines moving, with the downtime that's on record.
-pub spec fn has_move(timeline: Timeline, due: Int, landed: Int, moved: Extension) -> Bool {
+// The timeline has those deadlines extended, with the downtime that's on record.
+pub spec fn has_extension(timeline: Timeline, due: Int, landed: Int, extension: Extension) -> Bool {
   lands_on(timeline.days, [], due, landed)
     and due < landed
     and timeline.days[due].deadlines > 0
-    and moved == extension(timeline.name, timeline.days[due], timeline.days[landed])
+    and extension == extension_of(timeline.name, timeline.days[due], timeline.days[landed])
 }
 
-// Of the moves that reach a date within `span`, a timeline has just those that the records do.
-pub proof fn moves_agree(
+// Of the extensions that reach a date within `span`, a timeline has just those that the records do.
+pub proof fn extensions_agree(
   state: State,
   timeline: Timeline,
   span: Span,
-  moved: Extension,
+  extension: Extension,
   date: Date,
 ) {
   require is_true(state, timeline), timeline.surrounds(span), touches(state, span, date)
-  claim (moved.service == timeline.name
-      and is_extension(state, none, moved)
-      and moved.due <= date <= moved.revised_due)
+  claim (extension.service == timeline.name
+      and is_extension(state, none, extension)
+      and extension.due <= date <= extension.revised_due)
     == any due in 0..timeline.days.size {
       any landed in 0..timeline.days.size {
-        has_move(timeline, due, landed, moved) and due <= place_of(timeline, date) <= landed
+        has_extension(timeline, due, landed, extension)
+          and due <= place_of(timeline, date) <= landed
       }
     }
 
   dates_have_places(state, timeline)
   prove every due in 0..timeline.days.size {
     every landed in 0..timeline.days.size {
-      if has_move(timeline, due, landed, moved) { is_extension(state, none, moved) }
+      if has_extension(timeline, due, landed, extension) { is_extension(state, none, extension) }
     }
   } by {
     landing_agrees(state, timeline, none, [], due, landed)
   }
 
-  if moved.service == timeline.name
-      and is_extension(state, none, moved)
-      and moved.due <= date <= moved.revised_due {
-    (due, landed) = (place_of(timeline, moved.due), place_of(timeline, moved.revised_due))
-    no_deadline_is_lost(state, timeline, span, none, moved, date)
+  if extension.service == timeline.name
+      and is_extension(state, none, extension)
+      and extension.due <= date <= extension.revised_due {
+    (due, landed) = (place_of(timeline, extension.due), place_of(timeline, extension.revised_due))
+    no_deadline_is_lost(state, timeline, span, none, extension, date)
     landing_agrees(state, timeline, none, [], due, landed)
-    prove has_move(timeline, due, landed, moved) and due <= place_of(timeline, date) <= landed
+    prove has_extension(timeline, due, landed, extension)
+      and due <= place_of(timeline, date) <= landed
   }
 }
 
-// The timeline has those deadlines moving off or passing over an open, unprotected day that's
+// The timeline has those deadlines leaving or passing over an open, unprotected day that's
 // unsettled.
-pub spec fn passes_unsettled(timeline: Timeline, moved: Extension, now: Minute) -> Bool {
+pub spec fn passes_unsettled(timeline: Timeline, extension: Extension, now: Minute) -> Bool {
   opaque
   any day in timeline.days {
-    moved.due <= day.court.date < moved.revised_due
+    extension.due <= day.court.date < extension.revised_due
       and not day.counts_as_closed()
       and day.is_unsettled(now)
   }
 }
 
-pub proof fn doubt_agrees(state: State, timeline: Timeline, moved: Extension, now: Minute) {
-  require is_true(state, timeline), moved.service == timeline.name
-  require 0 <= place_of(timeline, moved.due),
-    place_of(timeline, moved.revised_due) < timeline.days.size
-  claim passes_unsettled(timeline, moved, now) == is_in_doubt(state, timeline.service, moved, now)
+pub proof fn doubt_agrees(state: State, timeline: Timeline, extension: Extension, now: Minute) {
+  require is_true(state, timeline), extension.service == timeline.name
+  require 0 <= place_of(timeline, extension.due),
+    place_of(timeline, extension.revised_due) < timeline.days.size
+  claim passes_unsettled(timeline, extension, now)
+    == is_in_doubt(state, timeline.service, extension, now)
 
   dates_have_places(state, timeline)
   prove every day in timeline.days {
     day_on(state, day.court.date) is some(court)
       and court.is_closed == day.court.is_closed
-      and meaning.is_protected(state, moved.service, day.court.date) == day.is_protected
+      and meaning.is_protected(state, extension.service, day.court.date) == day.is_protected
       and meaning.is_unsettled(state, timeline.service, court, now) == day.is_unsettled(now)
   }
 
   prove every date: Date {
-    if moved.due <= date < moved.revised_due {
+    if extension.due <= date < extension.revised_due {
       any day in timeline.days { day.court.date == date }
     }
   }
@@ -368,18 +371,18 @@ pub proof fn booked_part_is_shown(
   span: Span,
   id: Str,
   window: Downtime,
-  moved: Extension,
+  extension: Extension,
   date: Date,
 ) {
-  require is_true(state, timeline), timeline.surrounds(span), moved.service == timeline.name
+  require is_true(state, timeline), timeline.surrounds(span), extension.service == timeline.name
   require is_booked(state, id, window), span.contains(window.span)
-  require is_extension(state, window, moved), moved.due <= date < moved.revised_due
+  require is_extension(state, window, extension), extension.due <= date < extension.revised_due
   require has_part(state, timeline.name, timeline.service, window, date)
 
-  spec due = place_of(timeline, moved.due)
+  spec due = place_of(timeline, extension.due)
   spec passed = place_of(timeline, date)
-  spec landed = place_of(timeline, moved.revised_due)
-  claim has_move(timeline, due, landed, moved)
+  spec landed = place_of(timeline, extension.revised_due)
+  claim has_extension(timeline, due, landed, extension)
     and due <= passed < landed
     and timeline.days[passed].court.date == date
     and timeline.days[passed].court.span.overlaps(window.span)
@@ -392,7 +395,7 @@ pub proof fn booked_part_is_shown(
   }
 
   a_part_touches(state, timeline.name, timeline.service, window, date)
-  no_deadline_is_lost(state, timeline, span, none, moved, date)
+  no_deadline_is_lost(state, timeline, span, none, extension, date)
   landing_agrees(state, timeline, none, [], due, landed)
   prove due <= passed < landed
   prove timeline.days[passed].court.date == date

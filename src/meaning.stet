@@ -119,16 +119,16 @@ pub spec fn takes_filings(
     and not any period in day.periods { is_exceeded(state, service, window, period) }
 }
 
-// That many deadlines were due on a date that takes no filings, and move to the next one that does.
-pub spec fn is_extension(state: State, window: Downtime?, moved: Extension) -> Bool {
-  state.services.row(moved.service) is some(service)
-    and moved.count == (state.deadlines.row((moved.service, moved.due)) else 0)
-    and moved.count > 0
-    and moved.due < moved.revised_due
-    and takes_filings(state, moved.service, service, window, moved.revised_due)
+// That many deadlines were due on a date that takes no filings, and land on the next one that does.
+pub spec fn is_extension(state: State, window: Downtime?, extension: Extension) -> Bool {
+  state.services.row(extension.service) is some(service)
+    and extension.count == (state.deadlines.row((extension.service, extension.due)) else 0)
+    and extension.count > 0
+    and extension.due < extension.revised_due
+    and takes_filings(state, extension.service, service, window, extension.revised_due)
     and every date: Date {
-      if moved.due <= date < moved.revised_due {
-        not takes_filings(state, moved.service, service, window, date)
+      if extension.due <= date < extension.revised_due {
+        not takes_filings(state, extension.service, service, window, date)
       }
     }
 }
@@ -138,14 +138,14 @@ pub spec fn is_unsettled(state: State, service: Service, day: CourtDay, now: Min
   now < day.span.end or has_estimate(state, service, day.span)
 }
 
-// Those deadlines move off such a day, or pass over one, and it's open and not protected.
-pub spec fn is_in_doubt(state: State, service: Service, moved: Extension, now: Minute) -> Bool {
+// Those deadlines leave such a day, or pass over one, and it's open and not protected.
+pub spec fn is_in_doubt(state: State, service: Service, extension: Extension, now: Minute) -> Bool {
   opaque
   any date: Date {
-    moved.due <= date < moved.revised_due
+    extension.due <= date < extension.revised_due
       and day_on(state, date) is some(day)
       and not day.is_closed
-      and not is_protected(state, moved.service, date)
+      and not is_protected(state, extension.service, date)
       and is_unsettled(state, service, day, now)
   }
 }
@@ -171,28 +171,28 @@ pub spec fn has_part(
 }
 
 // The window has a part in disrupting some date that those deadlines pass over.
-pub spec fn extends(state: State, window: Downtime, moved: Extension) -> Bool {
-  is_extension(state, window, moved)
-    and state.services.row(moved.service) is some(service)
+pub spec fn extends(state: State, window: Downtime, extension: Extension) -> Bool {
+  is_extension(state, window, extension)
+    and state.services.row(extension.service) is some(service)
     and any date: Date {
-      moved.due <= date < moved.revised_due
-        and has_part(state, moved.service, service, window, date)
+      extension.due <= date < extension.revised_due
+        and has_part(state, extension.service, service, window, date)
     }
 }
 
 // The harm that approval guards against, with no word of blame: if deadlines would land anywhere
 // else with the window than without it, then it counts as extending them.
-pub proof fn every_difference_counts(state: State, window: Downtime, moved: Extension) {
-  require is_extension(state, window, moved), not is_extension(state, none, moved)
-  claim extends(state, window, moved)
+pub proof fn every_difference_counts(state: State, window: Downtime, extension: Extension) {
+  require is_extension(state, window, extension), not is_extension(state, none, extension)
+  claim extends(state, window, extension)
 
-  service = state.services.row(moved.service) else return
+  service = state.services.row(extension.service) else return
   prove every date: Date {
-    takes_filings(state, moved.service, service, window, date)
-      == (takes_filings(state, moved.service, service, none, date)
-        and not has_part(state, moved.service, service, window, date))
+    takes_filings(state, extension.service, service, window, date)
+      == (takes_filings(state, extension.service, service, none, date)
+        and not has_part(state, extension.service, service, window, date))
   } by {
-    a_lost_day_is_blamed(state, moved.service, service, window, date)
+    a_lost_day_is_blamed(state, extension.service, service, window, date)
   }
 }
 
@@ -223,23 +223,23 @@ pub spec fn is_booked(state: State, id: Str, downtime: Downtime) -> Bool {
 }
 
 // A window that's still booked has an approval of that extension, which covers the window `id`.
-pub spec fn has_approval(state: State, id: Str, moved: Extension) -> Bool {
+pub spec fn has_approval(state: State, id: Str, extension: Extension) -> Bool {
   any approver: Text {
     state.windows.row(approver) is some(window)
       and window.status == :booked
       and (approver == id or window.combination.has(id))
       and any given in window.approved {
-        (given.service, given.due) == (moved.service, moved.due)
-          and moved.count <= given.count
-          and moved.revised_due <= given.revised_due
+        (given.service, given.due) == (extension.service, extension.due)
+          and extension.count <= given.count
+          and extension.revised_due <= given.revised_due
       }
   }
 }
 
 pub spec fn is_approved(state: State, id: Str, downtime: Downtime) -> Bool {
   opaque
-  every moved: Extension {
-    if extends(state, downtime, moved) { has_approval(state, id, moved) }
+  every extension: Extension {
+    if extends(state, downtime, extension) { has_approval(state, id, extension) }
   }
 }
 
@@ -274,10 +274,10 @@ pub spec fn new_minutes_are_unapproved(before: State, after: State) -> Bool {
 }
 
 // It's the certificate's own day, called closed or disrupted, or the service's listed deadlines
-// move off it or pass over it.
+// leave it or pass over it.
 pub spec fn counts_on(certified: Findings, stated: ServiceStatement, date: Date) -> Bool {
   (date == certified.date and (certified.is_closed or stated.is_disrupted))
-    or any moved in stated.revised_deadlines { moved.due <= date < moved.revised_due }
+    or any extension in stated.revised_deadlines { extension.due <= date < extension.revised_due }
 }
 
 pub spec fn protects(certified: Findings, name: Str, date: Date) -> Bool {

@@ -9,8 +9,8 @@ pub data Stop { servers: List<Server>, start: Int, end: Int }
 pub data Limit { from: Int, to: Int, tolerated: Int }
 pub data Policy { limits: List<Limit>, closed_weekdays: List<Int> }  // Monday is 0.
 
-// `count` deadlines move from the day `due` to the day `revised`.
-pub data Move { service: Service, due: Int, count: Int, revised: Int }
+// `count` deadlines are extended from the day `due` to the day `revised`.
+pub data Extension { service: Service, due: Int, count: Int, revised: Int }
 
 pub data Outage { stop: Stop, reported_at: Int }
 
@@ -20,7 +20,7 @@ pub data Entry {
   uses: List<(Limit, Int)>,
   is_disrupted: Bool,
   is_protected: Bool,
-  moves: List<Move>,
+  extensions: List<Extension>,
 }
 
 // A statement or a certificate, with an entry for each service.
@@ -28,11 +28,11 @@ pub data Statement { day: Int, is_closed: Bool, entries: List<Entry> }
 
 pub type Status = pending | booked | rejected | canceled
 
-// `covers` has the places of the other windows that those moves were approved for.
+// `covers` has the places of the other windows that those extensions were approved for.
 pub data Window {
   stop: Stop,
   status: Status,
-  approved: List<Move> = [],
+  approved: List<Extension> = [],
   covers: List<Int> = [],
   finished_at: Int? = none,  // the end that its last finish gave
   left: List<Stop> = [],     // as it was before each move, and each finish that didn't cancel it
@@ -42,9 +42,14 @@ fn Window.unapproved(self, status: Status) -> Window {
   Window { ..self, status, approved: [], covers: [] }
 }
 
-// What a clerk is shown of a window: its place, its moves, the places of the windows in its
+// What a clerk is shown of a window: its place, its extensions, the places of the windows in its
 // combination, and all the times that it and they have had.
-pub data Sight { at: Int, moves: List<Move>, combination: List<Int>, times: List<List<Stop>> }
+pub data Sight {
+  at: Int,
+  extensions: List<Extension>,
+  combination: List<Int>,
+  times: List<List<Stop>>,
+}
 
 pub const usual_limits: List<Limit> = [
   Limit { from: 360, to: 1380, tolerated: 60 },
@@ -95,7 +100,7 @@ pub fn Model.is_protected(self, service: Service, day: Int) -> Bool {
   @certificates.any(certified => {
     entry = certified.entries[Int(service)]
     (certified.day == day and (certified.is_closed or entry.is_disrupted))
-      or entry.moves.any(move => move.due <= day < move.revised)
+      or entry.extensions.any(each => each.due <= day < each.revised)
   })
 }
 
@@ -141,9 +146,9 @@ pub fn Model.exceeded(self, service: Service, stops: [Stop], day: Int) -> List<L
     .filter(limit => @minutes_down(service, stops, limit.from, limit.to) > limit.tolerated)
 }
 
-// Every deadline that moves, if that's all of the downtime.
-pub fn Model.moves(self, stops: [Stop]) -> List<Move> {
-  var moves = List<Move>()
+// Every deadline that's extended, if that's all of the downtime.
+pub fn Model.extensions(self, stops: [Stop]) -> List<Extension> {
+  var extensions = List<Extension>()
   for service in Service.all {
     for due, count in @counts[Int(service)] {
       if count == 0 { continue }
@@ -153,11 +158,11 @@ pub fn Model.moves(self, stops: [Stop]) -> List<Move> {
         revised += 1
       }
 
-      if revised > due { moves.push(Move { service, due, count, revised }) }
+      if revised > due { extensions.push(Extension { service, due, count, revised }) }
     }
   }
 
-  moves
+  extensions
 }
 
 pub fn Model.booked(self) -> List<Window> { @windows.filter(window => window.status == :booked) }
@@ -180,20 +185,20 @@ pub fn Model.has_estimate(self, service: Service, day: Int) -> Bool {
   @minutes_down(service, @estimated(), day * 1440, day * 1440 + 1440) > 0
 }
 
-// The moves that a window has a part in, or would have if it were booked.
-pub fn Model.moves_by(self, stop: Stop) -> List<Move> {
+// The extensions that a window has a part in, or would have if it were booked.
+pub fn Model.extensions_by(self, stop: Stop) -> List<Extension> {
   stops = @downtime() + [stop]
-  @moves(stops).filter(move => any day in move.due..move.revised {
-    @exceeded(move.service, stops, day)
-        .any(limit => @minutes_down(move.service, [stop], limit.from, limit.to) > 0)
-      and @exceeded(move.service, @confirmed(), day).is_empty()
-      and not @is_protected(move.service, day)
+  @extensions(stops).filter(extension => any day in extension.due..extension.revised {
+    @exceeded(extension.service, stops, day)
+        .any(limit => @minutes_down(extension.service, [stop], limit.from, limit.to) > 0)
+      and @exceeded(extension.service, @confirmed(), day).is_empty()
+      and not @is_protected(extension.service, day)
   })
 }
 
 pub fn Model.statement(self, day: Int) -> Statement {
   (stops, midnight) = (@downtime(), day * 1440)
-  moves = @moves(stops).filter(move => move.due <= day <= move.revised)
+  extensions = @extensions(stops).filter(each => each.due <= day <= each.revised)
   entries = Service.all.map(service => {
     is_disrupted = not @exceeded(service, stops, day).is_empty()
     Entry {
@@ -203,7 +208,7 @@ pub fn Model.statement(self, day: Int) -> Statement {
       }),
       is_disrupted,
       is_protected: @is_protected(service, day) and not @is_closed(day) and not is_disrupted,
-      moves: moves.filter(move => move.service == service),
+      extensions: extensions.filter(each => each.service == service),
     }
   })
 
@@ -217,9 +222,11 @@ fn Model.is_unsettled(self, service: Service, day: Int) -> Bool {
 fn Model.is_forecast(self, statement: Statement) -> Bool {
   Service.all.any(service => {
     @is_unsettled(service, statement.day)
-      or statement.entries[Int(service)].moves.any(move => any day in move.due..move.revised {
-        not @counts_as_closed(service, day) and @is_unsettled(service, day)
-      })
+      or statement.entries[Int(service)].extensions.any(
+        extension => any day in extension.due..extension.revised {
+          not @counts_as_closed(service, day) and @is_unsettled(service, day)
+        }
+      )
   })
 }
 
@@ -244,14 +251,14 @@ pub fn Model.rank(self, stop: Stop) -> (Int, Int, Int) {
     }
   }
 
-  (@moves_by(stop).sum(move => move.count), counted, stop.start)
+  (@extensions_by(stop).sum(each => each.count), counted, stop.start)
 }
 
-pub fn Window.has_approval_for(self, move: Move) -> Bool {
+pub fn Window.has_approval_for(self, extension: Extension) -> Bool {
   @approved.any(given => {
-    (given.service, given.due) == (move.service, move.due)
-      and move.count <= given.count
-      and move.revised <= given.revised
+    (given.service, given.due) == (extension.service, extension.due)
+      and extension.count <= given.count
+      and extension.revised <= given.revised
   })
 }
 
@@ -265,9 +272,14 @@ pub fn Model.status_name(self, window: Window) -> Text {
 
 pub fn Model.sight_of(self, at: Int) -> Sight {
   window = @windows[at]
-  moves = @moves_by(window.stop)
+  extensions = @extensions_by(window.stop)
   if @status_name(window) != "pending" {
-    return Sight { at, moves, combination: window.covers, times: @times_of(window.covers + [at]) }
+    return Sight {
+      at,
+      extensions,
+      combination: window.covers,
+      times: @times_of(window.covers + [at]),
+    }
   }
 
   var if_booked = copy self
@@ -276,12 +288,12 @@ pub fn Model.sight_of(self, at: Int) -> Sight {
   for place, other in @windows {
     if other.status == :booked
         and other.stop.start > @now
-        and if_booked.moves_by(other.stop).any(move => moves.has(move)) {
+        and if_booked.extensions_by(other.stop).any(extension => extensions.has(extension)) {
       combination.push(place)
     }
   }
 
-  Sight { at, moves, combination, times: @times_of(combination + [at]) }
+  Sight { at, extensions, combination, times: @times_of(combination + [at]) }
 }
 
 fn Model.times_of(self, places: [Int]) -> List<List<Stop>> {
@@ -296,9 +308,9 @@ pub fn Model.send_back(edit self) {
       window = @windows[at]
       window.status == :booked
         and window.stop.start > @now
-        and @moves_by(window.stop).any(
-          move => not window.has_approval_for(move)
-            and not booked.any(other => other.covers.has(at) and other.has_approval_for(move))
+        and @extensions_by(window.stop).any(
+          extension => not window.has_approval_for(extension)
+            and not booked.any(other => other.covers.has(at) and other.has_approval_for(extension))
         )
     })
 
@@ -361,7 +373,7 @@ pub fn Model.propose(edit self, stop: Stop) -> Int {
   if stop.start <= @now { return 400 }
   @windows.push(Window {
     stop,
-    status: if @moves_by(stop).is_empty() { :booked } else { :pending },
+    status: if @extensions_by(stop).is_empty() { :booked } else { :pending },
   })
 
   201
@@ -373,7 +385,7 @@ pub fn Model.approve(edit self, at: Int, seen: Sight) -> Int {
   @windows[at] = Window {
     ..@windows[at],
     status: :booked,
-    approved: seen.moves,
+    approved: seen.extensions,
     covers: seen.combination,
   }
 
@@ -412,14 +424,14 @@ pub fn Model.finish(edit self, at: Int, end: Int) -> Int {
 }
 
 fn Model.narrow_approval(edit self, at: Int) {
-  left = @moves_by(@windows[at].stop)
+  left = @extensions_by(@windows[at].stop)
   @windows[at].approved = @windows[at].approved.filter_map(given => {
-    move = try left.first_where(each => (each.service, each.due) == (given.service, given.due))
-    Move { ..given, revised: min(given.revised, move.revised) }
+    extension = try left.first_where(each => (each.service, each.due) == (given.service, given.due))
+    Extension { ..given, revised: min(given.revised, extension.revised) }
   })
 }
 
-pub fn Model.move_window(edit self, at: Int, start: Int, end: Int) -> Int {
+pub fn Model.move(edit self, at: Int, start: Int, end: Int) -> Int {
   Window { stop, status, .. } = copy @windows[at]
   if status is not (:pending | :booked) or stop.start <= @now { return 409 }
   if start <= @now or end <= start { return 400 }
@@ -432,7 +444,7 @@ pub fn Model.move_window(edit self, at: Int, start: Int, end: Int) -> Int {
     return 200
   }
 
-  is_harmless = @moves_by(@windows[at].stop).is_empty()
+  is_harmless = @extensions_by(@windows[at].stop).is_empty()
   @windows[at] = @windows[at].unapproved(if is_harmless { status } else { :pending })
   for edit other in @windows { other.covers.retain(place => place != at) }
   200

@@ -10,7 +10,7 @@ import ./state { Downtime, Service, State }
 
 // Protects the days that the certificate `number` counts on.
 pub fn protect(edit state: State, number: Int, findings: Findings) {
-  proved require every stated in findings.services { stated.moves_reach(findings.date) }
+  proved require every stated in findings.services { stated.extensions_reach(findings.date) }
   claim identical(state, State { ..old state, protected_days: state.protected_days })
   claim every name: Text {
     every date: Date {
@@ -50,20 +50,20 @@ fn protect_days(edit state: State, number: Int, service: Str, dates: [Date]) {
 }
 
 fn days_to_protect(findings: Findings, stated: ServiceStatement) -> List<Date> {
-  proved require stated.moves_reach(findings.date)
+  proved require stated.extensions_reach(findings.date)
   claim every date: Date { result.has(date) == counts_on(findings, stated, date) }
 
   var dates = List<Date>()
   if findings.is_closed or stated.is_disrupted { dates.push(findings.date) }
 
-  // The moves all reach one day, so between them they pass over an unbroken run of dates.
-  first = stated.revised_deadlines.min_by(moved => moved.due)?.due else return dates
-  end = stated.revised_deadlines.max_by(moved => moved.revised_due)?.revised_due else return dates
+  // The extensions all reach one day, so between them they pass over an unbroken run of dates.
+  first = stated.revised_deadlines.min_by(each => each.due)?.due else return dates
+  end = stated.revised_deadlines.max_by(each => each.revised_due)?.revised_due else return dates
   dates + first.through(add_days(end, -1))
 }
 
 // The harm that protection guards against. Whatever the other records are, and whatever window is
-// added, deadlines that a certificate moved can't stay on any date before the one that it gave.
+// added, deadlines that a certificate extended can't stay on any date before the one that it gave.
 pub proof fn no_deadline_lands_earlier(
   state: State,
   number: Int,
@@ -83,10 +83,10 @@ pub proof fn no_deadline_lands_earlier(
     }
   }
 
-  claim every moved: Extension {
-    if is_extension(state, window, moved)
-        and (moved.service, moved.due) == (stated.service, promised.due) {
-      moved.revised_due >= promised.revised_due
+  claim every extension: Extension {
+    if is_extension(state, window, extension)
+        and (extension.service, extension.due) == (stated.service, promised.due) {
+      extension.revised_due >= promised.revised_due
     }
   }
 }

@@ -7,9 +7,9 @@ import ./scenes {
 test "a service keeps the servers that it used to have" with scenarios {
   with_server(() => {
     office = open_office()
-    moved = `{"servers":["web","db2"],"since":"2027-03-05T12:00:00Z"}`
-    expect office.technician.put("/services/filing", moved).status() == 403
-    expect office.admin.put("/services/filing", moved).status() == 200
+    on_db2 = `{"servers":["web","db2"],"since":"2027-03-05T12:00:00Z"}`
+    expect office.technician.put("/services/filing", on_db2).status() == 403
+    expect office.admin.put("/services/filing", on_db2).status() == 200
     expect office.clerk.get("/services").json_at("services.1.versions")
       == `[{"servers":["web","db"]},{"since":"2027-03-05T09:00:00-03:00","servers":["web","db2"]}]`
     expect office.admin.put("/services/filing", `{"servers":["Web"]}`).status() == 400

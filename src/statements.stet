@@ -5,10 +5,10 @@ import server/http { Request, SignedIn }
 import server/verbs { Verbs }
 import ./clock { CourtClock, CourtDate, minute_of }
 import ./days { CourtDay }
-import ./deadlines { Extension, extension, landings }
+import ./deadlines { Extension, extension_of, landings }
 import ./estimates
 import ./findings { Findings, Interval, ServiceStatement, ThresholdUse }
-import ./lemmas { has_move, passes_unsettled }
+import ./lemmas { has_extension, passes_unsettled }
 import ./meaning {
   day_on, differs_only_in_estimates, is_disrupted, is_extension, is_in_doubt, is_protected,
   is_unsettled, minutes_down,
@@ -49,7 +49,7 @@ fn show(_: SignedIn<Text>, request: Request, date: CourtDate) -> StatementView {
 }
 
 // Each unavailable minute counts once, for the day and for each threshold. The deadlines are listed
-// just as they move, unless the clocks skipped the whole date.
+// just as they're extended, unless the clocks skipped the whole date.
 spec fn is_accurate(state: State, day: CourtDay, stated: ServiceStatement) -> Bool {
   state.services.row(stated.service) is some(service)
     and stated.is_disrupted == is_disrupted(state, service, day)
@@ -62,20 +62,20 @@ spec fn is_accurate(state: State, day: CourtDay, stated: ServiceStatement) -> Bo
     and (every at, period in day.periods {
       stated.thresholds[at].unavailable_minutes == minutes_down(state, service, period.span)
     })
-    and (day.span.start == day.span.end or every moved: Extension {
-      stated.revised_deadlines.has(moved)
-        == (moved.service == stated.service
-          and is_extension(state, none, moved)
-          and moved.due <= day.date <= moved.revised_due)
+    and (day.span.start == day.span.end or every extension: Extension {
+      stated.revised_deadlines.has(extension)
+        == (extension.service == stated.service
+          and is_extension(state, none, extension)
+          and extension.due <= day.date <= extension.revised_due)
     })
 }
 
 // The service's downtime is unsettled on that day, or on an open, unprotected one that its
-// deadlines move off or pass over.
+// deadlines leave or pass over.
 spec fn is_tentative(state: State, day: CourtDay, stated: ServiceStatement, now: Minute) -> Bool {
   state.services.row(stated.service) is some(service)
     and (is_unsettled(state, service, day, now)
-      or any moved in stated.revised_deadlines { is_in_doubt(state, service, moved, now) })
+      or any extension in stated.revised_deadlines { is_in_doubt(state, service, extension, now) })
 }
 
 pub fn statement(state: State, date: Date, now: Moment) -> Statement {
@@ -88,7 +88,7 @@ pub fn statement(state: State, date: Date, now: Moment) -> Statement {
   }
 
   claim if succeeds {
-    every stated in result.findings.services { stated.moves_reach(date) }
+    every stated in result.findings.services { stated.extensions_reach(date) }
   }
 
   claim if succeeds {
@@ -141,7 +141,7 @@ fn service_statement(
   proved require is_true(state, timeline) and timeline.surrounds(court.span)
   proved require day_on(state, court.date) == court
   claim result.stated.service == timeline.name and is_accurate(state, court, result.stated)
-  claim result.stated.moves_reach(court.date)
+  claim result.stated.extensions_reach(court.date)
   claim result.is_forecast == is_tentative(state, court, result.stated, now)
   claim every actual: State {
     if not result.is_forecast and differs_only_in_estimates(state, actual) {
@@ -155,7 +155,7 @@ fn service_statement(
     else panic("the timeline was made around this day")
   day = timeline.days[place]
   down = merge(day.confirmed + day.expected)
-  revised_deadlines = moves_reaching(timeline, place)
+  revised_deadlines = extensions_reaching(timeline, place)
 
   prove court == day.court
   proof lemmas.disruption_agrees(state, timeline.name, timeline.service, day)
@@ -171,21 +171,22 @@ fn service_statement(
     lemmas.count_agrees(state, timeline.service, down, period.span)
   }
 
-  prove every moved: Extension {
+  prove every extension: Extension {
     if court.span.start < court.span.end {
-      revised_deadlines.has(moved)
-        == (moved.service == timeline.name
-          and is_extension(state, none, moved)
-          and moved.due <= court.date <= moved.revised_due)
+      revised_deadlines.has(extension)
+        == (extension.service == timeline.name
+          and is_extension(state, none, extension)
+          and extension.due <= court.date <= extension.revised_due)
     }
   } by {
-    lemmas.moves_agree(state, timeline, court.span, moved, court.date)
+    lemmas.extensions_agree(state, timeline, court.span, extension, court.date)
   }
 
-  prove every moved in revised_deadlines {
-    is_in_doubt(state, timeline.service, moved, now) == passes_unsettled(timeline, moved, now)
+  prove every extension in revised_deadlines {
+    is_in_doubt(state, timeline.service, extension, now)
+      == passes_unsettled(timeline, extension, now)
   } by {
-    lemmas.doubt_agrees(state, timeline, moved, now)
+    lemmas.doubt_agrees(state, timeline, extension, now)
   }
 
   is_forecast = day.is_unsettled(now) or any_in_doubt(timeline, revised_deadlines, now)
@@ -211,27 +212,27 @@ fn service_statement(
   Part { stated, is_forecast }
 }
 
-// The moves all reach one day, so between them they pass over an unbroken run of dates.
-fn any_in_doubt(timeline: Timeline, moves: [Extension], now: Minute) -> Bool {
-  proved require every one in moves {
-    every other in moves { one.due <= other.revised_due }
+// The extensions all reach one day, so between them they pass over an unbroken run of dates.
+fn any_in_doubt(timeline: Timeline, extensions: [Extension], now: Minute) -> Bool {
+  proved require every one in extensions {
+    every other in extensions { one.due <= other.revised_due }
   }
 
-  claim result == any moved in moves { passes_unsettled(timeline, moved, now) }
+  claim result == any extension in extensions { passes_unsettled(timeline, extension, now) }
 
-  first = moves.min_by(moved => moved.due)?.due else return false
-  end = moves.max_by(moved => moved.revised_due)?.revised_due else return false
+  first = extensions.min_by(each => each.due)?.due else return false
+  end = extensions.max_by(each => each.revised_due)?.revised_due else return false
   timeline.days.any(day => {
     first <= day.court.date < end and not day.counts_as_closed() and day.is_unsettled(now)
   })
 }
 
-// The deadlines that move off the day at `place`, past it or onto it.
-fn moves_reaching(timeline: Timeline, place: Int) -> List<Extension> {
-  claim every moved: Extension {
-    result.has(moved) == any due in 0..timeline.days.size {
+// The deadlines that are extended from the day at `place`, past it or to it.
+fn extensions_reaching(timeline: Timeline, place: Int) -> List<Extension> {
+  claim every extension: Extension {
+    result.has(extension) == any due in 0..timeline.days.size {
       any landed in 0..timeline.days.size {
-        has_move(timeline, due, landed, moved) and due <= place <= landed
+        has_extension(timeline, due, landed, extension) and due <= place <= landed
       }
     }
   }
@@ -240,15 +241,15 @@ fn moves_reaching(timeline: Timeline, place: Int) -> List<Extension> {
   all_landings = landings(days, [])
   var found = List<Extension>()
   for due, landing in all_landings {
-    invariant every moved: Extension {
-      found.has(moved) == any done in 0..due {
-        has_move(timeline, done, all_landings[done].day, moved)
+    invariant every extension: Extension {
+      found.has(extension) == any done in 0..due {
+        has_extension(timeline, done, all_landings[done].day, extension)
           and done <= place <= all_landings[done].day
       }
     }
 
     if days[due].deadlines > 0 and due < landing.day and due <= place <= landing.day {
-      found.push(extension(timeline.name, days[due], days[landing.day]))
+      found.push(extension_of(timeline.name, days[due], days[landing.day]))
     }
   }
 
@@ -269,13 +270,13 @@ proof fn stands_without_estimates(
   claim is_accurate(actual, day, stated)
 
   estimates.day_stands(state, actual, timeline.name, timeline.service, day.date)
-  prove every moved: Extension {
+  prove every extension: Extension {
     if day.span.start < day.span.end
-        and moved.service == timeline.name
-        and moved.due <= day.date <= moved.revised_due {
-      is_extension(actual, none, moved) == is_extension(state, none, moved)
+        and extension.service == timeline.name
+        and extension.due <= day.date <= extension.revised_due {
+      is_extension(actual, none, extension) == is_extension(state, none, extension)
     }
   } by {
-    estimates.moves_stand(state, actual, timeline, day, moved, now)
+    estimates.extensions_stand(state, actual, timeline, day, extension, now)
   }
 }

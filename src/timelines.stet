@@ -2,7 +2,7 @@
 import time { Date }
 import ./clock { add_days, CourtClock }
 import ./days { CourtDay, Day, Period }
-import ./deadlines { Extension, extension, landings }
+import ./deadlines { Extension, extension_of, landings }
 import ./policy { weekday_of }
 import ./lemmas { is_marked }
 import ./meaning {
@@ -239,7 +239,7 @@ pub fn extensions(timelines: [Timeline], servers: Servers, span: Span) -> List<E
       if are_around(state, timelines, span)
           and identical(window.servers, Frozen.of(servers))
           and window.span == span {
-        every moved: Extension { result.has(moved) == extends(state, window, moved) }
+        every extension: Extension { result.has(extension) == extends(state, window, extension) }
       }
     }
   }
@@ -250,39 +250,40 @@ pub fn extensions(timelines: [Timeline], servers: Servers, span: Span) -> List<E
 fn Timeline.extensions(self, servers: Servers, span: Span) -> List<Extension> {
   claim every state: State {
     every window: Downtime {
-      every moved: Extension {
+      every extension: Extension {
         if is_true(state, self)
             and @surrounds(span)
             and identical(window.servers, Frozen.of(servers))
             and window.span == span {
-          result.has(moved) == (moved.service == @name and extends(state, window, moved))
+          result.has(extension)
+            == (extension.service == @name and extends(state, window, extension))
         }
       }
     }
   } by {
-    lemmas.marks_are_true(state, self, window, @service.stopped_by(servers, span), moved)
-    lemmas.no_mark_is_missing(state, self, window, @service.stopped_by(servers, span), moved)
+    lemmas.marks_are_true(state, self, window, @service.stopped_by(servers, span), extension)
+    lemmas.no_mark_is_missing(state, self, window, @service.stopped_by(servers, span), extension)
   }
 
   @marked(@service.stopped_by(servers, span))
 }
 
 fn Timeline.marked(self, down: [Span]) -> List<Extension> {
-  claim every moved: Extension { result.has(moved) == is_marked(self, down, moved) }
+  claim every extension: Extension { result.has(extension) == is_marked(self, down, extension) }
 
   var found = List<Extension>()
   landed = landings(@days, down)
   for due, landing in landed {
-    invariant every moved: Extension {
-      found.has(moved) == any done in 0..due {
+    invariant every extension: Extension {
+      found.has(extension) == any done in 0..due {
         landed[done].is_extended_by_window
           and @days[done].deadlines > 0
-          and moved == extension(@name, @days[done], @days[landed[done].day])
+          and extension == extension_of(@name, @days[done], @days[landed[done].day])
       }
     }
 
     if landing.is_extended_by_window and @days[due].deadlines > 0 {
-      found.push(extension(@name, @days[due], @days[landing.day]))
+      found.push(extension_of(@name, @days[due], @days[landing.day]))
     }
   }
 
@@ -293,7 +294,7 @@ fn Timeline.marked(self, down: [Span]) -> List<Extension> {
 pub fn extensions_by(state: State, downtime: Downtime) -> List<Extension> {
   claim succeeds == (state.court is not none)
   claim if succeeds {
-    every moved: Extension { result.has(moved) == extends(state, downtime, moved) }
+    every extension: Extension { result.has(extension) == extends(state, downtime, extension) }
   }
 
   extensions(around(state, downtime.span), downtime.servers, downtime.span)

@@ -172,12 +172,12 @@ fn add(
   // It waits for a clerk if it would extend any deadline, and is otherwise booked at once.
   claim if succeeds {
     result.0.status
-      == if any moved: Extension { extends(old state, wanted, moved) } { :pending } else { :booked }
+      == if any each: Extension { extends(old state, wanted, each) } { :pending } else { :booked }
   }
 
   var window = Window { downtime: wanted, status: :pending, events: Frozen.of([proposal]) }
   terms = terms_of(state, window, now)
-  prove if terms.extensions.first() is some(moved) { extends(state, wanted, moved) }
+  prove if terms.extensions.first() is some(extension) { extends(state, wanted, extension) }
   if terms.extensions.is_empty() { window.status = :booked }
 
   state.windows.insert(id, window)

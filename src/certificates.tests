@@ -36,7 +36,7 @@ test "a clerk issues a day that's over once, and anyone can read it" with scenar
 
     again = office.clerk.post("/statements/2027-03-01/issue", approval_of(shown))
     expect again.status() == 200 and again.body == issued.body
-    expect office.issue_on("2027-02-26").int_at("number") == 2
+    expect office.issue("02-26").int_at("number") == 2
 
     kill()
     start([])
@@ -92,7 +92,7 @@ test "certificates are listed from a date, in pages" with scenarios {
 test "a certificate fixes the time zone" with scenarios {
   with_server(() => {
     office = office_a_week_before()
-    expect office.issue_on("2027-02-19").status() == 201
+    expect office.issue("02-19").status() == 201
     expect office.admin.put("/court", usual_court.replace("Sao_Paulo", "Manaus")).status() == 409
     expect office.admin.put("/court", usual_court).status() == 200
   })
@@ -213,7 +213,7 @@ test "each correction replaces the one before it, and two at the same time make 
     with scenarios {
   with_server(() => {
     (office, _) = morning_after()
-    for day in ["2027-03-01", "2027-02-26"] { expect office.issue_on(day).status() == 201 }
+    for day in ["01", "02-26"] { expect office.issue(day).status() == 201 }
     for count in [121, 120] {
       office.set_deadlines("filing", "01", count)
       replies = tasks.map_index(2, _ => office.issue("01", "A recount"))

@@ -353,7 +353,7 @@ fn Pair.set_servers(
 
 fn Pair.set_count(edit self, service: Service, day: Int, count: Int) {
   @model.counts[Int(service)][day] = count
-  @office.set_deadlines(service.name, (day + 1).zero_pad(2), count)
+  @office.set_deadlines(service.name, "{date_of(day)}", count)
 }
 
 fn Pair.set_holiday(edit self, day: Int, is_holiday: Bool) {

@@ -1,7 +1,7 @@
 import tasks
 import server/scenarios { wait }
 import ./scenes {
-  at, extended, log_in, office_a_week_before, office_at_nine, replacing_later, set_time, starting,
+  at, extended, log_in, office_a_week_before, office_at_nine, replacing_later, set_clock, starting,
   usual_court, with_server,
 }
 
@@ -53,7 +53,7 @@ test "thresholds may be corrected, but begun or not, backdating over them takes 
       expect admin.put("/court", starting("03-01", tolerating(minutes))).status() == 200
     }
 
-    set_time(each("2027-02-22T09:00:00-03:00", at("01 00:00"), at("02 09:00")))
+    set_clock(each("02-22 09:00", "01 00:00", "02 09:00"))
     backdated = starting("02-01", tolerating(50))
     refused = admin.put("/court", backdated)
     expect refused.status() == 409 and refused.text_at("error") == "later_changes"

@@ -68,12 +68,12 @@ test "whatever fails, an acknowledged certificate is kept, and no number is skip
   set_time_limit(2m)
   with_server(() => {
     (office, _) = morning_after()
-    shown = ["2027-03-01", "2027-02-26"].map(date => office.clerk.get("/statements/{date}"))
+    shown = ["01", "02-26"].map(day => office.statement(day))
     replies = simulate(() => tasks.map_index(2, i => {
       office.clerk.post("/statements/{shown[i].text_at("date")}/issue", approval_of(shown[i]))
     }))
 
-    retries = shown.map(statement => office.issue_on(statement.text_at("date")))
+    retries = shown.map(statement => office.issue(statement.text_at("date")))
     expect retries.map(reply => reply.int_at("number")).sorted() == [1, 2]
     for i, reply in replies {
       if reply.end is :status(201) {
@@ -121,9 +121,8 @@ fn set_up_staff(name: Str) -> Customer {
   _ = office.clerk.get("/statements/2027-03-02")
 
   // Friday is certified, and left outdated for the search to correct.
-  _ = office.issue_on("2027-02-26", name)
-  friday = downtime_of("web", "26 10:00", "26 10:05").replace("-03-26", "-02-26")
-  _ = office.technician.post("/outages", friday)
+  _ = office.issue("02-26", name)
+  _ = office.report("web", "02-26 10:00", "02-26 10:05")
   _ = office.clerk.get("/slots?server=web&minutes=60&from={at("20 09:00")}&to={at("20 12:00")}")
 
   soon = Moment.from_seconds((checkpoint().at / 60_000 + 2) * 60)

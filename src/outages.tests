@@ -42,7 +42,7 @@ test "an outage has begun, ends after it starts, and is of a known server" with 
     mistakes: List<(Text, Text)> = [
       ("start", downtime_of("web", "01 06:01", "01 07:00")),
       ("end", downtime_of("web", "01 05:00", "01 05:00")),
-      ("end", downtime_of("web", "01 05:00", "01 05:01").replace("03-01T05:01", "04-01T05:01")),
+      ("end", downtime_of("web", "01 05:00", "04-01 05:01")),
       ("start", downtime_of("web", "01 05:00", "01 07:00").replace("05:00:00", "05:00:30")),
       ("servers", downtime_of("wbe", "01 05:00", "01 07:00")),
     ]

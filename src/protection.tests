@@ -1,7 +1,6 @@
 import server/scenarios { Reply }
 import ./scenes {
-  at, downtime_of, extended, morning_after, office_a_week_before, set_clock, set_time, usual_court,
-  with_server,
+  at, extended, morning_after, office_a_week_before, set_clock, starting, usual_court, with_server,
 }
 
 // What a statement calls the day, for the service at that place.
@@ -47,8 +46,7 @@ test "a disrupted day is protected for its own service, even if no deadlines wer
     expect flags(issued) == ["is_disrupted"]
     expect issued.json_at("services.{each(0, 1)}.revised_deadlines") == "[]"
 
-    lenient =
-      usual_court.replace(":60", ":180").replace("]}", `],"since":"2027-02-01T00:00:00-03:00"}`)
+    lenient = starting("02-01", usual_court.replace(":60", ":180"))
     expect office.admin.put("/court", lenient).status() == 200
     office.set_deadlines("filing", "01", 40)
 
@@ -65,12 +63,11 @@ test "a holiday that certified deadlines pass over counts as closed once it's de
   with_server(() => {
     office = office_a_week_before()
     expect office.admin.put("/holidays/2027-03-01", `{"name":"A holiday"}`).status() == 200
-    expect office.admin.put("/services/filing/deadlines/2027-02-26", `{"count":30}`).status() == 200
-    set_time("2027-02-26T12:00:00-03:00")
-    outage = downtime_of("db", "26 10:00", "26 12:00").replace("-03-26", "-02-26")
-    expect office.technician.post("/outages", outage).status() == 201
-    set_time("2027-02-27T09:00:00-03:00")
-    expect office.issue_on("2027-02-26").text_at("services.0.revised_deadlines.0.revised_due")
+    office.set_deadlines("filing", "02-26", 30)
+    set_clock("02-26 12:00")
+    _ = office.report("db", "02-26 10:00", "02-26 12:00")
+    set_clock("02-27 09:00")
+    expect office.issue("02-26").text_at("services.0.revised_deadlines.0.revised_due")
       == "2027-03-02"
     expect flags(office.statement("01")) == ["is_closed"]
     expect office.admin.delete("/holidays/2027-03-01").status() == 204
@@ -78,8 +75,8 @@ test "a holiday that certified deadlines pass over counts as closed once it's de
     monday = office.statement("01")
     expect flags(monday) == ["is_protected"]
     expect monday.json_at("services.0.revised_deadlines")
-      == extended([("26", 30, "02"), ("01", 120, "02")]).replace("-03-26", "-02-26")
-    expect office.clerk.get("/statements/2027-02-26").json_at("is_forecast") == "false"
+      == extended([("02-26", 30, "02"), ("01", 120, "02")])
+    expect office.statement("02-26").json_at("is_forecast") == "false"
     expect office.outdated().is_empty()
 
     // Its minutes still count in the rankings, and still disrupt it.

@@ -5,6 +5,10 @@ fn column(reply: Reply, list: Str, field: Str) -> List<Text> {
   List.filled_by(reply.int_at("{list}.size"), i => reply.text_at("{list}.{i}.{field}"))
 }
 
+fn search_between(from: Str, to: Str) -> Text {
+  "/slots?server=web&minutes=60&from={at(from)}&to={at(to)}"
+}
+
 test "proposed windows are ranked by deadlines, then by counted minutes, then by start"
     with scenarios {
   with_server(() => {
@@ -35,7 +39,7 @@ test "slots are ranked with the downtime that's on record already" with scenario
     office.set_deadlines("filing", "02", 120)
     _ = office.propose("db", "02 10:00", "02 10:40")
 
-    search = "/slots?server=web&minutes=60&from={at("02 09:30")}&to={at("02 11:30")}"
+    search = search_between("02 09:30", "02 11:30")
     slots = office.technician.get(search)
     expect column(slots, "slots", "start") == [at("02 10:00"), at("02 09:30"), at("02 10:30")]
     expect column(slots, "slots", "needs_approval") == ["false", "true", "true"]
@@ -51,14 +55,14 @@ test "slots are ranked with the downtime that's on record already" with scenario
 test "a search that makes no sense is refused" with scenarios {
   with_server(() => {
     office = open_office()
-    search = "/slots?server=web&minutes=60&from={at("02 09:00")}&to={at("09 09:00")}"
+    search = search_between("02 09:00", "09 09:00")
     expect office.technician.get(search).int_at("slots.size") == 10
     mistakes: List<(Text, Text)> = [
       ("server", search.replace("server=web&", "")),
       ("server", search.replace("web", "wbe")),
-      ("from", search.replace("03-02", "02-28")),
-      ("to", search.replace("03-09", "03-02")),
-      ("to", search.replace("03-09", "04-09")),
+      ("from", search_between("02-28 09:00", "09 09:00")),
+      ("to", search_between("02 09:00", "02 09:00")),
+      ("to", search_between("02 09:00", "04-09 09:00")),
       ("step", "{search}&step=1"),
     ]
 

@@ -121,15 +121,15 @@ test "a move takes a technician, a known window and a new window's limits" with 
       `{"start":"2027-03-07T02:00:00-03:00"}`,
       times_of("07 02:00", "07 02:00"),
       times_of("01 09:00", "01 10:00"),
-      times_of("07 02:00", "07 02:01").replace("03-07T02:01", "04-07T02:01"),
-      times_of("01 09:01", "01 10:00").replace("2027", "2028"),
+      times_of("07 02:00", "04-07 02:01"),
+      times_of("2028-03-01 09:01", "2028-03-01 10:00"),
       downtime_of("db", "07 02:00", "07 05:00").replace(`,"reason":"a disk"`, ""),
     ]
 
     for body in bodies { expect office.technician.post(path, body).status() == 400 }
     expect office.show(window).body == window.body
 
-    furthest = `{"start":"2028-03-01T09:00:00-03:00","end":"2028-04-01T09:00:00-03:00"}`
+    furthest = times_of("2028-03-01 09:00", "2028-04-01 09:00")
     expect office.technician.post(path, furthest).status() == 200
   })
 }
@@ -143,12 +143,11 @@ test "a window that's begun, canceled or rejected can't be moved to any times" w
     rejected = office.clerk.post("/windows/{pending.text_at("id")}/reject", "")
 
     set_clock("06 01:00")
-    later = times_of("13 01:00", "13 03:00")
     bodies = [
-      later,
+      times_of("13 01:00", "13 03:00"),
       times_of("06 01:00", "06 03:00"),
       times_of("13 01:00", "13 01:00"),
-      later.replace("2027", "2300"),
+      times_of("2300-03-13 01:00", "2300-03-13 03:00"),
     ]
     for window in [begun, canceled, rejected] {
       for body in bodies {

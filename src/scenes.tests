@@ -1,5 +1,6 @@
 // Helpers for the tests that run the real server on a simulated network, disk and clock. Each scene
-// begins on Monday 2027-03-01, just after 06:00 in São Paulo.
+// begins on Monday 2027-03-01, just after 06:00 in São Paulo. A `day` is any date that `date`
+// takes, and a `start`, an `end` or a `when` is any time that `at` takes.
 import json
 import time
 import server/scenarios { Reply, TestClient, anonymous, as_user, checkpoint, move_clock }
@@ -20,6 +21,27 @@ pub fn hire(admin: TestClient, name: Str, role: Str) -> TestClient {
   log_in(name)
 }
 
+// A whole date, from one that may leave out that it's in 2027, or in March too: "2028-03-01",
+// "02-26" or "08".
+pub fn date(day: Str) -> Text {
+  match day.count("-") {
+    0 => "2027-03-{day}"
+    1 => "2027-{day}"
+    else => day
+  }
+}
+
+// A time in São Paulo, from a day and a time such as "02 14:30" or "02-26 10:00".
+pub fn at(when: Str) -> Text {
+  (day, time_of_day) = when.cut(' ')
+  "{date(day)}T{time_of_day else panic("a time follows the day")}:00-03:00"
+}
+
+pub fn set_clock(when: Str) {
+  wanted = time.parse(at(when)) else panic("that's a time")
+  move_clock(wanted - Moment.from_ms(checkpoint().at))
+}
+
 // More than 60 minutes from 06:00 to 23:00 disrupts a day, and so does any minute after that.
 pub const usual_court = """
   \{"time_zone":"America/Sao_Paulo","thresholds":[
@@ -27,9 +49,9 @@ pub const usual_court = """
     \{"from":"23:00","to":"24:00","tolerated_minutes":0}]}
   """
 
-// Adds to the body of a PUT that it applies from the start of a date in 2027, such as "04-01".
-pub fn starting(date: Str, body: Str) -> Text {
-  "{body.trim_suffix("}")},\"since\":\"2027-{date}T00:00:00-03:00\"}"
+// Adds to the body of a PUT that it applies from the start of that day.
+pub fn starting(day: Str, body: Str) -> Text {
+  "{body.trim_suffix("}")},\"since\":\"{at("{day} 00:00")}\"}"
 }
 
 pub fn replacing_later(body: Str) -> Text { body.trim_suffix("}") + `,"replace_later":true}` }
@@ -76,20 +98,9 @@ pub fn morning_after() -> (Office, Text) {
   (office, outage)
 }
 
-// The helpers' days are in March 2027, as in "02".
 pub fn Office.set_deadlines(self, service: Str, day: Str, count: Int) {
   body = json.object().put("count", count).finish()
-  expect @admin.put("/services/{service}/deadlines/2027-03-{day}", body).status() == 200
-}
-
-// A time in São Paulo, from a day and a time such as "02 14:30".
-pub fn at(when: Str) -> Text { "2027-03-{when.replace(" ", "T")}:00-03:00" }
-
-pub fn set_clock(when: Str) { set_time(at(when)) }
-
-pub fn set_time(timestamp: Str) {
-  wanted = time.parse(timestamp) else panic("that's a time")
-  move_clock(wanted - Moment.from_ms(checkpoint().at))
+  expect @admin.put("/services/{service}/deadlines/{date(day)}", body).status() == 200
 }
 
 pub fn downtime_of(server: Str, start: Str, end: Str) -> Text {
@@ -103,29 +114,26 @@ pub fn downtime_of(server: Str, start: Str, end: Str) -> Text {
 
 // Returns the outage's id.
 pub fn Office.report(self, server: Str, start: Str, end: Str) -> Text {
-  @technician.post("/outages", downtime_of(server, start, end)).text_at("id")
+  reply = @technician.post("/outages", downtime_of(server, start, end))
+  expect reply.status() == 201
+  reply.text_at("id")
 }
 
 pub fn Office.correct(self, id: Str, server: Str, start: Str, end: Str) -> Reply {
   @technician.put("/outages/{id}", downtime_of(server, start, end))
 }
 
-pub fn Office.statement(self, day: Str) -> Reply { @clerk.get("/statements/2027-03-{day}") }
+pub fn Office.statement(self, day: Str) -> Reply { @clerk.get("/statements/{date(day)}") }
 
 pub fn Office.is_forecast(self, day: Str) -> Bool {
   @statement(day).json_at("is_forecast") == "true"
 }
 
-// The clerk looks at the date's statement, and then issues what they saw.
-pub fn Office.issue_on(self, date: Str, reason: Str? = none) -> Reply {
-  var body =
-    json.object().put("fingerprint", @clerk.get("/statements/{date}").text_at("fingerprint"))
-  if reason is some(text) { body = body.put("reason", text) }
-  @clerk.post("/statements/{date}/issue", body.finish())
-}
-
+// The clerk looks at the day's statement, and then issues what they saw.
 pub fn Office.issue(self, day: Str, reason: Str? = none) -> Reply {
-  @issue_on("2027-03-{day}", reason)
+  var body = json.object().put("fingerprint", @statement(day).text_at("fingerprint"))
+  if reason is some(text) { body = body.put("reason", text) }
+  @clerk.post("/statements/{date(day)}/issue", body.finish())
 }
 
 // The numbers in a list of certificates.
@@ -148,9 +156,9 @@ pub fn extended(rows: [(Str, Int, Str)]) -> Text {
   items = rows.map(((due, count, revised)) => {
     json.object()
       .put("service", "filing")
-      .put("due", "2027-03-{due}")
+      .put("due", date(due))
       .put("count", count)
-      .put("revised_due", "2027-03-{revised}")
+      .put("revised_due", date(revised))
       .finish()
   })
 

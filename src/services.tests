@@ -1,6 +1,6 @@
 import server/scenarios { kill, start }
 import ./scenes {
-  downtime_of, log_in, office_a_week_before, office_at_nine, open_office, replacing_later, set_time,
+  extended, log_in, office_a_week_before, office_at_nine, open_office, replacing_later, set_clock,
   starting, with_server,
 }
 
@@ -73,7 +73,7 @@ const filing = "/services/filing"
 test "a scheduled return to today's servers is a change like any other" with scenarios {
   with_server(() => {
     office = office_at_nine()
-    expect office.admin.put("{filing}/deadlines/2027-04-05", `{"count":120}`).status() == 200
+    office.set_deadlines("filing", "04-05", 120)
     back_to_db = starting("04-01", `{"servers":["db"]}`)
     scheduled = office.admin.put(filing, back_to_db).json_at("versions")
     expect scheduled
@@ -90,11 +90,9 @@ test "a scheduled return to today's servers is a change like any other" with sce
       == `[{"servers":["db"]},{"since":"2027-03-15T00:00:00-03:00","servers":["spare"]}]`
     expect office.admin.put(filing, back_to_db).int_at("versions.size") == 3
 
-    eight_hours = downtime_of("db", "05 09:00", "05 17:00").replace("-03-05", "-04-05")
-    window = office.technician.post("/windows", eight_hours)
+    window = office.propose("db", "04-05 09:00", "04-05 17:00")
     expect window.text_at("status") == "pending"
-    expect window.json_at("extensions")
-      == `[{"service":"filing","due":"2027-04-05","count":120,"revised_due":"2027-04-06"}]`
+    expect window.json_at("extensions") == extended([("04-05", 120, "04-06")])
   })
 }
 
@@ -103,7 +101,7 @@ test "repeating a scheduled return once it has begun leaves it on record" with s
     admin = office_at_nine().admin
     back_to_db = starting("03-03", `{"servers":["db"]}`)
     expect admin.put(filing, back_to_db).int_at("versions.size") == 2
-    set_time(each("2027-03-03T00:00:00-03:00", "2027-03-04T09:00:00-03:00"))
+    set_clock(each("03 00:00", "04 09:00"))
     expect admin.put(filing, back_to_db).int_at("versions.size") == 2
   })
 }
@@ -124,24 +122,22 @@ test "a backdated PUT keeps a change that has begun, unless the administrator sa
   with_server(() => {
     office = office_at_nine()
     expect office.admin.put(filing, starting("02-01", `{"servers":["new"]}`)).status() == 200
-    expect office.admin.put("{filing}/deadlines/2027-02-10", `{"count":120}`).status() == 200
-    outage = downtime_of("new", "10 14:00", "10 16:00").replace("-03-10", "-02-10")
-    expect office.technician.post("/outages", outage).status() == 201
-    (tenth, revised) = ("/statements/2027-02-10", "services.0.revised_deadlines")
-    before = office.clerk.get(tenth)
-    expect before.json_at(revised)
-      == `[{"service":"filing","due":"2027-02-10","count":120,"revised_due":"2027-02-11"}]`
+    office.set_deadlines("filing", "02-10", 120)
+    _ = office.report("new", "02-10 14:00", "02-10 16:00")
+    revised = "services.0.revised_deadlines"
+    before = office.statement("02-10")
+    expect before.json_at(revised) == extended([("02-10", 120, "02-11")])
 
     backdated = starting("01-01", `{"servers":["db","web"]}`)
     refused = office.admin.put(filing, backdated)
     expect refused.status() == 409 and refused.text_at("error") == "later_changes"
-    expect office.clerk.get(tenth).body == before.body
+    expect office.statement("02-10").body == before.body
 
     expect office.admin.put(filing, starting("02-01", `{"servers":["new","web"]}`)).status() == 200
-    expect office.clerk.get(tenth).json_at(revised) == before.json_at(revised)
+    expect office.statement("02-10").json_at(revised) == before.json_at(revised)
 
     expect office.admin.put(filing, replacing_later(backdated)).status() == 200
-    after = office.clerk.get(tenth)
+    after = office.statement("02-10")
     expect after.int_at("services.0.unavailable_minutes") == 0 and after.json_at(revised) == "[]"
   })
 }

@@ -74,7 +74,7 @@ test "only a technician proposes, and only for the coming year" with scenarios {
     office = open_office()
     body = downtime_of("web", "03 10:00", "03 11:00")
     expect office.clerk.post("/windows", body).status() == 403
-    expect office.technician.post("/windows", body.replace("2027", "2028")).status() == 400
+    expect office.propose("web", "2028-03-03 10:00", "2028-03-03 11:00").status() == 400
     expect office.propose("web", "01 06:00", "01 07:00").status() == 400
   })
 }

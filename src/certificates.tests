@@ -2,7 +2,7 @@ import json
 import tasks
 import server/scenarios { anonymous, kill, start }
 import ./scenes {
-  approval_of, at, extended, morning_after, numbers_in, office_a_week_before, set_clock,
+  approval_of, at, extended, filing_in, morning_after, numbers_in, office_a_week_before, set_clock,
   usual_court, with_server,
 }
 
@@ -29,9 +29,9 @@ test "a clerk issues a day that's over once, and anyone can read it" with scenar
       expect issued.json_at(field) == shown.json_at(field)
     }
 
-    expect issued.int_at("services.0.unavailable_minutes") == 120
-    expect issued.json_at("services.0.is_disrupted") == "true"
-    expect issued.json_at("services.0.revised_deadlines") == extended([("01", 120, "02")])
+    expect filing_in(issued, "unavailable_minutes") == "120"
+    expect filing_in(issued, "is_disrupted") == "true"
+    expect filing_in(issued, "revised_deadlines") == extended([("01", 120, "02")])
     expect office.statement("01").int_at("certificate") == 1
 
     again = office.clerk.post("/statements/2027-03-01/issue", approval_of(shown))
@@ -58,7 +58,7 @@ test "a statement that has changed since the clerk's look is stale" with scenari
     expect refused.status() == 409 and refused.text_at("error") == "stale"
 
     issued = office.issue("01")
-    expect issued.int_at("number") == 1 and issued.int_at("services.0.unavailable_minutes") == 150
+    expect issued.int_at("number") == 1 and filing_in(issued, "unavailable_minutes") == "150"
   })
 }
 
@@ -120,8 +120,8 @@ test "a correction needs a reason, and takes back no extension" with scenarios {
     second = office.issue("01", "A false alarm")
     expect second.status() == 201 and second.int_at("number") == 2
     expect second.int_at("replaces") == 1 and second.text_at("reason") == "A false alarm"
-    expect second.int_at("services.0.unavailable_minutes") == 0
-    expect second.json_at("services.0.revised_deadlines") == extended([("01", 120, "02")])
+    expect filing_in(second, "unavailable_minutes") == "0"
+    expect filing_in(second, "revised_deadlines") == extended([("01", 120, "02")])
     expect anonymous().get("/certificates/1").body
       == first.body.replace(`"services"`, `"replaced_by":2,"services"`)
     expect office.outdated().is_empty() and office.statement("01").int_at("certificate") == 2
@@ -136,21 +136,20 @@ test "a certificate is outdated by a forecast, and corrected once that's settled
     set_clock("02 23:05")
     late = office.report("db", "02 23:00", "02 23:05")
     wednesday = extended([("01", 120, "03")])
-    expect office.statement("01").json_at("services.0.revised_deadlines") == wednesday
+    expect office.filing_on("01", "revised_deadlines") == wednesday
     expect office.outdated() == [1]
     expect office.issue("01", "Out again").text_at("error") == "is_forecast"
 
     set_clock("03 09:00")
     second = office.issue("01", "Out again")
-    expect second.int_at("number") == 2
-      and second.json_at("services.0.revised_deadlines") == wednesday
+    expect second.int_at("number") == 2 and filing_in(second, "revised_deadlines") == wednesday
 
     for id in [outage, late] {
       expect office.technician.delete("/outages/{id}").status() == 204
     }
 
-    expect office.statement("01").json_at("services.0.revised_deadlines") == wednesday
-    expect office.statement("02").json_at("services.0.is_protected") == "true"
+    expect office.filing_on("01", "revised_deadlines") == wednesday
+    expect office.filing_on("02", "is_protected") == "true"
     expect not office.statement("02").contains("certificate")
   })
 }

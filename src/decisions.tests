@@ -80,7 +80,7 @@ test "a window can't be approved once it's rejected or its start has come" with 
     expect office.approve(first).status() == 409
     move_clock(24h)
     expect office.approve(second).status() == 409
-    expect office.filing_on("02", "unavailable_minutes") == "0"
+    expect office.minutes_on("02") == 0
   })
 }
 
@@ -143,12 +143,12 @@ test "a window that finishes early counts only for as long as it lasted" with sc
     move_clock(29h)  // to 11:00
     for end in ["02 09:59", "02 11:01"] { expect office.finish(window, end).status() == 400 }
     expect office.finish(window, "02 10:45").json_at("approved") == "[]"
-    expect office.filing_on("02", "unavailable_minutes") == "45"
+    expect office.minutes_on("02") == 45
     expect office.filing_on("02", "revised_deadlines") == "[]"
     expect office.finish(window, "02 10:46").status() == 400
 
     expect office.finish(window, "02 10:00").text_at("status") == "canceled"
-    expect office.filing_on("02", "unavailable_minutes") == "0"
+    expect office.minutes_on("02") == 0
   })
 }
 
@@ -285,7 +285,7 @@ test "each finish keeps the times that the window had just before it" with scena
     kill()
     start([])
     expect office.clerk.get("/windows/{window.text_at("id")}").body == canceled.body
-    expect office.statement("06").int_at("services.0.unavailable_minutes") == 0
+    expect office.minutes_on("06") == 0
   })
 }
 

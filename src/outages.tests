@@ -201,7 +201,7 @@ test "a deleted outage stays readable, with who changed what, and is no longer d
     expect shown.json_at("events") == "[{events.join(",")}]"
     expect office.clerk.get("/outages").json_at("outages") == "[]"
     expect office.clerk.get("/outages?withdrawn=true").text_at("outages.0.id") == id
-    expect office.statement("01").int_at("services.0.unavailable_minutes") == 0
+    expect office.minutes_on("01") == 0
   })
 }
 

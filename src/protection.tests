@@ -1,18 +1,18 @@
 import server/scenarios { Reply }
 import ./scenes {
-  at, extended, morning_after, office_a_week_before, set_clock, starting, usual_court, with_server,
+  at, extended, filing_in, morning_after, office_a_week_before, service_in, set_clock, starting,
+  usual_court, with_server,
 }
 
-// What a statement calls the day, for the service at that place.
-fn flags(statement: Reply, place: Int = 0) -> List<Text> {
-  paths: List<Text> = [
-    "is_closed",
-    "services.{place}.is_disrupted",
-    "services.{place}.is_protected",
-  ]
-  paths
-    .filter(path => statement.json_at(path) == "true")
-    .map(path => path.trim_prefix("services.{place}."))
+// What a statement calls the day, for that service.
+fn flags(statement: Reply, service: Str = "filing") -> List<Text> {
+  var raised = List<Text>()
+  if statement.json_at("is_closed") == "true" { raised.push("is_closed") }
+  for flag in ["is_disrupted", "is_protected"] {
+    if service_in(statement, service, flag) == "true" { raised.push(flag) }
+  }
+
+  raised
 }
 
 test "a certified extension outlasts its outage, and a window can extend it again" with scenarios {
@@ -23,10 +23,9 @@ test "a certified extension outlasts its outage, and a window can extend it agai
     expect office.technician.delete("/outages/{outage}").status() == 204
 
     monday = office.statement("01")
-    expect monday.int_at("certificate") == 1
-      and monday.int_at("services.0.unavailable_minutes") == 0
+    expect monday.int_at("certificate") == 1 and filing_in(monday, "unavailable_minutes") == "0"
     expect flags(monday) == ["is_protected"]
-    expect monday.json_at("services.0.revised_deadlines") == extended([("01", 120, "02")])
+    expect filing_in(monday, "revised_deadlines") == extended([("01", 120, "02")])
     expect flags(office.statement("02")).is_empty()
 
     window = office.propose("db", "02 14:00", "02 16:00")
@@ -44,17 +43,17 @@ test "a disrupted day is protected for its own service, even if no deadlines wer
     office.set_deadlines("portal", "01", 10)
     issued = office.issue("01")
     expect flags(issued) == ["is_disrupted"]
-    expect issued.json_at("services.{each(0, 1)}.revised_deadlines") == "[]"
+    expect service_in(issued, each("filing", "portal"), "revised_deadlines") == "[]"
 
     lenient = starting("02-01", usual_court.replace(":60", ":180"))
     expect office.admin.put("/court", lenient).status() == 200
     office.set_deadlines("filing", "01", 40)
 
     monday = office.statement("01")
-    expect monday.int_at("services.0.unavailable_minutes") == 120
-      and flags(monday) == ["is_protected"]
-    expect monday.json_at("services.0.revised_deadlines") == extended([("01", 40, "02")])
-    expect flags(monday, 1).is_empty() and monday.json_at("services.1.revised_deadlines") == "[]"
+    expect filing_in(monday, "unavailable_minutes") == "120" and flags(monday) == ["is_protected"]
+    expect filing_in(monday, "revised_deadlines") == extended([("01", 40, "02")])
+    expect flags(monday, "portal").is_empty()
+    expect service_in(monday, "portal", "revised_deadlines") == "[]"
   })
 }
 
@@ -74,7 +73,7 @@ test "a holiday that certified deadlines pass over counts as closed once it's de
 
     monday = office.statement("01")
     expect flags(monday) == ["is_protected"]
-    expect monday.json_at("services.0.revised_deadlines")
+    expect filing_in(monday, "revised_deadlines")
       == extended([("02-26", 30, "02"), ("01", 120, "02")])
     expect office.statement("02-26").json_at("is_forecast") == "false"
     expect office.outdated().is_empty()
@@ -99,7 +98,7 @@ test "a closed day is protected only for the services that its certificate has" 
     expect office.admin.put("/services/portal", `{"servers":["web"]}`).status() == 200
     expect office.admin.delete("/holidays/2027-03-03").status() == 204
     expect flags(office.statement("03")) == ["is_protected"]
-      and flags(office.statement("03"), 1).is_empty()
+      and flags(office.statement("03"), "portal").is_empty()
   })
 }
 

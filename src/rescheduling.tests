@@ -20,10 +20,6 @@ fn move_path(window: Reply) -> Text { "/windows/{window.text_at("id")}/move" }
 
 fn Office.show(self, window: Reply) -> Reply { @clerk.get("/windows/{window.text_at("id")}") }
 
-fn Office.minutes_on(self, day: Str) -> Int {
-  @statement(day).int_at("services.0.unavailable_minutes")
-}
-
 fn actions_of(window: Reply) -> List<Text> {
   List.filled_by(window.int_at("events.size"), place => window.text_at("events.{place}.action"))
 }
@@ -84,7 +80,7 @@ test "lists and statements have a moved window at its new times" with scenarios 
     }
 
     expect office.minutes_on("02") == 0 and office.minutes_on("03") == 120
-    expect office.statement("03").int_at("services.0.unavailable.size") == 1
+    expect office.filing_on("03", "unavailable.size") == "1"
   })
 }
 

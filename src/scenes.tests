@@ -146,9 +146,24 @@ pub fn numbers_in(list: Reply) -> List<Int> {
 
 pub fn Office.outdated(self) -> List<Int> { numbers_in(@clerk.get("/corrections")) }
 
-// The part of a day's statement that's about `filing`.
-pub fn Office.filing_on(self, day: Str, field: Str) -> Text {
-  @statement(day).json_at("services.1.{field}")
+// What a statement or a certificate says of that service in one field, as JSON.
+pub fn service_in(stated: Reply, service: Str, field: Str) -> Text {
+  for place in 0..stated.int_at("services.size") {
+    if stated.text_at("services.{place}.service") == service {
+      return stated.json_at("services.{place}.{field}")
+    }
+  }
+
+  panic("it has that service")
+}
+
+pub fn filing_in(stated: Reply, field: Str) -> Text { service_in(stated, "filing", field) }
+
+pub fn Office.filing_on(self, day: Str, field: Str) -> Text { filing_in(@statement(day), field) }
+
+// For how many minutes `filing` is unavailable that day.
+pub fn Office.minutes_on(self, day: Str) -> Int {
+  @filing_on(day, "unavailable_minutes").to_int() else panic("minutes are whole")
 }
 
 // The JSON for some deadlines of `filing`, each with its day, count and revised day.

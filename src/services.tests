@@ -1,7 +1,7 @@
 import server/scenarios { kill, start }
 import ./scenes {
-  extended, log_in, office_a_week_before, office_at_nine, open_office, replacing_later, set_clock,
-  starting, with_server,
+  extended, filing_in, log_in, office_a_week_before, office_at_nine, open_office, replacing_later,
+  set_clock, starting, with_server,
 }
 
 test "a service keeps the servers that it used to have" with scenarios {
@@ -124,9 +124,8 @@ test "a backdated PUT keeps a change that has begun, unless the administrator sa
     expect office.admin.put(filing, starting("02-01", `{"servers":["new"]}`)).status() == 200
     office.set_deadlines("filing", "02-10", 120)
     _ = office.report("new", "02-10 14:00", "02-10 16:00")
-    revised = "services.0.revised_deadlines"
     before = office.statement("02-10")
-    expect before.json_at(revised) == extended([("02-10", 120, "02-11")])
+    expect filing_in(before, "revised_deadlines") == extended([("02-10", 120, "02-11")])
 
     backdated = starting("01-01", `{"servers":["db","web"]}`)
     refused = office.admin.put(filing, backdated)
@@ -134,10 +133,11 @@ test "a backdated PUT keeps a change that has begun, unless the administrator sa
     expect office.statement("02-10").body == before.body
 
     expect office.admin.put(filing, starting("02-01", `{"servers":["new","web"]}`)).status() == 200
-    expect office.statement("02-10").json_at(revised) == before.json_at(revised)
+    expect office.filing_on("02-10", "revised_deadlines") == filing_in(before, "revised_deadlines")
 
     expect office.admin.put(filing, replacing_later(backdated)).status() == 200
     after = office.statement("02-10")
-    expect after.int_at("services.0.unavailable_minutes") == 0 and after.json_at(revised) == "[]"
+    expect filing_in(after, "unavailable_minutes") == "0"
+      and filing_in(after, "revised_deadlines") == "[]"
   })
 }

@@ -1,6 +1,7 @@
 import server/scenarios { move_clock }
 import ./scenes {
-  at, extended, office_a_week_before, open_office, set_clock, usual_court, with_server,
+  at, extended, filing_in, office_a_week_before, open_office, service_in, set_clock, usual_court,
+  with_server,
 }
 
 test "overlapping outages of a service's servers count each minute once" with scenarios {
@@ -11,12 +12,11 @@ test "overlapping outages of a service's servers count each minute once" with sc
     _ = office.report("web", "01 10:00", "01 10:40")
     _ = office.report("db", "01 10:20", "01 11:00")
 
-    day = office.clerk.get("/statements/2027-03-01")
-    expect day.json_at("is_forecast") == "true"
-    expect day.int_at("services.0.unavailable_minutes") == 40
-    expect day.int_at("services.1.unavailable_minutes") == 60
-    expect day.int_at("services.1.unavailable.size") == 1
-    expect day.text_at("services.1.unavailable.0.end") == at("01 11:00")
+    expect office.is_forecast("01")
+    expect service_in(office.statement("01"), "appeals", "unavailable_minutes") == "40"
+    expect office.minutes_on("01") == 60
+    expect office.filing_on("01", "unavailable.size") == "1"
+    expect office.filing_on("01", "unavailable.0.end") == json.quote(at("01 11:00"))
     expect office.filing_on("01", "revised_deadlines") == "[]"
 
     _ = office.report("web", "01 15:00", "01 15:01")
@@ -39,7 +39,7 @@ test "a deadline passes over a weekend, a holiday and a second disrupted day" wi
     _ = office.report("db", "09 08:00", "09 12:00")
 
     expect office.filing_on("05", "revised_deadlines") == extended([("05", 7, "10")])
-    expect office.filing_on("06", "unavailable_minutes") == "120"
+    expect office.minutes_on("06") == 120
     expect office.filing_on(each("06", "09", "10"), "revised_deadlines")
       == extended([("05", 7, "10"), ("06", 2, "10")])
     expect office.filing_on("11", "revised_deadlines") == "[]"
@@ -72,7 +72,7 @@ test "yesterday's statement is a forecast while a revised date counts on downtim
     office.set_deadlines("filing", "01", 120)
     move_clock(24h)
     _ = office.report("web", "01 10:00", "01 12:00")
-    expect office.clerk.get("/statements/2027-03-01").json_at("is_forecast") == "false"
+    expect office.statement("01").json_at("is_forecast") == "false"
     expect office.filing_on("01", "revised_deadlines") == extended([("01", 120, "02")])
 
     // Either may come to nothing, and Monday's deadlines would then be due on Tuesday after all.
@@ -82,10 +82,10 @@ test "yesterday's statement is a forecast while a revised date counts on downtim
     }
 
     expect office.filing_on("01", "revised_deadlines") == extended([("01", 120, "03")])
-    expect office.clerk.get("/statements/2027-03-01").json_at("is_forecast") == "true"
+    expect office.statement("01").json_at("is_forecast") == "true"
 
     move_clock(18h - 1m)  // to 23:59
-    expect office.clerk.get("/statements/2027-03-01").json_at("is_forecast") == "true"
+    expect office.statement("01").json_at("is_forecast") == "true"
     move_clock(1m)
     expect office.is_forecast("01") == (ahead == :estimate)  // Nobody has confirmed it.
   })
@@ -98,7 +98,7 @@ test "a weekend that's still to come doesn't make Friday's statement a forecast"
     move_clock(24h * 5)
     _ = office.report("web", "05 10:00", "06 12:00")
     expect office.filing_on("05", "revised_deadlines") == extended([("05", 7, "08")])
-    expect office.clerk.get("/statements/2027-03-05").json_at("is_forecast") == "false"
+    expect office.statement("05").json_at("is_forecast") == "false"
   })
 }
 
@@ -108,15 +108,15 @@ test "new thresholds and servers leave earlier days alone, unless they're backda
     office = open_office()
     move_clock(24h)
     _ = office.report("web", "01 06:00", "01 08:00")
-    before = office.clerk.get("/statements/2027-03-01")
+    before = office.statement("01")
     expect before.json_at("is_forecast") == "false"
     expect office.admin.put("/court", usual_court.replace(":60", ":600")).status() == 200
     expect office.admin.put("/services/filing", `{"servers":["db"]}`).status() == 200
-    expect office.clerk.get("/statements/2027-03-01").body == before.body
+    expect office.statement("01").body == before.body
 
     backdated = `{"servers":["db"],"since":"2027-03-01T06:30:00-03:00","replace_later":true}`
     expect office.admin.put("/services/filing", backdated).status() == 200
-    expect office.filing_on("01", "unavailable_minutes") == "30"
+    expect office.minutes_on("01") == 30
   })
 }
 
@@ -128,12 +128,12 @@ test "a statement that counts on an estimate is a forecast until a technician co
     outage = office.report("db", "01 10:00", "01 12:00")
 
     set_clock("04 09:00")
-    expect office.statement("03").json_at("services.0.revised_deadlines") == "[]"
+    expect office.filing_on("03", "revised_deadlines") == "[]"
     expect not office.is_forecast("03")
 
     day = each("01", "02")
     before = office.statement(day)
-    expect before.json_at("services.0.revised_deadlines") == extended([("01", 120, "02")])
+    expect filing_in(before, "revised_deadlines") == extended([("01", 120, "02")])
     expect office.is_forecast(day)
 
     expect office.correct(outage, "db", "01 10:00", "01 12:00").status() == 200
@@ -150,8 +150,8 @@ test "an outage's true end takes back what its estimate extended" with scenarios
     set_clock("04 09:00")
     expect office.correct(outage, "db", "01 10:00", "01 10:30").status() == 200
 
-    expect office.statement("01").int_at("services.0.unavailable_minutes") == 30
-    expect office.statement("01").json_at("services.0.revised_deadlines") == "[]"
+    expect office.minutes_on("01") == 30
+    expect office.filing_on("01", "revised_deadlines") == "[]"
     expect not office.is_forecast("01")
   })
 }
@@ -168,8 +168,7 @@ test "an estimate on a later day makes a forecast only if it stops the deadlines
     _ = office.report(server, "02 10:00", "02 12:00")
 
     set_clock("04 09:00")
-    expect office.statement("01").json_at("services.0.revised_deadlines")
-      == extended([("01", 120, revised)])
+    expect office.filing_on("01", "revised_deadlines") == extended([("01", 120, revised)])
     expect office.is_forecast("01") == is_forecast
   })
 }

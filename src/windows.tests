@@ -14,7 +14,7 @@ test "a window that extends no deadline is booked at once" with scenarios {
     ]
 
     expect harmless.all(window => window.text_at("status") == "booked")
-    expect office.filing_on("02", "unavailable_minutes") == "420"
+    expect office.minutes_on("02") == 420
     expect office.clerk.get("/windows?from=2027-03-03").int_at("windows.size") == 1
   })
 }
@@ -26,7 +26,7 @@ test "a window that would extend a deadline waits, and isn't downtime meanwhile"
     window = office.propose("web", "05 22:30", "05 23:01")
     expect window.status() == 201 and window.text_at("status") == "pending"
     expect window.json_at("extensions") == extended([("05", 120, "08")])
-    expect office.filing_on("05", "unavailable_minutes") == "0"
+    expect office.minutes_on("05") == 0
 
     move_clock(24h * 5)
     expect office.status_of(window) == "expired"

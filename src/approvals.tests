@@ -1,5 +1,5 @@
 import server/scenarios { move_clock }
-import ./scenes { downtime_of, extended, open_office, usual_court, with_server }
+import ./scenes { extended, open_office, usual_court, with_server }
 
 type Surprise = outage | stricter_threshold | holiday_removed | new_deadlines | new_server
 
@@ -106,9 +106,7 @@ test "an outage excuses a window once it has disrupted the day, and not by an es
 
     move_clock(2h)
     expect office.propose("web", "01 14:00", "01 16:00").text_at("status") == "pending"
-    expect office.technician.put("/outages/{outage}", downtime_of("db", "01 06:00", "01 07:30"))
-        .status()
-      == 200
+    expect office.correct(outage, "db", "01 06:00", "01 07:30").status() == 200
     excused = office.propose("web", "01 14:00", "01 16:00")
     expect excused.text_at("status") == "booked"
 

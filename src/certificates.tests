@@ -2,7 +2,7 @@ import json
 import tasks
 import server/scenarios { anonymous, kill, start }
 import ./scenes {
-  approval_of, at, extended, filing_in, morning_after, numbers_in, office_a_week_before, set_clock,
+  at, extended, filing_in, morning_after, numbers_in, office_a_week_before, order_for, set_clock,
   usual_court, with_server,
 }
 
@@ -19,7 +19,7 @@ test "a clerk issues a day that's over once, and anyone can read it" with scenar
     shown = office.statement("01")
     expect not shown.contains("certificate")
     for other in [office.technician, office.admin] {
-      expect other.post("/statements/2027-03-01/issue", approval_of(shown)).status() == 403
+      expect other.post("/statements/2027-03-01/issue", order_for(shown)).status() == 403
     }
 
     issued = office.issue("01")
@@ -34,7 +34,7 @@ test "a clerk issues a day that's over once, and anyone can read it" with scenar
     expect filing_in(issued, "revised_deadlines") == extended([("01", 120, "02")])
     expect office.statement("01").int_at("certificate") == 1
 
-    again = office.clerk.post("/statements/2027-03-01/issue", approval_of(shown))
+    again = office.issue_as_shown(shown)
     expect again.status() == 200 and again.body == issued.body
     expect office.issue("02-26").int_at("number") == 2
 
@@ -54,7 +54,7 @@ test "a statement that has changed since the clerk's look is stale" with scenari
     (office, outage) = morning_after()
     shown = office.statement("01")
     expect office.correct(outage, "db", "01 10:00", "01 12:30").status() == 200
-    refused = office.clerk.post("/statements/2027-03-01/issue", approval_of(shown))
+    refused = office.issue_as_shown(shown)
     expect refused.status() == 409 and refused.text_at("error") == "stale"
 
     issued = office.issue("01")
@@ -70,7 +70,7 @@ test "a day that rests on an estimate isn't issued, whatever the fingerprint" wi
     set_clock("02 09:00")
     refused = office.clerk.post(
       "/statements/2027-03-01/issue",
-      approval_of(office.statement(each("01", "03"))),
+      order_for(office.statement(each("01", "03"))),
     )
     expect refused.status() == 409 and refused.text_at("error") == "is_forecast"
   })
@@ -164,8 +164,7 @@ test "a certificate is outdated only while it differs, and not by a new service 
     expect office.outdated().is_empty()
     again = office.issue("01")
     expect again.status() == 200 and again.body == first.body
-    expect office.clerk.post("/statements/2027-03-01/issue", approval_of(shown)).text_at("error")
-      == "stale"
+    expect office.issue_as_shown(shown).text_at("error") == "stale"
 
     office.set_deadlines("filing", "01", 121)
     expect office.outdated() == [1]
@@ -199,7 +198,7 @@ test "only a correction looks at the reason, which has 1 to 200 characters" with
     (office, _) = morning_after()
     for (count, status) in [(120, 201), (120, 200), (121, 400)] {
       office.set_deadlines("filing", "01", count)
-      body = approval_of(office.statement("01")).replace("}", ",\"reason\":{reason}}")
+      body = order_for(office.statement("01")).replace("}", ",\"reason\":{reason}}")
       expect office.clerk.post("/statements/2027-03-01/issue", body).status() == status
     }
 

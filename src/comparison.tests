@@ -3,7 +3,7 @@ import json { Json }
 import time { Date }
 import server/scenarios { anonymous, kill, move_clock, power_loss, Reply, start }
 import ./model { Extension, Limit, Model, Server, Service, Sight, Statement, Stop, usual_limits }
-import ./scenes { approval_of, numbers_in, Office, open_office, with_server }
+import ./scenes { approval_of, numbers_in, Office, open_office, path_of, with_server }
 
 type DayIndex = Int where 0 <= it <= 4
 type Choice = Int where 0 <= it <= 3
@@ -147,7 +147,9 @@ fn chosen(choice: Choice, count: Int) -> Int? {
   if count == 0 { none } else { count - 1 - choice % count }
 }
 
-fn Pair.path_of(self, at: Int) -> Text { "/windows/{@proposed[at].text_at("id")}" }
+fn Pair.show(self, at: Int) -> Reply { @office.show(@proposed[at]) }
+
+fn Pair.statement(self, day: Int) -> Reply { @office.statement("{date_of(day)}") }
 
 fn Pair.propose(edit self, stop: Stop) {
   before = @model.downtime()
@@ -172,13 +174,11 @@ fn Pair.propose(edit self, stop: Stop) {
   }
 }
 
-fn Pair.look(edit self, at: Int) {
-  @seen[at] = (@office.clerk.get(@path_of(at)), @model.sight_of(at))
-}
+fn Pair.look(edit self, at: Int) { @seen[at] = (@show(at), @model.sight_of(at)) }
 
 fn Pair.approve(edit self, at: Int, looked_at: Int? = none) {
   (shown, sight) = @seen[looked_at else at]
-  reply = @office.clerk.post("{@path_of(at)}/approve", approval_of(shown))
+  reply = @office.clerk.post("{path_of(@proposed[at])}/approve", approval_of(shown))
   expect reply.status() == @model.approve(at, sight)
   if reply.status() == 200 {
     @booked_at_approval[at] = @model.windows.map(window => window.status == :booked)
@@ -199,10 +199,10 @@ fn Pair.approve(edit self, at: Int, looked_at: Int? = none) {
 fn Pair.move(edit self, at: Int, from: Int, to: Int) {
   was = @model.windows[at].stop
   body = json.object().put("start", time_of(from)).put("end", time_of(to)).finish()
-  reply = @office.technician.post("{@path_of(at)}/move", body)
+  reply = @office.technician.post("{path_of(@proposed[at])}/move", body)
   expect reply.status() == @model.move(at, from, to)
   if reply.status() != 200 { return }
-  expect @office.clerk.get(@path_of(at)).body == reply.body
+  expect @show(at).body == reply.body
 
   // Whatever the model says, its new minutes weren't booked at any approval so far.
   if from < was.start or to > was.end {
@@ -216,15 +216,15 @@ fn Pair.finish(edit self, at: Int, lasted: Length?, waits: Bool) {
   end = @model.windows[at].stop.start + (lasted?.minutes else 0)
   if waits and end > @model.now { @skip_minutes(end - @model.now) }
   body = json.object().put("end", time_of(end)).finish()
-  reply = @office.technician.post("{@path_of(at)}/finish", body)
+  reply = @office.technician.post("{path_of(@proposed[at])}/finish", body)
   expect reply.status() == @model.finish(at, end)
   if reply.status() != 200 { return }
 
   // It's on record, even if the window ran to its booked end, and a repeat changes nothing.
   expect reply.text_at("events.{reply.int_at("events.size") - 1}.action")
     == if lasted is none { "canceled" } else { "finished" }
-  expect @office.technician.post("{@path_of(at)}/finish", body).body == reply.body
-  expect @office.clerk.get(@path_of(at)).body == reply.body
+  expect @office.technician.post("{path_of(@proposed[at])}/finish", body).body == reply.body
+  expect @show(at).body == reply.body
 }
 
 fn Pair.report(edit self, stop: Stop) {
@@ -249,9 +249,7 @@ fn Pair.correct(edit self, at: Int, stop: Stop) {
 
 fn Pair.issue(edit self, has_reason: Bool) {
   (shown, seen) = @statement_seen else return
-  var body = json.object().put("fingerprint", shown.text_at("fingerprint"))
-  if has_reason { body = body.put("reason", "a recount") }
-  reply = @office.clerk.post("/statements/{date_of(seen.day)}/issue", body.finish())
+  reply = @office.issue_as_shown(shown, if has_reason { "a recount" } else { none })
   expect reply.status() == @model.issue(seen, has_reason)
   if reply.status() >= 400 { return }
   expect @model.newest(seen.day) == reply.int_at("number") - 1
@@ -261,7 +259,7 @@ fn Pair.issue(edit self, has_reason: Bool) {
     expect reply.json_at(field) == shown.json_at(field)
   }
 
-  expect @office.clerk.get("/statements/{date_of(seen.day)}").json_at("is_forecast") == "false"
+  expect @statement(seen.day).json_at("is_forecast") == "false"
   if reply.status() == 201 { @issued.push(reply) }
 }
 
@@ -310,7 +308,7 @@ data SentLimit is Json { from: Text, to: Text, tolerated_minutes: Int }
 
 // Whether the server calls each day of the first two weeks closed.
 fn Pair.closures(self) -> List<Text> {
-  List.filled_by(14, day => @office.clerk.get("/statements/{date_of(day)}").json_at("is_closed"))
+  List.filled_by(14, day => @statement(day).json_at("is_closed"))
 }
 
 fn Pair.set_policy(edit self, limits: List<Limit>, week: List<Int>?, since: Int?, replaces: Bool) {
@@ -390,7 +388,7 @@ fn Pair.act(edit self, action: Action) {
       expect @office.cancel(@proposed[at]).status() == @model.cancel(at)
     }
     :reject(choice) => if chosen(choice, @proposed.size) is some(at) {
-      expect @office.clerk.post("{@path_of(at)}/reject", "").status() == @model.reject(at)
+      expect @office.reject(@proposed[at]).status() == @model.reject(at)
     }
     :move(choice, day, begin, length) => if chosen(choice, @proposed.size) is some(at) {
       from = day * 1440 + begin.minute
@@ -419,7 +417,7 @@ fn Pair.act(edit self, action: Action) {
     }
     :read_statement(choice) => {
       day = chosen(choice, @model.now / 1440) else 0
-      @statement_seen = (@office.clerk.get("/statements/{date_of(day)}"), @model.statement(day))
+      @statement_seen = (@statement(day), @model.statement(day))
     }
     :issue(has_reason) => @issue(has_reason)
     :read_and_issue(choice, has_reason) => {
@@ -457,7 +455,7 @@ fn Pair.check_windows(self) {
 
   var fingerprints = Set<Text>()
   for at, window in @model.windows {
-    shown = @office.clerk.get(@path_of(at))
+    shown = @show(at)
     fingerprints.add(shown.text_at("fingerprint"))
     expect shown.text_at("status") == @model.status_name(window)
     expect shown.text_at("start") == time_of(window.stop.start)
@@ -539,7 +537,7 @@ fn Pair.check_promises(self, certificate: Reply) {
     path = "services.{Int(service)}.revised_deadlines"
     for promised in json.decode<List<ShownExtension>>(certificate.json_at(path)) {
       if @model.counts[Int(service)][promised.due.day - 1] == 0 { continue }
-      stated = @office.clerk.get("/statements/{promised.due}").json_at(path)
+      stated = @office.statement("{promised.due}").json_at(path)
       expect json.decode<List<ShownExtension>>(stated)
         .any(each => each.due == promised.due and each.revised_due >= promised.revised_due)
     }
@@ -550,9 +548,7 @@ data ShownInterval is Json { start: Text, end: Text, minutes: Int }
 data ShownUse is Json { start: Text, end: Text, tolerated_minutes: Int, unavailable_minutes: Int }
 
 fn Pair.check_statements(self, days: Int) {
-  for day in 0..days {
-    @check_statement(@office.clerk.get("/statements/{date_of(day)}"), day, @model.downtime())
-  }
+  for day in 0..days { @check_statement(@statement(day), day, @model.downtime()) }
 }
 
 // The statement reads as it should if `stops` is all of the downtime.
@@ -597,7 +593,7 @@ fn Pair.check_forecasts(self) {
   before_today =
     @model.extensions(stops.map(stop => Stop { ..stop, end: min(stop.end, today * 1440) }))
   for day in 0..=today {
-    statement = @office.clerk.get("/statements/{date_of(day)}")
+    statement = @statement(day)
     is_forecast = statement.json_at("is_forecast") == "true"
     if not is_forecast { @check_statement(statement, day, certain) }
 

@@ -104,17 +104,16 @@ test "a PUT without `closed_weekdays` keeps the working week, and an empty list 
     long_weekend = `["friday","saturday","sunday"]`
     expect office.admin.put("/court", closed_on(long_weekend, usual_court)).status() == 200
     window = office.propose("db", "11 14:00", "11 16:00")
-    path = "/windows/{window.text_at("id")}"
     expect window.json_at("extensions") == extended([("11", 120, "15")])
 
     court = office.admin.put("/court", tolerating(90))
     expect court.int_at("policies.size") == 2
     expect court.int_at("policies.1.thresholds.0.tolerated_minutes") == 90
     expect court.json_at("policies.1.closed_weekdays") == long_weekend
-    expect office.clerk.get(path).json_at("extensions") == extended([("11", 120, "15")])
+    expect office.show(window).json_at("extensions") == extended([("11", 120, "15")])
 
     expect office.admin.put("/court", closed_on("[]", tolerating(90))).status() == 200
-    expect office.clerk.get(path).json_at("extensions") == extended([("11", 120, "12")])
+    expect office.show(window).json_at("extensions") == extended([("11", 120, "12")])
   })
 }
 

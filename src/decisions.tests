@@ -1,8 +1,8 @@
 import tasks
 import server/scenarios { kill, move_clock, start }
 import ./scenes {
-  approval_of, at, extended, Office, office_a_week_before, office_at_nine, open_office, set_clock,
-  with_server,
+  approval_of, at, extended, Office, office_a_week_before, office_at_nine, open_office, path_of,
+  set_clock, with_server,
 }
 
 fn office_with_deadlines() -> Office {
@@ -16,8 +16,7 @@ test "only a clerk's approval books a window that extends deadlines" with scenar
     office = office_with_deadlines()
     window = office.propose("web", "02 10:00", "02 12:00")
     for other in [office.technician, office.admin] {
-      expect other.post("/windows/{window.text_at("id")}/approve", approval_of(window)).status()
-        == 403
+      expect other.post("{path_of(window)}/approve", approval_of(window)).status() == 403
     }
 
     approved = office.approve(window)
@@ -33,7 +32,7 @@ test "an approval is refused if the extensions have changed since they were show
     office = office_with_deadlines()
     window = office.propose("web", "02 10:00", "02 12:00")
     office.set_deadlines("filing", "02", 900)
-    stale = office.clerk.post("/windows/{window.text_at("id")}/approve", approval_of(window))
+    stale = office.approve_as_shown(window)
     expect stale.status() == 409 and stale.text_at("error") == "stale"
     expect office.approve(window).int_at("deadlines_extended") == 900
   })
@@ -55,17 +54,16 @@ test "a fingerprint approves no other window, even one with the same servers and
     }
 
     for other in others {
-      path = "/windows/{other.text_at("id")}"
-      refused = office.clerk.post("{path}/approve", approval_of(seen))
+      refused = office.clerk.post("{path_of(other)}/approve", approval_of(seen))
       expect refused.status() == 409 and refused.text_at("error") == "stale"
-      expect office.clerk.get(path).body == other.body and other.int_at("events.size") == 1
+      expect office.show(other).body == other.body and other.int_at("events.size") == 1
     }
 
     expect Set.of([seen, others[0], others[1]].map(approval_of)).size == 3
 
     kill()
     start([])
-    approved = office.clerk.post("/windows/{seen.text_at("id")}/approve", approval_of(seen))
+    approved = office.approve_as_shown(seen)
     expect approved.text_at("status") == "booked"
   })
 }
@@ -75,8 +73,7 @@ test "a window can't be approved once it's rejected or its start has come" with 
     office = office_with_deadlines()
     (first, second) =
       (office.propose("web", "02 10:00", "02 12:00"), office.propose("web", "02 06:00", "02 08:00"))
-    expect office.clerk.post("/windows/{first.text_at("id")}/reject", "").text_at("status")
-      == "rejected"
+    expect office.reject(first).text_at("status") == "rejected"
     expect office.approve(first).status() == 409
     move_clock(24h)
     expect office.approve(second).status() == 409
@@ -88,12 +85,9 @@ test "when a window is approved and rejected at once, only one succeeds" with sc
   with_server(() => {
     office = office_with_deadlines()
     window = office.propose("web", "02 10:00", "02 12:00")
-    path = "/windows/{window.text_at("id")}"
     statuses = simulate(only: [], () => tasks.map_index(2, i => {
-      office.clerk.post(
-        if i == 0 { "{path}/approve" } else { "{path}/reject" },
-        approval_of(window),
-      ).status()
+      reply = if i == 0 { office.approve_as_shown(window) } else { office.reject(window) }
+      reply.status()
     }))
 
     expect statuses.sorted() == [200, 409]
@@ -107,14 +101,14 @@ test "an approval that races with a higher count never leaves the window booked"
     window = office.propose("web", "02 10:00", "02 12:00")
     statuses = simulate(only: [], () => tasks.map_index(2, i => {
       if i == 0 {
-        office.clerk.post("/windows/{window.text_at("id")}/approve", approval_of(window)).status()
+        office.approve_as_shown(window).status()
       } else {
         office.admin.put("/services/filing/deadlines/2027-03-02", `{"count":121}`).status()
       }
     }))
 
     // Either the approval was stale, or it came first and was then sent back.
-    shown = office.clerk.get("/windows/{window.text_at("id")}")
+    shown = office.show(window)
     expect statuses == [if shown.contains("sent_back") { 200 } else { 409 }, 200]
     expect shown.text_at("status") == "pending"
   })
@@ -162,22 +156,21 @@ test "an approval is refused if it would cover a window that was booked since it
     expect [first, crossing, unseen].map(window => window.text_at("status"))
       == ["booked", "pending", "booked"]
 
-    path = "/windows/{crossing.text_at("id")}"
-    stale = office.clerk.post("{path}/approve", approval_of(crossing))
+    stale = office.approve_as_shown(crossing)
     expect stale.status() == 409 and stale.text_at("error") == "stale"
     expect crossing.json_at("combination") == listed(office, [0])
 
-    shown = office.clerk.get(path)
+    shown = office.show(crossing)
     expect shown.json_at("extensions") == crossing.json_at("extensions")
     expect shown.json_at("combination") == listed(office, [0, 2])
-    approved = office.clerk.post("{path}/approve", approval_of(shown))
+    approved = office.approve_as_shown(shown)
     expect approved.text_at("status") == "booked"
     expect approved.json_at("combination") == listed(office, [0, 2])
 
     kill()
     start([])
-    expect office.clerk.get(path).json_at("combination") == listed(office, [0, 2])
-    expect office.clerk.get("/windows/{first.text_at("id")}").json_at("combination") == "[]"
+    expect office.show(crossing).json_at("combination") == listed(office, [0, 2])
+    expect office.show(first).json_at("combination") == "[]"
     expect office.cancel(crossing).json_at("combination") == "[]"
   })
 }
@@ -193,10 +186,10 @@ test "a window that's rejected or has expired has no combination" with scenarios
   with_server(() => {
     office = office_with_deadlines()
     _ = office.propose("web", "02 15:00", "02 15:40")
-    path = "/windows/{office.propose("web", "02 10:00", "02 10:40").text_at("id")}"
-    expect office.clerk.get(path).json_at("combination") == listed(office, [1])
-    if is_rejected { _ = office.clerk.post("{path}/reject", "") } else { set_clock("02 10:00") }
-    expect office.clerk.get(path).json_at("combination") == "[]"
+    window = office.propose("web", "02 10:00", "02 10:40")
+    expect office.show(window).json_at("combination") == listed(office, [1])
+    if is_rejected { _ = office.reject(window) } else { set_clock("02 10:00") }
+    expect office.show(window).json_at("combination") == "[]"
   })
 }
 
@@ -221,7 +214,7 @@ test "an approval that races with a new window never covers it" with scenarios {
     crossing = office.propose("web", "02 15:00", "02 15:40")
     replies = simulate(only: [], () => tasks.map_index(2, i => {
       if i == 0 {
-        office.clerk.post("/windows/{crossing.text_at("id")}/approve", approval_of(crossing))
+        office.approve_as_shown(crossing)
       } else {
         office.propose("web", "02 17:00", "02 17:20")
       }
@@ -284,7 +277,7 @@ test "each finish keeps the times that the window had just before it" with scena
 
     kill()
     start([])
-    expect office.clerk.get("/windows/{window.text_at("id")}").body == canceled.body
+    expect office.show(window).body == canceled.body
     expect office.minutes_on("06") == 0
   })
 }

@@ -5,8 +5,7 @@ import server/access_test { Customer }
 import server/request_search
 import server/scenarios { checkpoint, move_clock, Reply, TestClient }
 import ./scenes {
-  approval_of, at, downtime_of, hire, log_in, morning_after, Office, open_office, usual_court,
-  with_server,
+  at, downtime_of, hire, log_in, morning_after, Office, open_office, usual_court, with_server,
 }
 
 fn propose_once(office: Office, i: Int) -> Reply {
@@ -53,9 +52,7 @@ test "whatever fails, an acknowledged approval is kept, along with its combinati
     office = open_office()
     office.set_deadlines("filing", "02", 120)
     (first, second) = (propose_once(office, 0), propose_once(office, 1))
-    reply = simulate(
-      () => office.clerk.post("/windows/{second.text_at("id")}/approve", approval_of(second))
-    )
+    reply = simulate(() => office.approve_as_shown(second))
 
     office.set_deadlines("filing", "02", 119)  // This has the server look at the approvals again.
     expect office.status_of(first) == "booked"
@@ -69,9 +66,7 @@ test "whatever fails, an acknowledged certificate is kept, and no number is skip
   with_server(() => {
     (office, _) = morning_after()
     shown = ["01", "02-26"].map(day => office.statement(day))
-    replies = simulate(() => tasks.map_index(2, i => {
-      office.clerk.post("/statements/{shown[i].text_at("date")}/issue", approval_of(shown[i]))
-    }))
+    replies = simulate(() => tasks.map_index(2, i => office.issue_as_shown(shown[i])))
 
     retries = shown.map(statement => office.issue(statement.text_at("date")))
     expect retries.map(reply => reply.int_at("number")).sorted() == [1, 2]

@@ -9,9 +9,7 @@ test "an outage is reported, corrected and withdrawn" with scenarios {
   with_server(() => {
     office = open_office()
     id = office.report("web", "01 05:50", "01 09:00")
-    expect office.technician.put("/outages/{id}", downtime_of("db", "01 05:50", "01 06:00"))
-        .status()
-      == 200
+    expect office.correct(id, "db", "01 05:50", "01 06:00").status() == 200
 
     listed = office.clerk.get("/outages")
     expect listed.int_at("outages.size") == 1 and listed.text_at("outages.0.end") == at("01 06:00")
@@ -19,9 +17,7 @@ test "an outage is reported, corrected and withdrawn" with scenarios {
 
     expect office.clerk.delete("/outages/{id}").status() == 403
     expect office.technician.delete("/outages/{id}").status() == 204
-    expect office.technician.put("/outages/{id}", downtime_of("db", "01 05:50", "01 06:00"))
-        .status()
-      == 404
+    expect office.correct(id, "db", "01 05:50", "01 06:00").status() == 404
   })
 }
 

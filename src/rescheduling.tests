@@ -1,24 +1,19 @@
 import tasks
 import server/scenarios { anonymous, kill, Reply, start }
 import ./scenes {
-  approval_of, at, downtime_of, extended, hire, Office, office_a_week_before, set_clock, times_of,
+  at, downtime_of, extended, hire, Office, office_at_nine, path_of, set_clock, times_of,
   with_server,
 }
 
 // It's Monday March 1 at 09:00. There are 120 deadlines on March 8, and 80 on March 10.
 fn office_on_monday() -> Office {
-  office = office_a_week_before()
-  for (day, count) in [("01", 0), ("08", 120), ("10", 80)] {
-    office.set_deadlines("filing", day, count)
-  }
-
-  set_clock("01 09:00")
+  office = office_at_nine()
+  office.set_deadlines("filing", "08", 120)
+  office.set_deadlines("filing", "10", 80)
   office
 }
 
-fn move_path(window: Reply) -> Text { "/windows/{window.text_at("id")}/move" }
-
-fn Office.show(self, window: Reply) -> Reply { @clerk.get("/windows/{window.text_at("id")}") }
+fn move_path(window: Reply) -> Text { "{path_of(window)}/move" }
 
 fn actions_of(window: Reply) -> List<Text> {
   List.filled_by(window.int_at("events.size"), place => window.text_at("events.{place}.action"))
@@ -135,8 +130,7 @@ test "a window that's begun, canceled or rejected can't be moved to any times" w
     office = office_on_monday()
     begun = office.propose("db", "06 01:00", "06 03:00")
     canceled = office.cancel(office.propose("db", "07 01:00", "07 03:00"))
-    pending = office.propose("db", "08 14:00", "08 16:00")
-    rejected = office.clerk.post("/windows/{pending.text_at("id")}/reject", "")
+    rejected = office.reject(office.propose("db", "08 14:00", "08 16:00"))
 
     set_clock("06 01:00")
     bodies = [
@@ -286,7 +280,7 @@ test "an approval is stale once its window, or one of its combination, has moved
     expect office.move(both[which], "08 18:00", "08 19:00").status() == 200
     expect office.show(both[1]).json_at("extensions") == both[1].json_at("extensions")
 
-    stale = office.clerk.post("/windows/{both[1].text_at("id")}/approve", approval_of(both[1]))
+    stale = office.approve_as_shown(both[1])
     expect stale.status() == 409 and stale.text_at("error") == "stale"
     expect office.approve(both[1]).text_at("status") == "booked"
   })
@@ -298,7 +292,7 @@ test "an approval that races with a move never covers the new times" with scenar
     window = office.propose("db", "08 14:00", "08 16:00")
     replies = simulate(only: [], () => tasks.map_index(2, i => {
       if i == 0 {
-        office.clerk.post("/windows/{window.text_at("id")}/approve", approval_of(window))
+        office.approve_as_shown(window)
       } else {
         office.move(window, "08 06:00", "08 23:00")
       }

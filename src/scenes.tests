@@ -123,17 +123,31 @@ pub fn Office.correct(self, id: Str, server: Str, start: Str, end: Str) -> Reply
   @technician.put("/outages/{id}", downtime_of(server, start, end))
 }
 
-pub fn Office.statement(self, day: Str) -> Reply { @clerk.get("/statements/{date(day)}") }
+pub fn Office.statement(self, day: Str) -> Reply {
+  shown = @clerk.get("/statements/{date(day)}")
+  expect shown.text_at("date") == date(day)
+  shown
+}
 
 pub fn Office.is_forecast(self, day: Str) -> Bool {
   @statement(day).json_at("is_forecast") == "true"
 }
 
+// The body that issues a statement as it was shown.
+pub fn order_for(shown: Reply, reason: Str? = none) -> Text {
+  var body = json.object().put("fingerprint", shown.text_at("fingerprint"))
+  if reason is some(text) { body = body.put("reason", text) }
+  body.finish()
+}
+
+// The clerk issues the statement without looking at it again.
+pub fn Office.issue_as_shown(self, shown: Reply, reason: Str? = none) -> Reply {
+  @clerk.post("/statements/{shown.text_at("date")}/issue", order_for(shown, reason))
+}
+
 // The clerk looks at the day's statement, and then issues what they saw.
 pub fn Office.issue(self, day: Str, reason: Str? = none) -> Reply {
-  var body = json.object().put("fingerprint", @statement(day).text_at("fingerprint"))
-  if reason is some(text) { body = body.put("reason", text) }
-  @clerk.post("/statements/{date(day)}/issue", body.finish())
+  @issue_as_shown(@statement(day), reason)
 }
 
 // The numbers in a list of certificates.
@@ -184,37 +198,43 @@ pub fn Office.propose(self, server: Str, start: Str, end: Str) -> Reply {
   @technician.post("/windows", downtime_of(server, start, end))
 }
 
-// What has become of a proposed window.
-pub fn Office.status_of(self, proposed: Reply) -> Text {
-  @technician.get("/windows/{proposed.text_at("id")}").text_at("status")
+// Here and below, a `window` is any reply that has shown it.
+pub fn path_of(window: Reply) -> Text { "/windows/{window.text_at("id")}" }
+
+// The window as it now stands.
+pub fn Office.show(self, window: Reply) -> Reply { @clerk.get(path_of(window)) }
+
+pub fn Office.status_of(self, window: Reply) -> Text {
+  @technician.get(path_of(window)).text_at("status")
 }
 
-// The body that approves a window, or issues a statement, as it was shown.
+// The body that approves a window as it was shown.
 pub fn approval_of(shown: Reply) -> Text {
   json.object().put("fingerprint", shown.text_at("fingerprint")).finish()
 }
 
+// The clerk approves the window without looking at it again.
+pub fn Office.approve_as_shown(self, shown: Reply) -> Reply {
+  @clerk.post("{path_of(shown)}/approve", approval_of(shown))
+}
+
 // The clerk looks at the window, and then approves what they saw.
-pub fn Office.approve(self, proposed: Reply) -> Reply {
-  path = "/windows/{proposed.text_at("id")}"
-  @clerk.post("{path}/approve", approval_of(@clerk.get(path)))
+pub fn Office.approve(self, window: Reply) -> Reply { @approve_as_shown(@show(window)) }
+
+pub fn Office.reject(self, window: Reply) -> Reply { @clerk.post("{path_of(window)}/reject", "") }
+
+pub fn Office.cancel(self, window: Reply) -> Reply {
+  @technician.post("{path_of(window)}/cancel", "")
 }
 
-pub fn Office.cancel(self, proposed: Reply) -> Reply {
-  @technician.post("/windows/{proposed.text_at("id")}/cancel", "")
-}
-
-pub fn Office.finish(self, proposed: Reply, end: Str) -> Reply {
-  @technician.post(
-    "/windows/{proposed.text_at("id")}/finish",
-    json.object().put("end", at(end)).finish(),
-  )
+pub fn Office.finish(self, window: Reply, end: Str) -> Reply {
+  @technician.post("{path_of(window)}/finish", json.object().put("end", at(end)).finish())
 }
 
 pub fn times_of(start: Str, end: Str) -> Text {
   json.object().put("start", at(start)).put("end", at(end)).finish()
 }
 
-pub fn Office.move(self, proposed: Reply, start: Str, end: Str) -> Reply {
-  @technician.post("/windows/{proposed.text_at("id")}/move", times_of(start, end))
+pub fn Office.move(self, window: Reply, start: Str, end: Str) -> Reply {
+  @technician.post("{path_of(window)}/move", times_of(start, end))
 }

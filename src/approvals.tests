@@ -1,5 +1,5 @@
 import server/scenarios { move_clock }
-import ./scenes { extended, open_office, usual_court, with_server }
+import ./scenes { extended, office_at_nine, open_office, set_clock, usual_court, with_server }
 
 type Surprise = outage | stricter_threshold | holiday_removed | new_deadlines | new_server
 
@@ -165,5 +165,20 @@ test "an approval doesn't pass to a window that replaces a canceled one" with sc
     _ = office.report("db", "02 06:00", "02 06:30")
     expect office.status_of(newcomer) == "pending"
     expect office.filing_on("01", "revised_deadlines") == extended([("01", 120, "02")])
+  })
+}
+
+test "a window that has begun stays booked, even if it comes to extend deadlines" with scenarios {
+  with_server(() => {
+    office = office_at_nine()
+    window = office.propose("db", "01 10:00", "01 12:00")
+    expect window.text_at("status") == "booked"
+
+    set_clock("01 10:00")
+    office.set_deadlines("filing", "01", 120)
+    shown = office.show(window)
+    expect shown.text_at("status") == "booked" and shown.int_at("events.size") == 1
+    expect shown.json_at("extensions") == extended([("01", 120, "02")])
+    expect shown.json_at("approved") == "[]"
   })
 }

@@ -5,7 +5,8 @@ import server/access_test { Customer }
 import server/request_search
 import server/scenarios { checkpoint, move_clock, Reply, TestClient }
 import ./scenes {
-  at, downtime_of, hire, log_in, morning_after, Office, open_office, usual_court, with_server,
+  at, downtime_of, hire, log_in, morning_after, Office, office_at_nine, open_office, set_clock,
+  usual_court, with_server,
 }
 
 fn propose_once(office: Office, i: Int) -> Reply {
@@ -75,6 +76,51 @@ test "whatever fails, an acknowledged certificate is kept, and no number is skip
         expect retries[i].status() == 200 and retries[i].body == reply.body
       }
     }
+  })
+}
+
+test "a repeat with a key runs again if it was refused, and needs a session that's still open"
+    with scenarios {
+  with_server(() => {
+    office = office_at_nine()
+    deleting = office.admin.with_header("idempotency-key", "holiday")
+    expect deleting.delete("/holidays/2027-04-21").status() == 404
+    expect office.admin.put("/holidays/2027-04-21", `{"name":"Tiradentes"}`).status() == 200
+    expect deleting.delete("/holidays/2027-04-21").status() == 204
+
+    leaving = office.technician.with_header("idempotency-key", "logout")
+    for status in [204, 401] { expect leaving.post("/logout", "").status() == status }
+
+    changing = office.clerk.with_header("idempotency-key", "password")
+    change = `{"old_password":"clara password","new_password":"only mine now"}`
+    for status in [200, 401] { expect changing.post("/password", change).status() == status }
+  })
+}
+
+test "a repeat with a key hires nobody twice, but doesn't get the first reply" with scenarios {
+  with_server(() => {
+    admin = office_at_nine().admin
+    hiring = admin.with_header("idempotency-key", "caio")
+    caio = `{"name":"caio","password":"caio password","role":"clerk"}`
+    expect hiring.post("/staff", caio).status() == 201
+    repeat = hiring.post("/staff", caio)
+    expect repeat.status() == 409 and repeat.text_at("error") == "already_done"
+    expect admin.get("/staff").body.count(`"caio"`) == 1
+  })
+}
+
+test "a key stands for one request, and lasts a day" with scenarios {
+  with_server(() => {
+    technician = office_at_nine().technician.with_header("idempotency-key", "disks")
+    saturday = downtime_of("db", "06 01:00", "06 02:00")
+    first = technician.post("/windows", saturday)
+    other = technician.post("/windows", downtime_of("db", "07 01:00", "07 02:00"))
+    expect other.status() == 409 and other.text_at("error") == "key_reused"
+
+    set_clock("02 08:59")
+    expect technician.post("/windows", saturday).body == first.body
+    set_clock("02 09:01")
+    expect technician.post("/windows", saturday).text_at("id") != first.text_at("id")
   })
 }
 

@@ -66,8 +66,7 @@ test "a holiday that certified deadlines pass over counts as closed once it's de
     set_clock("02-26 12:00")
     _ = office.report("db", "02-26 10:00", "02-26 12:00")
     set_clock("02-27 09:00")
-    expect office.issue("02-26").text_at("services.0.revised_deadlines.0.revised_due")
-      == "2027-03-02"
+    expect filing_in(office.issue("02-26"), "revised_deadlines") == extended([("02-26", 30, "02")])
     expect flags(office.statement("01")) == ["is_closed"]
     expect office.admin.delete("/holidays/2027-03-01").status() == 204
 

@@ -1,9 +1,5 @@
-import server/scenarios { Reply }
-import ./scenes { at, extended, open_office, with_server }
-
-fn column(reply: Reply, list: Str, field: Str) -> List<Text> {
-  List.filled_by(reply.int_at("{list}.size"), i => reply.text_at("{list}.{i}.{field}"))
-}
+import server/scenarios
+import ./scenes { at, column, extended, open_office, with_server }
 
 fn search_between(from: Str, to: Str) -> Text {
   "/slots?server=web&minutes=60&from={at(from)}&to={at(to)}"

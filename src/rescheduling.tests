@@ -1,8 +1,8 @@
 import tasks
 import server/scenarios { anonymous, kill, Reply, start }
 import ./scenes {
-  at, downtime_of, extended, hire, Office, office_at_nine, path_of, set_clock, times_of,
-  with_server,
+  actions_of, at, column, downtime_of, extended, hire, Office, office_at_nine, path_of, set_clock,
+  times_of, with_server,
 }
 
 // It's Monday March 1 at 09:00. There are 120 deadlines on March 8, and 80 on March 10.
@@ -14,10 +14,6 @@ fn office_on_monday() -> Office {
 }
 
 fn move_path(window: Reply) -> Text { "{path_of(window)}/move" }
-
-fn actions_of(window: Reply) -> List<Text> {
-  List.filled_by(window.int_at("events.size"), place => window.text_at("events.{place}.action"))
-}
 
 test "any technician moves a window, which keeps its id and history" with scenarios {
   with_server(() => {
@@ -67,11 +63,8 @@ test "lists and statements have a moved window at its new times" with scenarios 
     second = office.propose("db", "03 01:00", "03 02:00")
     expect office.move(first, "03 01:30", "03 03:00").status() == 200
     for path in ["/windows?from=2027-03-03", "/ranking"] {
-      list = office.clerk.get(path)
-      expect List.filled_by(
-        list.int_at("windows.size"),
-        place => list.text_at("windows.{place}.id"),
-      ) == [second.text_at("id"), first.text_at("id")]
+      expect column(office.clerk.get(path), "windows", "id")
+        == [second.text_at("id"), first.text_at("id")]
     }
 
     expect office.minutes_on("02") == 0 and office.minutes_on("03") == 120

@@ -150,6 +150,11 @@ pub fn Office.issue(self, day: Str, reason: Str? = none) -> Reply {
   @issue_as_shown(@statement(day), reason)
 }
 
+// One field of each item in a list.
+pub fn column(reply: Reply, list: Str, field: Str) -> List<Text> {
+  List.filled_by(reply.int_at("{list}.size"), i => reply.text_at("{list}.{i}.{field}"))
+}
+
 // The numbers in a list of certificates.
 pub fn numbers_in(list: Reply) -> List<Int> {
   List.filled_by(
@@ -207,6 +212,8 @@ pub fn Office.show(self, window: Reply) -> Reply { @clerk.get(path_of(window)) }
 pub fn Office.status_of(self, window: Reply) -> Text {
   @technician.get(path_of(window)).text_at("status")
 }
+
+pub fn actions_of(window: Reply) -> List<Text> { column(window, "events", "action") }
 
 // The body that approves a window as it was shown.
 pub fn approval_of(shown: Reply) -> Text {

@@ -1,7 +1,7 @@
 import server/scenarios { kill, start }
 import ./scenes {
-  extended, filing_in, log_in, office_a_week_before, office_at_nine, open_office, replacing_later,
-  set_clock, starting, with_server,
+  actions_of, extended, filing_in, log_in, office_a_week_before, office_at_nine, open_office,
+  replacing_later, set_clock, starting, with_server,
 }
 
 test "a service keeps the servers that it used to have" with scenarios {
@@ -139,5 +139,34 @@ test "a backdated PUT keeps a change that has begun, unless the administrator sa
     after = office.statement("02-10")
     expect filing_in(after, "unavailable_minutes") == "0"
       and filing_in(after, "revised_deadlines") == "[]"
+  })
+}
+
+test "backdated servers that change nothing aren't a change, and hold up no PUT" with scenarios {
+  with_server(() => {
+    admin = office_at_nine().admin
+    unchanged = admin.put(filing, starting("02-15", `{"servers":["db"]}`))
+    expect unchanged.status() == 200 and unchanged.int_at("versions.size") == 1
+
+    on_spare = admin.put(filing, starting("02-01", `{"servers":["spare"]}`))
+    expect on_spare.status() == 200
+    expect on_spare.json_at("versions")
+      == `[{"servers":["db"]},{"since":"2027-02-01T00:00:00-03:00","servers":["spare"]}]`
+  })
+}
+
+test "nothing stops a retired service, until it's given servers again" with scenarios {
+  with_server(() => {
+    office = office_at_nine()
+    office.set_deadlines("filing", "08", 120)
+    expect office.admin.put(filing, `{"servers":[]}`).status() == 200
+    window = office.propose("db", "08 09:00", "08 17:00")
+    expect window.text_at("status") == "booked" and window.json_at("extensions") == "[]"
+    expect office.minutes_on("08") == 0 and office.filing_on("08", "revised_deadlines") == "[]"
+
+    expect office.admin.put(filing, starting("05", `{"servers":["db"]}`)).status() == 200
+    shown = office.show(window)
+    expect shown.text_at("status") == "pending" and actions_of(shown) == ["proposed", "sent_back"]
+    expect shown.json_at("extensions") == extended([("08", 120, "09")])
   })
 }

@@ -1,7 +1,7 @@
 import server/scenarios { move_clock }
 import ./scenes {
-  at, extended, filing_in, office_a_week_before, open_office, service_in, set_clock, usual_court,
-  with_server,
+  at, extended, filing_in, office_a_week_before, office_at_nine, open_office, service_in, set_clock,
+  usual_court, with_server,
 }
 
 test "overlapping outages of a service's servers count each minute once" with scenarios {
@@ -213,5 +213,17 @@ test "a statement's fingerprint changes just when its date, closure or services 
     expect office.statement("05").text_at("fingerprint") != open
     expect office.admin.put("/holidays/2027-03-04", `{"name":"A holiday"}`).status() == 200
     expect office.statement("04").text_at("fingerprint") != open
+  })
+}
+
+test "new thresholds with no `since` can take back today's extension" with scenarios {
+  with_server(() => {
+    office = office_at_nine()
+    office.set_deadlines("filing", "01", 120)
+    _ = office.report("db", "01 07:00", "01 08:10")
+    expect office.filing_on("01", "revised_deadlines") == extended([("01", 120, "02")])
+
+    expect office.admin.put("/court", usual_court.replace(":60", ":90")).status() == 200
+    expect office.minutes_on("01") == 70 and office.filing_on("01", "revised_deadlines") == "[]"
   })
 }

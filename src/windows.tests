@@ -1,7 +1,9 @@
 import tasks
 import time
 import server/scenarios { move_clock }
-import ./scenes { downtime_of, extended, open_office, with_server }
+import ./scenes {
+  column, downtime_of, extended, office_at_nine, open_office, usual_court, with_server,
+}
 
 test "a window that extends no deadline is booked at once" with scenarios {
   with_server(() => {
@@ -76,6 +78,24 @@ test "only a technician proposes, and only for the coming year" with scenarios {
     expect office.clerk.post("/windows", body).status() == 403
     expect office.propose("web", "2028-03-03 10:00", "2028-03-03 11:00").status() == 400
     expect office.propose("web", "01 06:00", "01 07:00").status() == 400
+  })
+}
+
+test "canceled windows are still listed by start, in pages, and fix the time zone" with scenarios {
+  with_server(() => {
+    office = office_at_nine()
+    [tenth, eighth, ninth] = ["10", "08", "09"].map(day => {
+      office.cancel(office.propose("db", "{day} 01:00", "{day} 02:00")).text_at("id")
+    }) else panic("there are three")
+
+    first = office.clerk.get("/windows?limit=2")
+    rest = office.clerk.get("/windows?limit=2&cursor={first.text_at("next")}")
+    expect column(first, "windows", "id") == [eighth, ninth]
+    expect column(rest, "windows", "id") == [tenth] and not rest.body.contains(`"next"`)
+    expect office.clerk.get("/windows?limit=2&cursor=x").body == first.body
+    expect [0, 1_000, 1_001].map(limit => office.clerk.get("/windows?limit={limit}").status())
+      == [400, 200, 400]
+    expect office.admin.put("/court", usual_court.replace("Sao_Paulo", "Manaus")).status() == 409
   })
 }
 

@@ -298,3 +298,13 @@ test "a window that has had its 200 moves can still be finished, on time and the
     expect office.finish(window, "06 02:00").json_at("events.202") == booked
   })
 }
+
+test "a window that isn't upcoming is refused in the words of what was asked" with scenarios {
+  with_server(() => {
+    office = office_at_nine()
+    window = office.cancel(office.propose("db", "06 01:00", "06 03:00"))
+    refusal = "only a pending or booked window that hasn't begun can be"
+    expect office.cancel(window).text_at("message") == "{refusal} canceled"
+    expect office.move(window, "07 01:00", "07 03:00").text_at("message") == "{refusal} moved"
+  })
+}

@@ -250,6 +250,21 @@ test "a move shows that it has sent back a window of its combination" with scena
   })
 }
 
+test "a window that's moved and waits isn't shown in combination with one that it sent back"
+    with scenarios {
+  with_server(() => {
+    office = office_on_monday()
+    covered = office.propose("db", "08 10:00", "08 10:40")
+    approved = office.approve(office.propose("db", "08 14:00", "08 16:00"))
+    set_clock("08 07:00")
+    _ = office.report("db", "08 06:00", "08 06:30")
+
+    moved = office.move(approved, "08 15:00", "08 17:00")
+    expect moved.text_at("status") == "pending" and office.status_of(covered) == "pending"
+    expect moved.json_at("combination") == "[]" and moved.body == office.show(moved).body
+  })
+}
+
 test "of two windows that are moved together and cross together, one waits" with scenarios {
   with_server(() => {
     office = office_on_monday()

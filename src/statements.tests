@@ -227,3 +227,8 @@ test "new thresholds with no `since` can take back today's extension" with scena
     expect office.minutes_on("01") == 70 and office.filing_on("01", "revised_deadlines") == "[]"
   })
 }
+
+test "a statement's fingerprint is the one that earlier builds gave" {
+  findings = Findings { date: Date { year: 2027, month: 3, day: 6 }, is_closed: true, services: [] }
+  expect findings.fingerprint() == "8f1ee1f1ddb242e29abe044a"
+}

@@ -129,3 +129,11 @@ test "a fingerprint changes with the window, any part of an extension, the combi
 
   expect Set.of(prints).size == ids.size * lists.size * combinations.size * counts.size
 }
+
+// A clerk may look at a window before an upgrade, and approve it afterward.
+test "a window's fingerprint is the one that earlier builds gave" {
+  monday = time.Date { year: 2027, month: 3, day: 1 }
+  shown = Extension { service: "filing", due: monday, count: 5, revised_due: monday.with_day(3) }
+  others: List<Text> = ["c", "b"]
+  expect fingerprint("a", [shown], Set.of(others), [2, 0, 1]) == "1eb13fffa7ee1d8fd8b9d5c9"
+}

@@ -12,7 +12,7 @@ import ./meaning { extends }
 import ./spans { Minute, Span }
 import ./state { Action, Event, database, Downtime, State, Window }
 import ./timelines { extensions_by }
-import ./windows { event_by_author, fingerprint, move_counts }
+import ./windows { current_fingerprint, event_by_author, fingerprint, move_counts }
 import ./downtime
 
 pub fn add_routes(edit router: http.Router<Text>) {
@@ -61,8 +61,7 @@ fn book(
 
   var window = pending_window(state, id, now)
   terms = terms_of(state, window, now)
-  moves = move_counts(state, id, terms.combination)
-  if fingerprint(id, terms.extensions, terms.combination, moves) != approval.fingerprint {
+  if current_fingerprint(state, id, terms) != approval.fingerprint {
     fail error.conflict(
       "that fingerprint isn't for this window as it now stands, so look at it again",
       code: "stale",

@@ -1,9 +1,8 @@
 // What a statement says about its date. These are the fields that a clerk certifies.
-import codec
 import json { Json }
-import sha256
 import time { Date }
 import ./deadlines { Extension }
+import ./fingerprints
 
 pub data Interval is Json { start: Text, end: Text, minutes: Int }
 
@@ -43,4 +42,4 @@ pub fn Findings.is_outdated_by(self, current: Findings) -> Bool {
   current.is_closed != @is_closed or counted != @services
 }
 
-pub fn Findings.fingerprint(self) -> Text { codec.hex(sha256.sha256(json.encode(self))[..12]) }
+pub fn Findings.fingerprint(self) -> Text { fingerprints.of(json.encode(self)) }

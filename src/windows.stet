@@ -1,9 +1,7 @@
 // The routes for proposing maintenance windows, and for looking at them.
-import codec
 import error
 import format
 import json { Json }
-import sha256
 import server/http { Created, Reply, Request, Response, SignedIn }
 import server/saved_state { Tx }
 import server/verbs { Verbs }
@@ -12,6 +10,7 @@ import ./approvals { Terms, terms_of }
 import ./clock { CourtClock, minute_of }
 import ./deadlines { Extension }
 import ./downtime { DowntimeView, NewDowntime }
+import ./fingerprints
 import ./listing { Wanted }
 import ./meaning { extends }
 import ./spans { Minute }
@@ -69,12 +68,7 @@ pub fn view(state: State, id: Str, window: Window, terms: Terms, now: Moment) ->
     deadlines_extended: terms.extensions.sum(each => each.count),
     extensions: terms.extensions,
     combination: others.map(((other_id, other)) => summary(clock, other_id, other, now)),
-    fingerprint: fingerprint(
-      id,
-      terms.extensions,
-      terms.combination,
-      move_counts(state, id, terms.combination),
-    ),
+    fingerprint: current_fingerprint(state, id, terms),
     approved: window.approved,
     events: window.events.map(event => EventView {
       action: event.action,
@@ -84,6 +78,10 @@ pub fn view(state: State, id: Str, window: Window, terms: Terms, now: Moment) ->
       old_end: event.left.map(span => clock.show(span.end)),
     }),
   }
+}
+
+pub fn current_fingerprint(state: State, id: Str, terms: Terms) -> Text {
+  fingerprint(id, terms.extensions, terms.combination, move_counts(state, id, terms.combination))
 }
 
 // A move keeps a window's id, so `moves` is what tells it from the one that a clerk was shown.
@@ -97,7 +95,7 @@ pub fn fingerprint(
     + json.encode(extensions)
     + json.encode(combination.keys().sorted())
     + json.encode(moves)
-  codec.hex(sha256.sha256(shown)[..12])
+  fingerprints.of(shown)
 }
 
 // How often the window has been moved, and then each one in its combination, by id.

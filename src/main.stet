@@ -18,7 +18,6 @@ import ./statements
 import ./certificates
 import ./windows
 import ./decisions
-import ./rescheduling
 import ./ranking
 import ./roles { Role }
 import ./state { database }
@@ -33,7 +32,6 @@ fn add_routes(edit router: http.Router<Text>) {
   certificates.add_routes(edit router)
   windows.add_routes(edit router)
   decisions.add_routes(edit router)
-  rescheduling.add_routes(edit router)
   ranking.add_routes(edit router)
   router.health("/healthz", () => true)
 }

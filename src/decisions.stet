@@ -176,7 +176,8 @@ fn save(edit state: State, id: Str, take window: Window, event: Event) {
 }
 
 // Every change ends by sending back the windows that it left unapproved, but that's too late for
-// its reply. So it's done first if the reply has a status or a combination that it could alter.
+// its reply. So it's done first if the reply has a status or a combination that it could alter. A
+// cancel's has neither, and shows its window's extensions from before any others went back.
 fn reply_to_change(edit state: State, id: Str, now: Moment) -> Response {
   window = state.windows.get(id) else panic("it has just been saved")
   if window.is_upcoming(now) or not window.combination.is_empty() {

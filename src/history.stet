@@ -63,12 +63,7 @@ pub fn History.put<T: Equal + Copy>(
 
 // Makes `value` apply from `since` on, in place of any later changes too. If it would apply then
 // anyway, it's listed as a change only with `always_lists`.
-fn History.set<T: Equal + Copy>(
-  edit self,
-  since: Minute,
-  take value: T,
-  always_lists: Bool = false,
-) {
+fn History.set<T: Equal + Copy>(edit self, since: Minute, take value: T, always_lists: Bool) {
   claim every minute: Minute {
     @at(minute) == if minute < since { (old self).at(minute) } else { old value }
   }

@@ -9,7 +9,7 @@ import ./access { Technician }
 import ./clock { CourtClock, first_date, minute_of }
 import ./downtime { DowntimeView, NewDowntime }
 import ./listing { Wanted }
-import ./state { database, longest_downtime, Outage, Report, State, Withdrawal }
+import ./state { database, earliest_start_reaching, Outage, Report, State, Withdrawal }
 
 pub fn add_routes(edit router: http.Router<Text>) {
   router.read("GET /outages", list)
@@ -45,13 +45,14 @@ fn list(_: SignedIn<Text>, request: Request, wanted: Wanted, filter: Filter) -> 
   database.read(request, state => {
     clock = state.required_court().clock()
     from = clock.whole_day(wanted.from).start
-    rows = if filter.withdrawn {
+    by_start = if filter.withdrawn {
       state.outages.all_by(it => it.withdrawn_start)
     } else {
       state.outages.all_by(it => it.start)
     }
 
-    page = rows.from(from - longest_downtime).page(wanted.cursor, wanted.limit, (id, outage) => {
+    rows = by_start.from(earliest_start_reaching(from))
+    page = rows.page(wanted.cursor, wanted.limit, (id, outage) => {
       if outage.downtime.span.end > from { view(clock, id, outage) } else { none }
     })
 

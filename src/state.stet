@@ -34,6 +34,10 @@ pub const longest_downtime = 31 * 24 * 60  // in minutes
 pub data Downtime { servers: Frozen<Servers>, span: Span, reason: Description }
   where span.end - span.start <= longest_downtime
 
+// Outages and windows are indexed by their start. So a search for those that last until `minute`
+// begins this far back, and then drops any that ended too soon.
+pub fn earliest_start_reaching(minute: Minute) -> Int { minute - longest_downtime }
+
 // This avoids `minute_of`, which could panic, so that a rule's proof can use it.
 pub fn Downtime.has_begun(self, now: Moment) -> Bool { @span.start * 60 <= now.seconds() }
 

@@ -14,7 +14,7 @@ import ./fingerprints
 import ./listing { Wanted }
 import ./meaning { extends }
 import ./spans { Minute }
-import ./state { Action, database, Downtime, Event, longest_downtime, State, Window }
+import ./state { Action, database, Downtime, earliest_start_reaching, Event, State, Window }
 
 pub fn add_routes(edit router: http.Router<Text>) {
   router.read("GET /windows", list)
@@ -118,7 +118,7 @@ fn list(_: SignedIn<Text>, request: Request, wanted: Wanted) -> WindowList {
   database.read(request, state => {
     clock = state.required_court().clock()
     from = clock.whole_day(wanted.from).start
-    rows = state.windows.all_by(it => it.start).from(from - longest_downtime)
+    rows = state.windows.all_by(it => it.start).from(earliest_start_reaching(from))
     page = rows.page(wanted.cursor, wanted.limit, (id, window) => {
       if window.downtime.span.end > from { summary(clock, id, window, now) } else { none }
     })

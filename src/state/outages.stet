@@ -52,8 +52,11 @@ pub fn State.outages_in(self, span: Span) -> List<(Text, Outage)> {
     }
   }
 
-  var found =
-    @outages.all_by(it => it.start).after(span.start - longest_downtime).before(span.end).to_list()
+  var found = @outages
+    .all_by(it => it.start)
+    .after(earliest_start_reaching(span.start))
+    .before(span.end)
+    .to_list()
   prove every id: Text {
     if @outages.row(id) is some(outage)
         and not outage.is_withdrawn()

@@ -71,7 +71,7 @@ pub fn State.windows_in(self, status: Status, span: Span) -> List<(Text, Window)
 
   rows = @windows
     .all_by(it => it.status)
-    .after((status.name, span.start - longest_downtime))
+    .after((status.name, earliest_start_reaching(span.start)))
     .before((status.name, span.end))
   var found = rows.to_list()
   prove every id: Text {

@@ -5,8 +5,8 @@ import server/access_test { Customer }
 import server/request_search
 import server/scenarios { checkpoint, move_clock, Reply, TestClient }
 import ./scenes {
-  at, downtime_of, hire, log_in, morning_after, Office, office_at_nine, open_office, set_clock,
-  usual_court, with_server,
+  at, downtime_of, hire, log_in, morning_after, Office, office_at_nine, open_office, path_of,
+  set_clock, usual_court, with_server,
 }
 
 fn propose_once(office: Office, i: Int) -> Reply {
@@ -133,62 +133,92 @@ fn with_court(scene: fn()) {
   })
 }
 
-// Adds a person for each role, and takes a window and an outage through each of their steps.
-fn set_up_staff(name: Str) -> Customer {
+// The access test and the request search copy the requests that this sends, and vary them. So it
+// takes each kind of record through its steps. `name` goes in what's saved, to show up any leak.
+fn set_up_customer(name: Str) -> Customer {
+  office = hire_staff(name)
+  put_each_working_week(office.admin)
+  enter_settings(office, name)
+  report_outages(office)
+  decide_windows(office)
+  outdate_a_certificate(office, name)
+  _ = office.clerk.get("/slots?server=web&minutes=60&from={at("20 09:00")}&to={at("20 12:00")}")
+  begin_windows(office, name)
+  change_a_password(office.admin, "{name}-spare")
+  as_customer(office)
+}
+
+fn hire_staff(name: Str) -> Office {
   admin = log_in("ada")
-  office = Office {
+  Office {
     admin,
     clerk: hire(admin, "{name}-clerk", "clerk"),
     technician: hire(admin, "{name}-technician", "technician"),
   }
+}
 
-  // The court is left closed on Sundays alone.
+// The access test reports each weekday and flag that no working request has sent, and only finds
+// one for Monday by itself. These PUTs share a `since`, so each replaces the one before, and the
+// court is left closed on Sundays alone.
+fn put_each_working_week(admin: TestClient) {
   for day in ["tuesday", "wednesday", "thursday", "friday", "saturday", "sunday"] {
     closed = json.encode(Set.of([copy day, "sunday"]).into_list())
     rest = `],"closed_weekdays":` + closed + `,"since":"2027-03-01T12:00:00Z","replace_later":`
     _ = admin.put("/court", usual_court.replace("]}", "{rest}{day == "sunday"}}"))
   }
+}
 
-  _ = admin.put("/services/{name}", `{"servers":["web"]}`)
-  _ = admin.put("/holidays/2027-03-04", json.object().put("name", name).finish())
+fn enter_settings(office: Office, name: Str) {
+  _ = office.admin.put("/services/{name}", `{"servers":["web"]}`)
+  _ = office.admin.put("/holidays/2027-03-04", json.object().put("name", name).finish())
   office.set_deadlines("filing", "03", 2)
+}
 
-  outage = office.report("web", "01 05:00", "01 06:00")
-  _ = office.technician.put("/outages/{outage}", downtime_of("web", "01 05:00", "01 06:30"))
+fn report_outages(office: Office) {
+  _ = office.correct(office.report("web", "01 05:00", "01 06:00"), "web", "01 05:00", "01 06:30")
   both = downtime_of("web", "01 04:00", "01 04:30").replace(`["web"]`, `["db","web"]`)
   _ = office.technician.post("/outages", both)
+}
+
+fn decide_windows(office: Office) {
   _ = office.cancel(office.approve(office.propose("web", "02 10:00", "02 12:00")))
   _ = office.move(office.propose("db", "03 09:00", "03 11:00"), "03 10:00", "03 12:00")
-  _ = office.clerk.get("/statements/2027-03-02")
+  _ = office.statement("02")
+}
 
-  // Friday is certified, and left outdated for the search to correct.
+// Friday is certified, and left outdated for the search to correct.
+fn outdate_a_certificate(office: Office, name: Str) {
   _ = office.issue("02-26", name)
   _ = office.report("web", "02-26 10:00", "02-26 10:05")
-  _ = office.clerk.get("/slots?server=web&minutes=60&from={at("20 09:00")}&to={at("20 12:00")}")
+}
 
+// Two windows begin. One is finished here, and the other is left for the search to finish.
+fn begin_windows(office: Office, name: Str) {
   soon = Moment.from_seconds((checkpoint().at / 60_000 + 2) * 60)
   brief = json.object()
     .put("servers", ["portal"])
     .put("start", soon)
     .put("end", soon + 30m)
     .put("reason", name)
-  begun = office.technician.post("/windows", brief.finish()).text_at("id")
-
-  // This one is left for the search to finish.
+  begun = office.technician.post("/windows", brief.finish())
   _ = office.technician.post("/windows", brief.finish())
+
   move_clock(5m)
-  _ = office.technician.post(
-    "/windows/{begun}/finish",
-    json.object().put("end", soon + 1m).finish(),
-  )
+  ending = json.object().put("end", soon + 1m)
+  _ = office.technician.post("{path_of(begun)}/finish", ending.finish())
+}
 
-  change = json.object()
-    .put("old_password", "{name}-spare password")
-    .put("new_password", "a better password")
-  _ = hire(admin, "{name}-spare", "clerk").post("/password", change.finish())
+// That ends its owner's sessions, so a spare clerk is hired for it.
+fn change_a_password(admin: TestClient, spare: Str) {
+  change =
+    json.object().put("old_password", "{spare} password").put("new_password", "a better password")
+  _ = hire(admin, spare, "clerk").post("/password", change.finish())
+}
 
+// The office's people, with the routes that have to refuse each of them.
+fn as_customer(office: Office) -> Customer {
   Customer {
-    people: [admin, office.clerk, office.technician],
+    people: [office.admin, office.clerk, office.technician],
     refused: [
       (
         office.clerk,
@@ -198,9 +228,9 @@ fn set_up_staff(name: Str) -> Customer {
         office.technician,
         "POST PUT DELETE /* except /outages/* /windows /windows/:id/cancel /windows/:id/finish /windows/:id/move /login /logout /password",
       ),
-      (admin, "POST PUT DELETE /windows/*"),
-      (admin, "POST PUT DELETE /outages/*"),
-      (admin, "POST PUT DELETE /statements/*"),
+      (office.admin, "POST PUT DELETE /windows/*"),
+      (office.admin, "POST PUT DELETE /outages/*"),
+      (office.admin, "POST PUT DELETE /statements/*"),
     ],
   }
 }
@@ -208,7 +238,7 @@ fn set_up_staff(name: Str) -> Customer {
 test "each role is refused the others' routes, and a stranger sees only certificates"
     with scenarios {
   set_time_limit(5m)
-  access_test.run(with_court, set_up_staff, [
+  access_test.run(with_court, set_up_customer, [
     :shared("/*"),
     :shared_reply("GET /certificates"),
     :shared_reply("GET /certificates/:number"),
@@ -217,5 +247,5 @@ test "each role is refused the others' routes, and a stranger sees only certific
 
 test "no sequence of requests breaks a rule" (seed: request_search.Seed) with scenarios {
   set_time_limit(2m)
-  request_search.run(with_court, seed, set_up_staff)
+  request_search.run(with_court, seed, set_up_customer)
 }

@@ -157,9 +157,9 @@ fn hire_staff(name: Str) -> Office {
   }
 }
 
-// The access test reports each weekday and flag that no working request has sent, and only finds
-// one for Monday by itself. These PUTs share a `since`, so each replaces the one before, and the
-// court is left closed on Sundays alone.
+// Without these, the access test reports that no request closed Tuesday, or any day up to Saturday,
+// or two days at once. The PUTs share a `since`, so each replaces the one before, and the court is
+// left closed on Sundays alone. The last one is also the example of `replace_later`.
 fn put_each_working_week(admin: TestClient) {
   for day in ["tuesday", "wednesday", "thursday", "friday", "saturday", "sunday"] {
     closed = json.encode(Set.of([copy day, "sunday"]).into_list())

@@ -27,9 +27,8 @@
 ## Other rules
 
 ### Settings
-- New thresholds or servers apply from `since`, or else from now. A day is judged by the thresholds
-  and working week in force as it ends. The first thresholds apply to all earlier time, and so do a
-  new service's servers if it has no `since`.
+- A day is judged by the thresholds and working week in force as it ends. The court's first settings
+  apply to all earlier time, whatever their `since`.
 - A PUT of the court or a service replaces every change from its `since` on. If one of those is after
   that `since`, begun or not, it gets 409 `later_changes` and saves nothing, unless it has
   `"replace_later": true`. Settings that would apply at their `since` anyway are a change only if it's
@@ -45,10 +44,9 @@
 ### Deadlines
 - One stopped server stops its service. There's no notion of a spare, so list only the servers that a
   service can't work without. Each service is judged alone, and never extends another's deadlines.
-- A day is disrupted by *more* than a threshold's `tolerated_minutes`. Each threshold is judged by
-  itself. Downtime outside every threshold, or on a closed day, is reported but extends nothing.
-- A deadline that's due on a closed day is extended, as a disrupted day's is. Downtime on the day that
-  it was carried to extends it again.
+- Each threshold is judged by itself. Downtime outside every threshold, or on a closed day, is reported
+  but extends nothing.
+- Downtime on the day that a deadline was carried to extends it again.
 
 ### Windows and approvals
 - A window needs approval if it has a minute in an exceeded threshold, on a day that some deadline is
@@ -68,22 +66,21 @@
   409 `stale` if any of those differs. A statement's stands for its `date`, `is_closed` and `services`.
 - A booked window that hasn't begun goes back to the clerks once it has a part in an extension that
   wasn't approved for it, as after an outage, a new threshold or any rise above an approved count.
-  There's no margin, and nobody is notified, so a technician has to look before starting. One that has
-  begun is never sent back.
+  There's no margin, and nobody is notified, so a technician has to look before starting.
 - A window is `pending`, `booked`, `rejected`, `canceled`, or `expired` if its start came while it was
   pending. A pending one is never booked without a clerk, even if it has become harmless. No window
   can be deleted.
 - A move that gives a window any minute that it didn't just have ends its own approval, and takes it
   out of the combinations that were approved with it. Moving back restores neither. If it was booked
   and extends a deadline at its new times, it becomes pending, with `sent_back` after `moved`. As with
-  a new window, the booked ones that it would cross a threshold with stay booked.
-- A finish, or a move that only takes minutes away, keeps those approvals. It narrows the window's own
-  to the deadlines that it still extends, and to the dates that they now land on.
+  a new window, the booked ones that it would cross a threshold with stay booked. A move that only
+  takes minutes away treats approvals as a finish does.
 - A move gets 404, or else 409 `not_upcoming`, before its body is looked at.
 - A booked window is downtime for all of its length, unless it's finished early. An overrun is reported
-  as an outage. A `finished` event has the old times, even if the window ran to its booked end. A
-  finish at the start cancels the window instead, and neither changes nor records its times. Repeating
-  either with the same end gets 200 and records nothing.
+  as an outage. A finish keeps the approvals that cover the window, but narrows its own to the deadlines
+  that it still extends, and to the dates that they now land on. Its event has the old times, even if
+  the window ran to its booked end. A finish at the start cancels the window instead, and neither
+  changes nor records its times. Repeating either with the same end gets 200 and records nothing.
 - Rankings go by deadlines extended, then by minutes inside thresholds on open days, then by start.
 
 ### Outages
